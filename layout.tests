@@ -1,0 +1,34 @@
+fn line(origin: F32, spacing: F32, count: Int) -> Layout {
+  Layout.new(vec3(origin, 0.0, 0.0), vec3(spacing, 1.0, 1.0), [count, 1, 1])
+}
+
+test "probes are numbered along x, then y, then z" {
+  layout = Layout.new(vec3(10.0, 20.0, 30.0), vec3(0.5, 1.0, 2.0), [4, 3, 2])
+  expect layout.probe_count() == 24
+  expect layout.probe([1, 2, 1]) == 21
+  expect layout.position(21) == vec3(10.5, 22.0, 32.0)
+  expect layout.coordinates(vec3(10.25, 22.0, 31.5)) == [0.5, 2.0, 0.75]
+}
+
+test "a position outside the grid counts as the nearest one inside" {
+  layout = Layout.new(vec3(0.0, 0.0, 0.0), vec3(1.0, 1.0, 1.0), [4, 3, 2])
+  expect layout.coordinates(vec3(-5.0, F32.infinity(), F32.nan())) == [0.0, 2.0, 0.0]
+}
+
+test "a layout that can't work is refused" {
+  expect line(0.0, 1.0, each(0, -1, 65_536)) fails :count
+  expect line(0.0, each(0.0, -1.0, F32.nan(), F32.infinity()), 2) fails :spacing
+  expect line(each(1e9, F32.nan(), F32.infinity()), 0.25, 2) fails :too_far_out
+}
+
+test "the longest axis is accepted" {
+  layout = line(-100.0, 0.1, max_count)
+  expect nearest_place(layout.coordinates(layout.position(65_534))) == [65_534, 0, 0]
+}
+
+test "each probe is the nearest to its own position" (origin: F32, spacing: F32, count: u8) {
+  layout = line(origin, spacing, count) catch _ { return }
+  for probe in 0..layout.probe_count() {
+    expect layout.probe(nearest_place(layout.coordinates(layout.position(probe)))) == probe
+  }
+}
