@@ -1,0 +1,104 @@
+// Describes the light at a probe by nine spherical harmonics for each color: its average, and how
+// much it has of each of eight smooth patterns.
+
+import vectors { Vec3, vec3 }
+
+// Linear light, in any unit.
+pub data Rgb { r: F32, g: F32, b: F32 }
+
+pub const test_count = 26
+pub const pattern_count = 8
+
+// The directions from a cube's center to its faces, edges and corners, as unit vectors.
+pub const test_directions: List<Vec3<F32>> = cube_steps().map(step => step / step.length())
+
+// The light along each test direction, for red, green and blue.
+pub type Readings = [[F32; test_count]; 3]
+
+// A number for each pattern.
+pub type Patterns = [F32; pattern_count]
+
+pub data Harmonics {
+  average: [F32; 3] = [0.0; 3],
+  patterns: [Patterns; 3] = [[0.0; pattern_count]; 3],
+}
+
+// Returns each pattern's value in a direction, which is from -1 to 1. A normal that can't be scaled
+// to length 1 gets zeros, which leave just the average.
+pub inline fn patterns_toward(normal: Vec3<F32>) -> Patterns {
+  squared = normal.x * normal.x + normal.y * normal.y + normal.z * normal.z
+  if not (F32.smallest_normal() <= squared <= F32.max_value()) { return [0.0; pattern_count] }
+  scale = 1.0 / squared.sqrt()
+  (x, y, z) = (normal.x * scale, normal.y * scale, normal.z * scale)
+  [x, y, z, 2.0 * x * y, 2.0 * y * z, 2.0 * z * x, x * x - y * y, 1.5 * z * z - 0.5]
+}
+
+// Returns the harmonics that are closest to the readings.
+pub fn Harmonics.fit(readings: Readings) -> Harmonics {
+  var fitted = Harmonics {}
+  for direction, share in shares {
+    for color in 0..3 {
+      reading = readings[color][direction]
+      fitted.average[color] += share.average * reading
+      for k in 0..pattern_count { fitted.patterns[color][k] += share.patterns[k] * reading }
+    }
+  }
+
+  fitted
+}
+
+// Returns the light in the direction that has these patterns.
+pub inline fn Harmonics.light(self, toward: Patterns) -> Rgb {
+  claim result.r >= 0.0 and result.g >= 0.0 and result.b >= 0.0
+
+  Rgb { r: @color(0, toward), g: @color(1, toward), b: @color(2, toward) }
+}
+
+inline fn Harmonics.color(self, color: Int, toward: Patterns) -> F32 {
+  var terms = [F32(0); pattern_count]
+  for k in 0..pattern_count { terms[k] = @patterns[color][k] * toward[k] }
+  even = (terms[0] + terms[4]) + (terms[2] + terms[6])
+  odd = (terms[1] + terms[5]) + (terms[3] + terms[7])
+  light = @average[color] + (even + odd)
+
+  // Smooth patterns overshoot, and dip below zero on the side away from a strong light.
+  if light > 0.0 { light } else { 0.0 }
+}
+
+// How much of one test direction's reading goes to each coefficient.
+type Share { average: F32, patterns: Patterns }
+
+const shares: List<Share> = cube_steps().map(share_of)
+
+// With these weights (Lebedev's), a sum over the test directions is the exact mean over the sphere
+// of any polynomial up to degree 7, so the patterns don't disturb each other's fit.
+fn share_of(step: Vec3<F32>) -> Share {
+  mean_squares: Patterns = [
+    1.0 / 3.0,
+    1.0 / 3.0,
+    1.0 / 3.0,
+    4.0 / 15.0,
+    4.0 / 15.0,
+    4.0 / 15.0,
+    4.0 / 15.0,
+    1.0 / 5.0,
+  ]
+
+  axes = step.length_squared()
+  weight: F32 = if axes == 1.0 {
+    1.0 / 21.0
+  } else if axes == 2.0 {
+    4.0 / 105.0
+  } else {
+    9.0 / 280.0
+  }
+
+  var patterns = patterns_toward(step)
+  for k in 0..pattern_count { patterns[k] *= weight / mean_squares[k] }
+  Share { average: weight, patterns }
+}
+
+fn cube_steps() -> List<Vec3<F32>> {
+  steps = List.filled_by(27, i => vec3(F32(i % 3 - 1), F32(i / 3 % 3 - 1), F32(i / 9 - 1)))
+  steps.filter(step => step.length_squared() > 0.0)
+}
