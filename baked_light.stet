@@ -3,13 +3,22 @@
 pub module
 
 import vectors { Vec3 }
+import ./grid
 import ./harmonics
 import ./layout
 
 pub type Layout = layout.Layout
 pub type BadLayout = layout.BadLayout
 pub type Rgb = harmonics.Rgb
+pub type Room = grid.Room
+pub type Ray = grid.Ray
+pub type BadRays = grid.BadRays
+pub type Grid = grid.Grid
+pub type BadProbe = grid.BadProbe
 
 // The 26 directions along which the error limit is tested, from a cube's center to its faces, edges
 // and corners.
 pub const test_directions: List<Vec3<F32>> = harmonics.test_directions
+
+// Returns rays that are spread evenly over the sphere.
+pub fn even_rays(count: Size) -> List<Ray> { grid.even_rays(count) }

@@ -1,0 +1,57 @@
+fn pair(rays: [Ray]) -> Grid {
+  Grid.new(Layout.new(vec3(0.0, 0.0, 0.0), vec3(1.0, 1.0, 1.0), [2, 1, 1]), rays)
+}
+
+fn gray(level: F32) -> Rgb { Rgb { r: level, g: level, b: level } }
+
+// Under a sky of 1 and over a black floor, a matte surface gets (1 + cos tilt) / 2.
+fn expect_open_sky(rays: [Ray]) {
+  var grid = pair(rays)
+  grid.add(0, rays.map(ray => gray(if ray.direction.y > 0.0 { 1.0 } else { 0.0 })))
+  for facing, normal in test_directions {
+    expect (grid.readings[0][0][facing] - (1.0 + normal.y) / 2.0).abs() < 0.005
+  }
+}
+
+test "even light comes out as it went in" {
+  rays = even_rays(each(6, 33, 500))
+  var grid = pair(rays)
+  grid.add(7, rays.map(_ => Rgb { r: 1.0, g: 2.0, b: 3.0 }))
+  expect grid.rooms == [7]
+  for color in 0..3 {
+    expect grid.readings[0][color].all(reading => (reading - F32(color + 1)).abs() < 1e-4)
+  }
+}
+
+test "an open sky gives the textbook answer" { expect_open_sky(even_rays(2000)) }
+
+test "weights make up for rays that crowd at the poles, and lengths don't matter" {
+  expect_open_sky(List.filled_by(40 * 40, i => {
+    (tilt, turn) = ((F64(i / 40) + 0.5) * pi / 40.0, F64(i % 40) * pi / 20.0)
+    direction = vec3(tilt.sin() * turn.cos(), tilt.cos(), tilt.sin() * turn.sin()) * F64(i + 1)
+    Ray { direction: direction.to_f32(), weight: F32(tilt.sin()) }
+  }))
+}
+
+test "rays that can't be used are refused" {
+  expect pair([]) fails :one_sided
+  expect pair(even_rays(64).filter(ray => ray.direction.y > 0.0)) fails :one_sided
+
+  bad = each(F32(0), F32.nan(), F32.infinity())
+  expect pair(even_rays(8) + [Ray { direction: vec3(bad, 0.0, 0.0) }]) fails :bad_ray(8)
+  expect pair([Ray { direction: vec3(1.0, 0.0, 0.0), weight: bad }]) fails :bad_ray(0)
+}
+
+test "a probe that's refused changes nothing" {
+  var grid = pair(even_rays(8))
+  good = List.filled(8, gray(max_light))
+  bad = each(F32(-0.001), F32.nan(), F32.infinity(), 2e30)
+  sample =
+    each(Rgb { ..gray(1.0), r: bad }, Rgb { ..gray(1.0), g: bad }, Rgb { ..gray(1.0), b: bad })
+  expect grid.add(1, good[..7] + [sample]) fails :bad_sample(7)
+  expect grid.add(2, good[..7]) fails :sample_count
+  grid.add(3, good)
+  grid.add(4, good)
+  expect grid.add(5, good) fails :grid_full
+  expect grid.rooms == [3, 4] and grid.readings.size == 2
+}
