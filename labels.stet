@@ -1,0 +1,51 @@
+// Keeps every probe's room label, with no loss. Walls are upright and mostly straight, so most rows
+// of probes have the same labels as some other row, and each different row is kept once.
+
+import ./grid { Room }
+import ./layout { Count }
+
+pub type Labels {
+  pub readonly width: Count,
+  pub readonly kinds: List<List<Room>>,
+  pub readonly kind_of_row: List<u32>,
+}
+  claim every kind in @kinds { kind.size == @width }
+  claim every number in @kind_of_row { number < @kinds.size }
+
+// Takes the labels of whole rows, one after another.
+pub fn Labels.of(rooms: [Room], width: Count) -> Labels {
+  require rooms.size % width == 0
+
+  claim result.width == width and result.kind_of_row.size == rooms.size / width
+  claim every row in 0..rooms.size / width {
+    every x in 0..width { result.get(x, row) == rooms[row * width + x] }
+  }
+
+  var kinds = List<List<Room>>(), kind_of_row = List<u32>()
+  var numbers = Map<List<Room>, u32>()
+  for row in 0..rooms.size / width {
+    invariant kind_of_row.size == row
+    invariant every labels, number in numbers { number < kinds.size and kinds[number] == labels }
+    invariant every done in 0..row {
+      kind_of_row[done] < kinds.size
+        and kinds[kind_of_row[done]] == rooms[done * width..done * width + width]
+    }
+
+    labels = rooms[row * width..row * width + width]
+    if numbers.get(labels) is some(number) {
+      kind_of_row.push(number)
+    } else {
+      numbers[copy labels] = u32(kinds.size)
+      kind_of_row.push(u32(kinds.size))
+      kinds.push(copy labels)
+    }
+  }
+
+  Labels { width, kinds, kind_of_row }
+}
+
+pub inline fn Labels.get(self, x: Size, row: Size) -> Room {
+  require x < @width, row < @kind_of_row.size
+
+  @kinds[@kind_of_row[row]][x]
+}
