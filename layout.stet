@@ -80,8 +80,11 @@ pub fn Layout.probe_count(self) -> Size { @axes[0].count * @axes[1].count * @axe
 internal fn Layout.probe(self, place: Place) -> Size {
   require place[0] < @axes[0].count, place[1] < @axes[1].count, place[2] < @axes[2].count
 
-  place[0] + @axes[0].count * (place[1] + @axes[1].count * place[2])
+  place[0] + @axes[0].count * @row(place)
 }
+
+// Returns the number of the row along x that this place is in.
+internal inline fn Layout.row(self, place: Place) -> Size { place[1] + @axes[1].count * place[2] }
 
 pub fn Layout.position(self, probe: Size) -> Vec3<F32> {
   require probe < @probe_count()

@@ -1,0 +1,40 @@
+import vectors { vec3 }
+
+fn layout_of(counts: [Int; 3]) -> Layout {
+  Layout.new(vec3(0.0, 0.0, 0.0), vec3(1.0, 1.0, 1.0), counts)
+}
+
+test "a brick spans eight steps" {
+  counts = [1, 2, 9, 10, 17, 18].map(probes => brick_count(layout_of([probes, 1, 1])))
+  expect counts == [1, 1, 1, 2, 2, 3]
+
+  layout = layout_of([17, 10, 20])
+  expect brick_count(layout) == 12
+  expect brick_at(layout, [7.9, 0.0, 0.0]) == 0 and brick_at(layout, [8.0, 0.0, 0.0]) == 1
+  expect brick_at(layout, [0.0, 8.5, 8.5]) == 6 and brick_at(layout, [16.0, 9.0, 19.0]) == 11
+}
+
+test "a wall cuts a brick in two, and neighbors share a face" {
+  layout = layout_of([12, 2, 3])
+  labels = Labels.of(List.filled_by(72, probe => if probe % 12 < 3 { 5 } else { 6 }), 12)
+  expect regions_in(layout, labels, 0) == [
+    Region { room: 5, low: [0, 0, 0], shape: [3, 2, 3] },
+    Region { room: 6, low: [3, 0, 0], shape: [6, 2, 3] },
+  ]
+
+  expect regions_in(layout, labels, 1) == [Region { room: 6, low: [8, 0, 0], shape: [4, 2, 3] }]
+}
+
+test "another room's place in a region is filled from the nearest probe of its own" {
+  layout = layout_of([3, 3, 1])
+  rooms: List<Room> = [
+    1, 1, 2,
+    1, 2, 2,
+    2, 2, 2,
+  ]
+
+  regions = regions_in(layout, Labels.of(rooms, 3), 0)
+  expect regions.map(region => region.shape) == [[2, 2, 1], [3, 3, 1]]
+  expect regions[0].sources(layout, rooms) == [0, 1, 3, 1]
+  expect regions[1].sources(layout, rooms) == [4, 2, 2, 4, 4, 5, 6, 7, 8]
+}
