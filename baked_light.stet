@@ -3,9 +3,11 @@
 pub module
 
 import vectors { Vec3 }
+import ./baking
 import ./grid
 import ./harmonics
 import ./layout
+import ./volume
 
 pub type Layout = layout.Layout
 pub type BadLayout = layout.BadLayout
@@ -15,6 +17,8 @@ pub type Ray = grid.Ray
 pub type BadRays = grid.BadRays
 pub type Grid = grid.Grid
 pub type BadProbe = grid.BadProbe
+pub type CannotBake = baking.CannotBake
+pub type Volume = volume.Volume
 
 // The 26 directions along which the error limit is tested, from a cube's center to its faces, edges
 // and corners.
@@ -22,3 +26,6 @@ pub const test_directions: List<Vec3<F32>> = harmonics.test_directions
 
 // Returns rays that are spread evenly over the sphere.
 pub fn even_rays(count: Size) -> List<Ray> { grid.even_rays(count) }
+
+// Compresses a grid that has all of its probes.
+pub fn bake(probes: Grid) -> Volume fails CannotBake { baking.bake(probes) }

@@ -1,0 +1,100 @@
+import baked_light { Grid, Rgb, bake, even_rays }
+import random
+import vectors { Vec3, vec3 }
+import ./scenes { Recipe, Scene, any_direction, gray, point_near, unit_layout }
+
+const up: Vec3<F32> = vec3(0.0, 1.0, 0.0)
+
+test "a dark room stays black beside a sunny one" {
+  // The wall is tried inside a brick, and on each side of the face between two.
+  wall = each(F32(0.5), 3.5, 7.5, 8.5, 10.5)
+  volume = bake(
+    Scene
+      .new(
+        unit_layout([12, 2, 2]),
+        at => if at.x < wall { 1 } else { 2 },
+        (room, _, _) => gray(if room == 1 { 100_000.0 } else { 0.0 }),
+      )
+      .grid()
+  )
+
+  expect volume.light_at(vec3(wall + 0.01, 0.5, 0.5), up) == gray(0.0)
+  expect volume.light_at(vec3(wall - 0.01, 0.5, 0.5), up).r.is_near(100_000.0, 10.0)
+
+  // The real wall may be just beside the sunny probe.
+  expect volume.room_at(vec3(wall - 0.49, 0.5, 0.5)) == 1
+  expect volume.light_in(2, vec3(wall - 0.49, 0.5, 0.5), up) == gray(0.0)
+  expect volume.light_in(3, vec3(wall, 0.5, 0.5), up) is none
+}
+
+test "relighting the other rooms changes nothing in this one" (recipe: Recipe) {
+  var rng = random.new(recipe.seed), scene = recipe.scene()
+  before = bake(scene.grid())
+  room = scene.rooms[rng.below(scene.rooms.size)]
+  for probe, edit samples in scene.samples {
+    if scene.rooms[probe] != room { samples.fill(gray(F32(rng.float()) * 1e6)) }
+  }
+
+  after = bake(scene.grid())
+  for probe in 0..scene.rooms.size {
+    (point, normal) = (point_near(scene.layout, probe, edit rng), any_direction(edit rng))
+    expect after.light_in(room, point, normal) == before.light_in(room, point, normal)
+  }
+}
+
+test "labels come back exactly, and each room has light within a step of it" (recipe: Recipe) {
+  var rng = random.new(recipe.seed)
+  scene = recipe.scene()
+  volume = bake(scene.grid())
+  for probe, room in scene.rooms {
+    expect volume.room_of(probe) == room
+    expect volume.room_at(scene.layout.position(probe)) == room
+
+    point = point_near(scene.layout, probe, edit rng)
+    expect volume.light_in(room, point, up) is not none
+    expect volume.light_in(volume.room_at(point), point, up) == volume.light_at(point, up)
+  }
+}
+
+test "light is blended between the probes of one room" {
+  volume = bake(
+    Scene
+      .new(unit_layout([11, 10, 3]), _ => 0, (_, at, _) => Rgb { r: at.x, g: at.y, b: at.z })
+      .grid()
+  )
+
+  point = vec3(each(F32(0.25), 7.9, 9.5), each(F32(3.3), 8.75), 1.5)
+  light = volume.light_at(point, up)
+  expect (vec3(light.r, light.g, light.b) - point).length() < 1e-3
+}
+
+test "light is a finite number from zero up, whatever is asked" (
+  position: Vec3<F32>,
+  normal: Vec3<F32>,
+) {
+  // A single ray as bright or as faint as can be overshoots the most.
+  level = each(F32(1e30), 1.0, 1e-44)
+  volume = bake(
+    Scene
+      .new(
+        unit_layout([2, 2, 2]),
+        at => if at.x + at.y + at.z > 1.5 { 1 } else { 0 },
+        (_, at, ray) => gray(if ray.z > 0.9 and at.x == 0.0 { level } else { 0.0 }),
+      )
+      .grid()
+  )
+
+  odd = [F32.nan(), F32.infinity(), F32.min_value(), 1e-20].map(n => vec3(n, -n, n))
+  for point in odd + [position] {
+    for facing in odd + baked_light.test_directions + [normal] {
+      light = volume.light_at(point, facing)
+      expect [light.r, light.g, light.b].all(color => color >= 0.0 and color.is_finite())
+    }
+  }
+}
+
+test "a grid that isn't full can't be baked" {
+  var grid = Grid.new(unit_layout([2, 2, 1]), even_rays(8))
+  grid.add(0, List.filled(8, gray(1.0)))
+  expect bake(grid) fails :missing_probes(3)
+}

@@ -1,0 +1,68 @@
+// A baked model, and the lookups in it.
+
+import vectors { Vec3 }
+import ./bricks { brick_at }
+import ./grid { Room }
+import ./harmonics { Rgb, patterns_toward }
+import ./labels { Labels }
+import ./layout { Coordinates, Layout, nearest_place }
+import ./patch { Patch }
+
+// Each brick has a patch for each of its regions, in the same order.
+pub type Volume {
+  pub readonly layout: Layout,
+  internal readonly labels: Labels,
+  internal readonly bricks: List<List<Patch>>,
+}
+
+internal fn Volume.of(
+  layout: Layout,
+  take labels: Labels,
+  take bricks: List<List<Patch>>,
+) -> Volume {
+  Volume { layout, labels, bricks }
+}
+
+// Returns the label that this probe was added with.
+pub fn Volume.room_of(self, probe: Size) -> Room {
+  require probe < @layout.probe_count()
+
+  @labels.get(probe % @labels.width, probe / @labels.width)
+}
+
+// Returns the room of the probe that's nearest to a position.
+pub fn Volume.room_at(self, position: Vec3<F32>) -> Room {
+  @nearest_room(@layout.coordinates(position))
+}
+
+// Returns the diffuse light on a surface in this room that faces along `normal`, which can have any
+// length. Only that room's probes are used, even if the position is past its wall. The result is
+// none if the position's brick has none of them, so never if one of the eight around it is one.
+pub simd fn Volume.light_in(self, room: Room, position: Vec3<F32>, normal: Vec3<F32>) -> Rgb? {
+  claim if result is some(light) { light.r >= 0.0 and light.g >= 0.0 and light.b >= 0.0 }
+
+  at = @layout.coordinates(position)
+  patch = try @patch_at(room, at)
+  patch.light(at, patterns_toward(normal))
+}
+
+// Like light_in, for the room of the nearest probe. A wall is seldom just halfway between two
+// probes, so for a surface on or beside one, name its room with light_in.
+pub simd fn Volume.light_at(self, position: Vec3<F32>, normal: Vec3<F32>) -> Rgb {
+  claim result.r >= 0.0 and result.g >= 0.0 and result.b >= 0.0
+
+  at = @layout.coordinates(position)
+  patch = @patch_at(@nearest_room(at), at) else panic("a point's nearest probe is in its brick")
+  patch.light(at, patterns_toward(normal))
+}
+
+inline fn Volume.nearest_room(self, at: Coordinates) -> Room {
+  place = nearest_place(at)
+  @labels.get(place[0], @layout.row(place))
+}
+
+inline fn Volume.patch_at(self, room: Room, at: Coordinates) -> read Patch? {
+  claim if result is some(patch) { patch.room == room }
+
+  @bricks[brick_at(@layout, at)].first_where(patch => patch.room == room)
+}
