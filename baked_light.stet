@@ -7,6 +7,7 @@ import ./baking
 import ./grid
 import ./harmonics
 import ./layout
+import ./limit
 import ./volume
 
 pub type Layout = layout.Layout
@@ -17,6 +18,7 @@ pub type Ray = grid.Ray
 pub type BadRays = grid.BadRays
 pub type Grid = grid.Grid
 pub type BadProbe = grid.BadProbe
+pub type Limit = limit.Limit
 pub type CannotBake = baking.CannotBake
 pub type Volume = volume.Volume
 
@@ -27,5 +29,8 @@ pub const test_directions: List<Vec3<F32>> = harmonics.test_directions
 // Returns rays that are spread evenly over the sphere.
 pub fn even_rays(count: Size) -> List<Ray> { grid.even_rays(count) }
 
-// Compresses a grid that has all of its probes.
-pub fn bake(probes: Grid) -> Volume fails CannotBake { baking.bake(probes) }
+// Compresses a grid that has all of its probes. A brick is thinned only where every original probe
+// stays within the limit, along each test direction.
+pub fn bake(probes: Grid, allowed: Limit) -> Volume fails CannotBake {
+  baking.bake(probes, allowed)
+}

@@ -82,7 +82,7 @@ fn Region.grow_to(edit self, place: Place) {
 }
 
 // Returns the number of the nth probe in the region's box.
-fn Region.probe(self, layout: Layout, n: Size) -> Size {
+pub fn Region.probe(self, layout: Layout, n: Size) -> Size {
   offset = offset_in(@shape, n)
   layout.probe([@low[0] + offset[0], @low[1] + offset[1], @low[2] + offset[2]])
 }

@@ -5,7 +5,12 @@ import ./layout { Coordinates, limited }
 
 // With the region's own shape, each node is at a probe. Along an axis with just one node, that node
 // is in the middle and the light is the same all the way.
-pub type Lattice { pub readonly shape: Shape, low: Coordinates, nodes_per_step: [F32; 3] }
+pub type Lattice {
+  pub readonly shape: Shape,
+  pub readonly is_coarse: Bool,
+  low: Coordinates,
+  nodes_per_step: [F32; 3],
+}
 
 pub fn Lattice.new(region: Region, shape: Shape) -> Lattice {
   claim result.shape == shape
@@ -17,7 +22,7 @@ pub fn Lattice.new(region: Region, shape: Shape) -> Lattice {
     if steps > 0 { nodes_per_step[axis] = F32(shape[axis] - 1) / F32(steps) }
   }
 
-  Lattice { shape, low, nodes_per_step }
+  Lattice { shape, is_coarse: shape != region.shape, low, nodes_per_step }
 }
 
 // Returns where each of that lattice's nodes is.

@@ -56,6 +56,20 @@ pub simd fn Volume.light_at(self, position: Vec3<F32>, normal: Vec3<F32>) -> Rgb
   patch.light(at, patterns_toward(normal))
 }
 
+// Whether this probe's room was thinned in the brick that its position is in.
+pub fn Volume.is_coarse(self, probe: Size) -> Bool {
+  require probe < @layout.probe_count()
+
+  at = @layout.coordinates(@layout.position(probe))
+  patch = @patch_at(@room_of(probe), at) else panic("a probe is in its position's brick")
+  patch.lattice.is_coarse
+}
+
+// Returns how many sets of harmonics are stored, at 32 bytes each.
+pub fn Volume.node_count(self) -> Size {
+  @bricks.sum(patches => patches.sum(patch => patch.nodes.size))
+}
+
 inline fn Volume.nearest_room(self, at: Coordinates) -> Room {
   place = nearest_place(at)
   @labels.get(place[0], @layout.row(place))

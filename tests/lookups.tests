@@ -1,22 +1,21 @@
-import baked_light { Grid, Rgb, bake, even_rays }
+import baked_light { Grid, Limit, Rgb, bake, even_rays }
 import random
 import vectors { Vec3, vec3 }
 import ./scenes { Recipe, Scene, any_direction, gray, point_near, unit_layout }
 
 const up: Vec3<F32> = vec3(0.0, 1.0, 0.0)
+const limit = Limit { absolute: 0.02, relative: 0.03 }
 
 test "a dark room stays black beside a sunny one" {
   // The wall is tried inside a brick, and on each side of the face between two.
   wall = each(F32(0.5), 3.5, 7.5, 8.5, 10.5)
-  volume = bake(
-    Scene
-      .new(
-        unit_layout([12, 2, 2]),
-        at => if at.x < wall { 1 } else { 2 },
-        (room, _, _) => gray(if room == 1 { 100_000.0 } else { 0.0 }),
-      )
-      .grid()
+  scene = Scene.new(
+    unit_layout([12, 2, 2]),
+    at => if at.x < wall { 1 } else { 2 },
+    (room, _, _) => gray(if room == 1 { 100_000.0 } else { 0.0 }),
   )
+
+  volume = bake(scene.grid(), limit)
 
   expect volume.light_at(vec3(wall + 0.01, 0.5, 0.5), up) == gray(0.0)
   expect volume.light_at(vec3(wall - 0.01, 0.5, 0.5), up).r.is_near(100_000.0, 10.0)
@@ -29,13 +28,13 @@ test "a dark room stays black beside a sunny one" {
 
 test "relighting the other rooms changes nothing in this one" (recipe: Recipe) {
   var rng = random.new(recipe.seed), scene = recipe.scene()
-  before = bake(scene.grid())
+  before = bake(scene.grid(), limit)
   room = scene.rooms[rng.below(scene.rooms.size)]
   for probe, edit samples in scene.samples {
     if scene.rooms[probe] != room { samples.fill(gray(F32(rng.float()) * 1e6)) }
   }
 
-  after = bake(scene.grid())
+  after = bake(scene.grid(), limit)
   for probe in 0..scene.rooms.size {
     (point, normal) = (point_near(scene.layout, probe, edit rng), any_direction(edit rng))
     expect after.light_in(room, point, normal) == before.light_in(room, point, normal)
@@ -45,7 +44,7 @@ test "relighting the other rooms changes nothing in this one" (recipe: Recipe) {
 test "labels come back exactly, and each room has light within a step of it" (recipe: Recipe) {
   var rng = random.new(recipe.seed)
   scene = recipe.scene()
-  volume = bake(scene.grid())
+  volume = bake(scene.grid(), limit)
   for probe, room in scene.rooms {
     expect volume.room_of(probe) == room
     expect volume.room_at(scene.layout.position(probe)) == room
@@ -57,11 +56,10 @@ test "labels come back exactly, and each room has light within a step of it" (re
 }
 
 test "light is blended between the probes of one room" {
-  volume = bake(
-    Scene
-      .new(unit_layout([11, 10, 3]), _ => 0, (_, at, _) => Rgb { r: at.x, g: at.y, b: at.z })
-      .grid()
-  )
+  scene =
+    Scene.new(unit_layout([11, 10, 3]), _ => 0, (_, at, _) => Rgb { r: at.x, g: at.y, b: at.z })
+
+  volume = bake(scene.grid(), limit)
 
   point = vec3(each(F32(0.25), 7.9, 9.5), each(F32(3.3), 8.75), 1.5)
   light = volume.light_at(point, up)
@@ -74,15 +72,13 @@ test "light is a finite number from zero up, whatever is asked" (
 ) {
   // A single ray as bright or as faint as can be overshoots the most.
   level = each(F32(1e30), 1.0, 1e-44)
-  volume = bake(
-    Scene
-      .new(
-        unit_layout([2, 2, 2]),
-        at => if at.x + at.y + at.z > 1.5 { 1 } else { 0 },
-        (_, at, ray) => gray(if ray.z > 0.9 and at.x == 0.0 { level } else { 0.0 }),
-      )
-      .grid()
+  scene = Scene.new(
+    unit_layout([2, 2, 2]),
+    at => if at.x + at.y + at.z > 1.5 { 1 } else { 0 },
+    (_, at, ray) => gray(if ray.z > 0.9 and at.x == 0.0 { level } else { 0.0 }),
   )
+
+  volume = bake(scene.grid(), limit)
 
   odd = [F32.nan(), F32.infinity(), F32.min_value(), 1e-20].map(n => vec3(n, -n, n))
   for point in odd + [position] {
@@ -96,5 +92,5 @@ test "light is a finite number from zero up, whatever is asked" (
 test "a grid that isn't full can't be baked" {
   var grid = Grid.new(unit_layout([2, 2, 1]), even_rays(8))
   grid.add(0, List.filled(8, gray(1.0)))
-  expect bake(grid) fails :missing_probes(3)
+  expect bake(grid, limit) fails :missing_probes(3)
 }

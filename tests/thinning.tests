@@ -1,0 +1,92 @@
+import baked_light { Limit, Volume, bake, test_directions }
+import vectors { Vec3, vec3 }
+import ./scenes { Recipe, Scene, gray, unit_layout }
+
+// The plain model: the mean of a probe's samples, each weighted by how squarely it hits the
+// surface.
+fn original_light(scene: Scene, probe: Size, normal: Vec3<F32>) -> Vec3<F64> {
+  var sum = vec3(0.0, 0.0, 0.0), total = 0.0
+  for i, sample in scene.samples[probe] {
+    cosine = max(scene.rays[i].direction.to_f64().dot(normal.to_f64()), 0.0)
+    sum += vec3(sample.r, sample.g, sample.b).to_f64() * cosine
+    total += cosine
+  }
+
+  sum / total
+}
+
+fn expect_within(limit: Limit, scene: Scene, volume: Volume, probe: Size) {
+  for normal in test_directions {
+    light = volume.light_at(scene.layout.position(probe), normal)
+    exact = original_light(scene, probe, normal)
+    for (found, original) in [(light.r, exact.x), (light.g, exact.y), (light.b, exact.z)] {
+      // The package keeps the original in 32-bit floats, which accounts for the millionth.
+      allowed = F64(limit.absolute) + (F64(limit.relative) + 1e-6) * original
+      expect (F64(found) - original).abs() <= allowed
+    }
+  }
+}
+
+fn brick(light: fn(Vec3<F32>) -> F32) -> Scene {
+  Scene.new(unit_layout([9, 9, 9]), _ => 0, (_, at, _) => gray(light(at)))
+}
+
+test "every probe of a coarse brick is within the limit" (
+  recipe: Recipe,
+  absolute: u8,
+  relative: u8,
+) {
+  limit = Limit { absolute: F32(absolute) / 500.0, relative: F32(relative) / 1000.0 }
+  scene = recipe.scene()
+  volume = bake(scene.grid(), limit)
+  for probe in 0..scene.rooms.size {
+    if volume.is_coarse(probe) { expect_within(limit, scene, volume, probe) }
+  }
+}
+
+test "a brick keeps just the detail that each axis needs" {
+  limit = Limit { absolute: 0.01 }
+  expect bake(brick(_ => 1.0).grid(), limit).node_count() == 1
+  expect bake(brick(at => at.y).grid(), limit).node_count() == 2
+  expect bake(brick(at => at.x + (at.z - 4.0).abs()).grid(), limit).node_count() == 2 * 3
+  expect bake(brick(at => at.x * at.x + at.y).grid(), limit).node_count() == 9 * 2
+}
+
+test "one bright probe is never thinned away" {
+  hot = each(vec3(0.0, 0.0, 0.0), vec3(3.0, 5.0, 1.0), vec3(8.0, 8.0, 8.0)).to_f32()
+  scene = brick(at => if at == hot { 1.11 } else { 1.0 })
+  limit = Limit { absolute: 0.1 }
+  volume = bake(scene.grid(), limit)
+  expect volume.node_count() > 1
+  for probe in 0..729 { expect_within(limit, scene, volume, probe) }
+  expect bake(scene.grid(), Limit { absolute: 0.12 }).node_count() == 1
+}
+
+test "a wall doesn't stop the even rooms on each side from being thinned" {
+  slant = each(F32(0), 1.0)
+  scene = Scene.new(
+    unit_layout([9, 9, 9]),
+    at => if at.x + slant * at.z < 5.5 { 1 } else { 2 },
+    (room, _, _) => gray(if room == 1 { 1000.0 } else { 1.0 }),
+  )
+
+  limit = Limit { relative: 0.001 }
+  volume = bake(scene.grid(), limit)
+  expect volume.node_count() == 2
+  for probe in 0..729 {
+    expect volume.is_coarse(probe)
+    expect_within(limit, scene, volume, probe)
+  }
+}
+
+test "a brick keeps full detail if harmonics alone miss the limit" {
+  beam = Scene.new(unit_layout([3, 3, 3]), _ => 0, (_, _, ray) => gray(F32(Int(ray.z > 0.9))))
+  volume = bake(beam.grid(), Limit { absolute: 0.001 })
+  expect volume.node_count() == 27 and not volume.is_coarse(0)
+}
+
+test "a limit that makes no sense is refused" {
+  grid = Scene.new(unit_layout([1, 1, 1]), _ => 0, (_, _, _) => gray(1.0)).grid()
+  bad = each(F32(-0.1), F32.nan(), F32.infinity())
+  expect bake(grid, each(Limit { absolute: bad }, Limit { relative: bad })) fails :bad_limit
+}
