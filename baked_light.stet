@@ -3,6 +3,7 @@
 pub module
 
 import vectors { Vec3 }
+import ./auditing
 import ./baking
 import ./grid
 import ./harmonics
@@ -21,6 +22,7 @@ pub type BadProbe = grid.BadProbe
 pub type Limit = limit.Limit
 pub type CannotBake = baking.CannotBake
 pub type Volume = volume.Volume
+pub type Audit = auditing.Audit
 
 // The 26 directions along which the error limit is tested, from a cube's center to its faces, edges
 // and corners.
@@ -33,4 +35,11 @@ pub fn even_rays(count: Size) -> List<Ray> { grid.even_rays(count) }
 // stays within the limit, along each test direction.
 pub fn bake(probes: Grid, allowed: Limit) -> Volume fails CannotBake {
   baking.bake(probes, allowed)
+}
+
+// Compares a volume with the grid that it was baked from.
+pub fn audit(probes: Grid, baked: Volume, allowed: Limit) -> Audit {
+  require probes.layout == baked.layout
+
+  auditing.audit(probes, baked, allowed)
 }

@@ -18,10 +18,13 @@ internal fn Limit.allows(self, baked: Harmonics, original: Readings) -> Bool {
   for facing, toward in test_patterns {
     light = baked.light(toward)
     for color, value in [light.r, light.g, light.b] {
-      reading = original[color][facing]
-      if not ((value - reading).abs() <= @absolute + @relative * reading) { return false }
+      if not @allows_value(value, original[color][facing]) { return false }
     }
   }
 
   true
+}
+
+internal fn Limit.allows_value(self, baked: F32, original: F32) -> Bool {
+  (baked - original).abs() <= @absolute + @relative * original
 }

@@ -1,4 +1,4 @@
-import baked_light { Limit, Volume, bake, test_directions }
+import baked_light { Limit, Volume, audit, bake, test_directions }
 import vectors { Vec3, vec3 }
 import ./scenes { Recipe, Scene, gray, unit_layout }
 
@@ -89,4 +89,21 @@ test "a limit that makes no sense is refused" {
   grid = Scene.new(unit_layout([1, 1, 1]), _ => 0, (_, _, _) => gray(1.0)).grid()
   bad = each(F32(-0.1), F32.nan(), F32.infinity())
   expect bake(grid, each(Limit { absolute: bad }, Limit { relative: bad })) fails :bad_limit
+}
+
+test "an audit finds the worst error, and counts the probes that are over a limit" {
+  grid = brick(at => if at == vec3(3.0, 5.0, 1.0) { 1.1 } else { 1.0 }).grid()
+  volume = bake(grid, Limit { absolute: 0.2 })
+  found = audit(grid, volume, Limit { absolute: 0.2 })
+  expect found.coarse_probes == 729 and found.probes_over_limit == 0
+  expect (found.worst_error - 0.1).abs() < 1e-4
+  expect audit(grid, volume, Limit { absolute: 0.05 }).probes_over_limit == 1
+}
+
+test "thinning puts no more probes over the limit than full detail does" (recipe: Recipe) {
+  grid = recipe.scene().grid()
+  limit = Limit { absolute: 0.03, relative: 0.02 }
+  thinned = audit(grid, bake(grid, limit), limit)
+  expect thinned.probes_over_limit <= audit(grid, bake(grid, Limit {}), limit).probes_over_limit
+  expect thinned.probes_over_limit + thinned.coarse_probes <= grid.layout.probe_count()
 }
