@@ -9,6 +9,7 @@ import ./grid
 import ./harmonics
 import ./layout
 import ./limit
+import ./saving
 import ./volume
 
 pub type Layout = layout.Layout
@@ -23,6 +24,7 @@ pub type Limit = limit.Limit
 pub type CannotBake = baking.CannotBake
 pub type Volume = volume.Volume
 pub type Audit = auditing.Audit
+pub type BadVolume = saving.BadVolume
 
 // The 26 directions along which the error limit is tested, from a cube's center to its faces, edges
 // and corners.
@@ -43,3 +45,8 @@ pub fn audit(probes: Grid, baked: Volume, allowed: Limit) -> Audit {
 
   auditing.audit(probes, baked, allowed)
 }
+
+// Returns a volume's bytes, which are the same on every machine.
+pub fn encode(baked: Volume) -> List<u8> { saving.encode(baked) }
+
+pub fn decode(bytes: [u8]) -> Volume fails BadVolume { saving.decode(bytes) }

@@ -44,6 +44,17 @@ pub fn Labels.of(rooms: [Room], width: Count) -> Labels {
   Labels { width, kinds, kind_of_row }
 }
 
+// Returns none if the parts don't fit together.
+pub fn Labels.from_parts(
+  width: Count,
+  take kinds: List<List<Room>>,
+  take kind_of_row: List<u32>,
+) -> Labels? {
+  if kinds.any(kind => kind.size != width) { return none }
+  if kind_of_row.any(number => number >= kinds.size) { return none }
+  Labels { width, kinds, kind_of_row }
+}
+
 pub inline fn Labels.get(self, x: Size, row: Size) -> Room {
   require x < @width, row < @kind_of_row.size
 

@@ -1,0 +1,156 @@
+// Saves a volume as bytes, and loads one. Numbers are little-endian.
+//
+//   "BLV1"
+//   for x, y and z   the origin (F32), the spacing (F32) and the number of probes (u16)
+//   u32              how many different rows of labels there are
+//   for each         its labels along x (u16 each)
+//   for each row     which of those it has (u32)
+//   for each patch   its nodes along x, y and z (a byte each), its unit (F32), and then its nodes,
+//                    each of which is 4 levels (u16) and 24 patterns (i8)
+//   u32              the CRC-32 of all that came before
+//
+// The patches are in order of brick and then of region. Their rooms and boxes aren't saved, but
+// worked out from the labels, so no file can give a room a patch that disagrees with them.
+
+import arrays
+import crc { crc32 }
+import cursor { Cursor }
+import vectors { vec3 }
+import ./bricks { Region, Shape, brick_count, regions_in, volume_of }
+import ./grid { Room, max_light }
+import ./harmonics { pattern_count }
+import ./labels { Labels }
+import ./lattice { Lattice }
+import ./layout { Layout }
+import ./patch { Node, Patch }
+import ./volume { Volume }
+
+const magic = "BLV1"
+const node_size = 32
+
+// `:damaged` means that the checksum is wrong, as when a file is cut short. `:invalid` means that
+// it's right, but what it covers isn't a volume.
+pub type BadVolume = not_a_volume | damaged | invalid
+
+BadVolume is Shown {
+  fn text(self) -> Text {
+    match self {
+      :not_a_volume => "the data isn't a light volume in this version's format"
+      :damaged => "the light volume is damaged or incomplete"
+      :invalid => "the light volume's contents are impossible"
+    }
+  }
+}
+
+pub fn encode(volume: Volume) -> List<u8> {
+  var out = copy magic.bytes
+  for axis in volume.layout.axes {
+    out.put_le32(axis.origin.bits())
+    out.put_le32(axis.spacing.bits())
+    out.put_le16(u16(axis.count))
+  }
+
+  out.put_le32(u32(volume.labels.kinds.size))
+  for kind in volume.labels.kinds {
+    for room in kind { out.put_le16(room) }
+  }
+
+  for number in volume.labels.kind_of_row { out.put_le32(number) }
+  for patches in volume.bricks {
+    for patch in patches { put_patch(edit out, patch) }
+  }
+
+  out.put_le32(crc32(0, out))
+  out
+}
+
+fn put_patch(edit out: List<u8>, patch: Patch) {
+  for side in patch.lattice.shape { out.push(u8(side)) }
+  out.put_le32(patch.unit.bits())
+  for node in patch.nodes {
+    for level in node.levels { out.put_le16(level) }
+    for patterns in node.patterns {
+      out.extend(arrays.map(patterns, pattern => u8.wrap(pattern)))
+    }
+  }
+}
+
+pub fn decode(bytes: [u8]) -> Volume fails BadVolume {
+  if not bytes.starts_with(magic) { fail :not_a_volume }
+  end = bytes.size - 4
+  if end < magic.size or crc32(0, bytes[..end]) != bytes.load_le32(end) { fail :damaged }
+
+  var input = cursor.new(bytes[magic.size..end])
+  volume = read_volume(edit input) catch _ { fail :invalid }
+  if not input.is_at_end() { fail :invalid }
+  volume
+}
+
+// No list is made until its bytes have been read, so a short file can't ask for much memory.
+fn read_volume(edit input: Cursor) -> Volume {
+  layout = read_layout(edit input)
+  labels = read_labels(edit input, layout)
+  var bricks = List<List<Patch>>()
+  for brick in 0..brick_count(layout) {
+    bricks.push(regions_in(layout, labels, brick).map(region => read_patch(edit input, region)))
+  }
+
+  Volume.of(layout, labels, bricks)
+}
+
+fn read_layout(edit input: Cursor) -> Layout {
+  var origin = [F32(0); 3], spacing = [F32(0); 3], counts = [0; 3]
+  for axis in 0..3 {
+    origin[axis] = F32.from_bits(input.le32())
+    spacing[axis] = F32.from_bits(input.le32())
+    counts[axis] = input.le16()
+  }
+
+  Layout.new(
+    vec3(origin[0], origin[1], origin[2]),
+    vec3(spacing[0], spacing[1], spacing[2]),
+    counts,
+  )
+}
+
+fn read_labels(edit input: Cursor, layout: Layout) -> Labels {
+  [x, y, z] = layout.axes
+  var kinds = List<List<Room>>()
+  for _ in 0..input.le32() {
+    row = input.bytes(2 * x.count)
+    kinds.push(List.filled_by(x.count, i => row.load_le16(2 * i)))
+  }
+
+  numbers = input.bytes(4 * y.count * z.count)
+  kind_of_row = List.filled_by(y.count * z.count, row => numbers.load_le32(4 * row))
+  Labels.from_parts(x.count, kinds, kind_of_row) else fail BadVolume.invalid
+}
+
+fn read_patch(edit input: Cursor, region: Region) -> Patch {
+  var shape: Shape = [1; 3]
+  for axis in 0..3 {
+    side = input.u8()
+    if not (1 <= side <= region.shape[axis]) { fail BadVolume.invalid }
+    shape[axis] = side
+  }
+
+  unit = F32.from_bits(input.le32())
+  if not (0.0 < unit <= max_light) { fail BadVolume.invalid }
+  bytes = input.bytes(node_size * volume_of(shape))
+  nodes = List.filled_by(volume_of(shape), n => read_node(bytes[n * node_size..][..node_size]))
+  Patch { room: region.room, unit, lattice: Lattice.new(region, shape), nodes }
+}
+
+fn read_node(bytes: [u8]) -> Node {
+  require bytes.size == node_size
+
+  var node = Node { levels: [0; 4], patterns: [[0; pattern_count]; 3] }
+  for k in 0..4 { node.levels[k] = bytes.load_le16(2 * k) }
+  for color in 0..3 {
+    for k in 0..pattern_count {
+      node.patterns[color][k] = i8.wrap(bytes[8 + color * pattern_count + k])
+    }
+  }
+
+  node
+}

@@ -1,0 +1,95 @@
+import baked_light { Limit, Rgb, bake, decode, encode }
+import codec
+import crc { crc32 }
+import random
+import vectors { vec3 }
+import ./scenes { Recipe, Scene, any_direction, gray, point_near, unit_layout }
+
+const limit = Limit { absolute: 0.02, relative: 0.03 }
+
+fn sealed(body: [u8]) -> List<u8> { concat([body, crc32(0, body).le_bytes()]) }
+
+// Two bricks, three rooms, and both coarse and full patches.
+fn sample_file() -> List<u8> {
+  scene = Scene.new(
+    unit_layout([10, 2, 1]),
+    at => if at.x + at.y < 2.0 { 1 } else if at.x < 9.0 { 2 } else { 3 },
+    (room, at, ray) => gray(if room == 3 { at.y + ray.x + 1.0 } else { 1.0 }),
+  )
+
+  encode(bake(scene.grid(), limit))
+}
+
+// Two probes in rooms 7 and 258, written by hand from the format's description.
+fn handwritten_body() -> List<u8> {
+  parts = [
+    "424c5631",
+    "00000000 0000803f 0200  00000000 0000803f 0100  00000000 0000803f 0100",
+    "01000000  0700 0201  00000000",
+    "010101 0000003f  0200 0400 0600 0000  0000000000000000 0000000000000000 0000000000000000",
+    "010101 0000803f  c800 c800 c800 7f00  0a00000000000000 f600000000000000 0005000000000000",
+  ]
+
+  codec.from_hex(parts.join("").replace(" ", "")) else panic("not hex")
+}
+
+test "the format, worked by hand" {
+  file = sealed(handwritten_body())
+  volume = decode(file)
+  expect volume.room_of(0) == 7 and volume.room_of(1) == 258
+  expect volume.light_at(vec3(0.0, 0.0, 0.0), vec3(1.0, 0.0, 0.0)) == Rgb { r: 1.0, g: 2.0, b: 3.0 }
+  light = volume.light_at(vec3(1.0, 0.0, 0.0), vec3(1.0, 0.0, 0.0))
+  expect (vec3(light.r, light.g, light.b).to_f64() - vec3(210.0, 190.0, 200.0)).length() < 1e-3
+  expect encode(volume) == file
+}
+
+test "a loaded volume gives the same answers" (recipe: Recipe) {
+  var rng = random.new(recipe.seed)
+  scene = recipe.scene()
+  baked = bake(scene.grid(), limit)
+  loaded = decode(encode(baked))
+  expect loaded.layout == scene.layout
+  for probe, room in scene.rooms {
+    expect loaded.room_of(probe) == room and loaded.is_coarse(probe) == baked.is_coarse(probe)
+    (point, normal) = (point_near(scene.layout, probe, edit rng), any_direction(edit rng))
+    expect loaded.light_in(room, point, normal) == baked.light_in(room, point, normal)
+  }
+}
+
+test "a file that's cut short or changed anywhere is refused" {
+  file = sample_file()
+  expect decode(file[..3]) fails :not_a_volume
+  expect decode("BLV2 and so on") fails :not_a_volume
+  for at in 4..file.size {
+    expect decode(file[..at]) fails :damaged
+    var changed = copy file
+    changed[at] ^= 1
+    expect decode(changed) fails :damaged
+  }
+}
+
+test "impossible contents are refused, even with the right checksum" {
+  body = handwritten_body()
+  expect decode(sealed(body + [0])) fails :invalid
+  for size in 4..body.size { expect decode(sealed(body[..size])) fails :invalid }
+
+  // No probes, a negative spacing, billions of rows, a missing row, no nodes, and a negative unit.
+  for (at, byte) in [(12, 0), (11, 0xbf), (37, 0xff), (42, 1), (46, 0), (52, 0xbf)] {
+    var changed = copy body
+    changed[at] = u8(byte)
+    expect decode(sealed(changed)) fails :invalid
+  }
+}
+
+test "whatever is accepted is safe to look up" (changes: List<(u16, u8)>) {
+  var body = sample_file()
+  body.truncate(body.size - 4)
+  for (at, byte) in changes.first_items(3) { body[at % body.size] = byte }
+  volume = decode(sealed(body)) catch _ { return }
+  for probe in 0..volume.layout.probe_count() {
+    position = volume.layout.position(probe)
+    expect volume.room_at(position) == volume.room_of(probe)
+    light = volume.light_at(position, vec3(1.0, -2.0, 0.5))
+    expect [light.r, light.g, light.b].all(color => color >= 0.0 and color.is_finite())
+  }
+}
