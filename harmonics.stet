@@ -30,8 +30,26 @@ pub inline fn patterns_toward(normal: Vec3<F32>) -> Patterns {
   if not (F32.smallest_normal() <= squared <= F32.max_value()) { return [0.0; pattern_count] }
   scale = 1.0 / squared.sqrt()
   (x, y, z) = (normal.x * scale, normal.y * scale, normal.z * scale)
-  [x, y, z, 2.0 * x * y, 2.0 * y * z, 2.0 * z * x, x * x - y * y, 1.5 * z * z - 0.5]
+  var patterns = [F32(0); pattern_count]
+  for k in 0..pattern_count {
+    left = left_x[k] * x + left_y[k] * y + left_z[k] * z
+    right = right_x[k] * x + right_y[k] * y + (right_z[k] * z + right_one[k])
+    patterns[k] = left * right + offset[k]
+  }
+
+  patterns
 }
+
+// The patterns are x, y, z, 2xy, 2yz, 2zx, (x + y)(x - y) and 1.5zz - 0.5. Each is written as a
+// product of two sums, so that all eight can be worked out in one vector.
+const left_x: Patterns = [1.0, 0.0, 0.0, 2.0, 0.0, 0.0, 1.0, 0.0]
+const left_y: Patterns = [0.0, 1.0, 0.0, 0.0, 2.0, 0.0, 1.0, 0.0]
+const left_z: Patterns = [0.0, 0.0, 1.0, 0.0, 0.0, 2.0, 0.0, 1.5]
+const right_x: Patterns = [0.0, 0.0, 0.0, 0.0, 0.0, 1.0, 1.0, 0.0]
+const right_y: Patterns = [0.0, 0.0, 0.0, 1.0, 0.0, 0.0, -1.0, 0.0]
+const right_z: Patterns = [0.0, 0.0, 0.0, 0.0, 1.0, 0.0, 0.0, 1.0]
+const right_one: Patterns = [1.0, 1.0, 1.0, 0.0, 0.0, 0.0, 0.0, 0.0]
+const offset: Patterns = [0.0, 0.0, 0.0, 0.0, 0.0, 0.0, 0.0, -0.5]
 
 // Returns the harmonics that are closest to the readings.
 pub fn Harmonics.fit(readings: Readings) -> Harmonics {
@@ -57,9 +75,9 @@ pub inline fn Harmonics.light(self, toward: Patterns) -> Rgb {
 inline fn Harmonics.color(self, color: Int, toward: Patterns) -> F32 {
   var terms = [F32(0); pattern_count]
   for k in 0..pattern_count { terms[k] = @patterns[color][k] * toward[k] }
-  even = (terms[0] + terms[4]) + (terms[2] + terms[6])
-  odd = (terms[1] + terms[5]) + (terms[3] + terms[7])
-  light = @average[color] + (even + odd)
+  var halves = [F32(0); 4]
+  for k in 0..4 { halves[k] = terms[k] + terms[k + 4] }
+  light = @average[color] + ((halves[0] + halves[2]) + (halves[1] + halves[3]))
 
   // Smooth patterns overshoot, and dip below zero on the side away from a strong light.
   if light > 0.0 { light } else { 0.0 }
