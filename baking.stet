@@ -1,6 +1,6 @@
 // Turns a grid of probes into a volume.
 
-import ./bricks { Region, Shape, Side, brick_count, regions_in, volume_of }
+import ./bricks { Region, Shape, Side, Tiling, regions_in, volume_of }
 import ./grid { Grid }
 import ./harmonics { Harmonics, pattern_count }
 import ./labels { Labels }
@@ -27,8 +27,8 @@ pub fn bake(grid: Grid, limit: Limit) -> Volume fails CannotBake {
     fail :missing_probes(layout.probe_count() - grid.rooms.size)
   }
 
-  labels = Labels.of(grid.rooms, layout.axes[0].count)
-  bricks = List.filled_by(brick_count(layout), brick => {
+  labels = Labels.of(grid.rooms, layout.counts[0])
+  bricks = List.filled_by(Tiling.of(layout).brick_count(), brick => {
     regions_in(layout, labels, brick).map(region => bake_region(grid, region, limit))
   })
 

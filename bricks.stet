@@ -3,11 +3,13 @@
 // A brick is 8 steps along each side, or less at the grid's far ends. Neighbors share the probes on
 // the face between them, so the eight probes around any point are all in that point's brick.
 
+import arrays
 import ./grid { Room }
 import ./labels { Labels }
 import ./layout { Coordinates, Count, Layout, Place, max_count }
 
-const brick_steps = 8
+const brick_bits = 3
+const brick_steps = 1 << brick_bits
 
 // How many probes or nodes a part of a brick has along one axis.
 pub type Side = Int where 1 <= it <= brick_steps + 1
@@ -26,31 +28,34 @@ pub fn offset_in(shape: Shape, n: Size) -> Place {
   [n % shape[0], n / shape[0] % shape[1], n / shape[0] / shape[1]]
 }
 
-inline fn bricks_along(probes: Count) -> Count { max(probes - 2, 0) / brick_steps + 1 }
+fn bricks_along(probes: Count) -> Count { max(probes - 2, 0) / brick_steps + 1 }
 
-pub fn brick_count(layout: Layout) -> Size {
-  [x, y, z] = layout.axes
-  bricks_along(x.count) * bricks_along(y.count) * bricks_along(z.count)
+// How many bricks a grid has. They're numbered in the same order as probes.
+pub type Tiling { counts: [Count; 3], last: [i32; 4] }
+
+pub fn Tiling.of(layout: Layout) -> Tiling {
+  [x, y, z] = arrays.map(layout.counts, bricks_along)
+  Tiling { counts: [x, y, z], last: [i32(x - 1), i32(y - 1), i32(z - 1), 0] }
 }
 
-// Bricks are numbered in the same order as probes.
-pub inline fn brick_at(layout: Layout, at: Coordinates) -> Size {
-  var brick = 0
-  for axis in reverse 0..3 {
-    bricks = bricks_along(layout.axes[axis].count)
-    brick = brick * bricks + min(at[axis].to_int_clamped(0, max_count) / brick_steps, bricks - 1)
+pub fn Tiling.brick_count(self) -> Size { @counts[0] * @counts[1] * @counts[2] }
+
+pub inline fn Tiling.brick_at(self, at: Coordinates) -> Int {
+  var nth = [i32(0); 4]
+  for axis in 0..4 {
+    nth[axis] = min(i32(at[axis].to_int_clamped(0, max_count)) >> brick_bits, @last[axis])
   }
 
-  brick
+  Int(nth[0]) + @counts[0] * (Int(nth[1]) + @counts[1] * Int(nth[2]))
 }
 
 // Returns a brick's regions, in the order of their rooms' first probes.
 pub fn regions_in(layout: Layout, labels: Labels, brick: Size) -> List<Region> {
-  require brick < brick_count(layout)
+  require brick < Tiling.of(layout).brick_count()
 
   var low: Place = [0; 3], high: Place = [0; 3], rest = brick
   for axis in 0..3 {
-    probes = layout.axes[axis].count
+    probes = layout.counts[axis]
     low[axis] = rest % bricks_along(probes) * brick_steps
     high[axis] = min(low[axis] + brick_steps, probes - 1)
     rest /= bricks_along(probes)

@@ -5,13 +5,14 @@ fn layout_of(counts: [Int; 3]) -> Layout {
 }
 
 test "a brick spans eight steps" {
-  counts = [1, 2, 9, 10, 17, 18].map(probes => brick_count(layout_of([probes, 1, 1])))
+  counts = [1, 2, 9, 10, 17, 18].map(probes => Tiling.of(layout_of([probes, 1, 1])).brick_count())
   expect counts == [1, 1, 1, 2, 2, 3]
 
-  layout = layout_of([17, 10, 20])
-  expect brick_count(layout) == 12
-  expect brick_at(layout, [7.9, 0.0, 0.0]) == 0 and brick_at(layout, [8.0, 0.0, 0.0]) == 1
-  expect brick_at(layout, [0.0, 8.5, 8.5]) == 6 and brick_at(layout, [16.0, 9.0, 19.0]) == 11
+  tiling = Tiling.of(layout_of([17, 10, 20]))
+  expect tiling.brick_count() == 12
+  expect tiling.brick_at([7.9, 0.0, 0.0, 0.0]) == 0 and tiling.brick_at([8.0, 0.0, 0.0, 0.0]) == 1
+  expect tiling.brick_at([0.0, 8.5, 8.5, 0.0]) == 6
+    and tiling.brick_at([16.0, 9.0, 19.0, 0.0]) == 11
 }
 
 test "a wall cuts a brick in two, and neighbors share a face" {

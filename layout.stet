@@ -11,8 +11,9 @@ pub type Step = Int where 0 <= it < max_count
 // A probe's place, as its number of steps from the first probe along x, y and z.
 pub type Place = [Step; 3]
 
-// A point in the same terms, which may be between probes.
-pub type Coordinates = [F32; 3]
+// A point in the same terms, which may be between probes. A fourth number, which is always 0, fills
+// out a vector, so that a lookup can work on all three axes at once.
+pub type Coordinates = [F32; 4]
 
 pub type BadLayout = count | spacing | too_far_out
 
@@ -26,32 +27,74 @@ BadLayout is Shown {
   }
 }
 
-pub type Axis {
-  pub readonly origin: F32,
-  pub readonly spacing: F32,
-  pub readonly count: Count,
-  steps_per_unit: F32,
+pub type Layout {
+  internal readonly counts: [Count; 3] = [1; 3],
+  internal readonly origin: [F32; 4] = [0.0; 4],
+  internal readonly spacing: [F32; 4] = [0.0; 4],
+  steps_per_unit: [F32; 4] = [0.0; 4],
+  last: Coordinates = [0.0; 4],
 }
 
-fn Axis.new(origin: F32, spacing: F32, probes: Int) -> Axis {
-  count = Count.of(probes) else fail BadLayout.count
-  if not (spacing > 0.0 and spacing.is_finite()) { fail BadLayout.spacing }
-  axis = Axis { origin, spacing, count, steps_per_unit: 1.0 / spacing }
+// The origin is the first probe's position, and the counts are of probes along x, y and z.
+pub fn Layout.new(origin: Vec3<F32>, spacing: Vec3<F32>, counts: [Int; 3]) -> Layout
+    fails BadLayout {
+  var layout = Layout { origin: padded(origin), spacing: padded(spacing) }
+  for axis in 0..3 {
+    count = Count.of(counts[axis]) else fail :count
+    if not (0.0 < layout.spacing[axis] <= F32.max_value()) { fail :spacing }
+    layout.counts[axis] = count
+    layout.steps_per_unit[axis] = 1.0 / layout.spacing[axis]
+    layout.last[axis] = F32(count - 1)
 
-  // If rounding moved a probe much, a lookup at its position could land in the next room.
-  for step in 0..count {
-    drift = (axis.position(step) - origin) * axis.steps_per_unit - F32(step)
-    if not (drift.abs() <= 0.125) { fail BadLayout.too_far_out }
+    // If rounding moved a probe much, a lookup at its position could land in the next room.
+    for step in 0..count {
+      drift = layout.steps_along(axis, layout.position_along(axis, step)) - F32(step)
+      if not (drift.abs() <= 0.125) { fail :too_far_out }
+    }
   }
 
-  axis
+  layout
 }
 
-fn Axis.position(self, step: Int) -> F32 { @origin + F32(step) * @spacing }
+inline fn padded(v: Vec3<F32>) -> [F32; 4] { [v.x, v.y, v.z, 0.0] }
 
-// A position beyond an end counts as that end, and NaN as the low one.
-inline fn Axis.coordinate(self, position: F32) -> F32 {
-  limited((position - @origin) * @steps_per_unit, F32(@count - 1))
+fn Layout.position_along(self, axis: Int, step: Int) -> F32 {
+  @origin[axis] + F32(step) * @spacing[axis]
+}
+
+inline fn Layout.steps_along(self, axis: Int, position: F32) -> F32 {
+  (position - @origin[axis]) * @steps_per_unit[axis]
+}
+
+pub fn Layout.probe_count(self) -> Size { @counts[0] * @counts[1] * @counts[2] }
+
+// Returns the number of the probe at this place.
+internal fn Layout.probe(self, place: Place) -> Size {
+  require place[0] < @counts[0], place[1] < @counts[1], place[2] < @counts[2]
+
+  place[0] + @counts[0] * @row(place)
+}
+
+// Returns the number of the row along x that this place is in.
+internal inline fn Layout.row(self, place: Place) -> Size { place[1] + @counts[1] * place[2] }
+
+pub fn Layout.position(self, probe: Size) -> Vec3<F32> {
+  require probe < @probe_count()
+
+  row = probe / @counts[0]
+  (x, y, z) = (probe % @counts[0], row % @counts[1], row / @counts[1])
+  vec3(@position_along(0, x), @position_along(1, y), @position_along(2, z))
+}
+
+// Returns the coordinates of a position, or of the nearest point in the grid if it's outside. NaN
+// counts as the low end of its axis.
+internal inline fn Layout.coordinates(self, position: Vec3<F32>) -> Coordinates {
+  var at = padded(position)
+  for axis in 0..4 {
+    at[axis] = limited(@steps_along(axis, at[axis]), @last[axis])
+  }
+
+  at
 }
 
 // Unlike clamp, this turns NaN into 0.
@@ -60,53 +103,11 @@ pub inline fn limited(value: F32, high: F32) -> F32 {
   if above < high { above } else { high }
 }
 
-pub type Layout { internal readonly axes: [Axis; 3] }
-
-// The origin is the first probe's position, and the counts are of probes along x, y and z.
-pub fn Layout.new(origin: Vec3<F32>, spacing: Vec3<F32>, counts: [Int; 3]) -> Layout
-    fails BadLayout {
-  Layout {
-    axes: [
-      Axis.new(origin.x, spacing.x, counts[0]),
-      Axis.new(origin.y, spacing.y, counts[1]),
-      Axis.new(origin.z, spacing.z, counts[2]),
-    ],
-  }
-}
-
-pub fn Layout.probe_count(self) -> Size { @axes[0].count * @axes[1].count * @axes[2].count }
-
-// Returns the number of the probe at this place.
-internal fn Layout.probe(self, place: Place) -> Size {
-  require place[0] < @axes[0].count, place[1] < @axes[1].count, place[2] < @axes[2].count
-
-  place[0] + @axes[0].count * @row(place)
-}
-
-// Returns the number of the row along x that this place is in.
-internal inline fn Layout.row(self, place: Place) -> Size { place[1] + @axes[1].count * place[2] }
-
-pub fn Layout.position(self, probe: Size) -> Vec3<F32> {
-  require probe < @probe_count()
-
-  [x, y, z] = @axes
-  row = probe / x.count
-  vec3(x.position(probe % x.count), y.position(row % y.count), z.position(row / y.count))
-}
-
-// Returns the coordinates of a position, or of the nearest point in the grid if it's outside.
-internal inline fn Layout.coordinates(self, position: Vec3<F32>) -> Coordinates {
-  [
-    @axes[0].coordinate(position.x),
-    @axes[1].coordinate(position.y),
-    @axes[2].coordinate(position.z),
-  ]
-}
-
 pub inline fn nearest_place(at: Coordinates) -> Place {
-  [nearest_step(at[0]), nearest_step(at[1]), nearest_step(at[2])]
-}
+  var steps = [i32(0); 4]
+  for axis in 0..4 {
+    steps[axis] = i32((at[axis] + 0.5).to_int_clamped(0, max_count - 1))
+  }
 
-inline fn nearest_step(coordinate: F32) -> Step {
-  (coordinate + 0.5).to_int_clamped(0, max_count - 1)
+  [steps[0], steps[1], steps[2]]
 }

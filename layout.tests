@@ -7,12 +7,12 @@ test "probes are numbered along x, then y, then z" {
   expect layout.probe_count() == 24
   expect layout.probe([1, 2, 1]) == 21
   expect layout.position(21) == vec3(10.5, 22.0, 32.0)
-  expect layout.coordinates(vec3(10.25, 22.0, 31.5)) == [0.5, 2.0, 0.75]
+  expect layout.coordinates(vec3(10.25, 22.0, 31.5)) == [0.5, 2.0, 0.75, 0.0]
 }
 
 test "a position outside the grid counts as the nearest one inside" {
   layout = Layout.new(vec3(0.0, 0.0, 0.0), vec3(1.0, 1.0, 1.0), [4, 3, 2])
-  expect layout.coordinates(vec3(-5.0, F32.infinity(), F32.nan())) == [0.0, 2.0, 0.0]
+  expect layout.coordinates(vec3(-5.0, F32.infinity(), F32.nan())) == [0.0, 2.0, 0.0, 0.0]
 }
 
 test "a layout that can't work is refused" {

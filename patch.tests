@@ -18,7 +18,7 @@ test "rounding loses at most half a step" (averages: [u16; 3], patterns: [[i16; 
 
   // Half a step is 1/131,070 of the peak for an average, and 1/254 of the strongest for a pattern.
   peak = max(strongest, F32(averages.max() else 0) / 3.0 * scale)
-  rounded = row_of([exact]).harmonics([0.0, 0.0, 0.0])
+  rounded = row_of([exact]).harmonics([0.0; 4])
   for color in 0..3 {
     expect (rounded.average[color] - exact.average[color]).abs() <= peak / 125_000.0
     for k in 0..8 {
@@ -32,10 +32,10 @@ test "light between nodes is blended" {
   var lit = Harmonics { average: [8.0, 4.0, 0.0] }
   lit.patterns[0][1] = 4.0
   up: Patterns = [0.0, 1.0, 0.0, 0.0, 0.0, 0.0, -1.0, -0.5]
-  light = row_of([Harmonics {}, lit]).light([0.25, 0.0, 0.0], up)
+  light = row_of([Harmonics {}, lit]).light([0.25, 0.0, 0.0, 0.0], up)
   expect (light.r - 3.0).abs() < 1e-3 and (light.g - 1.0).abs() < 1e-3 and light.b == 0.0
 }
 
 test "darkness stays exactly dark" {
-  expect row_of([Harmonics {}]).harmonics([0.0, 0.0, 0.0]) == Harmonics {}
+  expect row_of([Harmonics {}]).harmonics([0.0; 4]) == Harmonics {}
 }

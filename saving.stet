@@ -16,7 +16,7 @@ import arrays
 import crc { crc32 }
 import cursor { Cursor }
 import vectors { vec3 }
-import ./bricks { Region, Shape, brick_count, regions_in, volume_of }
+import ./bricks { Region, Shape, Tiling, regions_in, volume_of }
 import ./grid { Room, max_light }
 import ./harmonics { pattern_count }
 import ./labels { Labels }
@@ -44,10 +44,10 @@ BadVolume is Shown {
 
 pub fn encode(volume: Volume) -> List<u8> {
   var out = copy magic.bytes
-  for axis in volume.layout.axes {
-    out.put_le32(axis.origin.bits())
-    out.put_le32(axis.spacing.bits())
-    out.put_le16(u16(axis.count))
+  for axis in 0..3 {
+    out.put_le32(volume.layout.origin[axis].bits())
+    out.put_le32(volume.layout.spacing[axis].bits())
+    out.put_le16(u16(volume.layout.counts[axis]))
   }
 
   out.put_le32(u32(volume.labels.kinds.size))
@@ -91,7 +91,7 @@ fn read_volume(edit input: Cursor) -> Volume {
   layout = read_layout(edit input)
   labels = read_labels(edit input, layout)
   var bricks = List<List<Patch>>()
-  for brick in 0..brick_count(layout) {
+  for brick in 0..Tiling.of(layout).brick_count() {
     bricks.push(regions_in(layout, labels, brick).map(region => read_patch(edit input, region)))
   }
 
@@ -114,16 +114,16 @@ fn read_layout(edit input: Cursor) -> Layout {
 }
 
 fn read_labels(edit input: Cursor, layout: Layout) -> Labels {
-  [x, y, z] = layout.axes
+  [width, height, depth] = layout.counts
   var kinds = List<List<Room>>()
   for _ in 0..input.le32() {
-    row = input.bytes(2 * x.count)
-    kinds.push(List.filled_by(x.count, i => row.load_le16(2 * i)))
+    row = input.bytes(2 * width)
+    kinds.push(List.filled_by(width, i => row.load_le16(2 * i)))
   }
 
-  numbers = input.bytes(4 * y.count * z.count)
-  kind_of_row = List.filled_by(y.count * z.count, row => numbers.load_le32(4 * row))
-  Labels.from_parts(x.count, kinds, kind_of_row) else fail BadVolume.invalid
+  numbers = input.bytes(4 * height * depth)
+  kind_of_row = List.filled_by(height * depth, row => numbers.load_le32(4 * row))
+  Labels.from_parts(width, kinds, kind_of_row) else fail BadVolume.invalid
 }
 
 fn read_patch(edit input: Cursor, region: Region) -> Patch {

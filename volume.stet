@@ -1,7 +1,7 @@
 // A baked model, and the lookups in it.
 
 import vectors { Vec3 }
-import ./bricks { brick_at }
+import ./bricks { Tiling }
 import ./grid { Room }
 import ./harmonics { Rgb, patterns_toward }
 import ./labels { Labels }
@@ -13,6 +13,7 @@ pub type Volume {
   pub readonly layout: Layout,
   internal readonly labels: Labels,
   internal readonly bricks: List<List<Patch>>,
+  tiling: Tiling,
 }
 
 internal fn Volume.of(
@@ -20,7 +21,7 @@ internal fn Volume.of(
   take labels: Labels,
   take bricks: List<List<Patch>>,
 ) -> Volume {
-  Volume { layout, labels, bricks }
+  Volume { layout, labels, bricks, tiling: Tiling.of(layout) }
 }
 
 // Returns the label that this probe was added with.
@@ -78,5 +79,5 @@ inline fn Volume.nearest_room(self, at: Coordinates) -> Room {
 inline fn Volume.patch_at(self, room: Room, at: Coordinates) -> read Patch? {
   claim if result is some(patch) { patch.room == room }
 
-  @bricks[brick_at(@layout, at)].first_where(patch => patch.room == room)
+  @bricks[@tiling.brick_at(at)].first_where(patch => patch.room == room)
 }
