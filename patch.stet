@@ -15,7 +15,9 @@ const max_pattern = 127
 // The first three levels are the average red, green and blue, in the patch's unit. The fourth is
 // the strongest pattern, and each pattern is in 127ths of that. So nearly even light loses very
 // little.
-pub data Node { levels: [u16; 4], patterns: [[i8; pattern_count]; 3] }
+// The three colors' patterns are in one array, because vectors load faster from that than from
+// three.
+pub data Node { levels: [u16; 4], patterns: [i8; 3 * pattern_count] }
 
 pub data Patch { room: Room, unit: F32, lattice: Lattice, nodes: List<Node> }
   where nodes.size == volume_of(lattice.shape)
@@ -49,11 +51,11 @@ fn strongest_pattern(light: Harmonics) -> F32 {
 fn Node.round(light: Harmonics, unit: F32) -> Node {
   strongest = to_level((strongest_pattern(light) / unit).ceil())
   scale = F32(max_pattern) / F32(max(strongest, 1))
-  var node = Node { levels: [0, 0, 0, strongest], patterns: [[0; pattern_count]; 3] }
+  var node = Node { levels: [0, 0, 0, strongest], patterns: [0; 3 * pattern_count] }
   for color in 0..3 {
     node.levels[color] = to_level((light.average[color] / unit).round())
     for k, pattern in light.patterns[color] {
-      node.patterns[color][k] =
+      node.patterns[color * pattern_count + k] =
         i8((pattern / unit * scale).round().to_int_clamped(-max_pattern, max_pattern))
     }
   }
@@ -79,7 +81,7 @@ pub inline fn Patch.harmonics(self, at: Coordinates) -> Harmonics {
     for k in 0..4 { levels[k] += weighted[k] }
     for color in 0..3 {
       for k in 0..pattern_count {
-        patterns[color][k] += weighted[3] * F32(node.patterns[color][k])
+        patterns[color][k] += weighted[3] * F32(node.patterns[color * pattern_count + k])
       }
     }
   }

@@ -12,7 +12,6 @@
 // The patches are in order of brick and then of region. Their rooms and boxes aren't saved, but
 // worked out from the labels, so no file can give a room a patch that disagrees with them.
 
-import arrays
 import crc { crc32 }
 import cursor { Cursor }
 import vectors { vec3 }
@@ -69,9 +68,7 @@ fn put_patch(edit out: List<u8>, patch: Patch) {
   out.put_le32(patch.unit.bits())
   for node in patch.nodes {
     for level in node.levels { out.put_le16(level) }
-    for patterns in node.patterns {
-      out.extend(arrays.map(patterns, pattern => u8.wrap(pattern)))
-    }
+    for pattern in node.patterns { out.push(u8.wrap(pattern)) }
   }
 }
 
@@ -144,13 +141,8 @@ fn read_patch(edit input: Cursor, region: Region) -> Patch {
 fn read_node(bytes: [u8]) -> Node {
   require bytes.size == node_size
 
-  var node = Node { levels: [0; 4], patterns: [[0; pattern_count]; 3] }
-  for k in 0..4 { node.levels[k] = bytes.load_le16(2 * k) }
-  for color in 0..3 {
-    for k in 0..pattern_count {
-      node.patterns[color][k] = i8.wrap(bytes[8 + color * pattern_count + k])
-    }
-  }
-
+  var node = Node { levels: [0; 4], patterns: [0; 3 * pattern_count] }
+  for k, edit level in node.levels { level = bytes.load_le16(2 * k) }
+  for k, edit pattern in node.patterns { pattern = i8.wrap(bytes[8 + k]) }
   node
 }
