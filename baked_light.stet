@@ -23,6 +23,7 @@ pub type BadProbe = grid.BadProbe
 pub type Limit = limit.Limit
 pub type CannotBake = baking.CannotBake
 pub type Volume = volume.Volume
+pub type Surface = volume.Surface
 pub type Audit = auditing.Audit
 pub type BadVolume = saving.BadVolume
 

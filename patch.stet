@@ -6,7 +6,7 @@
 import ./bricks { volume_of }
 import ./grid { Room }
 import ./harmonics { Harmonics, Patterns, Rgb, pattern_count }
-import ./lattice { Lattice }
+import ./lattice { Corners, Lattice }
 import ./layout { Coordinates }
 
 const max_level = 65_535
@@ -71,8 +71,9 @@ pub inline fn Patch.light(self, at: Coordinates, toward: Patterns) -> Rgb {
   @harmonics(at).light(toward)
 }
 
-pub inline fn Patch.harmonics(self, at: Coordinates) -> Harmonics {
-  corners = @lattice.corners(at)
+pub inline fn Patch.harmonics(self, at: Coordinates) -> Harmonics { @blend(@lattice.corners(at)) }
+
+pub inline fn Patch.blend(self, corners: Corners) -> Harmonics {
   var levels = [F32(0); 4], patterns = [[F32(0); pattern_count]; 3]
   for corner in 0..8 {
     node = @nodes[corners.nodes[corner]]

@@ -3,8 +3,9 @@
 import vectors { Vec3 }
 import ./bricks { Tiling }
 import ./grid { Room }
-import ./harmonics { Rgb, patterns_toward }
+import ./harmonics { Patterns, Rgb, pattern_count, patterns_toward }
 import ./labels { Labels }
+import ./lattice { Corners }
 import ./layout { Coordinates, Layout, nearest_place }
 import ./patch { Patch }
 
@@ -55,6 +56,53 @@ pub simd fn Volume.light_at(self, position: Vec3<F32>, normal: Vec3<F32>) -> Rgb
   at = @layout.coordinates(position)
   patch = @patch_at(@nearest_room(at), at) else panic("a point's nearest probe is in its brick")
   patch.light(at, patterns_toward(normal))
+}
+
+// A point to light, such as a vertex of a mesh.
+pub data Surface { room: Room, position: Vec3<F32>, normal: Vec3<F32> }
+
+const batch_size = 64
+
+// Sets each light to what light_in returns for that surface, in about a quarter less time.
+pub simd fn Volume.light_each(self, surfaces: [Surface], edit lights: [Rgb?]) {
+  require lights.size == surfaces.size
+
+  tested claim every i, at in surfaces { lights[i] == @light_in(at.room, at.position, at.normal) }
+
+  // A lookup is a long chain of steps that each wait for the last. Doing one stage at a time for a
+  // batch lets the processor overlap several chains.
+  var batch = List.filled(min(batch_size, surfaces.size), Lookup {})
+  for start in 0..surfaces.size by batch_size {
+    part = surfaces[start..min(start + batch_size, surfaces.size)]
+    for i, surface in part {
+      batch[i].toward = patterns_toward(surface.normal)
+      batch[i].at = @layout.coordinates(surface.position)
+      batch[i].brick = @tiling.brick_at(batch[i].at)
+    }
+
+    for i, edit lookup in batch[..part.size] {
+      patches = @bricks[lookup.brick]
+      lookup.patch = patches.find_where(patch => patch.room == part[i].room)
+      if lookup.patch is some(patch) { lookup.corners = patches[patch].lattice.corners(lookup.at) }
+    }
+
+    for i, lookup in batch[..part.size] {
+      lights[start + i] = if lookup.patch is some(patch) {
+        @bricks[lookup.brick][patch].blend(lookup.corners).light(lookup.toward)
+      } else {
+        none
+      }
+    }
+  }
+}
+
+// What the stages of light_each pass on.
+type Lookup {
+  toward: Patterns = [0.0; pattern_count],
+  at: Coordinates = [0.0; 4],
+  brick: Int = 0,
+  patch: Int? = none,
+  corners: Corners = Corners { nodes: [0; 8], weights: [0.0; 8] },
 }
 
 // Whether this probe's room was thinned in the brick that its position is in.

@@ -1,6 +1,6 @@
 // Times a gallery's worth of apartments. The argument is the number of probes to a meter.
 
-import baked_light { Limit, Volume, bake, decode, encode }
+import baked_light { Limit, Rgb, Surface, Volume, bake, decode, encode }
 import random
 import vectors { Vec3, vec3 }
 import ./apartment
@@ -45,18 +45,38 @@ fn main() -> u8 {
 }
 
 fn time_lookups(name: Str, volumes: [Volume], points: [Vec3<F32>]) {
-  var sum = 0.0
-  start = Clock.monotonic()
-  for volume in volumes {
-    for point in points {
-      light = volume.light_at(point, vec3(point.z, 3.0, -point.x))
-      sum += F64(light.r + light.g + light.b)
+  surfaces = points.map(position => {
+    Surface {
+      room: volumes[0].room_at(position),
+      position,
+      normal: vec3(position.z, 3.0, -position.x),
     }
+  })
+
+  var lights = List<Rgb?>.filled(surfaces.size, none)
+  time_each("{name}, one at a time", volumes, edit lights, (volume, edit out) => {
+    for i, at in surfaces { out[i] = volume.light_in(at.room, at.position, at.normal) }
+  })
+
+  time_each(
+    "{name}, in a batch",
+    volumes,
+    edit lights,
+    (volume, edit out) => volume.light_each(surfaces, edit out),
+  )
+}
+
+fn time_each(name: Str, volumes: [Volume], edit lights: [Rgb?], look_up: fn(Volume, edit [Rgb?])) {
+  start = Clock.monotonic()
+  for volume in volumes { look_up(volume, edit lights) }
+  nanoseconds = (Clock.monotonic() - start).float_seconds() * 1e9 / F64(volumes.size * lights.size)
+
+  var sum = 0.0
+  for light in lights {
+    sum += F64(light?.g else panic("each point is in the room that it names"))
   }
 
-  count = F64(volumes.size * points.size)
-  nanoseconds = (Clock.monotonic() - start).float_seconds() * 1e9 / count
   Console.print(
-    "{nanoseconds.to_fixed(1)} ns a lookup {name} (mean {(sum / count / 3.0).to_fixed(1)} lux)"
+    "{nanoseconds.to_fixed(1)} ns a lookup {name} (mean {(sum / F64(lights.size)).to_fixed(1)} lux)"
   )
 }

@@ -1,4 +1,4 @@
-import baked_light { Grid, Limit, Rgb, bake, even_rays }
+import baked_light { Grid, Limit, Rgb, Surface, bake, even_rays }
 import random
 import vectors { Vec3, vec3 }
 import ./scenes { Recipe, Scene, any_direction, gray, point_near, unit_layout }
@@ -53,6 +53,21 @@ test "labels come back exactly, and each room has light within a step of it" (re
     expect volume.light_in(room, point, up) is not none
     expect volume.light_in(volume.room_at(point), point, up) == volume.light_at(point, up)
   }
+}
+
+test "a batch gets the answers of single lookups" (recipe: Recipe) {
+  var rng = random.new(recipe.seed)
+  scene = recipe.scene()
+  volume = bake(scene.grid(), limit)
+  surfaces = List.filled_by(each(0, 1, 64, 150), i => {
+    position = point_near(scene.layout, rng.below(scene.rooms.size), edit rng)
+    room = if i % 7 == 6 { 9 } else { scene.rooms[rng.below(scene.rooms.size)] }
+    Surface { room, position, normal: any_direction(edit rng) }
+  })
+
+  var lights = List<Rgb?>.filled(surfaces.size, gray(-1.0))
+  volume.light_each(surfaces, edit lights)
+  expect lights == surfaces.map(at => volume.light_in(at.room, at.position, at.normal))
 }
 
 test "light is blended between the probes of one room" {
