@@ -21,6 +21,10 @@ CannotBake is Shown {
 }
 
 pub fn bake(grid: Grid, limit: Limit) -> Volume fails CannotBake {
+  claim if succeeds {
+    every probe in 0..grid.layout.probe_count() { result.room_of(probe) == grid.rooms[probe] }
+  }
+
   if not limit.is_valid() { fail :bad_limit }
   layout = grid.layout
   if grid.rooms.size < layout.probe_count() {

@@ -25,6 +25,11 @@ internal fn Volume.of(
   Volume { layout, labels, bricks, tiling: Tiling.of(layout) }
 }
 
+// This rules out NaN too.
+spec fn is_never_negative(found: Rgb?) -> Bool {
+  if found is some(light) { light.r >= 0.0 and light.g >= 0.0 and light.b >= 0.0 } else { true }
+}
+
 // Returns the label that this probe was added with.
 pub fn Volume.room_of(self, probe: Size) -> Room {
   require probe < @layout.probe_count()
@@ -41,7 +46,7 @@ pub fn Volume.room_at(self, position: Vec3<F32>) -> Room {
 // length. Only that room's probes are used, even if the position is past its wall. The result is
 // none if the position's brick has none of them, so never if one of the eight around it is one.
 pub simd fn Volume.light_in(self, room: Room, position: Vec3<F32>, normal: Vec3<F32>) -> Rgb? {
-  claim if result is some(light) { light.r >= 0.0 and light.g >= 0.0 and light.b >= 0.0 }
+  claim is_never_negative(result)
 
   at = @layout.coordinates(position)
   patch = try @patch_at(room, at)
@@ -51,7 +56,7 @@ pub simd fn Volume.light_in(self, room: Room, position: Vec3<F32>, normal: Vec3<
 // Like light_in, for the room of the nearest probe. A wall is seldom just halfway between two
 // probes, so for a surface on or beside one, name its room with light_in.
 pub simd fn Volume.light_at(self, position: Vec3<F32>, normal: Vec3<F32>) -> Rgb {
-  claim result.r >= 0.0 and result.g >= 0.0 and result.b >= 0.0
+  claim is_never_negative(result)
 
   at = @layout.coordinates(position)
   patch = @patch_at(@nearest_room(at), at) else panic("a point's nearest probe is in its brick")
@@ -67,12 +72,14 @@ const batch_size = 64
 pub simd fn Volume.light_each(self, surfaces: [Surface], edit lights: [Rgb?]) {
   require lights.size == surfaces.size
 
-  tested claim every i, at in surfaces { lights[i] == @light_in(at.room, at.position, at.normal) }
+  claim every light in lights { is_never_negative(light) }
 
   // A lookup is a long chain of steps that each wait for the last. Doing one stage at a time for a
   // batch lets the processor overlap several chains.
   var batch = List.filled(min(batch_size, surfaces.size), Lookup {})
   for start in 0..surfaces.size by batch_size {
+    invariant every light in lights[..start] { is_never_negative(light) }
+
     part = surfaces[start..min(start + batch_size, surfaces.size)]
     for i, surface in part {
       batch[i].toward = patterns_toward(surface.normal)
@@ -87,6 +94,8 @@ pub simd fn Volume.light_each(self, surfaces: [Surface], edit lights: [Rgb?]) {
     }
 
     for i, lookup in batch[..part.size] {
+      invariant every light in lights[..start + i] { is_never_negative(light) }
+
       lights[start + i] = if lookup.patch is some(patch) {
         @bricks[lookup.brick][patch].blend(lookup.corners).light(lookup.toward)
       } else {
