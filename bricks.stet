@@ -3,7 +3,6 @@
 // A brick is 8 steps along each side, or less at the grid's far ends. Neighbors share the probes on
 // the face between them, so the eight probes around any point are all in that point's brick.
 
-import arrays
 import ./grid { Room }
 import ./labels { Labels }
 import ./layout { Coordinates, Count, Layout, Place, max_count }
@@ -34,7 +33,8 @@ fn bricks_along(probes: Count) -> Count { max(probes - 2, 0) / brick_steps + 1 }
 pub type Tiling { counts: [Count; 3], last: [i32; 4] }
 
 pub fn Tiling.of(layout: Layout) -> Tiling {
-  [x, y, z] = arrays.map(layout.counts, bricks_along)
+  [width, height, depth] = layout.counts
+  (x, y, z) = (bricks_along(width), bricks_along(height), bricks_along(depth))
   Tiling { counts: [x, y, z], last: [i32(x - 1), i32(y - 1), i32(z - 1), 0] }
 }
 
