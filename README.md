@@ -1,3 +1,75 @@
 # baked_light
 
-Thins and quantizes a grid of light probes, without letting daylight leak through the walls.
+Thins and quantizes a grid of light probes, without letting daylight leak through the walls. You give it each probe's samples and room label, and an error limit. It gives you a compact volume, in which you can look up the diffuse light on any surface.
+
+Add it to a Stet program with `stet add DIR gallery/baked_light`, where DIR is this folder.
+
+```stet
+import gallery/baked_light { Grid, Layout, Limit, Rgb, audit, bake, decode, encode, even_rays }
+import vectors { vec3 }
+
+fn main() {
+  // Probes half a meter apart, in a sunny room 1 and a dim room 2 with a wall at x = 4.1.
+  layout = Layout.new(vec3(0.0, 0.0, 0.0), vec3(0.5, 0.5, 0.5), [17, 7, 9])
+  rays = even_rays(64)
+  var grid = Grid.new(layout, rays)
+  for probe in 0..layout.probe_count() {
+    is_sunny = layout.position(probe).x < 4.1
+    samples = rays.map(ray => {
+      // Your path tracer goes here.
+      level: F32 = if is_sunny { 3000.0 + 1500.0 * ray.direction.y } else { 20.0 }
+      Rgb { r: level, g: level, b: level }
+    })
+
+    grid.add(if is_sunny { 1 } else { 2 }, samples)
+  }
+
+  // Each color may be off by 1, plus 2% of its value.
+  limit = Limit { absolute: 1.0, relative: 0.02 }
+  baked = bake(grid, limit)
+  Console.print("{audit(grid, baked, limit).probes_over_limit} probes are over the limit")
+
+  // On the tablet, light room 2's side of the wall. This prints 20.
+  volume = decode(encode(baked))
+  if volume.light_in(2, vec3(4.1, 1.5, 2.0), vec3(1.0, 0.0, 0.0)) is some(light) {
+    Console.print(light.g.to_fixed(0))
+  }
+}
+```
+
+| Call | What it does |
+|-|-|
+| `Grid.new(layout, rays)`, `grid.add(room, samples)` | Record the probes, along x, then y, then z. Rays that aren't evenly spread, as in a cube map, need weights. |
+| `bake(grid, limit)` | Makes a volume. |
+| `audit(grid, volume, limit)` | Gives the worst error, and counts the probes whose light is too sharp to meet the limit even at full detail. |
+| `encode(volume)`, `decode(bytes)` | Save and load a volume. The format is at the top of saving.stet. |
+| `volume.light_in(room, position, normal)` | Gives the light on a surface, from that room's probes alone. It's none if the room has no probe in that brick. |
+| `volume.light_each(surfaces, edit lights)` | Does the same for many surfaces, a little faster. |
+| `volume.light_at(position, normal)` | Uses the nearest probe's room. Within half a step of a wall that can be the wrong one, so name the room there. |
+| `volume.room_of(probe)`, `volume.room_at(position)` | Give a probe's label, or the nearest probe's. |
+| `volume.is_coarse(probe)`, `volume.node_count()` | Show where and how much was thinned. |
+
+## How it works
+The grid is cut into bricks of 8 steps a side, and each room in a brick gets its own patch of nodes, made from its own probes. A node is nine spherical harmonics for each color, rounded to 32 bytes. A patch has as few nodes along each axis as the limit allows, down to one in all. A lookup blends eight nodes of one patch.
+
+The limit holds at the original probes, along the 26 `test_directions`. Bricks are thinned separately, so a loose limit can leave a faint step where two meet.
+
+## Demos
+    stet build demo/main.stet -o tmp/demo && tmp/demo            # bakes an apartment, and draws its floor
+    stet build demo/gallery.stet -o tmp/gallery && tmp/gallery   # times 48 of them
+
+The demo's apartment is 16 by 3 by 12 meters, with 41,405 probes. At a limit of 5 lux plus 5%, it takes about 0.5 MB, where unrounded harmonics would take 4.5 MB. On one core of a 2.1 GHz Xeon it bakes in under 0.1 s and loads in under 1 ms, and a lookup takes about 70 ns, or 55 to 60 ns in a batch. It hasn't been timed on a tablet.
+
+## What's proved, and what's tested
+**Proved**, for calls that return:
+- No lookup returns negative light or NaN.
+- After a bake, `room_of` gives every probe's label exactly.
+- The probes that are chosen for a room's patch all have that room's label, and the search behind `light_in` and `light_at` only finds a patch of the room that it's asked for. That the rest of the code mixes in nothing else is only tested.
+
+**Checked on every bake:** a coarser patch is kept only after each of its room's probes in the brick has been compared with it, along every test direction. That comparison is itself only tested, against a plain model that works from the raw samples.
+
+**Only tested**, mostly on generated models with straight, slanted and scattered walls:
+- Relighting the other rooms doesn't change a room's lookups at all.
+- Light is finite, `room_at` finds each probe's label at its position, and a batch equals single lookups.
+- A loaded volume gives the same labels and light, and a damaged file is refused.
+- Nothing panics, unless a caller breaks a `require`, as by passing a probe number that's out of range.

@@ -68,7 +68,7 @@ pub data Surface { room: Room, position: Vec3<F32>, normal: Vec3<F32> }
 
 const batch_size = 64
 
-// Sets each light to what light_in returns for that surface, in about a quarter less time.
+// Sets each light to what light_in returns for that surface, in about a fifth less time.
 pub simd fn Volume.light_each(self, surfaces: [Surface], edit lights: [Rgb?]) {
   require lights.size == surfaces.size
 
