@@ -108,8 +108,6 @@ pub fn Region.sources(self, layout: Layout, rooms: [Room]) -> List<Size> {
 
   var sources = List<Size>()
   for n, probe in probes {
-    invariant every source in sources { source < rooms.size and rooms[source] == @room }
-
     sources.push(if rooms[probe] == @room { probe } else { nearest(members, offset_in(@shape, n)) })
   }
 

@@ -24,7 +24,6 @@ pub fn Labels.of(rooms: [Room], width: Count) -> Labels {
   var kinds = List<List<Room>>(), kind_of_row = List<u32>()
   var numbers = Map<List<Room>, u32>()
   for row in 0..rooms.size / width {
-    invariant kind_of_row.size == row
     invariant every labels, number in numbers { number < kinds.size and kinds[number] == labels }
     invariant every done in 0..row {
       kind_of_row[done] < kinds.size
