@@ -4,7 +4,7 @@ import baked_light { Limit, Rgb, audit, bake, decode, encode }
 import vectors { vec3 }
 import ../demo/apartment
 
-type Broken { rule: Text }
+data Broken { rule: Text }
 
 fn check(holds: Bool, rule: Str) {
   if not holds { fail Broken { rule } }
