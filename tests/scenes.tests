@@ -33,7 +33,7 @@ pub fn Scene.grid(self) -> Grid {
   grid
 }
 
-pub type Walls = open_plan | straight | slanted | scattered
+pub type Walls = open_plan | straight | slanted | scattered | furnished
 pub type Lighting = even | sloping | curved | noisy | one_hot_probe | sunbeam
 pub type Counts = dot | line | sheet | small_block | block
 
@@ -41,6 +41,9 @@ pub type Counts = dot | line | sheet | small_block | block
 pub data Recipe { counts: Counts, walls: Walls, lighting: Lighting, seed: u16 }
 
 const labels: [Room; 3] = [65_535, 0, 300]
+
+// The step between a recipe's probes.
+pub const spacing: Vec3<F32> = vec3(0.3, 0.1, 0.7)
 
 pub fn Recipe.scene(self) -> Scene {
   var rng = random.new(@seed)
@@ -55,8 +58,9 @@ pub fn Recipe.scene(self) -> Scene {
   rng.shuffle(edit counts)
 
   // These don't come out exactly in floats, so a probe's position is a little off its step.
-  layout = Layout.new(vec3(-3.1, 0.7, 100.3), vec3(0.3, 0.1, 0.7), counts)
+  layout = Layout.new(vec3(-3.1, 0.7, 100.3), spacing, counts)
   (first, middle) = (layout.position(0), layout.position(rng.below(layout.probe_count())))
+  corner = layout.position(rng.below(layout.probe_count())) - middle
   rooms = List.filled_by(layout.probe_count(), probe => {
     from = layout.position(probe) - middle
     labels[
@@ -65,6 +69,7 @@ pub fn Recipe.scene(self) -> Scene {
         :straight => Int(from.x > 0.0) + Int(from.x > 0.0 or from.z > 0.0)
         :slanted => Int(from.x + 2.0 * from.y - 0.5 * from.z > 0.0)
         :scattered => rng.below(3)
+        :furnished => Int(is_in_box(from, corner))
       }
     ]
   })
@@ -88,6 +93,11 @@ pub fn Recipe.scene(self) -> Scene {
   })
 
   Scene { layout, rays, rooms, samples }
+}
+
+// Whether a point is in the box from zero to this corner.
+fn is_in_box(at: Vec3<F32>, corner: Vec3<F32>) -> Bool {
+  [(at.x, corner.x), (at.y, corner.y), (at.z, corner.z)].all(((n, end)) => n * (n - end) <= 0.0)
 }
 
 pub fn any_direction(edit rng: Rng) -> Vec3<F32> {

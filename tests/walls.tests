@@ -1,8 +1,9 @@
 // The light on surfaces that are past a room's last probe.
 
 import baked_light { Layout, Limit, Rgb, Room, Surface, Volume, bake, decode, encode }
+import random
 import vectors { Vec3, vec3 }
-import ./scenes { Scene, gray }
+import ./scenes { Recipe, Scene, any_direction, gray, spacing }
 
 fn layout_of(step: F32, counts: [Int; 3]) -> Layout {
   Layout.new(vec3(0.0, 0.0, 0.0), vec3(step, step, step), counts)
@@ -93,4 +94,71 @@ test "the wall beside a pillar in a corner gets the light on its own side of the
 
   flat.expect_gray(1, vec3(3.0, 2.0, 0.0), 3000.0)
   flat.expect_gray(1, vec3(2.0, 3.0, 0.0), 20.0)
+}
+
+test "a room has light within a step and a quarter of each of its probes" (recipe: Recipe) {
+  var rng = random.new(recipe.seed), surfaces = List<Surface>()
+  scene = recipe.scene()
+  volume = decode(encode(bake(scene.grid(), Limit { absolute: 0.02, relative: 0.03 })))
+  for probe, room in scene.rooms {
+    // Between them, the eight farthest points are in every brick that a nearer one could be.
+    for corner in 0..8 {
+      steps = [1, 2, 4].map(bit => if corner & bit == 0 { F32(-1.25) } else { 1.25 })
+      offset = vec3(steps[0] * spacing.x, steps[1] * spacing.y, steps[2] * spacing.z)
+      position = scene.layout.position(probe) + offset
+      surfaces.push(Surface { room, position, normal: any_direction(edit rng) })
+    }
+  }
+
+  var lights = List<Rgb?>.filled(surfaces.size, none)
+  volume.light_each(surfaces, edit lights)
+  for i, at in surfaces {
+    expect lights[i] is not none and lights[i] == volume.light_in(at.room, at.position, at.normal)
+  }
+}
+
+// The plain model, which knows nothing of bricks. Returns the room's probes that are nearest to
+// this one, or nothing if the room has none within a step along every axis.
+fn probes_beside(scene: Scene, room: Room, probe: Size) -> List<Size> {
+  var found = List<(Size, F32)>()
+  here = scene.layout.position(probe)
+  for other, label in scene.rooms {
+    if label != room { continue }
+    apart = scene.layout.position(other) - here
+    steps = vec3(apart.x / spacing.x, apart.y / spacing.y, apart.z / spacing.z)
+
+    // That's at most 3 for a neighbor, and at least 4 for any other probe.
+    squared = steps.length_squared().round()
+    if squared <= 3.0 { found.push((other, squared)) }
+  }
+
+  found.filter(near => found.all(other => near.1 <= other.1)).map(near => near.0)
+}
+
+fn expect_light_from_beside(recipe: Recipe, limit: Limit) {
+  // Harmonics hold light exactly if it's the same from all around.
+  var rng = random.new(recipe.seed), scene = recipe.scene()
+  for edit samples in scene.samples { samples.fill(samples[0]) }
+  peak = scene.samples.map(samples => max(samples[0].g, samples[0].b)).max() else panic("no probes")
+  volume = bake(scene.grid(), limit)
+  for room in Set.of(scene.rooms) {
+    for probe, label in scene.rooms {
+      if label == room { continue }
+      beside = probes_beside(scene, room, probe).map(source => scene.samples[source][0])
+      if beside.is_empty() { continue }
+      expect volume.light_in(room, scene.layout.position(probe), any_direction(edit rng))
+          is some(light)
+        and beside.any(original => is_within(limit, peak / 30_000.0, light, original))
+    }
+  }
+}
+
+fn is_within(limit: Limit, rounding: F32, found: Rgb, original: Rgb) -> Bool {
+  [(found.r, original.r), (found.g, original.g), (found.b, original.b)].all(((color, exact)) => {
+    (color - exact).abs() <= limit.absolute + limit.relative * exact + rounding
+  })
+}
+
+test "one step past a room's probes, its light is that of the nearest of them" (recipe: Recipe) {
+  expect_light_from_beside(recipe, Limit {})
 }
