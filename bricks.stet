@@ -1,7 +1,9 @@
 // Cuts a grid into bricks, and each brick into a region for each room that it touches.
 //
 // A brick is 8 steps along each side, or less at the grid's far ends. Neighbors share the probes on
-// the face between them, so the eight probes around any point are all in that point's brick.
+// the face between them, so the eight probes around any point are all in that point's brick. A wall
+// can be a whole step past its room's last probe, so a brick also draws on the probes that are one
+// step outside it. That takes in every probe that's less than two steps from a point in the brick.
 
 import ./grid { Room }
 import ./labels { Labels }
@@ -14,8 +16,8 @@ const brick_steps = 1 << brick_bits
 pub type Side = Int where 1 <= it <= brick_steps + 1
 pub type Shape = [Side; 3]
 
-// The smallest box around one room's probes in one brick. Unless the room's walls follow the axes,
-// it may hold other rooms' probes too.
+// The box in one brick over which one room's light is kept. It may hold other rooms' probes too, or
+// only those, if the room ends just outside the brick.
 pub data Region { room: Room, low: Place, shape: Shape }
 
 pub fn volume_of(shape: Shape) -> Size { shape[0] * shape[1] * shape[2] }
@@ -49,78 +51,142 @@ pub inline fn Tiling.brick_at(self, at: Coordinates) -> Int {
   Int(nth[0]) + @counts[0] * (Int(nth[1]) + @counts[1] * Int(nth[2]))
 }
 
-// Returns a brick's regions, in the order of their rooms' first probes.
+// A box, with both of its ends.
+type Bounds { low: Place, high: Place }
+
+fn Bounds.size(self) -> Size {
+  (@high[0] - @low[0] + 1) * (@high[1] - @low[1] + 1) * (@high[2] - @low[2] + 1)
+}
+
+// Returns the box with a step more on each side, as far as the grid goes.
+fn Bounds.widened(self, layout: Layout) -> Bounds {
+  var wider = self
+  for axis in 0..3 {
+    wider.low[axis] = max(@low[axis] - 1, 0)
+    wider.high[axis] = min(@high[axis] + 1, layout.counts[axis] - 1)
+  }
+
+  wider
+}
+
+// Where a room's probes are in and beside a brick, and how many there are.
+type Extent { room: Room, bounds: Bounds, probes: Size }
+
+// Returns a region for each room that has a probe in the brick or one step outside it, in the order
+// of those rooms' first probes.
 pub fn regions_in(layout: Layout, labels: Labels, brick: Size) -> List<Region> {
   require brick < Tiling.of(layout).brick_count()
 
-  var low: Place = [0; 3], high: Place = [0; 3], rest = brick
+  var inside = Bounds { low: [0; 3], high: [0; 3] }, rest = brick
   for axis in 0..3 {
     probes = layout.counts[axis]
-    low[axis] = rest % bricks_along(probes) * brick_steps
-    high[axis] = min(low[axis] + brick_steps, probes - 1)
+    inside.low[axis] = rest % bricks_along(probes) * brick_steps
+    inside.high[axis] = min(inside.low[axis] + brick_steps, probes - 1)
     rest /= bricks_along(probes)
   }
 
-  var regions = List<Region>()
-  for z in low[2]..=high[2] {
-    for y in low[1]..=high[1] {
-      for x in low[0]..=high[0] {
-        room = labels.get(x, layout.row([x, y, z]))
-        if edit regions.first_where(region => region.room == room) is some(region) {
-          region.grow_to([x, y, z])
+  extents_in(layout, labels, inside.widened(layout)).map(extent => extent.region(layout, inside))
+}
+
+fn extents_in(layout: Layout, labels: Labels, around: Bounds) -> List<Extent> {
+  var extents = List<Extent>()
+  for z in around.low[2]..=around.high[2] {
+    for y in around.low[1]..=around.high[1] {
+      // Loading spends its time here, so a run of probes in one room is added at once.
+      row = layout.row([0, y, z])
+      var start = around.low[0]
+      for x in around.low[0]..=around.high[0] {
+        room = labels.get(x, row)
+        if x < around.high[0] and labels.get(x + 1, row) == room { continue }
+        run = Bounds { low: [start, y, z], high: [x, y, z] }
+        if edit extents.first_where(extent => extent.room == room) is some(extent) {
+          extent.add(run)
         } else {
-          regions.push(Region { room, low: [x, y, z], shape: [1; 3] })
+          extents.push(Extent { room, bounds: run, probes: run.size() })
         }
+
+        if x < around.high[0] { start = x + 1 }
       }
     }
   }
 
-  regions
+  extents
 }
 
-fn Region.grow_to(edit self, place: Place) {
+fn Extent.add(edit self, run: Bounds) {
+  @probes += run.size()
   for axis in 0..3 {
-    end = max(@low[axis] + @shape[axis], place[axis] + 1)
-    @low[axis] = min(@low[axis], place[axis])
-    @shape[axis] = end - @low[axis]
+    @bounds.low[axis] = min(@bounds.low[axis], run.low[axis])
+    @bounds.high[axis] = max(@bounds.high[axis], run.high[axis])
   }
 }
 
-// Returns the number of the nth probe in the region's box.
-pub fn Region.probe(self, layout: Layout, n: Size) -> Size {
-  offset = offset_in(@shape, n)
-  layout.probe([@low[0] + offset[0], @low[1] + offset[1], @low[2] + offset[2]])
+// A point outside a region gets the light of the nearest point inside. If the room fills its box,
+// that's the light of the probes beside the point. Otherwise it may be a farther probe's, so the
+// region takes in the next step too.
+fn Extent.region(self, layout: Layout, brick: Bounds) -> Region {
+  bounds = if @probes == @bounds.size() { @bounds } else { @bounds.widened(layout) }
+  var region = Region { room: @room, low: [0; 3], shape: [1; 3] }
+  for axis in 0..3 {
+    (first, last) = (brick.low[axis], brick.high[axis])
+    region.low[axis] = bounds.low[axis].clamp(first, last)
+    region.shape[axis] = bounds.high[axis].clamp(first, last) - region.low[axis] + 1
+  }
+
+  region
 }
 
+// Returns the nth place in the region's box.
+fn Region.place(self, n: Size) -> Place {
+  offset = offset_in(@shape, n)
+  [@low[0] + offset[0], @low[1] + offset[1], @low[2] + offset[2]]
+}
+
+// Returns the number of the nth probe in the region's box.
+pub fn Region.probe(self, layout: Layout, n: Size) -> Size { layout.probe(@place(n)) }
+
 // Returns the probe whose light stands at each place in the region's box. That's the probe which is
-// there if it's in the room, and otherwise the nearest one that is. `rooms` has each probe's label.
+// there if it's in the room, and otherwise the nearest one that is, which may be a step outside the
+// brick. `rooms` has each probe's label.
 pub fn Region.sources(self, layout: Layout, rooms: [Room]) -> List<Size> {
   claim result.size == volume_of(@shape)
   claim every probe in result { probe < rooms.size and rooms[probe] == @room }
 
-  probes = List.filled_by(volume_of(@shape), n => @probe(layout, n))
-  var members = List<Member>()
-  for n, probe in probes {
-    invariant every member in members { member.probe < rooms.size and rooms[member.probe] == @room }
-
-    if rooms[probe] == @room { members.push(Member { probe, offset: offset_in(@shape, n) }) }
-  }
-
+  members = @members(layout, rooms)
   var sources = List<Size>()
-  for n, probe in probes {
-    sources.push(if rooms[probe] == @room { probe } else { nearest(members, offset_in(@shape, n)) })
+  for n in 0..volume_of(@shape) {
+    probe = @probe(layout, n)
+    sources.push(if rooms[probe] == @room { probe } else { nearest(members, @place(n)) })
   }
 
   sources
 }
 
-type Member { probe: Size, offset: Place }
+type Member { probe: Size, place: Place }
 
-fn nearest(members: [Member], offset: Place) -> Size {
+// Returns the room's probes that are in the region's box or one step outside it.
+fn Region.members(self, layout: Layout, rooms: [Room]) -> List<Member> {
+  claim every member in result { member.probe < rooms.size and rooms[member.probe] == @room }
+
+  around = Bounds { low: @low, high: @place(volume_of(@shape) - 1) }.widened(layout)
+  var members = List<Member>()
+  for z in around.low[2]..=around.high[2] {
+    for y in around.low[1]..=around.high[1] {
+      for x in around.low[0]..=around.high[0] {
+        probe = layout.probe([x, y, z])
+        if rooms[probe] == @room { members.push(Member { probe, place: [x, y, z] }) }
+      }
+    }
+  }
+
+  members
+}
+
+fn nearest(members: [Member], place: Place) -> Size {
   claim any member in members { member.probe == result }
 
-  found = members.find_min_by(member => distance_squared(member.offset, offset))
-  members[found else panic("a region has a probe of its room")].probe
+  found = members.find_min_by(member => distance_squared(member.place, place))
+  members[found else panic("a region has a probe of its room in it or beside it")].probe
 }
 
 fn distance_squared(a: Place, b: Place) -> Int {

@@ -26,6 +26,18 @@ test "a wall cuts a brick in two, and neighbors share a face" {
   expect regions_in(layout, labels, 1) == [Region { room: 6, low: [8, 0, 0], shape: [4, 2, 3] }]
 }
 
+test "a room that ends one step outside a brick has a region on the brick's face" {
+  layout = layout_of([17, 2, 1])
+  rooms: List<Room> = List.filled_by(34, probe => if probe % 17 < 8 { 5 } else { 6 })
+  regions = regions_in(layout, Labels.of(rooms, 17), 1)
+  expect regions == [
+    Region { room: 5, low: [8, 0, 0], shape: [1, 2, 1] },
+    Region { room: 6, low: [8, 0, 0], shape: [9, 2, 1] },
+  ]
+
+  expect regions[0].sources(layout, rooms) == [7, 24]
+}
+
 test "another room's place in a region is filled from the nearest probe of its own" {
   layout = layout_of([3, 3, 1])
   rooms: List<Room> = [
@@ -35,7 +47,7 @@ test "another room's place in a region is filled from the nearest probe of its o
   ]
 
   regions = regions_in(layout, Labels.of(rooms, 3), 0)
-  expect regions.map(region => region.shape) == [[2, 2, 1], [3, 3, 1]]
-  expect regions[0].sources(layout, rooms) == [0, 1, 3, 1]
+  expect regions.map(region => region.shape) == [[3, 3, 1], [3, 3, 1]]
+  expect regions[0].sources(layout, rooms) == [0, 1, 1, 3, 1, 1, 3, 3, 1]
   expect regions[1].sources(layout, rooms) == [4, 2, 2, 4, 4, 5, 6, 7, 8]
 }

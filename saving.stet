@@ -1,6 +1,6 @@
 // Saves a volume as bytes, and loads one. Numbers are little-endian.
 //
-//   "BLV1"
+//   "BLV2"
 //   for x, y and z   the origin (F32), the spacing (F32) and the number of probes (u16)
 //   u32              how many different rows of labels there are
 //   for each         its labels along x (u16 each)
@@ -24,7 +24,8 @@ import ./layout { Layout }
 import ./patch { Node, Patch }
 import ./volume { Volume }
 
-const magic = "BLV1"
+// A change to how regions are worked out needs a new version, or older files would be misread.
+const magic = "BLV2"
 const node_size = 32
 
 // `:damaged` means that the checksum is wrong, as when a file is cut short. `:invalid` means that

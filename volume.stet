@@ -43,9 +43,9 @@ pub fn Volume.room_at(self, position: Vec3<F32>) -> Room {
 }
 
 // Returns the diffuse light on a surface in this room that faces along `normal`, which can have any
-// length. Only that room's probes are used, even if the position is past its wall. The result is
-// none if the room has no probe in the position's brick. That brick always has the eight probes
-// around the position.
+// length. Only that room's probes are used, even if the position is past its wall. There's always
+// light if the room has a probe within a step and a quarter of the position, along every axis.
+// Farther out, the result may be none.
 pub simd fn Volume.light_in(self, room: Room, position: Vec3<F32>, normal: Vec3<F32>) -> Rgb? {
   claim is_never_negative(result)
 

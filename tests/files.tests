@@ -23,7 +23,7 @@ fn sample_file() -> List<u8> {
 // Two probes in rooms 7 and 258, written by hand from the format's description.
 fn handwritten_body() -> List<u8> {
   parts = [
-    "424c5631",
+    "424c5632",
     "00000000 0000803f 0200  00000000 0000803f 0100  00000000 0000803f 0100",
     "01000000  0700 0201  00000000",
     "010101 0000003f  0200 0400 0600 0000  0000000000000000 0000000000000000 0000000000000000",
@@ -59,13 +59,17 @@ test "a loaded volume gives the same answers" (recipe: Recipe) {
 test "a file that's cut short or changed anywhere is refused" {
   file = sample_file()
   expect decode(file[..3]) fails :not_a_volume
-  expect decode("BLV2 and so on") fails :not_a_volume
+  expect decode("BLV3 and so on") fails :not_a_volume
   for at in 4..file.size {
     expect decode(file[..at]) fails :damaged
     var changed = copy file
     changed[at] ^= 1
     expect decode(changed) fails :damaged
   }
+}
+
+test "a file of version 1, whose patches covered other boxes, is refused" {
+  expect decode(sealed(concat(["BLV1", handwritten_body()[4..]]))) fails :not_a_volume
 }
 
 test "impossible contents are refused, even with the right checksum" {

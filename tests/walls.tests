@@ -117,6 +117,17 @@ test "a room has light within a step and a quarter of each of its probes" (recip
   }
 }
 
+test "a room has no light ten steps from its probes" {
+  own = F32(each(0..33))
+  flat =
+    Flat.new(layout_of(1.0, [33, 1, 1]), at => if at.x == own { (1, 3000.0) } else { (2, 20.0) })
+  for quarter in 0..=128 {
+    position = vec3(F32(quarter) / 4.0, 0.0, 0.0)
+    if (position.x - own).abs() < 10.0 { continue }
+    expect flat.volume.light_in(1, position, vec3(0.0, 1.0, 0.0)) is none
+  }
+}
+
 // The plain model, which knows nothing of bricks. Returns the room's probes that are nearest to
 // this one, or nothing if the room has none within a step along every axis.
 fn probes_beside(scene: Scene, room: Room, probe: Size) -> List<Size> {
