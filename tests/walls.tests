@@ -85,6 +85,16 @@ test "a wardrobe's front and back each get the light on their own side" {
   flat.expect_gray(1, vec3(5.5, 1.5, 2.0), 20.0)
 }
 
+test "thinning doesn't blend a wardrobe's front with its back" {
+  // Two nodes are enough for the room's own probes, which are at the two ends of one brick.
+  flat = Flat.new(layout_of(1.0, [9, 1, 1]), at => {
+    if at.x == 0.0 { (1, 3000.0) } else if at.x < 8.0 { (0, 0.0) } else { (1, 20.0) }
+  })
+
+  flat.expect_gray(1, vec3(1.0, 0.0, 0.0), 3000.0)
+  flat.expect_gray(1, vec3(7.0, 0.0, 0.0), 20.0)
+}
+
 test "the wall beside a pillar in a corner gets the light on its own side of the pillar" {
   // The room is 3 by 3 probes, without the one at (2, 2).
   flat = Flat.new(layout_of(1.0, [5, 5, 1]), at => {
