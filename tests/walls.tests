@@ -183,3 +183,29 @@ fn is_within(limit: Limit, rounding: F32, found: Rgb, original: Rgb) -> Bool {
 test "one step past a room's probes, its light is that of the nearest of them" (recipe: Recipe) {
   expect_light_from_beside(recipe, Limit {})
 }
+
+test "and thinning keeps it within the limit of that" (recipe: Recipe, absolute: u8, relative: u8) {
+  limit = Limit { absolute: F32(absolute) / 500.0, relative: F32(relative) / 1000.0 }
+  expect_light_from_beside(recipe, limit)
+}
+
+test "any wardrobe's front and back get the light on their own side" {
+  (axis, front, depth) = (each(0..3), F32(each(1..=10)), F32(each(2..=9)))
+  along = [vec3(1.0, 0.0, 0.0), vec3(0.0, 1.0, 0.0), vec3(0.0, 0.0, 1.0)][axis].to_f32()
+  back = front + depth - 1.0
+  var counts = [1, 1, 1]
+  counts[axis] = 20
+  flat = Flat.new(layout_of(1.0, counts), at => {
+    step = at.dot(along)
+    if step < front { (1, 3000.0) } else if step <= back { (0, 0.0) } else { (1, 20.0) }
+  })
+
+  flat.expect_gray(1, along * front, 3000.0)
+  flat.expect_gray(1, along * back, 20.0)
+
+  // So does a skirting board, if the next probe in is also nearer to that side than to the other.
+  if depth >= 4.0 {
+    flat.expect_gray(1, along * (front + 0.25), 3000.0)
+    flat.expect_gray(1, along * (back - 0.25), 20.0)
+  }
+}
