@@ -39,11 +39,12 @@ pub fn bake(grid: Grid, limit: Limit) -> Volume fails CannotBake {
   Volume.of(layout, labels, bricks)
 }
 
-// Returns the patch with the fewest nodes that keeps all of the region's probes within the limit,
-// or the one with a node for each probe if no coarser one does.
+// Returns the patch with the fewest nodes that keeps the room's probes, and the surfaces beside
+// them, within the limit, or the one with a node for each probe if no coarser one does.
 fn bake_region(grid: Grid, region: Region, limit: Limit) -> Patch {
   claim result.room == region.room
-  claim result.lattice.shape == region.shape or keeps_limit(result, grid, region, limit)
+  claim result.lattice.shape == region.shape
+    or keeps_limit(result, grid, region, region.sources(grid.layout, grid.rooms), limit)
 
   full = Lattice.new(region, region.shape)
   sources = region.sources(grid.layout, grid.rooms)
@@ -51,7 +52,7 @@ fn bake_region(grid: Grid, region: Region, limit: Limit) -> Patch {
   for shape in coarser_shapes(region.shape) {
     thinned = node_coordinates(region, shape).map(at => blend(exact, full.corners(at)))
     patch = Patch.round(region.room, Lattice.new(region, shape), thinned)
-    if keeps_limit(patch, grid, region, limit) { return patch }
+    if keeps_limit(patch, grid, region, sources, limit) { return patch }
   }
 
   Patch.round(region.room, full, exact)
@@ -88,13 +89,24 @@ simd fn blend(nodes: [Harmonics], corners: Corners) -> Harmonics {
   sum
 }
 
-// Tests the rounded patch, at the very coordinates that a lookup at each probe's position gets.
-simd fn keeps_limit(patch: Patch, grid: Grid, region: Region, limit: Limit) -> Bool {
-  for n in 0..volume_of(region.shape) {
+// A surface can be a step and a quarter past its room's last probe, between the next two places.
+const checked_steps = 2
+
+// Tests the rounded patch, at the very coordinates that a lookup at each probe's position gets. At
+// another room's probe, it has to match the source. Otherwise a coarse patch could blend the light
+// on the two sides of a wardrobe, where the room has no probe to object.
+simd fn keeps_limit(
+  patch: Patch,
+  grid: Grid,
+  region: Region,
+  sources: [Size],
+  limit: Limit,
+) -> Bool {
+  for n, source in sources {
     probe = region.probe(grid.layout, n)
-    if grid.rooms[probe] != region.room { continue }
+    if source != probe and grid.layout.steps_between(source, probe) > checked_steps { continue }
     baked = patch.harmonics(grid.layout.coordinates(grid.layout.position(probe)))
-    if not limit.allows(baked, grid.readings[probe]) { return false }
+    if not limit.allows(baked, grid.readings[source]) { return false }
   }
 
   true

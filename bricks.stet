@@ -151,6 +151,9 @@ pub fn Region.probe(self, layout: Layout, n: Size) -> Size { layout.probe(@place
 pub fn Region.sources(self, layout: Layout, rooms: [Room]) -> List<Size> {
   claim result.size == volume_of(@shape)
   claim every probe in result { probe < rooms.size and rooms[probe] == @room }
+  claim every n in 0..volume_of(@shape) {
+    if rooms[@probe(layout, n)] == @room { result[n] == @probe(layout, n) }
+  }
 
   members = @members(layout, rooms)
   var sources = List<Size>()

@@ -78,11 +78,23 @@ internal fn Layout.probe(self, place: Place) -> Size {
 // Returns the number of the row along x that this place is in.
 internal inline fn Layout.row(self, place: Place) -> Size { place[1] + @counts[1] * place[2] }
 
-pub fn Layout.position(self, probe: Size) -> Vec3<F32> {
+fn Layout.place(self, probe: Size) -> Place {
   require probe < @probe_count()
 
   row = probe / @counts[0]
-  (x, y, z) = (probe % @counts[0], row % @counts[1], row / @counts[1])
+  [probe % @counts[0], row % @counts[1], row / @counts[1]]
+}
+
+// Returns how far apart two probes are, along the axis where that's most.
+internal fn Layout.steps_between(self, one: Size, other: Size) -> Int {
+  (a, b) = (@place(one), @place(other))
+  max((a[0] - b[0]).abs(), max((a[1] - b[1]).abs(), (a[2] - b[2]).abs()))
+}
+
+pub fn Layout.position(self, probe: Size) -> Vec3<F32> {
+  require probe < @probe_count()
+
+  [x, y, z] = @place(probe)
   vec3(@position_along(0, x), @position_along(1, y), @position_along(2, z))
 }
 

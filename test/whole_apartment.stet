@@ -16,7 +16,7 @@ fn main() {
   limit = Limit { absolute: 5.0, relative: 0.05 }
   file = encode(bake(grid, limit))
   volume = decode(file)
-  check(file.size < 12 * probes, "a probe takes under 12 bytes")
+  check(file.size < 13 * probes, "a probe takes under 13 bytes")
 
   found = audit(grid, volume, limit)
   at_full_detail = audit(grid, bake(grid, Limit {}), limit)
