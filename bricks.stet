@@ -94,7 +94,7 @@ fn extents_in(layout: Layout, labels: Labels, around: Bounds) -> List<Extent> {
     for y in around.low[1]..=around.high[1] {
       // Loading spends its time here, so a run of probes in one room is added at once.
       row = layout.row([0, y, z])
-      var start = around.low[0]
+      var start: Int = around.low[0]
       for x in around.low[0]..=around.high[0] {
         room = labels.get(x, row)
         if x < around.high[0] and labels.get(x + 1, row) == room { continue }
@@ -105,7 +105,7 @@ fn extents_in(layout: Layout, labels: Labels, around: Bounds) -> List<Extent> {
           extents.push(Extent { room, bounds: run, probes: run.size() })
         }
 
-        if x < around.high[0] { start = x + 1 }
+        start = x + 1
       }
     }
   }
