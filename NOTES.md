@@ -1,22 +1,25 @@
 # Notes
 
 ## Open questions about the spec
-- **What light does a lookup return?** The spec says only "lighting". It's taken to be the diffuse light on a matte surface that faces a given way, which is what probe grids are used for. A few smooth patterns can't hold a sharp view of a window, so a limit on single rays would keep every brick from being made coarser.
-- **What is the limit measured against?** The diffuse light worked out directly from the original samples, and not their harmonics. So it covers all three losses: harmonics, rounding and thinning.
-- **Which are the test directions?** The spec doesn't list them. They're the 26 from a cube's center to its faces, edges and corners.
-- **What if a probe misses the limit even at full detail?** The spec limits only coarser bricks. So its brick keeps full detail, the bake succeeds, and an audit counts such probes.
+- **What should a thin divider get, with the same room on both sides?** If it's one probe thick, both sides are a step from that probe, which takes the light of the lower-numbered side. If it's two or three thick, each face has its own side's light at one step, but a quarter step deeper up to a quarter of the light is the other side's. Giving the two sides different labels avoids both.
 
 ## Rules that must always hold
 1. Light never leaks through a wall: what a lookup returns for one room doesn't depend on any other room's light.
 2. Where a brick was made coarser, every original probe in it is still within my limit, in each color and along each test direction.
 3. Every probe's room label comes back exactly as I gave it.
 4. The light that I look up is never negative, infinite or NaN, wherever I ask and whichever way I face.
-5. A volume that I save and load gives the same answers, and a damaged file is refused without a crash.
+5. A volume that I save and load gives the same answers, and a damaged file is refused without a crash. A file of another version is never misread.
+6. Every surface beside a room's probes gets light for that room. That's wherever the room has a probe within one and a quarter steps along every axis, singly or in a batch.
+7. A surface one step past a room's last probe gets the light of the probes beside it, and not that of a farther part of the room.
 
 ## Other rules
+- A lookup returns the diffuse light on a matte surface that faces a given way.
+- The limit is measured against the diffuse light worked out directly from the original samples, and not their harmonics. So it covers all three losses: harmonics, rounding and thinning.
+- The test directions are the 26 from a cube's center to its faces, edges and corners.
+- If a probe is too sharp to meet the limit even at full detail, its brick keeps full detail, the bake succeeds, and an audit counts such probes.
 - A lookup's light is in the samples' unit: even light of 1 from all around gives 1. Multiply by pi for irradiance.
 - A position outside the grid gets the light and room of the nearest point inside it. A NaN coordinate counts as the low end of its axis.
-- From a room's last probe up to its wall, the light stays level.
+- From a room's last probe up to its wall, the light stays level. Where several of the room's probes are equally near another room's probe, the light there is the lowest-numbered one's.
 - A position that's just halfway between two probes is in the room of the higher-numbered one.
 - A normal can have any length from about 1e-19 to 1e19. Any other, such as zero or NaN, gets the light averaged over all directions.
 - A label is any 16-bit number, and none is special. Give probes that are inside walls a label of their own, or their darkness will be blended into a room.

@@ -42,17 +42,17 @@ fn main() {
 | `Grid.new(layout, rays)`, `grid.add(room, samples)` | Record the probes, along x, then y, then z. Rays that aren't evenly spread, as in a cube map, need weights. |
 | `bake(grid, limit)` | Makes a volume. |
 | `audit(grid, volume, limit)` | Gives the worst error, and counts the probes whose light is too sharp to meet the limit even at full detail. |
-| `encode(volume)`, `decode(bytes)` | Save and load a volume. The format is at the top of saving.stet. |
-| `volume.light_in(room, position, normal)` | Gives the light on a surface, from that room's probes alone. It's none if the room has no probe in that brick. |
+| `encode(volume)`, `decode(bytes)` | Save and load a volume. The format is at the top of saving.stet. A file of version 1 is refused as `:not_a_volume`, and has to be baked again. |
+| `volume.light_in(room, position, normal)` | Gives the light on a surface, from that room's probes alone. There's always light if the room has a probe within 1.25 steps of the position, along every axis. Farther out it may be none, and from 10 steps it always is. A position outside the grid counts as the nearest one inside. |
 | `volume.light_each(surfaces, edit lights)` | Does the same for many surfaces, a little faster. |
 | `volume.light_at(position, normal)` | Uses the nearest probe's room. Within half a step of a wall that can be the wrong one, so name the room there. |
 | `volume.room_of(probe)`, `volume.room_at(position)` | Give a probe's label, or the nearest probe's. |
 | `volume.is_coarse(probe)`, `volume.node_count()` | Show where and how much was thinned. |
 
 ## How it works
-The grid is cut into bricks of 8 steps a side, and each room in a brick gets its own patch of nodes, made from its own probes. A node is nine spherical harmonics for each color, rounded to 32 bytes. A patch has as few nodes along each axis as the limit allows, down to one in all. A lookup blends eight nodes of one patch.
+The grid is cut into bricks of 8 steps a side, and each room that's in a brick or one step outside it gets its own patch of nodes, made from its own probes. A node is nine spherical harmonics for each color, rounded to 32 bytes. A patch has as few nodes along each axis as the limit allows, down to one in all. A lookup blends eight nodes of one patch.
 
-The limit holds at the original probes, along the 26 `test_directions`. Bricks are thinned separately, so a loose limit can leave a faint step where two meet.
+The limit holds at the original probes, along the 26 `test_directions`. It also holds one step past a room's last probes, against the nearest of them, so a wardrobe's front doesn't get the light from behind it. Bricks are thinned separately, so a loose limit can leave a faint step where two meet.
 
 ## Demos
     stet build demo/main.stet -o tmp/demo && tmp/demo            # bakes an apartment, and draws its floor
@@ -66,9 +66,10 @@ The demo's apartment is 16 by 3 by 12 meters, with 41,405 probes. At a limit of 
 - After a bake, `room_of` gives every probe's label exactly.
 - The probes that are chosen for a room's patch all have that room's label, and the search behind `light_in` and `light_at` only finds a patch of the room that it's asked for. That the rest of the code mixes in nothing else is only tested.
 
-**Checked on every bake:** a coarser patch is kept only after each of its room's probes in the brick has been compared with it, along every test direction. That comparison is itself only tested, against a plain model that works from the raw samples.
+**Checked on every bake:** a coarser patch is kept only after each of its room's probes in the brick has been compared with it, along every test direction. Each place in the patch that's beside the room's probes is compared with the nearest of them too. That comparison is itself only tested, against a plain model that works from the raw samples.
 
-**Only tested**, mostly on generated models with straight, slanted and scattered walls:
+**Only tested**, mostly on generated models with straight, slanted and scattered walls, or furniture:
+- A room has light within 1.25 steps of each of its probes, and one step past them it's the light of the nearest.
 - Relighting the other rooms doesn't change a room's lookups at all.
 - Light is finite, `room_at` finds each probe's label at its position, and a batch equals single lookups.
 - A loaded volume gives the same labels and light, and a damaged file is refused.
