@@ -55,7 +55,12 @@ fn furnish(room: Room, inside: Block, edit rng: Rng) -> Space {
     color: vec3(0.85 * daylight, 0.95 * daylight, daylight),
   }
 
-  lamp = Source { position: vec3(center.x, 3.2, center.z), size: 1.0, color: vec3(900.0, 700.0, 450.0) }
+  lamp = Source {
+    position: vec3(center.x, 3.2, center.z),
+    size: 1.0,
+    color: vec3(900.0, 700.0, 450.0),
+  }
+
   Space { room, inside, furniture, sources: [window, lamp], sun: stand_in(inside, edit rng) }
 }
 
@@ -104,7 +109,12 @@ pub simd fn Apartment.trace(
   if not @is_noisy { return }
   is_sunny = space.sun.has(position)
   for i, edit sample in samples {
-    sun: F32 = if is_sunny and directions[i].dot(vec3(0.0, 0.6, -0.8)) > 0.96 { 50_000.0 } else { 0.0 }
+    sun: F32 = if is_sunny and directions[i].dot(vec3(0.0, 0.6, -0.8)) > 0.96 {
+      50_000.0
+    } else {
+      0.0
+    }
+
     gain = 0.7 + F32(rng.next() >> 48) * (0.6 / 65_536.0)
     sample = Rgb { r: sample.r * gain + sun, g: sample.g * gain + sun, b: sample.b * gain + sun }
   }
@@ -144,7 +154,9 @@ fn faces_of(room: Room, block: Block, outward: F32) -> List<Face> {
   })
 }
 
-fn points_in(side: Vec3<F32>) -> Int { (side.length() * 50.0).to_int() else panic("a side is finite") }
+fn points_in(side: Vec3<F32>) -> Int {
+  (side.length() * 50.0).to_int() else panic("a side is finite")
+}
 
 pub fn Walk.next(edit self, count: Size) -> List<Surface> {
   List.filled_by(count, _ => {
