@@ -2,7 +2,7 @@
 
 import ./bricks { Region, Shape, Side, Tiling, regions_in, volume_of }
 import ./grid { Grid }
-import ./harmonics { Harmonics, pattern_count }
+import ./harmonics { Harmonics, slot_count }
 import ./labels { Labels }
 import ./lattice { Corners, Lattice, node_coordinates }
 import ./limit { Limit }
@@ -80,10 +80,8 @@ simd fn blend(nodes: [Harmonics], corners: Corners) -> Harmonics {
   var sum = Harmonics {}
   for corner, weight in corners.weights {
     node = nodes[corners.nodes[corner]]
-    for color in 0..3 {
-      sum.average[color] += weight * node.average[color]
-      for k in 0..pattern_count { sum.patterns[color][k] += weight * node.patterns[color][k] }
-    }
+    for color in 0..4 { sum.average[color] += weight * node.average[color] }
+    for slot in 0..slot_count { sum.patterns[slot] += weight * node.patterns[slot] }
   }
 
   sum
@@ -105,7 +103,8 @@ simd fn keeps_limit(
   for n, source in sources {
     probe = region.probe(grid.layout, n)
     if source != probe and grid.layout.steps_between(source, probe) > checked_steps { continue }
-    baked = patch.harmonics(grid.layout.coordinates(grid.layout.position(probe)))
+    baked =
+      patch.harmonics(patch.lattice.cell(grid.layout.coordinates(grid.layout.position(probe))))
     if not limit.allows(baked, grid.readings[source]) { return false }
   }
 

@@ -18,10 +18,13 @@ pub type Readings = [[F32; test_count]; 3]
 // A number for each pattern.
 pub type Patterns = [F32; pattern_count]
 
-pub data Harmonics {
-  average: [F32; 3] = [0.0; 3],
-  patterns: [Patterns; 3] = [[0.0; pattern_count]; 3],
-}
+// The red, green and blue of the first pattern, then those of the second, and so on.
+pub const slot_count = 3 * pattern_count
+
+// A color, and a fourth number that fills out a vector and means nothing.
+pub type Color = [F32; 4]
+
+pub data Harmonics { average: Color = [0.0; 4], patterns: [F32; slot_count] = [0.0; slot_count] }
 
 // Returns each pattern's value in a direction, which is from -1 to 1. A normal that can't be scaled
 // to length 1 gets zeros, which leave just the average.
@@ -40,16 +43,17 @@ pub inline fn patterns_toward(normal: Vec3<F32>) -> Patterns {
   patterns
 }
 
-// The patterns are x, y, z, 2xy, 2yz, 2zx, (x + y)(x - y) and 1.5zz - 0.5. Each is written as a
-// product of two sums, so that all eight can be worked out in one vector.
-const left_x: Patterns = [1.0, 0.0, 0.0, 2.0, 0.0, 0.0, 1.0, 0.0]
-const left_y: Patterns = [0.0, 1.0, 0.0, 0.0, 2.0, 0.0, 1.0, 0.0]
-const left_z: Patterns = [0.0, 0.0, 1.0, 0.0, 0.0, 2.0, 0.0, 1.5]
-const right_x: Patterns = [0.0, 0.0, 0.0, 0.0, 0.0, 1.0, 1.0, 0.0]
-const right_y: Patterns = [0.0, 0.0, 0.0, 1.0, 0.0, 0.0, -1.0, 0.0]
-const right_z: Patterns = [0.0, 0.0, 0.0, 0.0, 1.0, 0.0, 0.0, 1.0]
-const right_one: Patterns = [1.0, 1.0, 1.0, 0.0, 0.0, 0.0, 0.0, 0.0]
-const offset: Patterns = [0.0, 0.0, 0.0, 0.0, 0.0, 0.0, 0.0, -0.5]
+// The patterns are x, y, (x + y)(x - y), 1.5zz - 0.5, z, 2xy, 2yz and 2zx. In this order, the ones
+// that matter along each axis are side by side. Each is written as a product of two sums, so that
+// all eight can be worked out in one vector.
+const left_x: Patterns = [1.0, 0.0, 1.0, 0.0, 0.0, 2.0, 0.0, 0.0]
+const left_y: Patterns = [0.0, 1.0, 1.0, 0.0, 0.0, 0.0, 2.0, 0.0]
+const left_z: Patterns = [0.0, 0.0, 0.0, 1.5, 1.0, 0.0, 0.0, 2.0]
+const right_x: Patterns = [0.0, 0.0, 1.0, 0.0, 0.0, 0.0, 0.0, 1.0]
+const right_y: Patterns = [0.0, 0.0, -1.0, 0.0, 0.0, 1.0, 0.0, 0.0]
+const right_z: Patterns = [0.0, 0.0, 0.0, 1.0, 0.0, 0.0, 1.0, 0.0]
+const right_one: Patterns = [1.0, 1.0, 0.0, 0.0, 1.0, 0.0, 0.0, 0.0]
+const offset: Patterns = [0.0, 0.0, 0.0, -0.5, 0.0, 0.0, 0.0, 0.0]
 
 // Returns the harmonics that are closest to the readings.
 pub fn Harmonics.fit(readings: Readings) -> Harmonics {
@@ -58,7 +62,9 @@ pub fn Harmonics.fit(readings: Readings) -> Harmonics {
     for color in 0..3 {
       reading = readings[color][direction]
       fitted.average[color] += share.average * reading
-      for k in 0..pattern_count { fitted.patterns[color][k] += share.patterns[k] * reading }
+      for k in 0..pattern_count {
+        fitted.patterns[3 * k + color] += share.patterns[k] * reading
+      }
     }
   }
 
@@ -69,18 +75,38 @@ pub fn Harmonics.fit(readings: Readings) -> Harmonics {
 pub inline fn Harmonics.light(self, toward: Patterns) -> Rgb {
   claim result.r >= 0.0 and result.g >= 0.0 and result.b >= 0.0
 
-  Rgb { r: @color(0, toward), g: @color(1, toward), b: @color(2, toward) }
+  var terms = [F32(0); 32], sum: Color = [0.0; 4]
+  for slot in 0..slot_count {
+    terms[slot] = @patterns[slot] * toward[pattern_in_slot[slot]]
+  }
+
+  for color in 0..4 {
+    sum[color] = @average[color] + sum_of_terms(k => terms[3 * k + color])
+  }
+
+  never_negative(sum)
 }
 
-inline fn Harmonics.color(self, color: Int, toward: Patterns) -> F32 {
-  var terms = [F32(0); pattern_count]
-  for k in 0..pattern_count { terms[k] = @patterns[color][k] * toward[k] }
-  var halves = [F32(0); 4]
-  for k in 0..4 { halves[k] = terms[k] + terms[k + 4] }
-  light = @average[color] + ((halves[0] + halves[2]) + (halves[1] + halves[3]))
+const pattern_in_slot: [u32; slot_count] = [
+  0, 0, 0, 1, 1, 1, 2, 2, 2, 3, 3, 3, 4, 4, 4, 5, 5, 5, 6, 6, 6, 7, 7, 7,
+]
 
-  // Smooth patterns overshoot, and dip below zero on the side away from a strong light.
-  if light > 0.0 { light } else { 0.0 }
+// Adds up what each pattern gives. The order decides a lookup's last bits, and saved volumes were
+// checked against their limits with those.
+pub inline fn sum_of_terms(term: fn(Int) -> F32) -> F32 {
+  ((term(0) + term(6)) + (term(4) + term(2))) + ((term(1) + term(7)) + (term(5) + term(3)))
+}
+
+// Smooth patterns overshoot, and dip below zero on the side away from a strong light.
+pub inline fn never_negative(sum: Color) -> Rgb {
+  claim result.r >= 0.0 and result.g >= 0.0 and result.b >= 0.0
+
+  var light = sum
+  for color in 0..4 {
+    light[color] = if light[color] > 0.0 { light[color] } else { 0.0 }
+  }
+
+  Rgb { r: light[0], g: light[1], b: light[2] }
 }
 
 // How much of one test direction's reading goes to each coefficient.
@@ -94,12 +120,12 @@ fn share_of(step: Vec3<F32>) -> Share {
   mean_squares: Patterns = [
     1.0 / 3.0,
     1.0 / 3.0,
+    4.0 / 15.0,
+    1.0 / 5.0,
     1.0 / 3.0,
     4.0 / 15.0,
     4.0 / 15.0,
     4.0 / 15.0,
-    4.0 / 15.0,
-    1.0 / 5.0,
   ]
 
   axes = step.length_squared()

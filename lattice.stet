@@ -11,7 +11,7 @@ pub type Lattice {
   low: Coordinates = [0.0; 4],
   nodes_per_step: [F32; 4] = [0.0; 4],
   last_node: [F32; 4] = [0.0; 4],
-  last_cell: [i32; 4] = [0; 4],
+  last_gap: [u32; 4] = [0; 4],
 
   // How far it is in the list of nodes to the next along each axis, or 0 if there's only one.
   strides: [u8; 3] = [0; 3],
@@ -27,7 +27,7 @@ pub fn Lattice.new(region: Region, shape: Shape) -> Lattice {
     if shape[axis] == 1 { continue }
     lattice.nodes_per_step[axis] = F32(shape[axis] - 1) / F32(region.shape[axis] - 1)
     lattice.last_node[axis] = F32(shape[axis] - 1)
-    lattice.last_cell[axis] = i32(shape[axis] - 2)
+    lattice.last_gap[axis] = u32(shape[axis] - 2)
     lattice.strides[axis] = u8(strides[axis])
   }
 
@@ -48,34 +48,68 @@ pub fn node_coordinates(region: Region, shape: Shape) -> List<Coordinates> {
   })
 }
 
-// The eight nodes around a point, and their trilinear weights. A node may be listed more than once.
-pub data Corners { nodes: [Int; 8], weights: [F32; 8] }
+// Which of the gaps between a lattice's nodes, along one axis.
+pub type Gap = u8 where it < 8
+
+// A point in a lattice. Along each axis, it's `along` nodes from the first, which is in that gap.
+pub data Cell { gaps: [Gap; 3] = [0; 3], along: [F32; 4] = [0.0; 4] }
 
 // A point outside the box counts as the nearest one inside, so light stays level from a room's last
 // probe up to its wall.
-pub inline fn Lattice.corners(self, at: Coordinates) -> Corners {
-  var cell = [i32(0); 4], fraction = [F32(0); 4]
+pub inline fn Lattice.cell(self, at: Coordinates) -> Cell {
+  var along = [F32(0); 4], gaps = [u32(0); 4]
   for axis in 0..4 {
-    along = limited((at[axis] - @low[axis]) * @nodes_per_step[axis], @last_node[axis])
-    cell[axis] = min(i32(along.to_int_clamped(0, 8)), @last_cell[axis])
-    fraction[axis] = along - F32(cell[axis])
+    along[axis] = limited((at[axis] - @low[axis]) * @nodes_per_step[axis], @last_node[axis])
+    gaps[axis] = min(u32(along[axis].to_int_clamped(0, 7)), @last_gap[axis])
   }
 
-  // A far corner's weight along an axis is the fraction, and a near one's is 1 minus it.
-  var weights = [F32(0); 8]
-  for k in 0..8 {
-    weights[k] = (fraction[0] - near_x[k]).abs() * (fraction[1] - near_y[k]).abs()
-      * (fraction[2] - near_z[k]).abs()
-  }
-
-  (x, y, z) = (Int(@strides[0]), Int(@strides[1]), Int(@strides[2]))
-  n = cell[0] * x + cell[1] * y + cell[2] * z
-  Corners {
-    nodes: [n, n + x, n + y, n + y + x, n + z, n + z + x, n + z + y, n + z + y + x],
-    weights,
-  }
+  Cell { gaps: [u8(gaps[0]), u8(gaps[1]), u8(gaps[2])], along }
 }
 
-const near_x: [F32; 8] = [1.0, 0.0, 1.0, 0.0, 1.0, 0.0, 1.0, 0.0]
-const near_y: [F32; 8] = [1.0, 1.0, 0.0, 0.0, 1.0, 1.0, 0.0, 0.0]
-const near_z: [F32; 8] = [1.0, 1.0, 1.0, 1.0, 0.0, 0.0, 0.0, 0.0]
+// Returns the number of the first of the eight nodes around a cell.
+pub inline fn Lattice.first_node(self, cell: Cell) -> Size {
+  Int(cell.gaps[0]) + Int(cell.gaps[1]) * @stride(1) + Int(cell.gaps[2]) * @stride(2)
+}
+
+pub inline fn Lattice.stride(self, axis: Int) -> Size { @strides[axis] }
+
+// The two ends of each gap: the far one four times, and then the near one. Loading these is quicker
+// than converting the gap's number.
+const ends: [[F32; 8]; 8] = all_ends()
+
+fn all_ends() -> [[F32; 8]; 8] {
+  var all = [[F32(0); 8]; 8]
+  for gap in 0..8 {
+    for k in 0..8 { all[gap][k] = F32(gap + 1 - k / 4) }
+  }
+
+  all
+}
+
+// The weights of the nodes on each side of the point, along one axis.
+pub inline fn Cell.near(self, axis: Int) -> F32 { ends[@gaps[axis]][0] - @along[axis] }
+pub inline fn Cell.far(self, axis: Int) -> F32 { @along[axis] - ends[@gaps[axis]][4] }
+
+// Returns the near weight four times, and then the far one.
+pub inline fn Cell.near_and_far(self, axis: Int) -> [F32; 8] {
+  var weights = [F32(0); 8]
+  for k in 0..8 { weights[k] = (@along[axis] - ends[@gaps[axis]][k]).abs() }
+  weights
+}
+
+// The eight nodes around a point, and their trilinear weights. A node may be listed more than once.
+pub data Corners { nodes: [Int; 8], weights: [F32; 8] }
+
+pub inline fn Lattice.corners(self, at: Coordinates) -> Corners {
+  cell = @cell(at)
+  var corners = Corners { nodes: [@first_node(cell); 8], weights: [1.0; 8] }
+  for corner in 0..8 {
+    for axis in 0..3 {
+      is_far = (corner >> axis) & 1 == 1
+      corners.nodes[corner] += if is_far { @stride(axis) } else { 0 }
+      corners.weights[corner] *= if is_far { cell.far(axis) } else { cell.near(axis) }
+    }
+  }
+
+  corners
+}

@@ -3,11 +3,11 @@
 // Each patch owns its nodes, and a lookup reads a single patch. That's why light can't cross a
 // wall, and why a lookup needs no test of each node's room.
 
+import vectors { Vec3 }
 import ./bricks { volume_of }
 import ./grid { Room }
-import ./harmonics { Harmonics, Patterns, Rgb, pattern_count }
-import ./lattice { Corners, Lattice }
-import ./layout { Coordinates }
+import ./harmonics { Color, Harmonics, Rgb, never_negative, patterns_toward, slot_count }
+import ./lattice { Cell, Lattice }
 
 const max_level = 65_535
 const max_pattern = 127
@@ -15,9 +15,7 @@ const max_pattern = 127
 // The first three levels are the average red, green and blue, in the patch's unit. The fourth is
 // the strongest pattern, and each pattern is in 127ths of that. So nearly even light loses very
 // little.
-// The three colors' patterns are in one array, because vectors load faster from that than from
-// three.
-pub data Node { levels: [u16; 4], patterns: [i8; 3 * pattern_count] }
+pub data Node { levels: [u16; 4], patterns: [i8; slot_count] }
 
 pub data Patch { room: Room, unit: F32, lattice: Lattice, nodes: List<Node> }
   where nodes.size == volume_of(lattice.shape)
@@ -32,7 +30,7 @@ pub fn Patch.round(room: Room, lattice: Lattice, exact: [Harmonics]) -> Patch {
   var peak = F32(0)
   for light in exact {
     peak = max(peak, strongest_pattern(light))
-    for average in light.average { peak = max(peak, average) }
+    for average in light.average[..3] { peak = max(peak, average) }
   }
 
   unit = max(peak / F32(max_level), F32.smallest_normal())
@@ -41,23 +39,21 @@ pub fn Patch.round(room: Room, lattice: Lattice, exact: [Harmonics]) -> Patch {
 
 fn strongest_pattern(light: Harmonics) -> F32 {
   var strongest = F32(0)
-  for patterns in light.patterns {
-    for pattern in patterns { strongest = max(strongest, pattern.abs()) }
-  }
-
+  for pattern in light.patterns { strongest = max(strongest, pattern.abs()) }
   strongest
 }
 
 fn Node.round(light: Harmonics, unit: F32) -> Node {
   strongest = to_level((strongest_pattern(light) / unit).ceil())
   scale = F32(max_pattern) / F32(max(strongest, 1))
-  var node = Node { levels: [0, 0, 0, strongest], patterns: [0; 3 * pattern_count] }
+  var node = Node { levels: [0, 0, 0, strongest], patterns: [0; slot_count] }
   for color in 0..3 {
     node.levels[color] = to_level((light.average[color] / unit).round())
-    for k, pattern in light.patterns[color] {
-      node.patterns[color * pattern_count + k] =
-        i8((pattern / unit * scale).round().to_int_clamped(-max_pattern, max_pattern))
-    }
+  }
+
+  for slot, pattern in light.patterns {
+    node.patterns[slot] =
+      i8((pattern / unit * scale).round().to_int_clamped(-max_pattern, max_pattern))
   }
 
   node
@@ -66,32 +62,135 @@ fn Node.round(light: Harmonics, unit: F32) -> Node {
 // The peak can come out a hair over the top level, since the unit was itself rounded.
 fn to_level(units: F32) -> u16 { u16(units.to_int_clamped(0, max_level)) }
 
-// Returns the light at a point, in the direction that has these patterns.
-pub inline fn Patch.light(self, at: Coordinates, toward: Patterns) -> Rgb {
-  @harmonics(at).light(toward)
+// Returns the light on a surface in this cell. Floors, walls and furniture mostly face along an
+// axis, where all but two or three patterns are zero. Leaving those out changes no bit of the sum.
+pub inline fn Patch.light(self, cell: Cell, normal: Vec3<F32>) -> Rgb {
+  claim result.r >= 0.0 and result.g >= 0.0 and result.b >= 0.0
+
+  (x, y, z) = (normal.x.abs(), normal.y.abs(), normal.z.abs())
+  var sum: Color = [0.0; 4]
+  if x + z <= 0.0 and 1.0 <= y <= 1.0 {
+    Blend { average, patterns } = @blend_facing<16>(1, cell, first_slot: 3)
+    for k in 0..4 {
+      sum[k] = average[k] + ((patterns[k] * normal.y + patterns[k + 6] * -0.5) - patterns[k + 3])
+    }
+  } else if y + z <= 0.0 and 1.0 <= x <= 1.0 {
+    Blend { average, patterns } = @blend_facing<16>(0, cell, first_slot: 0)
+    for k in 0..4 {
+      sum[k] = average[k] + ((patterns[k] * normal.x + patterns[k + 6]) + patterns[k + 9] * -0.5)
+    }
+  } else if x + y <= 0.0 and 1.0 <= z <= 1.0 {
+    Blend { average, patterns } = @blend_facing<8>(2, cell, first_slot: 9)
+    for k in 0..4 {
+      sum[k] = average[k] + (patterns[k + 3] * normal.z + patterns[k])
+    }
+  } else {
+    toward = patterns_toward(normal)
+    return @harmonics(cell).light(toward)
+  }
+
+  never_negative(sum)
 }
 
-pub inline fn Patch.harmonics(self, at: Coordinates) -> Harmonics { @blend(@lattice.corners(at)) }
+pub inline fn Patch.harmonics(self, cell: Cell) -> Harmonics {
+  var blend = Blend<slot_count> {}
+  blend.add_cube(@corners(cell), @lattice, cell, first_slot: 0)
+  blend.scale(@unit)
+  Harmonics { average: blend.average, patterns: blend.patterns }
+}
 
-pub inline fn Patch.blend(self, corners: Corners) -> Harmonics {
-  var levels = [F32(0); 4], patterns = [[F32(0); pattern_count]; 3]
-  for corner in 0..8 {
-    node = @nodes[corners.nodes[corner]]
-    var weighted = [F32(0); 4]
-    for k in 0..4 { weighted[k] = corners.weights[corner] * F32(node.levels[k]) }
-    for k in 0..4 { levels[k] += weighted[k] }
-    for color in 0..3 {
-      for k in 0..pattern_count {
-        patterns[color][k] += weighted[3] * F32(node.patterns[color * pattern_count + k])
-      }
-    }
+// A surface that faces along an axis is often past the patch's last nodes on that axis, or level
+// with some. Then four of the eight have no weight.
+inline fn Patch.blend_facing<n>(self, axis: Int, cell: Cell, first_slot: Int) -> Blend<n> {
+  (along, across) = (if axis == 0 { 1 } else { 0 }, if axis == 2 { 1 } else { 2 })
+  corners = @corners(cell)
+  var blend = Blend<n> {}
+  if cell.far(axis) <= 0.0 {
+    blend.add_square(corners, @lattice, cell, along, across, first_slot)
+  } else if cell.near(axis) <= 0.0 {
+    blend.add_square(corners[@lattice.stride(axis)..], @lattice, cell, along, across, first_slot)
+  } else {
+    blend.add_cube(corners, @lattice, cell, first_slot)
   }
 
-  for color in 0..3 {
-    for k in 0..pattern_count {
-      patterns[color][k] = patterns[color][k] * (1.0 / F32(max_pattern)) * @unit
-    }
+  blend.scale(@unit)
+  blend
+}
+
+// Returns the nodes from a cell's first corner to its last.
+inline fn Patch.corners(self, cell: Cell) -> [Node] {
+  first = @lattice.first_node(cell)
+  @nodes[first..first + @lattice.stride(0) + @lattice.stride(1) + @lattice.stride(2) + 1]
+}
+
+// A weighted sum of nodes, with just n of their slots. Nodes are added in order of their numbers,
+// which decides the last bits.
+data Blend<n> { average: Color = [0.0; 4], patterns: [F32; n] = [0.0; n] }
+
+inline fn Blend.add_cube<n>(
+  edit self,
+  nodes: [Node],
+  lattice: Lattice,
+  cell: Cell,
+  first_slot: Int,
+) {
+  (x, y) = (lattice.stride(0), lattice.stride(1))
+  lower = times(cell.near_and_far(0), cell.near(1))
+  upper = times(cell.near_and_far(0), cell.far(1))
+  back = nodes[lattice.stride(2)..]
+  @add(nodes[0], nodes[x], times(lower, cell.near(2)), first_slot, is_first: true)
+  @add(nodes[y], nodes[x + y], times(upper, cell.near(2)), first_slot)
+  @add(back[0], back[x], times(lower, cell.far(2)), first_slot)
+  @add(back[y], back[x + y], times(upper, cell.far(2)), first_slot)
+}
+
+inline fn Blend.add_square<n>(
+  edit self,
+  nodes: [Node],
+  lattice: Lattice,
+  cell: Cell,
+  along: Int,
+  across: Int,
+  first_slot: Int,
+) {
+  (a, b, weights) = (lattice.stride(along), lattice.stride(across), cell.near_and_far(along))
+  @add(nodes[0], nodes[a], times(weights, cell.near(across)), first_slot, is_first: true)
+  @add(nodes[b], nodes[a + b], times(weights, cell.far(across)), first_slot)
+}
+
+inline fn times(weights: [F32; 8], factor: F32) -> [F32; 8] {
+  var product = weights
+  for k in 0..8 { product[k] *= factor }
+  product
+}
+
+// Adds two nodes, whose levels share a vector. Each has four copies of its weight.
+inline fn Blend.add<n>(
+  edit self,
+  one: Node,
+  other: Node,
+  weights: [F32; 8],
+  first_slot: Int,
+  is_first: Bool = false,
+) {
+  var levels = [u16(0); 8], weighted = [F32(0); 8]
+  for k in 0..4 { levels[k] = one.levels[k] }
+  for k in 0..4 { levels[k + 4] = other.levels[k] }
+  for k in 0..8 { weighted[k] = weights[k] * F32(levels[k]) }
+  for k in 0..4 {
+    @average[k] = (if is_first { weighted[k] } else { @average[k] + weighted[k] }) + weighted[k + 4]
   }
 
-  Harmonics { average: [levels[0] * @unit, levels[1] * @unit, levels[2] * @unit], patterns }
+  for k in 0..n {
+    term = weighted[3] * F32(one.patterns[first_slot + k])
+    @patterns[k] = (if is_first { term } else { @patterns[k] + term })
+      + weighted[7] * F32(other.patterns[first_slot + k])
+  }
+}
+
+inline fn Blend.scale<n>(edit self, unit: F32) {
+  for k in 0..4 { @average[k] *= unit }
+  for k in 0..n {
+    @patterns[k] = @patterns[k] * (1.0 / F32(max_pattern)) * unit
+  }
 }

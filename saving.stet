@@ -17,7 +17,7 @@ import cursor { Cursor }
 import vectors { vec3 }
 import ./bricks { Region, Shape, Tiling, regions_in, volume_of }
 import ./grid { Room, max_light }
-import ./harmonics { pattern_count }
+import ./harmonics { slot_count }
 import ./labels { Labels }
 import ./lattice { Lattice }
 import ./layout { Layout }
@@ -27,6 +27,14 @@ import ./volume { Volume }
 // A change to how regions are worked out needs a new version, or older files would be misread.
 const magic = "BLV2"
 const node_size = 32
+
+// A file has red's x, y, z, 2xy, 2yz, 2zx, (x + y)(x - y) and 1.5zz - 0.5, then green's, and
+// blue's.
+const saved_slots: [u8; slot_count] = [
+  0, 3, 12, 15, 18, 21, 6, 9,
+  1, 4, 13, 16, 19, 22, 7, 10,
+  2, 5, 14, 17, 20, 23, 8, 11,
+]
 
 // `:damaged` means that the checksum is wrong, as when a file is cut short. `:invalid` means that
 // it's right, but what it covers isn't a volume.
@@ -69,7 +77,7 @@ fn put_patch(edit out: List<u8>, patch: Patch) {
   out.put_le32(patch.unit.bits())
   for node in patch.nodes {
     for level in node.levels { out.put_le16(level) }
-    for pattern in node.patterns { out.push(u8.wrap(pattern)) }
+    for slot in saved_slots { out.push(u8.wrap(node.patterns[slot])) }
   }
 }
 
@@ -142,8 +150,8 @@ fn read_patch(edit input: Cursor, region: Region) -> Patch {
 fn read_node(bytes: [u8]) -> Node {
   require bytes.size == node_size
 
-  var node = Node { levels: [0; 4], patterns: [0; 3 * pattern_count] }
+  var node = Node { levels: [0; 4], patterns: [0; slot_count] }
   for k, edit level in node.levels { level = bytes.load_le16(2 * k) }
-  for k, edit pattern in node.patterns { pattern = i8.wrap(bytes[8 + k]) }
+  for k in 0..slot_count { node.patterns[saved_slots[k]] = i8.wrap(bytes[8 + k]) }
   node
 }

@@ -3,9 +3,9 @@
 import vectors { Vec3 }
 import ./bricks { Tiling }
 import ./grid { Room }
-import ./harmonics { Patterns, Rgb, pattern_count, patterns_toward }
+import ./harmonics { Rgb }
 import ./labels { Labels }
-import ./lattice { Corners }
+import ./lattice { Cell }
 import ./layout { Coordinates, Layout, nearest_place }
 import ./patch { Patch }
 
@@ -51,7 +51,7 @@ pub simd fn Volume.light_in(self, room: Room, position: Vec3<F32>, normal: Vec3<
 
   at = @layout.coordinates(position)
   patch = try @patch_at(room, at)
-  patch.light(at, patterns_toward(normal))
+  patch.light(patch.lattice.cell(at), normal)
 }
 
 // Like light_in, for the room of the nearest probe. A wall is seldom just halfway between two
@@ -61,7 +61,7 @@ pub simd fn Volume.light_at(self, position: Vec3<F32>, normal: Vec3<F32>) -> Rgb
 
   at = @layout.coordinates(position)
   patch = @patch_at(@nearest_room(at), at) else panic("a point's nearest probe is in its brick")
-  patch.light(at, patterns_toward(normal))
+  patch.light(patch.lattice.cell(at), normal)
 }
 
 // A point to light, such as a vertex of a mesh.
@@ -83,7 +83,6 @@ pub simd fn Volume.light_each(self, surfaces: [Surface], edit lights: [Rgb?]) {
 
     part = surfaces[start..min(start + batch_size, surfaces.size)]
     for i, surface in part {
-      batch[i].toward = patterns_toward(surface.normal)
       batch[i].at = @layout.coordinates(surface.position)
       batch[i].brick = @tiling.brick_at(batch[i].at)
     }
@@ -91,14 +90,14 @@ pub simd fn Volume.light_each(self, surfaces: [Surface], edit lights: [Rgb?]) {
     for i, edit lookup in batch[..part.size] {
       patches = @bricks[lookup.brick]
       lookup.patch = patches.find_where(patch => patch.room == part[i].room)
-      if lookup.patch is some(patch) { lookup.corners = patches[patch].lattice.corners(lookup.at) }
+      if lookup.patch is some(patch) { lookup.cell = patches[patch].lattice.cell(lookup.at) }
     }
 
     for i, lookup in batch[..part.size] {
       invariant every light in lights[..start + i] { is_never_negative(light) }
 
       lights[start + i] = if lookup.patch is some(patch) {
-        @bricks[lookup.brick][patch].blend(lookup.corners).light(lookup.toward)
+        @bricks[lookup.brick][patch].light(lookup.cell, part[i].normal)
       } else {
         none
       }
@@ -107,13 +106,7 @@ pub simd fn Volume.light_each(self, surfaces: [Surface], edit lights: [Rgb?]) {
 }
 
 // What the stages of light_each pass on.
-type Lookup {
-  toward: Patterns = [0.0; pattern_count],
-  at: Coordinates = [0.0; 4],
-  brick: Int = 0,
-  patch: Int? = none,
-  corners: Corners = Corners { nodes: [0; 8], weights: [0.0; 8] },
-}
+type Lookup { at: Coordinates = [0.0; 4], brick: Int = 0, patch: Int? = none, cell: Cell = Cell {} }
 
 // Whether this probe's room was thinned in the brick that its position is in.
 pub fn Volume.is_coarse(self, probe: Size) -> Bool {
