@@ -10,7 +10,7 @@ import ./labels { Labels }
 import ./layout { Coordinates, Count, Layout, Place, max_count }
 
 const brick_bits = 3
-const brick_steps = 1 << brick_bits
+pub const brick_steps = 1 << brick_bits
 
 // How many probes or nodes a part of a brick has along one axis.
 pub type Side = Int where 1 <= it <= brick_steps + 1
@@ -32,7 +32,7 @@ pub fn offset_in(shape: Shape, n: Size) -> Place {
 fn bricks_along(probes: Count) -> Count { max(probes - 2, 0) / brick_steps + 1 }
 
 // How many bricks a grid has. They're numbered in the same order as probes.
-pub type Tiling { counts: [Count; 3], last: [i32; 4] }
+pub type Tiling { pub readonly counts: [Count; 3], last: [i32; 4] }
 
 pub fn Tiling.of(layout: Layout) -> Tiling {
   [width, height, depth] = layout.counts

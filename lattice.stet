@@ -1,6 +1,6 @@
 // Spreads nodes evenly over a region's box, and finds the ones to blend for a point.
 
-import ./bricks { Region, Shape, offset_in, volume_of }
+import ./bricks { Region, Shape, brick_steps, offset_in, volume_of }
 import ./layout { Coordinates, limited }
 
 // With the region's own shape, each node is at a probe. Along an axis with just one node, that node
@@ -15,6 +15,12 @@ pub type Lattice {
 
   // How far it is in the list of nodes to the next along each axis, or 0 if there's only one.
   strides: [u8; 3] = [0; 3],
+
+  // Along each axis, the gap that each of the brick's quarters is in.
+  gaps: [[Gap; brick_quarters]; 3] = [[0; brick_quarters]; 3],
+
+  // A bake only puts nodes on whole quarters of a step, but a file may have them anywhere.
+  pub readonly is_on_quarters: Bool = true,
 }
 
 pub fn Lattice.new(region: Region, shape: Shape) -> Lattice {
@@ -29,6 +35,9 @@ pub fn Lattice.new(region: Region, shape: Shape) -> Lattice {
     lattice.last_node[axis] = F32(shape[axis] - 1)
     lattice.last_gap[axis] = u32(shape[axis] - 2)
     lattice.strides[axis] = u8(strides[axis])
+    (start, steps) = (region.low[axis] % brick_steps, region.shape[axis] - 1)
+    lattice.gaps[axis] = gap_table[gap_row(start, steps, shape[axis] - 1)]
+    if 4 * steps % (shape[axis] - 1) != 0 { lattice.is_on_quarters = false }
   }
 
   lattice
@@ -57,13 +66,60 @@ pub data Cell { gaps: [Gap; 3] = [0; 3], along: [F32; 4] = [0.0; 4] }
 // A point outside the box counts as the nearest one inside, so light stays level from a room's last
 // probe up to its wall.
 pub inline fn Lattice.cell(self, at: Coordinates) -> Cell {
-  var along = [F32(0); 4], gaps = [u32(0); 4]
+  along = @along(at)
+  var gaps = [u32(0); 4]
   for axis in 0..4 {
-    along[axis] = limited((at[axis] - @low[axis]) * @nodes_per_step[axis], @last_node[axis])
     gaps[axis] = min(u32(along[axis].to_int_clamped(0, 7)), @last_gap[axis])
   }
 
   Cell { gaps: [u8(gaps[0]), u8(gaps[1]), u8(gaps[2])], along }
+}
+
+inline fn Lattice.along(self, at: Coordinates) -> [F32; 4] {
+  var along = [F32(0); 4]
+  for axis in 0..4 {
+    along[axis] = limited((at[axis] - @low[axis]) * @nodes_per_step[axis], @last_node[axis])
+  }
+
+  along
+}
+
+// Which quarter of a step a point is in, along each axis.
+pub type Quarters = [u32; 4]
+
+pub const brick_quarters = 4 * brick_steps
+
+// Like `cell`, for a point in the lattice's brick or past the grid's edge, if the nodes are on
+// quarters. The gaps come from a table, so the nodes can be read while `along` is worked out. A
+// point that's just on a node may get the gap on its other side, which gives the same light.
+pub inline fn Lattice.cell_in(self, quarters: Quarters, steps: Coordinates) -> Cell {
+  var gaps: [Gap; 3] = [0; 3]
+  for axis in 0..3 { gaps[axis] = @gaps[axis][quarters[axis] % brick_quarters] }
+
+  Cell { gaps, along: @along(steps) }
+}
+
+// There's a row for each way to lay nodes along an axis: where in the brick they start, and how
+// many steps and gaps they span. It has the gap for each of the brick's quarters.
+const row_count = brick_steps * 9 * 9
+
+fn gap_row(start: Int, steps: Int, gaps: Int) -> Int { (start * 9 + steps) * 9 + gaps }
+
+const gap_table: [[Gap; brick_quarters]; row_count] = all_gap_rows()
+
+fn all_gap_rows() -> [[Gap; brick_quarters]; row_count] {
+  var rows: [[Gap; brick_quarters]; row_count] = [[0; brick_quarters]; row_count]
+  for start in 0..brick_steps {
+    for steps in 1..=brick_steps {
+      for gaps in 1..=steps {
+        for quarter, edit gap in rows[gap_row(start, steps, gaps)] {
+          gap = u8(((quarter - 4 * start) * gaps / (4 * steps)).clamp(0, gaps - 1))
+        }
+      }
+    }
+  }
+
+  rows
 }
 
 // Returns the number of the first of the eight nodes around a cell.

@@ -35,3 +35,35 @@ test "blending the nodes' places gives the nearest point in the box" (
     expect (blended - expected).abs() < 1e-4
   }
 }
+
+// Returns the nodes that have any weight.
+fn weights_along_x(cell: Cell) -> List<(Int, F32)> {
+  gap = Int(cell.gaps[0])
+  [(gap, cell.near(0)), (gap + 1, cell.far(0))].filter(((_, weight)) => weight != 0.0)
+}
+
+test "a point's quarter gives the same weights as its coordinates, even a hair from a node" {
+  (brick, start) = (each(0, 1, 8000), each(0..8))
+  for side in 1..=9 - start {
+    region = Region { room: 0, low: [8 * brick + start, 0, 0], shape: [side, 1, 1] }
+    for nodes in 1..=side {
+      lattice = Lattice.new(region, [nodes, 1, 1])
+      expect lattice.is_on_quarters or (nodes is 4 | 6 | 7 | 8 and nodes < side)
+      if not lattice.is_on_quarters { continue }
+      for quarter in 32 * brick..32 * brick + 32 {
+        (low, high) = (F32(quarter) / 4.0, F32(quarter + 1) / 4.0)
+        for x in [low, low.nextafter(high), high.nextafter(low), high] {
+          at = [x, 0.0, 0.0, 0.0]
+          found = lattice.cell_in([u32(quarter), 0, 0, 0], at)
+          if x < high or quarter % 4 == 3 {
+            expect weights_along_x(found) == weights_along_x(lattice.cell(at))
+          }
+        }
+      }
+
+      // The grid may end where the region does, and a position past it isn't moved to its edge.
+      last = F32(region.low[0] + side - 1)
+      expect lattice.along([last, 0.0, 0.0, 0.0]) == lattice.along([1e9, 0.0, 0.0, 0.0])
+    }
+  }
+}

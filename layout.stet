@@ -11,8 +11,8 @@ pub type Step = Int where 0 <= it < max_count
 // A probe's place, as its number of steps from the first probe along x, y and z.
 pub type Place = [Step; 3]
 
-// A point in the same terms, which may be between probes. A fourth number, which is always 0, fills
-// out a vector, so that a lookup can work on all three axes at once.
+// A point in the same terms, which may be between probes. A fourth number, which means nothing,
+// fills out a vector, so that a lookup can work on all three axes at once.
 pub type Coordinates = [F32; 4]
 
 pub type BadLayout = count | spacing | too_far_out
@@ -31,8 +31,9 @@ pub type Layout {
   internal readonly counts: [Count; 3] = [1; 3],
   internal readonly origin: [F32; 4] = [0.0; 4],
   internal readonly spacing: [F32; 4] = [0.0; 4],
-  steps_per_unit: [F32; 4] = [0.0; 4],
+  internal readonly steps_per_unit: [F32; 4] = [0.0; 4],
   last: Coordinates = [0.0; 4],
+  last_step: [u32; 4] = [0; 4],
 }
 
 // The origin is the first probe's position, and the counts are of probes along x, y and z.
@@ -45,6 +46,7 @@ pub fn Layout.new(origin: Vec3<F32>, spacing: Vec3<F32>, counts: [Int; 3]) -> La
     layout.counts[axis] = count
     layout.steps_per_unit[axis] = 1.0 / layout.spacing[axis]
     layout.last[axis] = F32(count - 1)
+    layout.last_step[axis] = u32(count - 1)
 
     // If rounding moved a probe much, a lookup at its position could land in the next room.
     for step in 0..count {
@@ -98,14 +100,25 @@ pub fn Layout.position(self, probe: Size) -> Vec3<F32> {
   vec3(@position_along(0, x), @position_along(1, y), @position_along(2, z))
 }
 
+internal inline fn Layout.offset(self, position: Vec3<F32>) -> [F32; 4] {
+  // The fourth number is never used, and repeating z is the quickest way to fill it.
+  var offset = [position.x, position.y, position.z, position.z]
+  for axis in 0..4 { offset[axis] -= @origin[axis] }
+  offset
+}
+
+// Returns a position's coordinates, which may be outside the grid, or NaN.
+internal inline fn Layout.steps(self, position: Vec3<F32>) -> Coordinates {
+  var steps = @offset(position)
+  for axis in 0..4 { steps[axis] *= @steps_per_unit[axis] }
+  steps
+}
+
 // Returns the coordinates of a position, or of the nearest point in the grid if it's outside. NaN
 // counts as the low end of its axis.
 internal inline fn Layout.coordinates(self, position: Vec3<F32>) -> Coordinates {
-  var at = padded(position)
-  for axis in 0..4 {
-    at[axis] = limited(@steps_along(axis, at[axis]), @last[axis])
-  }
-
+  var at = @steps(position)
+  for axis in 0..4 { at[axis] = limited(at[axis], @last[axis]) }
   at
 }
 
@@ -115,11 +128,12 @@ pub inline fn limited(value: F32, high: F32) -> F32 {
   if above < high { above } else { high }
 }
 
-pub inline fn nearest_place(at: Coordinates) -> Place {
-  var steps = [i32(0); 4]
+internal inline fn Layout.nearest_place(self, position: Vec3<F32>) -> Place {
+  steps = @steps(position)
+  var nearest = [u32(0); 4]
   for axis in 0..4 {
-    steps[axis] = i32((at[axis] + 0.5).to_int_clamped(0, max_count - 1))
+    nearest[axis] = min(u32((steps[axis] + 0.5).to_int_clamped(0, max_count - 1)), @last_step[axis])
   }
 
-  [steps[0], steps[1], steps[2]]
+  [nearest[0], nearest[1], nearest[2]]
 }

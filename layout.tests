@@ -24,12 +24,12 @@ test "a layout that can't work is refused" {
 
 test "the longest axis is accepted" {
   layout = line(-100.0, 0.1, max_count)
-  expect nearest_place(layout.coordinates(layout.position(65_534))) == [65_534, 0, 0]
+  expect layout.nearest_place(layout.position(65_534)) == [65_534, 0, 0]
 }
 
 test "each probe is the nearest to its own position" (origin: F32, spacing: F32, count: u8) {
   layout = line(origin, spacing, count) catch _ { return }
   for probe in 0..layout.probe_count() {
-    expect layout.probe(nearest_place(layout.coordinates(layout.position(probe)))) == probe
+    expect layout.probe(layout.nearest_place(layout.position(probe))) == probe
   }
 }

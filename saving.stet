@@ -64,9 +64,7 @@ pub fn encode(volume: Volume) -> List<u8> {
   }
 
   for number in volume.labels.kind_of_row { out.put_le32(number) }
-  for patches in volume.bricks {
-    for patch in patches { put_patch(edit out, patch) }
-  }
+  for patch in volume.patches { put_patch(edit out, patch) }
 
   out.put_le32(crc32(0, out))
   out

@@ -6,15 +6,20 @@ import ./grid { Room }
 import ./harmonics { Rgb }
 import ./labels { Labels }
 import ./lattice { Cell }
-import ./layout { Coordinates, Layout, nearest_place }
+import ./layout { Layout }
 import ./patch { Patch }
+import ./shortcuts { Shortcuts }
 
-// Each brick has a patch for each of its regions, in the same order.
 pub type Volume {
   pub readonly layout: Layout,
   internal readonly labels: Labels,
-  internal readonly bricks: List<List<Patch>>,
+
+  // There's a patch for each region of each brick, in order. A brick's run from its start to the
+  // next one's.
+  internal readonly patches: List<Patch>,
+  starts: List<Size>,
   tiling: Tiling,
+  shortcuts: Shortcuts,
 }
 
 internal fn Volume.of(
@@ -22,7 +27,15 @@ internal fn Volume.of(
   take labels: Labels,
   take bricks: List<List<Patch>>,
 ) -> Volume {
-  Volume { layout, labels, bricks, tiling: Tiling.of(layout) }
+  shortcuts = Shortcuts.of(layout, bricks)
+  var patches = List<Patch>(), starts = List<Size>.filled(bricks.size + 1, 0)
+  patches.reserve_exact(bricks.sum(brick => brick.size))
+  for i, brick in take bricks {
+    patches.append(brick)
+    starts[i + 1] = patches.size
+  }
+
+  Volume { layout, labels, patches, starts, tiling: Tiling.of(layout), shortcuts }
 }
 
 // This rules out NaN too.
@@ -38,9 +51,7 @@ pub fn Volume.room_of(self, probe: Size) -> Room {
 }
 
 // Returns the room of the probe that's nearest to a position.
-pub fn Volume.room_at(self, position: Vec3<F32>) -> Room {
-  @nearest_room(@layout.coordinates(position))
-}
+pub fn Volume.room_at(self, position: Vec3<F32>) -> Room { @nearest_room(position) }
 
 // Returns the diffuse light on a surface in this room that faces along `normal`, which can have any
 // length. Only that room's probes are used, even if the position is past its wall. There's always
@@ -49,9 +60,9 @@ pub fn Volume.room_at(self, position: Vec3<F32>) -> Room {
 pub simd fn Volume.light_in(self, room: Room, position: Vec3<F32>, normal: Vec3<F32>) -> Rgb? {
   claim is_never_negative(result)
 
-  at = @layout.coordinates(position)
-  patch = try @patch_at(room, at)
-  patch.light(patch.lattice.cell(at), normal)
+  suggested = @shortcuts.suggest_along(room, @layout.steps(position))
+  (patch, cell) = try @locate(room, position, suggested)
+  patch.light(cell, normal)
 }
 
 // Like light_in, for the room of the nearest probe. A wall is seldom just halfway between two
@@ -59,9 +70,9 @@ pub simd fn Volume.light_in(self, room: Room, position: Vec3<F32>, normal: Vec3<
 pub simd fn Volume.light_at(self, position: Vec3<F32>, normal: Vec3<F32>) -> Rgb {
   claim is_never_negative(result)
 
-  at = @layout.coordinates(position)
-  patch = @patch_at(@nearest_room(at), at) else panic("a point's nearest probe is in its brick")
-  patch.light(patch.lattice.cell(at), normal)
+  (patch, cell) = @locate_anywhere(@nearest_room(position), position)
+    else panic("a point's nearest probe is in its brick")
+  patch.light(cell, normal)
 }
 
 // A point to light, such as a vertex of a mesh.
@@ -77,27 +88,17 @@ pub simd fn Volume.light_each(self, surfaces: [Surface], edit lights: [Rgb?]) {
 
   // A lookup is a long chain of steps that each wait for the last. Doing one stage at a time for a
   // batch lets the processor overlap several chains.
-  var batch = List.filled(min(batch_size, surfaces.size), Lookup {})
+  var found = List<(read Patch, Cell)?>.filled(min(batch_size, surfaces.size), none)
   for start in 0..surfaces.size by batch_size {
     invariant every light in lights[..start] { is_never_negative(light) }
 
     part = surfaces[start..min(start + batch_size, surfaces.size)]
+    for i, surface in part { found[i] = @locate_anywhere(surface.room, surface.position) }
     for i, surface in part {
-      batch[i].at = @layout.coordinates(surface.position)
-      batch[i].brick = @tiling.brick_at(batch[i].at)
-    }
-
-    for i, edit lookup in batch[..part.size] {
-      patches = @bricks[lookup.brick]
-      lookup.patch = patches.find_where(patch => patch.room == part[i].room)
-      if lookup.patch is some(patch) { lookup.cell = patches[patch].lattice.cell(lookup.at) }
-    }
-
-    for i, lookup in batch[..part.size] {
       invariant every light in lights[..start + i] { is_never_negative(light) }
 
-      lights[start + i] = if lookup.patch is some(patch) {
-        @bricks[lookup.brick][patch].light(lookup.cell, part[i].normal)
+      lights[start + i] = if found[i] is some((patch, cell)) {
+        patch.light(cell, surface.normal)
       } else {
         none
       }
@@ -105,30 +106,45 @@ pub simd fn Volume.light_each(self, surfaces: [Surface], edit lights: [Rgb?]) {
   }
 }
 
-// What the stages of light_each pass on.
-type Lookup { at: Coordinates = [0.0; 4], brick: Int = 0, patch: Int? = none, cell: Cell = Cell {} }
-
 // Whether this probe's room was thinned in the brick that its position is in.
 pub fn Volume.is_coarse(self, probe: Size) -> Bool {
   require probe < @layout.probe_count()
 
-  at = @layout.coordinates(@layout.position(probe))
-  patch = @patch_at(@room_of(probe), at) else panic("a probe is in its position's brick")
+  (patch, _) = @locate_anywhere(@room_of(probe), @layout.position(probe))
+    else panic("a probe is in its position's brick")
   patch.lattice.is_coarse
 }
 
 // Returns how many sets of harmonics are stored, at 32 bytes each.
-pub fn Volume.node_count(self) -> Size {
-  @bricks.sum(patches => patches.sum(patch => patch.nodes.size))
-}
+pub fn Volume.node_count(self) -> Size { @patches.sum(patch => patch.nodes.size) }
 
-inline fn Volume.nearest_room(self, at: Coordinates) -> Room {
-  place = nearest_place(at)
+inline fn Volume.nearest_room(self, position: Vec3<F32>) -> Room {
+  place = @layout.nearest_place(position)
   @labels.get(place[0], @layout.row(place))
 }
 
-inline fn Volume.patch_at(self, room: Room, at: Coordinates) -> read Patch? {
-  claim if result is some(patch) { patch.room == room }
+inline fn Volume.locate_anywhere(self, room: Room, position: Vec3<F32>) -> (read Patch, Cell)? {
+  @locate(room, position, @shortcuts.suggest(room, @shortcuts.quarters(@layout, position)))
+}
 
-  @bricks[@tiling.brick_at(at)].first_where(patch => patch.room == room)
+// Returns the room's patch in a position's brick, and where the position is in it. If the patch
+// that's suggested isn't the room's, the brick is searched.
+inline fn Volume.locate(
+  self,
+  room: Room,
+  position: Vec3<F32>,
+  suggested: Int?,
+) -> (read Patch, Cell)? {
+  claim if result is some((patch, _)) { patch.room == room }
+
+  if suggested is some(number) and @patches[number].room == room {
+    patch = @patches[number]
+    quarters = @shortcuts.quarters(@layout, position)
+    return (patch, patch.lattice.cell_in(quarters, @layout.steps(position)))
+  }
+
+  at = @layout.coordinates(position)
+  brick = @tiling.brick_at(at)
+  patch = try @patches[@starts[brick]..@starts[brick + 1]].first_where(patch => patch.room == room)
+  (patch, patch.lattice.cell(at))
 }

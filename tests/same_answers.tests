@@ -3,6 +3,7 @@
 import baked_light {
   Grid, Layout, Limit, Ray, Rgb, Room, Surface, Volume, bake, decode, encode, even_rays,
 }
+import crc { crc32 }
 import random { Rng }
 import vectors { Vec3, vec3 }
 import ./plain { Model, PlainVolume }
@@ -40,16 +41,19 @@ fn pick<T: Copy>(edit rng: Rng, choices: [T]) -> T { choices[rng.below(choices.s
 fn odd_model(seed: u16) -> Model {
   var rng = random.new(seed)
   var counts = [rng.between(1, 19), rng.between(1, 6), rng.between(1, 3)]
+  if rng.chance(0.2) { counts = [rng.between(90, 140), rng.between(1, 2), 1] }
   rng.shuffle(edit counts)
-  (origin, step) = pick(edit rng, [(F32(0), F32(0.25)), (-7.0, 1.0), (100_000.0, 0.3)])
+  (origin, step) =
+    pick(edit rng, [(F32(0), F32(0.25)), (-7.0, 1.0), (100_000.0, 0.3), (0.0, 4e-39)])
   rays = even_rays(rng.between(6, 21)).map(ray => Ray { ..ray, weight: F32(0.5 + rng.float()) })
   var model = Model { origin: [origin; 3], spacing: [step; 3], counts, rays }
   (room_count, run) = (pick(edit rng, [1, 2, 5, 40]), pick(edit rng, [1, 7, 50]))
   level = pick(edit rng, [F32(0), 1e-42, 1e-33, 1.0, 1000.0, 4e29])
   noise = pick(edit rng, [0.0, 0.03, 0.5])
+  apart = pick(edit rng, [1, 1024])
   var room: Room = 0
   for probe in 0..model.layout().probe_count() {
-    if rng.below(run) == 0 { room = Room(rng.below(room_count) * 1024) }
+    if rng.below(run) == 0 { room = Room(rng.below(room_count) * apart) }
     model.rooms.push(room)
     slope = 0.4 * F32(probe) / F32(model.layout().probe_count())
     model.samples.push(rays.map(ray => {
@@ -144,4 +148,26 @@ test "and so does an odd one" (seed: u16, relative: u8) {
   }
 
   expect_same_answers(odd_model(seed), limit, seed)
+}
+
+test "a file with any nodes, in places that no bake chooses, gets the plain light" (seed: u16) {
+  var rng = random.new(seed)
+  counts = [rng.between(1, 9), rng.between(1, 9), rng.between(1, 9)]
+  rooms = List<Room>.filled(counts[0] * counts[1] * counts[2], 3)
+  rays = even_rays(8)
+  samples = List.filled(rooms.size, rays.map(_ => Rgb { r: 0.0, g: 0.0, b: 0.0 }))
+  model = Model { origin: [1.0; 3], spacing: [0.3; 3], counts, rays, rooms, samples }
+
+  // Darkness has one patch with one node, which is replaced along with the checksum.
+  var file = encode(model.baked(Limit {}))
+  file.truncate(file.size - 7 - 32 - 4)
+  shape = counts.map(count => rng.between(1, count))
+  file.extend(shape.map(side => u8(side)))
+  file.put_le32(pick(edit rng, [F32(1e-44), 0.01, 1e30]).bits())
+  file.extend(rng.bytes(32 * shape[0] * shape[1] * shape[2]))
+  file.put_le32(crc32(0, file))
+
+  volume = decode(file)
+  expect encode(volume) == file
+  expect_same_light(volume, model.load(file), any_surfaces(model, 150, edit rng))
 }
