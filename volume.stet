@@ -78,10 +78,23 @@ pub simd fn Volume.light_at(self, position: Vec3<F32>, normal: Vec3<F32>) -> Rgb
 // A point to light, such as a vertex of a mesh.
 pub data Surface { room: Room, position: Vec3<F32>, normal: Vec3<F32> }
 
+// A batch is shared among the processor's cores, this many surfaces at a time.
+const part_size = 128
+
+// Sets each light to what light_in returns for that surface, in less time.
+pub fn Volume.light_each(self, surfaces: [Surface], edit lights: [Rgb?]) {
+  require lights.size == surfaces.size
+
+  claim every light in lights { is_never_negative(light) }
+
+  lights.parallel_chunks(part_size, (start, edit part) => {
+    @light_part(surfaces[start..start + part.size], edit part)
+  })
+}
+
 const batch_size = 64
 
-// Sets each light to what light_in returns for that surface, in about a fifth less time.
-pub simd fn Volume.light_each(self, surfaces: [Surface], edit lights: [Rgb?]) {
+simd fn Volume.light_part(self, surfaces: [Surface], edit lights: [Rgb?]) {
   require lights.size == surfaces.size
 
   claim every light in lights { is_never_negative(light) }
