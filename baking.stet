@@ -1,12 +1,15 @@
 // Turns a grid of probes into a volume.
 
-import ./bricks { Region, Shape, Side, Tiling, regions_in, volume_of }
+import parallel
+import ./bricks { Region, Tiling, regions_in }
 import ./grid { Grid }
-import ./harmonics { Harmonics, slot_count }
+import ./harmonics { Harmonics }
 import ./labels { Labels }
-import ./lattice { Corners, Lattice, node_coordinates }
+import ./lattice { Lattice }
+import ./layout { Coordinates }
 import ./limit { Limit }
-import ./patch { Patch }
+import ./patch { Node, Patch, blend_cube, unit_for }
+import ./thinning { Detail, coarser_shapes }
 import ./volume { Volume }
 
 pub type CannotBake = bad_limit | missing_probes(Size)
@@ -32,7 +35,7 @@ pub fn bake(grid: Grid, limit: Limit) -> Volume fails CannotBake {
   }
 
   labels = Labels.of(grid.rooms, layout.counts[0])
-  bricks = List.filled_by(Tiling.of(layout).brick_count(), brick => {
+  bricks = parallel.filled_by(Tiling.of(layout).brick_count(), brick => {
     regions_in(layout, labels, brick).map(region => bake_region(grid, region, limit))
   })
 
@@ -44,69 +47,105 @@ pub fn bake(grid: Grid, limit: Limit) -> Volume fails CannotBake {
 fn bake_region(grid: Grid, region: Region, limit: Limit) -> Patch {
   claim result.room == region.room
   claim result.lattice.shape == region.shape
-    or keeps_limit(result, grid, region, region.sources(grid.layout, grid.rooms), limit)
+    or first_miss(
+      result,
+      grid,
+      checks_in(grid, region, region.sources(grid.layout, grid.rooms)),
+      limit,
+    ) is none
 
-  full = Lattice.new(region, region.shape)
   sources = region.sources(grid.layout, grid.rooms)
-  exact = sources.map(probe => Harmonics.fit(grid.readings[probe]))
+  detail = Detail.of(region.shape, fit_each(grid, sources))
+  checks = checks_in(grid, region, sources)
+
+  // A check that one shape missed usually rules out the next too, before it has been made.
+  var missed = List<Check>()
   for shape in coarser_shapes(region.shape) {
-    thinned = node_coordinates(region, shape).map(at => blend(exact, full.corners(at)))
-    patch = Patch.round(region.room, Lattice.new(region, shape), thinned)
-    if keeps_limit(patch, grid, region, sources, limit) { return patch }
+    lattice = Lattice.new(region, shape)
+    if misses_again(detail, lattice, grid, edit missed, limit) { continue }
+    patch = Patch.round(region.room, lattice, detail.nodes(shape))
+    miss = first_miss(patch, grid, checks, limit) else return patch
+    missed.insert(0, miss)
   }
 
-  Patch.round(region.room, full, exact)
+  Patch.round(region.room, Lattice.new(region, region.shape), detail.lights)
 }
 
-// Each axis is thinned by itself, since light often changes fast along one and hardly at all along
-// another. The shapes with the fewest nodes come first.
-fn coarser_shapes(full: Shape) -> List<Shape> {
-  var shapes = List<Shape>()
-  for z in sides_up_to(full[2]) {
-    for y in sides_up_to(full[1]) {
-      for x in sides_up_to(full[0]) { shapes.push([x, y, z]) }
-    }
-  }
-
-  shapes.filter(shape => shape != full).sorted_by(volume_of)
+simd fn fit_each(grid: Grid, probes: [Size]) -> List<Harmonics> {
+  probes.map(probe => Harmonics.fit(grid.readings[probe]))
 }
 
-// In a whole brick, these are one node in the middle, or one at every 8th, 4th or 2nd probe.
-const coarse_sides: List<Side> = [1, 2, 3, 5]
-
-fn sides_up_to(full: Side) -> List<Side> { coarse_sides.filter(side => side < full) + [full] }
-
-simd fn blend(nodes: [Harmonics], corners: Corners) -> Harmonics {
-  var sum = Harmonics {}
-  for corner, weight in corners.weights {
-    node = nodes[corners.nodes[corner]]
-    for color in 0..4 { sum.average[color] += weight * node.average[color] }
-    for slot in 0..slot_count { sum.patterns[slot] += weight * node.patterns[slot] }
-  }
-
-  sum
-}
+// A point, and the probe whose light a patch has to match there.
+data Check { at: Coordinates, source: Size }
 
 // A surface can be a step and a quarter past its room's last probe, between the next two places.
 const checked_steps = 2
 
-// Tests the rounded patch, at the very coordinates that a lookup at each probe's position gets. At
+// A patch is tested at the very coordinates that a lookup at each probe's position gets. At
 // another room's probe, it has to match the source. Otherwise a coarse patch could blend the light
 // on the two sides of a wardrobe, where the room has no probe to object.
-simd fn keeps_limit(
-  patch: Patch,
-  grid: Grid,
-  region: Region,
-  sources: [Size],
-  limit: Limit,
-) -> Bool {
-  for n, source in sources {
-    probe = region.probe(grid.layout, n)
-    if source != probe and grid.layout.steps_between(source, probe) > checked_steps { continue }
-    baked =
-      patch.harmonics(patch.lattice.cell(grid.layout.coordinates(grid.layout.position(probe))))
-    if not limit.allows(baked, grid.readings[source]) { return false }
+simd fn checks_in(grid: Grid, region: Region, sources: [Size]) -> List<Check> {
+  var checks = List<Check>(), n = 0
+  checks.reserve(sources.size)
+  for z in region.low[2]..region.low[2] + region.shape[2] {
+    for y in region.low[1]..region.low[1] + region.shape[1] {
+      for x in region.low[0]..region.low[0] + region.shape[0] {
+        (probe, source) = (grid.layout.probe([x, y, z]), sources[n])
+        n += 1
+        if source != probe and grid.layout.steps_between(source, probe) > checked_steps { continue }
+        checks.push(Check {
+          at: grid.layout.coordinates(grid.layout.position_of([x, y, z])),
+          source,
+        })
+      }
+    }
   }
 
-  true
+  checks
+}
+
+simd fn first_miss(patch: Patch, grid: Grid, checks: [Check], limit: Limit) -> Check? {
+  for check in checks {
+    baked = patch.harmonics(patch.lattice.cell(check.at))
+    if not limit.allows(baked, grid.readings[check.source]) { return check }
+  }
+
+  none
+}
+
+// Whether the lattice's patch would miss one of these checks, which then moves to the front. Only
+// the nodes around each are rounded.
+simd fn misses_again(
+  detail: Detail,
+  lattice: Lattice,
+  grid: Grid,
+  edit missed: [Check],
+  limit: Limit,
+) -> Bool {
+  if missed.is_empty() { return false }
+  shape = lattice.shape
+  unit = unit_for(detail.peak(shape))
+  var corners = [Node {}; 8]
+  for i in 0..missed.size {
+    cell = lattice.cell(missed[i].at)
+    for corner in 0..8 {
+      (x, y, z) = (corner & 1, (corner >> 1) & 1, corner >> 2)
+
+      // A corner with no weight can keep whatever node it has.
+      if cell.weight(0, x) * cell.weight(1, y) * cell.weight(2, z) <= 0.0 { continue }
+      light =
+        detail.node(shape, Int(cell.gaps[0]) + x, Int(cell.gaps[1]) + y, Int(cell.gaps[2]) + z)
+      corners[corner] = Node.round(light, unit)
+    }
+
+    if not limit.allows(
+      blend_cube(corners, [1, 2, 4], cell, unit),
+      grid.readings[missed[i].source],
+    ) {
+      missed[..i + 1].rotate_right(1)
+      return true
+    }
+  }
+
+  false
 }

@@ -56,19 +56,47 @@ const right_one: Patterns = [1.0, 1.0, 0.0, 0.0, 1.0, 0.0, 0.0, 0.0]
 const offset: Patterns = [0.0, 0.0, 0.0, -0.5, 0.0, 0.0, 0.0, 0.0]
 
 // Returns the harmonics that are closest to the readings.
-pub fn Harmonics.fit(readings: Readings) -> Harmonics {
-  var fitted = Harmonics {}
-  for direction, share in shares {
+pub inline fn Harmonics.fit(readings: Readings) -> Harmonics {
+  var fitted = Harmonics {}, sums = [[F32(0); pattern_count]; 3]
+  for direction in 0..test_count {
+    share = shares[direction]
     for color in 0..3 {
       reading = readings[color][direction]
       fitted.average[color] += share.average * reading
-      for k in 0..pattern_count {
-        fitted.patterns[3 * k + color] += share.patterns[k] * reading
-      }
+      for k in 0..pattern_count { sums[color][k] += share.patterns[k] * reading }
     }
   }
 
+  for slot in 0..slot_count { fitted.patterns[slot] = sums[slot % 3][slot / 3] }
   fitted
+}
+
+pub inline fn Harmonics.strongest_pattern(self) -> F32 { largest_of(@strongest_in_rows()) }
+
+// Returns the largest of the averages and of the patterns' sizes.
+pub inline fn Harmonics.peak(self) -> F32 {
+  var rows = @strongest_in_rows()
+  for k in 0..4 { rows[k] = larger(rows[k], @average[k]) }
+  largest_of(rows)
+}
+
+inline fn Harmonics.strongest_in_rows(self) -> [F32; 4] {
+  var eight = [F32(0); 8], four = [F32(0); 4]
+  for k in 0..8 {
+    eight[k] = larger(larger(@patterns[k].abs(), @patterns[k + 8].abs()), @patterns[k + 16].abs())
+  }
+
+  for k in 0..4 { four[k] = larger(eight[k], eight[k + 4]) }
+  four
+}
+
+inline fn largest_of(four: [F32; 4]) -> F32 {
+  larger(larger(four[0], four[2]), larger(four[1], four[3]))
+}
+
+// Unlike `max`, this makes no allowance for NaN, so it's one instruction.
+pub inline fn larger(a: F32, b: F32) -> F32 {
+  if a > b { a } else { b }
 }
 
 // Returns the light in the direction that has these patterns.

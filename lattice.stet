@@ -1,7 +1,10 @@
 // Spreads nodes evenly over a region's box, and finds the ones to blend for a point.
 
-import ./bricks { Region, Shape, brick_steps, offset_in, volume_of }
+import ./bricks { Region, Shape, brick_steps }
 import ./layout { Coordinates, limited }
+
+// How far it is in a list of nodes to the next along each axis, or 0 if there's only one.
+pub type Strides = [u8; 3]
 
 // With the region's own shape, each node is at a probe. Along an axis with just one node, that node
 // is in the middle and the light is the same all the way.
@@ -12,9 +15,7 @@ pub type Lattice {
   nodes_per_step: [F32; 4] = [0.0; 4],
   last_node: [F32; 4] = [0.0; 4],
   last_gap: [u32; 4] = [0; 4],
-
-  // How far it is in the list of nodes to the next along each axis, or 0 if there's only one.
-  strides: [u8; 3] = [0; 3],
+  pub readonly strides: Strides = [0; 3],
 
   // Along each axis, the gap that each of the brick's quarters is in.
   gaps: [[Gap; brick_quarters]; 3] = [[0; brick_quarters]; 3],
@@ -41,20 +42,6 @@ pub fn Lattice.new(region: Region, shape: Shape) -> Lattice {
   }
 
   lattice
-}
-
-// Returns where each of that lattice's nodes is.
-pub fn node_coordinates(region: Region, shape: Shape) -> List<Coordinates> {
-  List.filled_by(volume_of(shape), node => {
-    var at: Coordinates = [0.0; 4]
-    for axis, nth in offset_in(shape, node) {
-      steps = F32(region.shape[axis] - 1)
-      offset = if shape[axis] == 1 { steps / 2.0 } else { steps * F32(nth) / F32(shape[axis] - 1) }
-      at[axis] = F32(region.low[axis]) + offset
-    }
-
-    at
-  })
 }
 
 // Which of the gaps between a lattice's nodes, along one axis.
@@ -153,19 +140,7 @@ pub inline fn Cell.near_and_far(self, axis: Int) -> [F32; 8] {
   weights
 }
 
-// The eight nodes around a point, and their trilinear weights. A node may be listed more than once.
-pub data Corners { nodes: [Int; 8], weights: [F32; 8] }
-
-pub inline fn Lattice.corners(self, at: Coordinates) -> Corners {
-  cell = @cell(at)
-  var corners = Corners { nodes: [@first_node(cell); 8], weights: [1.0; 8] }
-  for corner in 0..8 {
-    for axis in 0..3 {
-      is_far = (corner >> axis) & 1 == 1
-      corners.nodes[corner] += if is_far { @stride(axis) } else { 0 }
-      corners.weights[corner] *= if is_far { cell.far(axis) } else { cell.near(axis) }
-    }
-  }
-
-  corners
+// The same for the nearer node, which is 0, or the farther, which is 1.
+pub inline fn Cell.weight(self, axis: Int, side: Int) -> F32 {
+  if side == 0 { @near(axis) } else { @far(axis) }
 }

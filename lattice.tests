@@ -1,7 +1,34 @@
-test "nodes are spread from one side of the box to the other" {
-  region = Region { room: 0, low: [8, 0, 3], shape: [4, 5, 1] }
-  expect node_coordinates(region, [3, 1, 1])
-    == [[8.0, 2.0, 3.0, 0.0], [9.5, 2.0, 3.0, 0.0], [11.0, 2.0, 3.0, 0.0]]
+import ./bricks { offset_in, volume_of }
+
+// Returns where each of a lattice's nodes should be.
+fn node_coordinates(region: Region, shape: Shape) -> List<Coordinates> {
+  List.filled_by(volume_of(shape), node => {
+    var at: Coordinates = [0.0; 4]
+    for axis, nth in offset_in(shape, node) {
+      steps = F32(region.shape[axis] - 1)
+      offset = if shape[axis] == 1 { steps / 2.0 } else { steps * F32(nth) / F32(shape[axis] - 1) }
+      at[axis] = F32(region.low[axis]) + offset
+    }
+
+    at
+  })
+}
+
+// The eight nodes around a point, and their trilinear weights. A node may be listed more than once.
+data Corners { nodes: [Int; 8], weights: [F32; 8] }
+
+fn Lattice.corners(self, at: Coordinates) -> Corners {
+  cell = @cell(at)
+  var corners = Corners { nodes: [@first_node(cell); 8], weights: [1.0; 8] }
+  for corner in 0..8 {
+    for axis in 0..3 {
+      side = (corner >> axis) & 1
+      corners.nodes[corner] += side * @stride(axis)
+      corners.weights[corner] *= cell.weight(axis, side)
+    }
+  }
+
+  corners
 }
 
 test "at full detail, a probe gets its own node and no other" {

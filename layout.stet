@@ -96,7 +96,11 @@ internal fn Layout.steps_between(self, one: Size, other: Size) -> Int {
 pub fn Layout.position(self, probe: Size) -> Vec3<F32> {
   require probe < @probe_count()
 
-  [x, y, z] = @place(probe)
+  @position_of(@place(probe))
+}
+
+internal inline fn Layout.position_of(self, place: Place) -> Vec3<F32> {
+  [x, y, z] = place
   vec3(@position_along(0, x), @position_along(1, y), @position_along(2, z))
 }
 

@@ -6,8 +6,8 @@
 import vectors { Vec3 }
 import ./bricks { volume_of }
 import ./grid { Room }
-import ./harmonics { Color, Harmonics, Rgb, never_negative, patterns_toward, slot_count }
-import ./lattice { Cell, Lattice }
+import ./harmonics { Color, Harmonics, Rgb, larger, never_negative, patterns_toward, slot_count }
+import ./lattice { Cell, Lattice, Strides }
 
 const max_level = 65_535
 const max_pattern = 127
@@ -15,52 +15,45 @@ const max_pattern = 127
 // The first three levels are the average red, green and blue, in the patch's unit. The fourth is
 // the strongest pattern, and each pattern is in 127ths of that. So nearly even light loses very
 // little.
-pub data Node { levels: [u16; 4], patterns: [i8; slot_count] }
+pub data Node { levels: [u16; 4] = [0; 4], patterns: [i8; slot_count] = [0; slot_count] }
 
 pub data Patch { room: Room, unit: F32, lattice: Lattice, nodes: List<Node> }
   where nodes.size == volume_of(lattice.shape)
 
 // Takes the light at each of the lattice's nodes.
-pub fn Patch.round(room: Room, lattice: Lattice, exact: [Harmonics]) -> Patch {
+pub simd fn Patch.round(room: Room, lattice: Lattice, exact: [Harmonics]) -> Patch {
   require exact.size == volume_of(lattice.shape)
 
   claim result.room == room and result.lattice.shape == lattice.shape
 
-  // The unit is the patch's own, so a sunny room next door doesn't cost a dim one its precision.
   var peak = F32(0)
-  for light in exact {
-    peak = max(peak, strongest_pattern(light))
-    for average in light.average[..3] { peak = max(peak, average) }
-  }
-
-  unit = max(peak / F32(max_level), F32.smallest_normal())
+  for light in exact { peak = larger(peak, light.peak()) }
+  unit = unit_for(peak)
   Patch { room, unit, lattice, nodes: exact.map(light => Node.round(light, unit)) }
 }
 
-fn strongest_pattern(light: Harmonics) -> F32 {
-  var strongest = F32(0)
-  for pattern in light.patterns { strongest = max(strongest, pattern.abs()) }
-  strongest
-}
+// The unit is the patch's own, so a sunny room next door doesn't cost a dim one its precision.
+pub fn unit_for(peak: F32) -> F32 { max(peak / F32(max_level), F32.smallest_normal()) }
 
-fn Node.round(light: Harmonics, unit: F32) -> Node {
-  strongest = to_level((strongest_pattern(light) / unit).ceil())
+pub inline fn Node.round(light: Harmonics, unit: F32) -> Node {
+  strongest = to_level((light.strongest_pattern() / unit).ceil())
   scale = F32(max_pattern) / F32(max(strongest, 1))
-  var node = Node { levels: [0, 0, 0, strongest], patterns: [0; slot_count] }
-  for color in 0..3 {
+  var node = Node {}
+  for color in 0..4 {
     node.levels[color] = to_level((light.average[color] / unit).round())
   }
 
-  for slot, pattern in light.patterns {
-    node.patterns[slot] =
-      i8((pattern / unit * scale).round().to_int_clamped(-max_pattern, max_pattern))
+  node.levels[3] = strongest
+  for slot in 0..slot_count {
+    rounded = (light.patterns[slot] / unit * scale).round()
+    node.patterns[slot] = i8(rounded.to_int_clamped(-max_pattern, max_pattern))
   }
 
   node
 }
 
 // The peak can come out a hair over the top level, since the unit was itself rounded.
-fn to_level(units: F32) -> u16 { u16(units.to_int_clamped(0, max_level)) }
+inline fn to_level(units: F32) -> u16 { u16(units.to_int_clamped(0, max_level)) }
 
 // Returns the light on a surface in this cell. Floors, walls and furniture mostly face along an
 // axis, where all but two or three patterns are zero. Leaving those out changes no bit of the sum.
@@ -93,9 +86,14 @@ pub inline fn Patch.light(self, cell: Cell, normal: Vec3<F32>) -> Rgb {
 }
 
 pub inline fn Patch.harmonics(self, cell: Cell) -> Harmonics {
+  blend_cube(@corners(cell), @lattice.strides, cell, @unit)
+}
+
+// Takes the nodes from a cell's first corner to its last.
+pub inline fn blend_cube(nodes: [Node], strides: Strides, cell: Cell, unit: F32) -> Harmonics {
   var blend = Blend<slot_count> {}
-  blend.add_cube(@corners(cell), @lattice, cell, first_slot: 0)
-  blend.scale(@unit)
+  blend.add_cube(nodes, strides, cell, first_slot: 0)
+  blend.scale(unit)
   Harmonics { average: blend.average, patterns: blend.patterns }
 }
 
@@ -106,11 +104,18 @@ inline fn Patch.blend_facing<n>(self, axis: Int, cell: Cell, first_slot: Int) ->
   corners = @corners(cell)
   var blend = Blend<n> {}
   if cell.far(axis) <= 0.0 {
-    blend.add_square(corners, @lattice, cell, along, across, first_slot)
+    blend.add_square(corners, @lattice.strides, cell, along, across, first_slot)
   } else if cell.near(axis) <= 0.0 {
-    blend.add_square(corners[@lattice.stride(axis)..], @lattice, cell, along, across, first_slot)
+    blend.add_square(
+      corners[@lattice.stride(axis)..],
+      @lattice.strides,
+      cell,
+      along,
+      across,
+      first_slot,
+    )
   } else {
-    blend.add_cube(corners, @lattice, cell, first_slot)
+    blend.add_cube(corners, @lattice.strides, cell, first_slot)
   }
 
   blend.scale(@unit)
@@ -130,14 +135,14 @@ data Blend<n> { average: Color = [0.0; 4], patterns: [F32; n] = [0.0; n] }
 inline fn Blend.add_cube<n>(
   edit self,
   nodes: [Node],
-  lattice: Lattice,
+  strides: Strides,
   cell: Cell,
   first_slot: Int,
 ) {
-  (x, y) = (lattice.stride(0), lattice.stride(1))
+  (x, y) = (Int(strides[0]), Int(strides[1]))
   lower = times(cell.near_and_far(0), cell.near(1))
   upper = times(cell.near_and_far(0), cell.far(1))
-  back = nodes[lattice.stride(2)..]
+  back = nodes[Int(strides[2])..]
   @add(nodes[0], nodes[x], times(lower, cell.near(2)), first_slot, is_first: true)
   @add(nodes[y], nodes[x + y], times(upper, cell.near(2)), first_slot)
   @add(back[0], back[x], times(lower, cell.far(2)), first_slot)
@@ -147,13 +152,13 @@ inline fn Blend.add_cube<n>(
 inline fn Blend.add_square<n>(
   edit self,
   nodes: [Node],
-  lattice: Lattice,
+  strides: Strides,
   cell: Cell,
   along: Int,
   across: Int,
   first_slot: Int,
 ) {
-  (a, b, weights) = (lattice.stride(along), lattice.stride(across), cell.near_and_far(along))
+  (a, b, weights) = (Int(strides[along]), Int(strides[across]), cell.near_and_far(along))
   @add(nodes[0], nodes[a], times(weights, cell.near(across)), first_slot, is_first: true)
   @add(nodes[b], nodes[a + b], times(weights, cell.far(across)), first_slot)
 }

@@ -148,7 +148,7 @@ fn read_patch(edit input: Cursor, region: Region) -> Patch {
 fn read_node(bytes: [u8]) -> Node {
   require bytes.size == node_size
 
-  var node = Node { levels: [0; 4], patterns: [0; slot_count] }
+  var node = Node {}
   for k, edit level in node.levels { level = bytes.load_le16(2 * k) }
   for k in 0..slot_count { node.patterns[saved_slots[k]] = i8.wrap(bytes[8 + k]) }
   node
