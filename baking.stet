@@ -72,7 +72,14 @@ fn bake_region(grid: Grid, region: Region, limit: Limit) -> Patch {
 }
 
 simd fn fit_each(grid: Grid, probes: [Size]) -> List<Harmonics> {
-  probes.map(probe => Harmonics.fit(grid.readings[probe]))
+  var lights = List<Harmonics>()
+  lights.reserve_exact(probes.size)
+  for i, probe in probes {
+    if probes.get(i + 6) is some(later) { grid.readings.prefetch(later) }
+    lights.push(Harmonics.fit(grid.readings[probe]))
+  }
+
+  lights
 }
 
 // A point, and the probe whose light a patch has to match there.

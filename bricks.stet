@@ -8,6 +8,7 @@
 import ./grid { Room }
 import ./labels { Labels }
 import ./layout { Coordinates, Count, Layout, Place, max_count }
+import ./nearest { Nearest, Span, max_side }
 
 const brick_bits = 3
 pub const brick_steps = 1 << brick_bits
@@ -155,44 +156,49 @@ pub fn Region.sources(self, layout: Layout, rooms: [Room]) -> List<Size> {
     if rooms[@probe(layout, n)] == @room { result[n] == @probe(layout, n) }
   }
 
-  members = @members(layout, rooms)
   var sources = List<Size>()
-  for n in 0..volume_of(@shape) {
-    probe = @probe(layout, n)
-    sources.push(if rooms[probe] == @room { probe } else { nearest(members, @place(n)) })
+  sources.reserve(volume_of(@shape))
+  for z in @low[2]..@low[2] + @shape[2] {
+    for y in @low[1]..@low[1] + @shape[1] {
+      for x in @low[0]..@low[0] + @shape[0] { sources.push(layout.probe([x, y, z])) }
+    }
+  }
+
+  if sources.all(probe => rooms[probe] == @room) { return sources }
+
+  around = Bounds { low: @low, high: @place(volume_of(@shape) - 1) }.widened(layout)
+  closest = around.closest(@room, layout, rooms)
+  [left, bottom, front] = around.low
+  var n = 0
+  for z in @low[2]..@low[2] + @shape[2] {
+    for y in @low[1]..@low[1] + @shape[1] {
+      for x in @low[0]..@low[0] + @shape[0] {
+        found = closest.to(x - left, y - bottom, z - front)
+        sources[n] = layout.probe([left + found[0], bottom + found[1], front + found[2]])
+        n += 1
+      }
+    }
+  }
+
+  if sources.any(probe => rooms[probe] != @room) {
+    panic("a region has a probe of its room in it or beside it")
   }
 
   sources
 }
 
-type Member { probe: Size, place: Place }
-
-// Returns the room's probes that are in the region's box or one step outside it.
-fn Region.members(self, layout: Layout, rooms: [Room]) -> List<Member> {
-  claim every member in result { member.probe < rooms.size and rooms[member.probe] == @room }
-
-  around = Bounds { low: @low, high: @place(volume_of(@shape) - 1) }.widened(layout)
-  var members = List<Member>()
-  for z in around.low[2]..=around.high[2] {
-    for y in around.low[1]..=around.high[1] {
-      for x in around.low[0]..=around.high[0] {
-        probe = layout.probe([x, y, z])
-        if rooms[probe] == @room { members.push(Member { probe, place: [x, y, z] }) }
-      }
+// Finds the nearest of a room's probes in the box, for each place in it.
+fn Bounds.closest(self, room: Room, layout: Layout, rooms: [Room]) -> Nearest {
+  sides: [Span; 3] = [@high[0] - @low[0] + 1, @high[1] - @low[1] + 1, @high[2] - @low[2] + 1]
+  var marks = [[u16(0); max_side]; max_side]
+  for z in 0..sides[2] {
+    for y in 0..sides[1] {
+      first = layout.probe([@low[0], @low[1] + y, @low[2] + z])
+      var row: u16 = 0
+      for x, label in rooms[first..first + sides[0]] { row |= u16(Int(label == room) << x) }
+      marks[z][y] = row
     }
   }
 
-  members
-}
-
-fn nearest(members: [Member], place: Place) -> Size {
-  claim any member in members { member.probe == result }
-
-  found = members.find_min_by(member => distance_squared(member.place, place))
-  members[found else panic("a region has a probe of its room in it or beside it")].probe
-}
-
-fn distance_squared(a: Place, b: Place) -> Int {
-  (x, y, z) = (a[0] - b[0], a[1] - b[1], a[2] - b[2])
-  x * x + y * y + z * z
+  Nearest.of(sides, marks)
 }
