@@ -60,6 +60,9 @@ pub fn even_rays(count: Size) -> List<Ray> {
   })
 }
 
+// A new grid has room for this many probes. A larger one grows, since it may never be filled.
+const probes_reserved = 1 << 18
+
 // Returns a grid with no probes yet.
 pub fn Grid.new(layout: Layout, rays: [Ray]) -> Grid fails BadRays {
   if rays.find_where(ray => not is_usable(ray)) is some(index) { fail :bad_ray(index) }
@@ -72,7 +75,10 @@ pub fn Grid.new(layout: Layout, rays: [Ray]) -> Grid fails BadRays {
     for i, ray in rays { shares[i][facing] = F32(incidence(ray, normal) / total) }
   }
 
-  Grid { layout, shares }
+  var grid = Grid { layout, shares }
+  grid.rooms.reserve_exact(min(layout.probe_count(), probes_reserved))
+  grid.readings.reserve_exact(min(layout.probe_count(), probes_reserved))
+  grid
 }
 
 fn is_usable(ray: Ray) -> Bool {
@@ -93,29 +99,73 @@ pub fn Grid.add(edit self, room: Room, samples: [Rgb]) fails BadProbe {
 
   if @rooms.size >= @layout.probe_count() { fail :grid_full }
   if samples.size != @shares.size { fail :sample_count }
-  if samples.find_where(sample => not is_light(sample)) is some(index) { fail :bad_sample(index) }
+  if not is_all_light(samples)
+      and samples.find_where(sample => not is_light(sample)) is some(index) {
+    fail :bad_sample(index)
+  }
+
   @readings.push(diffuse(samples, @shares))
   @rooms.push(room)
 }
 
-fn is_light(sample: Rgb) -> Bool {
-  0.0 <= sample.r <= max_light and 0.0 <= sample.g <= max_light and 0.0 <= sample.b <= max_light
+inline fn is_light(sample: Rgb) -> Bool {
+  is_level(sample.r) & is_level(sample.g) & is_level(sample.b)
+}
+
+inline fn is_level(level: F32) -> Bool { (level >= 0.0) & (level <= max_light) }
+
+// Takes 16 samples at a time as 48 numbers, so that vectors needn't sort them into colors.
+simd fn is_all_light(samples: [Rgb]) -> Bool {
+  var bad = [u32(0); 16], at: Size = 0
+  while at + 16 <= samples.size {
+    part = samples[at..at + 16]
+    var levels = [F32(0); 48]
+    for k in 0..16 {
+      (levels[3 * k], levels[3 * k + 1], levels[3 * k + 2]) = (part[k].r, part[k].g, part[k].b)
+    }
+
+    for k in 0..16 {
+      bad[k] |= if is_level(levels[k]) & is_level(levels[k + 16]) & is_level(levels[k + 32]) {
+        0
+      } else {
+        1
+      }
+    }
+
+    at += 16
+  }
+
+  var any_bad: u32 = 0
+  for k in 0..16 { any_bad |= bad[k] }
+  any_bad == 0 and samples[at..].all(is_light)
 }
 
 simd fn diffuse(samples: [Rgb], shares: [Shares]) -> Readings {
   require samples.size == shares.size
 
-  var red = [F32(0); 32], green = [F32(0); 32], blue = [F32(0); 32]
-  for i, sample in samples {
-    for k in 0..32 { red[k] += sample.r * shares[i][k] }
-    for k in 0..32 { green[k] += sample.g * shares[i][k] }
-    for k in 0..32 { blue[k] += sample.b * shares[i][k] }
+  // Four rays at a time spend less on the loop itself.
+  var sums = [[F32(0); 32]; 3], at: Size = 0
+  while at + 4 <= samples.size {
+    (seen, parts) = (samples[at..at + 4], shares[at..at + 4])
+    add_ray(edit sums, seen[0], parts[0])
+    add_ray(edit sums, seen[1], parts[1])
+    add_ray(edit sums, seen[2], parts[2])
+    add_ray(edit sums, seen[3], parts[3])
+    at += 4
   }
 
+  for ray in at..samples.size { add_ray(edit sums, samples[ray], shares[ray]) }
+
   var readings: Readings = [[0.0; test_count]; 3]
-  for k in 0..test_count {
-    (readings[0][k], readings[1][k], readings[2][k]) = (red[k], green[k], blue[k])
+  for color in 0..3 {
+    for k in 0..test_count { readings[color][k] = sums[color][k] }
   }
 
   readings
+}
+
+inline fn add_ray(edit sums: [[F32; 32]; 3], sample: Rgb, shares: Shares) {
+  for k in 0..32 { sums[0][k] += sample.r * shares[k] }
+  for k in 0..32 { sums[1][k] += sample.g * shares[k] }
+  for k in 0..32 { sums[2][k] += sample.b * shares[k] }
 }

@@ -55,3 +55,25 @@ test "a probe that's refused changes nothing" {
   expect grid.add(5, good) fails :grid_full
   expect grid.rooms == [3, 4] and grid.readings.size == 2
 }
+
+test "a bad sample is found wherever it is among many" {
+  var grid = pair(even_rays(37)), samples = List.filled(37, gray(-0.0))
+  (at, bad) = (each(0..37), each(F32(-1e-44), F32.nan(), max_light.nextafter(2e30)))
+  for sample in [
+    Rgb { ..gray(1.0), r: bad },
+    Rgb { ..gray(1.0), g: bad },
+    Rgb { ..gray(1.0), b: bad },
+  ] {
+    samples[at] = sample
+    expect grid.add(1, samples) fails :bad_sample(at)
+  }
+
+  samples[at] = gray(max_light)
+  grid.add(1, samples)
+}
+
+test "a grid that could never be filled can still be started" {
+  layout = Layout.new(vec3(0.0, 0.0, 0.0), vec3(1.0, 1.0, 1.0), [65_535; 3])
+  var grid = Grid.new(layout, even_rays(8))
+  grid.add(1, List.filled(8, gray(1.0)))
+}
