@@ -51,7 +51,9 @@ BadVolume is Shown {
 }
 
 pub fn encode(volume: Volume) -> List<u8> {
-  var out = copy magic.bytes
+  var out = List<u8>()
+  out.reserve_exact(size_of(volume))
+  out.extend(magic)
   for axis in 0..3 {
     out.put_le32(volume.layout.origin[axis].bits())
     out.put_le32(volume.layout.spacing[axis].bits())
@@ -70,12 +72,21 @@ pub fn encode(volume: Volume) -> List<u8> {
   out
 }
 
-fn put_patch(edit out: List<u8>, patch: Patch) {
+fn size_of(volume: Volume) -> Size {
+  labels = volume.labels
+  header =
+    magic.size + 3 * 10 + 4 + 2 * labels.width * labels.kinds.size + 4 * labels.kind_of_row.size
+  header + 7 * volume.patches.size + node_size * volume.node_count() + 4
+}
+
+simd fn put_patch(edit out: List<u8>, patch: Patch) {
   for side in patch.lattice.shape { out.push(u8(side)) }
   out.put_le32(patch.unit.bits())
   for node in patch.nodes {
-    for level in node.levels { out.put_le16(level) }
-    for slot in saved_slots { out.push(u8.wrap(node.patterns[slot])) }
+    var bytes = [u8(0); node_size]
+    for k in 0..4 { bytes.store_le16(2 * k, node.levels[k]) }
+    for k in 0..slot_count { bytes[8 + k] = u8.wrap(node.patterns[saved_slots[k]]) }
+    out.extend(bytes)
   }
 }
 
