@@ -79,10 +79,20 @@ pub inline fn Patch.light(self, cell: Cell, normal: Vec3<F32>) -> Rgb {
     }
   } else {
     toward = patterns_toward(normal)
+    if @nodes is [only] { return only.harmonics(@unit).light(toward) }
     return @harmonics(cell).light(toward)
   }
 
   never_negative(sum)
+}
+
+// Even light has just one node, as the inside of a wall usually does, and needs no blending.
+inline fn Node.harmonics(self, unit: F32) -> Harmonics {
+  var blend = Blend<slot_count> {}
+  for k in 0..4 { blend.average[k] = F32(@levels[k]) }
+  for k in 0..slot_count { blend.patterns[k] = blend.average[3] * F32(@patterns[k]) }
+  blend.scale(unit)
+  Harmonics { average: blend.average, patterns: blend.patterns }
 }
 
 pub inline fn Patch.harmonics(self, cell: Cell) -> Harmonics {
