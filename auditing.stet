@@ -21,7 +21,8 @@ pub fn audit(grid: Grid, volume: Volume, limit: Limit) -> Audit {
   require grid.layout == volume.layout
 
   var found = Audit {}
-  for probe, original in grid.readings {
+  for probe in 0..grid.rooms.size {
+    original = grid.readings_of(probe)
     position = grid.layout.position(probe)
     var is_over = false
     for facing, normal in test_directions {

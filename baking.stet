@@ -75,8 +75,8 @@ simd fn fit_each(grid: Grid, probes: [Size]) -> List<Harmonics> {
   var lights = List<Harmonics>()
   lights.reserve_exact(probes.size)
   for i, probe in probes {
-    if probes.get(i + 6) is some(later) { grid.readings.prefetch(later) }
-    lights.push(Harmonics.fit(grid.readings[probe]))
+    if probes.get(i + 6) is some(later) { grid.prefetch(later) }
+    lights.push(Harmonics.fit(grid.readings_of(probe)))
   }
 
   lights
@@ -114,7 +114,7 @@ simd fn checks_in(grid: Grid, region: Region, sources: [Size]) -> List<Check> {
 simd fn first_miss(patch: Patch, grid: Grid, checks: [Check], limit: Limit) -> Check? {
   for check in checks {
     baked = patch.harmonics(patch.lattice.cell(check.at))
-    if not limit.allows(baked, grid.readings[check.source]) { return check }
+    if not limit.allows(baked, grid.readings_of(check.source)) { return check }
   }
 
   none
@@ -147,7 +147,7 @@ simd fn misses_again(
 
     if not limit.allows(
       blend_cube(corners, [1, 2, 4], cell, unit),
-      grid.readings[missed[i].source],
+      grid.readings_of(missed[i].source),
     ) {
       missed[..i + 1].rotate_right(1)
       return true

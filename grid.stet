@@ -47,8 +47,17 @@ pub type Grid {
   pub readonly layout: Layout,
   shares: List<Shares>,
   internal readonly rooms: List<Room> = [],
-  internal readonly readings: List<Readings> = [],
+
+  // Probes inside walls and furniture see no light at all, and they share the first readings.
+  readings: List<Readings> = [[[0.0; test_count]; 3]],
+  numbers: List<Size> = [],
 }
+
+internal inline fn Grid.readings_of(self, probe: Size) -> read Readings {
+  @readings[@numbers[probe]]
+}
+
+internal inline fn Grid.prefetch(self, probe: Size) { @readings.prefetch(@numbers[probe]) }
 
 // Returns rays that are spread evenly over the sphere, along a Fibonacci spiral.
 pub fn even_rays(count: Size) -> List<Ray> {
@@ -76,8 +85,10 @@ pub fn Grid.new(layout: Layout, rays: [Ray]) -> Grid fails BadRays {
   }
 
   var grid = Grid { layout, shares }
-  grid.rooms.reserve_exact(min(layout.probe_count(), probes_reserved))
-  grid.readings.reserve_exact(min(layout.probe_count(), probes_reserved))
+  reserved = min(layout.probe_count(), probes_reserved)
+  grid.rooms.reserve_exact(reserved)
+  grid.readings.reserve_exact(reserved)
+  grid.numbers.reserve_exact(reserved)
   grid
 }
 
@@ -99,12 +110,15 @@ pub fn Grid.add(edit self, room: Room, samples: [Rgb]) fails BadProbe {
 
   if @rooms.size >= @layout.probe_count() { fail :grid_full }
   if samples.size != @shares.size { fail :sample_count }
-  if not is_all_light(samples)
-      and samples.find_where(sample => not is_light(sample)) is some(index) {
-    fail :bad_sample(index)
+  match brightness(samples) {
+    :bad(index) => fail :bad_sample(index)
+    :dark => @numbers.push(0)
+    :lit => {
+      @numbers.push(@readings.size)
+      @readings.push(diffuse(samples, @shares))
+    }
   }
 
-  @readings.push(diffuse(samples, @shares))
   @rooms.push(room)
 }
 
@@ -114,9 +128,11 @@ inline fn is_light(sample: Rgb) -> Bool {
 
 inline fn is_level(level: F32) -> Bool { (level >= 0.0) & (level <= max_light) }
 
+type Brightness = bad(Size) | dark | lit
+
 // Takes 16 samples at a time as 48 numbers, so that vectors needn't sort them into colors.
-simd fn is_all_light(samples: [Rgb]) -> Bool {
-  var bad = [u32(0); 16], at: Size = 0
+simd fn brightness(samples: [Rgb]) -> Brightness {
+  var bad = [u32(0); 16], lit = [u32(0); 16], at: Size = 0
   while at + 16 <= samples.size {
     part = samples[at..at + 16]
     var levels = [F32(0); 48]
@@ -125,20 +141,26 @@ simd fn is_all_light(samples: [Rgb]) -> Bool {
     }
 
     for k in 0..16 {
-      bad[k] |= if is_level(levels[k]) & is_level(levels[k + 16]) & is_level(levels[k + 32]) {
-        0
-      } else {
-        1
-      }
+      three = Rgb { r: levels[k], g: levels[k + 16], b: levels[k + 32] }
+      bad[k] |= if is_light(three) { 0 } else { 1 }
+      lit[k] |= if is_lit(three) { 1 } else { 0 }
     }
 
     at += 16
   }
 
-  var any_bad: u32 = 0
+  var any_bad: u32 = 0, any_lit: u32 = 0
   for k in 0..16 { any_bad |= bad[k] }
-  any_bad == 0 and samples[at..].all(is_light)
+  for k in 0..16 { any_lit |= lit[k] }
+  unchecked = if any_bad == 0 { at } else { 0 }
+  if samples[unchecked..].find_where(sample => not is_light(sample)) is some(index) {
+    return :bad(unchecked + index)
+  }
+
+  if any_lit != 0 or samples[at..].any(is_lit) { :lit } else { :dark }
 }
+
+inline fn is_lit(sample: Rgb) -> Bool { sample.r + sample.g + sample.b > 0.0 }
 
 simd fn diffuse(samples: [Rgb], shares: [Shares]) -> Readings {
   require samples.size == shares.size

@@ -9,7 +9,7 @@ fn expect_open_sky(rays: [Ray]) {
   var grid = pair(rays)
   grid.add(0, rays.map(ray => gray(if ray.direction.y > 0.0 { 1.0 } else { 0.0 })))
   for facing, normal in test_directions {
-    expect (grid.readings[0][0][facing] - (1.0 + normal.y) / 2.0).abs() < 0.005
+    expect (grid.readings_of(0)[0][facing] - (1.0 + normal.y) / 2.0).abs() < 0.005
   }
 }
 
@@ -19,7 +19,7 @@ test "even light comes out as it went in" {
   grid.add(7, rays.map(_ => Rgb { r: 1.0, g: 2.0, b: 3.0 }))
   expect grid.rooms == [7]
   for color in 0..3 {
-    expect grid.readings[0][color].all(reading => (reading - F32(color + 1)).abs() < 1e-4)
+    expect grid.readings_of(0)[color].all(reading => (reading - F32(color + 1)).abs() < 1e-4)
   }
 }
 
@@ -53,7 +53,7 @@ test "a probe that's refused changes nothing" {
   grid.add(3, good)
   grid.add(4, good)
   expect grid.add(5, good) fails :grid_full
-  expect grid.rooms == [3, 4] and grid.readings.size == 2
+  expect grid.rooms == [3, 4] and grid.numbers == [1, 2] and grid.readings.size == 3
 }
 
 test "a bad sample is found wherever it is among many" {
@@ -76,4 +76,19 @@ test "a grid that could never be filled can still be started" {
   layout = Layout.new(vec3(0.0, 0.0, 0.0), vec3(1.0, 1.0, 1.0), [65_535; 3])
   var grid = Grid.new(layout, even_rays(8))
   grid.add(1, List.filled(8, gray(1.0)))
+}
+
+test "a probe is only dark if every sample is" {
+  var grid = pair(even_rays(37)), samples = List.filled(37, gray(0.0))
+  grid.add(1, samples)
+  faint: F32 = 1e-40
+  samples[each(0..37)] = each(
+    Rgb { ..gray(0.0), r: faint },
+    Rgb { ..gray(0.0), g: faint },
+    Rgb { ..gray(0.0), b: faint },
+  )
+  grid.add(1, samples)
+  expect grid.readings_of(0) == [[0.0; test_count]; 3]
+  expect grid.readings_of(1) == diffuse(samples, grid.shares)
+    and grid.readings_of(1) != grid.readings_of(0)
 }
