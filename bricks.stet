@@ -156,35 +156,20 @@ pub fn Region.sources(self, layout: Layout, rooms: [Room]) -> List<Size> {
     if rooms[@probe(layout, n)] == @room { result[n] == @probe(layout, n) }
   }
 
-  var sources = List<Size>()
-  sources.reserve(volume_of(@shape))
-  for z in @low[2]..@low[2] + @shape[2] {
-    for y in @low[1]..@low[1] + @shape[1] {
-      for x in @low[0]..@low[0] + @shape[0] { sources.push(layout.probe([x, y, z])) }
-    }
-  }
-
-  if sources.all(probe => rooms[probe] == @room) { return sources }
+  probes = List.filled_by(volume_of(@shape), n => @probe(layout, n))
+  if probes.all(probe => rooms[probe] == @room) { return probes }
 
   around = Bounds { low: @low, high: @place(volume_of(@shape) - 1) }.widened(layout)
   closest = around.closest(@room, layout, rooms)
   [left, bottom, front] = around.low
-  var n = 0
-  for z in @low[2]..@low[2] + @shape[2] {
-    for y in @low[1]..@low[1] + @shape[1] {
-      for x in @low[0]..@low[0] + @shape[0] {
-        found = closest.to(x - left, y - bottom, z - front)
-        sources[n] = layout.probe([left + found[0], bottom + found[1], front + found[2]])
-        n += 1
-      }
-    }
-  }
-
-  if sources.any(probe => rooms[probe] != @room) {
-    panic("a region has a probe of its room in it or beside it")
-  }
-
-  sources
+  List.filled_by(probes.size, n => {
+    if rooms[probes[n]] == @room { return probes[n] }
+    [x, y, z] = @place(n)
+    found = closest.to(x - left, y - bottom, z - front)
+    source = layout.probe([left + found[0], bottom + found[1], front + found[2]])
+    if rooms[source] != @room { panic("a region has a probe of its room in it or beside it") }
+    source
+  })
 }
 
 // Finds the nearest of a room's probes in the box, for each place in it.
