@@ -9,6 +9,7 @@ import ./grid
 import ./harmonics
 import ./layout
 import ./limit
+import ./runs
 import ./saving
 import ./volume
 
@@ -23,7 +24,7 @@ pub type BadProbe = grid.BadProbe
 pub type Limit = limit.Limit
 pub type CannotBake = baking.CannotBake
 pub type Volume = volume.Volume
-pub type Surface = volume.Surface
+pub type Surface = runs.Surface
 pub type Audit = auditing.Audit
 pub type BadVolume = saving.BadVolume
 

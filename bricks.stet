@@ -45,11 +45,13 @@ pub fn Tiling.brick_count(self) -> Size { @counts[0] * @counts[1] * @counts[2] }
 
 pub inline fn Tiling.brick_at(self, at: Coordinates) -> Int {
   var nth = [i32(0); 4]
-  for axis in 0..4 {
-    nth[axis] = min(i32(at[axis].to_int_clamped(0, max_count)) >> brick_bits, @last[axis])
-  }
+  for axis in 0..4 { nth[axis] = @brick_along(axis, at[axis]) }
 
   Int(nth[0]) + @counts[0] * (Int(nth[1]) + @counts[1] * Int(nth[2]))
+}
+
+pub inline fn Tiling.brick_along(self, axis: Int, at: F32) -> i32 {
+  min(i32(at.to_int_clamped(0, max_count)) >> brick_bits, @last[axis])
 }
 
 // A box, with both of its ends.

@@ -64,11 +64,13 @@ pub inline fn Lattice.cell(self, at: Coordinates) -> Cell {
 
 inline fn Lattice.along(self, at: Coordinates) -> [F32; 4] {
   var along = [F32(0); 4]
-  for axis in 0..4 {
-    along[axis] = limited((at[axis] - @low[axis]) * @nodes_per_step[axis], @last_node[axis])
-  }
+  for axis in 0..4 { along[axis] = @nodes_along(axis, at[axis]) }
 
   along
+}
+
+pub inline fn Lattice.nodes_along(self, axis: Int, at: F32) -> F32 {
+  limited((at - @low[axis]) * @nodes_per_step[axis], @last_node[axis])
 }
 
 // Which quarter of a step a point is in, along each axis.

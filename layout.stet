@@ -126,6 +126,11 @@ internal inline fn Layout.coordinates(self, position: Vec3<F32>) -> Coordinates 
   at
 }
 
+// Returns just one of them.
+internal inline fn Layout.coordinate(self, axis: Int, position: F32) -> F32 {
+  limited(@steps_along(axis, position), @last[axis])
+}
+
 // Unlike clamp, this turns NaN into 0.
 pub inline fn limited(value: F32, high: F32) -> F32 {
   above = if value > 0.0 { value } else { 0.0 }

@@ -133,7 +133,7 @@ inline fn Patch.blend_facing<n>(self, axis: Int, cell: Cell, first_slot: Int) ->
 }
 
 // Returns the nodes from a cell's first corner to its last.
-inline fn Patch.corners(self, cell: Cell) -> [Node] {
+pub inline fn Patch.corners(self, cell: Cell) -> [Node] {
   first = @lattice.first_node(cell)
   @nodes[first..first + @lattice.stride(0) + @lattice.stride(1) + @lattice.stride(2) + 1]
 }
@@ -205,7 +205,10 @@ inline fn Blend.add<n>(
 
 inline fn Blend.scale<n>(edit self, unit: F32) {
   for k in 0..4 { @average[k] *= unit }
-  for k in 0..n {
-    @patterns[k] = @patterns[k] * (1.0 / F32(max_pattern)) * unit
-  }
+  for k in 0..n { @patterns[k] = in_light_units(@patterns[k], unit) }
+}
+
+// Takes a blend of nodes' patterns, each times its strongest.
+pub inline fn in_light_units(pattern: F32, unit: F32) -> F32 {
+  pattern * (1.0 / F32(max_pattern)) * unit
 }

@@ -8,6 +8,7 @@ import ./labels { Labels }
 import ./lattice { Cell }
 import ./layout { Layout }
 import ./patch { Patch }
+import ./runs { Facing, Run, Surface, lanes }
 import ./shortcuts { Shortcuts }
 
 pub type Volume {
@@ -75,9 +76,6 @@ pub simd fn Volume.light_at(self, position: Vec3<F32>, normal: Vec3<F32>) -> Rgb
   patch.light(cell, normal)
 }
 
-// A point to light, such as a vertex of a mesh.
-pub data Surface { room: Room, position: Vec3<F32>, normal: Vec3<F32> }
-
 // A batch is shared among the processor's cores, this many surfaces at a time.
 const part_size = 128
 
@@ -88,33 +86,74 @@ pub fn Volume.light_each(self, surfaces: [Surface], edit lights: [Rgb?]) {
   claim every light in lights { is_never_negative(light) }
 
   lights.parallel_chunks(part_size, (start, edit part) => {
-    @light_part(surfaces[start..start + part.size], edit part)
+    @light_part(surfaces[start..], edit part)
   })
 }
 
-const batch_size = 64
+// Where no run starts, this many surfaces are looked up apart before another is tried.
+const stage_size = 64
 
-simd fn Volume.light_part(self, surfaces: [Surface], edit lights: [Rgb?]) {
-  require lights.size == surfaces.size
+// A shorter run is quicker to look up a surface at a time.
+const shortest_run = 6
+
+// Sets the light on the first surfaces. A run may look at later ones.
+fn Volume.light_part(self, surfaces: [Surface], edit lights: [Rgb?]) {
+  require lights.size <= surfaces.size
 
   claim every light in lights { is_never_negative(light) }
 
-  // A lookup is a long chain of steps that each wait for the last. Doing one stage at a time for a
-  // batch lets the processor overlap several chains.
-  var found = List<(read Patch, Cell)?>.filled(min(batch_size, surfaces.size), none)
-  for start in 0..surfaces.size by batch_size {
-    invariant every light in lights[..start] { is_never_negative(light) }
+  var done: Size = 0
+  while done < lights.size {
+    invariant every light in lights[..done] { is_never_negative(light) }
 
-    part = surfaces[start..min(start + batch_size, surfaces.size)]
-    for i, surface in part { found[i] = @locate_anywhere(surface.room, surface.position) }
-    for i, surface in part {
-      invariant every light in lights[..start + i] { is_never_negative(light) }
+    done += @light_runs(surfaces[done..], edit lights[done..])
+    end = min(done + stage_size, lights.size)
+    @light_apart(surfaces[done..end], edit lights[done..end])
+    done = end
+  }
+}
 
-      lights[start + i] = if found[i] is some((patch, cell)) {
-        patch.light(cell, surface.normal)
-      } else {
-        none
-      }
+// Lights one run after another while they're long enough, and returns how many surfaces it lit.
+simd fn Volume.light_runs(self, surfaces: [Surface], edit lights: [Rgb?]) -> Size {
+  claim result <= lights.size
+  claim every light in lights[..result] { is_never_negative(light) }
+
+  var done: Size = 0, was_long = true
+  while done < lights.size and done + lanes <= surfaces.size {
+    invariant every light in lights[..done] { is_never_negative(light) }
+
+    first = surfaces[done]
+    facing = Facing.of(first.normal) else break
+    (patch, cell) = @locate_anywhere(first.room, first.position) else break
+    run = Run.of(surfaces[done..done + lanes], @layout, @tiling, patch, cell)
+
+    // One short run may just be the rest of a long one.
+    if run.size < shortest_run and not was_long { break }
+    was_long = run.size >= shortest_run
+    end = min(done + run.size, lights.size)
+    run.light(patch, cell, facing, edit lights[done..end])
+    done = end
+  }
+
+  done
+}
+
+// A lookup is a long chain of steps that each wait for the last. Doing one stage at a time for
+// several surfaces lets the processor overlap their chains.
+simd fn Volume.light_apart(self, surfaces: [Surface], edit lights: [Rgb?]) {
+  require lights.size == surfaces.size, surfaces.size <= stage_size
+
+  claim every light in lights { is_never_negative(light) }
+
+  var found: [(read Patch, Cell)?; stage_size] = [none; stage_size]
+  for i, surface in surfaces { found[i] = @locate_anywhere(surface.room, surface.position) }
+  for i, surface in surfaces {
+    invariant every light in lights[..i] { is_never_negative(light) }
+
+    lights[i] = if found[i] is some((patch, cell)) {
+      patch.light(cell, surface.normal)
+    } else {
+      none
     }
   }
 }

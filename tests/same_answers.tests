@@ -171,3 +171,47 @@ test "a file with any nodes, in places that no bake chooses, gets the plain ligh
   expect encode(volume) == file
   expect_same_light(volume, model.load(file), any_surfaces(model, 150, edit rng))
 }
+
+// Creeps along lines, facing along an axis, through walls and bricks and out of the grid. Now and
+// then a point has another room or normal than its neighbors, or a height that's odd.
+fn close_surfaces(model: Model, edit rng: Rng) -> List<Surface> {
+  axes = baked_light.test_directions.filter(normal => normal.abs().dot(vec3(1.0, 1.0, 1.0)) == 1.0)
+  var surfaces = List<Surface>()
+  while surfaces.size < 300 {
+    probe = rng.below(model.rooms.size)
+    start = model.layout().position(probe)
+      + (any_direction(edit rng) * F32(rng.below(2))).times(vector(model.spacing))
+    stride = pick(edit rng, baked_light.test_directions).times(vector(model.spacing))
+      * pick(edit rng, [F32(0.01), 0.0625, 0.125])
+    normal = pick(edit rng, axes)
+    for nth in 0..rng.between(5, 120) {
+      var surface = Surface {
+        room: model.rooms[probe],
+        position: start + stride * F32(nth),
+        normal,
+      }
+
+      match rng.below(150) {
+        0 => surface.room = pick(edit rng, model.rooms) ^ Room(rng.below(2))
+        1 => surface.normal = normal + pick(edit rng, axes)
+        2 => surface.position.y = pick(edit rng, odd_numbers)
+        else => {}
+      }
+
+      surfaces.push(surface)
+    }
+  }
+
+  surfaces
+}
+
+test "points that are close together in a batch get the plain light" (
+  recipe: Recipe,
+  is_odd: Bool,
+  relative: u8,
+) {
+  var rng = random.new(recipe.seed)
+  model = if is_odd { odd_model(recipe.seed) } else { model_of(recipe) }
+  volume = model.baked(Limit { relative: F32(relative) / 500.0 })
+  expect_same_light(volume, model.load(encode(volume)), close_surfaces(model, edit rng))
+}
