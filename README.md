@@ -40,11 +40,11 @@ fn main() {
 | Call | What it does |
 |-|-|
 | `Grid.new(layout, rays)`, `grid.add(room, samples)` | Record the probes, along x, then y, then z. Rays that aren't evenly spread, as in a cube map, need weights. |
-| `bake(grid, limit)` | Makes a volume. |
+| `bake(grid, limit)` | Makes a volume, on all of the processor's cores. It's the same on any number of them. |
 | `audit(grid, volume, limit)` | Gives the worst error, and counts the probes whose light is too sharp to meet the limit even at full detail. |
 | `encode(volume)`, `decode(bytes)` | Save and load a volume. The format is at the top of saving.stet. A file of version 1 is refused as `:not_a_volume`, and has to be baked again. |
 | `volume.light_in(room, position, normal)` | Gives the light on a surface, from that room's probes alone. There's always light if the room has a probe within 1.25 steps of the position, along every axis. Farther out it may be none, and from 10 steps it always is. A position outside the grid counts as the nearest one inside. |
-| `volume.light_each(surfaces, edit lights)` | Does the same for many surfaces, a little faster. |
+| `volume.light_each(surfaces, edit lights)` | Does the same for many surfaces, faster, and shares a batch of over 128 among the cores. It's quickest if neighbors are next to each other in the list. |
 | `volume.light_at(position, normal)` | Uses the nearest probe's room. Within half a step of a wall that can be the wrong one, so name the room there. |
 | `volume.room_of(probe)`, `volume.room_at(position)` | Give a probe's label, or the nearest probe's. |
 | `volume.is_coarse(probe)`, `volume.node_count()` | Show where and how much was thinned. |
@@ -56,21 +56,36 @@ The limit holds at the original probes, along the 26 `test_directions`. It also 
 
 ## Demos
     stet build demo/main.stet -o tmp/demo && tmp/demo            # bakes an apartment, and draws its floor
-    stet build demo/gallery.stet -o tmp/gallery && tmp/gallery   # times 48 of them
+    stet build demo/gallery.stet -o tmp/gallery && tmp/gallery   # times 48 furnished ones
 
-The demo's apartment is 16 by 3 by 12 meters, with 41,405 probes. At a limit of 5 lux plus 5%, it takes about 0.5 MB, where unrounded harmonics would take 4.5 MB. On one core of a 2.1 GHz Xeon it bakes in under 0.1 s and loads in under 1 ms, and a lookup takes about 70 ns, or 55 to 60 ns in a batch. It hasn't been timed on a tablet.
+The demo's apartment is 16 by 3 by 12 meters, with 41,405 probes. At a limit of 5 lux plus 5%, it takes about 0.5 MB, where unrounded harmonics would take 4.5 MB.
+
+The gallery's 48 apartments are the same size, but furnished, and half are noisy. They take 58 MB as files, and the whole run peaks at about 84 MB. These times are from a shared 2 GHz Xeon, and are up to twice as long when it's busy. It hasn't been timed on a tablet.
+
+| | On one core | On four |
+|-|-|-|
+| Record a probe of 128 samples | 300 ns | the same |
+| Bake an apartment | 31 ms | 10 ms |
+| Save it, and load it | 0.5 and 0.8 ms | the same |
+| `light_in`, along floors and walls | 36 ns | the same |
+| `light_at`, at scattered points | 80 ns | the same |
+| `light_each`, along floors and walls, 2 cm apart | 19 ns | 10 ns |
+| `light_each`, at scattered points | 57 ns | 38 ns |
+
+A lookup is quickest if its normal is exactly 1 long and along an axis. `light_in` expects each point to be near the last, and at scattered points it takes as long as `light_at`.
 
 ## What's proved, and what's tested
 **Proved**, for calls that return:
 - No lookup returns negative light or NaN.
 - After a bake, `room_of` gives every probe's label exactly.
-- The probes that are chosen for a room's patch all have that room's label, and the search behind `light_in` and `light_at` only finds a patch of the room that it's asked for. That the rest of the code mixes in nothing else is only tested.
+- The search behind every lookup only finds a patch of the room that it's asked for. That the rest of the code mixes in nothing else, and that a batch only lights points together if they're in one room, is only tested.
 
-**Checked on every bake:** a coarser patch is kept only after each of its room's probes in the brick has been compared with it, along every test direction. Each place in the patch that's beside the room's probes is compared with the nearest of them too. That comparison is itself only tested, against a plain model that works from the raw samples.
+**Checked on every bake:** the probes that are chosen for a room's patch all have that room's label. And a coarser patch is kept only after each of its room's probes in the brick has been compared with it, along every test direction. Each place in the patch that's beside the room's probes is compared with the nearest of them too. That comparison is itself only tested, against a plain model that works from the raw samples.
 
 **Only tested**, mostly on generated models with straight, slanted and scattered walls, or furniture:
 - A room has light within 1.25 steps of each of its probes, and one step past them it's the light of the nearest.
 - Relighting the other rooms doesn't change a room's lookups at all.
 - Light is finite, `room_at` finds each probe's label at its position, and a batch equals single lookups.
+- Every file and every light is the same, bit for bit, as from the plain version in tests/plain.tests.
 - A loaded volume gives the same labels and light, and a damaged file is refused.
 - Nothing panics, unless a caller breaks a `require`, as by passing a probe number that's out of range.
