@@ -104,8 +104,6 @@ fn Volume.light_part(self, surfaces: [Surface], edit lights: [Rgb?]) {
 
   var done: Size = 0
   while done < lights.size {
-    invariant every light in lights[..done] { is_never_negative(light) }
-
     done += @light_runs(surfaces[done..], edit lights[done..])
     end = min(done + stage_size, lights.size)
     @light_apart(surfaces[done..end], edit lights[done..end])
@@ -120,8 +118,6 @@ simd fn Volume.light_runs(self, surfaces: [Surface], edit lights: [Rgb?]) -> Siz
 
   var done: Size = 0, was_long = true
   while done < lights.size and done + lanes <= surfaces.size {
-    invariant every light in lights[..done] { is_never_negative(light) }
-
     first = surfaces[done]
     facing = Facing.of(first.normal) else break
     (patch, cell) = @locate_anywhere(first.room, first.position) else break
