@@ -52,6 +52,7 @@ pub type Grid {
   readings: List<Readings> = [[[0.0; test_count]; 3]],
   numbers: List<Size> = [],
 }
+  claim @rooms.size <= @layout.probe_count()
 
 internal inline fn Grid.readings_of(self, probe: Size) -> read Readings {
   @readings[@numbers[probe]]

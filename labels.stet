@@ -2,7 +2,7 @@
 // of probes have the same labels as some other row, and each different row is kept once.
 
 import ./grid { Room }
-import ./layout { Count }
+import ./layout { Count, Layout, Place }
 
 pub type Labels {
   pub readonly width: Count,
@@ -58,4 +58,25 @@ pub inline fn Labels.get(self, x: Size, row: Size) -> Room {
   require x < @width, row < @kind_of_row.size
 
   @kinds[@kind_of_row[row]][x]
+}
+
+// Whether there's a label for each of the layout's probes.
+pub spec fn Labels.fit(self, layout: Layout) -> Bool {
+  @width == layout.counts[0] and @kind_of_row.size == layout.counts[1] * layout.counts[2]
+}
+
+// Whether the grid has a probe at this place, with this label.
+pub spec fn Labels.say(self, layout: Layout, place: Place, room: Room) -> Bool {
+  opaque
+
+  claim if result { layout.has(place) }
+
+  @fit(layout) and layout.has(place) and @get(place[0], layout.row(place)) == room
+}
+
+pub inline fn Labels.at(self, layout: Layout, place: Place) -> Room {
+  proved require @fit(layout), layout.has(place)
+  claim every room: Room { @say(layout, place, room) == (room == result) }
+
+  @get(place[0], layout.row(place))
 }

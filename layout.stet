@@ -70,9 +70,15 @@ inline fn Layout.steps_along(self, axis: Int, position: F32) -> F32 {
 
 pub fn Layout.probe_count(self) -> Size { @counts[0] * @counts[1] * @counts[2] }
 
+internal spec fn Layout.has(self, place: Place) -> Bool {
+  place[0] < @counts[0] and place[1] < @counts[1] and place[2] < @counts[2]
+}
+
 // Returns the number of the probe at this place.
 internal fn Layout.probe(self, place: Place) -> Size {
   require place[0] < @counts[0], place[1] < @counts[1], place[2] < @counts[2]
+
+  claim result < @probe_count() and @place(result) == place
 
   place[0] + @counts[0] * @row(place)
 }
@@ -80,8 +86,10 @@ internal fn Layout.probe(self, place: Place) -> Size {
 // Returns the number of the row along x that this place is in.
 internal inline fn Layout.row(self, place: Place) -> Size { place[1] + @counts[1] * place[2] }
 
-fn Layout.place(self, probe: Size) -> Place {
+internal fn Layout.place(self, probe: Size) -> Place {
   require probe < @probe_count()
+
+  claim @has(result) and probe == result[0] + @counts[0] * @row(result)
 
   row = probe / @counts[0]
   [probe % @counts[0], row % @counts[1], row / @counts[1]]
