@@ -1,12 +1,12 @@
 // Turns a grid of probes into a volume.
 
 import parallel
-import ./bricks { Region, Tiling, regions_in }
+import ./bricks { Region, Tiling, bounds_of, is_near_a_probe, regions_in, splits }
 import ./grid { Grid }
 import ./harmonics { Harmonics }
 import ./labels { Labels }
 import ./lattice { Lattice }
-import ./layout { Coordinates }
+import ./layout { Coordinates, Place, steps_between }
 import ./limit { Limit }
 import ./patch { Node, Patch, blend_cube, unit_for }
 import ./thinning { Detail, coarser_shapes }
@@ -34,28 +34,45 @@ pub fn bake(grid: Grid, limit: Limit) -> Volume fails CannotBake {
     fail :missing_probes(layout.probe_count() - grid.rooms.size)
   }
 
-  labels = Labels.of(grid.rooms, layout.counts[0])
+  labels = labels_of(grid)
   bricks = parallel.filled_by(Tiling.of(layout).brick_count(), brick => {
-    regions_in(layout, labels, brick).map(region => bake_region(grid, region, limit))
+    bake_brick(grid, labels, brick, limit)
   })
 
   Volume.of(layout, labels, bricks)
 }
 
+fn labels_of(grid: Grid) -> Labels {
+  proved require grid.rooms.size == grid.layout.probe_count()
+  claim result.fit(grid.layout)
+  claim every probe, room in grid.rooms { result.say(grid.layout, grid.layout.place(probe), room) }
+
+  proof splits(0, grid.layout.counts[0], grid.layout.counts[1] * grid.layout.counts[2])
+  Labels.of(grid.rooms, grid.layout.counts[0])
+}
+
+fn bake_brick(grid: Grid, labels: Labels, brick: Size, limit: Limit) -> List<Patch> {
+  proved require labels.fit(grid.layout)
+
+  regions = regions_in(grid.layout, labels, brick)
+  prove every region in regions { region.has_a_probe(grid.layout, labels) } by {
+    is_near_a_probe(region, grid.layout, labels, bounds_of(grid.layout, brick))
+  }
+
+  regions.map(region => bake_region(grid, labels, region, limit))
+}
+
 // Returns the patch with the fewest nodes that keeps the room's probes, and the surfaces beside
 // them, within the limit, or the one with a node for each probe if no coarser one does.
-fn bake_region(grid: Grid, region: Region, limit: Limit) -> Patch {
+fn bake_region(grid: Grid, labels: Labels, region: Region, limit: Limit) -> Patch {
+  proved require region.has_a_probe(grid.layout, labels)
   claim result.room == region.room
   claim result.lattice.shape == region.shape
-    or first_miss(
-      result,
-      grid,
-      checks_in(grid, region, region.sources(grid.layout, grid.rooms)),
-      limit,
-    ) is none
+    or first_miss(result, grid, checks_in(grid, region, region.sources(grid.layout, labels)), limit)
+      is none
 
-  sources = region.sources(grid.layout, grid.rooms)
-  detail = Detail.of(region.shape, fit_each(grid, sources))
+  sources = region.sources(grid.layout, labels)
+  detail = Detail.of(region.shape, fit_each(grid, sources.map(place => grid.layout.probe(place))))
   checks = checks_in(grid, region, sources)
 
   // A check that one shape missed usually rules out the next too, before it has been made.
@@ -91,18 +108,18 @@ const checked_steps = 2
 // A patch is tested at the very coordinates that a lookup at each probe's position gets. At
 // another room's probe, it has to match the source. Otherwise a coarse patch could blend the light
 // on the two sides of a wardrobe, where the room has no probe to object.
-simd fn checks_in(grid: Grid, region: Region, sources: [Size]) -> List<Check> {
+simd fn checks_in(grid: Grid, region: Region, sources: [Place]) -> List<Check> {
   var checks = List<Check>(), n = 0
   checks.reserve(sources.size)
   for z in region.low[2]..region.low[2] + region.shape[2] {
     for y in region.low[1]..region.low[1] + region.shape[1] {
       for x in region.low[0]..region.low[0] + region.shape[0] {
-        (probe, source) = (grid.layout.probe([x, y, z]), sources[n])
+        source = sources[n]
         n += 1
-        if source != probe and grid.layout.steps_between(source, probe) > checked_steps { continue }
+        if steps_between(source, [x, y, z]) > checked_steps { continue }
         checks.push(Check {
           at: grid.layout.coordinates(grid.layout.position_of([x, y, z])),
-          source,
+          source: grid.layout.probe(source),
         })
       }
     }

@@ -8,9 +8,9 @@
 import ./grid { Room }
 import ./labels { Labels }
 import ./layout { Coordinates, Count, Layout, Place, Step, max_count }
-import ./nearest { Nearest, Span, max_side }
+import ./nearest { Marks, Nearest, Offset, Span, is_ahead, is_marked, max_side, square }
 
-part proofs/regions
+part proofs/regions, proofs/sources
 
 const brick_bits = 3
 pub const brick_steps = 1 << brick_bits
@@ -40,6 +40,8 @@ pub fn volume_of(shape: Shape) -> Size { shape[0] * shape[1] * shape[2] }
 // Returns the offset of a box's nth item, counting along x first.
 pub fn offset_in(shape: Shape, n: Size) -> Place {
   require n < volume_of(shape)
+
+  claim result[0] < shape[0] and result[1] < shape[1] and result[2] < shape[2]
 
   [n % shape[0], n / shape[0] % shape[1], n / shape[0] / shape[1]]
 }
@@ -310,47 +312,172 @@ fn Region.place(self, n: Size) -> Place {
   [@low[0] + offset[0], @low[1] + offset[1], @low[2] + offset[2]]
 }
 
-// Returns the number of the nth probe in the region's box.
-pub fn Region.probe(self, layout: Layout, n: Size) -> Size { layout.probe(@place(n)) }
+// Returns which of the box's places is nearest to this one.
+pub inline fn Region.number(self, place: Place) -> Size {
+  claim result < volume_of(@shape)
+
+  x = (place[0] - @low[0]).clamp(0, @shape[0] - 1)
+  y = (place[1] - @low[1]).clamp(0, @shape[1] - 1)
+  z = (place[2] - @low[2]).clamp(0, @shape[2] - 1)
+  x + @shape[0] * (y + @shape[1] * z)
+}
+
+// Whether `source` is the room's probe at this place or a step from it, and no other probe of the
+// room, anywhere in the grid, is nearer, or as near with a lower number.
+pub spec fn is_beside(
+  layout: Layout,
+  labels: Labels,
+  room: Room,
+  place: Place,
+  source: Place,
+) -> Bool {
+  (x, y, z) = (source[0] - place[0], source[1] - place[1], source[2] - place[2])
+  labels.say(layout, source, room)
+    and -1 <= x <= 1
+    and -1 <= y <= 1
+    and -1 <= z <= 1
+    and every other: Place {
+      if labels.say(layout, other, room) {
+        is_ahead(x, y, z, other[0] - place[0], other[1] - place[1], other[2] - place[2])
+      }
+    }
+}
 
 // Returns the probe whose light stands at each place in the region's box. That's the probe which is
 // there if it's in the room, and otherwise the nearest one that is, which may be a step outside the
-// brick. `rooms` has each probe's label.
-pub fn Region.sources(self, layout: Layout, rooms: [Room]) -> List<Size> {
+// brick.
+pub fn Region.sources(self, layout: Layout, labels: Labels) -> List<Place> {
+  proved require @has_a_probe(layout, labels)
+  claim never panics
   claim result.size == volume_of(@shape)
-  claim every probe in result { probe < rooms.size and rooms[probe] == @room }
-  claim every n in 0..volume_of(@shape) {
-    if rooms[@probe(layout, n)] == @room { result[n] == @probe(layout, n) }
+  claim every source in result { labels.say(layout, source, @room) }
+  claim every place: Place {
+    every source: Place {
+      if @has(place) and is_beside(layout, labels, @room, place, source) {
+        result[@number(place)] == source
+      }
+    }
+  } by {
+    numbers_its_places(self, layout, place)
   }
 
-  probes = List.filled_by(volume_of(@shape), n => @probe(layout, n))
-  if probes.all(probe => rooms[probe] == @room) { return probes }
+  places = @places()
+  prove every place in places {
+    if labels.say(layout, place, @room) { is_source(layout, labels, @room, place, place) }
+  } by {
+    is_its_own_source(layout, labels, @room, place)
+  }
 
-  around = Bounds { low: @low, high: @place(volume_of(@shape) - 1) }.widened(layout)
-  closest = around.closest(@room, layout, rooms)
-  [left, bottom, front] = around.low
-  List.filled_by(probes.size, n => {
-    if rooms[probes[n]] == @room { return probes[n] }
-    [x, y, z] = @place(n)
-    found = closest.to(x - left, y - bottom, z - front)
-    source = layout.probe([left + found[0], bottom + found[1], front + found[2]])
-    if rooms[source] != @room { panic("a region has a probe of its room in it or beside it") }
-    source
-  })
+  if places.all(place => labels.at(layout, place) == @room) { return places }
+
+  around = @bounds().widened(layout)
+  closest = around.closest(@room, layout, labels)
+  var sources = List<Place>()
+  sources.reserve_exact(places.size)
+  for n, place in places {
+    invariant sources.size == n
+    invariant every i in 0..n { is_source(layout, labels, @room, places[i], sources[i]) }
+
+    if labels.at(layout, place) == @room {
+      sources.push(place)
+    } else {
+      sources.push(
+        around.nearest_to(place, closest, proof_only(@room), proof_only(layout), proof_only(labels))
+      )
+    }
+  }
+
+  sources
+}
+
+fn Region.bounds(self) -> Bounds {
+  Bounds {
+    low: @low,
+    high: [@low[0] + @shape[0] - 1, @low[1] + @shape[1] - 1, @low[2] + @shape[2] - 1],
+  }
+}
+
+fn Region.places(self) -> List<Place> {
+  proved require every axis in 0..3 { @high(axis) < max_count }
+  claim never panics
+  claim result.size == volume_of(@shape)
+  claim every n, place in result { place == @place(n) and @has(place) }
+
+  List.filled_by(volume_of(@shape), n => @place(n))
 }
 
 // Finds the nearest of a room's probes in the box, for each place in it.
-fn Bounds.closest(self, room: Room, layout: Layout, rooms: [Room]) -> Nearest {
+fn Bounds.closest(self, room: Room, layout: Layout, labels: Labels) -> Nearest {
+  proved require labels.fit(layout), @is_small(layout)
+  claim never panics
+  claim @is_marked_in(result, room, layout, labels)
+
   sides: [Span; 3] = [@high[0] - @low[0] + 1, @high[1] - @low[1] + 1, @high[2] - @low[2] + 1]
-  var marks = [[u16(0); max_side]; max_side]
+  var marks: Marks = [[0; max_side]; max_side]
   for z in 0..sides[2] {
+    invariant every k in 0..z {
+      every j in 0..sides[1] { @is_row(marks[k][j], j, k, room, layout, labels) }
+    }
+
     for y in 0..sides[1] {
-      first = layout.probe([@low[0], @low[1] + y, @low[2] + z])
-      var row: u16 = 0
-      for x, label in rooms[first..first + sides[0]] { row |= u16(Int(label == room) << x) }
-      marks[z][y] = row
+      invariant every k in 0..z {
+        every j in 0..sides[1] { @is_row(marks[k][j], j, k, room, layout, labels) }
+      }
+
+      invariant every j in 0..y { @is_row(marks[z][j], j, z, room, layout, labels) }
+
+      marks[z][y] = @marks_in_row(y, z, room, layout, labels)
     }
   }
 
   Nearest.of(sides, marks)
+}
+
+inline fn Bounds.marks_in_row(
+  self,
+  y: Size,
+  z: Size,
+  room: Room,
+  layout: Layout,
+  labels: Labels,
+) -> u16 {
+  proved require labels.fit(layout),
+    @is_small(layout),
+    @low[1] + y <= @high[1],
+    @low[2] + z <= @high[2]
+  claim @is_row(result, y, z, room, layout, labels)
+
+  var row: u16 = 0
+  for x in 0..@length() {
+    invariant every i in 0..max_side {
+      ((row >> i) & 1 == 1) == (i < x and labels.say(layout, @at(i, y, z), room))
+    }
+
+    is_own = labels.at(layout, [@low[0] + x, @low[1] + y, @low[2] + z]) == room
+    prove is_own == labels.say(layout, @at(x, y, z), room)
+    proof sets_one_bit(row, x, is_own)
+    row |= u16(Int(is_own) << x)
+  }
+
+  row
+}
+
+inline fn Bounds.nearest_to(
+  self,
+  place: Place,
+  closest: Nearest,
+  room: ProofOnly<Room>,
+  layout: ProofOnly<Layout>,
+  labels: ProofOnly<Labels>,
+) -> Place {
+  proved require @is_small(layout),
+    @is_marked_in(closest, room, layout, labels),
+    @surrounds(place, layout)
+  proved require any probe: Place { @has(probe) and labels.say(layout, probe, room) }
+  claim never panics
+  claim is_source(layout, labels, room, place, result)
+
+  found = closest.to(place[0] - @low[0], place[1] - @low[1], place[2] - @low[2])
+  proof finds_the_source(self, closest, place, room, layout, labels)
+  [@low[0] + found[0], @low[1] + found[1], @low[2] + found[2]]
 }

@@ -4,6 +4,10 @@ fn layout_of(counts: [Int; 3]) -> Layout {
   Layout.new(vec3(0.0, 0.0, 0.0), vec3(1.0, 1.0, 1.0), counts)
 }
 
+fn sources_of(region: Region, layout: Layout, rooms: [Room]) -> List<Size> {
+  region.sources(layout, Labels.of(rooms, layout.counts[0])).map(place => layout.probe(place))
+}
+
 test "a brick spans eight steps" {
   counts = [1, 2, 9, 10, 17, 18].map(probes => Tiling.of(layout_of([probes, 1, 1])).brick_count())
   expect counts == [1, 1, 1, 2, 2, 3]
@@ -35,7 +39,7 @@ test "a room that ends one step outside a brick has a region on the brick's face
     Region { room: 6, low: [8, 0, 0], shape: [9, 2, 1] },
   ]
 
-  expect regions[0].sources(layout, rooms) == [7, 24]
+  expect sources_of(regions[0], layout, rooms) == [7, 24]
 }
 
 test "another room's place in a region is filled from the nearest probe of its own" {
@@ -48,6 +52,6 @@ test "another room's place in a region is filled from the nearest probe of its o
 
   regions = regions_in(layout, Labels.of(rooms, 3), 0)
   expect regions.map(region => region.shape) == [[3, 3, 1], [3, 3, 1]]
-  expect regions[0].sources(layout, rooms) == [0, 1, 1, 3, 1, 1, 3, 3, 1]
-  expect regions[1].sources(layout, rooms) == [4, 2, 2, 4, 4, 5, 6, 7, 8]
+  expect sources_of(regions[0], layout, rooms) == [0, 1, 1, 3, 1, 1, 3, 3, 1]
+  expect sources_of(regions[1], layout, rooms) == [4, 2, 2, 4, 4, 5, 6, 7, 8]
 }

@@ -76,6 +76,7 @@ pub spec fn Labels.say(self, layout: Layout, place: Place, room: Room) -> Bool {
 
 pub inline fn Labels.at(self, layout: Layout, place: Place) -> Room {
   proved require @fit(layout), layout.has(place)
+  claim never panics
   claim every room: Room { @say(layout, place, room) == (room == result) }
 
   @get(place[0], layout.row(place))

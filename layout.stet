@@ -96,8 +96,7 @@ internal fn Layout.place(self, probe: Size) -> Place {
 }
 
 // Returns how far apart two probes are, along the axis where that's most.
-internal fn Layout.steps_between(self, one: Size, other: Size) -> Int {
-  (a, b) = (@place(one), @place(other))
+pub inline fn steps_between(a: Place, b: Place) -> Int {
   max((a[0] - b[0]).abs(), max((a[1] - b[1]).abs(), (a[2] - b[2]).abs()))
 }
 

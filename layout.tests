@@ -6,7 +6,8 @@ test "probes are numbered along x, then y, then z" {
   layout = Layout.new(vec3(10.0, 20.0, 30.0), vec3(0.5, 1.0, 2.0), [4, 3, 2])
   expect layout.probe_count() == 24
   expect layout.probe([1, 2, 1]) == 21
-  expect layout.steps_between(21, 0) == 2 and layout.steps_between(20, 23) == 3
+  expect steps_between(layout.place(21), layout.place(0)) == 2
+  expect steps_between(layout.place(20), layout.place(23)) == 3
   expect layout.position(21) == vec3(10.5, 22.0, 32.0)
   expect layout.coordinates(vec3(10.25, 22.0, 31.5)) == [0.5, 2.0, 0.75, 0.0]
 }

@@ -38,6 +38,7 @@ pub spec fn square(n: Int) -> Int {
   opaque
 
   claim result >= 0 and (result <= 100 or n.abs() > 10)
+  claim if n == 0 { result == 0 } else if n.abs() == 1 { result == 1 } else { result >= 4 }
 
   n * n
 }
@@ -59,6 +60,7 @@ pub type Nearest {
 
 // Takes the box's sides, and its marks.
 pub simd fn Nearest.of(sides: [Span; 3], marks: Marks) -> Nearest {
+  claim never panics
   claim result.sides == sides and result.marks == marks
 
   var rows = [[[no_candidate; 16]; max_side]; max_side]
@@ -135,6 +137,9 @@ inline fn nearest_in_row(sides: [Span; 3], marks: Marks, y: Size, z: Size) -> Ro
 // Returns the best of a line of rows, as seen from one of them.
 inline fn nearest_of(line: [Row; max_side], count: Span, from: Size) -> Row {
   require from < count
+  proved require every other in 0..count { is_capped(line[other]) }
+  claim never panics
+  claim is_capped(result)
 
   claim every k in 0..16 { is_least(result[k], line, count, from, k) }
 

@@ -22,12 +22,16 @@ pub type Volume {
   tiling: Tiling,
   shortcuts: Shortcuts,
 }
+  claim @labels.fit(@layout)
 
 internal fn Volume.of(
   layout: Layout,
   take labels: Labels,
   take bricks: List<List<Patch>>,
 ) -> Volume {
+  proved require labels.fit(layout)
+  claim identical(result.layout, layout) and result.labels == labels
+
   shortcuts = Shortcuts.of(layout, bricks)
   var patches = List<Patch>(), starts = List<Size>.filled(bricks.size + 1, 0)
   patches.reserve_exact(bricks.sum(brick => brick.size))
@@ -48,7 +52,11 @@ spec fn is_never_negative(found: Rgb?) -> Bool {
 pub fn Volume.room_of(self, probe: Size) -> Room {
   require probe < @layout.probe_count()
 
-  @labels.get(probe % @labels.width, probe / @labels.width)
+  claim every room: Room {
+    @labels.say(@layout, @layout.place(probe), room) == (room == result)
+  }
+
+  @labels.at(@layout, @layout.place(probe))
 }
 
 // Returns the room of the probe that's nearest to a position.

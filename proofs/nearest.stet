@@ -84,9 +84,17 @@ proof fn one_more_in_row(
   if is_marked(sides, marks, i, y, z) { names_its_mark(i, y, z, x, y, z) }
 }
 
+spec fn is_capped(row: Row) -> Bool {
+  every x in 0..16 { row[x] <= no_candidate }
+}
+
 spec fn is_line_row(row: Row, sides: [Span; 3], marks: Marks, y: Int, z: Int) -> Bool {
   opaque
-  every x in 0..sides[0] { is_best_in_row(row[x], sides, marks, x, y, z, sides[0]) }
+
+  claim if result { is_capped(row) }
+
+  is_capped(row)
+    and every x in 0..sides[0] { is_best_in_row(row[x], sides, marks, x, y, z, sides[0]) }
 }
 
 // Whether this is the least that the first `count` rows offer at x, as seen from one of them.
@@ -117,7 +125,10 @@ spec fn is_best_in_plane(
 
 spec fn is_plane_row(row: Row, sides: [Span; 3], marks: Marks, y: Int, z: Int) -> Bool {
   opaque
-  every x in 0..sides[0] { is_best_in_plane(row[x], sides, marks, x, y, z) }
+
+  claim if result { is_capped(row) }
+
+  is_capped(row) and every x in 0..sides[0] { is_best_in_plane(row[x], sides, marks, x, y, z) }
 }
 
 proof fn rows_make_a_plane(

@@ -1,0 +1,175 @@
+// Why each place in a region gets the nearest probe of the region's own room.
+
+part of bricks
+
+pub spec fn Region.is_in(self, layout: Layout) -> Bool {
+  @high(0) < layout.counts[0] and @high(1) < layout.counts[1] and @high(2) < layout.counts[2]
+}
+
+// Whether a place is in the region's box, or one step outside it.
+pub spec fn Region.reaches(self, place: Place) -> Bool {
+  @low[0] - 1 <= place[0] <= @high(0) + 1
+    and @low[1] - 1 <= place[1] <= @high(1) + 1
+    and @low[2] - 1 <= place[2] <= @high(2) + 1
+}
+
+pub spec fn Region.has_a_probe(self, layout: Layout, labels: Labels) -> Bool {
+  labels.fit(layout)
+    and @is_in(layout)
+    and any place: Place { @reaches(place) and labels.say(layout, place, @room) }
+}
+
+pub spec fn Region.is_within(self, brick: Bounds) -> Bool {
+  every axis in 0..3 {
+    brick.low[axis] <= @low[axis] and @high(axis) <= brick.high[axis]
+  }
+}
+
+pub proof fn is_near_a_probe(region: Region, layout: Layout, labels: Labels, brick: Bounds) {
+  require labels.fit(layout), region.is_right(layout, labels, brick)
+  claim region.has_a_probe(layout, labels) and region.is_within(brick)
+
+  prove every bounds: Bounds {
+    if region.is_around(bounds, layout, labels, brick) {
+      region.has_a_probe(layout, labels) and region.is_within(brick)
+    }
+  } by {
+    unfold region.is_around(bounds, layout, labels, brick)
+    prove region.is_within(brick) and region.is_in(layout)
+    prove every axis in 0..3 {
+      region.low[axis] - 1 <= bounds.low[axis] and bounds.high[axis] <= region.high(axis) + 1
+    }
+  }
+}
+
+proof fn numbers_its_places(region: Region, layout: Layout, place: Place) {
+  require region.is_in(layout)
+  claim if region.has(place) { region.place(region.number(place)) == place }
+
+  if region.has(place) {
+    (x, y, z) = (place[0] - region.low[0], place[1] - region.low[1], place[2] - region.low[2])
+    splits(x, region.shape[0], y + region.shape[1] * z)
+    splits(y, region.shape[1], z)
+  }
+}
+
+pub proof fn splits(x: Int, width: Int, row: Int) {
+  require 0 <= x < width, row >= 0
+  claim (x + width * row) % width == x and (x + width * row) / width == row
+}
+
+spec fn is_source(layout: Layout, labels: Labels, room: Room, place: Place, found: Place) -> Bool {
+  labels.say(layout, found, room) and every source: Place {
+    if is_beside(layout, labels, room, place, source) { source == found }
+  }
+}
+
+pub proof fn is_its_own_source(layout: Layout, labels: Labels, room: Room, place: Place) {
+  require labels.say(layout, place, room)
+  claim is_source(layout, labels, room, place, place)
+    and is_beside(layout, labels, room, place, place)
+}
+
+// The place that's this far into the box.
+spec fn Bounds.at(self, x: Int, y: Int, z: Int) -> Place {
+  last = max_count - 1
+  [(@low[0] + x).clamp(0, last), (@low[1] + y).clamp(0, last), (@low[2] + z).clamp(0, last)]
+}
+
+spec fn Bounds.is_row(
+  self,
+  row: u16,
+  y: Int,
+  z: Int,
+  room: Room,
+  layout: Layout,
+  labels: Labels,
+) -> Bool {
+  opaque
+  every x in 0..max_side {
+    ((row >> x) & 1 == 1) == (x < @length() and labels.say(layout, @at(x, y, z), room))
+  }
+}
+
+proof fn sets_one_bit(row: u16, x: Int, is_set: Bool) {
+  require 0 <= x < max_side
+  claim every i in 0..max_side {
+    (((row | u16(Int(is_set) << x)) >> i) & 1 == 1) == ((row >> i) & 1 == 1 or (is_set and i == x))
+  }
+}
+
+spec fn Bounds.is_marked_in(
+  self,
+  closest: Nearest,
+  room: Room,
+  layout: Layout,
+  labels: Labels,
+) -> Bool {
+  (every axis in 0..3 { closest.sides[axis] == @high[axis] - @low[axis] + 1 })
+    and every z in 0..closest.sides[2] {
+      every y in 0..closest.sides[1] { @is_row(closest.marks[z][y], y, z, room, layout, labels) }
+    }
+}
+
+// Whether the box has this place, and all of the grid that's a step from it.
+spec fn Bounds.surrounds(self, place: Place, layout: Layout) -> Bool {
+  layout.has(place) and every axis in 0..3 {
+    @low[axis] <= max(place[axis] - 1, 0)
+      and min(place[axis] + 1, layout.counts[axis] - 1) <= @high[axis]
+  }
+}
+
+proof fn finds_the_source(
+  around: Bounds,
+  closest: Nearest,
+  place: Place,
+  room: Room,
+  layout: Layout,
+  labels: Labels,
+) {
+  require around.is_small(layout),
+    around.is_marked_in(closest, room, layout, labels),
+    around.surrounds(place, layout)
+  require any probe: Place { around.has(probe) and labels.say(layout, probe, room) }
+
+  spec low = around.low
+  spec offset = closest.to(place[0] - low[0], place[1] - low[1], place[2] - low[2])
+  spec found = around.at(offset[0], offset[1], offset[2])
+  claim offset[0] < closest.sides[0]
+    and offset[1] < closest.sides[1]
+    and offset[2] < closest.sides[2]
+  claim is_source(layout, labels, room, place, found)
+
+  (x, y, z) =
+    (offset[0] + low[0] - place[0], offset[1] + low[1] - place[1], offset[2] + low[2] - place[2])
+  prove every probe: Place {
+    if around.has(probe) and labels.say(layout, probe, room) {
+      is_marked(closest.sides, closest.marks, offset[0], offset[1], offset[2])
+        and is_ahead(x, y, z, probe[0] - place[0], probe[1] - place[1], probe[2] - place[2])
+    }
+  } by {
+    mark: [Offset; 3] = [probe[0] - low[0], probe[1] - low[1], probe[2] - low[2]]
+    prove around.at(mark[0], mark[1], mark[2]) == probe
+    prove around.is_row(closest.marks[mark[2]][mark[1]], mark[1], mark[2], room, layout, labels)
+    prove is_marked(closest.sides, closest.marks, mark[0], mark[1], mark[2])
+  }
+
+  prove is_marked(closest.sides, closest.marks, offset[0], offset[1], offset[2])
+  prove around.is_row(
+    closest.marks[offset[2]][offset[1]],
+    offset[1],
+    offset[2],
+    room,
+    layout,
+    labels,
+  )
+  prove labels.say(layout, found, room)
+  prove every source: Place {
+    if is_beside(layout, labels, room, place, source) { source == found }
+  } by {
+    (i, j, k) = (source[0] - place[0], source[1] - place[1], source[2] - place[2])
+    prove around.has(source)
+    prove is_ahead(x, y, z, i, j, k)
+    prove is_ahead(i, j, k, x, y, z)
+  }
+}
