@@ -7,13 +7,13 @@
 
 import ./grid { Room }
 import ./labels { Labels }
-import ./layout { Coordinates, Count, Layout, Place, Step, max_count }
+import ./layout { Count, Layout, Place, Quarters, Step, max_count }
 import ./nearest { Marks, Nearest, Offset, Span, is_ahead, is_marked, max_side, square }
 
 part proofs/regions, proofs/sources
 
-const brick_bits = 3
-pub const brick_steps = 1 << brick_bits
+pub const brick_steps = 8
+pub const brick_quarters = 4 * brick_steps
 
 // How many probes or nodes a part of a brick has along one axis.
 pub type Side = Int where 1 <= it <= brick_steps + 1
@@ -49,25 +49,19 @@ pub fn offset_in(shape: Shape, n: Size) -> Place {
 fn bricks_along(probes: Count) -> Count { max(probes - 2, 0) / brick_steps + 1 }
 
 // How many bricks a grid has. They're numbered in the same order as probes.
-pub type Tiling { pub readonly counts: [Count; 3], last: [i32; 4] }
+pub type Tiling { pub readonly counts: [Count; 3] }
 
 pub fn Tiling.of(layout: Layout) -> Tiling {
   [width, height, depth] = layout.counts
-  (x, y, z) = (bricks_along(width), bricks_along(height), bricks_along(depth))
-  Tiling { counts: [x, y, z], last: [i32(x - 1), i32(y - 1), i32(z - 1), 0] }
+  Tiling { counts: [bricks_along(width), bricks_along(height), bricks_along(depth)] }
 }
 
 pub fn Tiling.brick_count(self) -> Size { @counts[0] * @counts[1] * @counts[2] }
 
-pub inline fn Tiling.brick_at(self, at: Coordinates) -> Int {
-  var nth = [i32(0); 4]
-  for axis in 0..4 { nth[axis] = @brick_along(axis, at[axis]) }
-
-  Int(nth[0]) + @counts[0] * (Int(nth[1]) + @counts[1] * Int(nth[2]))
-}
-
-pub inline fn Tiling.brick_along(self, axis: Int, at: F32) -> i32 {
-  min(i32(at.to_int_clamped(0, max_count)) >> brick_bits, @last[axis])
+pub inline fn Tiling.brick_at(self, quarters: Quarters) -> Int {
+  [x, y, z, _] = quarters
+  Int(x / brick_quarters)
+    + @counts[0] * (Int(y / brick_quarters) + @counts[1] * Int(z / brick_quarters))
 }
 
 // A box, with both of its ends.

@@ -1,7 +1,8 @@
 // Spreads nodes evenly over a region's box, and finds the ones to blend for a point.
 
-import ./bricks { Region, Shape, brick_steps }
-import ./layout { Coordinates, limited }
+import vectors { Vec3 }
+import ./bricks { Region, Shape, brick_quarters, brick_steps }
+import ./layout { Coordinates, Layout, Quarters, limited }
 
 // How far it is in a list of nodes to the next along each axis, or 0 if there's only one.
 pub type Strides = [u8; 3]
@@ -73,10 +74,21 @@ pub inline fn Lattice.nodes_along(self, axis: Int, at: F32) -> F32 {
   limited((at - @low[axis]) * @nodes_per_step[axis], @last_node[axis])
 }
 
-// Which quarter of a step a point is in, along each axis.
-pub type Quarters = [u32; 4]
+// Returns the cell that every lookup at this position gets, and that a bake checks.
+pub inline fn Lattice.cell_at(self, layout: Layout, position: Vec3<F32>) -> Cell {
+  if not @is_on_quarters { return @cell(layout.coordinates(position)) }
+  @cell_in(layout.quarters(position), layout.steps(position))
+}
 
-pub const brick_quarters = 4 * brick_steps
+// Returns a bit for each of the brick's quarters that's in this gap.
+pub inline fn Lattice.quarters_in(self, axis: Int, gap: Gap) -> u32 {
+  var bits: u32 = 0
+  for quarter in 0..brick_quarters {
+    bits |= if @gaps[axis][quarter] == gap { u32(1) << quarter } else { 0 }
+  }
+
+  bits
+}
 
 // Like `cell`, for a point in the lattice's brick or past the grid's edge, if the nodes are on
 // quarters. The gaps come from a table, so the nodes can be read while `along` is worked out. A
@@ -132,8 +144,13 @@ fn all_ends() -> [[F32; 8]; 8] {
 }
 
 // The weights of the nodes on each side of the point, along one axis.
-pub inline fn Cell.near(self, axis: Int) -> F32 { ends[@gaps[axis]][0] - @along[axis] }
-pub inline fn Cell.far(self, axis: Int) -> F32 { @along[axis] - ends[@gaps[axis]][4] }
+pub inline fn Cell.near(self, axis: Int) -> F32 { weight_in(@gaps[axis], @along[axis], 0) }
+pub inline fn Cell.far(self, axis: Int) -> F32 { weight_in(@gaps[axis], @along[axis], 1) }
+
+// A node's weight is how far the point is from the gap's other end.
+pub inline fn weight_in(gap: Gap, along: F32, side: Int) -> F32 {
+  (along - ends[gap][4 * side]).abs()
+}
 
 // Returns the near weight four times, and then the far one.
 pub inline fn Cell.near_and_far(self, axis: Int) -> [F32; 8] {

@@ -15,6 +15,9 @@ pub type Place = [Step; 3]
 // fills out a vector, so that a lookup can work on all three axes at once.
 pub type Coordinates = [F32; 4]
 
+// Which quarter of a step a point is in, along each axis. That decides its brick and its nodes.
+pub type Quarters = [u32; 4]
+
 pub type BadLayout = count | spacing | too_far_out
 
 BadLayout is Shown {
@@ -34,6 +37,7 @@ pub type Layout {
   internal readonly steps_per_unit: [F32; 4] = [0.0; 4],
   last: Coordinates = [0.0; 4],
   last_step: [u32; 4] = [0; 4],
+  last_quarter: Quarters = [0; 4],
 }
 
 // The origin is the first probe's position, and the counts are of probes along x, y and z.
@@ -47,6 +51,7 @@ pub fn Layout.new(origin: Vec3<F32>, spacing: Vec3<F32>, counts: [Int; 3]) -> La
     layout.steps_per_unit[axis] = 1.0 / layout.spacing[axis]
     layout.last[axis] = F32(count - 1)
     layout.last_step[axis] = u32(count - 1)
+    layout.last_quarter[axis] = u32(max(4 * (count - 1) - 1, 0))
 
     // If rounding moved a probe much, a lookup at its position could land in the next room.
     for step in 0..count {
@@ -64,7 +69,7 @@ fn Layout.position_along(self, axis: Int, step: Int) -> F32 {
   @origin[axis] + F32(step) * @spacing[axis]
 }
 
-inline fn Layout.steps_along(self, axis: Int, position: F32) -> F32 {
+internal inline fn Layout.steps_along(self, axis: Int, position: F32) -> F32 {
   (position - @origin[axis]) * @steps_per_unit[axis]
 }
 
@@ -133,10 +138,19 @@ internal inline fn Layout.coordinates(self, position: Vec3<F32>) -> Coordinates 
   at
 }
 
-// Returns just one of them.
-internal inline fn Layout.coordinate(self, axis: Int, position: F32) -> F32 {
-  limited(@steps_along(axis, position), @last[axis])
+// Returns the quarters that a position is in, or the nearest ones in the grid.
+internal inline fn Layout.quarters(self, position: Vec3<F32>) -> Quarters {
+  steps = @steps(position)
+  var quarters: Quarters = [0; 4]
+  for axis in 0..4 { quarters[axis] = @quarter(axis, steps[axis]) }
+  quarters
 }
+
+internal inline fn Layout.quarter(self, axis: Int, steps: F32) -> u32 {
+  min(u32(whole_quarters(steps)), @last_quarter[axis])
+}
+
+pub inline fn whole_quarters(steps: F32) -> Int { (4.0 * steps).to_int_clamped(0, 4 * max_count) }
 
 // Unlike clamp, this turns NaN into 0.
 pub inline fn limited(value: F32, high: F32) -> F32 {

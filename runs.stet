@@ -5,10 +5,10 @@
 // light.
 
 import vectors { Vec3 }
-import ./bricks { Tiling }
+import ./bricks { brick_quarters }
 import ./grid { Room }
 import ./harmonics { Rgb, larger }
-import ./lattice { Cell }
+import ./lattice { Cell, weight_in }
 import ./layout { Layout }
 import ./patch { Patch, in_light_units }
 
@@ -42,25 +42,19 @@ pub inline fn Facing.of(normal: Vec3<F32>) -> Facing? {
   none
 }
 
-// How many surfaces in a row have the first one's room, normal and cell, and how far each is
-// through that cell along each axis.
-pub data Run { size: Int where 0 <= it <= lanes, far: [Row; 3] }
+// How many surfaces in a row have the first one's room, normal and cell, and how many nodes each is
+// from the lattice's first along each axis.
+pub data Run { size: Int where 0 <= it <= lanes, along: [Row; 3] }
 
 // Takes the first surface's patch and cell.
-pub inline fn Run.of(
-  surfaces: [Surface],
-  layout: Layout,
-  tiling: Tiling,
-  patch: Patch,
-  cell: Cell,
-) -> Run {
+pub inline fn Run.of(surfaces: [Surface], layout: Layout, patch: Patch, cell: Cell) -> Run {
   require surfaces.size == lanes
 
   first = surfaces[0]
-  var unlike = [u32(0); lanes], far = [[F32(0); lanes]; 3]
+  var unlike = [u32(0); lanes], along = [[F32(0); lanes]; 3]
   for lane in 0..lanes {
     Surface { room, position, normal } = surfaces[lane]
-    (far[0][lane], far[1][lane], far[2][lane]) = (position.x, position.y, position.z)
+    (along[0][lane], along[1][lane], along[2][lane]) = (position.x, position.y, position.z)
     is_like = (room == first.room)
       & (normal.x == first.normal.x)
       & (normal.y == first.normal.y)
@@ -69,16 +63,18 @@ pub inline fn Run.of(
   }
 
   for axis in 0..3 {
-    var bricks = [i32(0); lanes]
+    var quarters = [u32(0); lanes]
     for lane in 0..lanes {
-      at = layout.coordinate(axis, far[axis][lane])
-      bricks[lane] = tiling.brick_along(axis, at)
-      far[axis][lane] = patch.lattice.nodes_along(axis, at) - F32(cell.gaps[axis])
+      steps = layout.steps_along(axis, along[axis][lane])
+      quarters[lane] = layout.quarter(axis, steps)
+      along[axis][lane] = patch.lattice.nodes_along(axis, steps)
     }
 
-    brick = bricks[0]
+    (brick, in_gap) =
+      (quarters[0] / brick_quarters, patch.lattice.quarters_in(axis, cell.gaps[axis]))
     for lane in 0..lanes {
-      is_inside = (bricks[lane] == brick) & (far[axis][lane] >= 0.0) & (far[axis][lane] <= 1.0)
+      is_inside = (quarters[lane] / brick_quarters == brick)
+        & ((in_gap >> (quarters[lane] % brick_quarters)) & 1 == 1)
       unlike[lane] |= if is_inside { 0 } else { 1 }
     }
   }
@@ -88,7 +84,7 @@ pub inline fn Run.of(
     ends |= if unlike[lane] != 0 { u32(1) << lane } else { 0 }
   }
 
-  Run { size: ends.trailing_zeros(), far }
+  Run { size: ends.trailing_zeros(), along }
 }
 
 // The sums for this many surfaces fit in the processor's registers.
@@ -116,8 +112,9 @@ pub inline fn Run.light(self, patch: Patch, cell: Cell, facing: Facing, edit lig
     var weights = [[F32(0); width]; 8]
     for corner in 0..8 {
       for lane in 0..width {
-        weights[corner][lane] = side(@far[0][start + lane], corner & 1)
-          * side(@far[1][start + lane], corner & 2) * side(@far[2][start + lane], corner & 4)
+        weights[corner][lane] = @weight(cell, 0, start + lane, corner & 1)
+          * @weight(cell, 1, start + lane, (corner >> 1) & 1)
+          * @weight(cell, 2, start + lane, corner >> 2)
       }
     }
 
@@ -157,8 +154,8 @@ pub inline fn Run.light(self, patch: Patch, cell: Cell, facing: Facing, edit lig
   }
 }
 
-inline fn side(far: F32, bit: Int) -> F32 {
-  if bit == 0 { 1.0 - far } else { far }
+inline fn Run.weight(self, cell: Cell, axis: Int, lane: Int, side: Int) -> F32 {
+  weight_in(cell.gaps[axis], @along[axis][lane], side)
 }
 
 inline fn blended(weights: [[F32; width]; 8], value_at: fn(Int) -> F32) -> [F32; width] {

@@ -4,19 +4,15 @@
 // the first node can be read. These tables shorten that chain. They only suggest a patch, and the
 // volume checks its room.
 
-import vectors { Vec3 }
-import ./bricks { Tiling, brick_steps }
+import ./bricks { Tiling, brick_quarters }
 import ./grid { Room }
-import ./lattice { Quarters, brick_quarters }
-import ./layout { Coordinates, Layout, max_count }
+import ./layout { Coordinates, Quarters, whole_quarters }
 import ./patch { Patch }
 
 // Each brick has this many entries. Rooms whose labels share one have to be searched for.
 const entries = 16
 
 pub type Shortcuts {
-  quarters_per_unit: [F32; 4] = [0.0; 4],
-  last_quarter: Quarters = [0; 4],
   last_brick: [u32; 3] = [0; 3],
   strides: [u32; 3] = [0; 3],
 
@@ -24,45 +20,30 @@ pub type Shortcuts {
   numbers: List<u32> = [],
 }
 
-// A volume that quarters can't describe gets no entries. That's one whose spacing is below 1e-38,
-// or whose file has nodes in places that no bake chooses.
-pub fn Shortcuts.of(layout: Layout, bricks: [List<Patch>]) -> Shortcuts {
-  var shortcuts = Shortcuts {}, stride = entries
-  for axis, count in Tiling.of(layout).counts {
-    shortcuts.quarters_per_unit[axis] = 4.0 * layout.steps_per_unit[axis]
-    shortcuts.last_quarter[axis] = u32(max(4 * (layout.counts[axis] - 1) - 1, 0))
-    shortcuts.last_brick[axis] = u32(count - 1)
-    shortcuts.strides[axis] = u32(stride)
-    stride *= count
+// Takes all the patches, and where each brick's start. A volume gets no entries if its file has
+// nodes in places that no bake chooses, or more patches than an entry can number.
+pub fn Shortcuts.of(tiling: Tiling, patches: [Patch], starts: [Size]) -> Shortcuts {
+  [width, height, depth] = tiling.counts
+  var shortcuts = Shortcuts {
+    last_brick: [u32(width - 1), u32(height - 1), u32(depth - 1)],
+    strides: [entries, u32(entries * width), u32(entries * width * height)],
   }
 
-  if shortcuts.quarters_per_unit.any(scale => not scale.is_finite())
-      or bricks.any(patches => patches.any(patch => not patch.lattice.is_on_quarters)) {
+  if patches.size > u32.max_value() or patches.any(patch => not patch.lattice.is_on_quarters) {
     return shortcuts
   }
 
-  shortcuts.numbers.reserve_exact(entries * bricks.size)
-  var first = 0
-  for patches in bricks {
-    var numbers = [u32(first); entries]
-    for i, patch in reverse patches { numbers[patch.room % entries] = u32(first + i) }
+  shortcuts.numbers.reserve_exact(entries * tiling.brick_count())
+  for brick in 0..tiling.brick_count() {
+    var numbers = [u32(starts[brick]); entries]
+    for n in reverse starts[brick]..starts[brick + 1] {
+      numbers[patches[n].room % entries] = u32(n)
+    }
+
     shortcuts.numbers.extend(numbers)
-    first += patches.size
   }
 
   shortcuts
-}
-
-// Returns the quarter of a step that a position is in, or the nearest one in the grid.
-pub inline fn Shortcuts.quarters(self, layout: Layout, position: Vec3<F32>) -> Quarters {
-  offset = layout.offset(position)
-  var quarters: Quarters = [0; 4]
-  for axis in 0..4 {
-    nth = (offset[axis] * @quarters_per_unit[axis]).to_int_clamped(0, 4 * max_count)
-    quarters[axis] = min(u32(nth), @last_quarter[axis])
-  }
-
-  quarters
 }
 
 // Returns the number of a patch in this quarter's brick, which is usually the room's if it has one.
@@ -82,10 +63,10 @@ const edges_compared = 12
 
 inline fn bricks_before(steps: F32) -> Int {
   for brick in 0..edges_compared {
-    if not (steps >= F32(brick_steps * (brick + 1))) { return brick }
+    if not (4.0 * steps >= F32(brick_quarters * (brick + 1))) { return brick }
   }
 
-  steps.to_int_clamped(0, max_count) / brick_steps
+  whole_quarters(steps) / brick_quarters
 }
 
 inline fn Shortcuts.entry(self, room: Room, brick_along: fn(Int) -> Int) -> Int? {

@@ -32,7 +32,6 @@ internal fn Volume.of(
   proved require labels.fit(layout)
   claim identical(result.layout, layout) and result.labels == labels
 
-  shortcuts = Shortcuts.of(layout, bricks)
   var patches = List<Patch>(), starts = List<Size>.filled(bricks.size + 1, 0)
   patches.reserve_exact(bricks.sum(brick => brick.size))
   for i, brick in take bricks {
@@ -40,7 +39,9 @@ internal fn Volume.of(
     starts[i + 1] = patches.size
   }
 
-  Volume { layout, labels, patches, starts, tiling: Tiling.of(layout), shortcuts }
+  tiling = Tiling.of(layout)
+  shortcuts = Shortcuts.of(tiling, patches, starts)
+  Volume { layout, labels, patches, starts, tiling, shortcuts }
 }
 
 // This rules out NaN too.
@@ -129,7 +130,8 @@ simd fn Volume.light_runs(self, surfaces: [Surface], edit lights: [Rgb?]) -> Siz
     first = surfaces[done]
     facing = Facing.of(first.normal) else break
     (patch, cell) = @locate_anywhere(first.room, first.position) else break
-    run = Run.of(surfaces[done..done + lanes], @layout, @tiling, patch, cell)
+    if not patch.lattice.is_on_quarters { break }
+    run = Run.of(surfaces[done..done + lanes], @layout, patch, cell)
 
     // One short run may just be the rest of a long one.
     if run.size < shortest_run and not was_long { break }
@@ -180,7 +182,7 @@ inline fn Volume.nearest_room(self, position: Vec3<F32>) -> Room {
 }
 
 inline fn Volume.locate_anywhere(self, room: Room, position: Vec3<F32>) -> (read Patch, Cell)? {
-  @locate(room, position, @shortcuts.suggest(room, @shortcuts.quarters(@layout, position)))
+  @locate(room, position, @shortcuts.suggest(room, @layout.quarters(position)))
 }
 
 // Returns the room's patch in a position's brick, and where the position is in it. If the patch
@@ -195,12 +197,11 @@ inline fn Volume.locate(
 
   if suggested is some(number) and @patches[number].room == room {
     patch = @patches[number]
-    quarters = @shortcuts.quarters(@layout, position)
+    quarters = @layout.quarters(position)
     return (patch, patch.lattice.cell_in(quarters, @layout.steps(position)))
   }
 
-  at = @layout.coordinates(position)
-  brick = @tiling.brick_at(at)
+  brick = @tiling.brick_at(@layout.quarters(position))
   patch = try @patches[@starts[brick]..@starts[brick + 1]].first_where(patch => patch.room == room)
-  (patch, patch.lattice.cell(at))
+  (patch, patch.lattice.cell_at(@layout, position))
 }
