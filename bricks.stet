@@ -35,6 +35,11 @@ pub spec fn Region.has(self, place: Place) -> Bool {
     and @low[2] <= place[2] <= @high(2)
 }
 
+// Whether the region has a place for each node of a lattice with this shape.
+pub spec fn Region.has_room_for(self, shape: Shape) -> Bool {
+  shape[0] <= @shape[0] and shape[1] <= @shape[1] and shape[2] <= @shape[2]
+}
+
 pub fn volume_of(shape: Shape) -> Size { shape[0] * shape[1] * shape[2] }
 
 // Returns the offset of a box's nth item, counting along x first.

@@ -1,8 +1,10 @@
 // Spreads nodes evenly over a region's box, and finds the ones to blend for a point.
 
 import vectors { Vec3 }
-import ./bricks { Region, Shape, brick_quarters, brick_steps }
-import ./layout { Coordinates, Layout, Quarters, limited }
+import ./bricks { Region, Shape, brick_quarters, brick_steps, volume_of }
+import ./layout { Coordinates, Layout, Quarters, is_in_its_quarter, limited, whole_quarters }
+
+part proofs/cells
 
 // How far it is in a list of nodes to the next along each axis, or 0 if there's only one.
 pub type Strides = [u8; 3]
@@ -10,6 +12,7 @@ pub type Strides = [u8; 3]
 // With the region's own shape, each node is at a probe. Along an axis with just one node, that node
 // is in the middle and the light is the same all the way.
 pub type Lattice {
+  pub readonly region: ProofOnly<Region>,
   pub readonly shape: Shape,
   pub readonly is_coarse: Bool,
   low: Coordinates = [0.0; 4],
@@ -24,11 +27,26 @@ pub type Lattice {
   // A bake only puts nodes on whole quarters of a step, but a file may have them anywhere.
   pub readonly is_on_quarters: Bool = true,
 }
+  claim @region.has_room_for(@shape), identical(@last_node[3], 0.0)
+  claim every axis in 0..3 {
+    gaps = @shape[axis] - 1
+    identical(@low[axis], F32(@region.low[axis]))
+      and identical(@last_node[axis], F32(gaps))
+      and @last_gap[axis] == max(gaps - 1, 0)
+      and (gaps == 0 or identical(@nodes_per_step[axis], F32(gaps) / F32(@region.shape[axis] - 1)))
+      and is_gap_row(@gaps[axis], @region.low[axis] % brick_steps, @region.shape[axis] - 1, gaps)
+  }
+  claim @strides[0] == if @shape[0] == 1 { 0 } else { 1 }
+  claim @strides[1] == if @shape[1] == 1 { 0 } else { @shape[0] }
+  claim @strides[2] == if @shape[2] == 1 { 0 } else { @shape[0] * @shape[1] }
 
 pub fn Lattice.new(region: Region, shape: Shape) -> Lattice {
-  claim result.shape == shape
+  proved require region.has_room_for(shape)
+  claim never panics
+  claim result.region == region and result.shape == shape
+  claim result.is_coarse == (shape != region.shape)
 
-  var lattice = Lattice { shape, is_coarse: shape != region.shape }
+  var lattice = Lattice { region: proof_only(region), shape, is_coarse: shape != region.shape }
   strides = [1, shape[0], shape[0] * shape[1]]
   for axis in 0..3 {
     lattice.low[axis] = F32(region.low[axis])
@@ -38,7 +56,7 @@ pub fn Lattice.new(region: Region, shape: Shape) -> Lattice {
     lattice.last_gap[axis] = u32(shape[axis] - 2)
     lattice.strides[axis] = u8(strides[axis])
     (start, steps) = (region.low[axis] % brick_steps, region.shape[axis] - 1)
-    lattice.gaps[axis] = gap_table[gap_row(start, steps, shape[axis] - 1)]
+    lattice.gaps[axis] = gap_table.row(start, steps, shape[axis] - 1)
     if 4 * steps % (shape[axis] - 1) != 0 { lattice.is_on_quarters = false }
   }
 
@@ -51,10 +69,44 @@ pub type Gap = u8 where it < 8
 // A point in a lattice. Along each axis, it's `along` nodes from the first, which is in that gap.
 pub data Cell { gaps: [Gap; 3] = [0; 3], along: [F32; 4] = [0.0; 4] }
 
+// Whether the point is in its gaps, with a wide allowance for rounding.
+pub spec fn Cell.is_close(self) -> Bool {
+  is_close_to(@gaps[0], @along[0])
+    and is_close_to(@gaps[1], @along[1])
+    and is_close_to(@gaps[2], @along[2])
+}
+
+pub spec fn is_close_to(gap: Int, along: F32) -> Bool {
+  opaque
+  0 <= gap < 8 and F64(gap) - 0.25 <= F64(along) <= F64(gap) + 1.5
+}
+
+// Whether the lattice has all of a cell's corners.
+pub spec fn Lattice.has(self, cell: Cell) -> Bool {
+  every axis in 0..3 { cell.gaps[axis] <= max(@shape[axis] - 2, 0) }
+}
+
+// Whether a position is in the lattice's brick, or past the edge of the grid there.
+pub spec fn Lattice.covers(self, layout: Layout, position: Vec3<F32>) -> Bool {
+  @region.is_in(layout) and every axis in 0..3 {
+    @region.shape[axis] == 1
+      or layout.quarters(position)[axis] / brick_quarters == @region.low[axis] / brick_steps
+  }
+}
+
 // A point outside the box counts as the nearest one inside, so light stays level from a room's last
 // probe up to its wall.
 pub inline fn Lattice.cell(self, at: Coordinates) -> Cell {
+  claim never panics
+  claim @has(result) and result.is_close()
+
   along = @along(at)
+  prove every axis in 0..3 {
+    is_close_to(min(along[axis].to_int_clamped(0, 7), @last_gap[axis]), along[axis])
+  } by {
+    rounds_into_its_gap(along[axis], @shape[axis] - 1)
+  }
+
   var gaps = [u32(0); 4]
   for axis in 0..4 {
     gaps[axis] = min(u32(along[axis].to_int_clamped(0, 7)), @last_gap[axis])
@@ -64,6 +116,8 @@ pub inline fn Lattice.cell(self, at: Coordinates) -> Cell {
 }
 
 inline fn Lattice.along(self, at: Coordinates) -> [F32; 4] {
+  claim every axis in 0..4 { identical(result[axis], @nodes_along(axis, at[axis])) }
+
   var along = [F32(0); 4]
   for axis in 0..4 { along[axis] = @nodes_along(axis, at[axis]) }
 
@@ -76,7 +130,17 @@ pub inline fn Lattice.nodes_along(self, axis: Int, at: F32) -> F32 {
 
 // Returns the cell that every lookup at this position gets, and that a bake checks.
 pub inline fn Lattice.cell_at(self, layout: Layout, position: Vec3<F32>) -> Cell {
+  claim never panics
+  claim @has(result)
+  claim if @covers(layout, position) { result.is_close() }
+
   if not @is_on_quarters { return @cell(layout.coordinates(position)) }
+  proof if @covers(layout, position) {
+    table_is_close(self, layout, position, 0)
+    table_is_close(self, layout, position, 1)
+    table_is_close(self, layout, position, 2)
+  }
+
   @cell_in(layout.quarters(position), layout.steps(position))
 }
 
@@ -94,37 +158,70 @@ pub inline fn Lattice.quarters_in(self, axis: Int, gap: Gap) -> u32 {
 // quarters. The gaps come from a table, so the nodes can be read while `along` is worked out. A
 // point that's just on a node may get the gap on its other side, which gives the same light.
 pub inline fn Lattice.cell_in(self, quarters: Quarters, steps: Coordinates) -> Cell {
+  claim @has(result) and identical(result.along, @along(steps))
+  claim every axis in 0..3 { result.gaps[axis] == @gap_at(axis, quarters[axis]) }
+
   var gaps: [Gap; 3] = [0; 3]
-  for axis in 0..3 { gaps[axis] = @gaps[axis][quarters[axis] % brick_quarters] }
+  for axis in 0..3 { gaps[axis] = @gap_at(axis, quarters[axis]) }
 
   Cell { gaps, along: @along(steps) }
 }
 
+pub inline fn Lattice.gap_at(self, axis: Int, quarter: u32) -> Gap {
+  @gaps[axis][quarter % brick_quarters]
+}
+
 // There's a row for each way to lay nodes along an axis: where in the brick they start, and how
 // many steps and gaps they span. It has the gap for each of the brick's quarters.
+type GapTable { rows: [[Gap; brick_quarters]; row_count] }
+  claim every n in 0..row_count { is_gap_row(@rows[n], n / 81, n / 9 % 9, n % 9) }
+
 const row_count = brick_steps * 9 * 9
+const gap_table = GapTable.new()
 
-fn gap_row(start: Int, steps: Int, gaps: Int) -> Int { (start * 9 + steps) * 9 + gaps }
-
-const gap_table: [[Gap; brick_quarters]; row_count] = all_gap_rows()
-
-fn all_gap_rows() -> [[Gap; brick_quarters]; row_count] {
+fn GapTable.new() -> GapTable {
   var rows: [[Gap; brick_quarters]; row_count] = [[0; brick_quarters]; row_count]
-  for start in 0..brick_steps {
-    for steps in 1..=brick_steps {
-      for gaps in 1..=steps {
-        for quarter, edit gap in rows[gap_row(start, steps, gaps)] {
-          gap = u8(((quarter - 4 * start) * gaps / (4 * steps)).clamp(0, gaps - 1))
-        }
-      }
-    }
+  for n in 0..row_count {
+    invariant every i in 0..n { is_gap_row(rows[i], i / 81, i / 9 % 9, i % 9) }
+
+    rows[n] = gap_row(n / 81, n / 9 % 9, n % 9)
   }
 
-  rows
+  GapTable { rows }
+}
+
+inline fn GapTable.row(self, start: Few, steps: Few, gaps: Few) -> [Gap; brick_quarters] {
+  require start < brick_steps
+
+  claim is_gap_row(result, start, steps, gaps)
+
+  @rows[(start * 9 + steps) * 9 + gaps]
+}
+
+type Few = Int where 0 <= it <= brick_steps
+
+fn gap_row(start: Few, steps: Few, gaps: Few) -> [Gap; brick_quarters] {
+  claim is_gap_row(result, start, steps, gaps)
+
+  var row: [Gap; brick_quarters] = [0; brick_quarters]
+  if steps == 0 or gaps == 0 { return row }
+  for quarter in 0..brick_quarters {
+    invariant every done in 0..quarter { row[done] == gap_after(done - 4 * start, steps, gaps) }
+
+    row[quarter] = u8(((quarter - 4 * start) * gaps / (4 * steps)).clamp(0, gaps - 1))
+  }
+
+  row
 }
 
 // Returns the number of the first of the eight nodes around a cell.
 pub inline fn Lattice.first_node(self, cell: Cell) -> Size {
+  claim if @has(cell) {
+    result + @stride(0) + @stride(1) + @stride(2) < volume_of(@shape)
+  } by {
+    has_last_corner(self, cell)
+  }
+
   Int(cell.gaps[0]) + Int(cell.gaps[1]) * @stride(1) + Int(cell.gaps[2]) * @stride(2)
 }
 

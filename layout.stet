@@ -31,37 +31,86 @@ BadLayout is Shown {
 }
 
 pub type Layout {
-  internal readonly counts: [Count; 3] = [1; 3],
-  internal readonly origin: [F32; 4] = [0.0; 4],
-  internal readonly spacing: [F32; 4] = [0.0; 4],
-  internal readonly steps_per_unit: [F32; 4] = [0.0; 4],
-  last: Coordinates = [0.0; 4],
-  last_step: [u32; 4] = [0; 4],
-  last_quarter: Quarters = [0; 4],
+  internal readonly counts: [Count; 3],
+  internal readonly origin: [F32; 4],
+  internal readonly spacing: [F32; 4],
+  steps_per_unit: [F32; 4],
+  last: Coordinates,
+  last_step: [u32; 4],
+  last_quarter: Quarters,
 }
+  claim every axis in 0..3 {
+    0.0 < @spacing[axis] <= F32.max_value()
+      and is_steady(@origin[axis], @spacing[axis], @counts[axis])
+  }
+  // The rest follows from the origin, the spacing and the counts.
+  claim every axis in 0..3 {
+    identical(@steps_per_unit[axis], 1.0 / @spacing[axis])
+      and identical(@last[axis], F32(@counts[axis] - 1))
+      and @last_step[axis] == @counts[axis] - 1
+      and @last_quarter[axis] == last_quarter_of(@counts[axis])
+  }
+  claim identical(@origin[3], 0.0), identical(@spacing[3], 0.0), identical(@steps_per_unit[3], 0.0)
+  claim identical(@last[3], 0.0), @last_step[3] == 0, @last_quarter[3] == 0
 
 // The origin is the first probe's position, and the counts are of probes along x, y and z.
 pub fn Layout.new(origin: Vec3<F32>, spacing: Vec3<F32>, counts: [Int; 3]) -> Layout
     fails BadLayout {
-  var layout = Layout { origin: padded(origin), spacing: padded(spacing) }
-  for axis in 0..3 {
-    count = Count.of(counts[axis]) else fail :count
-    if not (0.0 < layout.spacing[axis] <= F32.max_value()) { fail :spacing }
-    layout.counts[axis] = count
-    layout.steps_per_unit[axis] = 1.0 / layout.spacing[axis]
-    layout.last[axis] = F32(count - 1)
-    layout.last_step[axis] = u32(count - 1)
-    layout.last_quarter[axis] = u32(max(4 * (count - 1) - 1, 0))
-
-    // If rounding moved a probe much, a lookup at its position could land in the next room.
-    for step in 0..count {
-      drift = layout.steps_along(axis, layout.position_along(axis, step)) - F32(step)
-      if not (drift.abs() <= 0.125) { fail :too_far_out }
+  claim never panics
+  claim every layout: Layout {
+    if identical(layout.origin, padded(origin))
+        and identical(layout.spacing, padded(spacing))
+        and layout.counts == counts {
+      succeeds and identical(result, layout)
     }
   }
 
-  layout
+  x = checked_count(origin.x, spacing.x, counts[0])
+  y = checked_count(origin.y, spacing.y, counts[1])
+  z = checked_count(origin.z, spacing.z, counts[2])
+  Layout {
+    counts: [x, y, z],
+    origin: padded(origin),
+    spacing: padded(spacing),
+    steps_per_unit: [1.0 / spacing.x, 1.0 / spacing.y, 1.0 / spacing.z, 0.0],
+    last: [F32(x - 1), F32(y - 1), F32(z - 1), 0.0],
+    last_step: [u32(x - 1), u32(y - 1), u32(z - 1), 0],
+    last_quarter: [last_quarter_of(x), last_quarter_of(y), last_quarter_of(z), 0],
+  }
 }
+
+fn checked_count(origin: F32, spacing: F32, probes: Int) -> Count fails BadLayout {
+  claim succeeds
+    == (1 <= probes <= max_count
+      and 0.0 < spacing <= F32.max_value()
+      and is_steady(origin, spacing, probes))
+  claim if succeeds { result == probes }
+
+  count = Count.of(probes) else fail :count
+  if not (0.0 < spacing <= F32.max_value()) { fail :spacing }
+  for step in 0..count {
+    invariant every done in 0..step { drift(origin, spacing, done).abs() <= max_drift }
+
+    if not (drift(origin, spacing, step).abs() <= max_drift) { fail :too_far_out }
+  }
+
+  count
+}
+
+// If rounding moved a probe much, a lookup at its position could land in the next room.
+const max_drift = 0.125
+
+// Returns how far from its step a lookup at a probe's position lands.
+inline fn drift(origin: F32, spacing: F32, step: Int) -> F32 {
+  (origin + F32(step) * spacing - origin) * (1.0 / spacing) - F32(step)
+}
+
+spec fn is_steady(origin: F32, spacing: F32, count: Int) -> Bool {
+  opaque
+  count <= max_count and every step in 0..count { drift(origin, spacing, step).abs() <= max_drift }
+}
+
+fn last_quarter_of(count: Count) -> u32 { u32(max(4 * (count - 1) - 1, 0)) }
 
 inline fn padded(v: Vec3<F32>) -> [F32; 4] { [v.x, v.y, v.z, 0.0] }
 
@@ -140,6 +189,10 @@ internal inline fn Layout.coordinates(self, position: Vec3<F32>) -> Coordinates 
 
 // Returns the quarters that a position is in, or the nearest ones in the grid.
 internal inline fn Layout.quarters(self, position: Vec3<F32>) -> Quarters {
+  claim every axis in 0..3 {
+    result[axis] == min(whole_quarters(@steps(position)[axis]), max(4 * @counts[axis] - 5, 0))
+  }
+
   steps = @steps(position)
   var quarters: Quarters = [0; 4]
   for axis in 0..4 { quarters[axis] = @quarter(axis, steps[axis]) }
@@ -152,6 +205,25 @@ internal inline fn Layout.quarter(self, axis: Int, steps: F32) -> u32 {
 
 pub inline fn whole_quarters(steps: F32) -> Int { (4.0 * steps).to_int_clamped(0, 4 * max_count) }
 
+// The product is exact, but the prover allows for rounding it.
+pub proof fn is_in_its_quarter(steps: F32) {
+  spec quarter = whole_quarters(steps)
+  claim 0 <= quarter <= 4 * max_count
+  claim quarter == 0 or 4.0 * F64(steps) >= F64(quarter) - 0.04
+  claim quarter == 4 * max_count or not (4.0 * F64(steps) > F64(quarter) + 1.04)
+
+  cases steps >= 0.0, steps <= 70_000.0
+}
+
+proof fn nearest_is_in_reach(steps: F32) {
+  spec nearest = (steps + 0.5).to_int_clamped(0, max_count - 1)
+  claim 4 * nearest - 3 <= whole_quarters(steps)
+  claim nearest == max_count - 1 or whole_quarters(steps) <= 4 * nearest + 3
+
+  is_in_its_quarter(steps)
+  cases steps >= 0.0, steps <= 70_000.0
+}
+
 // Unlike clamp, this turns NaN into 0.
 pub inline fn limited(value: F32, high: F32) -> F32 {
   above = if value > 0.0 { value } else { 0.0 }
@@ -159,6 +231,12 @@ pub inline fn limited(value: F32, high: F32) -> F32 {
 }
 
 internal inline fn Layout.nearest_place(self, position: Vec3<F32>) -> Place {
+  claim never panics
+  claim @has(result)
+  claim every axis in 0..3 { (@quarters(position)[axis] - 4 * result[axis]).abs() <= 3 } by {
+    nearest_is_in_reach(@steps(position)[axis])
+  }
+
   steps = @steps(position)
   var nearest = [u32(0); 4]
   for axis in 0..4 {
@@ -166,4 +244,28 @@ internal inline fn Layout.nearest_place(self, position: Vec3<F32>) -> Place {
   }
 
   [nearest[0], nearest[1], nearest[2]]
+}
+
+// Whether a position is no more than this many steps from a place, along every axis.
+internal spec fn Layout.is_within(self, position: Vec3<F32>, steps: F64, place: Place) -> Bool {
+  every axis in 0..3 {
+    (F64(@steps(position)[axis]) - F64(place[axis])).abs() <= steps
+  }
+}
+
+pub proof fn is_at_its_position(layout: Layout, place: Place) {
+  require layout.has(place)
+  claim layout.is_within(layout.position_of(place), 0.13, place)
+
+  prove every axis in 0..3 {
+    drift(layout.origin[axis], layout.spacing[axis], place[axis]).abs() <= max_drift
+  } by {
+    unfold is_steady(layout.origin[axis], layout.spacing[axis], layout.counts[axis])
+  }
+
+  prove every axis in 0..3 {
+    (layout.steps(layout.position_of(place))[axis] - F32(place[axis])).abs() <= max_drift
+  } by {
+    cases axis
+  }
 }

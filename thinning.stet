@@ -6,6 +6,10 @@ import ./harmonics { Harmonics, slot_count }
 // Each axis is thinned by itself, since light often changes fast along one and hardly at all along
 // another. The shapes with the fewest nodes come first.
 pub fn coarser_shapes(full: Shape) -> List<Shape> {
+  claim every shape in result {
+    shape[0] <= full[0] and shape[1] <= full[1] and shape[2] <= full[2]
+  }
+
   var shapes = List<Shape>()
   (xs, ys) = (sides_up_to(full[0]), sides_up_to(full[1]))
   for z in sides_up_to(full[2]) {
@@ -22,7 +26,11 @@ pub fn coarser_shapes(full: Shape) -> List<Shape> {
 // In a whole brick, these are one node in the middle, or one at every 8th, 4th or 2nd probe.
 const coarse_sides: List<Side> = [1, 2, 3, 5]
 
-fn sides_up_to(full: Side) -> List<Side> { coarse_sides.filter(side => side < full) + [full] }
+fn sides_up_to(full: Side) -> List<Side> {
+  claim every side in result { side <= full }
+
+  coarse_sides.filter(side => side < full) + [full]
+}
 
 // Where a node is along one axis: at a place, or `past` of the way from it to the next.
 data Stop { place: Size, past: F32 }

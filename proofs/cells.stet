@@ -1,0 +1,179 @@
+// Why a point's cell is among the lattice's nodes, and close to the point.
+
+part of lattice
+
+// The gap that's this many quarters past the first node.
+spec fn gap_after(quarters: Int, steps: Int, gaps: Int) -> Int {
+  opaque
+
+  claim 0 <= result <= max(gaps - 1, 0)
+
+  if steps <= 0 or gaps <= 0 { 0 } else { min(max(quarters * gaps / (4 * steps), 0), gaps - 1) }
+}
+
+spec fn is_gap_row(row: [Gap; brick_quarters], start: Int, steps: Int, gaps: Int) -> Bool {
+  every quarter in 0..brick_quarters { row[quarter] == gap_after(quarter - 4 * start, steps, gaps) }
+}
+
+proof fn has_last_corner(lattice: Lattice, cell: Cell) {
+  require lattice.has(cell)
+
+  spec shape = lattice.shape
+  claim Int(cell.gaps[0]) + lattice.stride(0) <= shape[0] - 1
+  claim Int(cell.gaps[1]) * lattice.stride(1) + lattice.stride(1)
+      <= shape[0] * shape[1] - shape[0] by {
+    cases shape[1]
+  }
+
+  claim Int(cell.gaps[2]) * lattice.stride(2) + lattice.stride(2)
+      <= volume_of(shape) - shape[0] * shape[1] by {
+    cases shape[2]
+  }
+}
+
+proof fn rounds_into_its_gap(along: F32, gaps: Int) {
+  require 0 <= gaps <= 8, 0.0 <= along <= F32(gaps)
+  claim is_close_to(min(along.to_int_clamped(0, 7), max(gaps - 1, 0)), along)
+}
+
+proof fn gap_is_close(past: F32, quarters: Int, steps: Int, gaps: Int) {
+  require 1 <= gaps <= steps <= 8, quarters.abs() <= 300_000
+  require quarters <= 0 or 4.0 * F64(past) >= F64(min(quarters, 32)) - 0.2
+  require quarters >= 4 * steps - 1 or not (4.0 * F64(past) > F64(max(quarters, 0)) + 1.2)
+  claim is_close_to(
+    gap_after(quarters, steps, gaps),
+    limited(past * (F32(gaps) / F32(steps)), F32(gaps)),
+  )
+
+  gap = gap_after(quarters, steps, gaps)
+  scaled = past * (F32(gaps) / F32(steps))
+  prove gap == 0 or (quarters > 0 and 4 * steps * gap <= min(quarters, 32) * gaps) by {
+    cases steps, gaps
+  }
+
+  prove gap == gaps - 1
+      or (quarters < 4 * steps - 1 and max(quarters, 0) * gaps < 4 * steps * (gap + 1)) by {
+    cases steps, gaps
+  }
+
+  if gap > 0 { is_past_start(past, min(quarters, 32), gap, steps, gaps) }
+  if gap < gaps - 1 { is_before_end(past, max(quarters, 0), gap, steps, gaps) }
+}
+
+proof fn scales(past: F32, steps: Int, gaps: Int) {
+  require 1 <= gaps <= steps <= 8
+
+  spec rate = F32(gaps) / F32(steps)
+  claim if 0.0 <= past <= 100.0 {
+    (F64(past * rate) * F64(steps) - F64(past) * F64(gaps)).abs() <= 0.01
+      and 0.0 <= past * rate <= 101.0
+  } by {
+    cases steps, gaps
+  }
+
+  claim if past > 100.0 { past * rate >= 10.0 }
+  claim past >= 0.0 or not (past * rate > 0.0)
+
+  prove 0.12 <= rate <= 1.01 by { cases steps, gaps }
+  stays_far(past, rate)
+}
+
+proof fn stays_far(past: F32, rate: F32) {
+  require 0.12 <= rate <= 1.01
+  claim if past > 100.0 { past * rate >= 10.0 }
+  claim past >= 0.0 or not (past * rate > 0.0) by { cases past < 0.0, past >= F32.min_value() }
+}
+
+proof fn is_past_start(past: F32, quarters: Int, gap: Int, steps: Int, gaps: Int) {
+  require 0 < gap < gaps <= steps <= 8, 0 < quarters <= 32, 4 * steps * gap <= quarters * gaps
+  require 4.0 * F64(past) >= F64(quarters) - 0.2
+  claim F64(past * (F32(gaps) / F32(steps))) >= F64(gap) - 0.2
+
+  scales(past, steps, gaps)
+  prove past >= 0.0 by { cases past < 0.0, past >= F32.min_value() }
+  if past <= 100.0 {
+    multiplies_through(past, quarters, gaps, steps * gap)
+    divides_through(past, past * (F32(gaps) / F32(steps)), gap, steps, gaps)
+  }
+}
+
+proof fn multiplies_through(past: F32, quarters: Int, gaps: Int, least: Int) {
+  require 0 < quarters <= 32, 1 <= gaps <= 8, 0 <= least <= 64, 4 * least <= quarters * gaps
+  require 0.0 <= past <= 100.0, 4.0 * F64(past) >= F64(quarters) - 0.2
+  claim F64(past) * F64(gaps) >= F64(least) - 0.06 * F64(gaps)
+}
+
+proof fn divides_through(past: F32, scaled: F32, gap: Int, steps: Int, gaps: Int) {
+  require 0 < gap < 8,
+    1 <= gaps <= 8,
+    1 <= steps <= 8,
+    gaps <= steps,
+    0.0 <= past <= 100.0,
+    0.0 <= scaled <= 101.0
+  require F64(past) * F64(gaps) >= F64(steps * gap) - 0.06 * F64(gaps)
+  require (F64(scaled) * F64(steps) - F64(past) * F64(gaps)).abs() <= 0.01
+  claim F64(scaled) >= F64(gap) - 0.2
+}
+
+proof fn is_before_end(past: F32, quarters: Int, gap: Int, steps: Int, gaps: Int) {
+  require 0 <= gap < gaps <= steps <= 8,
+    0 <= quarters <= 32,
+    quarters * gaps < 4 * steps * (gap + 1)
+  require not (4.0 * F64(past) > F64(quarters) + 1.2)
+  claim not (F64(past * (F32(gaps) / F32(steps))) > F64(gap) + 1.4)
+
+  scales(past, steps, gaps)
+  if past >= 0.0 { cases steps, gaps }
+}
+
+proof fn is_past_low(at: F32, low: Int, last_quarter: Int) {
+  require 0 <= low < 65_535, 0 <= last_quarter < 4 * 65_535
+
+  spec quarters = min(whole_quarters(at), last_quarter) - 4 * low
+  spec past = at - F32(low)
+  claim quarters <= 0 or 4.0 * F64(past) >= F64(min(quarters, 32)) - 0.2
+  claim quarters >= 32
+    or whole_quarters(at) >= last_quarter
+    or not (4.0 * F64(past) > F64(max(quarters, 0)) + 1.2)
+
+  is_in_its_quarter(at)
+  subtracts(at, low)
+  cases at >= 0.0, at <= 70_000.0
+}
+
+proof fn stays_large(at: F32, low: F32) {
+  require at > 70_000.0, 0.0 <= low <= 65_535.0
+  claim at - low >= 100.0
+}
+
+proof fn subtracts(at: F32, low: Int) {
+  require 0 <= low < 65_535
+
+  spec past = at - F32(low)
+  claim if 0.0 <= at <= 70_000.0 { (F64(past) - (F64(at) - F64(low))).abs() <= 0.03 }
+  claim if at > 70_000.0 {
+    past >= 100.0 and 4.0 * F64(past) >= 400.0 and 4.0 * F64(at) >= 280_000.0
+  } by {
+    stays_large(at, F32(low))
+  }
+
+  claim at >= 0.0 or not (4.0 * F64(past) > 0.0) by { cases at < 0.0, at >= F32.min_value() }
+}
+
+proof fn table_is_close(lattice: Lattice, layout: Layout, position: Vec3<F32>, axis: Int) {
+  require 0 <= axis < 3, lattice.covers(layout, position)
+
+  spec at = layout.steps(position)[axis]
+  spec quarter = layout.quarters(position)[axis]
+  claim is_close_to(lattice.gap_at(axis, quarter), lattice.nodes_along(axis, at))
+
+  (low, steps, gaps) =
+    (lattice.region.low[axis], lattice.region.shape[axis] - 1, lattice.shape[axis] - 1)
+  if gaps > 0 {
+    prove gaps <= steps and low + steps < layout.counts[axis] by { cases axis }
+    prove quarter % brick_quarters - 4 * (low % brick_steps) == quarter - 4 * low
+    prove lattice.gap_at(axis, quarter) == gap_after(quarter - 4 * low, steps, gaps)
+    is_past_low(at, low, 4 * layout.counts[axis] - 5)
+    gap_is_close(at - F32(low), quarter - 4 * low, steps, gaps)
+  }
+}
