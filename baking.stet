@@ -10,7 +10,7 @@ import ./layout { Coordinates, Place, steps_between }
 import ./limit { Limit }
 import ./patch { Node, Patch, blend_cube, unit_for }
 import ./thinning { Detail, coarser_shapes }
-import ./volume { Volume }
+import ./volume { Volume, are_patches_of }
 
 pub type CannotBake = bad_limit | missing_probes(Size)
 
@@ -53,6 +53,7 @@ fn labels_of(grid: Grid) -> Labels {
 
 fn bake_brick(grid: Grid, labels: Labels, brick: Size, limit: Limit) -> List<Patch> {
   proved require labels.fit(grid.layout)
+  claim are_patches_of(grid.layout, labels, brick, result)
 
   regions = regions_in(grid.layout, labels, brick)
   prove every region in regions { region.has_a_probe(grid.layout, labels) } by {
@@ -66,7 +67,7 @@ fn bake_brick(grid: Grid, labels: Labels, brick: Size, limit: Limit) -> List<Pat
 // them, within the limit, or the one with a node for each probe if no coarser one does.
 fn bake_region(grid: Grid, labels: Labels, region: Region, limit: Limit) -> Patch {
   proved require region.has_a_probe(grid.layout, labels)
-  claim result.room == region.room
+  claim result.is_for(region)
   claim result.lattice.shape == region.shape
     or first_miss(result, grid, checks_in(grid, region, region.sources(grid.layout, labels)), limit)
       is none

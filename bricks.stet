@@ -55,6 +55,7 @@ fn bricks_along(probes: Count) -> Count { max(probes - 2, 0) / brick_steps + 1 }
 
 // How many bricks a grid has. They're numbered in the same order as probes.
 pub type Tiling { pub readonly counts: [Count; 3] }
+  claim every count in @counts { count <= 8192 }
 
 pub fn Tiling.of(layout: Layout) -> Tiling {
   [width, height, depth] = layout.counts
@@ -115,7 +116,11 @@ pub spec fn Bounds.is_brick(self, layout: Layout) -> Bool {
 }
 
 pub fn bounds_of(layout: Layout, brick: Size) -> Bounds {
+  spec counts = Tiling.of(layout).counts
   claim result.is_brick(layout)
+  claim result.low[0] == brick % counts[0] * brick_steps
+  claim result.low[1] == brick / counts[0] % counts[1] * brick_steps
+  claim result.low[2] == brick / counts[0] / counts[1] % counts[2] * brick_steps
 
   [width, height, depth] = Tiling.of(layout).counts
   nth = [brick % width, brick / width % height, brick / width / height % depth]
@@ -138,6 +143,7 @@ pub fn regions_in(layout: Layout, labels: Labels, brick: Size) -> List<Region> {
 
   proved require labels.fit(layout)
   claim never panics
+  claim terminates
   claim every region in result { region.is_right(layout, labels, bounds_of(layout, brick)) }
   claim every place: Place {
     every room: Room {

@@ -4,7 +4,7 @@
 // wall, and why a lookup needs no test of each node's room.
 
 import vectors { Vec3 }
-import ./bricks { volume_of }
+import ./bricks { Region, volume_of }
 import ./grid { Room }
 import ./harmonics { Color, Harmonics, Rgb, larger, never_negative, patterns_toward, slot_count }
 import ./lattice { Cell, Lattice, Strides }
@@ -20,11 +20,17 @@ pub data Node { levels: [u16; 4] = [0; 4], patterns: [i8; slot_count] = [0; slot
 pub data Patch { room: Room, unit: F32, lattice: Lattice, nodes: List<Node> }
   where nodes.size == volume_of(lattice.shape)
 
+pub spec fn Patch.is_for(self, region: Region) -> Bool {
+  @room == region.room
+    and @lattice.region == region
+    and identical(@lattice, Lattice.new(region, @lattice.shape))
+}
+
 // Takes the light at each of the lattice's nodes.
 pub simd fn Patch.round(room: Room, lattice: Lattice, exact: [Harmonics]) -> Patch {
   require exact.size == volume_of(lattice.shape)
 
-  claim result.room == room and result.lattice.shape == lattice.shape
+  claim result.room == room and identical(result.lattice, lattice)
 
   var peak = F32(0)
   for light in exact { peak = larger(peak, light.peak()) }
@@ -58,6 +64,8 @@ inline fn to_level(units: F32) -> u16 { u16(units.to_int_clamped(0, max_level)) 
 // Returns the light on a surface in this cell. Floors, walls and furniture mostly face along an
 // axis, where all but two or three patterns are zero. Leaving those out changes no bit of the sum.
 pub inline fn Patch.light(self, cell: Cell, normal: Vec3<F32>) -> Rgb {
+  proved require @lattice.has(cell)
+  claim never panics
   claim result.r >= 0.0 and result.g >= 0.0 and result.b >= 0.0
 
   (x, y, z) = (normal.x.abs(), normal.y.abs(), normal.z.abs())

@@ -22,7 +22,7 @@ import ./labels { Labels }
 import ./lattice { Lattice }
 import ./layout { Layout }
 import ./patch { Node, Patch }
-import ./volume { Volume }
+import ./volume { Volume, are_patches_of }
 
 // A change to how regions are worked out needs a new version, or older files would be misread.
 const magic = "BLV2"
@@ -91,6 +91,9 @@ simd fn put_patch(edit out: List<u8>, patch: Patch) {
 }
 
 pub fn decode(bytes: [u8]) -> Volume fails BadVolume {
+  claim never panics
+  claim terminates
+
   if not bytes.starts_with(magic) { fail :not_a_volume }
   end = bytes.size - 4
   if end < magic.size or crc32(0, bytes[..end]) != bytes.load_le32(end) { fail :damaged }
@@ -107,10 +110,29 @@ fn read_volume(edit input: Cursor) -> Volume {
   labels = read_labels(edit input, layout)
   var bricks = List<List<Patch>>()
   for brick in 0..Tiling.of(layout).brick_count() {
-    bricks.push(regions_in(layout, labels, brick).map(region => read_patch(edit input, region)))
+    invariant bricks.size == brick
+    invariant every i, patches in bricks { are_patches_of(layout, labels, i, patches) }
+
+    bricks.push(read_brick(edit input, layout, labels, brick))
   }
 
   Volume.of(layout, labels, bricks)
+}
+
+fn read_brick(edit input: Cursor, layout: Layout, labels: Labels, brick: Size) -> List<Patch> {
+  proved require labels.fit(layout), brick < Tiling.of(layout).brick_count()
+  claim if succeeds { are_patches_of(layout, labels, brick, result) }
+
+  regions = regions_in(layout, labels, brick)
+  var patches = List<Patch>()
+  patches.reserve_exact(regions.size)
+  for n, region in regions {
+    invariant patches.size == n and every i, patch in patches { patch.is_for(regions[i]) }
+
+    patches.push(read_patch(edit input, region))
+  }
+
+  patches
 }
 
 fn read_layout(edit input: Cursor) -> Layout {
@@ -129,6 +151,8 @@ fn read_layout(edit input: Cursor) -> Layout {
 }
 
 fn read_labels(edit input: Cursor, layout: Layout) -> Labels {
+  claim if succeeds { result.fit(layout) }
+
   [width, height, depth] = layout.counts
   var kinds = List<List<Room>>()
   for _ in 0..input.le32() {
@@ -142,6 +166,8 @@ fn read_labels(edit input: Cursor, layout: Layout) -> Labels {
 }
 
 fn read_patch(edit input: Cursor, region: Region) -> Patch {
+  claim if succeeds { result.is_for(region) }
+
   var shape: Shape = [1; 3]
   for axis in 0..3 {
     side = input.u8()

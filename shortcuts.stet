@@ -4,9 +4,10 @@
 // the first node can be read. These tables shorten that chain. They only suggest a patch, and the
 // volume checks its room.
 
+import vectors { Vec3 }
 import ./bricks { Tiling, brick_quarters }
 import ./grid { Room }
-import ./layout { Coordinates, Quarters, whole_quarters }
+import ./layout { Coordinates, Layout, Quarters, max_count, whole_quarters }
 import ./patch { Patch }
 
 // Each brick has this many entries. Rooms whose labels share one have to be searched for.
@@ -20,9 +21,68 @@ pub type Shortcuts {
   numbers: List<u32> = [],
 }
 
+// Whether each entry numbers a patch of its own brick, and every patch has its nodes on quarters.
+pub spec fn Shortcuts.suit(self, tiling: Tiling, patches: [Patch], starts: [Size]) -> Bool {
+  [width, height, depth] = tiling.counts
+  @last_brick[0] == width - 1
+    and @last_brick[1] == height - 1
+    and @last_brick[2] == depth - 1
+    and @strides[1] == entries * width
+    and @strides[2] == entries * width * height
+    and (@numbers.is_empty() or every patch in patches { patch.lattice.is_on_quarters })
+    and every entry, number in @numbers { is_in_brick(number, entry / entries, starts) }
+}
+
+pub spec fn is_in_brick(number: Int, brick: Int, starts: [Size]) -> Bool {
+  0 <= brick < starts.size - 1 and starts[brick] <= number < starts[brick + 1]
+}
+
+// Both ways of suggesting a patch give one in the position's own brick.
+pub proof fn suggests_its_brick(
+  shortcuts: Shortcuts,
+  layout: Layout,
+  patches: [Patch],
+  starts: [Size],
+  room: Room,
+  position: Vec3<F32>,
+) {
+  require shortcuts.suit(Tiling.of(layout), patches, starts)
+
+  spec quarters = layout.quarters(position)
+  claim shortcuts.suggest_along(room, layout.steps(position)) == shortcuts.suggest(room, quarters)
+  claim if shortcuts.suggest(room, quarters) is some(number) {
+    is_in_brick(number, Tiling.of(layout).brick_at(quarters), starts)
+      and every patch in patches { patch.lattice.is_on_quarters }
+  }
+
+  prove every axis in 0..3 {
+    min(bricks_before(layout.steps(position)[axis]), shortcuts.last_brick[axis])
+      == quarters[axis] / brick_quarters
+  } by {
+    cases axis
+  }
+
+  [width, height, _] = Tiling.of(layout).counts
+  (x, y, z) = (
+    Int(quarters[0] / brick_quarters),
+    Int(quarters[1] / brick_quarters),
+    Int(quarters[2] / brick_quarters),
+  )
+  prove entries * x + shortcuts.strides[1] * y + shortcuts.strides[2] * z
+    == entries * (x + width * (y + height * z))
+}
+
 // Takes all the patches, and where each brick's start. A volume gets no entries if its file has
 // nodes in places that no bake chooses, or more patches than an entry can number.
 pub fn Shortcuts.of(tiling: Tiling, patches: [Patch], starts: [Size]) -> Shortcuts {
+  proved require starts.size == tiling.brick_count() + 1
+  proved require every brick in 0..tiling.brick_count() {
+    starts[brick] < starts[brick + 1] <= patches.size
+  }
+
+  claim never panics
+  claim result.suit(tiling, patches, starts)
+
   [width, height, depth] = tiling.counts
   var shortcuts = Shortcuts {
     last_brick: [u32(width - 1), u32(height - 1), u32(depth - 1)],
@@ -35,8 +95,15 @@ pub fn Shortcuts.of(tiling: Tiling, patches: [Patch], starts: [Size]) -> Shortcu
 
   shortcuts.numbers.reserve_exact(entries * tiling.brick_count())
   for brick in 0..tiling.brick_count() {
+    invariant shortcuts.numbers.size == entries * brick
+    invariant every entry, number in shortcuts.numbers {
+      is_in_brick(number, entry / entries, starts)
+    }
+
     var numbers = [u32(starts[brick]); entries]
     for n in reverse starts[brick]..starts[brick + 1] {
+      invariant every number in numbers { is_in_brick(number, brick, starts) }
+
       numbers[patches[n].room % entries] = u32(n)
     }
 
@@ -62,11 +129,24 @@ pub inline fn Shortcuts.suggest_along(self, room: Room, steps: Coordinates) -> I
 const edges_compared = 12
 
 inline fn bricks_before(steps: F32) -> Int {
+  claim result == whole_quarters(steps) / brick_quarters
+
   for brick in 0..edges_compared {
+    invariant whole_quarters(steps) >= brick_quarters * brick
+
+    proof is_past_edge(4.0 * steps, brick + 1)
     if not (4.0 * steps >= F32(brick_quarters * (brick + 1))) { return brick }
   }
 
   whole_quarters(steps) / brick_quarters
+}
+
+proof fn is_past_edge(quarters: F32, edge: Int) {
+  require 1 <= edge <= edges_compared
+  claim (quarters >= F32(brick_quarters * edge))
+      == (quarters.to_int_clamped(0, 4 * max_count) >= brick_quarters * edge) by {
+    cases edge
+  }
 }
 
 inline fn Shortcuts.entry(self, room: Room, brick_along: fn(Int) -> Int) -> Int? {

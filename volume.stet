@@ -1,15 +1,19 @@
 // A baked model, and the lookups in it.
 
 import vectors { Vec3 }
-import ./bricks { Tiling }
+import ./bricks {
+  Tiling, bounds_of, brick_quarters, brick_steps, is_near_a_probe, regions_in, splits,
+}
 import ./grid { Room }
 import ./harmonics { Rgb }
 import ./labels { Labels }
-import ./lattice { Cell }
-import ./layout { Layout }
+import ./lattice { Cell, Lattice }
+import ./layout { Layout, Place, is_at_its_position, is_in_its_quarter, whole_quarters }
 import ./patch { Patch }
 import ./runs { Facing, Run, Surface, lanes }
-import ./shortcuts { Shortcuts }
+import ./shortcuts { Shortcuts, is_in_brick, suggests_its_brick }
+
+part proofs/lookups
 
 pub type Volume {
   pub readonly layout: Layout,
@@ -21,27 +25,66 @@ pub type Volume {
   starts: List<Size>,
   tiling: Tiling,
   shortcuts: Shortcuts,
+  internal readonly bricks: ProofOnly<List<List<Patch>>>,
 }
-  claim @labels.fit(@layout)
+  claim @labels.fit(@layout), @tiling == Tiling.of(@layout), @bricks.size == @tiling.brick_count()
+  claim every brick, patches in @bricks { are_patches_of(@layout, @labels, brick, patches) }
+  claim @starts.size == @bricks.size + 1, are_joined(@bricks, @bricks.size, @patches, @starts)
+  claim @shortcuts.suit(@tiling, @patches, @starts)
+
+// Whether these are a patch for each of the brick's regions, in order.
+internal spec fn are_patches_of(
+  layout: Layout,
+  labels: Labels,
+  brick: Int,
+  patches: [Patch],
+) -> Bool {
+  opaque
+  if not (labels.fit(layout) and 0 <= brick < Tiling.of(layout).brick_count()) { return false }
+  if not (regions_in(layout, labels, brick) returns _) { return false }
+  regions = regions_in(layout, labels, brick)
+  patches.size == regions.size and every i, patch in patches { patch.is_for(regions[i]) }
+}
+
+// The one patch that lights a room at a position.
+internal spec fn Volume.patch_at(self, room: Room, position: Vec3<F32>) -> Patch? {
+  opaque
+  patches = try @bricks.get(@brick_at(position))
+  patches[try patches.find_where(patch => patch.room == room)]
+}
+
+internal spec fn Volume.brick_at(self, position: Vec3<F32>) -> Int {
+  Tiling.of(@layout).brick_at(@layout.quarters(position))
+}
 
 internal fn Volume.of(
   layout: Layout,
   take labels: Labels,
   take bricks: List<List<Patch>>,
 ) -> Volume {
-  proved require labels.fit(layout)
-  claim identical(result.layout, layout) and result.labels == labels
+  proved require labels.fit(layout), bricks.size == Tiling.of(layout).brick_count()
+  proved require every brick, patches in bricks { are_patches_of(layout, labels, brick, patches) }
+  claim never panics
+  claim identical(result.layout, layout)
+    and result.labels == labels
+    and identical(result.bricks, bricks)
 
+  kept: ProofOnly<List<List<Patch>>> = proof_only(bricks)
+  prove every i in 0..kept.size { kept[i].size > 0 } by { has_a_patch(layout, labels, i, kept[i]) }
   var patches = List<Patch>(), starts = List<Size>.filled(bricks.size + 1, 0)
-  patches.reserve_exact(bricks.sum(brick => brick.size))
+  if Size.of(bricks.sum(brick => i128(brick.size))) is some(count) { patches.reserve_exact(count) }
   for i, brick in take bricks {
+    invariant starts.size == kept.size + 1 and are_joined(kept, i, patches, starts)
+
+    spec (patches_before, starts_before) = (patches, starts)
     patches.append(brick)
     starts[i + 1] = patches.size
+    proof joins_one_more(kept, i, patches_before, starts_before, patches, starts)
   }
 
   tiling = Tiling.of(layout)
   shortcuts = Shortcuts.of(tiling, patches, starts)
-  Volume { layout, labels, patches, starts, tiling, shortcuts }
+  Volume { layout, labels, patches, starts, tiling, shortcuts, bricks: kept }
 }
 
 // This rules out NaN too.
@@ -68,8 +111,11 @@ pub fn Volume.room_at(self, position: Vec3<F32>) -> Room { @nearest_room(positio
 // light if the room has a probe within a step and a quarter of the position, along every axis.
 // Farther out, the result may be none.
 pub simd fn Volume.light_in(self, room: Room, position: Vec3<F32>, normal: Vec3<F32>) -> Rgb? {
+  claim never panics
   claim is_never_negative(result)
+  claim (result is none) == (@patch_at(room, position) is none)
 
+  proof suggests_its_brick(@shortcuts, @layout, @patches, @starts, room, position)
   suggested = @shortcuts.suggest_along(room, @layout.steps(position))
   (patch, cell) = try @locate(room, position, suggested)
   patch.light(cell, normal)
@@ -78,10 +124,12 @@ pub simd fn Volume.light_in(self, room: Room, position: Vec3<F32>, normal: Vec3<
 // Like light_in, for the room of the nearest probe. A wall is seldom just halfway between two
 // probes, so for a surface on or beside one, name its room with light_in.
 pub simd fn Volume.light_at(self, position: Vec3<F32>, normal: Vec3<F32>) -> Rgb {
+  claim never panics
   claim is_never_negative(result)
 
-  (patch, cell) = @locate_anywhere(@nearest_room(position), position)
-    else panic("a point's nearest probe is in its brick")
+  room = @nearest_room(position)
+  proof has_a_patch_near(self, room, position, @layout.nearest_place(position))
+  (patch, cell) = @locate_anywhere(room, position) else never
   patch.light(cell, normal)
 }
 
@@ -168,8 +216,16 @@ simd fn Volume.light_apart(self, surfaces: [Surface], edit lights: [Rgb?]) {
 pub fn Volume.is_coarse(self, probe: Size) -> Bool {
   require probe < @layout.probe_count()
 
-  (patch, _) = @locate_anywhere(@room_of(probe), @layout.position(probe))
-    else panic("a probe is in its position's brick")
+  claim never panics
+  claim @patch_at(@room_of(probe), @layout.position(probe)) is some(own)
+    and result == own.lattice.is_coarse
+
+  proof {
+    is_at_its_position(@layout, @layout.place(probe))
+    has_a_patch_within(self, @room_of(probe), @layout.position(probe), @layout.place(probe))
+  }
+
+  (patch, _) = @locate_anywhere(@room_of(probe), @layout.position(probe)) else never
   patch.lattice.is_coarse
 }
 
@@ -177,12 +233,29 @@ pub fn Volume.is_coarse(self, probe: Size) -> Bool {
 pub fn Volume.node_count(self) -> Size { @patches.sum(patch => patch.nodes.size) }
 
 inline fn Volume.nearest_room(self, position: Vec3<F32>) -> Room {
-  place = @layout.nearest_place(position)
-  @labels.get(place[0], @layout.row(place))
+  @labels.at(@layout, @layout.nearest_place(position))
 }
 
 inline fn Volume.locate_anywhere(self, room: Room, position: Vec3<F32>) -> (read Patch, Cell)? {
+  claim never panics
+  claim @is_located(room, position, result)
+
+  proof suggests_its_brick(@shortcuts, @layout, @patches, @starts, room, position)
   @locate(room, position, @shortcuts.suggest(room, @layout.quarters(position)))
+}
+
+spec fn Volume.is_located(
+  self,
+  room: Room,
+  position: Vec3<F32>,
+  found: (read Patch, Cell)?,
+) -> Bool {
+  (patch, cell) = found else return @patch_at(room, position) is none
+  @patch_at(room, position) is some(own)
+    and identical(own, patch)
+    and identical(cell, patch.lattice.cell_at(@layout, position))
+    and patch.lattice.has(cell)
+    and cell.is_close()
 }
 
 // Returns the room's patch in a position's brick, and where the position is in it. If the patch
@@ -193,8 +266,16 @@ inline fn Volume.locate(
   position: Vec3<F32>,
   suggested: Int?,
 ) -> (read Patch, Cell)? {
-  claim if result is some((patch, _)) { patch.room == room }
+  proved require if suggested is some(number) {
+    is_in_brick(number, @brick_at(position), @starts)
+      and every patch in @patches { patch.lattice.is_on_quarters }
+  }
 
+  claim never panics
+  claim if result is some((patch, _)) { patch.room == room }
+  claim @is_located(room, position, result)
+
+  proof searches_its_brick(self, room, position)
   if suggested is some(number) and @patches[number].room == room {
     patch = @patches[number]
     quarters = @layout.quarters(position)

@@ -1,0 +1,173 @@
+// Why a lookup finds its room's patch in its position's brick, and when there is one.
+
+part of volume
+
+// Whether `patches` has those of the first `count` bricks, each from its start.
+spec fn are_joined(bricks: [List<Patch>], count: Int, patches: [Patch], starts: [Size]) -> Bool {
+  opaque
+  0 <= count <= bricks.size
+    and count < starts.size
+    and starts[count] == patches.size
+    and (every brick in 0..count {
+      starts[brick + 1] == starts[brick] + bricks[brick].size
+        and starts[brick + 1] <= patches.size
+        and identical(patches[starts[brick]..starts[brick + 1]], bricks[brick])
+    })
+}
+
+proof fn joins_one_more(
+  bricks: [List<Patch>],
+  count: Int,
+  before: [Patch],
+  starts_before: [Size],
+  patches: [Patch],
+  starts: [Size],
+) {
+  require are_joined(bricks, count, before, starts_before), 0 <= count < bricks.size
+  require starts.size == starts_before.size,
+    count + 1 < starts.size,
+    starts[count + 1] == patches.size
+  require every i in 0..count + 1 { starts[i] == starts_before[i] }
+  require identical(patches, before + bricks[count])
+  claim are_joined(bricks, count + 1, patches, starts)
+}
+
+internal proof fn is_in_its_brick(layout: Layout, position: Vec3<F32>) {
+  spec quarters = layout.quarters(position)
+  spec brick = Tiling.of(layout).brick_at(quarters)
+  claim 0 <= brick < Tiling.of(layout).brick_count()
+  claim every axis in 0..3 {
+    bounds_of(layout, brick).low[axis] == brick_steps * (quarters[axis] / brick_quarters)
+  }
+
+  [width, height, depth] = Tiling.of(layout).counts
+  (x, y, z) = (
+    Int(quarters[0] / brick_quarters),
+    Int(quarters[1] / brick_quarters),
+    Int(quarters[2] / brick_quarters),
+  )
+  prove x < width and y < height and z < depth
+  splits(x, width, y + height * z)
+  splits(y, height, z)
+  splits(z, depth, 0)
+}
+
+proof fn has_a_patch(layout: Layout, labels: Labels, brick: Int, patches: [Patch]) {
+  require are_patches_of(layout, labels, brick, patches)
+  claim patches.size > 0
+
+  unfold are_patches_of(layout, labels, brick, patches)
+  corner = bounds_of(layout, brick).low
+  prove layout.has(corner) and bounds_of(layout, brick).reaches(corner)
+  prove labels.say(layout, corner, labels.at(layout, corner))
+}
+
+// The patch at a position is that of the room's region in the position's brick.
+internal proof fn is_for_its_region(volume: Volume, room: Room, position: Vec3<F32>) {
+  spec brick = volume.brick_at(position)
+  claim 0 <= brick < volume.bricks.size
+  claim if volume.patch_at(room, position) is some(patch) {
+    patch.room == room
+      and patch.lattice.region.room == room
+      and patch.lattice.region.is_right(
+        volume.layout,
+        volume.labels,
+        bounds_of(volume.layout, brick),
+      )
+      and patch.lattice.covers(volume.layout, position)
+      and any kept in volume.bricks[brick] { identical(kept, patch) }
+  }
+
+  (layout, labels) = (volume.layout, volume.labels)
+  is_in_its_brick(layout, position)
+  prove are_patches_of(layout, labels, brick, volume.bricks[brick])
+  unfold are_patches_of(layout, labels, brick, volume.bricks[brick])
+  unfold volume.patch_at(room, position)
+  if volume.patch_at(room, position) is some(patch) {
+    is_near_a_probe(patch.lattice.region, layout, labels, bounds_of(layout, brick))
+  }
+}
+
+// A brick has just one patch for a room, so any that's found there is the right one.
+proof fn searches_its_brick(volume: Volume, room: Room, position: Vec3<F32>) {
+  spec brick = volume.brick_at(position)
+  spec found = volume.patch_at(room, position)
+  claim 0 <= brick < volume.starts.size - 1
+    and volume.starts[brick] <= volume.starts[brick + 1] <= volume.patches.size
+  claim every n in volume.starts[brick]..volume.starts[brick + 1] {
+    if volume.patches[n].room == room {
+      found is some(patch) and identical(patch, volume.patches[n])
+    }
+  }
+
+  claim if found is some(patch) {
+    patch.lattice.covers(volume.layout, position)
+      and any n in volume.starts[brick]..volume.starts[brick + 1] { volume.patches[n].room == room }
+  }
+
+  is_for_its_region(volume, room, position)
+  (start, patches) = (volume.starts[brick], volume.bricks[brick])
+  prove volume.starts[brick + 1] == start + patches.size
+      and start + patches.size <= volume.patches.size
+      and identical(volume.patches[start..start + patches.size], patches) by {
+    unfold are_joined(volume.bricks, volume.bricks.size, volume.patches, volume.starts)
+  }
+
+  prove every j in 0..patches.size {
+    every i in 0..j { patches[i].room != patches[j].room }
+  } by {
+    prove are_patches_of(volume.layout, volume.labels, brick, patches)
+    unfold are_patches_of(volume.layout, volume.labels, brick, patches)
+  }
+
+  prove every n in start..start + patches.size { identical(volume.patches[n], patches[n - start]) }
+  unfold volume.patch_at(room, position)
+  if patches.find_where(patch => patch.room == room) is some(i) {
+    prove volume.patches[start + i].room == room
+  }
+}
+
+// A room has a patch in every brick that's less than two steps from one of its probes.
+proof fn has_a_patch_near(volume: Volume, room: Room, position: Vec3<F32>, place: Place) {
+  require volume.labels.say(volume.layout, place, room)
+  require every axis in 0..3 {
+    -8 <= volume.layout.quarters(position)[axis] - 4 * place[axis] < 8
+  }
+
+  claim volume.patch_at(room, position) is not none
+
+  (layout, labels, brick) = (volume.layout, volume.labels, volume.brick_at(position))
+  is_in_its_brick(layout, position)
+  prove bounds_of(layout, brick).reaches(place)
+  prove are_patches_of(layout, labels, brick, volume.bricks[brick])
+  unfold are_patches_of(layout, labels, brick, volume.bricks[brick])
+  prove any patch in volume.bricks[brick] { patch.room == room }
+}
+
+internal proof fn has_a_patch_within(
+  volume: Volume,
+  room: Room,
+  position: Vec3<F32>,
+  place: Place,
+) {
+  require volume.labels.say(volume.layout, place, room),
+    volume.layout.is_within(position, 1.9, place)
+  claim volume.patch_at(room, position) is not none
+
+  prove every axis in 0..3 {
+    -8 <= whole_quarters(volume.layout.steps(position)[axis]) - 4 * place[axis] < 8
+  } by {
+    is_within_eight_quarters(volume.layout.steps(position)[axis], place[axis])
+  }
+
+  has_a_patch_near(volume, room, position, place)
+}
+
+proof fn is_within_eight_quarters(steps: F32, step: Int) {
+  require 0 <= step < 65_535, (F64(steps) - F64(step)).abs() <= 1.9
+  claim -8 <= whole_quarters(steps) - 4 * step < 8
+
+  prove -3.0 <= steps <= 70_000.0 by { cases steps.is_finite() }
+
+  is_in_its_quarter(steps)
+}
