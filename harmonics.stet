@@ -3,6 +3,8 @@
 
 import vectors { Vec3, vec3 }
 
+part proofs/shading
+
 // Linear light, in any unit.
 pub data Rgb { r: F32, g: F32, b: F32 }
 
@@ -32,7 +34,10 @@ pub inline fn patterns_toward(normal: Vec3<F32>) -> Patterns {
   squared = normal.x * normal.x + normal.y * normal.y + normal.z * normal.z
   if not (F32.smallest_normal() <= squared <= F32.max_value()) { return [0.0; pattern_count] }
   scale = 1.0 / squared.sqrt()
-  (x, y, z) = (normal.x * scale, normal.y * scale, normal.z * scale)
+  patterns_at(normal.x * scale, normal.y * scale, normal.z * scale)
+}
+
+inline fn patterns_at(x: F32, y: F32, z: F32) -> Patterns {
   var patterns = [F32(0); pattern_count]
   for k in 0..pattern_count {
     left = left_x[k] * x + left_y[k] * y + left_z[k] * z
@@ -99,9 +104,32 @@ pub inline fn larger(a: F32, b: F32) -> F32 {
   if a > b { a } else { b }
 }
 
+// One color's light, from its average and its patterns.
+pub spec fn shade(average: F32, patterns: Patterns, toward: Patterns) -> F32 {
+  opaque
+
+  claim result >= 0.0
+
+  larger(average + sum_of_terms(k => patterns[k] * toward[k]), 0.0)
+}
+
+pub spec fn Harmonics.level(self, toward: Patterns, color: Int) -> F32 {
+  require 0 <= color < 3
+
+  shade(@average[color], @of_color(color), toward)
+}
+
+pub spec fn Harmonics.of_color(self, c: Int) -> Patterns {
+  require 0 <= c < 3
+
+  p = @patterns
+  [p[c], p[3 + c], p[6 + c], p[9 + c], p[12 + c], p[15 + c], p[18 + c], p[21 + c]]
+}
+
 // Returns the light in the direction that has these patterns.
 pub inline fn Harmonics.light(self, toward: Patterns) -> Rgb {
   claim result.r >= 0.0 and result.g >= 0.0 and result.b >= 0.0
+  claim identical(result, Rgb { r: @level(toward, 0), g: @level(toward, 1), b: @level(toward, 2) })
 
   var terms = [F32(0); 32], sum: Color = [0.0; 4]
   for slot in 0..slot_count {

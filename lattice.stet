@@ -83,7 +83,10 @@ pub spec fn is_close_to(gap: Int, along: F32) -> Bool {
 
 // Whether the lattice has all of a cell's corners.
 pub spec fn Lattice.has(self, cell: Cell) -> Bool {
-  every axis in 0..3 { cell.gaps[axis] <= max(@shape[axis] - 2, 0) }
+  every axis in 0..3 {
+    cell.gaps[axis] <= max(@shape[axis] - 2, 0)
+      and (@shape[axis] > 1 or identical(cell.along[axis], 0.0))
+  }
 }
 
 // Whether a position is in the lattice's brick, or past the edge of the grid there.
@@ -251,6 +254,13 @@ pub inline fn weight_in(gap: Gap, along: F32, side: Int) -> F32 {
 
 // Returns the near weight four times, and then the far one.
 pub inline fn Cell.near_and_far(self, axis: Int) -> [F32; 8] {
+  proved require 0 <= axis < 3
+  claim every k in 0..8 {
+    identical(result[k], weight_in(@gaps[axis], @along[axis], k / 4))
+  } by {
+    cases @gaps[axis], k
+  }
+
   var weights = [F32(0); 8]
   for k in 0..8 { weights[k] = (@along[axis] - ends[@gaps[axis]][k]).abs() }
   weights

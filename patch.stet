@@ -5,9 +5,14 @@
 
 import vectors { Vec3 }
 import ./bricks { Region, volume_of }
-import ./grid { Room }
-import ./harmonics { Color, Harmonics, Rgb, larger, never_negative, patterns_toward, slot_count }
-import ./lattice { Cell, Lattice, Strides }
+import ./grid { Room, max_light }
+import ./harmonics {
+  Color, Harmonics, Patterns, Rgb, faces_x, faces_y, faces_z, is_exactly_one, is_modest, larger,
+  never_negative, patterns_toward, shade, shade_is_finite, shades_alike, slot_count,
+}
+import ./lattice { Cell, Lattice, Strides, weights_are_fair }
+
+part proofs/blending
 
 const max_level = 65_535
 const max_pattern = 127
@@ -17,7 +22,10 @@ const max_pattern = 127
 // little.
 pub data Node { levels: [u16; 4] = [0; 4], patterns: [i8; slot_count] = [0; slot_count] }
 
-pub data Patch { room: Room, unit: F32, lattice: Lattice, nodes: List<Node> }
+// With a larger one, a lookup's sums could overflow.
+pub type Unit = F32 where 0.0 < it <= max_light
+
+pub data Patch { room: Room, unit: Unit, lattice: Lattice, nodes: List<Node> }
   where nodes.size == volume_of(lattice.shape)
 
 pub spec fn Patch.is_for(self, region: Region) -> Bool {
@@ -61,12 +69,28 @@ pub inline fn Node.round(light: Harmonics, unit: F32) -> Node {
 // The peak can come out a hair over the top level, since the unit was itself rounded.
 inline fn to_level(units: F32) -> u16 { u16(units.to_int_clamped(0, max_level)) }
 
+// The light on a surface in this cell, from all eight nodes and all the patterns. Every kind of
+// lookup is proved to give this, and it's what a bake holds to the limit.
+pub spec fn Patch.plain_light(self, cell: Cell, normal: Vec3<F32>) -> Rgb {
+  opaque
+
+  claim result.r >= 0.0 and result.g >= 0.0 and result.b >= 0.0
+
+  toward = patterns_toward(normal)
+  Rgb {
+    r: shade(@average(cell, 0), @patterns(cell, 0), toward),
+    g: shade(@average(cell, 1), @patterns(cell, 1), toward),
+    b: shade(@average(cell, 2), @patterns(cell, 2), toward),
+  }
+}
+
 // Returns the light on a surface in this cell. Floors, walls and furniture mostly face along an
 // axis, where all but two or three patterns are zero. Leaving those out changes no bit of the sum.
 pub inline fn Patch.light(self, cell: Cell, normal: Vec3<F32>) -> Rgb {
-  proved require @lattice.has(cell)
+  proved require @lattice.has(cell), cell.is_close()
   claim never panics
   claim result.r >= 0.0 and result.g >= 0.0 and result.b >= 0.0
+  claim identical(result, @plain_light(cell, normal))
 
   (x, y, z) = (normal.x.abs(), normal.y.abs(), normal.z.abs())
   var sum: Color = [0.0; 4]
@@ -75,27 +99,77 @@ pub inline fn Patch.light(self, cell: Cell, normal: Vec3<F32>) -> Rgb {
     for k in 0..4 {
       sum[k] = average[k] + ((patterns[k] * normal.y + patterns[k + 6] * -0.5) - patterns[k + 3])
     }
+
+    prove every k in 0..3 { @is_sum(sum[k], cell, normal, k) } by {
+      blend_is_modest(self, cell, k)
+      faces_y(
+        @average(cell, k),
+        @patterns(cell, k),
+        normal,
+        average[k],
+        patterns[k],
+        patterns[k + 6],
+        patterns[k + 3],
+      )
+      cases k
+    }
   } else if y + z <= 0.0 and 1.0 <= x <= 1.0 {
     Blend { average, patterns } = @blend_facing<16>(0, cell, first_slot: 0)
     for k in 0..4 {
       sum[k] = average[k] + ((patterns[k] * normal.x + patterns[k + 6]) + patterns[k + 9] * -0.5)
+    }
+
+    prove every k in 0..3 { @is_sum(sum[k], cell, normal, k) } by {
+      blend_is_modest(self, cell, k)
+      faces_x(
+        @average(cell, k),
+        @patterns(cell, k),
+        normal,
+        average[k],
+        patterns[k],
+        patterns[k + 6],
+        patterns[k + 9],
+      )
+      cases k
     }
   } else if x + y <= 0.0 and 1.0 <= z <= 1.0 {
     Blend { average, patterns } = @blend_facing<8>(2, cell, first_slot: 9)
     for k in 0..4 {
       sum[k] = average[k] + (patterns[k + 3] * normal.z + patterns[k])
     }
+
+    prove every k in 0..3 { @is_sum(sum[k], cell, normal, k) } by {
+      blend_is_modest(self, cell, k)
+      faces_z(
+        @average(cell, k),
+        @patterns(cell, k),
+        normal,
+        average[k],
+        patterns[k + 3],
+        patterns[k],
+      )
+      cases k
+    }
   } else {
     toward = patterns_toward(normal)
-    if @nodes is [only] { return only.harmonics(@unit).light(toward) }
+    if @nodes is [only] {
+      proof one_node_is_its_blend(self, cell, only.harmonics(@unit))
+      proof lights_plainly(self, cell, only.harmonics(@unit), normal)
+      return only.harmonics(@unit).light(toward)
+    }
+
+    proof lights_plainly(self, cell, @harmonics(cell), normal)
     return @harmonics(cell).light(toward)
   }
 
+  proof sums_are_plain(self, cell, normal, sum)
   never_negative(sum)
 }
 
 // Even light has just one node, as the inside of a wall usually does, and needs no blending.
 inline fn Node.harmonics(self, unit: F32) -> Harmonics {
+  claim @is_alone_in(result, unit)
+
   var blend = Blend<slot_count> {}
   for k in 0..4 { blend.average[k] = F32(@levels[k]) }
   for k in 0..slot_count { blend.patterns[k] = blend.average[3] * F32(@patterns[k]) }
@@ -104,11 +178,24 @@ inline fn Node.harmonics(self, unit: F32) -> Harmonics {
 }
 
 pub inline fn Patch.harmonics(self, cell: Cell) -> Harmonics {
+  proved require @lattice.has(cell)
+  claim never panics
+  claim every k in 0..4 { identical(result.average[k], @average(cell, k)) }
+  claim every slot in 0..slot_count { identical(result.patterns[slot], @pattern(cell, slot)) }
+
   blend_cube(@corners(cell), @lattice.strides, cell, @unit)
 }
 
 // Takes the nodes from a cell's first corner to its last.
 pub inline fn blend_cube(nodes: [Node], strides: Strides, cell: Cell, unit: F32) -> Harmonics {
+  claim every k in 0..4 {
+    identical(result.average[k], cube_sum(nodes, strides, cell, k) * unit)
+  }
+
+  claim every slot in 0..slot_count {
+    identical(result.patterns[slot], in_light_units(cube_sum(nodes, strides, cell, 4 + slot), unit))
+  }
+
   var blend = Blend<slot_count> {}
   blend.add_cube(nodes, strides, cell, first_slot: 0)
   blend.scale(unit)
@@ -118,22 +205,41 @@ pub inline fn blend_cube(nodes: [Node], strides: Strides, cell: Cell, unit: F32)
 // A surface that faces along an axis is often past the patch's last nodes on that axis, or level
 // with some. Then four of the eight have no weight.
 inline fn Patch.blend_facing<n>(self, axis: Int, cell: Cell, first_slot: Int) -> Blend<n> {
+  proved require @lattice.has(cell),
+    cell.is_close(),
+    0 <= axis < 3,
+    0 <= first_slot <= slot_count - n
+  claim never panics
+  claim every k in 0..4 { result.average[k] == @average(cell, k) }
+  claim every k in 0..n { result.patterns[k] == @pattern(cell, first_slot + k) }
+
   (along, across) = (if axis == 0 { 1 } else { 0 }, if axis == 2 { 1 } else { 2 })
   corners = @corners(cell)
   var blend = Blend<n> {}
   if cell.far(axis) <= 0.0 {
+    proof square_is_enough(corners, @lattice.strides, cell, axis, along, across, 0, corners)
     blend.add_square(corners, @lattice.strides, cell, along, across, first_slot)
   } else if cell.near(axis) <= 0.0 {
-    blend.add_square(
-      corners[@lattice.stride(axis)..],
-      @lattice.strides,
-      cell,
-      along,
-      across,
-      first_slot,
-    )
+    face = corners[@lattice.stride(axis)..]
+    proof square_is_enough(corners, @lattice.strides, cell, axis, along, across, 1, face)
+    blend.add_square(face, @lattice.strides, cell, along, across, first_slot)
   } else {
     blend.add_cube(corners, @lattice.strides, cell, first_slot)
+  }
+
+  proof sums_are_small(corners, @lattice.strides, cell)
+  prove every k in 0..4 { blend.average[k] * @unit == @average(cell, k) } by {
+    scales_alike(blend.average[k], cube_sum(corners, @lattice.strides, cell, k), @unit)
+  }
+
+  prove every k in 0..n {
+    in_light_units(blend.patterns[k], @unit) == @pattern(cell, first_slot + k)
+  } by {
+    scales_alike(
+      blend.patterns[k],
+      cube_sum(corners, @lattice.strides, cell, 4 + first_slot + k),
+      @unit,
+    )
   }
 
   blend.scale(@unit)
@@ -142,6 +248,11 @@ inline fn Patch.blend_facing<n>(self, axis: Int, cell: Cell, first_slot: Int) ->
 
 // Returns the nodes from a cell's first corner to its last.
 pub inline fn Patch.corners(self, cell: Cell) -> [Node] {
+  proved require @lattice.has(cell)
+  claim never panics
+  claim result == @nodes_around(cell)
+  claim result.size == @lattice.stride(0) + @lattice.stride(1) + @lattice.stride(2) + 1
+
   first = @lattice.first_node(cell)
   @nodes[first..first + @lattice.stride(0) + @lattice.stride(1) + @lattice.stride(2) + 1]
 }
@@ -157,6 +268,12 @@ inline fn Blend.add_cube<n>(
   cell: Cell,
   first_slot: Int,
 ) {
+  proved require 0 <= first_slot <= slot_count - n
+  claim every k in 0..4 { identical(@average[k], cube_sum(nodes, strides, cell, k)) }
+  claim every k in 0..n {
+    identical(@patterns[k], cube_sum(nodes, strides, cell, 4 + first_slot + k))
+  }
+
   (x, y) = (Int(strides[0]), Int(strides[1]))
   lower = times(cell.near_and_far(0), cell.near(1))
   upper = times(cell.near_and_far(0), cell.far(1))
@@ -176,6 +293,15 @@ inline fn Blend.add_square<n>(
   across: Int,
   first_slot: Int,
 ) {
+  proved require 0 <= first_slot <= slot_count - n, 0 <= along < 3, 0 <= across < 3
+  claim every k in 0..4 {
+    identical(@average[k], square_sum(nodes, strides, cell, along, across, k))
+  }
+
+  claim every k in 0..n {
+    identical(@patterns[k], square_sum(nodes, strides, cell, along, across, 4 + first_slot + k))
+  }
+
   (a, b, weights) = (Int(strides[along]), Int(strides[across]), cell.near_and_far(along))
   @add(nodes[0], nodes[a], times(weights, cell.near(across)), first_slot, is_first: true)
   @add(nodes[b], nodes[a + b], times(weights, cell.far(across)), first_slot)
@@ -196,6 +322,31 @@ inline fn Blend.add<n>(
   first_slot: Int,
   is_first: Bool = false,
 ) {
+  proved require 0 <= first_slot <= slot_count - n
+  proved require every k in 0..8 {
+    identical(weights[k], if k < 4 { weights[0] } else { weights[4] })
+  }
+
+  claim every k in 0..4 {
+    identical(
+      @average[k],
+      with_pair((old @average)[k], is_first, one.term(weights[0], k), other.term(weights[4], k)),
+    )
+  }
+
+  claim every k in 0..n {
+    part = 4 + first_slot + k
+    identical(
+      @patterns[k],
+      with_pair(
+        (old @patterns)[k],
+        is_first,
+        one.term(weights[0], part),
+        other.term(weights[4], part),
+      ),
+    )
+  }
+
   var levels = [u16(0); 8], weighted = [F32(0); 8]
   for k in 0..4 { levels[k] = one.levels[k] }
   for k in 0..4 { levels[k + 4] = other.levels[k] }
@@ -212,6 +363,11 @@ inline fn Blend.add<n>(
 }
 
 inline fn Blend.scale<n>(edit self, unit: F32) {
+  claim every k in 0..4 { identical(@average[k], (old @average)[k] * unit) }
+  claim every k in 0..n {
+    identical(@patterns[k], in_light_units((old @patterns)[k], unit))
+  }
+
   for k in 0..4 { @average[k] *= unit }
   for k in 0..n { @patterns[k] = in_light_units(@patterns[k], unit) }
 }

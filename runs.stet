@@ -93,6 +93,7 @@ const width = 8
 // Sets the light on the run's first surfaces.
 pub inline fn Run.light(self, patch: Patch, cell: Cell, facing: Facing, edit lights: [Rgb?]) {
   require lights.size <= lanes
+  proved require patch.lattice.has(cell), cell.is_close()
 
   claim every light in lights {
     light is some(lit) and lit.r >= 0.0 and lit.g >= 0.0 and lit.b >= 0.0

@@ -9,7 +9,7 @@ import ./harmonics { Rgb }
 import ./labels { Labels }
 import ./lattice { Cell, Lattice }
 import ./layout { Layout, Place, is_at_its_position, is_in_its_quarter, whole_quarters }
-import ./patch { Patch }
+import ./patch { Patch, light_is_finite }
 import ./runs { Facing, Run, Surface, lanes }
 import ./shortcuts { Shortcuts, is_in_brick, suggests_its_brick }
 
@@ -53,6 +53,17 @@ internal spec fn Volume.patch_at(self, room: Room, position: Vec3<F32>) -> Patch
   patches[try patches.find_where(patch => patch.room == room)]
 }
 
+// What every kind of lookup is proved to return.
+internal spec fn Volume.plain_light(
+  self,
+  room: Room,
+  position: Vec3<F32>,
+  normal: Vec3<F32>,
+) -> Rgb? {
+  patch = try @patch_at(room, position)
+  patch.plain_light(patch.lattice.cell_at(@layout, position), normal)
+}
+
 internal spec fn Volume.brick_at(self, position: Vec3<F32>) -> Int {
   Tiling.of(@layout).brick_at(@layout.quarters(position))
 }
@@ -87,6 +98,13 @@ internal fn Volume.of(
   Volume { layout, labels, patches, starts, tiling, shortcuts, bricks: kept }
 }
 
+spec fn is_sound(found: Rgb?) -> Bool {
+  light = found else return true
+  is_level(light.r) and is_level(light.g) and is_level(light.b)
+}
+
+spec fn is_level(level: F32) -> Bool { level >= 0.0 and level.is_finite() }
+
 // This rules out NaN too.
 spec fn is_never_negative(found: Rgb?) -> Bool {
   if found is some(light) { light.r >= 0.0 and light.g >= 0.0 and light.b >= 0.0 } else { true }
@@ -112,12 +130,13 @@ pub fn Volume.room_at(self, position: Vec3<F32>) -> Room { @nearest_room(positio
 // Farther out, the result may be none.
 pub simd fn Volume.light_in(self, room: Room, position: Vec3<F32>, normal: Vec3<F32>) -> Rgb? {
   claim never panics
-  claim is_never_negative(result)
-  claim (result is none) == (@patch_at(room, position) is none)
+  claim is_sound(result)
+  claim identical(result, @plain_light(room, position, normal))
 
   proof suggests_its_brick(@shortcuts, @layout, @patches, @starts, room, position)
   suggested = @shortcuts.suggest_along(room, @layout.steps(position))
   (patch, cell) = try @locate(room, position, suggested)
+  proof light_is_finite(patch, cell, normal)
   patch.light(cell, normal)
 }
 
@@ -125,11 +144,14 @@ pub simd fn Volume.light_in(self, room: Room, position: Vec3<F32>, normal: Vec3<
 // probes, so for a surface on or beside one, name its room with light_in.
 pub simd fn Volume.light_at(self, position: Vec3<F32>, normal: Vec3<F32>) -> Rgb {
   claim never panics
-  claim is_never_negative(result)
+  claim is_sound(result)
+  claim @plain_light(@room_at(position), position, normal) is some(light)
+    and identical(result, light)
 
   room = @nearest_room(position)
   proof has_a_patch_near(self, room, position, @layout.nearest_place(position))
   (patch, cell) = @locate_anywhere(room, position) else never
+  proof light_is_finite(patch, cell, normal)
   patch.light(cell, normal)
 }
 
