@@ -149,8 +149,17 @@ pub inline fn Lattice.cell_at(self, layout: Layout, position: Vec3<F32>) -> Cell
 
 // Returns a bit for each of the brick's quarters that's in this gap.
 pub inline fn Lattice.quarters_in(self, axis: Int, gap: Gap) -> u32 {
+  proved require 0 <= axis < 3
+  claim every quarter: u32 {
+    if (result >> (quarter % brick_quarters)) & 1 == 1 { @gap_at(axis, quarter) == gap }
+  }
+
   var bits: u32 = 0
   for quarter in 0..brick_quarters {
+    invariant every k in 0..brick_quarters {
+      if (bits >> k) & 1 == 1 { @gaps[axis][k] == gap }
+    }
+
     bits |= if @gaps[axis][quarter] == gap { u32(1) << quarter } else { 0 }
   }
 

@@ -7,10 +7,15 @@
 import vectors { Vec3 }
 import ./bricks { brick_quarters }
 import ./grid { Room }
-import ./harmonics { Rgb, larger }
+import ./harmonics { Rgb, faces_x, faces_y, faces_z, is_a_negated_sum, is_along, larger }
 import ./lattice { Cell, weight_in }
 import ./layout { Layout }
-import ./patch { Patch, in_light_units }
+import ./patch {
+  Node, Patch, blend_is_modest, corner_weight, cube_sum, cube_terms, in_light_units, in_order,
+  node_at, numbers_its_corners,
+}
+
+part proofs/lanes
 
 // A point to light, such as a vertex of a mesh.
 pub data Surface { room: Room, position: Vec3<F32>, normal: Vec3<F32> }
@@ -50,9 +55,38 @@ pub data Run { size: Int where 0 <= it <= lanes, along: [Row; 3] }
 pub inline fn Run.of(surfaces: [Surface], layout: Layout, patch: Patch, cell: Cell) -> Run {
   require surfaces.size == lanes
 
+  claim never panics
+
+  // Points are only lit together if they're in one room, one brick and one cell.
+  claim every lane in 0..result.size {
+    surfaces[lane].room == surfaces[0].room and surfaces[lane].normal == surfaces[0].normal
+  }
+
+  claim every lane in 0..result.size {
+    every axis in 0..3 {
+      is_in_lane(
+        layout,
+        patch,
+        cell,
+        axis,
+        part_of(surfaces[0].position, axis),
+        part_of(surfaces[lane].position, axis),
+        result.along[axis][lane],
+      )
+    }
+  }
+
   first = surfaces[0]
   var unlike = [u32(0); lanes], along = [[F32(0); lanes]; 3]
   for lane in 0..lanes {
+    invariant every done in 0..lane {
+      (unlike[done] != 0
+          or (surfaces[done].room == first.room and surfaces[done].normal == first.normal))
+        and identical(along[0][done], surfaces[done].position.x)
+        and identical(along[1][done], surfaces[done].position.y)
+        and identical(along[2][done], surfaces[done].position.z)
+    }
+
     Surface { room, position, normal } = surfaces[lane]
     (along[0][lane], along[1][lane], along[2][lane]) = (position.x, position.y, position.z)
     is_like = (room == first.room)
@@ -62,92 +96,112 @@ pub inline fn Run.of(surfaces: [Surface], layout: Layout, patch: Patch, cell: Ce
     unlike[lane] = if is_like { 0 } else { 1 }
   }
 
-  for axis in 0..3 {
-    var quarters = [u32(0); lanes]
-    for lane in 0..lanes {
-      steps = layout.steps_along(axis, along[axis][lane])
-      quarters[lane] = layout.quarter(axis, steps)
-      along[axis][lane] = patch.lattice.nodes_along(axis, steps)
+  x = nodes_along(layout, patch, cell, 0, along[0], edit unlike)
+  y = nodes_along(layout, patch, cell, 1, along[1], edit unlike)
+  z = nodes_along(layout, patch, cell, 2, along[2], edit unlike)
+  Run { size: leading_likes(unlike), along: [x, y, z] }
+}
+
+// Returns how many nodes each position is along an axis, and marks those that have left the cell.
+inline fn nodes_along(
+  layout: Layout,
+  patch: Patch,
+  cell: Cell,
+  axis: Int,
+  positions: Row,
+  edit unlike: [u32; lanes],
+) -> Row {
+  proved require 0 <= axis < 3
+  claim never panics
+  claim every lane in 0..lanes {
+    unlike[lane] != 0
+      or ((old unlike)[lane] == 0
+        and is_in_lane(layout, patch, cell, axis, positions[0], positions[lane], result[lane]))
+  }
+
+  var quarters = [u32(0); lanes], along = [F32(0); lanes]
+  for lane in 0..lanes {
+    invariant every done in 0..lane {
+      quarters[done] == layout.quarter(axis, layout.steps_along(axis, positions[done]))
+        and identical(
+          along[done],
+          patch.lattice.nodes_along(axis, layout.steps_along(axis, positions[done])),
+        )
     }
 
-    (brick, in_gap) =
-      (quarters[0] / brick_quarters, patch.lattice.quarters_in(axis, cell.gaps[axis]))
-    for lane in 0..lanes {
-      is_inside = (quarters[lane] / brick_quarters == brick)
-        & ((in_gap >> (quarters[lane] % brick_quarters)) & 1 == 1)
-      unlike[lane] |= if is_inside { 0 } else { 1 }
-    }
+    steps = layout.steps_along(axis, positions[lane])
+    quarters[lane] = layout.quarter(axis, steps)
+    along[lane] = patch.lattice.nodes_along(axis, steps)
   }
+
+  brick = quarters[0] / brick_quarters
+  in_gap = patch.lattice.quarters_in(axis, cell.gaps[axis])
+  for lane in 0..lanes {
+    invariant every k in lane..lanes { unlike[k] == (old unlike)[k] }
+    invariant every k in 0..lane {
+      unlike[k] != 0
+        or ((old unlike)[k] == 0
+          and quarters[k] / brick_quarters == brick
+          and patch.lattice.gap_at(axis, quarters[k]) == cell.gaps[axis])
+    }
+
+    is_inside = (quarters[lane] / brick_quarters == brick)
+      & ((in_gap >> (quarters[lane] % brick_quarters)) & 1 == 1)
+    unlike[lane] |= if is_inside { 0 } else { 1 }
+  }
+
+  along
+}
+
+inline fn leading_likes(unlike: [u32; lanes]) -> Int {
+  claim 0 <= result <= lanes and every lane in 0..result { unlike[lane] == 0 }
 
   var ends: u32 = 1 << lanes
   for lane in 0..lanes {
+    invariant (ends >> lanes) & 1 == 1
+    invariant every done in 0..lane { unlike[done] == 0 or (ends >> done) & 1 == 1 }
+
     ends |= if unlike[lane] != 0 { u32(1) << lane } else { 0 }
   }
 
-  Run { size: ends.trailing_zeros(), along }
+  ends.trailing_zeros()
 }
 
 // The sums for this many surfaces fit in the processor's registers.
 const width = 8
 
+// Each corner's weight in each lane.
+type Weights = [[F32; width]; 8]
+
+// The levels of a cell's eight nodes, and the first of their slots.
+data Cube { levels: [[F32; 4]; 8] = [[0.0; 4]; 8], slots: [[F32; 16]; 8] = [[0.0; 16]; 8] }
+
 // Sets the light on the run's first surfaces.
 pub inline fn Run.light(self, patch: Patch, cell: Cell, facing: Facing, edit lights: [Rgb?]) {
   require lights.size <= lanes
-  proved require patch.lattice.has(cell), cell.is_close()
 
-  claim every light in lights {
-    light is some(lit) and lit.r >= 0.0 and lit.g >= 0.0 and lit.b >= 0.0
+  proved require patch.lattice.has(cell)
+  claim never panics
+  claim every lane, light in lights {
+    identical(light, some(facing.light(patch, @cell(cell, lane))))
   }
 
-  corners = patch.corners(cell)
-  (x, y, z) = (patch.lattice.stride(0), patch.lattice.stride(1), patch.lattice.stride(2))
-  var levels = [[F32(0); 4]; 8], slots = [[F32(0); 16]; 8]
-  for corner in 0..8 {
-    node = corners[(corner & 1) * x + ((corner >> 1) & 1) * y + (corner >> 2) * z]
-    for k in 0..4 { levels[corner][k] = F32(node.levels[k]) }
-    for k in 0..16 { slots[corner][k] = F32(node.patterns[k]) }
-  }
-
+  cube = Cube.of(patch, cell)
   var sums = [[F32(0); lanes]; 3], start: Size = 0
   while start < lights.size and start + width <= lanes {
-    var weights = [[F32(0); width]; 8]
-    for corner in 0..8 {
-      for lane in 0..width {
-        weights[corner][lane] = @weight(cell, 0, start + lane, corner & 1)
-          * @weight(cell, 1, start + lane, (corner >> 1) & 1)
-          * @weight(cell, 2, start + lane, corner >> 2)
-      }
-    }
+    invariant start % width == 0 and start <= lanes
+    invariant every color in 0..3 { @has_sums(sums[color], start, patch, cell, facing, color) }
 
-    var averages = [[F32(0); width]; 3]
-    for color in 0..3 {
-      averages[color] = blended(weights, corner => levels[corner][color])
-    }
-
-    for corner in 0..8 {
-      for lane in 0..width { weights[corner][lane] *= levels[corner][3] }
-    }
-
-    for color in 0..3 {
-      var terms = [[F32(0); width]; 3]
-      for k in 0..3 {
-        pattern = blended(weights, corner => slots[corner][3 * facing.patterns[k] + color])
-        for lane in 0..width {
-          terms[k][lane] = in_light_units(pattern[lane], patch.unit) * facing.values[k]
-        }
-      }
-
-      for lane in 0..width {
-        sums[color][start + lane] =
-          averages[color][lane] * patch.unit + ((terms[0][lane] + terms[1][lane]) + terms[2][lane])
-      }
-    }
-
+    @add_sums(edit sums, start, cube, patch, cell, facing)
     start += width
   }
 
-  for lane, edit light in lights {
-    light = Rgb {
+  for lane in 0..lights.size {
+    invariant every done in 0..lane {
+      identical(lights[done], some(facing.light(patch, @cell(cell, done))))
+    }
+
+    lights[lane] = Rgb {
       r: larger(sums[0][lane], 0.0),
       g: larger(sums[1][lane], 0.0),
       b: larger(sums[2][lane], 0.0),
@@ -155,14 +209,201 @@ pub inline fn Run.light(self, patch: Patch, cell: Cell, facing: Facing, edit lig
   }
 }
 
+inline fn Cube.of(patch: Patch, cell: Cell) -> Cube {
+  proved require patch.lattice.has(cell)
+  claim never panics
+  claim every corner in 0..8 { result.holds(corner, corner_node(patch, cell, corner)) }
+
+  corners = patch.corners(cell)
+  (x, y, z) = (patch.lattice.stride(0), patch.lattice.stride(1), patch.lattice.stride(2))
+  var cube = Cube {}
+  for corner in 0..8 {
+    invariant every done in 0..corner { cube.holds(done, corner_node(patch, cell, done)) }
+
+    node = corners[corner % 2 * x + corner / 2 % 2 * y + corner / 4 * z]
+    var levels = [F32(0); 4], slots = [F32(0); 16]
+    for k in 0..4 { levels[k] = F32(node.levels[k]) }
+    for k in 0..16 { slots[k] = F32(node.patterns[k]) }
+    (cube.levels[corner], cube.slots[corner]) = (levels, slots)
+  }
+
+  cube
+}
+
+// Works out the sums in the next lanes.
+inline fn Run.add_sums(
+  self,
+  edit sums: [Row; 3],
+  start: Size,
+  cube: Cube,
+  patch: Patch,
+  cell: Cell,
+  facing: Facing,
+) {
+  proved require start + width <= lanes, patch.lattice.has(cell)
+  proved require every corner in 0..8 { cube.holds(corner, corner_node(patch, cell, corner)) }
+  proved require every color in 0..3 { @has_sums(sums[color], start, patch, cell, facing, color) }
+  claim never panics
+  claim every color in 0..3 {
+    @has_sums(sums[color], start + width, patch, cell, facing, color)
+  }
+
+  weights = @weights(cell, start)
+  var averages = [[F32(0); width]; 3]
+  for color in 0..3 {
+    invariant every done in 0..color {
+      identical(averages[done], blended(weights, cube.levels, done))
+    }
+
+    averages[color] = blended(weights, cube.levels, color)
+  }
+
+  strong = times_strongest(weights, cube)
+  for color in 0..3 {
+    invariant every other in 0..3 {
+      @has_sums(
+        sums[other],
+        if other < color { start + width } else { start },
+        patch,
+        cell,
+        facing,
+        other,
+      )
+    }
+
+    sum = facing.sums(averages[color], strong, cube, patch.unit, color)
+    prove every lane in start..start + width {
+      identical(sum[lane - start], facing.sum(patch, @cell(cell, lane), color))
+    } by {
+      lane_is_a_lookup(cube, weights, lane - start, patch, cell, @cell(cell, lane))
+    }
+
+    sums[color] = with_lanes(sums[color], start, sum)
+  }
+}
+
+inline fn with_lanes(row: Row, start: Size, part: [F32; width]) -> Row {
+  require start + width <= lanes
+
+  claim every lane in 0..start + width {
+    identical(result[lane], if lane < start { row[lane] } else { part[lane - start] })
+  }
+
+  var filled = row
+  for lane in 0..width { filled[start + lane] = part[lane] }
+  filled
+}
+
+inline fn Facing.sums(
+  self,
+  average: [F32; width],
+  strong: Weights,
+  cube: Cube,
+  unit: F32,
+  color: Int,
+) -> [F32; width] {
+  proved require 0 <= color < 3
+  claim never panics
+  claim every lane in 0..width {
+    identical(
+      result[lane],
+      @add(
+        average[lane] * unit,
+        in_light_units(lane_sum(strong, cube.slots, 3 * @patterns[0] + color, lane), unit),
+        in_light_units(lane_sum(strong, cube.slots, 3 * @patterns[1] + color, lane), unit),
+        in_light_units(lane_sum(strong, cube.slots, 3 * @patterns[2] + color, lane), unit),
+      ),
+    )
+  }
+
+  var terms = [[F32(0); width]; 3], sum = [F32(0); width]
+  for k in 0..3 {
+    pattern = blended(strong, cube.slots, 3 * @patterns[k] + color)
+    for lane in 0..width {
+      terms[k][lane] = in_light_units(pattern[lane], unit) * @values[k]
+    }
+  }
+
+  for lane in 0..width {
+    sum[lane] = average[lane] * unit + ((terms[0][lane] + terms[1][lane]) + terms[2][lane])
+  }
+
+  sum
+}
+
+inline fn Run.weights(self, cell: Cell, start: Size) -> Weights {
+  proved require start + width <= lanes
+  claim never panics
+  claim every corner in 0..8 {
+    every lane in 0..width {
+      identical(result[corner][lane], weight_of(@cell(cell, start + lane), corner))
+    }
+  }
+
+  var weights = [[F32(0); width]; 8]
+  for corner in 0..8 {
+    invariant every done in 0..corner {
+      every lane in 0..width {
+        identical(weights[done][lane], weight_of(@cell(cell, start + lane), done))
+      }
+    }
+
+    var row = [F32(0); width]
+    for lane in 0..width {
+      invariant every done in 0..lane {
+        identical(row[done], weight_of(@cell(cell, start + done), corner))
+      }
+
+      row[lane] = @weight(cell, 0, start + lane, corner % 2)
+        * @weight(cell, 1, start + lane, corner / 2 % 2)
+        * @weight(cell, 2, start + lane, corner / 4)
+    }
+
+    weights[corner] = row
+  }
+
+  weights
+}
+
 inline fn Run.weight(self, cell: Cell, axis: Int, lane: Int, side: Int) -> F32 {
   weight_in(cell.gaps[axis], @along[axis][lane], side)
 }
 
-inline fn blended(weights: [[F32; width]; 8], value_at: fn(Int) -> F32) -> [F32; width] {
+inline fn times_strongest(weights: Weights, cube: Cube) -> Weights {
+  claim every corner in 0..8 {
+    every lane in 0..width {
+      identical(result[corner][lane], weights[corner][lane] * cube.levels[corner][3])
+    }
+  }
+
+  var strong = weights
+  for corner in 0..8 {
+    invariant every done in 0..corner {
+      every lane in 0..width {
+        identical(strong[done][lane], weights[done][lane] * cube.levels[done][3])
+      }
+    }
+
+    var row = weights[corner]
+    for lane in 0..width { row[lane] *= cube.levels[corner][3] }
+    strong[corner] = row
+  }
+
+  strong
+}
+
+// Blends the corners' kth values.
+inline fn blended<n>(weights: Weights, values: [[F32; n]; 8], k: Int) -> [F32; width] {
+  proved require 0 <= k < n
+  claim every lane in 0..width { identical(result[lane], lane_sum(weights, values, k, lane)) }
+
   var sum = [F32(0); width]
   for corner in 0..8 {
-    value = value_at(corner)
+    invariant corner == 0 or every lane in 0..width {
+      identical(sum[lane], sum_of_first(lane_terms(weights, values, k, lane), corner))
+    }
+
+    value = values[corner][k]
     for lane in 0..width {
       term = weights[corner][lane] * value
       sum[lane] = if corner == 0 { term } else { sum[lane] + term }

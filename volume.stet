@@ -10,7 +10,7 @@ import ./labels { Labels }
 import ./lattice { Cell, Lattice }
 import ./layout { Layout, Place, is_at_its_position, is_in_its_quarter, whole_quarters }
 import ./patch { Patch, light_is_finite }
-import ./runs { Facing, Run, Surface, lanes }
+import ./runs { Facing, Run, Surface, is_in_lane, is_in_the_cell, is_lit_plainly, lanes, part_of }
 import ./shortcuts { Shortcuts, is_in_brick, suggests_its_brick }
 
 part proofs/lookups
@@ -105,11 +105,6 @@ spec fn is_sound(found: Rgb?) -> Bool {
 
 spec fn is_level(level: F32) -> Bool { level >= 0.0 and level.is_finite() }
 
-// This rules out NaN too.
-spec fn is_never_negative(found: Rgb?) -> Bool {
-  if found is some(light) { light.r >= 0.0 and light.g >= 0.0 and light.b >= 0.0 } else { true }
-}
-
 // Returns the label that this probe was added with.
 pub fn Volume.room_of(self, probe: Size) -> Room {
   require probe < @layout.probe_count()
@@ -162,11 +157,29 @@ const part_size = 128
 pub fn Volume.light_each(self, surfaces: [Surface], edit lights: [Rgb?]) {
   require lights.size == surfaces.size
 
-  claim every light in lights { is_never_negative(light) }
+  claim never panics
+  claim every i, at in surfaces {
+    identical(lights[i], @light_in(at.room, at.position, at.normal))
+  }
+
+  claim every i in 0..lights.size { is_sound(lights[i]) } by { lights_soundly(self, surfaces[i]) }
 
   lights.parallel_chunks(part_size, (start, edit part) => {
+    invariant @are_lit(surfaces, lights, min(start, lights.size))
+
     @light_part(surfaces[start..], edit part)
   })
+}
+
+spec fn Volume.light_on(self, at: Surface) -> Rgb? {
+  opaque
+  @plain_light(at.room, at.position, at.normal)
+}
+
+spec fn Volume.are_lit(self, surfaces: [Surface], lights: [Rgb?], count: Int) -> Bool {
+  count <= surfaces.size
+    and count <= lights.size
+    and every i in 0..count { identical(lights[i], @light_on(surfaces[i])) }
 }
 
 // Where no run starts, this many surfaces are looked up apart before another is tried.
@@ -179,10 +192,13 @@ const shortest_run = 6
 fn Volume.light_part(self, surfaces: [Surface], edit lights: [Rgb?]) {
   require lights.size <= surfaces.size
 
-  claim every light in lights { is_never_negative(light) }
+  claim never panics
+  claim @are_lit(surfaces, lights, lights.size)
 
   var done: Size = 0
   while done < lights.size {
+    invariant @are_lit(surfaces, lights, done)
+
     done += @light_runs(surfaces[done..], edit lights[done..])
     end = min(done + stage_size, lights.size)
     @light_apart(surfaces[done..end], edit lights[done..end])
@@ -192,11 +208,15 @@ fn Volume.light_part(self, surfaces: [Surface], edit lights: [Rgb?]) {
 
 // Lights one run after another while they're long enough, and returns how many surfaces it lit.
 simd fn Volume.light_runs(self, surfaces: [Surface], edit lights: [Rgb?]) -> Size {
+  claim never panics
   claim result <= lights.size
-  claim every light in lights[..result] { is_never_negative(light) }
+  claim @are_lit(surfaces, lights, result)
 
   var done: Size = 0, was_long = true
   while done < lights.size and done + lanes <= surfaces.size {
+    invariant @are_lit(surfaces, lights, done)
+    decreases 2 * (lights.size - done) + Int(was_long)
+
     first = surfaces[done]
     facing = Facing.of(first.normal) else break
     (patch, cell) = @locate_anywhere(first.room, first.position) else break
@@ -207,6 +227,13 @@ simd fn Volume.light_runs(self, surfaces: [Surface], edit lights: [Rgb?]) -> Siz
     if run.size < shortest_run and not was_long { break }
     was_long = run.size >= shortest_run
     end = min(done + run.size, lights.size)
+    prove every i in done..end {
+      identical(@light_on(surfaces[i]), some(facing.light(patch, run.cell(cell, i - done))))
+    } by {
+      prove identical(surfaces[i], surfaces[done..done + lanes][i - done])
+      shares_the_patch(self, first, surfaces[i], patch, run, i - done, facing)
+    }
+
     run.light(patch, cell, facing, edit lights[done..end])
     done = end
   }
@@ -219,12 +246,20 @@ simd fn Volume.light_runs(self, surfaces: [Surface], edit lights: [Rgb?]) -> Siz
 simd fn Volume.light_apart(self, surfaces: [Surface], edit lights: [Rgb?]) {
   require lights.size == surfaces.size, surfaces.size <= stage_size
 
-  claim every light in lights { is_never_negative(light) }
+  claim never panics
+  claim @are_lit(surfaces, lights, lights.size)
 
   var found: [(read Patch, Cell)?; stage_size] = [none; stage_size]
-  for i, surface in surfaces { found[i] = @locate_anywhere(surface.room, surface.position) }
   for i, surface in surfaces {
-    invariant every light in lights[..i] { is_never_negative(light) }
+    invariant every k in 0..i {
+      @is_located(surfaces[k].room, surfaces[k].position, found[k])
+    }
+
+    found[i] = @locate_anywhere(surface.room, surface.position)
+  }
+
+  for i, surface in surfaces {
+    invariant @are_lit(surfaces, lights, i)
 
     lights[i] = if found[i] is some((patch, cell)) {
       patch.light(cell, surface.normal)

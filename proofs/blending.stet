@@ -104,9 +104,9 @@ spec fn with_pair(sum: F32, is_first: Bool, one: F32, other: F32) -> F32 {
 
 pub spec fn Patch.nodes_around(self, cell: Cell) -> [Node] {
   opaque
-  if not @lattice.has(cell) { return [] }
-  first = @lattice.first_node(cell)
-  @nodes[first..first + @lattice.stride(0) + @lattice.stride(1) + @lattice.stride(2) + 1]
+  first = @lattice.first_node(Cell { gaps: cell.gaps })
+  end = first + @lattice.stride(0) + @lattice.stride(1) + @lattice.stride(2) + 1
+  if end <= @nodes.size { @nodes[first..end] } else { [] }
 }
 
 pub spec fn Patch.average(self, cell: Cell, color: Int) -> F32 {

@@ -171,3 +171,51 @@ proof fn is_within_eight_quarters(steps: F32, step: Int) {
 
   is_in_its_quarter(steps)
 }
+
+proof fn lights_soundly(volume: Volume, at: Surface) {
+  claim is_sound(volume.light_on(at))
+
+  is_for_its_region(volume, at.room, at.position)
+  if volume.patch_at(at.room, at.position) is some(patch) {
+    light_is_finite(patch, patch.lattice.cell_at(volume.layout, at.position), at.normal)
+  }
+}
+
+// A surface in a run has the first one's patch, and its lane gives its own light.
+proof fn shares_the_patch(
+  volume: Volume,
+  first: Surface,
+  at: Surface,
+  patch: Patch,
+  run: Run,
+  lane: Int,
+  facing: Facing,
+) {
+  spec cell = patch.lattice.cell_at(volume.layout, first.position)
+
+  require volume.patch_at(first.room, first.position) is some(own) and identical(own, patch)
+  require patch.lattice.is_on_quarters, identical(Facing.of(first.normal), some(facing))
+  require at.room == first.room, at.normal == first.normal, 0 <= lane < lanes
+  require every axis in 0..3 {
+    is_in_lane(
+      volume.layout,
+      patch,
+      cell,
+      axis,
+      part_of(first.position, axis),
+      part_of(at.position, axis),
+      run.along[axis][lane],
+    )
+  }
+
+  claim identical(volume.light_on(at), some(facing.light(patch, run.cell(cell, lane))))
+
+  is_in_the_cell(volume.layout, patch, cell, first.position, at.position, run, lane)
+  prove volume.brick_at(at.position) == volume.brick_at(first.position)
+  prove identical(
+    volume.patch_at(at.room, at.position),
+    volume.patch_at(first.room, first.position),
+  )
+  is_for_its_region(volume, at.room, at.position)
+  is_lit_plainly(patch, run.cell(cell, lane), first.normal, at.normal, facing)
+}

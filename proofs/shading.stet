@@ -268,7 +268,7 @@ proof fn adds_alike(n: F32, same: F32, other: F32) {
   claim n + other == same + other
 }
 
-proof fn is_a_negated_sum(n: F32, c: F32) { claim identical(n - c, n + c * -1.0) }
+pub proof fn is_a_negated_sum(n: F32, c: F32) { claim identical(n - c, n + c * -1.0) }
 
 proof fn sum_along_z(p: Patterns, toward: Patterns, z: F32, a: F32, b: F32) {
   require is_modest(0.0, p), z.abs() == 1.0, toward == [0.0, 0.0, 0.0, 1.0, z, 0.0, 0.0, 0.0]
