@@ -1,7 +1,7 @@
 // Turns a grid of probes into a volume.
 
 import parallel
-import ./bricks { Region, Tiling, bounds_of, is_near_a_probe, regions_in, splits }
+import ./bricks { Bounds, Region, Tiling, bounds_of, is_near_a_probe, regions_in, splits }
 import ./grid { Grid }
 import ./harmonics { Harmonics }
 import ./labels { Labels }
@@ -60,21 +60,25 @@ fn bake_brick(grid: Grid, labels: Labels, brick: Size, limit: Limit) -> List<Pat
     is_near_a_probe(region, grid.layout, labels, bounds_of(grid.layout, brick))
   }
 
-  regions.map(region => bake_region(grid, labels, region, limit))
+  regions.map(region => bake_region(grid, labels, bounds_of(grid.layout, brick), region, limit))
 }
 
 // Returns the patch with the fewest nodes that keeps the room's probes, and the surfaces beside
 // them, within the limit, or the one with a node for each probe if no coarser one does.
-fn bake_region(grid: Grid, labels: Labels, region: Region, limit: Limit) -> Patch {
+fn bake_region(grid: Grid, labels: Labels, brick: Bounds, region: Region, limit: Limit) -> Patch {
   proved require region.has_a_probe(grid.layout, labels)
   claim result.is_for(region)
   claim result.lattice.shape == region.shape
-    or first_miss(result, grid, checks_in(grid, region, region.sources(grid.layout, labels)), limit)
-      is none
+    or first_miss(
+      result,
+      grid,
+      checks_in(grid, brick, region, region.sources(grid.layout, labels)),
+      limit,
+    ) is none
 
   sources = region.sources(grid.layout, labels)
   detail = Detail.of(region.shape, fit_each(grid, sources.map(place => grid.layout.probe(place))))
-  checks = checks_in(grid, region, sources)
+  checks = checks_in(grid, brick, region, sources)
 
   // A check that one shape missed usually rules out the next too, before it has been made.
   var missed = List<Check>()
@@ -109,15 +113,18 @@ const checked_steps = 2
 // A patch is tested at the very coordinates that a lookup at each probe's position gets. At
 // another room's probe, it has to match the source. Otherwise a coarse patch could blend the light
 // on the two sides of a wardrobe, where the room has no probe to object.
-simd fn checks_in(grid: Grid, region: Region, sources: [Place]) -> List<Check> {
-  var checks = List<Check>(), n = 0
+// The step outside the region is tested too, since floats may put its last probes short of its
+// edge.
+simd fn checks_in(grid: Grid, brick: Bounds, region: Region, sources: [Place]) -> List<Check> {
+  Bounds { low, high } = region.reach_in(brick)
+  var checks = List<Check>()
   checks.reserve(sources.size)
-  for z in region.low[2]..region.low[2] + region.shape[2] {
-    for y in region.low[1]..region.low[1] + region.shape[1] {
-      for x in region.low[0]..region.low[0] + region.shape[0] {
-        source = sources[n]
-        n += 1
-        if steps_between(source, [x, y, z]) > checked_steps { continue }
+  for z in low[2]..high[2] + 1 {
+    for y in low[1]..high[1] + 1 {
+      for x in low[0]..high[0] + 1 {
+        source = sources[region.number([x, y, z])]
+        farthest = if region.has([x, y, z]) { checked_steps } else { 1 }
+        if steps_between(source, [x, y, z]) > farthest { continue }
         checks.push(Check {
           at: grid.layout.coordinates(grid.layout.position_of([x, y, z])),
           source: grid.layout.probe(source),

@@ -23,13 +23,13 @@ pub type Shape = [Side; 3]
 // only those, if the room ends just outside the brick.
 pub data Region { room: Room, low: Place, shape: Shape }
 
-pub spec fn Region.high(self, axis: Int) -> Int {
+pub inline fn Region.high(self, axis: Int) -> Int {
   require 0 <= axis < 3
 
   @low[axis] + @shape[axis] - 1
 }
 
-pub spec fn Region.has(self, place: Place) -> Bool {
+pub inline fn Region.has(self, place: Place) -> Bool {
   @low[0] <= place[0] <= @high(0)
     and @low[1] <= place[1] <= @high(1)
     and @low[2] <= place[2] <= @high(2)
@@ -393,6 +393,19 @@ pub fn Region.sources(self, layout: Layout, labels: Labels) -> List<Place> {
   }
 
   sources
+}
+
+// Returns the part of its brick that's in the region, or one step outside it.
+pub fn Region.reach_in(self, brick: Bounds) -> Bounds {
+  claim every place: Place { result.has(place) == (brick.has(place) and @reaches(place)) }
+
+  var reach = brick
+  for axis in 0..3 {
+    reach.low[axis] = max(@low[axis] - 1, brick.low[axis])
+    reach.high[axis] = min(@high(axis) + 1, brick.high[axis])
+  }
+
+  reach
 }
 
 fn Region.bounds(self) -> Bounds {

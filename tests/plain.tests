@@ -256,17 +256,32 @@ fn thinned(region: Region, shape: Place, exact: [Light]) -> List<Light> {
 
 fn apart(a: Place, b: Place) -> Place { three(k => (a[k] - b[k]).abs()) }
 
-fn Model.bake_region(self, readings: [Readings], region: Region, limit: Limit) -> Patch {
-  members = @around(region.low, three(k => region.low[k] + region.shape[k] - 1))
-    .filter(at => @rooms[@probe(at)] == region.room)
-  pairs = places(region.low, region.shape).map(at => {
+fn is_in_box(at: Place, low: Place, shape: Place) -> Bool {
+  [0, 1, 2].all(k => low[k] <= at[k] < low[k] + shape[k])
+}
+
+fn Model.bake_region(
+  self,
+  readings: [Readings],
+  brick: Place,
+  region: Region,
+  limit: Limit,
+) -> Patch {
+  around = @around(region.low, three(k => region.low[k] + region.shape[k] - 1))
+  members = around.filter(at => @rooms[@probe(at)] == region.room)
+  pairs = around.filter(at => is_in_box(at, three(k => 8 * brick[k]), [9; 3])).map(at => {
     if @rooms[@probe(at)] == region.room { return (at, at) }
     nearest = members.find_min_by(member => apart(member, at).sum(n => n * n))
     (at, members[nearest else panic("a region has a probe")])
   })
 
-  exact = pairs.map(((_, source)) => fit(readings[@probe(source)]))
-  checked = pairs.filter(((at, source)) => apart(at, source).all(n => n <= 2))
+  exact = pairs
+    .filter(((at, _)) => is_in_box(at, region.low, region.shape))
+    .map(((_, source)) => fit(readings[@probe(source)]))
+  checked = pairs.filter(((at, source)) => {
+    apart(at, source).all(n => n <= if is_in_box(at, region.low, region.shape) { 2 } else { 1 })
+  })
+
   shapes = places([1; 3], region.shape).filter(shape => {
     shape != region.shape
       and [0, 1, 2].all(k => shape[k] is 1 | 2 | 3 | 5 or shape[k] == region.shape[k])
@@ -302,8 +317,11 @@ pub fn Model.file(self, limit: Limit) -> List<u8> {
   }
 
   readings = @readings()
-  for region in places([0; 3], @bricks()).flat_map(brick => @regions(brick)) {
-    patch = @bake_region(readings, region, limit)
+  patches = places([0; 3], @bricks()).flat_map(brick => {
+    @regions(brick).map(region => @bake_region(readings, brick, region, limit))
+  })
+
+  for patch in patches {
     for side in patch.shape { out.push(u8(side)) }
     out.put_le32(patch.unit.bits())
     for node in patch.nodes {
