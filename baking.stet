@@ -1,16 +1,24 @@
 // Turns a grid of probes into a volume.
 
 import parallel
-import ./bricks { Bounds, Region, Tiling, bounds_of, is_near_a_probe, regions_in, splits }
-import ./grid { Grid }
-import ./harmonics { Harmonics }
+import vectors { Vec3 }
+import ./bricks {
+  Bounds, Region, Tiling, bounds_of, is_before, is_beside, is_near_a_probe, regions_in,
+  shares_the_edges_source, splits, volume_of,
+}
+import ./grid { Grid, Room }
+import ./harmonics { Harmonics, Readings, test_count, test_directions }
 import ./labels { Labels }
-import ./lattice { Lattice }
-import ./layout { Coordinates, Place, steps_between }
+import ./lattice { Cell, Lattice }
+import ./layout { Layout, Place, Quarters, steps_between }
 import ./limit { Limit }
-import ./patch { Node, Patch, blend_cube, unit_for }
+import ./patch { Node, Patch, blend_cube, lights_plainly, unit_for }
 import ./thinning { Detail, coarser_shapes }
-import ./volume { Volume, are_patches_of }
+import ./volume {
+  Volume, are_patches_of, has_a_patch_near, is_for_its_region, is_in_its_brick, is_in_its_own_brick,
+}
+
+part proofs/patches
 
 pub type CannotBake = bad_limit | missing_probes(Size)
 
@@ -28,6 +36,9 @@ pub fn bake(grid: Grid, limit: Limit) -> Volume fails CannotBake {
     every probe in 0..grid.layout.probe_count() { result.room_of(probe) == grid.rooms[probe] }
   }
 
+  claim succeeds == (limit.is_valid() and grid.rooms.size == grid.layout.probe_count())
+  claim if succeeds { is_baked_from(result, grid, limit) }
+
   if not limit.is_valid() { fail :bad_limit }
   layout = grid.layout
   if grid.rooms.size < layout.probe_count() {
@@ -42,7 +53,7 @@ pub fn bake(grid: Grid, limit: Limit) -> Volume fails CannotBake {
   Volume.of(layout, labels, bricks)
 }
 
-fn labels_of(grid: Grid) -> Labels {
+pub fn labels_of(grid: Grid) -> Labels {
   proved require grid.rooms.size == grid.layout.probe_count()
   claim result.fit(grid.layout)
   claim every probe, room in grid.rooms { result.say(grid.layout, grid.layout.place(probe), room) }
@@ -52,83 +63,194 @@ fn labels_of(grid: Grid) -> Labels {
 }
 
 fn bake_brick(grid: Grid, labels: Labels, brick: Size, limit: Limit) -> List<Patch> {
-  proved require labels.fit(grid.layout)
+  proved require labels.fit(grid.layout), grid.rooms.size == grid.layout.probe_count()
   claim are_patches_of(grid.layout, labels, brick, result)
-
-  regions = regions_in(grid.layout, labels, brick)
-  prove every region in regions { region.has_a_probe(grid.layout, labels) } by {
-    is_near_a_probe(region, grid.layout, labels, bounds_of(grid.layout, brick))
+  claim every patch in result {
+    is_baked(patch, grid, labels, bounds_of(grid.layout, brick), limit)
   }
 
-  regions.map(region => bake_region(grid, labels, bounds_of(grid.layout, brick), region, limit))
+  bounds = bounds_of(grid.layout, brick)
+  regions_in(grid.layout, labels, brick)
+    .map(region => bake_region(grid, labels, bounds, region, limit))
 }
 
-// Returns the patch with the fewest nodes that keeps the room's probes, and the surfaces beside
-// them, within the limit, or the one with a node for each probe if no coarser one does.
+// Thinning is given the readings of the region's own room, and not the grid, so it can't leak.
 fn bake_region(grid: Grid, labels: Labels, brick: Bounds, region: Region, limit: Limit) -> Patch {
-  proved require region.has_a_probe(grid.layout, labels)
+  proved require can_bake(grid, labels, brick, region)
   claim result.is_for(region)
-  claim result.lattice.shape == region.shape
-    or first_miss(
-      result,
-      grid,
-      checks_in(grid, brick, region, region.sources(grid.layout, labels)),
-      limit,
-    ) is none
+  claim every place: Place {
+    every source: Place {
+      if is_looked_up_in(brick, grid.layout, place)
+          and is_beside(grid.layout, labels, region.room, place, source) {
+        shows(result, grid.layout, place, grid.readings_of(grid.layout.probe(source)), limit)
+      }
+    }
+  } by {
+    shares_the_edges_source(region, grid.layout, labels, brick, place, source)
+  }
 
+  proof is_near_a_probe(region, grid.layout, labels, brick)
   sources = region.sources(grid.layout, labels)
-  detail = Detail.of(region.shape, fit_each(grid, sources.map(place => grid.layout.probe(place))))
-  checks = checks_in(grid, brick, region, sources)
+  thin(
+    grid.layout,
+    region,
+    readings_at(grid, sources),
+    checks_in(grid.layout, brick, region, sources),
+    limit,
+  )
+}
+
+fn readings_at(grid: Grid, places: [Place]) -> List<read Readings> {
+  proved require grid.rooms.size == grid.layout.probe_count()
+  proved require every place in places { grid.layout.has(place) }
+  claim result.size == places.size
+  claim every n, place in places {
+    identical(result[n], grid.readings_of(grid.layout.probe(place)))
+  }
+
+  var found = List<read Readings>()
+  found.reserve_exact(places.size)
+  for done, place in places {
+    invariant found.size == done
+    invariant every n in 0..done {
+      identical(found[n], grid.readings_of(grid.layout.probe(places[n])))
+    }
+
+    found.push(grid.readings_of(grid.layout.probe(place)))
+  }
+
+  found
+}
+
+// Takes the readings that stand at each place in a region. Returns the patch with the fewest nodes
+// that passes the checks, or the one with a node for each place if no coarser one does.
+fn thin(
+  layout: Layout,
+  region: Region,
+  originals: [read Readings],
+  checks: [Check],
+  limit: Limit,
+) -> Patch {
+  proved require originals.size == volume_of(region.shape)
+  proved require every check in checks { check.source < originals.size }
+  claim result.is_for(region)
+  claim if result.lattice.is_coarse {
+    every check in checks {
+      passes(result, layout, check, originals[check.source], limit)
+    }
+  } else {
+    every n, original in originals { is_kept_at(result, n, original) }
+  }
+
+  detail = Detail.of(region.shape, fit_each(originals))
 
   // A check that one shape missed usually rules out the next too, before it has been made.
   var missed = List<Check>()
   for shape in coarser_shapes(region.shape) {
     lattice = Lattice.new(region, shape)
-    if misses_again(detail, lattice, grid, edit missed, limit) { continue }
+    if misses_again(detail, lattice, layout, originals, edit missed, limit) { continue }
     patch = Patch.round(region.room, lattice, detail.nodes(shape))
-    miss = first_miss(patch, grid, checks, limit) else return patch
+    miss = first_miss(patch, layout, originals, checks, limit) else return patch
     missed.insert(0, miss)
   }
 
   Patch.round(region.room, Lattice.new(region, region.shape), detail.lights)
 }
 
-simd fn fit_each(grid: Grid, probes: [Size]) -> List<Harmonics> {
+simd fn fit_each(originals: [read Readings]) -> List<Harmonics> {
+  claim result.size == originals.size
+  claim every n, original in originals { identical(result[n], Harmonics.fit(original)) }
+
   var lights = List<Harmonics>()
-  lights.reserve_exact(probes.size)
-  for i, probe in probes {
-    if probes.get(i + 6) is some(later) { grid.prefetch(later) }
-    lights.push(Harmonics.fit(grid.readings_of(probe)))
+  lights.reserve_exact(originals.size)
+  for i, original in originals {
+    invariant lights.size == i
+    invariant every n in 0..i { identical(lights[n], Harmonics.fit(originals[n])) }
+
+    if originals.get(i + 6) is some(later) {
+      for color in 0..3 { later.prefetch(color) }
+    }
+
+    lights.push(Harmonics.fit(original))
   }
 
   lights
 }
 
-// A point, and the probe whose light a patch has to match there.
-data Check { at: Coordinates, source: Size }
+// A position, and which of the region's readings a patch has to match there. A probe on the brick's
+// face is checked even if a lookup there goes to the next brick, so its quarters are kept in this
+// one.
+data Check { position: Vec3<F32>, quarters: Quarters, source: Size }
+
+inline fn Check.at(layout: Layout, brick: Bounds, region: Region, place: Place) -> Check {
+  position = layout.position_of(place)
+  Check {
+    position,
+    quarters: brick.nearest_quarters(layout.quarters(position)),
+    source: region.number(place),
+  }
+}
+
+inline fn Check.cell(self, lattice: Lattice, layout: Layout) -> Cell {
+  claim lattice.has(result)
+  claim if lattice.is_on_quarters and @quarters == layout.quarters(@position) {
+    identical(result, lattice.cell_at(layout, @position))
+  }
+
+  lattice.cell_in(@quarters, layout.steps(@position))
+}
 
 // A surface can be a step and a quarter past its room's last probe, between the next two places.
 const checked_steps = 2
 
-// A patch is tested at the very coordinates that a lookup at each probe's position gets. At
-// another room's probe, it has to match the source. Otherwise a coarse patch could blend the light
-// on the two sides of a wardrobe, where the room has no probe to object.
-// The step outside the region is tested too, since floats may put its last probes short of its
-// edge.
-simd fn checks_in(grid: Grid, brick: Bounds, region: Region, sources: [Place]) -> List<Check> {
-  Bounds { low, high } = region.reach_in(brick)
+// A patch is tested just as it's looked up at each probe's position. At another room's probe, it
+// has to match the source. Otherwise a coarse patch could blend the light on the two sides of a
+// wardrobe, where the room has no probe to object. The step outside the region is tested too, since
+// floats may put its last probes short of its edge.
+simd fn checks_in(layout: Layout, brick: Bounds, region: Region, sources: [Place]) -> List<Check> {
+  proved require sources.size == volume_of(region.shape)
+  claim every check in result { check.source < sources.size }
+  claim every place: Place {
+    if brick.has(place) and region.reaches(place) {
+      is_checked(result, layout, brick, region, sources, place)
+    }
+  }
+
+  reach = region.reach_in(brick)
   var checks = List<Check>()
   checks.reserve(sources.size)
-  for z in low[2]..high[2] + 1 {
-    for y in low[1]..high[1] + 1 {
-      for x in low[0]..high[0] + 1 {
-        source = sources[region.number([x, y, z])]
-        farthest = if region.has([x, y, z]) { checked_steps } else { 1 }
-        if steps_between(source, [x, y, z]) > farthest { continue }
-        checks.push(Check {
-          at: grid.layout.coordinates(grid.layout.position_of([x, y, z])),
-          source: grid.layout.probe(source),
-        })
+  for z in reach.low[2]..reach.high[2] + 1 {
+    invariant every check in checks { check.source < sources.size }
+    invariant every place: Place {
+      if reach.has(place) and place[2] < z {
+        is_checked(checks, layout, brick, region, sources, place)
+      }
+    }
+
+    for y in reach.low[1]..reach.high[1] + 1 {
+      invariant every check in checks { check.source < sources.size }
+      invariant every place: Place {
+        if reach.has(place) and is_before(place, 0, y, z) {
+          is_checked(checks, layout, brick, region, sources, place)
+        }
+      }
+
+      for x in reach.low[0]..reach.high[0] + 1 {
+        invariant every check in checks { check.source < sources.size }
+        invariant every place: Place {
+          if reach.has(place) and is_before(place, x, y, z) {
+            is_checked(checks, layout, brick, region, sources, place)
+          }
+        }
+
+        spec before = checks
+        here: Place = [x, y, z]
+        farthest = if region.has(here) { checked_steps } else { 1 }
+        if steps_between(sources[region.number(here)], here) <= farthest {
+          checks.push(Check.at(layout, brick, region, here))
+        }
+
+        proof checks_one_more(before, checks, layout, brick, region, sources, here)
       }
     }
   }
@@ -136,10 +258,27 @@ simd fn checks_in(grid: Grid, brick: Bounds, region: Region, sources: [Place]) -
   checks
 }
 
-simd fn first_miss(patch: Patch, grid: Grid, checks: [Check], limit: Limit) -> Check? {
-  for check in checks {
-    baked = patch.harmonics(patch.lattice.cell(check.at))
-    if not limit.allows(baked, grid.readings_of(check.source)) { return check }
+simd fn first_miss(
+  patch: Patch,
+  layout: Layout,
+  originals: [read Readings],
+  checks: [Check],
+  limit: Limit,
+) -> Check? {
+  proved require patch.lattice.is_on_quarters
+  proved require every check in checks { check.source < originals.size }
+  claim if result is none {
+    every check in checks { passes(patch, layout, check, originals[check.source], limit) }
+  }
+
+  for done, check in checks {
+    invariant every n in 0..done {
+      passes(patch, layout, checks[n], originals[checks[n].source], limit)
+    }
+
+    cell = check.cell(patch.lattice, layout)
+    if not limit.allows(patch.harmonics(cell), originals[check.source]) { return check }
+    proof passes_as_a_lookup(patch, layout, check, originals[check.source], limit)
   }
 
   none
@@ -150,7 +289,8 @@ simd fn first_miss(patch: Patch, grid: Grid, checks: [Check], limit: Limit) -> C
 simd fn misses_again(
   detail: Detail,
   lattice: Lattice,
-  grid: Grid,
+  layout: Layout,
+  originals: [read Readings],
   edit missed: [Check],
   limit: Limit,
 ) -> Bool {
@@ -159,7 +299,7 @@ simd fn misses_again(
   unit = unit_for(detail.peak(shape))
   var corners = [Node {}; 8]
   for i in 0..missed.size {
-    cell = lattice.cell(missed[i].at)
+    cell = missed[i].cell(lattice, layout)
     for corner in 0..8 {
       (x, y, z) = (corner & 1, (corner >> 1) & 1, corner >> 2)
 
@@ -170,10 +310,7 @@ simd fn misses_again(
       corners[corner] = Node.round(light, unit)
     }
 
-    if not limit.allows(
-      blend_cube(corners, [1, 2, 4], cell, unit),
-      grid.readings_of(missed[i].source),
-    ) {
+    if not limit.allows(blend_cube(corners, [1, 2, 4], cell, unit), originals[missed[i].source]) {
       missed[..i + 1].rotate_right(1)
       return true
     }

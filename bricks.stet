@@ -133,6 +133,17 @@ pub fn bounds_of(layout: Layout, brick: Size) -> Bounds {
   bounds
 }
 
+// Returns the brick's quarters that are nearest to these.
+pub inline fn Bounds.nearest_quarters(self, quarters: Quarters) -> Quarters {
+  var nearest = quarters
+  for axis in 0..3 {
+    first = u32(4 * @low[axis])
+    nearest[axis] = quarters[axis].clamp(first, first + brick_quarters - 1)
+  }
+
+  nearest
+}
+
 // Where a room's probes are in and beside a brick, and how many there are.
 type Extent { room: Room, bounds: Bounds, probes: Size, places: ProofOnly<List<Place>> }
 

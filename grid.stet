@@ -49,16 +49,18 @@ pub type Grid {
   internal readonly rooms: List<Room> = [],
 
   // Probes inside walls and furniture see no light at all, and they share the first readings.
-  readings: List<Readings> = [[[0.0; test_count]; 3]],
+  readings: List<Readings> = [darkness],
   numbers: List<Size> = [],
 }
-  claim @rooms.size <= @layout.probe_count()
+  claim @rooms.size <= @layout.probe_count(), @numbers.size == @rooms.size
+  claim every number in @numbers { number < @readings.size }
+  claim @readings.size > 0 and identical(@readings[0], darkness)
+
+const darkness: Readings = [[0.0; test_count]; 3]
 
 internal inline fn Grid.readings_of(self, probe: Size) -> read Readings {
   @readings[@numbers[probe]]
 }
-
-internal inline fn Grid.prefetch(self, probe: Size) { @readings.prefetch(@numbers[probe]) }
 
 // Returns rays that are spread evenly over the sphere, along a Fibonacci spiral.
 pub fn even_rays(count: Size) -> List<Ray> {
@@ -108,6 +110,19 @@ fn incidence(ray: Ray, normal: Vec3<F32>) -> F64 {
 // that's refused leaves the grid as it was.
 pub fn Grid.add(edit self, room: Room, samples: [Rgb]) fails BadProbe {
   claim @rooms == if succeeds { old @rooms + [room] } else { old @rooms }
+
+  // A probe's readings come from its own samples, and no later probe changes them.
+  claim identical(@layout, old @layout) and identical(@shares, old @shares)
+  claim if succeeds {
+    identical(
+      @readings_of(old @rooms.size),
+      if brightness(samples) is :dark { darkness } else { diffuse(samples, @shares) },
+    )
+  }
+
+  claim every probe in 0..old @rooms.size {
+    identical(@readings_of(probe), (old self).readings_of(probe))
+  }
 
   if @rooms.size >= @layout.probe_count() { fail :grid_full }
   if samples.size != @shares.size { fail :sample_count }

@@ -45,6 +45,11 @@ pub fn Lattice.new(region: Region, shape: Shape) -> Lattice {
   claim never panics
   claim result.region == region and result.shape == shape
   claim result.is_coarse == (shape != region.shape)
+  claim if every axis in 0..3 {
+    shape[axis] is 1 | 2 | 3 | 5 or shape[axis] == region.shape[axis]
+  } {
+    result.is_on_quarters
+  }
 
   var lattice = Lattice { region: proof_only(region), shape, is_coarse: shape != region.shape }
   strides = [1, shape[0], shape[0] * shape[1]]
@@ -131,7 +136,7 @@ pub inline fn Lattice.nodes_along(self, axis: Int, at: F32) -> F32 {
   limited((at - @low[axis]) * @nodes_per_step[axis], @last_node[axis])
 }
 
-// Returns the cell that every lookup at this position gets, and that a bake checks.
+// Returns the cell that every lookup gets, at a position in the lattice's brick.
 pub inline fn Lattice.cell_at(self, layout: Layout, position: Vec3<F32>) -> Cell {
   claim never panics
   claim @has(result)

@@ -233,6 +233,11 @@ pub inline fn limited(value: F32, high: F32) -> F32 {
 internal inline fn Layout.nearest_place(self, position: Vec3<F32>) -> Place {
   claim never panics
   claim @has(result)
+  claim every axis in 0..3 {
+    result[axis]
+      == min((@steps(position)[axis] + 0.5).to_int_clamped(0, max_count - 1), @counts[axis] - 1)
+  }
+
   claim every axis in 0..3 { (@quarters(position)[axis] - 4 * result[axis]).abs() <= 3 } by {
     nearest_is_in_reach(@steps(position)[axis])
   }
@@ -268,4 +273,22 @@ pub proof fn is_at_its_position(layout: Layout, place: Place) {
   } by {
     cases axis
   }
+}
+
+pub proof fn is_its_own_nearest(layout: Layout, place: Place) {
+  require layout.has(place)
+  claim layout.nearest_place(layout.position_of(place)) == place
+
+  is_at_its_position(layout, place)
+  steps = layout.steps(layout.position_of(place))
+  rounds_to_its_step(steps[0], place[0])
+  rounds_to_its_step(steps[1], place[1])
+  rounds_to_its_step(steps[2], place[2])
+}
+
+proof fn rounds_to_its_step(steps: F32, step: Int) {
+  require 0 <= step < max_count, (F64(steps) - F64(step)).abs() <= 0.13
+  claim (steps + 0.5).to_int_clamped(0, max_count - 1) == step
+
+  prove -0.2 <= steps <= 70_000.0 by { cases steps.is_finite() }
 }

@@ -39,6 +39,7 @@ pub simd fn Patch.round(room: Room, lattice: Lattice, exact: [Harmonics]) -> Pat
   require exact.size == volume_of(lattice.shape)
 
   claim result.room == room and identical(result.lattice, lattice)
+  claim every n, light in exact { result.nodes[n] == Node.round(light, result.unit) }
 
   var peak = F32(0)
   for light in exact { peak = larger(peak, light.peak()) }

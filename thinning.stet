@@ -7,18 +7,22 @@ import ./harmonics { Harmonics, slot_count }
 // another. The shapes with the fewest nodes come first.
 pub fn coarser_shapes(full: Shape) -> List<Shape> {
   claim every shape in result {
-    shape[0] <= full[0] and shape[1] <= full[1] and shape[2] <= full[2]
+    is_side_of(shape[0], full[0])
+      and is_side_of(shape[1], full[1])
+      and is_side_of(shape[2], full[2])
+      and shape != full
   }
 
   var shapes = List<Shape>()
   (xs, ys) = (sides_up_to(full[0]), sides_up_to(full[1]))
   for z in sides_up_to(full[2]) {
     for y in ys {
-      for x in xs { shapes.push([x, y, z]) }
+      for x in xs {
+        if [x, y, z] != full { shapes.push([x, y, z]) }
+      }
     }
   }
 
-  shapes.pop()  // That's the full shape.
   shapes.sort_by(volume_of)
   shapes
 }
@@ -26,8 +30,12 @@ pub fn coarser_shapes(full: Shape) -> List<Shape> {
 // In a whole brick, these are one node in the middle, or one at every 8th, 4th or 2nd probe.
 const coarse_sides: List<Side> = [1, 2, 3, 5]
 
+spec fn is_side_of(side: Side, full: Side) -> Bool {
+  side == full or (side < full and side is 1 | 2 | 3 | 5)
+}
+
 fn sides_up_to(full: Side) -> List<Side> {
-  claim every side in result { side <= full }
+  claim every side in result { is_side_of(side, full) }
 
   coarse_sides.filter(side => side < full) + [full]
 }
@@ -56,6 +64,8 @@ pub type Detail { shape: Shape, pub readonly lights: List<Harmonics>, peaks: Lis
 
 pub simd fn Detail.of(shape: Shape, take lights: List<Harmonics>) -> Detail {
   require lights.size == volume_of(shape)
+
+  claim identical(result.lights, lights)
 
   peaks = lights.map(light => light.peak())
   Detail { shape, lights, peaks }

@@ -125,6 +125,7 @@ pub fn Volume.room_at(self, position: Vec3<F32>) -> Room { @nearest_room(positio
 // Farther out, the result may be none.
 pub simd fn Volume.light_in(self, room: Room, position: Vec3<F32>, normal: Vec3<F32>) -> Rgb? {
   claim never panics
+  claim terminates
   claim is_sound(result)
   claim identical(result, @plain_light(room, position, normal))
 
@@ -139,6 +140,7 @@ pub simd fn Volume.light_in(self, room: Room, position: Vec3<F32>, normal: Vec3<
 // probes, so for a surface on or beside one, name its room with light_in.
 pub simd fn Volume.light_at(self, position: Vec3<F32>, normal: Vec3<F32>) -> Rgb {
   claim never panics
+  claim terminates
   claim is_sound(result)
   claim @plain_light(@room_at(position), position, normal) is some(light)
     and identical(result, light)

@@ -52,6 +52,31 @@ internal proof fn is_in_its_brick(layout: Layout, position: Vec3<F32>) {
   splits(z, depth, 0)
 }
 
+// A lookup at a probe's position lands within a quarter of it, in a brick that it's in.
+internal proof fn is_in_its_own_brick(layout: Layout, place: Place) {
+  require layout.has(place)
+
+  spec quarters = layout.quarters(layout.position_of(place))
+  claim every axis in 0..3 { -1 <= quarters[axis] - 4 * place[axis] <= 0 }
+  claim bounds_of(layout, Tiling.of(layout).brick_at(quarters)).has(place)
+
+  position = layout.position_of(place)
+  is_at_its_position(layout, place)
+  is_in_its_brick(layout, position)
+  prove every axis in 0..3 { -1 <= quarters[axis] - 4 * place[axis] <= 0 } by {
+    is_within_a_quarter(layout.steps(position)[axis], place[axis])
+  }
+}
+
+proof fn is_within_a_quarter(steps: F32, step: Int) {
+  require 0 <= step < 65_535, (F64(steps) - F64(step)).abs() <= 0.13
+  claim -1 <= whole_quarters(steps) - 4 * step <= 0
+
+  prove -3.0 <= steps <= 70_000.0 by { cases steps.is_finite() }
+
+  is_in_its_quarter(steps)
+}
+
 proof fn has_a_patch(layout: Layout, labels: Labels, brick: Int, patches: [Patch]) {
   require are_patches_of(layout, labels, brick, patches)
   claim patches.size > 0
@@ -128,7 +153,7 @@ proof fn searches_its_brick(volume: Volume, room: Room, position: Vec3<F32>) {
 }
 
 // A room has a patch in every brick that's less than two steps from one of its probes.
-proof fn has_a_patch_near(volume: Volume, room: Room, position: Vec3<F32>, place: Place) {
+internal proof fn has_a_patch_near(volume: Volume, room: Room, position: Vec3<F32>, place: Place) {
   require volume.labels.say(volume.layout, place, room)
   require every axis in 0..3 {
     -8 <= volume.layout.quarters(position)[axis] - 4 * place[axis] < 8

@@ -13,7 +13,7 @@ spec fn Bounds.is_small(self, layout: Layout) -> Bool {
 // A scan of the box `around`, which has got as far as (x, y, z).
 spec data Scan { layout: Layout, labels: Labels, around: Bounds, x: Int, y: Int, z: Int }
 
-spec fn is_before(place: Place, x: Int, y: Int, z: Int) -> Bool {
+pub spec fn is_before(place: Place, x: Int, y: Int, z: Int) -> Bool {
   place[2] < z or (place[2] == z and (place[1] < y or (place[1] == y and place[0] < x)))
 }
 
@@ -198,7 +198,7 @@ proof fn ranks_are_in_order(bounds: Bounds, one: Place, other: Place) {
   )
 }
 
-proof fn rows_are_in_order(width: Int, x: Int, row: Int, later_x: Int, later_row: Int) {
+pub proof fn rows_are_in_order(width: Int, x: Int, row: Int, later_x: Int, later_row: Int) {
   require 0 <= x < width, 0 <= later_x
   claim if row < later_row { x + width * row < later_x + width * later_row }
   claim if row == later_row { width * row == width * later_row }

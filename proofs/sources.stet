@@ -173,3 +173,117 @@ proof fn finds_the_source(
     prove is_ahead(i, j, k, x, y, z)
   }
 }
+
+// The place in the region's box that's nearest to this one.
+pub spec fn Region.edge_by(self, place: Place) -> Place {
+  [
+    min(max(place[0], @low[0]), @high(0)),
+    min(max(place[1], @low[1]), @high(1)),
+    min(max(place[2], @low[2]), @high(2)),
+  ]
+}
+
+// A place beside a room's probe is in its region, or else is a step from the edge, and has the same
+// nearest probe as that.
+pub proof fn shares_the_edges_source(
+  region: Region,
+  layout: Layout,
+  labels: Labels,
+  brick: Bounds,
+  place: Place,
+  source: Place,
+) {
+  require region.is_right(layout, labels, brick),
+    brick.has(place),
+    is_beside(layout, labels, region.room, place, source)
+
+  spec edge = region.edge_by(place)
+  claim region.reaches(place) and is_beside(layout, labels, region.room, edge, source)
+  claim region.has(edge) and region.number(edge) == region.number(place)
+
+  prove every bounds: Bounds {
+    if region.is_around(bounds, layout, labels, brick) {
+      region.reaches(place) and is_beside(layout, labels, region.room, edge, source)
+    }
+  } by {
+    unfold region.is_around(bounds, layout, labels, brick)
+    prove bounds.has(source)
+    if region.is_cut_from(bounds.widened(layout), brick) {
+      prove region.has(place) and edge == place
+    } else {
+      is_straight_across(bounds, layout, labels, region.room, place, source)
+      prove region.reaches(place)
+      is_nearest_in_box(bounds, layout, labels, region.room, brick, edge, source)
+    }
+  }
+}
+
+spec fn Bounds.edge_by(self, place: Place) -> Place {
+  [
+    min(max(place[0], @low[0]), @high[0]),
+    min(max(place[1], @low[1]), @high[1]),
+    min(max(place[2], @low[2]), @high[2]),
+  ]
+}
+
+proof fn is_straight_across(
+  bounds: Bounds,
+  layout: Layout,
+  labels: Labels,
+  room: Room,
+  place: Place,
+  source: Place,
+) {
+  require bounds.is_full_of(layout, labels, room),
+    bounds.has(source),
+    is_beside(layout, labels, room, place, source)
+  claim source == bounds.edge_by(place)
+
+  edge = bounds.edge_by(place)
+  prove labels.say(layout, edge, room)
+  prove is_ahead(
+    source[0] - place[0],
+    source[1] - place[1],
+    source[2] - place[2],
+    edge[0] - place[0],
+    edge[1] - place[1],
+    edge[2] - place[2],
+  )
+}
+
+proof fn is_nearest_in_box(
+  bounds: Bounds,
+  layout: Layout,
+  labels: Labels,
+  room: Room,
+  brick: Bounds,
+  place: Place,
+  source: Place,
+) {
+  require every other: Place {
+    if brick.reaches(other) and labels.say(layout, other, room) { bounds.has(other) }
+  }
+
+  require brick.has(place), labels.say(layout, source, room)
+  require every axis in 0..3 {
+    source[axis] == bounds.edge_by(place)[axis] and -1 <= source[axis] - place[axis] <= 1
+  }
+
+  claim is_beside(layout, labels, room, place, source)
+
+  (x, y, z) = (source[0] - place[0], source[1] - place[1], source[2] - place[2])
+  prove every other: Place {
+    if labels.say(layout, other, room) {
+      is_ahead(x, y, z, other[0] - place[0], other[1] - place[1], other[2] - place[2])
+    }
+  } by {
+    if bounds.has(other) {
+      prove every axis in 0..3 {
+        other[axis] == source[axis]
+          or square(source[axis] - place[axis]) < square(other[axis] - place[axis])
+      } by {
+        cases axis
+      }
+    }
+  }
+}

@@ -1,0 +1,168 @@
+// What a baked patch has to do with the grid that it came from.
+
+part of baking
+
+// Whether the patch's light at a position is within the limit of a probe's readings.
+pub spec fn matches(
+  patch: Patch,
+  layout: Layout,
+  position: Vec3<F32>,
+  original: Readings,
+  limit: Limit,
+) -> Bool {
+  opaque
+  cell = patch.lattice.cell_at(layout, position)
+  not cell.is_close() or every facing in 0..test_count {
+    limit.holds(patch.plain_light(cell, test_directions[facing]), original, facing)
+  }
+}
+
+// Whether the patch's nth node is a probe's own harmonics, rounded.
+pub spec fn is_kept_at(patch: Patch, n: Int, original: Readings) -> Bool {
+  patch.nodes.get(n) == Node.round(Harmonics.fit(original), patch.unit)
+}
+
+// Whether the patch has a probe's light at this place.
+pub spec fn shows(
+  patch: Patch,
+  layout: Layout,
+  place: Place,
+  original: Readings,
+  limit: Limit,
+) -> Bool {
+  if patch.lattice.is_coarse {
+    matches(patch, layout, layout.position_of(place), original, limit)
+  } else {
+    is_kept_at(patch, patch.lattice.region.number(place), original)
+  }
+}
+
+spec fn is_looked_up_in(brick: Bounds, layout: Layout, place: Place) -> Bool {
+  quarters = layout.quarters(layout.position_of(place))
+  brick.has(place) and brick.nearest_quarters(quarters) == quarters
+}
+
+spec fn passes(
+  patch: Patch,
+  layout: Layout,
+  check: Check,
+  original: Readings,
+  limit: Limit,
+) -> Bool {
+  check.quarters != layout.quarters(check.position)
+    or matches(patch, layout, check.position, original, limit)
+}
+
+proof fn passes_as_a_lookup(
+  patch: Patch,
+  layout: Layout,
+  check: Check,
+  original: Readings,
+  limit: Limit,
+) {
+  spec cell = check.cell(patch.lattice, layout)
+
+  require patch.lattice.is_on_quarters, limit.allows(patch.harmonics(cell), original)
+
+  claim passes(patch, layout, check, original, limit)
+
+  if cell.is_close() {
+    prove every facing in 0..test_count {
+      limit.holds(patch.plain_light(cell, test_directions[facing]), original, facing)
+    } by {
+      lights_plainly(patch, cell, patch.harmonics(cell), test_directions[facing])
+    }
+  }
+}
+
+// Whether a place has its check, or is too far from its source to need one.
+spec fn is_checked(
+  checks: [Check],
+  layout: Layout,
+  brick: Bounds,
+  region: Region,
+  sources: [Place],
+  place: Place,
+) -> Bool {
+  opaque
+
+  require sources.size == volume_of(region.shape)
+
+  steps_between(sources[region.number(place)], place) > 1
+    or any check in checks { identical(check, Check.at(layout, brick, region, place)) }
+}
+
+proof fn checks_one_more(
+  before: [Check],
+  checks: [Check],
+  layout: Layout,
+  brick: Bounds,
+  region: Region,
+  sources: [Place],
+  here: Place,
+) {
+  require sources.size == volume_of(region.shape)
+  require identical(checks, before + [Check.at(layout, brick, region, here)])
+    or (identical(checks, before) and steps_between(sources[region.number(here)], here) > 1)
+  claim every place: Place {
+    if is_checked(before, layout, brick, region, sources, place)
+        or (place[0] == here[0] and place[1] == here[1] and place[2] == here[2]) {
+      is_checked(checks, layout, brick, region, sources, place)
+    }
+  } by {
+    if place[0] == here[0] and place[1] == here[1] and place[2] == here[2] { prove place == here }
+  }
+}
+
+spec fn can_bake(grid: Grid, labels: Labels, brick: Bounds, region: Region) -> Bool {
+  grid.rooms.size == grid.layout.probe_count()
+    and labels.fit(grid.layout)
+    and region.is_right(grid.layout, labels, brick)
+}
+
+spec fn is_baked(patch: Patch, grid: Grid, labels: Labels, brick: Bounds, limit: Limit) -> Bool {
+  opaque
+  region = patch.lattice.region
+  can_bake(grid, labels, brick, region)
+    and bake_region(grid, labels, brick, region, limit) returns _
+    and identical(patch, bake_region(grid, labels, brick, region, limit))
+}
+
+pub spec fn is_baked_from(volume: Volume, grid: Grid, limit: Limit) -> Bool {
+  grid.rooms.size == grid.layout.probe_count()
+    and identical(volume.layout, grid.layout)
+    and labels_of(grid) returns _
+    and volume.labels == labels_of(grid)
+    and every brick, patches in volume.bricks {
+      every patch in patches {
+        is_baked(patch, grid, volume.labels, bounds_of(grid.layout, brick), limit)
+      }
+    }
+}
+
+// At or beside a room's probe, the room's patch shows the light of the nearest.
+pub proof fn shows_the_nearest(
+  volume: Volume,
+  grid: Grid,
+  limit: Limit,
+  room: Room,
+  place: Place,
+  source: Place,
+) {
+  require is_baked_from(volume, grid, limit), grid.layout.has(place)
+  require is_beside(grid.layout, volume.labels, room, place, source)
+  claim volume.patch_at(room, grid.layout.position_of(place)) is some(patch)
+    and shows(patch, grid.layout, place, grid.readings_of(grid.layout.probe(source)), limit)
+
+  position = grid.layout.position_of(place)
+  brick = bounds_of(grid.layout, volume.brick_at(position))
+  is_in_its_own_brick(grid.layout, place)
+  is_in_its_brick(grid.layout, position)
+  prove is_looked_up_in(brick, grid.layout, place)
+  has_a_patch_near(volume, room, position, source)
+  is_for_its_region(volume, room, position)
+  if volume.patch_at(room, position) is some(patch) {
+    prove is_baked(patch, grid, volume.labels, brick, limit)
+    unfold is_baked(patch, grid, volume.labels, brick, limit)
+  }
+}

@@ -1,0 +1,80 @@
+// The rules of NOTES.md that are about more than one call. Those about one lookup are claims in
+// volume.stet, where `light_each` and `light_at` are proved to give what `light_in` does.
+
+import ./baked_light { bake, test_directions }
+import ./baking { is_baked_from, matches, shows_the_nearest }
+import ./bricks { is_beside, is_its_own_source, rows_are_in_order }
+import ./grid { Grid, Room }
+import ./layout { Layout, Place, is_its_own_nearest, steps_between }
+import ./limit { Limit }
+import ./nearest { is_ahead, square }
+import ./volume { Volume, is_for_its_region }
+
+part proofs/rules
+
+spec fn bakes(grid: Grid, limit: Limit, volume: Volume) -> Bool {
+  bake(grid, limit) returns _ and bake(grid, limit) returns baked and identical(baked, volume)
+}
+
+// Where a brick was made coarser, every original probe in it is still within the limit.
+pub proof fn thinning_keeps_the_limit(grid: Grid, limit: Limit, volume: Volume, probe: Size) {
+  require bakes(grid, limit, volume), probe < grid.rooms.size, volume.is_coarse(probe)
+  claim every facing in 0..26 {
+    volume.light_in(grid.rooms[probe], grid.layout.position(probe), test_directions[facing])
+        is some(light)
+      and limit.holds(light, grid.readings_of(probe), facing)
+  }
+
+  is_its_own_source(grid.layout, volume.labels, grid.rooms[probe], grid.layout.place(probe))
+  looks_up_within_limit(volume, grid, limit, grid.rooms[probe], probe, probe)
+}
+
+// Whether `source` is no more than a step from `probe` along each axis, and no probe of its room is
+// nearer, or as near with a lower number.
+spec fn is_nearest(grid: Grid, probe: Int, source: Int) -> Bool {
+  require 0 <= probe < grid.rooms.size, 0 <= source < grid.rooms.size
+
+  layout = grid.layout
+  least = squared_distance(layout.place(probe), layout.place(source))
+  steps_between(layout.place(probe), layout.place(source)) <= 1
+    and every other, room in grid.rooms {
+      squared = squared_distance(layout.place(probe), layout.place(other))
+      room != grid.rooms[source] or least < squared or (least == squared and source <= other)
+    }
+}
+
+spec fn squared_distance(from: Place, to: Place) -> Int {
+  square(to[0] - from[0]) + square(to[1] - from[1]) + square(to[2] - from[2])
+}
+
+// One step past a room's probes, a thinned patch is within the limit of the nearest of them.
+pub proof fn thinning_keeps_the_light_beside_a_wall(
+  grid: Grid,
+  limit: Limit,
+  volume: Volume,
+  probe: Size,
+  source: Size,
+) {
+  require bakes(grid, limit, volume), probe < grid.rooms.size, source < grid.rooms.size
+  require is_nearest(grid, probe, source)
+
+  spec (room, position) = (grid.rooms[source], grid.layout.position(probe))
+
+  require volume.patch_at(room, position) is some(patch) and patch.lattice.is_coarse
+
+  claim every facing in 0..26 {
+    volume.light_in(room, position, test_directions[facing]) is some(light)
+      and limit.holds(light, grid.readings_of(source), facing)
+  }
+
+  nearest_is_beside(volume, grid, limit, probe, source)
+  looks_up_within_limit(volume, grid, limit, room, probe, source)
+}
+
+// At a probe's position, `room_at`, and so `light_at`, finds that probe's room.
+pub proof fn a_probe_is_in_its_room(volume: Volume, probe: Size) {
+  require probe < volume.layout.probe_count()
+  claim volume.room_at(volume.layout.position(probe)) == volume.room_of(probe)
+
+  is_its_own_nearest(volume.layout, volume.layout.place(probe))
+}
