@@ -1,8 +1,9 @@
 // The rules of NOTES.md that are about more than one call. Those about one lookup are claims in
 // volume.stet, where `light_each` and `light_at` are proved to give what `light_in` does.
 
+import vectors { Vec3 }
 import ./baked_light { bake, test_directions }
-import ./baking { is_baked_from, matches, shows_the_nearest }
+import ./baking { has_the_same_patch, is_baked_from, matches, shows_the_nearest }
 import ./bricks { is_beside, is_its_own_source, rows_are_in_order }
 import ./grid { Grid, Room }
 import ./layout { Layout, Place, is_its_own_nearest, steps_between }
@@ -14,6 +15,31 @@ part proofs/rules
 
 spec fn bakes(grid: Grid, limit: Limit, volume: Volume) -> Bool {
   bake(grid, limit) returns _ and bake(grid, limit) returns baked and identical(baked, volume)
+}
+
+// Light never leaks through a wall: however the other rooms are relit, every lookup for this one
+// gives the same bits.
+pub proof fn light_never_leaks(
+  grid: Grid,
+  relit: Grid,
+  limit: Limit,
+  before: Volume,
+  after: Volume,
+  room: Room,
+) {
+  require bakes(grid, limit, before), bakes(relit, limit, after)
+  require identical(grid.layout, relit.layout), grid.rooms == relit.rooms
+  require every probe, label in grid.rooms {
+    if label == room { identical(grid.readings_of(probe), relit.readings_of(probe)) }
+  }
+
+  claim every position: Vec3<F32> {
+    every normal: Vec3<F32> {
+      identical(before.light_in(room, position, normal), after.light_in(room, position, normal))
+    }
+  } by {
+    has_the_same_patch(grid, relit, limit, before, after, room, position)
+  }
 }
 
 // Where a brick was made coarser, every original probe in it is still within the limit.

@@ -113,6 +113,25 @@ internal proof fn is_for_its_region(volume: Volume, room: Room, position: Vec3<F
   }
 }
 
+// Which region lights a position depends only on the labels.
+internal proof fn has_the_same_region(one: Volume, other: Volume, room: Room, position: Vec3<F32>) {
+  require identical(one.layout, other.layout), one.labels == other.labels
+  claim one.patch_at(room, position)?.lattice.region
+    == other.patch_at(room, position)?.lattice.region
+
+  brick = one.brick_at(position)
+  is_in_its_brick(one.layout, position)
+  (these, those) = (one.bricks[brick], other.bricks[brick])
+  prove are_patches_of(one.layout, one.labels, brick, these)
+    and are_patches_of(one.layout, one.labels, brick, those)
+  prove these.size == those.size and every i in 0..these.size {
+    these[i].room == those[i].room and these[i].lattice.region == those[i].lattice.region
+  }
+
+  unfold one.patch_at(room, position)
+  unfold other.patch_at(room, position)
+}
+
 // A brick has just one patch for a room, so any that's found there is the right one.
 proof fn searches_its_brick(volume: Volume, room: Room, position: Vec3<F32>) {
   spec brick = volume.brick_at(position)

@@ -166,3 +166,72 @@ pub proof fn shows_the_nearest(
     unfold is_baked(patch, grid, volume.labels, brick, limit)
   }
 }
+
+// Whether two grids are the same, apart from the light in other rooms than this one.
+pub spec fn agree_in(room: Room, grid: Grid, relit: Grid) -> Bool {
+  identical(grid.layout, relit.layout)
+    and grid.rooms == relit.rooms
+    and every probe, label in grid.rooms {
+      if label == room { identical(grid.readings_of(probe), relit.readings_of(probe)) }
+    }
+}
+
+proof fn bakes_alike(
+  grid: Grid,
+  relit: Grid,
+  labels: Labels,
+  brick: Bounds,
+  region: Region,
+  limit: Limit,
+) {
+  require agree_in(region.room, grid, relit), can_bake(grid, labels, brick, region)
+  require bake_region(grid, labels, brick, region, limit) returns _
+  require bake_region(relit, labels, brick, region, limit) returns _
+  require every probe, room in grid.rooms {
+    labels.say(grid.layout, grid.layout.place(probe), room)
+  }
+
+  claim identical(
+    bake_region(grid, labels, brick, region, limit),
+    bake_region(relit, labels, brick, region, limit),
+  )
+
+  is_near_a_probe(region, grid.layout, labels, brick)
+  sources = region.sources(grid.layout, labels)
+  prove every source in sources {
+    grid.rooms[grid.layout.probe(source)] == labels.at(grid.layout, source)
+  }
+
+  prove identical(readings_at(grid, sources), readings_at(relit, sources))
+  unfold bake_region
+}
+
+pub proof fn has_the_same_patch(
+  grid: Grid,
+  relit: Grid,
+  limit: Limit,
+  before: Volume,
+  after: Volume,
+  room: Room,
+  position: Vec3<F32>,
+) {
+  require agree_in(room, grid, relit),
+    is_baked_from(before, grid, limit),
+    is_baked_from(after, relit, limit)
+  claim identical(before.patch_at(room, position), after.patch_at(room, position))
+
+  prove before.labels == after.labels by { unfold labels_of }
+
+  has_the_same_region(before, after, room, position)
+  is_for_its_region(before, room, position)
+  is_for_its_region(after, room, position)
+  brick = bounds_of(grid.layout, before.brick_at(position))
+  if before.patch_at(room, position) is some(one)
+      and after.patch_at(room, position) is some(other) {
+    prove is_baked(one, grid, before.labels, brick, limit)
+      and is_baked(other, relit, before.labels, brick, limit)
+    unfold is_baked(one, grid, before.labels, brick, limit)
+    unfold is_baked(other, relit, before.labels, brick, limit)
+    bakes_alike(grid, relit, before.labels, brick, one.lattice.region, limit)
+  }
+}
