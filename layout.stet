@@ -2,6 +2,8 @@
 
 import vectors { Vec3, vec3 }
 
+part proofs/positions
+
 // A saved volume has 16 bits for each count.
 pub const max_count = 65_535
 
@@ -205,25 +207,6 @@ internal inline fn Layout.quarter(self, axis: Int, steps: F32) -> u32 {
 
 pub inline fn whole_quarters(steps: F32) -> Int { (4.0 * steps).to_int_clamped(0, 4 * max_count) }
 
-// The product is exact, but the prover allows for rounding it.
-pub proof fn is_in_its_quarter(steps: F32) {
-  spec quarter = whole_quarters(steps)
-  claim 0 <= quarter <= 4 * max_count
-  claim quarter == 0 or 4.0 * F64(steps) >= F64(quarter) - 0.04
-  claim quarter == 4 * max_count or not (4.0 * F64(steps) > F64(quarter) + 1.04)
-
-  cases steps >= 0.0, steps <= 70_000.0
-}
-
-proof fn nearest_is_in_reach(steps: F32) {
-  spec nearest = (steps + 0.5).to_int_clamped(0, max_count - 1)
-  claim 4 * nearest - 3 <= whole_quarters(steps)
-  claim nearest == max_count - 1 or whole_quarters(steps) <= 4 * nearest + 3
-
-  is_in_its_quarter(steps)
-  cases steps >= 0.0, steps <= 70_000.0
-}
-
 // Unlike clamp, this turns NaN into 0.
 pub inline fn limited(value: F32, high: F32) -> F32 {
   above = if value > 0.0 { value } else { 0.0 }
@@ -258,37 +241,13 @@ internal spec fn Layout.is_within(self, position: Vec3<F32>, steps: F64, place: 
   }
 }
 
-pub proof fn is_at_its_position(layout: Layout, place: Place) {
-  require layout.has(place)
-  claim layout.is_within(layout.position_of(place), 0.13, place)
-
-  prove every axis in 0..3 {
-    drift(layout.origin[axis], layout.spacing[axis], place[axis]).abs() <= max_drift
-  } by {
-    unfold is_steady(layout.origin[axis], layout.spacing[axis], layout.counts[axis])
+// The same for a step and a half, measured in the caller's units and not by the layout's own
+// floats. It leaves out layouts that are absurdly large or small.
+internal spec fn Layout.is_plainly_near(self, position: Vec3<F32>, place: Place) -> Bool {
+  (here, probe) = (padded(position), padded(@position_of(place)))
+  every axis in 0..3 {
+    1e-9 <= @spacing[axis] <= 1e9
+      and @origin[axis].abs() <= 1e15
+      and (F64(here[axis]) - F64(probe[axis])).abs() <= 1.5 * F64(@spacing[axis])
   }
-
-  prove every axis in 0..3 {
-    (layout.steps(layout.position_of(place))[axis] - F32(place[axis])).abs() <= max_drift
-  } by {
-    cases axis
-  }
-}
-
-pub proof fn is_its_own_nearest(layout: Layout, place: Place) {
-  require layout.has(place)
-  claim layout.nearest_place(layout.position_of(place)) == place
-
-  is_at_its_position(layout, place)
-  steps = layout.steps(layout.position_of(place))
-  rounds_to_its_step(steps[0], place[0])
-  rounds_to_its_step(steps[1], place[1])
-  rounds_to_its_step(steps[2], place[2])
-}
-
-proof fn rounds_to_its_step(steps: F32, step: Int) {
-  require 0 <= step < max_count, (F64(steps) - F64(step)).abs() <= 0.13
-  claim (steps + 0.5).to_int_clamped(0, max_count - 1) == step
-
-  prove -0.2 <= steps <= 70_000.0 by { cases steps.is_finite() }
 }

@@ -6,10 +6,10 @@ import ./baked_light { bake, test_directions }
 import ./baking { has_the_same_patch, is_baked_from, matches, shows_the_nearest }
 import ./bricks { is_beside, is_its_own_source, rows_are_in_order }
 import ./grid { Grid, Room }
-import ./layout { Layout, Place, is_its_own_nearest, steps_between }
+import ./layout { Layout, Place, is_its_own_nearest, is_near_in_steps, steps_between }
 import ./limit { Limit }
 import ./nearest { is_ahead, square }
-import ./volume { Volume, is_for_its_region }
+import ./volume { Volume, has_a_patch_within, is_for_its_region }
 
 part proofs/rules
 
@@ -53,6 +53,28 @@ pub proof fn thinning_keeps_the_limit(grid: Grid, limit: Limit, volume: Volume, 
 
   is_its_own_source(grid.layout, volume.labels, grid.rooms[probe], grid.layout.place(probe))
   looks_up_within_limit(volume, grid, limit, grid.rooms[probe], probe, probe)
+}
+
+// A room has light within a step and a quarter of each of its probes, with some to spare.
+pub proof fn there_is_light_near_a_probe(
+  volume: Volume,
+  probe: Size,
+  position: Vec3<F32>,
+  normal: Vec3<F32>,
+) {
+  spec layout = volume.layout
+
+  require probe < layout.probe_count()
+  require layout.is_plainly_near(position, layout.place(probe))
+    or layout.is_within(position, 1.9, layout.place(probe))
+
+  claim volume.light_in(volume.room_of(probe), position, normal) is not none
+
+  if layout.is_plainly_near(position, layout.place(probe)) {
+    is_near_in_steps(layout, position, layout.place(probe))
+  }
+
+  has_a_patch_within(volume, volume.room_of(probe), position, layout.place(probe))
 }
 
 // Whether `source` is no more than a step from `probe` along each axis, and no probe of its room is
