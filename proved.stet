@@ -2,7 +2,7 @@
 // volume.stet, where `light_each` and `light_at` are proved to give what `light_in` does.
 
 import vectors { Vec3 }
-import ./baked_light { bake, test_directions }
+import ./baked_light { bake, decode, encode, test_directions }
 import ./baking { has_the_same_patch, is_baked_from, matches, shows_the_nearest }
 import ./bricks { is_beside, is_its_own_source, rows_are_in_order }
 import ./grid { Grid, Room }
@@ -53,6 +53,33 @@ pub proof fn thinning_keeps_the_limit(grid: Grid, limit: Limit, volume: Volume, 
 
   is_its_own_source(grid.layout, volume.labels, grid.rooms[probe], grid.layout.place(probe))
   looks_up_within_limit(volume, grid, limit, grid.rooms[probe], probe, probe)
+}
+
+// A volume that's saved always loads, with the same layout, labels and patches.
+pub proof fn a_saved_volume_loads(volume: Volume, file: List<u8>) {
+  require encode(volume) returns _, file == encode(volume)
+  claim decode(file).is_same_as(volume)
+}
+
+// So it gives the same answers.
+pub proof fn a_loaded_volume_answers_alike(
+  volume: Volume,
+  loaded: Volume,
+  probe: Size,
+  room: Room,
+  position: Vec3<F32>,
+  normal: Vec3<F32>,
+) {
+  require loaded.is_same_as(volume), probe < volume.layout.probe_count()
+  claim loaded.room_of(probe) == volume.room_of(probe)
+    and loaded.room_at(position) == volume.room_at(position)
+  claim loaded.is_coarse(probe) == volume.is_coarse(probe)
+  claim identical(loaded.light_in(room, position, normal), volume.light_in(room, position, normal))
+
+  prove identical(loaded.patch_at(room, position), volume.patch_at(room, position))
+
+  (own, there) = (volume.room_of(probe), volume.layout.position(probe))
+  prove identical(loaded.patch_at(own, there), volume.patch_at(own, there))
 }
 
 // A room has light within a step and a quarter of each of its probes, with some to spare.

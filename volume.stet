@@ -46,6 +46,18 @@ internal spec fn are_patches_of(
   patches.size == regions.size and every i, patch in patches { patch.is_for(regions[i]) }
 }
 
+internal fn Volume.patches_in(self, brick: Size) -> [Patch] {
+  proved require brick < @bricks.size
+  claim identical(result, @bricks[brick])
+
+  @patches[@starts[brick]..@starts[brick + 1]]
+}
+
+// Lookups depend on nothing else.
+internal spec fn Volume.is_same_as(self, other: Volume) -> Bool {
+  identical(@layout, other.layout) and @labels == other.labels and identical(@bricks, other.bricks)
+}
+
 // The one patch that lights a room at a position.
 internal spec fn Volume.patch_at(self, room: Room, position: Vec3<F32>) -> Patch? {
   opaque
