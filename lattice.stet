@@ -2,7 +2,10 @@
 
 import vectors { Vec3 }
 import ./bricks { Region, Shape, brick_quarters, brick_steps, volume_of }
-import ./layout { Coordinates, Layout, Quarters, is_in_its_quarter, limited, whole_quarters }
+import ./harmonics { is_exactly_one, times_one }
+import ./layout {
+  Coordinates, Layout, Quarters, is_in_its_quarter, limited, max_count, whole_quarters,
+}
 
 part proofs/cells
 

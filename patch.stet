@@ -154,8 +154,7 @@ pub inline fn Patch.light(self, cell: Cell, normal: Vec3<F32>) -> Rgb {
   } else {
     toward = patterns_toward(normal)
     if @nodes is [only] {
-      proof one_node_is_its_blend(self, cell, only.harmonics(@unit))
-      proof lights_plainly(self, cell, only.harmonics(@unit), normal)
+      proof one_node_is_its_blend(self, cell, normal)
       return only.harmonics(@unit).light(toward)
     }
 
@@ -168,7 +167,7 @@ pub inline fn Patch.light(self, cell: Cell, normal: Vec3<F32>) -> Rgb {
 }
 
 // Even light has just one node, as the inside of a wall usually does, and needs no blending.
-inline fn Node.harmonics(self, unit: F32) -> Harmonics {
+pub inline fn Node.harmonics(self, unit: F32) -> Harmonics {
   claim @is_alone_in(result, unit)
 
   var blend = Blend<slot_count> {}

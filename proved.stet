@@ -6,9 +6,12 @@ import ./baked_light { bake, decode, encode, test_directions }
 import ./baking { has_the_same_patch, is_baked_from, matches, shows_the_nearest }
 import ./bricks { is_beside, is_its_own_source, rows_are_in_order }
 import ./grid { Grid, Room }
+import ./harmonics { Harmonics, patterns_toward }
+import ./lattice { Cell, Lattice, is_on_its_node }
 import ./layout { Layout, Place, is_its_own_nearest, is_near_in_steps, steps_between }
 import ./limit { Limit }
 import ./nearest { is_ahead, square }
+import ./patch { Node, Patch, a_node_lights_its_place }
 import ./volume { Volume, has_a_patch_within, is_for_its_region }
 
 part proofs/rules
@@ -144,6 +147,42 @@ pub proof fn thinning_keeps_the_light_beside_a_wall(
 
   nearest_is_beside(volume, grid, limit, probe, source)
   looks_up_within_limit(volume, grid, limit, room, probe, source)
+}
+
+// A patch with full detail gives that probe's own harmonics there, rounded and blended with no
+// other. That needs a position that floats put exactly on its step, as they do with a spacing of
+// 0.25.
+pub proof fn full_detail_keeps_the_light_beside_a_wall(
+  grid: Grid,
+  limit: Limit,
+  volume: Volume,
+  probe: Size,
+  source: Size,
+  normal: Vec3<F32>,
+) {
+  require bakes(grid, limit, volume), probe < grid.rooms.size, source < grid.rooms.size
+  require is_nearest(grid, probe, source)
+
+  spec (room, place, position) =
+    (grid.rooms[source], grid.layout.place(probe), grid.layout.position(probe))
+
+  require every axis in 0..3 { grid.layout.steps(position)[axis] == F32(place[axis]) }
+
+  spec own = Harmonics.fit(grid.readings_of(source))
+  claim volume.patch_at(room, position) is some(patch)
+    and (patch.lattice.is_coarse
+      or identical(
+        volume.light_in(room, position, normal),
+        some(Node.round(own, patch.unit).harmonics(patch.unit).light(patterns_toward(normal))),
+      ))
+
+  nearest_is_beside(volume, grid, limit, probe, source)
+  shows_the_nearest(volume, grid, limit, room, place, grid.layout.place(source))
+  is_for_its_region(volume, room, position)
+  prove grid.layout.probe(grid.layout.place(source)) == source
+  if volume.patch_at(room, position) is some(patch) and not patch.lattice.is_coarse {
+    reads_just_its_node(patch, grid.layout, position, place, Node.round(own, patch.unit), normal)
+  }
 }
 
 // At a probe's position, `room_at`, and so `light_at`, finds that probe's room.

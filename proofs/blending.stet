@@ -422,22 +422,30 @@ spec fn Node.is_alone_in(self, blend: Harmonics, unit: F32) -> Bool {
     }
 }
 
-proof fn first_corner_is_enough(nodes: [Node], strides: Strides, cell: Cell, part: Int) {
-  require every axis in 0..3 { cell.gaps[axis] == 0 and identical(cell.along[axis], 0.0) }
-  claim cube_sum(nodes, strides, cell, part) == node_at(nodes, 0).term(1.0, part)
+proof fn one_corner_is_enough(
+  nodes: [Node],
+  strides: Strides,
+  cell: Cell,
+  part: Int,
+  i: Int,
+  j: Int,
+  k: Int,
+) {
+  require cell.is_at(0, i), cell.is_at(1, j), cell.is_at(2, k)
 
-  terms = cube_terms(nodes, strides, cell, part)
-  prove every axis in 0..3 {
-    identical(cell.near(axis), 1.0) and identical(cell.far(axis), 0.0)
-  }
+  spec node = node_at(nodes, i * strides[0] + j * strides[1] + k * strides[2])
+  claim cube_sum(nodes, strides, cell, part) == node.term(1.0, part)
 
-  prove identical(cell.near(0), 1.0), identical(cell.near(1), 1.0), identical(cell.near(2), 1.0)
-  prove identical(cell.far(0), 0.0), identical(cell.far(1), 0.0), identical(cell.far(2), 0.0)
-  term_is_small(node_at(nodes, 0), 1.0, 1.0, part)
-  products_are_fair(cell.near(0), cell.near(1), cell.near(2))
-  is_exactly_one(corner_weight(cell, 0, 0, 0))
-  prove identical(terms[0], node_at(nodes, 0).term(1.0, part))
-  prove every n in 1..8 { terms[n] == 0.0 } by {
+  (terms, own) = (cube_terms(nodes, strides, cell, part), i + 2 * j + 4 * k)
+  term_is_small(node, 1.0, 1.0, part)
+  products_are_fair(cell.weight(0, i), cell.weight(1, j), cell.weight(2, k))
+  is_exactly_one(corner_weight(cell, i, j, k))
+  numbers_its_corners(nodes, strides, cell, part, own)
+  prove own % 2 == i and own / 2 % 2 == j and own / 4 == k
+  prove identical(terms[own], node.term(1.0, part))
+  prove every n in 0..8 {
+    if n != own { terms[n] == 0.0 }
+  } by {
     (x, y, z) = (n % 2, n / 2 % 2, n / 4)
     numbers_its_corners(nodes, strides, cell, part, n)
     products_are_fair(cell.weight(0, x), cell.weight(1, y), cell.weight(2, z))
@@ -449,33 +457,71 @@ proof fn first_corner_is_enough(nodes: [Node], strides: Strides, cell: Cell, par
     )
   }
 
-  is_just_the_first(terms)
+  is_just_one(terms, own)
 }
 
-proof fn is_just_the_first(terms: [F32; 8]) {
-  require terms[0].abs() <= 3.6e7, every n in 1..8 { terms[n] == 0.0 }
-  claim in_order(terms) == terms[0]
+proof fn is_just_one(terms: [F32; 8], own: Int) {
+  require 0 <= own < 8, terms[own].abs() <= 3.6e7, every n in 0..8 { n == own or terms[n] == 0.0 }
+  claim in_order(terms) == terms[own] by { cases own }
 }
 
-proof fn one_node_is_its_blend(patch: Patch, cell: Cell, blend: Harmonics) {
+// A point that's on a node gets that node's light.
+pub proof fn a_node_lights_its_place(
+  patch: Patch,
+  cell: Cell,
+  i: Int,
+  j: Int,
+  k: Int,
+  node: Node,
+  normal: Vec3<F32>,
+) {
+  spec strides = patch.lattice.strides
+
   require patch.lattice.has(cell),
     cell.is_close(),
-    patch.nodes.size == 1,
-    patch.nodes[0].is_alone_in(blend, patch.unit)
-  claim every k in 0..3 { blend.average[k] == patch.average(cell, k) }
-  claim every slot in 0..slot_count { blend.patterns[slot] == patch.pattern(cell, slot) }
+    cell.is_at(0, i),
+    cell.is_at(1, j),
+    cell.is_at(2, k)
+  require patch.nodes.get(
+    patch.lattice.first_node(cell) + i * strides[0] + j * strides[1] + k * strides[2]
+  ) == node
 
-  (nodes, strides, only) = (patch.nodes_around(cell), patch.lattice.strides, patch.nodes[0])
-  prove patch.lattice.shape[0] == 1 and patch.lattice.shape[1] == 1 and patch.lattice.shape[2] == 1
-  prove node_at(nodes, 0) == only
+  spec blend = node.harmonics(patch.unit)
+  claim identical(blend.light(patterns_toward(normal)), patch.plain_light(cell, normal))
+
+  nodes = patch.nodes_around(cell)
+  prove node_at(nodes, i * strides[0] + j * strides[1] + k * strides[2]) == node by {
+    cases i, j, k
+  }
+
   sums_are_small(nodes, strides, cell)
-  prove every k in 0..3 { blend.average[k] == patch.average(cell, k) } by {
-    first_corner_is_enough(nodes, strides, cell, k)
-    scales_alike(only.term(1.0, k), cube_sum(nodes, strides, cell, k), patch.unit)
+  prove every color in 0..3 { blend.average[color] == patch.average(cell, color) } by {
+    one_corner_is_enough(nodes, strides, cell, color, i, j, k)
+    scales_alike(node.term(1.0, color), cube_sum(nodes, strides, cell, color), patch.unit)
   }
 
   prove every slot in 0..slot_count { blend.patterns[slot] == patch.pattern(cell, slot) } by {
-    first_corner_is_enough(nodes, strides, cell, 4 + slot)
-    scales_alike(only.term(1.0, 4 + slot), cube_sum(nodes, strides, cell, 4 + slot), patch.unit)
+    one_corner_is_enough(nodes, strides, cell, 4 + slot, i, j, k)
+    scales_alike(node.term(1.0, 4 + slot), cube_sum(nodes, strides, cell, 4 + slot), patch.unit)
   }
+
+  lights_plainly(patch, cell, blend, normal)
+}
+
+proof fn one_node_is_its_blend(patch: Patch, cell: Cell, normal: Vec3<F32>) {
+  require patch.lattice.has(cell), cell.is_close(), patch.nodes.size == 1
+  claim identical(
+    patch.nodes[0].harmonics(patch.unit).light(patterns_toward(normal)),
+    patch.plain_light(cell, normal),
+  )
+
+  prove patch.lattice.shape[0] == 1 and patch.lattice.shape[1] == 1 and patch.lattice.shape[2] == 1
+  prove every axis in 0..3 { cell.gaps[axis] == 0 and identical(cell.along[axis], 0.0) }
+  prove every axis in 0..3 {
+    identical(cell.near(axis), 1.0) and identical(cell.far(axis), 0.0)
+  }
+
+  prove cell.is_at(0, 0), cell.is_at(1, 0), cell.is_at(2, 0)
+
+  a_node_lights_its_place(patch, cell, 0, 0, 0, patch.nodes[0], normal)
 }

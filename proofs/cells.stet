@@ -190,3 +190,80 @@ pub proof fn weights_are_fair(gap: Gap, along: F32) {
   prove -1.0 <= along <= 10.0 by { cases along.is_finite() }
   cases gap
 }
+
+// Floats subtract whole steps exactly. The prover can't see that, so the build tries every case.
+type WholeSteps { count: Int }
+  where count == max_count and every low in 0..count {
+    every past in 0..brick_steps + 1 { F32(low + past) - F32(low) == F32(past) }
+  }
+
+const whole_steps = WholeSteps { count: max_count }
+
+proof fn counts_whole_steps(at: F32, step: Int, low: Int, steps: Int) {
+  require 0 <= low < max_count, 0 <= step < max_count, 1 <= steps <= brick_steps, at == F32(step)
+  claim limited(at - F32(low), F32(steps)) == F32(min(max(step - low, 0), steps))
+
+  prove at - F32(low) == F32(step) - F32(low)
+
+  keeps_the_order(step, low, steps)
+  if 0 <= step - low <= steps { subtracts_exactly(whole_steps, low, step - low) }
+}
+
+proof fn subtracts_exactly(_tried: WholeSteps, low: Int, past: Int) {
+  require 0 <= low < max_count, 0 <= past <= brick_steps
+  claim F32(low + past) - F32(low) == F32(past)
+}
+
+proof fn keeps_the_order(step: Int, low: Int, steps: Int) {
+  require 0 <= low < max_count, 0 <= step < max_count, 1 <= steps <= brick_steps
+  claim if step < low { F32(step) - F32(low) < 0.0 }
+  claim if step > low + steps { F32(step) - F32(low) > F32(steps) }
+}
+
+proof fn is_an_end_of_its_gap(gap: Gap, along: F32, node: Int) {
+  require 0 <= node <= brick_steps, along == F32(node), is_close_to(gap, along)
+  claim 0 <= node - gap <= 1
+  claim weight_in(gap, along, node - gap) == 1.0 and weight_in(gap, along, 1 - (node - gap)) == 0.0
+
+  unfold is_close_to(gap, along)
+  prove 0 <= node - gap <= 1 by { cases gap, node }
+  cases gap, node
+}
+
+// Whether one side of an axis has all of a cell's weight.
+pub spec fn Cell.is_at(self, axis: Int, side: Int) -> Bool {
+  require 0 <= axis < 3
+
+  0 <= side <= 1 and @weight(axis, side) == 1.0 and @weight(axis, 1 - side) == 0.0
+}
+
+// At full detail, a position that's exactly on a step is on the nearest node.
+pub proof fn is_on_its_node(
+  lattice: Lattice,
+  layout: Layout,
+  position: Vec3<F32>,
+  axis: Int,
+  step: Int,
+) {
+  require lattice.shape == lattice.region.shape,
+    lattice.is_on_quarters,
+    lattice.covers(layout, position)
+  require 0 <= axis < 3, 0 <= step < max_count, layout.steps(position)[axis] == F32(step)
+
+  spec cell = lattice.cell_at(layout, position)
+  spec (low, steps) = (lattice.region.low[axis], lattice.shape[axis] - 1)
+  spec node = min(max(step - low, 0), steps)
+  claim cell.is_at(axis, node - cell.gaps[axis])
+
+  at = layout.steps(position)[axis]
+  prove identical(cell.along[axis], lattice.nodes_along(axis, at))
+  if steps > 0 {
+    prove F32(steps) / F32(steps) == 1.0 by { cases steps }
+    is_exactly_one(lattice.nodes_per_step[axis])
+    times_one(at - F32(low), lattice.nodes_per_step[axis])
+    counts_whole_steps(at, step, low, steps)
+  }
+
+  prove is_close_to(cell.gaps[axis], cell.along[axis]) by { cases axis }
+  is_an_end_of_its_gap(cell.gaps[axis], cell.along[axis], node)
+}

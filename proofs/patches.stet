@@ -33,7 +33,9 @@ pub spec fn shows(
   if patch.lattice.is_coarse {
     matches(patch, layout, layout.position_of(place), original, limit)
   } else {
-    is_kept_at(patch, patch.lattice.region.number(place), original)
+    patch.lattice.shape == patch.lattice.region.shape
+      and patch.lattice.is_on_quarters
+      and is_kept_at(patch, patch.lattice.region.number(place), original)
   }
 }
 

@@ -142,7 +142,7 @@ proof fn needs_no_scaling(normal: Vec3<F32>) {
   times_one(normal.z, scale)
 }
 
-proof fn times_one(n: F32, one: F32) {
+pub proof fn times_one(n: F32, one: F32) {
   require identical(one, 1.0)
   claim identical(n * one, n)
 
