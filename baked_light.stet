@@ -51,4 +51,8 @@ pub fn audit(probes: Grid, baked: Volume, allowed: Limit) -> Audit {
 // Returns a volume's bytes, which are the same on every machine.
 pub fn encode(baked: Volume) -> List<u8> { saving.encode(baked) }
 
-pub fn decode(bytes: [u8]) -> Volume fails BadVolume { saving.decode(bytes) }
+pub fn decode(bytes: [u8]) -> Volume fails BadVolume {
+  claim never panics
+
+  saving.decode(bytes)
+}

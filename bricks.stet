@@ -172,7 +172,8 @@ pub fn regions_in(layout: Layout, labels: Labels, brick: Size) -> List<Region> {
   around = inside.widened(layout)
   extents = extents_in(layout, labels, around)
   prove every extent in extents {
-    extent.region(layout, inside).is_right(layout, labels, inside)
+    extent.bounds.is_small(layout)
+      and extent.region(layout, inside).is_right(layout, labels, inside)
   } by {
     region_is_right(extent, layout, labels, inside)
   }

@@ -110,6 +110,11 @@ fn incidence(ray: Ray, normal: Vec3<F32>) -> F64 {
 // that's refused leaves the grid as it was.
 pub fn Grid.add(edit self, room: Room, samples: [Rgb]) fails BadProbe {
   claim @rooms == if succeeds { old @rooms + [room] } else { old @rooms }
+  claim if fails {
+    @rooms.size == @layout.probe_count()
+      or samples.size != @shares.size
+      or samples.any(sample => not is_light(sample))
+  }
 
   // A probe's readings come from its own samples, and no later probe changes them.
   claim identical(@layout, old @layout) and identical(@shares, old @shares)
@@ -148,6 +153,8 @@ type Brightness = bad(Size) | dark | lit
 
 // Takes 16 samples at a time as 48 numbers, so that vectors needn't sort them into colors.
 simd fn brightness(samples: [Rgb]) -> Brightness {
+  claim if result is :bad(index) { index < samples.size and not is_light(samples[index]) }
+
   var bad = [u32(0); 16], lit = [u32(0); 16], at: Size = 0
   while at + 16 <= samples.size {
     part = samples[at..at + 16]

@@ -110,6 +110,7 @@ internal fn Volume.of(
   Volume { layout, labels, patches, starts, tiling, shortcuts, bricks: kept }
 }
 
+// This rules out NaN too.
 spec fn is_sound(found: Rgb?) -> Bool {
   light = found else return true
   is_level(light.r) and is_level(light.g) and is_level(light.b)
@@ -121,6 +122,7 @@ spec fn is_level(level: F32) -> Bool { level >= 0.0 and level.is_finite() }
 pub fn Volume.room_of(self, probe: Size) -> Room {
   require probe < @layout.probe_count()
 
+  claim never panics
   claim every room: Room {
     @labels.say(@layout, @layout.place(probe), room) == (room == result)
   }
@@ -129,7 +131,11 @@ pub fn Volume.room_of(self, probe: Size) -> Room {
 }
 
 // Returns the room of the probe that's nearest to a position.
-pub fn Volume.room_at(self, position: Vec3<F32>) -> Room { @nearest_room(position) }
+pub fn Volume.room_at(self, position: Vec3<F32>) -> Room {
+  claim never panics
+
+  @nearest_room(position)
+}
 
 // Returns the diffuse light on a surface in this room that faces along `normal`, which can have any
 // length. Only that room's probes are used, even if the position is past its wall. There's always
@@ -172,6 +178,7 @@ pub fn Volume.light_each(self, surfaces: [Surface], edit lights: [Rgb?]) {
   require lights.size == surfaces.size
 
   claim never panics
+  claim terminates
   claim every i, at in surfaces {
     identical(lights[i], @light_in(at.room, at.position, at.normal))
   }
