@@ -1,4 +1,4 @@
-import baked_light { Grid, Limit, Rgb, Surface, bake, even_rays }
+import baked_light { Grid, Limit, Rgb, Surface, bake, decode, encode, even_rays }
 import random
 import vectors { Vec3, vec3 }
 import ./scenes { Recipe, Scene, any_direction, gray, point_near, unit_layout }
@@ -108,4 +108,23 @@ test "a grid that isn't full can't be baked" {
   var grid = Grid.new(unit_layout([2, 2, 1]), even_rays(8))
   grid.add(0, List.filled(8, gray(1.0)))
   expect bake(grid, limit) fails :missing_probes(3)
+}
+
+test "the brightest light there can be is baked and loaded, from any number of rays" {
+  rays = even_rays(each(6, 20_000))
+  lowest = each(F32(-1), 0.0, 0.6)
+  var grid = Grid.new(unit_layout([2, 1, 1]), rays)
+  grid.add(0, rays.map(ray => gray(if ray.direction.z >= lowest { 1e30 } else { 0.0 })))
+  grid.add(0, rays.map(_ => gray(1e30)))
+  volume = decode(encode(bake(grid, limit)))
+  expect volume.light_at(vec3(1.0, 0.0, 0.0), up).r.is_near(1e30, 1e27)
+}
+
+test "a normal's length doesn't matter, unless it's too long or short to square" {
+  scene = Scene.new(unit_layout([1, 1, 1]), _ => 0, (_, _, ray) => gray(2.0 + ray.y))
+  (volume, at) = (bake(scene.grid(), limit), scene.layout.position(0))
+  (facing, average) = (volume.light_at(at, up).r, volume.light_at(at, up * 0.0).r)
+  expect facing > average + 0.5
+  expect volume.light_at(at, up * each(F32(2e-19), 3.0, 1e19)).r.is_near(facing, 1e-5)
+  expect volume.light_at(at, up * each(F32(1e-20), 1e20)).r == average
 }

@@ -107,3 +107,21 @@ test "thinning puts no more probes over the limit than full detail does" (recipe
   expect thinned.probes_over_limit <= audit(grid, bake(grid, Limit {}), limit).probes_over_limit
   expect thinned.probes_over_limit + thinned.coarse_probes <= grid.layout.probe_count()
 }
+
+test "a bright probe on the face between two bricks is kept by both" {
+  hot = vec3(8.0, 1.0, 0.0).to_f32()
+  scene = Scene.new(
+    unit_layout([17, 4, 1]),
+    _ => 0,
+    (_, at, _) => gray(if at == hot { 1.2 } else { 1.0 }),
+  )
+  volume = bake(scene.grid(), Limit { absolute: 0.1 })
+  beside = vec3(hot.x.nextafter(each(F32(0), 16.0)), hot.y, hot.z)
+  expect (volume.light_at(beside, vec3(0.0, 1.0, 0.0)).g - 1.2).abs() <= 0.1
+}
+
+test "the test directions go to a cube's faces, edges and corners" {
+  step = vec3(F32(each(-1..=1)), F32(each(-1..=1)), F32(each(-1..=1)))
+  found = test_directions.count(direction => (direction * step.length() - step).length() < 1e-6)
+  expect found == if step.length() == 0.0 { 26 } else { 1 }
+}
