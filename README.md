@@ -75,17 +75,28 @@ The gallery's 48 apartments are the same size, but furnished, and half are noisy
 A lookup is quickest if its normal is exactly 1 long and along an axis. `light_in` expects each point to be near the last, and at scattered points it takes as long as `light_at`.
 
 ## What's proved, and what's tested
-**Proved**, for calls that return:
-- No lookup returns negative light or NaN.
-- After a bake, `room_of` gives every probe's label exactly.
-- The search behind every lookup only finds a patch of the room that it's asked for. That the rest of the code mixes in nothing else, and that a batch only lights points together if they're in one room, is only tested.
+The rules about several calls are in proved.stet, and the rest are claims on the functions themselves. A probe's *readings* are the diffuse light that `grid.add` works out from its samples, along the 26 test directions.
 
-**Checked on every bake:** the probes that are chosen for a room's patch all have that room's label. And a coarser patch is kept only after each of its room's probes in the brick has been compared with it, along every test direction. Each place in the patch that's beside the room's probes is compared with the nearest of them too. That comparison is itself only tested, against a plain model that works from the raw samples.
+**Proved**, for every volume that a bake returns:
+- No light leaks. However the other rooms are relit, each lookup for a room gives the same bits. A patch draws only on its own room's probes, and a probe's readings only on its own samples.
+- If a probe `is_coarse`, a lookup at its position is within the limit of its readings, in each color and along every test direction. That's measured in 32-bit floats.
+- One step past a room's probes, the light is that of the nearest of them, or the lowest-numbered of equals. In a thinned patch, it's within the limit of that probe's readings. At full detail it's exactly that probe's rounded harmonics, if floats put the position exactly on its step, as they do from an origin of 0 with a spacing of 0.25.
+- `room_of` gives every probe's label exactly, and so does `room_at` at its position.
+
+**Proved**, for those and for every volume that's loaded from any file:
+- `light_each` and `light_at` give just what `light_in` does, bit for bit. A batch lights points together only if they're in one room.
+- Light is finite and not negative, for any position and normal.
+- A room has light within 1.25 steps of each of its probes. In your own units, that's proved for spacings from 1e-9 to 1e9, with the origin within 1e15 of zero. For other layouts it's proved in steps as 32-bit floats count them.
+- A file that `encode` returns always loads, and gives the same labels and light.
+- No bytes make `decode` panic or hang, and it refuses any that lack this version's tag or the right checksum. No lookup panics, unless you break its `require`, as by passing a probe number that's out of range. Neither covers running out of memory.
+
+**Checked on every bake:** each patch's unit is small enough for the proof that light is finite. A bake would panic if it weren't. The brightest samples that are allowed come nowhere near it in tests.
 
 **Only tested**, mostly on generated models with straight, slanted and scattered walls, or furniture:
-- A room has light within 1.25 steps of each of its probes, and one step past them it's the light of the nearest.
-- Relighting the other rooms doesn't change a room's lookups at all.
-- Light is finite, `room_at` finds each probe's label at its position, and a batch equals single lookups.
+- The readings are the right diffuse light for the samples, the test directions are the cube's, and fitting and rounding harmonics loses little.
+- Bricks are thinned as far as the limit allows. A bake that never thinned would meet every claim.
+- A probe on the face between two bricks is held to the limit in both. The proof is about the one that a lookup at its position uses.
+- At full detail, the light one step past a room is close to the nearest probe's when floats put the position a little off its step.
+- A room has no light 10 steps from its probes, a bad sample is refused, and a file that's cut short or has a bit changed fails its checksum.
 - Every file and every light is the same, bit for bit, as from the plain version in tests/plain.tests.
-- A loaded volume gives the same labels and light, and a damaged file is refused.
-- Nothing panics, unless a caller breaks a `require`, as by passing a probe number that's out of range.
+- Recording, baking, auditing and saving don't panic, unless a caller breaks a `require`.

@@ -1,6 +1,6 @@
-// The package's first version, with nothing done for speed. The package has to give the same bytes
-// and the same light, bit for bit, so each sum here is in the order that the package keeps. It
-// shares no code with the package, and trusts its input.
+// A plain version of the package, with nothing done for speed. The package has to give the same
+// bytes and the same light, bit for bit, so each sum here is in the order that the package keeps.
+// It shares no code with the package, and trusts its input.
 
 import baked_light { Limit, Ray, Rgb, Room }
 import crc { crc32 }
