@@ -59,7 +59,6 @@ pub fn labels_of(grid: Grid) -> Labels {
   claim result.fit(grid.layout)
   claim every probe, room in grid.rooms { result.say(grid.layout, grid.layout.place(probe), room) }
 
-  proof splits(0, grid.layout.counts[0], grid.layout.counts[1] * grid.layout.counts[2])
   Labels.of(grid.rooms, grid.layout.counts[0])
 }
 
@@ -111,14 +110,7 @@ fn readings_at(grid: Grid, places: [Place]) -> List<read Readings> {
 
   var found = List<read Readings>()
   found.reserve_exact(places.size)
-  for done, place in places {
-    invariant found.size == done
-    invariant every n in 0..done {
-      identical(found[n], grid.readings_of(grid.layout.probe(places[n])))
-    }
-
-    found.push(grid.readings_of(grid.layout.probe(place)))
-  }
+  for place in places { found.push(grid.readings_of(grid.layout.probe(place))) }
 
   found
 }
@@ -165,9 +157,6 @@ simd fn fit_each(originals: [read Readings]) -> List<Harmonics> {
   var lights = List<Harmonics>()
   lights.reserve_exact(originals.size)
   for i, original in originals {
-    invariant lights.size == i
-    invariant every n in 0..i { identical(lights[n], Harmonics.fit(originals[n])) }
-
     if originals.get(i + 6) is some(later) {
       for color in 0..3 { later.prefetch(color) }
     }
@@ -221,37 +210,19 @@ simd fn checks_in(layout: Layout, brick: Bounds, region: Region, sources: [Place
   var checks = List<Check>()
   checks.reserve(sources.size)
   for z in reach.low[2]..reach.high[2] + 1 {
-    invariant every check in checks { check.source < sources.size }
-    invariant every place: Place {
-      if reach.has(place) and place[2] < z {
-        is_checked(checks, layout, brick, region, sources, place)
-      }
-    }
-
     for y in reach.low[1]..reach.high[1] + 1 {
-      invariant every check in checks { check.source < sources.size }
-      invariant every place: Place {
-        if reach.has(place) and is_before(place, 0, y, z) {
-          is_checked(checks, layout, brick, region, sources, place)
-        }
-      }
-
       for x in reach.low[0]..reach.high[0] + 1 {
-        invariant every check in checks { check.source < sources.size }
         invariant every place: Place {
           if reach.has(place) and is_before(place, x, y, z) {
             is_checked(checks, layout, brick, region, sources, place)
           }
         }
 
-        spec before = checks
         here: Place = [x, y, z]
         farthest = if region.has(here) { checked_steps } else { 1 }
         if steps_between(sources[region.number(here)], here) <= farthest {
           checks.push(Check.at(layout, brick, region, here))
         }
-
-        proof checks_one_more(before, checks, layout, brick, region, sources, here)
       }
     }
   }
@@ -272,11 +243,7 @@ simd fn first_miss(
     every check in checks { passes(patch, layout, check, originals[check.source], limit) }
   }
 
-  for done, check in checks {
-    invariant every n in 0..done {
-      passes(patch, layout, checks[n], originals[checks[n].source], limit)
-    }
-
+  for check in checks {
     cell = check.cell(patch.lattice, layout)
     if not limit.allows(patch.harmonics(cell), originals[check.source]) { return check }
     proof passes_as_a_lookup(patch, layout, check, originals[check.source], limit)

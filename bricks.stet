@@ -240,8 +240,9 @@ inline fn add_row(
 
   var start: Int = around.low[0]
   for x in around.low[0]..around.high[0] + 1 {
-    invariant around.low[0] <= start <= x and (x <= around.high[0] or start == x)
+    // The extents are right up to the start of this run.
     invariant Scan { layout, labels, around, x: start, y, z }.found(extents)
+    invariant around.low[0] <= start <= x and (x <= around.high[0] or start == x)
     invariant every place: Place {
       if start <= place[0] < x and place[1] == y and place[2] == z {
         labels.say(layout, place, labels.at(layout, [x, y, z]))
@@ -249,13 +250,6 @@ inline fn add_row(
     }
 
     room = labels.at(layout, [x, y, z])
-    prove every place: Place {
-      if start <= place[0] <= x and place[1] == y and place[2] == z {
-        labels.say(layout, place, room)
-      }
-    } by {
-      prove if place[0] == x { place == [x, y, z] }
-    }
 
     if x < around.high[0] and labels.at(layout, [x + 1, y, z]) == room { continue }
     run = Bounds { low: [start, y, z], high: [x, y, z] }
@@ -270,7 +264,6 @@ inline fn add_run(edit extents: List<Extent>, room: Room, run: Bounds, scan: Pro
 
   spec before = extents
   if extents.find_where(extent => extent.room == room) is some(i) {
-    prove scan.is_true_of(extents[i])
     proof count_fits_box(scan, extents[i])
     extents[i].add(run)
     proof takes_run(scan, before[i], extents[i], run)
@@ -283,7 +276,6 @@ inline fn add_run(edit extents: List<Extent>, room: Room, run: Bounds, scan: Pro
       places: proof_only(run.places()),
     })
 
-    proof starts_with_run(scan, before, extents[before.size], run)
     proof finds_run(scan, before, extents, run, room, before.size)
   }
 }
@@ -379,11 +371,6 @@ pub fn Region.sources(self, layout: Layout, labels: Labels) -> List<Place> {
   }
 
   places = @places()
-  prove every place in places {
-    if labels.say(layout, place, @room) { is_source(layout, labels, @room, place, place) }
-  } by {
-    is_its_own_source(layout, labels, @room, place)
-  }
 
   if places.all(place => labels.at(layout, place) == @room) { return places }
 
@@ -445,15 +432,7 @@ fn Bounds.closest(self, room: Room, layout: Layout, labels: Labels) -> Nearest {
   sides: [Span; 3] = [@high[0] - @low[0] + 1, @high[1] - @low[1] + 1, @high[2] - @low[2] + 1]
   var marks: Marks = [[0; max_side]; max_side]
   for z in 0..sides[2] {
-    invariant every k in 0..z {
-      every j in 0..sides[1] { @is_row(marks[k][j], j, k, room, layout, labels) }
-    }
-
     for y in 0..sides[1] {
-      invariant every k in 0..z {
-        every j in 0..sides[1] { @is_row(marks[k][j], j, k, room, layout, labels) }
-      }
-
       invariant every j in 0..y { @is_row(marks[z][j], j, z, room, layout, labels) }
 
       marks[z][y] = @marks_in_row(y, z, room, layout, labels)
@@ -484,8 +463,6 @@ inline fn Bounds.marks_in_row(
     }
 
     is_own = labels.at(layout, [@low[0] + x, @low[1] + y, @low[2] + z]) == room
-    prove is_own == labels.say(layout, @at(x, y, z), room)
-    proof sets_one_bit(row, x, is_own)
     row |= u16(Int(is_own) << x)
   }
 

@@ -25,10 +25,6 @@ pub fn Labels.of(rooms: [Room], width: Count) -> Labels {
   var numbers = Map<List<Room>, u32>()
   for row in 0..rooms.size / width {
     invariant every labels, number in numbers { number < kinds.size and kinds[number] == labels }
-    invariant every done in 0..row {
-      kind_of_row[done] < kinds.size
-        and kinds[kind_of_row[done]] == rooms[done * width..done * width + width]
-    }
 
     labels = rooms[row * width..row * width + width]
     if numbers.get(labels) is some(number) {

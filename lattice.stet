@@ -201,11 +201,7 @@ const gap_table = GapTable.new()
 
 fn GapTable.new() -> GapTable {
   var rows: [[Gap; brick_quarters]; row_count] = [[0; brick_quarters]; row_count]
-  for n in 0..row_count {
-    invariant every i in 0..n { is_gap_row(rows[i], i / 81, i / 9 % 9, i % 9) }
-
-    rows[n] = gap_row(n / 81, n / 9 % 9, n % 9)
-  }
+  for n in 0..row_count { rows[n] = gap_row(n / 81, n / 9 % 9, n % 9) }
 
   GapTable { rows }
 }
@@ -226,8 +222,6 @@ fn gap_row(start: Few, steps: Few, gaps: Few) -> [Gap; brick_quarters] {
   var row: [Gap; brick_quarters] = [0; brick_quarters]
   if steps == 0 or gaps == 0 { return row }
   for quarter in 0..brick_quarters {
-    invariant every done in 0..quarter { row[done] == gap_after(done - 4 * start, steps, gaps) }
-
     row[quarter] = u8(((quarter - 4 * start) * gaps / (4 * steps)).clamp(0, gaps - 1))
   }
 
@@ -238,8 +232,6 @@ fn gap_row(start: Few, steps: Few, gaps: Few) -> [Gap; brick_quarters] {
 pub inline fn Lattice.first_node(self, cell: Cell) -> Size {
   claim if @has(cell) {
     result + @stride(0) + @stride(1) + @stride(2) < volume_of(@shape)
-  } by {
-    has_last_corner(self, cell)
   }
 
   Int(cell.gaps[0]) + Int(cell.gaps[1]) * @stride(1) + Int(cell.gaps[2]) * @stride(2)
@@ -274,8 +266,6 @@ pub inline fn Cell.near_and_far(self, axis: Int) -> [F32; 8] {
   proved require 0 <= axis < 3
   claim every k in 0..8 {
     identical(result[k], weight_in(@gaps[axis], @along[axis], k / 4))
-  } by {
-    cases @gaps[axis], k
   }
 
   var weights = [F32(0); 8]

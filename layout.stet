@@ -91,8 +91,6 @@ fn checked_count(origin: F32, spacing: F32, probes: Int) -> Count fails BadLayou
   count = Count.of(probes) else fail :count
   if not (0.0 < spacing <= F32.max_value()) { fail :spacing }
   for step in 0..count {
-    invariant every done in 0..step { drift(origin, spacing, done).abs() <= max_drift }
-
     if not (drift(origin, spacing, step).abs() <= max_drift) { fail :too_far_out }
   }
 

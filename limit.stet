@@ -128,7 +128,6 @@ inline fn Limit.mark_misses(
     }
 
     spec toward = patterns_toward(test_directions[run_starts[run] + lane])
-    prove every k in 0..pattern_count { identical(patterns.runs[run][k][lane], toward[k]) }
     sum = sum_of_terms(k => baked.patterns[3 * k + color] * patterns.runs[run][k][lane])
     light = larger(baked.average[color] + sum, 0.0)
     prove identical(light, baked.level(toward, color))

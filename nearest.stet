@@ -99,9 +99,7 @@ pub simd fn Nearest.of(sides: [Span; 3], marks: Marks) -> Nearest {
     }
 
     column = rows[y]
-    spec before = rows
     for z in 0..sides[2] {
-      invariant every j in 0..sides[1] { j == y or rows[j] == before[j] }
       invariant every k in 0..z { is_box_row(rows[y][k], sides, marks, y, k) }
 
       best = nearest_of(column, sides[2], z)
@@ -145,16 +143,9 @@ inline fn nearest_of(line: [Row; max_side], count: Span, from: Size) -> Row {
 
   var best = [no_candidate; 16]
   for other in 0..count {
-    invariant every k in 0..16 { is_least(best[k], line, other, from, k) }
-
     proof squares_are_right(from, other)
-    spec before = best
     for k in 0..16 {
       best[k] = min(best[k], line[other][k] + squares[from][other])
-    }
-
-    prove every k in 0..16 {
-      best[k] == min(before[k], line[other][k] + per_square * square(other - from))
     }
   }
 
@@ -178,8 +169,6 @@ pub inline fn Nearest.to(self, x: Int, y: Int, z: Int) -> [Offset; 3] {
           mark[2] - z,
         )
     }
-  } by {
-    best_is_ahead(@rows[y][z], @sides, @marks, x, y, z, mark[0], mark[1], mark[2])
   }
 
   best = Int(@rows[y][z][x])

@@ -112,7 +112,6 @@ pub inline fn Patch.light(self, cell: Cell, normal: Vec3<F32>) -> Rgb {
         patterns[k + 6],
         patterns[k + 3],
       )
-      cases k
     }
   } else if y + z <= 0.0 and 1.0 <= x <= 1.0 {
     Blend { average, patterns } = @blend_facing<16>(0, cell, first_slot: 0)
@@ -121,7 +120,6 @@ pub inline fn Patch.light(self, cell: Cell, normal: Vec3<F32>) -> Rgb {
     }
 
     prove every k in 0..3 { @is_sum(sum[k], cell, normal, k) } by {
-      blend_is_modest(self, cell, k)
       faces_x(
         @average(cell, k),
         @patterns(cell, k),
@@ -131,7 +129,6 @@ pub inline fn Patch.light(self, cell: Cell, normal: Vec3<F32>) -> Rgb {
         patterns[k + 6],
         patterns[k + 9],
       )
-      cases k
     }
   } else if x + y <= 0.0 and 1.0 <= z <= 1.0 {
     Blend { average, patterns } = @blend_facing<8>(2, cell, first_slot: 9)
@@ -140,7 +137,6 @@ pub inline fn Patch.light(self, cell: Cell, normal: Vec3<F32>) -> Rgb {
     }
 
     prove every k in 0..3 { @is_sum(sum[k], cell, normal, k) } by {
-      blend_is_modest(self, cell, k)
       faces_z(
         @average(cell, k),
         @patterns(cell, k),
@@ -149,7 +145,6 @@ pub inline fn Patch.light(self, cell: Cell, normal: Vec3<F32>) -> Rgb {
         patterns[k + 3],
         patterns[k],
       )
-      cases k
     }
   } else {
     toward = patterns_toward(normal)
@@ -158,7 +153,6 @@ pub inline fn Patch.light(self, cell: Cell, normal: Vec3<F32>) -> Rgb {
       return only.harmonics(@unit).light(toward)
     }
 
-    proof lights_plainly(self, cell, @harmonics(cell), normal)
     return @harmonics(cell).light(toward)
   }
 

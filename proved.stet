@@ -54,7 +54,6 @@ pub proof fn thinning_keeps_the_limit(grid: Grid, limit: Limit, volume: Volume, 
       and limit.holds(light, grid.readings_of(probe), facing)
   }
 
-  is_its_own_source(grid.layout, volume.labels, grid.rooms[probe], grid.layout.place(probe))
   looks_up_within_limit(volume, grid, limit, grid.rooms[probe], probe, probe)
 }
 
@@ -78,11 +77,6 @@ pub proof fn a_loaded_volume_answers_alike(
     and loaded.room_at(position) == volume.room_at(position)
   claim loaded.is_coarse(probe) == volume.is_coarse(probe)
   claim identical(loaded.light_in(room, position, normal), volume.light_in(room, position, normal))
-
-  prove identical(loaded.patch_at(room, position), volume.patch_at(room, position))
-
-  (own, there) = (volume.room_of(probe), volume.layout.position(probe))
-  prove identical(loaded.patch_at(own, there), volume.patch_at(own, there))
 }
 
 // A room has light within a step and a quarter of each of its probes, with some to spare.

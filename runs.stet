@@ -121,14 +121,6 @@ inline fn nodes_along(
 
   var quarters = [u32(0); lanes], along = [F32(0); lanes]
   for lane in 0..lanes {
-    invariant every done in 0..lane {
-      quarters[done] == layout.quarter(axis, layout.steps_along(axis, positions[done]))
-        and identical(
-          along[done],
-          patch.lattice.nodes_along(axis, layout.steps_along(axis, positions[done])),
-        )
-    }
-
     steps = layout.steps_along(axis, positions[lane])
     quarters[lane] = layout.quarter(axis, steps)
     along[lane] = patch.lattice.nodes_along(axis, steps)
@@ -190,17 +182,12 @@ pub inline fn Run.light(self, patch: Patch, cell: Cell, facing: Facing, edit lig
   var sums = [[F32(0); lanes]; 3], start: Size = 0
   while start < lights.size and start + width <= lanes {
     invariant start % width == 0 and start <= lanes
-    invariant every color in 0..3 { @has_sums(sums[color], start, patch, cell, facing, color) }
 
     @add_sums(edit sums, start, cube, patch, cell, facing)
     start += width
   }
 
   for lane in 0..lights.size {
-    invariant every done in 0..lane {
-      identical(lights[done], some(facing.light(patch, @cell(cell, done))))
-    }
-
     lights[lane] = Rgb {
       r: larger(sums[0][lane], 0.0),
       g: larger(sums[1][lane], 0.0),
@@ -260,17 +247,6 @@ inline fn Run.add_sums(
 
   strong = times_strongest(weights, cube)
   for color in 0..3 {
-    invariant every other in 0..3 {
-      @has_sums(
-        sums[other],
-        if other < color { start + width } else { start },
-        patch,
-        cell,
-        facing,
-        other,
-      )
-    }
-
     sum = facing.sums(averages[color], strong, cube, patch.unit, color)
     prove every lane in start..start + width {
       identical(sum[lane - start], facing.sum(patch, @cell(cell, lane), color))
@@ -342,12 +318,6 @@ inline fn Run.weights(self, cell: Cell, start: Size) -> Weights {
 
   var weights = [[F32(0); width]; 8]
   for corner in 0..8 {
-    invariant every done in 0..corner {
-      every lane in 0..width {
-        identical(weights[done][lane], weight_of(@cell(cell, start + lane), done))
-      }
-    }
-
     var row = [F32(0); width]
     for lane in 0..width {
       invariant every done in 0..lane {
@@ -378,12 +348,6 @@ inline fn times_strongest(weights: Weights, cube: Cube) -> Weights {
 
   var strong = weights
   for corner in 0..8 {
-    invariant every done in 0..corner {
-      every lane in 0..width {
-        identical(strong[done][lane], weights[done][lane] * cube.levels[done][3])
-      }
-    }
-
     var row = weights[corner]
     for lane in 0..width { row[lane] *= cube.levels[corner][3] }
     strong[corner] = row

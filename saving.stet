@@ -61,10 +61,7 @@ pub fn encode(volume: Volume) -> List<u8> {
   put_layout(edit out, volume.layout)
   put_labels(edit out, volume.labels)
   put_bricks(edit out, volume)
-  spec body = out
-  prove body == magic.bytes + volume_bytes(volume)
   out.put_le32(crc32(0, out))
-  prove out[..out.size - 4] == body
   out
 }
 
@@ -121,29 +118,19 @@ fn put_labels(edit out: List<u8>, labels: Labels) {
 fn put_kind(edit out: List<u8>, kind: [Room]) {
   claim out == old out + kind_bytes(kind)
 
-  for i, room in kind {
-    invariant out == old out + kind[..i].flat_map(two_bytes)
-
-    out.put_le16(room)
-  }
+  for room in kind { out.put_le16(room) }
 }
 
 fn put_numbers(edit out: List<u8>, numbers: [u32]) {
   claim out == old out + numbers_bytes(numbers)
 
-  for i, number in numbers {
-    invariant out == old out + numbers[..i].flat_map(four_bytes)
-
-    out.put_le32(number)
-  }
+  for number in numbers { out.put_le32(number) }
 }
 
 fn put_bricks(edit out: List<u8>, volume: Volume) {
   claim out == old out + volume.bricks.flat_map(brick_bytes)
 
   for brick in 0..Tiling.of(volume.layout).brick_count() {
-    invariant out == old out + volume.bricks[..brick].flat_map(brick_bytes)
-
     put_brick(edit out, volume.patches_in(brick))
   }
 }
@@ -151,11 +138,7 @@ fn put_bricks(edit out: List<u8>, volume: Volume) {
 fn put_brick(edit out: List<u8>, patches: [Patch]) {
   claim out == old out + brick_bytes(patches)
 
-  for i, patch in patches {
-    invariant out == old out + patches[..i].flat_map(patch_bytes)
-
-    put_patch(edit out, patch)
-  }
+  for patch in patches { put_patch(edit out, patch) }
 }
 
 simd fn put_patch(edit out: List<u8>, patch: Patch) {
@@ -193,9 +176,6 @@ pub fn decode(bytes: [u8]) -> Volume fails BadVolume {
   if end < magic.size or crc32(0, bytes[..end]) != bytes.load_le32(end) { fail :damaged }
 
   var input = cursor.new(bytes[magic.size..end])
-  prove every saved: Volume {
-    if is_file_of(saved, bytes) { input.rest == volume_bytes(saved) }
-  }
 
   volume = read_volume(edit input) catch _ { fail :invalid }
   if not input.is_at_end() { fail :invalid }
@@ -224,8 +204,6 @@ fn read_layout(edit input: Cursor) -> Layout {
     if (old input.rest).starts_with(layout_bytes(layout)) {
       succeeds and identical(result, layout) and old input.rest == layout_bytes(layout) + input.rest
     }
-  } by {
-    unfold layout_bytes(layout)
   }
 
   x = read_axis(edit input)
@@ -266,8 +244,6 @@ fn read_labels(edit input: Cursor, layout: Layout) -> Labels {
         and labels.kinds.size <= u32.max_value() {
       succeeds and result == labels and old input.rest == labels_bytes(labels) + input.rest
     }
-  } by {
-    unfold labels_bytes(labels)
   }
 
   [width, height, depth] = layout.counts
@@ -362,9 +338,6 @@ fn read_brick(edit input: Cursor, layout: Layout, labels: Labels, brick: Size) -
         and identical(result, patches)
         and old input.rest == brick_bytes(patches) + input.rest
     }
-  } by {
-    unfold brick_bytes(patches)
-    unfold are_patches_of(layout, labels, brick, patches)
   }
 
   read_patches(edit input, regions_in(layout, labels, brick))
@@ -403,8 +376,6 @@ fn read_patch(edit input: Cursor, region: Region) -> Patch {
     if (old input.rest).starts_with(patch_bytes(patch)) and patch.is_for(region) {
       succeeds and identical(result, patch) and old input.rest == patch_bytes(patch) + input.rest
     }
-  } by {
-    unfold patch_bytes(patch)
   }
 
   shape = read_shape(edit input, region)

@@ -54,22 +54,6 @@ pub proof fn suggests_its_brick(
     is_in_brick(number, Tiling.of(layout).brick_at(quarters), starts)
       and every patch in patches { patch.lattice.is_on_quarters }
   }
-
-  prove every axis in 0..3 {
-    min(bricks_before(layout.steps(position)[axis]), shortcuts.last_brick[axis])
-      == quarters[axis] / brick_quarters
-  } by {
-    cases axis
-  }
-
-  [width, height, _] = Tiling.of(layout).counts
-  (x, y, z) = (
-    Int(quarters[0] / brick_quarters),
-    Int(quarters[1] / brick_quarters),
-    Int(quarters[2] / brick_quarters),
-  )
-  prove entries * x + shortcuts.strides[1] * y + shortcuts.strides[2] * z
-    == entries * (x + width * (y + height * z))
 }
 
 // Takes all the patches, and where each brick's start. A volume gets no entries if its file has
@@ -95,15 +79,12 @@ pub fn Shortcuts.of(tiling: Tiling, patches: [Patch], starts: [Size]) -> Shortcu
 
   shortcuts.numbers.reserve_exact(entries * tiling.brick_count())
   for brick in 0..tiling.brick_count() {
-    invariant shortcuts.numbers.size == entries * brick
     invariant every entry, number in shortcuts.numbers {
       is_in_brick(number, entry / entries, starts)
     }
 
     var numbers = [u32(starts[brick]); entries]
     for n in reverse starts[brick]..starts[brick + 1] {
-      invariant every number in numbers { is_in_brick(number, brick, starts) }
-
       numbers[patches[n].room % entries] = u32(n)
     }
 
@@ -132,8 +113,6 @@ inline fn bricks_before(steps: F32) -> Int {
   claim result == whole_quarters(steps) / brick_quarters
 
   for brick in 0..edges_compared {
-    invariant whole_quarters(steps) >= brick_quarters * brick
-
     proof is_past_edge(4.0 * steps, brick + 1)
     if not (4.0 * steps >= F32(brick_quarters * (brick + 1))) { return brick }
   }

@@ -99,10 +99,8 @@ internal fn Volume.of(
   for i, brick in take bricks {
     invariant starts.size == kept.size + 1 and are_joined(kept, i, patches, starts)
 
-    spec (patches_before, starts_before) = (patches, starts)
     patches.append(brick)
     starts[i + 1] = patches.size
-    proof joins_one_more(kept, i, patches_before, starts_before, patches, starts)
   }
 
   tiling = Tiling.of(layout)
@@ -218,8 +216,6 @@ fn Volume.light_part(self, surfaces: [Surface], edit lights: [Rgb?]) {
 
   var done: Size = 0
   while done < lights.size {
-    invariant @are_lit(surfaces, lights, done)
-
     done += @light_runs(surfaces[done..], edit lights[done..])
     end = min(done + stage_size, lights.size)
     @light_apart(surfaces[done..end], edit lights[done..end])
@@ -235,6 +231,7 @@ simd fn Volume.light_runs(self, surfaces: [Surface], edit lights: [Rgb?]) -> Siz
 
   var done: Size = 0, was_long = true
   while done < lights.size and done + lanes <= surfaces.size {
+    // Each surface so far has the light of a single lookup.
     invariant @are_lit(surfaces, lights, done)
     decreases 2 * (lights.size - done) + Int(was_long)
 
@@ -251,7 +248,6 @@ simd fn Volume.light_runs(self, surfaces: [Surface], edit lights: [Rgb?]) -> Siz
     prove every i in done..end {
       identical(@light_on(surfaces[i]), some(facing.light(patch, run.cell(cell, i - done))))
     } by {
-      prove identical(surfaces[i], surfaces[done..done + lanes][i - done])
       shares_the_patch(self, first, surfaces[i], patch, run, i - done, facing)
     }
 
@@ -318,7 +314,6 @@ inline fn Volume.locate_anywhere(self, room: Room, position: Vec3<F32>) -> (read
   claim never panics
   claim @is_located(room, position, result)
 
-  proof suggests_its_brick(@shortcuts, @layout, @patches, @starts, room, position)
   @locate(room, position, @shortcuts.suggest(room, @layout.quarters(position)))
 }
 

@@ -188,17 +188,7 @@ pub proof fn numbers_its_corners(nodes: [Node], strides: Strides, cell: Cell, pa
   claim identical(
     cube_terms(nodes, strides, cell, part)[n],
     corner_term(nodes, strides, cell, part, n % 2, n / 2 % 2, n / 4),
-  ) by {
-    cases n
-  }
-}
-
-proof fn eight_are_small(terms: [F32; 8], is_level: Bool) {
-  require every n in 0..8 {
-    terms[n].abs() <= if is_level { 2.8e5 } else { 3.6e7 }
-  }
-
-  claim in_order(terms).abs() <= if is_level { 2.3e6 } else { 3e8 } by { cases is_level }
+  )
 }
 
 proof fn sums_are_small(nodes: [Node], strides: Strides, cell: Cell) {
@@ -210,11 +200,8 @@ proof fn sums_are_small(nodes: [Node], strides: Strides, cell: Cell) {
     prove every n in 0..8 {
       terms[n].abs() <= if part < 4 { 2.8e5 } else { 3.6e7 }
     } by {
-      numbers_its_corners(nodes, strides, cell, part, n)
       corner_is_small(nodes, strides, cell, part, n % 2, n / 2 % 2, n / 4)
     }
-
-    eight_are_small(terms, part < 4)
   }
 }
 
@@ -322,13 +309,9 @@ proof fn corner_is_on_face(
   weight = cell.weight(along, i) * cell.weight(across, j)
   term_is_small(node, corner_weight(cell, x, y, z), weight, part)
   if side_of(n, axis) == side {
-    prove node == node_at(face, i * strides[along] + j * strides[across]) by {
-      cases axis, along, across, n
-    }
+    prove node == node_at(face, i * strides[along] + j * strides[across])
 
-    prove weight == corner_weight(cell, x, y, z) by { cases axis, along, across, n }
-  } else {
-    prove corner_weight(cell, x, y, z) == 0.0 by { cases axis, n }
+    prove weight == corner_weight(cell, x, y, z)
   }
 }
 
@@ -364,7 +347,6 @@ proof fn square_is_enough(
       numbers_its_corners(nodes, strides, cell, part, n)
       corner_is_small(nodes, strides, cell, part, n % 2, n / 2 % 2, n / 4)
       corner_is_on_face(nodes, strides, cell, axis, along, across, side, face, part, n)
-      cases side_of(n, along) == 0, side_of(n, across) == 0
     }
 
     zeros_add_nothing(eight, four, axis, along, across, side)
@@ -399,9 +381,6 @@ pub proof fn lights_plainly(patch: Patch, cell: Cell, blend: Harmonics, normal: 
     )
   } by {
     blend_is_modest(patch, cell, color)
-    prove every k in 0..8 { blend.of_color(color)[k] == patch.patterns(cell, color)[k] } by {
-      cases k
-    }
 
     shades_alike(
       patch.average(cell, color),
@@ -490,9 +469,6 @@ pub proof fn a_node_lights_its_place(
   claim identical(blend.light(patterns_toward(normal)), patch.plain_light(cell, normal))
 
   nodes = patch.nodes_around(cell)
-  prove node_at(nodes, i * strides[0] + j * strides[1] + k * strides[2]) == node by {
-    cases i, j, k
-  }
 
   sums_are_small(nodes, strides, cell)
   prove every color in 0..3 { blend.average[color] == patch.average(cell, color) } by {
@@ -514,14 +490,6 @@ proof fn one_node_is_its_blend(patch: Patch, cell: Cell, normal: Vec3<F32>) {
     patch.nodes[0].harmonics(patch.unit).light(patterns_toward(normal)),
     patch.plain_light(cell, normal),
   )
-
-  prove patch.lattice.shape[0] == 1 and patch.lattice.shape[1] == 1 and patch.lattice.shape[2] == 1
-  prove every axis in 0..3 { cell.gaps[axis] == 0 and identical(cell.along[axis], 0.0) }
-  prove every axis in 0..3 {
-    identical(cell.near(axis), 1.0) and identical(cell.far(axis), 0.0)
-  }
-
-  prove cell.is_at(0, 0), cell.is_at(1, 0), cell.is_at(2, 0)
 
   a_node_lights_its_place(patch, cell, 0, 0, 0, patch.nodes[0], normal)
 }

@@ -15,22 +15,6 @@ spec fn is_gap_row(row: [Gap; brick_quarters], start: Int, steps: Int, gaps: Int
   every quarter in 0..brick_quarters { row[quarter] == gap_after(quarter - 4 * start, steps, gaps) }
 }
 
-proof fn has_last_corner(lattice: Lattice, cell: Cell) {
-  require lattice.has(cell)
-
-  spec shape = lattice.shape
-  claim Int(cell.gaps[0]) + lattice.stride(0) <= shape[0] - 1
-  claim Int(cell.gaps[1]) * lattice.stride(1) + lattice.stride(1)
-      <= shape[0] * shape[1] - shape[0] by {
-    cases shape[1]
-  }
-
-  claim Int(cell.gaps[2]) * lattice.stride(2) + lattice.stride(2)
-      <= volume_of(shape) - shape[0] * shape[1] by {
-    cases shape[2]
-  }
-}
-
 proof fn rounds_into_its_gap(along: F32, gaps: Int) {
   require 0 <= gaps <= 8, 0.0 <= along <= F32(gaps)
   claim is_close_to(min(along.to_int_clamped(0, 7), max(gaps - 1, 0)), along)
@@ -67,21 +51,18 @@ proof fn scales(past: F32, steps: Int, gaps: Int) {
   claim if 0.0 <= past <= 100.0 {
     (F64(past * rate) * F64(steps) - F64(past) * F64(gaps)).abs() <= 0.01
       and 0.0 <= past * rate <= 101.0
-  } by {
-    cases steps, gaps
   }
 
   claim if past > 100.0 { past * rate >= 10.0 }
   claim past >= 0.0 or not (past * rate > 0.0)
 
-  prove 0.12 <= rate <= 1.01 by { cases steps, gaps }
   stays_far(past, rate)
 }
 
 proof fn stays_far(past: F32, rate: F32) {
   require 0.12 <= rate <= 1.01
   claim if past > 100.0 { past * rate >= 10.0 }
-  claim past >= 0.0 or not (past * rate > 0.0) by { cases past < 0.0, past >= F32.min_value() }
+  claim past >= 0.0 or not (past * rate > 0.0)
 }
 
 proof fn is_past_start(past: F32, quarters: Int, gap: Int, steps: Int, gaps: Int) {
@@ -90,29 +71,14 @@ proof fn is_past_start(past: F32, quarters: Int, gap: Int, steps: Int, gaps: Int
   claim F64(past * (F32(gaps) / F32(steps))) >= F64(gap) - 0.2
 
   scales(past, steps, gaps)
-  prove past >= 0.0 by { cases past < 0.0, past >= F32.min_value() }
-  if past <= 100.0 {
-    multiplies_through(past, quarters, gaps, steps * gap)
-    divides_through(past, past * (F32(gaps) / F32(steps)), gap, steps, gaps)
-  }
+  prove past >= 0.0
+  if past <= 100.0 { multiplies_through(past, quarters, gaps, steps * gap) }
 }
 
 proof fn multiplies_through(past: F32, quarters: Int, gaps: Int, least: Int) {
   require 0 < quarters <= 32, 1 <= gaps <= 8, 0 <= least <= 64, 4 * least <= quarters * gaps
   require 0.0 <= past <= 100.0, 4.0 * F64(past) >= F64(quarters) - 0.2
   claim F64(past) * F64(gaps) >= F64(least) - 0.06 * F64(gaps)
-}
-
-proof fn divides_through(past: F32, scaled: F32, gap: Int, steps: Int, gaps: Int) {
-  require 0 < gap < 8,
-    1 <= gaps <= 8,
-    1 <= steps <= 8,
-    gaps <= steps,
-    0.0 <= past <= 100.0,
-    0.0 <= scaled <= 101.0
-  require F64(past) * F64(gaps) >= F64(steps * gap) - 0.06 * F64(gaps)
-  require (F64(scaled) * F64(steps) - F64(past) * F64(gaps)).abs() <= 0.01
-  claim F64(scaled) >= F64(gap) - 0.2
 }
 
 proof fn is_before_end(past: F32, quarters: Int, gap: Int, steps: Int, gaps: Int) {

@@ -48,8 +48,6 @@ spec fn numbers_bytes(numbers: [u32]) -> List<u8> {
 proof fn adds_up_sizes<T: Exact>(items: [T], bytes_of: fn(T) -> List<u8>, size: Int) {
   require every item in items { bytes_of(item).size == size }
   claim items.flat_map(bytes_of).size == size * items.size
-
-  prove every n in 0..items.size + 1 { items[..n].flat_map(bytes_of).size == size * n }
 }
 
 proof fn are_evenly_spaced<T: Exact>(items: [T], bytes_of: fn(T) -> List<u8>, size: Int, i: Int) {

@@ -78,20 +78,7 @@ pub proof fn is_in_the_cell(
       part_of(position, axis),
       run.along[axis][lane],
     )
-    prove identical(
-      layout.steps(position)[axis],
-      layout.steps_along(axis, part_of(position, axis)),
-    ) by {
-      cases axis
-    }
-
-    prove identical(layout.steps(first)[axis], layout.steps_along(axis, part_of(first, axis))) by {
-      cases axis
-    }
   }
-
-  prove identical(own.along[3], 0.0)
-  prove identical(own, run.cell(cell, lane))
 }
 
 spec fn Facing.add(self, average: F32, a: F32, b: F32, c: F32) -> F32 {
@@ -126,21 +113,11 @@ pub proof fn is_lit_plainly(
   require cell.is_close(), normal == first, identical(Facing.of(first), some(facing))
   claim identical(facing.light(patch, cell), patch.plain_light(cell, normal))
 
-  faces_alike(first, normal)
   prove every color in 0..3 {
     patch.is_sum(facing.sum(patch, cell, color), cell, normal, color)
   } by {
     sums_plainly(patch, cell, normal, facing, color)
   }
-}
-
-proof fn faces_alike(first: Vec3<F32>, normal: Vec3<F32>) {
-  require normal == first
-  claim identical(Facing.of(first), Facing.of(normal))
-
-  prove identical(normal.x.abs(), first.x.abs()),
-    identical(normal.y.abs(), first.y.abs()),
-    identical(normal.z.abs(), first.z.abs())
 }
 
 proof fn sums_plainly(patch: Patch, cell: Cell, normal: Vec3<F32>, facing: Facing, color: Int) {
@@ -218,11 +195,6 @@ spec fn lane_sum<n>(weights: Weights, values: [[F32; n]; 8], k: Int, lane: Int) 
   sum_of_first(lane_terms(weights, values, k, lane), 8)
 }
 
-proof fn adds_in_order(terms: [F32], same: [F32; 8]) {
-  require terms.size == 8, every n in 0..8 { identical(terms[n], same[n]) }
-  claim identical(sum_of_first(terms, 8), in_order(same)) by { unfold sum_of_first(terms, 8) 8 }
-}
-
 proof fn lane_is_a_lookup(
   cube: Cube,
   weights: Weights,
@@ -256,11 +228,7 @@ proof fn lane_is_a_lookup(
     prove every n in 0..8 { identical(terms[n], same[n]) } by {
       numbers_its_corners(nodes, strides, cell, k, n)
       prove cube.holds(n, corner_node(patch, first, n))
-      unfold weight_of(cell, n)
-      unfold corner_node(patch, first, n).term(weight_of(cell, n), k)
     }
-
-    adds_in_order(terms, same)
   }
 
   prove every k in 0..16 {
@@ -274,7 +242,5 @@ proof fn lane_is_a_lookup(
       unfold weight_of(cell, n)
       unfold corner_node(patch, first, n).term(weight_of(cell, n), 4 + k)
     }
-
-    adds_in_order(terms, same)
   }
 }

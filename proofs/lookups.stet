@@ -15,23 +15,6 @@ spec fn are_joined(bricks: [List<Patch>], count: Int, patches: [Patch], starts: 
     })
 }
 
-proof fn joins_one_more(
-  bricks: [List<Patch>],
-  count: Int,
-  before: [Patch],
-  starts_before: [Size],
-  patches: [Patch],
-  starts: [Size],
-) {
-  require are_joined(bricks, count, before, starts_before), 0 <= count < bricks.size
-  require starts.size == starts_before.size,
-    count + 1 < starts.size,
-    starts[count + 1] == patches.size
-  require every i in 0..count + 1 { starts[i] == starts_before[i] }
-  require identical(patches, before + bricks[count])
-  claim are_joined(bricks, count + 1, patches, starts)
-}
-
 internal proof fn is_in_its_brick(layout: Layout, position: Vec3<F32>) {
   spec quarters = layout.quarters(position)
   spec brick = Tiling.of(layout).brick_at(quarters)
@@ -47,9 +30,7 @@ internal proof fn is_in_its_brick(layout: Layout, position: Vec3<F32>) {
     Int(quarters[2] / brick_quarters),
   )
   prove x < width and y < height and z < depth
-  splits(x, width, y + height * z)
   splits(y, height, z)
-  splits(z, depth, 0)
 }
 
 // A lookup at a probe's position lands within a quarter of it, in a brick that it's in.
@@ -71,19 +52,13 @@ internal proof fn is_in_its_own_brick(layout: Layout, place: Place) {
 proof fn is_within_a_quarter(steps: F32, step: Int) {
   require 0 <= step < 65_535, (F64(steps) - F64(step)).abs() <= 0.13
   claim -1 <= whole_quarters(steps) - 4 * step <= 0
-
-  prove -3.0 <= steps <= 70_000.0 by { cases steps.is_finite() }
-
-  is_in_its_quarter(steps)
 }
 
 proof fn has_a_patch(layout: Layout, labels: Labels, brick: Int, patches: [Patch]) {
   require are_patches_of(layout, labels, brick, patches)
   claim patches.size > 0
 
-  unfold are_patches_of(layout, labels, brick, patches)
   corner = bounds_of(layout, brick).low
-  prove layout.has(corner) and bounds_of(layout, brick).reaches(corner)
   prove labels.say(layout, corner, labels.at(layout, corner))
 }
 
@@ -152,22 +127,14 @@ proof fn searches_its_brick(volume: Volume, room: Room, position: Vec3<F32>) {
   is_for_its_region(volume, room, position)
   (start, patches) = (volume.starts[brick], volume.bricks[brick])
   prove volume.starts[brick + 1] == start + patches.size
-      and start + patches.size <= volume.patches.size
-      and identical(volume.patches[start..start + patches.size], patches) by {
-    unfold are_joined(volume.bricks, volume.bricks.size, volume.patches, volume.starts)
-  }
+    and start + patches.size <= volume.patches.size
+    and identical(volume.patches[start..start + patches.size], patches)
 
   prove every j in 0..patches.size {
     every i in 0..j { patches[i].room != patches[j].room }
   } by {
     prove are_patches_of(volume.layout, volume.labels, brick, patches)
     unfold are_patches_of(volume.layout, volume.labels, brick, patches)
-  }
-
-  prove every n in start..start + patches.size { identical(volume.patches[n], patches[n - start]) }
-  unfold volume.patch_at(room, position)
-  if patches.find_where(patch => patch.room == room) is some(i) {
-    prove volume.patches[start + i].room == room
   }
 }
 
@@ -210,10 +177,6 @@ internal proof fn has_a_patch_within(
 proof fn is_within_eight_quarters(steps: F32, step: Int) {
   require 0 <= step < 65_535, (F64(steps) - F64(step)).abs() <= 1.9
   claim -8 <= whole_quarters(steps) - 4 * step < 8
-
-  prove -3.0 <= steps <= 70_000.0 by { cases steps.is_finite() }
-
-  is_in_its_quarter(steps)
 }
 
 proof fn lights_soundly(volume: Volume, at: Surface) {
@@ -255,7 +218,6 @@ proof fn shares_the_patch(
   claim identical(volume.light_on(at), some(facing.light(patch, run.cell(cell, lane))))
 
   is_in_the_cell(volume.layout, patch, cell, first.position, at.position, run, lane)
-  prove volume.brick_at(at.position) == volume.brick_at(first.position)
   prove identical(
     volume.patch_at(at.room, at.position),
     volume.patch_at(first.room, first.position),

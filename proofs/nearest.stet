@@ -37,7 +37,7 @@ proof fn names_its_mark(i: Int, j: Int, k: Int, x: Int, y: Int, z: Int) {
 
 proof fn squares_are_right(from: Int, to: Int) {
   require 0 <= from < max_side, 0 <= to < max_side
-  claim squares[from][to] == per_square * square(from - to) by { cases from, to }
+  claim squares[from][to] == per_square * square(from - to)
   claim square(from - to) == square(to - from)
 }
 
@@ -78,10 +78,6 @@ proof fn one_more_in_row(
     }
 
   claim is_best_in_row(best, sides, marks, x, y, z, i + 1)
-
-  prove square(0) == 0
-
-  if is_marked(sides, marks, i, y, z) { names_its_mark(i, y, z, x, y, z) }
 }
 
 spec fn is_capped(row: Row) -> Bool {
@@ -143,14 +139,8 @@ proof fn rows_make_a_plane(
   require every x in 0..16 { is_least(best[x], line, sides[1], y, x) }
   claim is_plane_row(best, sides, marks, y, z)
 
-  prove square(0) == 0
   prove every x in 0..sides[0] { is_best_in_plane(best[x], sides, marks, x, y, z) } by {
-    prove is_least(best[x], line, sides[1], y, x)
-    prove every j in 0..sides[1] {
-      is_best_in_row(line[j][x], sides, marks, x, j, z, sides[0])
-    } by {
-      unfold is_line_row(line[j], sides, marks, j, z)
-    }
+    prove every j in 0..sides[1] { is_best_in_row(line[j][x], sides, marks, x, j, z, sides[0]) }
 
     prove every j in 0..sides[1] {
       if best[x] < no_candidate and best[x] == line[j][x] + per_square * square(j - y) {
@@ -189,12 +179,8 @@ proof fn planes_make_a_box(
   require every x in 0..16 { is_least(best[x], line, sides[2], z, x) }
   claim is_box_row(best, sides, marks, y, z)
 
-  prove square(0) == 0
   prove every x in 0..sides[0] { is_best(best[x], sides, marks, x, y, z) } by {
-    prove is_least(best[x], line, sides[2], z, x)
-    prove every k in 0..sides[2] { is_best_in_plane(line[k][x], sides, marks, x, y, k) } by {
-      unfold is_plane_row(line[k], sides, marks, y, k)
-    }
+    prove every k in 0..sides[2] { is_best_in_plane(line[k][x], sides, marks, x, y, k) }
 
     prove every k in 0..sides[2] {
       if best[x] < no_candidate and best[x] == line[k][x] + per_square * square(k - z) {
@@ -204,28 +190,4 @@ proof fn planes_make_a_box(
       names_its_mark(x_of(line[k][x]), y_of(line[k][x]), k, x, y, z)
     }
   }
-}
-
-proof fn best_is_ahead(
-  row: Row,
-  sides: [Span; 3],
-  marks: Marks,
-  x: Int,
-  y: Int,
-  z: Int,
-  i: Int,
-  j: Int,
-  k: Int,
-) {
-  require 0 <= x < sides[0], 0 <= y < sides[1], 0 <= z < sides[2]
-  require is_box_row(row, sides, marks, y, z), is_marked(sides, marks, i, j, k)
-
-  spec best = Int(row[x])
-  claim is_marked(sides, marks, best % 16, best / 16 % 16, best / 256 % 16)
-  claim is_ahead(best % 16 - x, best / 16 % 16 - y, best / 256 % 16 - z, i - x, j - y, k - z)
-
-  prove is_best(best, sides, marks, x, y, z)
-  prove best <= candidate(i, j, k, x, y, z) < no_candidate
-  prove is_ahead(x_of(best) - x, y_of(best) - y, z_of(best) - z, i - x, j - y, k - z)
-  prove x_of(best) == best % 16 and y_of(best) == best / 16 % 16 and z_of(best) == best / 256 % 16
 }

@@ -94,28 +94,6 @@ spec fn is_checked(
     or any check in checks { identical(check, Check.at(layout, brick, region, place)) }
 }
 
-proof fn checks_one_more(
-  before: [Check],
-  checks: [Check],
-  layout: Layout,
-  brick: Bounds,
-  region: Region,
-  sources: [Place],
-  here: Place,
-) {
-  require sources.size == volume_of(region.shape)
-  require identical(checks, before + [Check.at(layout, brick, region, here)])
-    or (identical(checks, before) and steps_between(sources[region.number(here)], here) > 1)
-  claim every place: Place {
-    if is_checked(before, layout, brick, region, sources, place)
-        or (place[0] == here[0] and place[1] == here[1] and place[2] == here[2]) {
-      is_checked(checks, layout, brick, region, sources, place)
-    }
-  } by {
-    if place[0] == here[0] and place[1] == here[1] and place[2] == here[2] { prove place == here }
-  }
-}
-
 spec fn can_bake(grid: Grid, labels: Labels, brick: Bounds, region: Region) -> Bool {
   grid.rooms.size == grid.layout.probe_count()
     and labels.fit(grid.layout)
@@ -165,7 +143,6 @@ pub proof fn shows_the_nearest(
   is_for_its_region(volume, room, position)
   if volume.patch_at(room, position) is some(patch) {
     prove is_baked(patch, grid, volume.labels, brick, limit)
-    unfold is_baked(patch, grid, volume.labels, brick, limit)
   }
 }
 
@@ -222,10 +199,7 @@ pub proof fn has_the_same_patch(
     is_baked_from(after, relit, limit)
   claim identical(before.patch_at(room, position), after.patch_at(room, position))
 
-  prove before.labels == after.labels by { unfold labels_of }
-
   has_the_same_region(before, after, room, position)
-  is_for_its_region(before, room, position)
   is_for_its_region(after, room, position)
   brick = bounds_of(grid.layout, before.brick_at(position))
   if before.patch_at(room, position) is some(one)

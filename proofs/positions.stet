@@ -17,7 +17,6 @@ proof fn nearest_is_in_reach(steps: F32) {
   claim 4 * nearest - 3 <= whole_quarters(steps)
   claim nearest == max_count - 1 or whole_quarters(steps) <= 4 * nearest + 3
 
-  is_in_its_quarter(steps)
   cases steps >= 0.0, steps <= 70_000.0
 }
 
@@ -52,8 +51,6 @@ pub proof fn is_its_own_nearest(layout: Layout, place: Place) {
 proof fn rounds_to_its_step(steps: F32, step: Int) {
   require 0 <= step < max_count, (F64(steps) - F64(step)).abs() <= 0.13
   claim (steps + 0.5).to_int_clamped(0, max_count - 1) == step
-
-  prove -0.2 <= steps <= 70_000.0 by { cases steps.is_finite() }
 }
 
 pub proof fn is_near_in_steps(layout: Layout, position: Vec3<F32>, place: Place) {
@@ -66,21 +63,9 @@ pub proof fn is_near_in_steps(layout: Layout, position: Vec3<F32>, place: Place)
     (F64(layout.steps(position)[axis]) - F64(place[axis])).abs() <= 1.9
   } by {
     (origin, spacing) = (layout.origin[axis], layout.spacing[axis])
-    prove identical(
-      layout.steps(position)[axis],
-      (padded(position)[axis] - origin) * (1.0 / spacing),
-    ) by {
-      cases axis
-    }
 
-    prove identical(
-      layout.steps(probe)[axis],
-      (padded(probe)[axis] - origin) * (1.0 / spacing),
-    ) by {
-      cases axis
-    }
+    prove identical(layout.steps(probe)[axis], (padded(probe)[axis] - origin) * (1.0 / spacing))
 
-    prove identical(padded(probe)[axis], origin + F32(place[axis]) * spacing) by { cases axis }
     stays_near(origin, spacing, padded(position)[axis], place[axis])
   }
 }
@@ -94,8 +79,6 @@ proof fn stays_near(origin: F32, spacing: F32, position: F32, step: Int) {
 
   claim (F64((position - origin) * (1.0 / spacing)) - F64(step)).abs() <= 1.9
 
-  prove probe.abs() <= 1e16
-  prove position.abs() <= 1e17 by { cases position.is_finite(), position >= 0.0 }
   is_in_the_grid(probe - origin, spacing, step)
   offsets_are_near(origin, spacing, probe, position)
   steps_are_near(probe - origin, position - origin, spacing, step)
@@ -106,14 +89,6 @@ proof fn is_in_the_grid(offset: F32, spacing: F32, step: Int) {
     0 <= step < max_count,
     (F64(offset * (1.0 / spacing)) - F64(step)).abs() <= 0.13
   claim offset.abs() <= 1e18 and F64(offset).abs() <= 66_000.0 * F64(spacing)
-
-  prove -1.0 <= offset * (1.0 / spacing) <= 65_600.0 by {
-    cases (offset * (1.0 / spacing)).is_finite()
-  }
-
-  prove offset.is_finite()
-
-  cases offset >= 0.0
 }
 
 proof fn offsets_are_near(origin: F32, spacing: F32, probe: F32, position: F32) {

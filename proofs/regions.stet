@@ -62,8 +62,6 @@ proof fn moves_on(scan: Scan, y: Int, z: Int, extents: [Extent]) {
 
   spec next = Scan { ..scan, x: scan.around.low[0], y, z }
   claim next.found(extents)
-
-  prove every extent in extents { next.is_true_of(extent) } by { prove scan.is_true_of(extent) }
 }
 
 // Whether the next probes are a run of this room's.
@@ -117,32 +115,6 @@ proof fn takes_run(scan: Scan, before: Extent, extent: Extent, run: Bounds) {
   }
 
   claim scan.after(run).is_true_of(extent)
-
-  places = extent.places
-  unfold scan.is_true_of(before)
-  prove every place in run.places() { run.has(place) and scan.after(run).saw(place, extent.room) }
-  prove every place in places { scan.after(run).saw(place, extent.room) }
-  prove every j in 0..places.size {
-    every i in 0..j {
-      is_before(places[i], places[j][0], places[j][1], places[j][2])
-    }
-  } by {
-    cases i < before.probes, j < before.probes
-  }
-
-  prove every place: Place {
-    if scan.after(run).saw(place, extent.room) { extent.bounds.has(place) }
-  }
-}
-
-proof fn starts_with_run(scan: Scan, others: [Extent], extent: Extent, run: Bounds) {
-  require scan.comes_to(run, extent.room), scan.found(others)
-  require every other in others { other.room != extent.room }
-  require extent.probes == run.length(), extent.places == run.places(), extent.bounds == run
-  claim scan.after(run).is_true_of(extent)
-
-  prove every place: Place { not scan.saw(place, extent.room) }
-  prove every place in run.places() { run.has(place) and scan.after(run).saw(place, extent.room) }
 }
 
 proof fn finds_run(
@@ -162,14 +134,6 @@ proof fn finds_run(
   claim scan.after(run).found(extents)
 
   sees_run(scan, run, room)
-  unfold scan.found(before)
-  prove every i in 0..extents.size { scan.after(run).is_true_of(extents[i]) } by {
-    if i != at {
-      prove scan.is_true_of(extents[i]) and extents[i].room != room
-    }
-  }
-
-  prove every i in 0..before.size { extents[i].room == before[i].room }
 }
 
 // How many of the box's places come before this one.
@@ -189,13 +153,6 @@ proof fn ranks_are_in_order(bounds: Bounds, one: Place, other: Place) {
   [x, y, z] = bounds.low
   (width, height) = (bounds.high[0] - x + 1, bounds.high[1] - y + 1)
   rows_are_in_order(height, one[1] - y, one[2] - z, other[1] - y, other[2] - z)
-  rows_are_in_order(
-    width,
-    one[0] - x,
-    one[1] - y + height * (one[2] - z),
-    other[0] - x,
-    other[1] - y + height * (other[2] - z),
-  )
 }
 
 pub proof fn rows_are_in_order(width: Int, x: Int, row: Int, later_x: Int, later_row: Int) {
@@ -222,9 +179,6 @@ proof fn count_fits_box(scan: Scan, extent: Extent) {
   }
 
   places = extent.places
-  unfold scan.is_true_of(extent)
-  prove every place in places { bounds.has(place) }
-  prove bounds.has(places[0])
   is_at_most_a_cube(bounds, scan.layout)
   prove every j in 0..places.size {
     every i in 0..j { bounds.rank(places[i]) < bounds.rank(places[j]) }
@@ -237,12 +191,8 @@ proof fn count_fits_box(scan: Scan, extent: Extent) {
     prove every place: Place {
       if bounds.has(place) { scan.labels.say(scan.layout, place, extent.room) }
     } by {
-      prove any seen in places { bounds.rank(seen) == bounds.rank(place) }
       prove every seen in places {
         if bounds.rank(seen) == bounds.rank(place) { seen == place }
-      } by {
-        ranks_are_in_order(bounds, seen, place)
-        ranks_are_in_order(bounds, place, seen)
       }
     }
   }
@@ -305,13 +255,10 @@ proof fn region_is_right(extent: Extent, layout: Layout, labels: Labels, brick: 
     and extent.region(layout, brick).is_right(layout, labels, brick)
 
   count_fits_box(scan, extent)
-  unfold scan.is_true_of(extent)
   prove scan.saw(extent.places[0], extent.room) and extent.bounds.has(extent.places[0])
   prove every place: Place {
     if brick.reaches(place) and labels.say(layout, place, extent.room) {
       scan.saw(place, extent.room)
     }
   }
-
-  prove extent.region(layout, brick).is_around(extent.bounds, layout, labels, brick)
 }

@@ -30,9 +30,6 @@ proof fn looks_up_within_limit(
   shows_the_nearest(volume, grid, limit, room, layout.place(probe), layout.place(source))
   is_for_its_region(volume, room, position)
   prove layout.probe(layout.place(source)) == source
-  if volume.patch_at(room, position) is some(patch) and patch.lattice.is_coarse {
-    unfold matches(patch, layout, position, grid.readings_of(source), limit)
-  }
 }
 
 proof fn nearest_is_beside(volume: Volume, grid: Grid, limit: Limit, probe: Size, source: Size) {
@@ -59,7 +56,6 @@ proof fn nearest_is_beside(volume: Volume, grid: Grid, limit: Limit, probe: Size
   } by {
     number = layout.probe(other)
     prove grid.rooms[number] == volume.labels.at(layout, other)
-    rows_are_in_order(layout.counts[1], other[1], other[2], own[1], own[2])
     rows_are_in_order(layout.counts[0], other[0], layout.row(other), own[0], layout.row(own))
   }
 }
@@ -115,7 +111,5 @@ proof fn numbers_its_node(
   require x == cell.gaps[0] + i, y == cell.gaps[1] + j, z == cell.gaps[2] + k
 
   claim lattice.first_node(cell) + i * strides[0] + j * strides[1] + k * strides[2]
-      == x + shape[0] * (y + shape[1] * z) by {
-    cases shape[0], shape[1]
-  }
+    == x + shape[0] * (y + shape[1] * z)
 }

@@ -7,20 +7,6 @@ pub spec fn is_modest(average: F32, patterns: Patterns) -> Bool {
   average.abs() <= 3e36 and every k in 0..pattern_count { patterns[k].abs() <= 3e36 }
 }
 
-proof fn scales_to_one(part: F32, squared: F32) {
-  require F32.smallest_normal() <= squared <= F32.max_value(), part * part <= squared
-  claim (part * (1.0 / squared.sqrt())).abs() <= 1.1
-
-  prove part.abs() <= 1e20 by { cases part.is_finite(), part >= 0.0 }
-  prove 1e-20 <= squared.sqrt() <= 1e20
-  prove part.abs() <= 1.01 * squared.sqrt()
-}
-
-proof fn parts_are_smaller(a: F32, b: F32, c: F32) {
-  require not (a < 0.0), not (b < 0.0), not (c < 0.0), a + b + c <= F32.max_value()
-  claim a <= a + b + c and b <= a + b + c and c <= a + b + c
-}
-
 proof fn unit_patterns_are_small(x: F32, y: F32, z: F32) {
   require x.abs() <= 1.1, y.abs() <= 1.1, z.abs() <= 1.1
   claim every k in 0..pattern_count { patterns_at(x, y, z)[k].abs() <= 6.0 } by { cases k }
@@ -31,10 +17,6 @@ proof fn patterns_are_small(normal: Vec3<F32>) {
 
   squared = normal.x * normal.x + normal.y * normal.y + normal.z * normal.z
   if F32.smallest_normal() <= squared <= F32.max_value() {
-    parts_are_smaller(normal.x * normal.x, normal.y * normal.y, normal.z * normal.z)
-    scales_to_one(normal.x, squared)
-    scales_to_one(normal.y, squared)
-    scales_to_one(normal.z, squared)
     scale = 1.0 / squared.sqrt()
     unit_patterns_are_small(normal.x * scale, normal.y * scale, normal.z * scale)
   }
@@ -96,10 +78,6 @@ proof fn has_length_one(part: F32, other: F32, third: F32) {
   claim other == 0.0 and third == 0.0
   claim part * part + other * other + third * third == 1.0
   claim other * other + third * third + part * part == 1.0
-
-  prove part * part == 1.0 by { cases identical(part, 1.0), identical(part, -1.0) }
-  prove other == 0.0 and third == 0.0
-  prove other * other == 0.0 and third * third == 0.0
 }
 
 pub proof fn is_exactly_one(n: F32) {
@@ -138,8 +116,6 @@ proof fn needs_no_scaling(normal: Vec3<F32>) {
   scale = 1.0 / squared.sqrt()
   is_exactly_one(scale)
   times_one(normal.x, scale)
-  times_one(normal.y, scale)
-  times_one(normal.z, scale)
 }
 
 pub proof fn times_one(n: F32, one: F32) {
@@ -164,7 +140,6 @@ proof fn patterns_along_axes(normal: Vec3<F32>) {
     if is_along(y, x, z) { toward[k] == [0.0, y, -1.0, -0.5, 0.0, 0.0, 0.0, 0.0][k] }
   } by {
     has_length_one(y, x, z)
-    needs_no_scaling(normal)
     patterns_at_y(x, y, z, k)
   }
 
@@ -172,7 +147,6 @@ proof fn patterns_along_axes(normal: Vec3<F32>) {
     if is_along(z, x, y) { toward[k] == [0.0, 0.0, 0.0, 1.0, z, 0.0, 0.0, 0.0][k] }
   } by {
     has_length_one(z, x, y)
-    needs_no_scaling(normal)
     patterns_at_z(x, y, z, k)
   }
 }
@@ -259,7 +233,6 @@ proof fn subtracts_alike(negated: F32, rest: F32, c: F32, same_rest: F32) {
   claim negated + rest == same_rest - c
 
   adds_alike(negated, c * -1.0, rest)
-  adds_alike(rest, same_rest, c * -1.0)
   is_a_negated_sum(same_rest, c)
 }
 

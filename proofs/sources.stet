@@ -28,18 +28,6 @@ pub spec fn Region.is_within(self, brick: Bounds) -> Bool {
 pub proof fn is_near_a_probe(region: Region, layout: Layout, labels: Labels, brick: Bounds) {
   require labels.fit(layout), region.is_right(layout, labels, brick)
   claim region.has_a_probe(layout, labels) and region.is_within(brick)
-
-  prove every bounds: Bounds {
-    if region.is_around(bounds, layout, labels, brick) {
-      region.has_a_probe(layout, labels) and region.is_within(brick)
-    }
-  } by {
-    unfold region.is_around(bounds, layout, labels, brick)
-    prove region.is_within(brick) and region.is_in(layout)
-    prove every axis in 0..3 {
-      region.low[axis] - 1 <= bounds.low[axis] and bounds.high[axis] <= region.high(axis) + 1
-    }
-  }
 }
 
 proof fn numbers_its_places(region: Region, layout: Layout, place: Place) {
@@ -48,7 +36,6 @@ proof fn numbers_its_places(region: Region, layout: Layout, place: Place) {
 
   if region.has(place) {
     (x, y, z) = (place[0] - region.low[0], place[1] - region.low[1], place[2] - region.low[2])
-    splits(x, region.shape[0], y + region.shape[1] * z)
     splits(y, region.shape[1], z)
   }
 }
@@ -91,13 +78,6 @@ spec fn Bounds.is_row(
   }
 }
 
-proof fn sets_one_bit(row: u16, x: Int, is_set: Bool) {
-  require 0 <= x < max_side
-  claim every i in 0..max_side {
-    (((row | u16(Int(is_set) << x)) >> i) & 1 == 1) == ((row >> i) & 1 == 1 or (is_set and i == x))
-  }
-}
-
 spec fn Bounds.is_marked_in(
   self,
   closest: Nearest,
@@ -117,6 +97,15 @@ spec fn Bounds.surrounds(self, place: Place, layout: Layout) -> Bool {
     @low[axis] <= max(place[axis] - 1, 0)
       and min(place[axis] + 1, layout.counts[axis] - 1) <= @high[axis]
   }
+}
+
+proof fn beats_a_mark(closest: Nearest, x: Offset, y: Offset, z: Offset, mark: [Offset; 3]) {
+  require x < closest.sides[0], y < closest.sides[1], z < closest.sides[2]
+  require is_marked(closest.sides, closest.marks, mark[0], mark[1], mark[2])
+
+  spec found = closest.to(x, y, z)
+  claim is_marked(closest.sides, closest.marks, found[0], found[1], found[2])
+  claim is_ahead(found[0] - x, found[1] - y, found[2] - z, mark[0] - x, mark[1] - y, mark[2] - z)
 }
 
 proof fn finds_the_source(
@@ -148,10 +137,10 @@ proof fn finds_the_source(
         and is_ahead(x, y, z, probe[0] - place[0], probe[1] - place[1], probe[2] - place[2])
     }
   } by {
-    mark: [Offset; 3] = [probe[0] - low[0], probe[1] - low[1], probe[2] - low[2]]
-    prove around.at(mark[0], mark[1], mark[2]) == probe
-    prove around.is_row(closest.marks[mark[2]][mark[1]], mark[1], mark[2], room, layout, labels)
-    prove is_marked(closest.sides, closest.marks, mark[0], mark[1], mark[2])
+    (i, j, k) = (probe[0] - low[0], probe[1] - low[1], probe[2] - low[2])
+    prove around.at(i, j, k) == probe
+    prove around.is_row(closest.marks[k][j], j, k, room, layout, labels)
+    beats_a_mark(closest, place[0] - low[0], place[1] - low[1], place[2] - low[2], [i, j, k])
   }
 
   prove is_marked(closest.sides, closest.marks, offset[0], offset[1], offset[2])
@@ -206,13 +195,8 @@ pub proof fn shares_the_edges_source(
       region.reaches(place) and is_beside(layout, labels, region.room, edge, source)
     }
   } by {
-    unfold region.is_around(bounds, layout, labels, brick)
-    prove bounds.has(source)
-    if region.is_cut_from(bounds.widened(layout), brick) {
-      prove region.has(place) and edge == place
-    } else {
+    if not region.is_cut_from(bounds.widened(layout), brick) {
       is_straight_across(bounds, layout, labels, region.room, place, source)
-      prove region.reaches(place)
       is_nearest_in_box(bounds, layout, labels, region.room, brick, edge, source)
     }
   }
@@ -238,17 +222,6 @@ proof fn is_straight_across(
     bounds.has(source),
     is_beside(layout, labels, room, place, source)
   claim source == bounds.edge_by(place)
-
-  edge = bounds.edge_by(place)
-  prove labels.say(layout, edge, room)
-  prove is_ahead(
-    source[0] - place[0],
-    source[1] - place[1],
-    source[2] - place[2],
-    edge[0] - place[0],
-    edge[1] - place[1],
-    edge[2] - place[2],
-  )
 }
 
 proof fn is_nearest_in_box(
@@ -270,20 +243,4 @@ proof fn is_nearest_in_box(
   }
 
   claim is_beside(layout, labels, room, place, source)
-
-  (x, y, z) = (source[0] - place[0], source[1] - place[1], source[2] - place[2])
-  prove every other: Place {
-    if labels.say(layout, other, room) {
-      is_ahead(x, y, z, other[0] - place[0], other[1] - place[1], other[2] - place[2])
-    }
-  } by {
-    if bounds.has(other) {
-      prove every axis in 0..3 {
-        other[axis] == source[axis]
-          or square(source[axis] - place[axis]) < square(other[axis] - place[axis])
-      } by {
-        cases axis
-      }
-    }
-  }
 }
