@@ -4,7 +4,7 @@ import parallel
 import vectors { Vec3 }
 import ./bricks {
   Bounds, Region, Tiling, bounds_of, is_before, is_beside, is_near_a_probe, regions_in,
-  shares_the_edges_source, splits, volume_of,
+  shares_the_edges_source, volume_of,
 }
 import ./grid { Grid, Room }
 import ./harmonics { Harmonics, Readings, test_count, test_directions }

@@ -8,7 +8,7 @@
 import ./grid { Room }
 import ./labels { Labels }
 import ./layout { Count, Layout, Place, Quarters, Step, max_count }
-import ./nearest { Marks, Nearest, Offset, Span, is_ahead, is_marked, max_side, square }
+import ./nearest { Marks, Nearest, Offset, Span, is_ahead, is_marked, max_side }
 
 part proofs/regions, proofs/sources
 

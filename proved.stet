@@ -3,8 +3,8 @@
 
 import vectors { Vec3 }
 import ./baked_light { bake, decode, encode, test_directions }
-import ./baking { has_the_same_patch, is_baked_from, matches, shows_the_nearest }
-import ./bricks { is_beside, is_its_own_source, rows_are_in_order }
+import ./baking { has_the_same_patch, is_baked_from, shows_the_nearest }
+import ./bricks { is_beside, rows_are_in_order }
 import ./grid { Grid, Room }
 import ./harmonics { Harmonics, patterns_toward }
 import ./lattice { Cell, Lattice, is_on_its_node }

@@ -11,8 +11,8 @@ import ./harmonics { Rgb, faces_x, faces_y, faces_z, is_a_negated_sum, is_along,
 import ./lattice { Cell, weight_in }
 import ./layout { Layout }
 import ./patch {
-  Node, Patch, blend_is_modest, corner_weight, cube_sum, cube_terms, in_light_units, in_order,
-  node_at, numbers_its_corners,
+  Node, Patch, blend_is_modest, corner_weight, cube_sum, cube_terms, in_light_units, node_at,
+  numbers_its_corners,
 }
 
 part proofs/lanes

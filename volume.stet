@@ -7,8 +7,8 @@ import ./bricks {
 import ./grid { Room }
 import ./harmonics { Rgb }
 import ./labels { Labels }
-import ./lattice { Cell, Lattice }
-import ./layout { Layout, Place, is_at_its_position, is_in_its_quarter, whole_quarters }
+import ./lattice { Cell }
+import ./layout { Layout, Place, is_at_its_position, whole_quarters }
 import ./patch { Patch, light_is_finite }
 import ./runs { Facing, Run, Surface, is_in_lane, is_in_the_cell, is_lit_plainly, lanes, part_of }
 import ./shortcuts { Shortcuts, is_in_brick, suggests_its_brick }
