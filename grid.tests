@@ -1,3 +1,5 @@
+import random
+
 fn pair(rays: [Ray]) -> Grid {
   Grid.new(Layout.new(vec3(0.0, 0.0, 0.0), vec3(1.0, 1.0, 1.0), [2, 1, 1]), rays)
 }
@@ -31,6 +33,33 @@ test "weights make up for rays that crowd at the poles, and lengths don't matter
     direction = vec3(tilt.sin() * turn.cos(), tilt.cos(), tilt.sin() * turn.sin()) * F64(i + 1)
     Ray { direction: direction.to_f32(), weight: F32(tilt.sin()) }
   }))
+}
+
+test "a reading is within 0.001% of exact, however many and uneven the samples are" (seed: u16) {
+  var rng = random.new(seed)
+  rays = even_rays(6 + rng.below(1 << rng.between(4, 13)))
+    .map(ray => { Ray { ..ray, weight: F32(0.5 + rng.float()) } })
+
+  // A few of the samples are up to a trillion times as bright as the rest.
+  var samples = rays.map(_ => Rgb { r: F32(rng.float()), g: 0.7, b: F32(rng.below(2)) })
+  for _ in 0..rng.below(4) {
+    samples[rng.below(rays.size)] = gray(F32(10).powi(rng.between(0, 12)))
+  }
+
+  var grid = pair(rays)
+  grid.add(0, samples)
+  for facing, normal in test_directions {
+    var sum = vec3(0.0, 0.0, 0.0), total = 0.0
+    for i, ray in rays {
+      share = max(ray.direction.to_f64().dot(normal.to_f64()), 0.0) * F64(ray.weight)
+      sum += vec3(samples[i].r, samples[i].g, samples[i].b).to_f64() * share
+      total += share
+    }
+
+    for color, exact in [sum.x / total, sum.y / total, sum.z / total] {
+      expect (F64(grid.readings_of(0)[color][facing]) - exact).abs() <= 1e-5 * exact
+    }
+  }
 }
 
 test "rays that can't be used are refused" {
