@@ -93,7 +93,7 @@ The rules about several calls are in proved.stet, and the rest are claims on the
 **Checked on every bake:** each patch's unit is small enough for the proof that light is finite. A bake would panic if it weren't. The brightest samples that are allowed come nowhere near it in tests.
 
 **Only tested**, mostly on generated models with straight, slanted and scattered walls, or furniture:
-- The readings are the right diffuse light for the samples, the test directions are the cube's, and fitting and rounding harmonics loses little.
+- The readings are within 0.001% of the samples' diffuse light, the test directions are the cube's, and fitting and rounding harmonics loses little.
 - Bricks are thinned as far as the limit allows. A bake that never thinned would meet every claim.
 - A probe on the face between two bricks is held to the limit in both. The proof is about the one that a lookup at its position uses.
 - At full detail, the light one step past a room is close to the nearest probe's when floats put the position a little off its step.

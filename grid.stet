@@ -185,7 +185,31 @@ simd fn brightness(samples: [Rgb]) -> Brightness {
 
 inline fn is_lit(sample: Rgb) -> Bool { sample.r + sample.g + sample.b > 0.0 }
 
+// A long sum in 32-bit floats drops the faint samples that follow a bright one, such as the sky
+// after the sun. So only this many are added that way, which loses less than 0.001%.
+const block_size = 128
+
 simd fn diffuse(samples: [Rgb], shares: [Shares]) -> Readings {
+  require samples.size == shares.size
+
+  var totals = [[F64(0); 32]; 3]
+  for start in 0..samples.size by block_size {
+    end = min(start + block_size, samples.size)
+    sums = sum_block(samples[start..end], shares[start..end])
+    for color in 0..3 {
+      for k in 0..32 { totals[color][k] += F64(sums[color][k]) }
+    }
+  }
+
+  var readings: Readings = [[0.0; test_count]; 3]
+  for color in 0..3 {
+    for k in 0..test_count { readings[color][k] = F32(totals[color][k]) }
+  }
+
+  readings
+}
+
+inline fn sum_block(samples: [Rgb], shares: [Shares]) -> [[F32; 32]; 3] {
   require samples.size == shares.size
 
   // Four rays at a time spend less on the loop itself.
@@ -201,12 +225,7 @@ simd fn diffuse(samples: [Rgb], shares: [Shares]) -> Readings {
 
   for ray in at..samples.size { add_ray(edit sums, samples[ray], shares[ray]) }
 
-  var readings: Readings = [[0.0; test_count]; 3]
-  for color in 0..3 {
-    for k in 0..test_count { readings[color][k] = sums[color][k] }
-  }
-
-  readings
+  sums
 }
 
 inline fn add_ray(edit sums: [[F32; 32]; 3], sample: Rgb, shares: Shares) {

@@ -86,6 +86,17 @@ fn patterns_toward(normal: Vec3<F32>) -> [F32; 8] {
   [x, y, z, 2.0 * x * y, 2.0 * y * z, 2.0 * z * x, (x + y) * (x - y), 1.5 * z * z - 0.5]
 }
 
+fn sum_in_blocks(count: Size, term: fn(Int) -> F32) -> F32 {
+  var total = 0.0
+  for start in 0..count by 128 {
+    var sum = F32(0)
+    for i in start..min(start + 128, count) { sum += term(i) }
+    total += F64(sum)
+  }
+
+  F32(total)
+}
+
 fn Model.readings(self) -> List<Readings> {
   var found = List<Readings>.filled(@rooms.size, [[0.0; 26]; 3])
   for facing, normal in directions {
@@ -98,11 +109,10 @@ fn Model.readings(self) -> List<Readings> {
     for cosine in cosines { total += cosine }
     parts = cosines.map(cosine => F32(cosine / total))
     for probe, edit readings in found {
-      for i, sample in @samples[probe] {
-        readings[0][facing] += sample.r * parts[i]
-        readings[1][facing] += sample.g * parts[i]
-        readings[2][facing] += sample.b * parts[i]
-      }
+      samples = @samples[probe]
+      readings[0][facing] = sum_in_blocks(parts.size, i => samples[i].r * parts[i])
+      readings[1][facing] = sum_in_blocks(parts.size, i => samples[i].g * parts[i])
+      readings[2][facing] = sum_in_blocks(parts.size, i => samples[i].b * parts[i])
     }
   }
 

@@ -150,6 +150,18 @@ test "and so does an odd one" (seed: u16, relative: u8) {
   expect_same_answers(odd_model(seed), limit, seed)
 }
 
+test "and so does one with hundreds of rays" {
+  var rng = random.new(1)
+  rays = even_rays(each(127, 128, 129, 256, 901))
+  samples = List.filled_by(8, _ => {
+    rays.map(_ => Rgb { r: F32(rng.float()), g: F32(rng.float()), b: F32(rng.float()) })
+  })
+
+  rooms = List.filled_by(8, probe => Room(probe))
+  model = Model { origin: [0.0; 3], spacing: [1.0; 3], counts: [2; 3], rays, rooms, samples }
+  expect_same_answers(model, Limit {}, 1)
+}
+
 test "a file with any nodes, in places that no bake chooses, gets the plain light" (seed: u16) {
   var rng = random.new(seed)
   counts = [rng.between(1, 9), rng.between(1, 9), rng.between(1, 9)]
