@@ -1,4 +1,4 @@
-import baked_light { Limit, Volume, audit, bake, test_directions }
+import baked_light { Grid, Limit, Volume, audit, bake, test_directions }
 import vectors { Vec3, vec3 }
 import ./scenes { Recipe, Scene, gray, unit_layout }
 
@@ -98,6 +98,19 @@ test "an audit finds the worst error, and counts the probes that are over a limi
   expect found.coarse_probes == 729 and found.probes_over_limit == 0
   expect (found.worst_error - 0.1).abs() < 1e-4
   expect audit(grid, volume, Limit { absolute: 0.05 }).probes_over_limit == 1
+}
+
+test "an audit doesn't pass a volume that it hasn't compared" {
+  scene = brick(at => at.x)
+  volume = bake(scene.grid(), Limit { absolute: 10.0 })
+  found = audit(Grid.new(scene.layout, scene.rays), volume, Limit {}) catch _ { return }
+  expect found.probes_over_limit > 0
+}
+
+test "an audit of another model's file doesn't crash" {
+  other = Scene.new(unit_layout([2, 2, 2]), _ => 0, (_, _, _) => gray(5.0))
+  found = audit(brick(_ => 1.0).grid(), bake(other.grid(), Limit {}), Limit {}) catch _ { return }
+  expect found.probes_over_limit > 0
 }
 
 test "thinning puts no more probes over the limit than full detail does" (recipe: Recipe) {
