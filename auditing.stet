@@ -17,8 +17,26 @@ pub data Audit {
   worst_error: F32 = 0.0,
 }
 
+// Whether the grid has this probe, and a lookup at its position is within the limit of its
+// readings.
+spec fn is_within(grid: Grid, volume: Volume, limit: Limit, probe: Int) -> Bool {
+  0 <= probe < grid.rooms.size and every facing in 0..26 {
+    limit.holds(
+      volume.light_at(grid.layout.position(probe), test_directions[facing]),
+      grid.readings_of(probe),
+      facing,
+    )
+  }
+}
+
 pub fn audit(grid: Grid, volume: Volume, limit: Limit) -> Audit {
   require grid.layout == volume.layout
+
+  // A volume passes just when every one of its probes is within the limit.
+  claim if succeeds {
+    (result.probes_over_limit == 0)
+      == every probe in 0..volume.layout.probe_count() { is_within(grid, volume, limit, probe) }
+  }
 
   var found = Audit {}
   for probe in 0..grid.rooms.size {
