@@ -41,7 +41,7 @@ fn main() {
 |-|-|
 | `Grid.new(layout, rays)`, `grid.add(room, samples)` | Record the probes, along x, then y, then z. Rays that aren't evenly spread, as in a cube map, need weights. |
 | `bake(grid, limit)` | Makes a volume, on all of the processor's cores. It's the same on any number of them. |
-| `audit(grid, volume, limit)` | Gives the worst error, and counts the probes whose light is too sharp to meet the limit even at full detail. |
+| `audit(grid, volume, limit)` | Gives the worst error, and counts the probes whose light is too sharp to meet the limit even at full detail. It refuses a grid that doesn't have the volume's probes and labels. |
 | `encode(volume)`, `decode(bytes)` | Save and load a volume. The format is at the top of saving.stet. A file of version 1 is refused as `:not_a_volume`, and has to be baked again. |
 | `volume.light_in(room, position, normal)` | Gives the light on a surface, from that room's probes alone. There's always light if the room has a probe within 1.25 steps of the position, along every axis. Farther out it may be none, and from 10 steps it always is. A position outside the grid counts as the nearest one inside. |
 | `volume.light_each(surfaces, edit lights)` | Does the same for many surfaces, faster, and shares a batch of over 128 among the cores. It's quickest if neighbors are next to each other in the list. |
@@ -88,6 +88,7 @@ The rules about several calls are in proved.stet, and the rest are claims on the
 - Light is finite and not negative, for any position and normal.
 - A room has light within 1.25 steps of each of its probes. In your own units, that's proved for spacings from 1e-9 to 1e9, with the origin within 1e15 of zero. For other layouts it's proved in steps as 32-bit floats count them.
 - A file that `encode` returns always loads, and gives the same labels and light.
+- An audit counts no probe over the limit just when all of the volume's are within it, and it never panics.
 - No bytes make `decode` panic or hang, and it refuses any that lack this version's tag or the right checksum. No lookup panics, unless you break its `require`, as by passing a probe number that's out of range. Neither covers running out of memory.
 
 **Checked on every bake:** each patch's unit is small enough for the proof that light is finite. A bake would panic if it weren't. The brightest samples that are allowed come nowhere near it in tests.
@@ -99,4 +100,4 @@ The rules about several calls are in proved.stet, and the rest are claims on the
 - At full detail, the light one step past a room is close to the nearest probe's when floats put the position a little off its step.
 - A room has no light 10 steps from its probes, a bad sample is refused, and a file that's cut short or has a bit changed fails its checksum.
 - Every file and every light is the same, bit for bit, as from the plain version in tests/plain.tests.
-- Recording, baking, auditing and saving don't panic, unless a caller breaks a `require`.
+- Recording, baking and saving don't panic, unless a caller breaks a `require`.

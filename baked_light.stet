@@ -26,6 +26,7 @@ pub type CannotBake = baking.CannotBake
 pub type Volume = volume.Volume
 pub type Surface = runs.Surface
 pub type Audit = auditing.Audit
+pub type CannotAudit = auditing.CannotAudit
 pub type BadVolume = saving.BadVolume
 
 // The 26 directions along which the error limit is tested, from a cube's center to its faces, edges
@@ -41,10 +42,9 @@ pub fn bake(probes: Grid, allowed: Limit) -> Volume fails CannotBake {
   baking.bake(probes, allowed)
 }
 
-// Compares a volume with the grid that it was baked from.
-pub fn audit(probes: Grid, baked: Volume, allowed: Limit) -> Audit {
-  require probes.layout == baked.layout
-
+// Compares a volume with the grid that it was baked from. A grid that lacks probes, or has another
+// layout or other labels, is refused.
+pub fn audit(probes: Grid, baked: Volume, allowed: Limit) -> Audit fails CannotAudit {
   auditing.audit(probes, baked, allowed)
 }
 

@@ -88,7 +88,9 @@ test "a brick keeps full detail if harmonics alone miss the limit" {
 test "a limit that makes no sense is refused" {
   grid = Scene.new(unit_layout([1, 1, 1]), _ => 0, (_, _, _) => gray(1.0)).grid()
   bad = each(F32(-0.1), F32.nan(), F32.infinity())
-  expect bake(grid, each(Limit { absolute: bad }, Limit { relative: bad })) fails :bad_limit
+  limit = each(Limit { absolute: bad }, Limit { relative: bad })
+  expect bake(grid, limit) fails :bad_limit
+  expect audit(grid, bake(grid, Limit {}), limit) fails :bad_limit
 }
 
 test "an audit finds the worst error, and counts the probes that are over a limit" {
@@ -103,14 +105,16 @@ test "an audit finds the worst error, and counts the probes that are over a limi
 test "an audit doesn't pass a volume that it hasn't compared" {
   scene = brick(at => at.x)
   volume = bake(scene.grid(), Limit { absolute: 10.0 })
-  found = audit(Grid.new(scene.layout, scene.rays), volume, Limit {}) catch _ { return }
-  expect found.probes_over_limit > 0
+  var grid = Grid.new(scene.layout, scene.rays)
+  for probe in 0..each(0, 728) { grid.add(0, scene.samples[probe]) }
+  expect audit(grid, volume, Limit {}) fails :other_grid
 }
 
-test "an audit of another model's file doesn't crash" {
-  other = Scene.new(unit_layout([2, 2, 2]), _ => 0, (_, _, _) => gray(5.0))
-  found = audit(brick(_ => 1.0).grid(), bake(other.grid(), Limit {}), Limit {}) catch _ { return }
-  expect found.probes_over_limit > 0
+test "an audit refuses another model's volume" {
+  (counts, wall) = each(([2, 2, 2], F32(9)), ([81, 9, 1], 81.0), ([9, 9, 9], 8.0))
+  other =
+    Scene.new(unit_layout(counts), at => if at.x < wall { 0 } else { 1 }, (_, _, _) => gray(1.0))
+  expect audit(brick(_ => 1.0).grid(), bake(other.grid(), Limit {}), Limit {}) fails :other_grid
 }
 
 test "thinning puts no more probes over the limit than full detail does" (recipe: Recipe) {
