@@ -81,7 +81,7 @@ The rules about several calls are in proved.stet, and the rest are claims on the
 - No light leaks. However the other rooms are relit, each lookup for a room gives the same bits. A patch draws only on its own room's probes, and a probe's readings only on its own samples.
 - If a probe `is_coarse`, a lookup at its position is within the limit of its readings, in each color and along every test direction. That's measured in 32-bit floats.
 - One step past a room's probes, the light is that of the nearest of them, or the lowest-numbered of equals. In a thinned patch, it's within the limit of that probe's readings. At full detail it's exactly that probe's rounded harmonics, if floats put the position exactly on its step, as they do from an origin of 0 with a spacing of 0.25.
-- `room_of` gives every probe's label exactly, and so does `room_at` at its position.
+- `room_of` gives every probe's label exactly. So does `room_at`, at its position and within 0.49 steps of it along every axis, as 32-bit floats count them.
 
 **Proved**, for those and for every volume that's loaded from any file:
 - `light_each` and `light_at` give just what `light_in` does, bit for bit. A batch lights points together only if they're in one room.

@@ -8,7 +8,9 @@ import ./bricks { is_beside, rows_are_in_order }
 import ./grid { Grid, Room }
 import ./harmonics { Harmonics, patterns_toward }
 import ./lattice { Cell, Lattice, is_on_its_node }
-import ./layout { Layout, Place, is_its_own_nearest, is_near_in_steps, steps_between }
+import ./layout {
+  Layout, Place, is_at_its_position, is_near_in_steps, is_the_nearest, steps_between,
+}
 import ./limit { Limit }
 import ./nearest { is_ahead, square }
 import ./patch { Node, Patch, a_node_lights_its_place }
@@ -184,5 +186,20 @@ pub proof fn a_probe_is_in_its_room(volume: Volume, probe: Size) {
   require probe < volume.layout.probe_count()
   claim volume.room_at(volume.layout.position(probe)) == volume.room_of(probe)
 
-  is_its_own_nearest(volume.layout, volume.layout.place(probe))
+  is_at_its_position(volume.layout, volume.layout.place(probe))
+  a_point_is_in_its_nearest_probes_room(volume, probe, volume.layout.position(probe))
+}
+
+// So it does anywhere that's plainly nearer to that probe than to the next. Otherwise `light_at`
+// could give a dark room the daylight from across its wall.
+pub proof fn a_point_is_in_its_nearest_probes_room(
+  volume: Volume,
+  probe: Size,
+  position: Vec3<F32>,
+) {
+  require probe < volume.layout.probe_count()
+  require volume.layout.is_within(position, 0.49, volume.layout.place(probe))
+  claim volume.room_at(position) == volume.room_of(probe)
+
+  is_the_nearest(volume.layout, position, volume.layout.place(probe))
 }

@@ -37,19 +37,18 @@ pub proof fn is_at_its_position(layout: Layout, place: Place) {
   }
 }
 
-pub proof fn is_its_own_nearest(layout: Layout, place: Place) {
-  require layout.has(place)
-  claim layout.nearest_place(layout.position_of(place)) == place
+pub proof fn is_the_nearest(layout: Layout, position: Vec3<F32>, place: Place) {
+  require layout.has(place), layout.is_within(position, 0.49, place)
+  claim layout.nearest_place(position) == place
 
-  is_at_its_position(layout, place)
-  steps = layout.steps(layout.position_of(place))
+  steps = layout.steps(position)
   rounds_to_its_step(steps[0], place[0])
   rounds_to_its_step(steps[1], place[1])
   rounds_to_its_step(steps[2], place[2])
 }
 
 proof fn rounds_to_its_step(steps: F32, step: Int) {
-  require 0 <= step < max_count, (F64(steps) - F64(step)).abs() <= 0.13
+  require 0 <= step < max_count, (F64(steps) - F64(step)).abs() <= 0.49
   claim (steps + 0.5).to_int_clamped(0, max_count - 1) == step
 }
 
