@@ -69,6 +69,7 @@ test "rays that can't be used are refused" {
   bad = each(F32(0), F32.nan(), F32.infinity())
   expect pair(even_rays(8) + [Ray { direction: vec3(bad, 0.0, 0.0) }]) fails :bad_ray(8)
   expect pair([Ray { direction: vec3(1.0, 0.0, 0.0), weight: bad }]) fails :bad_ray(0)
+  expect pair([Ray { direction: vec3(1.0, 0.0, 0.0), weight: -1.0 }]) fails :bad_ray(0)
 }
 
 test "a probe that's refused changes nothing" {

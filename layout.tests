@@ -23,6 +23,12 @@ test "a layout that can't work is refused" {
   expect line(each(1e9, F32.nan(), F32.infinity()), 0.25, 2) fails :too_far_out
 }
 
+test "floats may move a probe by an eighth of a step, and no more" {
+  // This far out, floats are whole numbers, so the second probe is 1 from the first.
+  expect line(1e7, each(0.89, 1.14), 2).probe_count() == 2
+  expect line(1e7, each(0.88, 1.15), 2) fails :too_far_out
+}
+
 test "the longest axis is accepted" {
   layout = line(-100.0, 0.1, max_count)
   expect layout.nearest_place(layout.position(65_534)) == [65_534, 0, 0]

@@ -1,4 +1,5 @@
 import baked_light { Grid, Limit, Volume, audit, bake, test_directions }
+import random
 import vectors { Vec3, vec3 }
 import ./scenes { Recipe, Scene, gray, unit_layout }
 
@@ -102,6 +103,35 @@ test "an audit finds the worst error, and counts the probes that are over a limi
   expect audit(grid, volume, Limit { absolute: 0.05 }).probes_over_limit == 1
 }
 
+test "an audit's numbers are those that the original samples give" (recipe: Recipe, allowed: u8) {
+  scene = recipe.scene()
+  grid = scene.grid()
+  volume = bake(grid, Limit { absolute: 0.1, relative: 0.1 })
+  errors = List.filled_by(scene.rooms.size, probe => {
+    var worst = 0.0
+    for normal in test_directions {
+      light = volume.light_at(scene.layout.position(probe), normal)
+      error =
+        (vec3(light.r, light.g, light.b).to_f64() - original_light(scene, probe, normal)).abs()
+      worst = max(max(worst, error.x), max(error.y, error.z))
+    }
+
+    worst
+  })
+
+  // The package keeps the originals in 32-bit floats.
+  peak =
+    scene.samples.flatten().map(sample => max(sample.g, sample.b)).max() else panic("no probes")
+  rounding = 1e-6 * F64(peak)
+  limit = Limit { absolute: F32(allowed) / 500.0 }
+  found = audit(grid, volume, limit)
+  expect errors.max() is some(worst) and F64(found.worst_error).is_near(worst, rounding)
+  expect errors.count(error => error > F64(limit.absolute) + rounding) <= found.probes_over_limit
+  expect errors.count(error => error > F64(limit.absolute) - rounding) >= found.probes_over_limit
+  expect found.coarse_probes
+    == List.filled_by(errors.size, probe => Int(volume.is_coarse(probe))).sum()
+}
+
 test "an audit doesn't pass a volume that it hasn't compared" {
   scene = brick(at => at.x)
   volume = bake(scene.grid(), Limit { absolute: 10.0 })
@@ -135,6 +165,18 @@ test "a bright probe on the face between two bricks is kept by both" {
   volume = bake(scene.grid(), Limit { absolute: 0.1 })
   beside = vec3(hot.x.nextafter(each(F32(0), 16.0)), hot.y, hot.z)
   expect (volume.light_at(beside, vec3(0.0, 1.0, 0.0)).g - 1.2).abs() <= 0.1
+}
+
+test "any probe on a brick's face, edge or corner is within the limit from every side" (seed: u16) {
+  var rng = random.new(seed)
+  steps = [0, 1, 2].map(_ => F32(if rng.chance(0.6) { 8 } else { rng.below(10) }))
+  hot = vec3(steps[0], steps[1], steps[2])
+  scene =
+    Scene.new(unit_layout([11; 3]), _ => 0, (_, at, _) => gray(if at == hot { 1.2 } else { 1.0 }))
+  volume = bake(scene.grid(), Limit { absolute: 0.1 })
+  for side in test_directions {
+    expect (volume.light_at(hot + side * 1e-5, side).g - 1.2).abs() <= 0.1
+  }
 }
 
 test "the test directions go to a cube's faces, edges and corners" {
