@@ -1,7 +1,12 @@
 # Notes
 
 ## Open questions about the spec
-- **What should a thin divider get, with the same room on both sides?** If it's one probe thick, both sides are a step from that probe, which takes the light of the lower-numbered side. If it's two or three thick, each face has its own side's light at one step, but a quarter step deeper up to a quarter of the light is the other side's. Giving the two sides different labels avoids both.
+- **What should a tabletop, a shelf or a thin divider get, with the same room on both sides?** Today it can get the other side's light, against the aim of rule 7.
+  - If it's one probe thick, that probe takes the light of the lower-numbered side. So a tabletop on a row of probes, with 3000 above it and 20 below, gets 20.
+  - If it's two or three thick, each face has its own side's light at one step, but a quarter step deeper up to a quarter of the light is the other side's. Far from zero, floats can put a face up to an eighth of a step deeper: at a spacing of 0.3, the side with 20 gets 24 if the origin is 10,000, and 268 if it's a million.
+  - A caller avoids both by looking up a step out along the normal, or by giving the two sides different labels. The package could choose a side by the normal, but that needs a new file format and slower lookups.
+- **Should rays that miss much of the sphere be refused?** They're refused only if some test direction has no ray at all in front of it. So a dome of rays passes if it's tilted, or if rounding dips its rim below the horizon, and then the unseen side gets the rim's light. The alternative is a least amount of cover, which would also refuse some sets of very few rays.
+- **May one room's part of a brick be thinned, when another room's can't be?** The spec says that a brick is made coarser only if all its probes stay within the limit. Each room's part is taken to be a brick of its own, here and in the rules below. Otherwise one room's light would depend on another's.
 
 ## Rules that must always hold
 1. Light never leaks through a wall: what a lookup returns for one room doesn't depend on any other room's light.
@@ -17,14 +22,14 @@
 - The limit is measured against the diffuse light worked out directly from the original samples, and not their harmonics. So it covers all three losses: harmonics, rounding and thinning.
 - The test directions are the 26 from a cube's center to its faces, edges and corners.
 - If a probe is too sharp to meet the limit even at full detail, its brick keeps full detail, the bake succeeds, and an audit counts such probes.
+- Light is rounded to 65,535ths of the room's brightest in that brick, in any color. So beside a probe of 100,000, one of 0.5 comes back black. An audit counts it too, unless the limit's absolute part allows that.
 - A lookup's light is in the samples' unit: even light of 1 from all around gives 1. Multiply by pi for irradiance.
 - A position outside the grid gets the light and room of the nearest point inside it. A NaN coordinate counts as the low end of its axis.
-- From a room's last probe up to its wall, the light stays level. Where several of the room's probes are equally near another room's probe, the light there is the lowest-numbered one's.
+- From a room's last probe up to its wall, the light stays level, unless the same room is just across that wall. Where several of the room's probes are equally near another room's probe, the light there is the lowest-numbered one's.
 - A position that's just halfway between two probes is in the room of the higher-numbered one.
 - A normal can have any length from about 1e-19 to 1e19. Any other, such as zero or NaN, gets the light averaged over all directions.
 - A label is any 16-bit number, and none is special. Give probes that are inside walls a label of their own, or their darkness will be blended into a room.
 - Probes with the same label are one room, even with a wall between them. An open doorway between two labels has a sharp edge.
 - A sample has to be from 0 to 1e30, so that sums stay finite. One that isn't is refused, and not clamped.
 - A grid has from 1 to 65,535 probes along each axis. It's refused if it's so far from zero that 32-bit floats would move a probe by more than an eighth of a step.
-- Rays are refused if some test direction has none of them in front of it.
-- Rooms that are interleaved, and not side by side, each store a whole brick, so such a volume can be larger than its probes' harmonics.
+- Rooms that are interleaved, and not side by side, each store a whole brick, so such a volume can be many times larger than its probes' harmonics.

@@ -41,18 +41,18 @@ fn main() {
 |-|-|
 | `Grid.new(layout, rays)`, `grid.add(room, samples)` | Record the probes, along x, then y, then z. Rays that aren't evenly spread, as in a cube map, need weights. |
 | `bake(grid, limit)` | Makes a volume, on all of the processor's cores. It's the same on any number of them. |
-| `audit(grid, volume, limit)` | Gives the worst error, and counts the probes whose light is too sharp to meet the limit even at full detail. It refuses a grid that doesn't have the volume's probes and labels. |
+| `audit(grid, volume, limit)` | Gives the worst error, and counts the probes that miss the limit even at full detail, since their light is too sharp, or too dim beside the room's brightest. It refuses a grid that doesn't have the volume's probes and labels. |
 | `encode(volume)`, `decode(bytes)` | Save and load a volume. The format is at the top of saving.stet. A file of version 1 is refused as `:not_a_volume`, and has to be baked again. |
-| `volume.light_in(room, position, normal)` | Gives the light on a surface, from that room's probes alone. There's always light if the room has a probe within 1.25 steps of the position, along every axis. Farther out it may be none, and from 10 steps it always is. A position outside the grid counts as the nearest one inside. |
+| `volume.light_in(room, position, normal)` | Gives the light on a surface, from that room's probes alone. There's always light if the room has a probe within 1.25 steps of the position, along every axis. Farther out it may be none, and from 10 steps along an axis it always is. A position outside the grid counts as the nearest one inside. For a tabletop or a thin divider with the same room on both sides, ask one step out along the normal, or you may get the other side's light. |
 | `volume.light_each(surfaces, edit lights)` | Does the same for many surfaces, faster, and shares a batch of over 128 among the cores. It's quickest if neighbors are next to each other in the list. |
 | `volume.light_at(position, normal)` | Uses the nearest probe's room. Within half a step of a wall that can be the wrong one, so name the room there. |
 | `volume.room_of(probe)`, `volume.room_at(position)` | Give a probe's label, or the nearest probe's. |
 | `volume.is_coarse(probe)`, `volume.node_count()` | Show where and how much was thinned. |
 
 ## How it works
-The grid is cut into bricks of 8 steps a side, and each room that's in a brick or one step outside it gets its own patch of nodes, made from its own probes. A node is nine spherical harmonics for each color, rounded to 32 bytes. A patch has as few nodes along each axis as the limit allows, down to one in all. A lookup blends eight nodes of one patch.
+The grid is cut into bricks of 8 steps a side, and each room that's in a brick or one step outside it gets its own patch of nodes, made from its own probes. A node is nine spherical harmonics for each color, rounded to 32 bytes. Along each axis a patch has 1, 2, 3 or 5 evenly spread nodes, or one for each probe, and it takes the fewest in all that meet the limit. A lookup blends eight nodes of one patch.
 
-The limit holds at the original probes, along the 26 `test_directions`. It also holds one step past a room's last probes, against the nearest of them, so a wardrobe's front doesn't get the light from behind it. Bricks are thinned separately, so a loose limit can leave a faint step where two meet.
+The limit holds at the original probes, along the 26 `test_directions`. It also holds at the grid's points one step past a room's last probes, against the nearest of them, so a wardrobe's front doesn't get the light from behind it. Between those points, thinning can change the light by somewhat more than the limit. Bricks are thinned separately, so a loose limit can leave a faint step where two meet.
 
 ## Demos
     stet build demo/main.stet -o tmp/demo && tmp/demo            # bakes an apartment, and draws its floor
@@ -80,7 +80,7 @@ The rules about several calls are in proved.stet, and the rest are claims on the
 **Proved**, for every volume that a bake returns:
 - No light leaks. However the other rooms are relit, each lookup for a room gives the same bits. A patch draws only on its own room's probes, and a probe's readings only on its own samples.
 - If a probe `is_coarse`, a lookup at its position is within the limit of its readings, in each color and along every test direction. That's measured in 32-bit floats.
-- One step past a room's probes, the light is that of the nearest of them, or the lowest-numbered of equals. In a thinned patch, it's within the limit of that probe's readings. At full detail it's exactly that probe's rounded harmonics, if floats put the position exactly on its step, as they do from an origin of 0 with a spacing of 0.25.
+- At a point of the grid that's one step past a room's probes, the light is that of the nearest of them, or the lowest-numbered of equals. In a thinned patch, it's within the limit of that probe's readings. At full detail it's exactly that probe's rounded harmonics, if floats put the position exactly on its step, as they do from an origin of 0 with a spacing of 0.25.
 - `room_of` gives every probe's label exactly. So does `room_at`, at its position and within 0.49 steps of it along every axis, as 32-bit floats count them.
 
 **Proved**, for those and for every volume that's loaded from any file:
@@ -95,9 +95,10 @@ The rules about several calls are in proved.stet, and the rest are claims on the
 
 **Only tested**, mostly on generated models with straight, slanted and scattered walls, or furniture:
 - The readings are within 0.001% of the samples' diffuse light, the test directions are the cube's, and fitting and rounding harmonics loses little.
-- Bricks are thinned as far as the limit allows. A bake that never thinned would meet every claim.
+- A patch takes the fewest nodes that meet the limit. A bake that never thinned would meet every claim.
+- Between the grid's points, light is a linear blend of the nodes around it. The proofs there say whose light it is and that it's finite, but not how close it is to the probes'.
 - A probe on the face between two bricks is held to the limit in both. The proof is about the one that a lookup at its position uses.
 - At full detail, the light one step past a room is close to the nearest probe's when floats put the position a little off its step.
-- A room has no light 10 steps from its probes, a bad sample is refused, and a file that's cut short or has a bit changed fails its checksum.
+- A room has no light 10 steps from its probes, bad rays and samples are refused, and a file that's cut short or has a bit changed fails its checksum.
 - Every file and every light is the same, bit for bit, as from the plain version in tests/plain.tests.
 - Recording, baking and saving don't panic, unless a caller breaks a `require`.

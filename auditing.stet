@@ -10,7 +10,7 @@ pub data Audit {
   coarse_probes: Size = 0,
 
   // With the limit that the volume was baked to, these are all at full detail. Their light is too
-  // sharp for nine rounded harmonics to come that close.
+  // sharp for nine harmonics, or so dim beside their patch's brightest that rounding loses it.
   probes_over_limit: Size = 0,
 
   // The largest difference from an original probe, in any color and along any test direction.

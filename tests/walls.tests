@@ -95,6 +95,16 @@ test "thinning doesn't blend a wardrobe's front with its back" {
   flat.expect_gray(1, vec3(7.0, 0.0, 0.0), 20.0)
 }
 
+test "a thin tabletop gets the light of the side that it faces, if it's looked up a step out" {
+  flat = Flat.new(layout_of(0.25, [3, 9, 3]), at => {
+    if at.y < 0.75 { (1, 20.0) } else if at.y == 0.75 { (0, 0.0) } else { (1, 3000.0) }
+  })
+
+  thickness = each(F32(0), 0.05, 0.2)
+  flat.expect_gray(1, vec3(0.3, 0.75 + thickness / 2.0 + 0.25, 0.3), 3000.0)
+  flat.expect_gray(1, vec3(0.3, 0.75 - thickness / 2.0 - 0.25, 0.3), 20.0)
+}
+
 test "the wall beside a pillar in a corner gets the light on its own side of the pillar" {
   // The room is 3 by 3 probes, without the one at (2, 2).
   flat = Flat.new(layout_of(1.0, [5, 5, 1]), at => {
