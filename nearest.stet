@@ -77,6 +77,7 @@ pub simd fn Nearest.of(sides: [Span; 3], marks: Marks) -> Nearest {
     }
 
     for y in 0..sides[1] {
+      // The earlier planes are done, and stay so.
       invariant every j in 0..sides[1] {
         every k in 0..z { is_plane_row(rows[j][k], sides, marks, j, k) }
       }
@@ -94,6 +95,7 @@ pub simd fn Nearest.of(sides: [Span; 3], marks: Marks) -> Nearest {
       every k in 0..sides[2] { is_plane_row(rows[j][k], sides, marks, j, k) }
     }
 
+    // The columns so far have their nearest marks in the whole box.
     invariant every j in 0..y {
       every k in 0..sides[2] { is_box_row(rows[j][k], sides, marks, j, k) }
     }

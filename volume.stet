@@ -1,9 +1,7 @@
 // A baked model, and the lookups in it.
 
 import vectors { Vec3 }
-import ./bricks {
-  Tiling, bounds_of, brick_quarters, brick_steps, is_near_a_probe, regions_in, splits,
-}
+import ./bricks { Tiling, bounds_of, brick_quarters, brick_steps, is_near_a_probe, regions_in }
 import ./grid { Room }
 import ./harmonics { Rgb }
 import ./labels { Labels }

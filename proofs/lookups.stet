@@ -30,7 +30,6 @@ internal proof fn is_in_its_brick(layout: Layout, position: Vec3<F32>) {
     Int(quarters[2] / brick_quarters),
   )
   prove x < width and y < height and z < depth
-  splits(y, height, z)
 }
 
 // A lookup at a probe's position lands within a quarter of it, in a brick that it's in.

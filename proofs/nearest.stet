@@ -141,14 +141,6 @@ proof fn rows_make_a_plane(
 
   prove every x in 0..sides[0] { is_best_in_plane(best[x], sides, marks, x, y, z) } by {
     prove every j in 0..sides[1] { is_best_in_row(line[j][x], sides, marks, x, j, z, sides[0]) }
-
-    prove every j in 0..sides[1] {
-      if best[x] < no_candidate and best[x] == line[j][x] + per_square * square(j - y) {
-        is_a_mark(best[x], sides, marks, x, y, z) and z_of(best[x]) == z
-      }
-    } by {
-      names_its_mark(x_of(line[j][x]), j, z, x, y, z)
-    }
   }
 }
 

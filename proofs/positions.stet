@@ -16,8 +16,6 @@ proof fn nearest_is_in_reach(steps: F32) {
   spec nearest = (steps + 0.5).to_int_clamped(0, max_count - 1)
   claim 4 * nearest - 3 <= whole_quarters(steps)
   claim nearest == max_count - 1 or whole_quarters(steps) <= 4 * nearest + 3
-
-  cases steps >= 0.0, steps <= 70_000.0
 }
 
 pub proof fn is_at_its_position(layout: Layout, place: Place) {
@@ -78,16 +76,8 @@ proof fn stays_near(origin: F32, spacing: F32, position: F32, step: Int) {
 
   claim (F64((position - origin) * (1.0 / spacing)) - F64(step)).abs() <= 1.9
 
-  is_in_the_grid(probe - origin, spacing, step)
   offsets_are_near(origin, spacing, probe, position)
   steps_are_near(probe - origin, position - origin, spacing, step)
-}
-
-proof fn is_in_the_grid(offset: F32, spacing: F32, step: Int) {
-  require 1e-9 <= spacing <= 1e9,
-    0 <= step < max_count,
-    (F64(offset * (1.0 / spacing)) - F64(step)).abs() <= 0.13
-  claim offset.abs() <= 1e18 and F64(offset).abs() <= 66_000.0 * F64(spacing)
 }
 
 proof fn offsets_are_near(origin: F32, spacing: F32, probe: F32, position: F32) {

@@ -33,16 +33,6 @@ pub proof fn is_near_a_probe(region: Region, layout: Layout, labels: Labels, bri
 proof fn numbers_its_places(region: Region, layout: Layout, place: Place) {
   require region.is_in(layout)
   claim if region.has(place) { region.place(region.number(place)) == place }
-
-  if region.has(place) {
-    (x, y, z) = (place[0] - region.low[0], place[1] - region.low[1], place[2] - region.low[2])
-    splits(y, region.shape[1], z)
-  }
-}
-
-pub proof fn splits(x: Int, width: Int, row: Int) {
-  require 0 <= x < width, row >= 0
-  claim (x + width * row) % width == x and (x + width * row) / width == row
 }
 
 spec fn is_source(layout: Layout, labels: Labels, room: Room, place: Place, found: Place) -> Bool {
@@ -138,28 +128,16 @@ proof fn finds_the_source(
     }
   } by {
     (i, j, k) = (probe[0] - low[0], probe[1] - low[1], probe[2] - low[2])
-    prove around.at(i, j, k) == probe
     prove around.is_row(closest.marks[k][j], j, k, room, layout, labels)
     beats_a_mark(closest, place[0] - low[0], place[1] - low[1], place[2] - low[2], [i, j, k])
   }
 
   prove is_marked(closest.sides, closest.marks, offset[0], offset[1], offset[2])
-  prove around.is_row(
-    closest.marks[offset[2]][offset[1]],
-    offset[1],
-    offset[2],
-    room,
-    layout,
-    labels,
-  )
   prove labels.say(layout, found, room)
   prove every source: Place {
     if is_beside(layout, labels, room, place, source) { source == found }
   } by {
-    (i, j, k) = (source[0] - place[0], source[1] - place[1], source[2] - place[2])
     prove around.has(source)
-    prove is_ahead(x, y, z, i, j, k)
-    prove is_ahead(i, j, k, x, y, z)
   }
 }
 
