@@ -72,6 +72,16 @@ test "rays that can't be used are refused" {
   expect pair([Ray { direction: vec3(1.0, 0.0, 0.0), weight: -1.0 }]) fails :bad_ray(0)
 }
 
+test "a ceiling over a dark floor is dim, and a tilted dome that would miss the floor is refused" {
+  rays = even_rays(2000)
+  var grid = pair(rays)
+  grid.add(0, rays.map(ray => gray(if ray.direction.y > -0.2 { 3000.0 } else { 20.0 })))
+  expect test_directions.find_where(normal => normal.y == -1.0) is some(down)
+    and grid.readings_of(0)[0][down].is_near(136.0, 1.0)
+
+  expect pair(rays.filter(ray => ray.direction.x + 10.0 * ray.direction.y > 0.0)) fails :one_sided
+}
+
 test "a probe that's refused changes nothing" {
   var grid = pair(even_rays(8))
   good = List.filled(8, gray(max_light))

@@ -1,7 +1,7 @@
-// How samples add up to the light that's baked.
+// Which rays are accepted, and how their samples add up to the light that's baked.
 
-import baked_light { Grid, Limit, Ray, bake }
-import vectors { vec3 }
+import baked_light { Grid, Limit, Ray, bake, even_rays, test_directions }
+import vectors { Vec3, vec3 }
 import ./scenes { gray, unit_layout }
 
 // Returns a ray through each texel, one face after another.
@@ -30,4 +30,58 @@ test "the sky isn't lost beside the sun in a large cube map" {
   volume = bake(grid, Limit {})
   averages = [0, 1].map(probe => volume.light_at(layout.position(probe), vec3(0.0, 0.0, 0.0)).g)
   expect (averages[1] - averages[0]).is_near(100.0, 0.5)
+}
+
+fn grid_of(rays: [Ray]) -> Grid { Grid.new(unit_layout([1, 1, 1]), rays) }
+
+test "a dome whose rim rounds below the horizon is refused, but a bad ray is reported first" {
+  directions: List<Vec3<F32>> = [
+    vec3(0.0, 1.0, 0.0),
+    vec3(1.0, -1e-7, 0.0),
+    vec3(-1.0, -1e-7, 0.0),
+    vec3(0.0, -1e-7, 1.0),
+    vec3(0.0, -1e-7, -1.0),
+  ]
+
+  dome = directions.map(direction => Ray { direction })
+  expect grid_of(dome) fails :one_sided
+  expect grid_of(dome + [Ray { direction: vec3(0.0, -1.0, 0.0), weight: 0.0 }]) fails :bad_ray(5)
+}
+
+test "rays have to reach well below the horizon" {
+  rays = even_rays(2000)
+  expect grid_of(rays.filter(ray => ray.direction.y > -0.3)) fails :one_sided
+  expect grid_of(rays.filter(ray => ray.direction.y > -0.6)) succeeds
+}
+
+test "a direction needs a cover of a twentieth, at any length of ray and scale of weights" {
+  (weak, length, scale) = (each(0..6), each(F32(1), 100.0), each(F32(1), 1e38, 1e-30))
+
+  // These go both ways along each axis.
+  var rays = cube_map(1).map(ray => Ray { ..ray, weight: scale })
+  rays[weak].direction *= length
+  rays[weak].weight = 0.27 * scale
+  expect grid_of(rays) succeeds
+  rays[weak].weight = 0.26 * scale
+  expect grid_of(rays) fails :one_sided
+}
+
+test "four even rays are enough, and three aren't" {
+  for count in 0..=3 { expect grid_of(even_rays(count)) fails :one_sided }
+  for count in 4..=300 { expect grid_of(even_rays(count)) succeeds }
+}
+
+test "a cube map keeps even light, also without its weights or its bottom face" {
+  whole = cube_map(8)
+  unweighted = whole.map(ray => Ray { direction: ray.direction })
+  open = whole.filter(ray => ray.direction.y > -1.0)
+  expect open.size == 5 * 64
+  for rays in [whole, unweighted, open] {
+    var grid = grid_of(rays)
+    grid.add(0, rays.map(_ => gray(100.0)))
+    volume = bake(grid, Limit {})
+    for normal in test_directions {
+      expect volume.light_at(vec3(0.0, 0.0, 0.0), normal).g.is_near(100.0, 0.002)
+    }
+  }
 }
