@@ -75,8 +75,24 @@ pub fn even_rays(count: Size) -> List<Ray> {
 // A new grid has room for this many probes. A larger one grows, since it may never be filled.
 const probes_reserved = 1 << 18
 
+// How well the rays see what's in front of a surface. Many evenly spread rays give a quarter.
+spec fn cover(rays: [Ray], normal: Vec3<F32>) -> F64 {
+  rays.sum(ray => incidence(ray, normal)) / rays.sum(ray => F64(ray.weight))
+}
+
+// With less cover than this, a few grazing rays could stand for all that a surface faces.
+const min_cover = 0.05
+
 // Returns a grid with no probes yet.
 pub fn Grid.new(layout: Layout, rays: [Ray]) -> Grid fails BadRays {
+  claim if rays.find_where(ray => not is_usable(ray)) is some(first) {
+    fails :bad_ray(index) and index == first
+  } else if rays.is_empty() or any normal in test_directions { cover(rays, normal) < min_cover } {
+    fails :one_sided
+  } else {
+    succeeds
+  }
+
   if rays.find_where(ray => not is_usable(ray)) is some(index) { fail :bad_ray(index) }
   var shares = List.filled(rays.size, [F32(0); 32])
   for facing, normal in test_directions {

@@ -1,8 +1,9 @@
 // Which rays are accepted, and how their samples add up to the light that's baked.
 
 import baked_light { Grid, Limit, Ray, bake, even_rays, test_directions }
+import random
 import vectors { Vec3, vec3 }
-import ./scenes { gray, unit_layout }
+import ./scenes { any_direction, gray, unit_layout }
 
 // Returns a ray through each texel, one face after another.
 fn cube_map(side: Size) -> List<Ray> {
@@ -82,6 +83,68 @@ test "a cube map keeps even light, also without its weights or its bottom face" 
     volume = bake(grid, Limit {})
     for normal in test_directions {
       expect volume.light_at(vec3(0.0, 0.0, 0.0), normal).g.is_near(100.0, 0.002)
+    }
+  }
+}
+
+test "the half of the sphere on one side of any plane is refused" (seed: u16) {
+  var rng = random.new(seed)
+  pole = any_direction(edit rng)
+  for rays in [even_rays(2000), even_rays(rng.between(64, 300)), cube_map(8)] {
+    expect grid_of(rays.filter(ray => ray.direction.dot(pole) > 0.0)) fails :one_sided
+  }
+}
+
+// The plain model, which shares no code with the package.
+fn least_cover(rays: [Ray]) -> F64 {
+  var least = 1.0
+  for n in 0..27 {
+    normal = vec3(F64(n % 3 - 1), F64(n / 3 % 3 - 1), F64(n / 9 - 1)).normalize() else continue
+    var in_front = 0.0, total = 0.0
+    for ray in rays {
+      cosine = ray.direction.to_f64().normalize_or_zero().dot(normal)
+      if cosine > 0.0 { in_front += F64(ray.weight) * cosine }
+      total += F64(ray.weight)
+    }
+
+    least = min(least, in_front / total)
+  }
+
+  least
+}
+
+test "any rays are refused just when a direction's cover is under a twentieth" (seed: u16) {
+  var rng = random.new(seed)
+  scale = F32(10).powi(rng.between(-36, 38))
+  rays = List.filled_by(rng.between(1, 24), _ => {
+    direction = any_direction(edit rng) * F32(10).powi(rng.between(-37, 37))
+    Ray { direction, weight: scale * F32(0.01 + rng.float()) }
+  })
+
+  least = least_cover(rays)
+  if least < 0.05 - 1e-6 { expect grid_of(rays) fails :one_sided }
+  if least > 0.05 + 1e-6 { expect grid_of(rays) succeeds }
+}
+
+test "the line is drawn within a millionth of a twentieth, whichever way rays lean" (seed: u16) {
+  var rng = random.new(seed)
+  even = even_rays(rng.between(4, 20))
+  direction = any_direction(edit rng)
+
+  // One more ray takes cover from the far side as it gets heavier. This finds the weight that
+  // leaves the cover that's wanted.
+  for wanted in [0.05 - 1.1e-6, 0.05 + 1.1e-6] {
+    var rays = [Ray { direction, weight: 64.0 }] + even, step = F32(32)
+    for _ in 0..24 {
+      rays[0].weight += if least_cover(rays) > wanted { step } else { -step }
+      step /= 2.0
+    }
+
+    expect least_cover(rays).is_near(wanted, 1e-7)
+    if wanted < 0.05 {
+      expect grid_of(rays) fails :one_sided
+    } else {
+      expect grid_of(rays) succeeds
     }
   }
 }
