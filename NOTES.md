@@ -5,7 +5,6 @@
   - If it's one probe thick, that probe takes the light of the lower-numbered side. So a tabletop on a row of probes, with 3000 above it and 20 below, gets 20.
   - If it's two or three thick, each face has its own side's light at one step, but a quarter step deeper up to a quarter of the light is the other side's. Far from zero, floats can put a face up to an eighth of a step deeper: at a spacing of 0.3, the side with 20 gets 24 if the origin is 10,000, and 268 if it's a million.
   - A caller avoids both by looking up a step out along the normal, or by giving the two sides different labels. The package could choose a side by the normal, but that needs a new file format and slower lookups.
-- **Should rays that miss much of the sphere be refused?** They're refused only if some test direction has no ray at all in front of it. So a dome of rays passes if it's tilted, or if rounding dips its rim below the horizon, and then the unseen side gets the rim's light. The alternative is a least amount of cover, which would also refuse some sets of very few rays.
 - **May one room's part of a brick be thinned, when another room's can't be?** The spec says that a brick is made coarser only if all its probes stay within the limit. Each room's part is taken to be a brick of its own, here and in the rules below. Otherwise one room's light would depend on another's.
 
 ## Rules that must always hold
@@ -16,6 +15,7 @@
 5. A volume that I save and load gives the same answers, and a damaged file is refused without a crash. A file of another version is never misread.
 6. Every surface beside a room's probes gets light for that room. That's wherever the room has a probe within one and a quarter steps along every axis, singly or in a batch.
 7. A surface one step past a room's last probe gets the light of the probes beside it, and not that of a farther part of the room.
+8. Rays are refused as one-sided just when they're all usable and some test direction has too little cover. That's a cover below a twentieth, as README.md defines it, or no rays at all.
 
 ## Other rules
 - A lookup returns the diffuse light on a matte surface that faces a given way.

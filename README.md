@@ -39,7 +39,7 @@ fn main() {
 
 | Call | What it does |
 |-|-|
-| `Grid.new(layout, rays)`, `grid.add(room, samples)` | Record the probes, along x, then y, then z. Rays that aren't evenly spread, as in a cube map, need weights. |
+| `Grid.new(layout, rays)`, `grid.add(room, samples)` | Record the probes, along x, then y, then z. Rays that aren't evenly spread, as in a cube map, need weights. One-sided rays are refused, as below. |
 | `bake(grid, limit)` | Makes a volume, on all of the processor's cores. It's the same on any number of them. |
 | `audit(grid, volume, limit)` | Gives the worst error, and counts the probes that miss the limit even at full detail, since their light is too sharp, or too dim beside the room's brightest. It refuses a grid that doesn't have the volume's probes and labels. |
 | `encode(volume)`, `decode(bytes)` | Save and load a volume. The format is at the top of saving.stet. A file of version 1 is refused as `:not_a_volume`, and has to be baked again. |
@@ -48,6 +48,13 @@ fn main() {
 | `volume.light_at(position, normal)` | Uses the nearest probe's room. Within half a step of a wall that can be the wrong one, so name the room there. |
 | `volume.room_of(probe)`, `volume.room_at(position)` | Give a probe's label, or the nearest probe's. |
 | `volume.is_coarse(probe)`, `volume.node_count()` | Show where and how much was thinned. |
+
+## Which rays are accepted
+A test direction's *cover* is the sum, over the rays in front of it, of each ray's weight times the cosine of its angle to that direction, divided by the total weight of all the rays. Many evenly spread rays give each direction a quarter. The rays' lengths don't matter, and nor does scaling all the weights alike.
+
+`Grid.new` refuses rays as `:one_sided` if any of the 26 `test_directions` has a cover below a twentieth, or if there are no rays. Within 0.000001 of a twentieth, it may go either way. Before that, it reports the first ray that can't be used, as `:bad_ray` with its number.
+
+This catches half a sphere of evenly spread rays, at any tilt. **It doesn't catch a smaller hole,** such as one missing face of a cube map, which leaves a cover of 0.135. A tilted dome can also pass if much of its weight is on its rim, as with one ray at the top and four around it. A surface that faces such a hole gets the light of the rays around the hole, and an audit can't tell.
 
 ## How it works
 The grid is cut into bricks of 8 steps a side, and each room that's in a brick or one step outside it gets its own patch of nodes, made from its own probes. A node is nine spherical harmonics for each color, rounded to 32 bytes. Along each axis a patch has 1, 2, 3 or 5 evenly spread nodes, or one for each probe, and it takes the fewest in all that meet the limit. A lookup blends eight nodes of one patch.
@@ -77,6 +84,8 @@ A lookup is quickest if its normal is exactly 1 long and along an axis. `light_i
 ## What's proved, and what's tested
 The rules about several calls are in proved.stet, and the rest are claims on the functions themselves. A probe's *readings* are the diffuse light that `grid.add` works out from its samples, along the 26 test directions.
 
+**Proved**, for any rays: `Grid.new` reports the first that can't be used. If all are usable, it refuses them as one-sided just when there are none or some test direction's cover is below a twentieth, and otherwise accepts them. That's the cover as the package works it out, in 64-bit floats.
+
 **Proved**, for every volume that a bake returns:
 - No light leaks. However the other rooms are relit, each lookup for a room gives the same bits. A patch draws only on its own room's probes, and a probe's readings only on its own samples.
 - If a probe `is_coarse`, a lookup at its position is within the limit of its readings, in each color and along every test direction. That's measured in 32-bit floats.
@@ -94,11 +103,12 @@ The rules about several calls are in proved.stet, and the rest are claims on the
 **Checked on every bake:** each patch's unit is small enough for the proof that light is finite. A bake would panic if it weren't. The brightest samples that are allowed come nowhere near it in tests.
 
 **Only tested**, mostly on generated models with straight, slanted and scattered walls, or furniture:
+- The cover at which rays are refused is within 0.000001 of a true twentieth, whatever their lengths and the scale of their weights, and half a sphere of even rays falls short of it.
 - The readings are within 0.001% of the samples' diffuse light, the test directions are the cube's, and fitting and rounding harmonics loses little.
 - A patch takes the fewest nodes that meet the limit. A bake that never thinned would meet every claim.
 - Between the grid's points, light is a linear blend of the nodes around it. The proofs there say whose light it is and that it's finite, but not how close it is to the probes'.
 - A probe on the face between two bricks is held to the limit in both. The proof is about the one that a lookup at its position uses.
 - At full detail, the light one step past a room is close to the nearest probe's when floats put the position a little off its step.
-- A room has no light 10 steps from its probes, bad rays and samples are refused, and a file that's cut short or has a bit changed fails its checksum.
+- A room has no light 10 steps from its probes, bad rays and samples are told from good ones, and a file that's cut short or has a bit changed fails its checksum.
 - Every file and every light is the same, bit for bit, as from the plain version in tests/plain.tests.
 - Recording, baking and saving don't panic, unless a caller breaks a `require`.

@@ -23,7 +23,7 @@ BadRays is Shown {
     match self {
       :bad_ray(index) =>
         "ray {index} needs a finite, nonzero direction and a finite, positive weight"
-      :one_sided => "the rays leave half of the sphere unseen"
+      :one_sided => "there are no rays, or they give some test direction too little cover"
     }
   }
 }
@@ -94,12 +94,14 @@ pub fn Grid.new(layout: Layout, rays: [Ray]) -> Grid fails BadRays {
   }
 
   if rays.find_where(ray => not is_usable(ray)) is some(index) { fail :bad_ray(index) }
+  if rays.is_empty() { fail :one_sided }
+  all_weight = rays.sum(ray => F64(ray.weight))
   var shares = List.filled(rays.size, [F32(0); 32])
   for facing, normal in test_directions {
+    total = rays.sum(ray => incidence(ray, normal))
+    if total / all_weight < min_cover { fail :one_sided }
+
     // Dividing by the total makes even light come out as it went in, whatever the rays are.
-    var total = 0.0
-    for ray in rays { total += incidence(ray, normal) }
-    if total == 0.0 { fail :one_sided }
     for i, ray in rays { shares[i][facing] = F32(incidence(ray, normal) / total) }
   }
 
