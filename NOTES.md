@@ -1,11 +1,7 @@
 # Notes
 
 ## Open questions about the spec
-- **What should a tabletop, a shelf or a thin divider get, with the same room on both sides?** Today it can get the other side's light, against the aim of rule 7.
-  - If it's one probe thick, that probe takes the light of the lower-numbered side. So a tabletop on a row of probes, with 3000 above it and 20 below, gets 20.
-  - If it's two or three thick, each face has its own side's light at one step, but a quarter step deeper up to a quarter of the light is the other side's. Far from zero, floats can put a face up to an eighth of a step deeper: at a spacing of 0.3, the side with 20 gets 24 if the origin is 10,000, and 268 if it's a million.
-  - A caller avoids both by looking up a step out along the normal, or by giving the two sides different labels. The package could choose a side by the normal, but that needs a new file format and slower lookups.
-- **May one room's part of a brick be thinned, when another room's can't be?** The spec says that a brick is made coarser only if all its probes stay within the limit. Each room's part is taken to be a brick of its own, here and in the rules below. Otherwise one room's light would depend on another's.
+None.
 
 ## Rules that must always hold
 1. Light never leaks through a wall: what a lookup returns for one room doesn't depend on any other room's light.
@@ -18,6 +14,8 @@
 8. Rays are refused as one-sided just when they're all usable and some test direction has too little cover. That's a cover below a twentieth, as README.md defines it, or no rays at all.
 
 ## Other rules
+- A thin tabletop or divider, with the same room on both sides, can get the other side's light on its surface, whether or not a probe is inside it. Rule 7 doesn't choose between its sides. The caller looks up a step out along the normal.
+- Each room's part of a brick is thinned by itself, and counts as a brick of its own in rule 2.
 - A lookup returns the diffuse light on a matte surface that faces a given way.
 - The limit is measured against the diffuse light worked out directly from the original samples, and not their harmonics. So it covers all three losses: harmonics, rounding and thinning.
 - The test directions are the 26 from a cube's center to its faces, edges and corners.

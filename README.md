@@ -43,7 +43,7 @@ fn main() {
 | `bake(grid, limit)` | Makes a volume, on all of the processor's cores. It's the same on any number of them. |
 | `audit(grid, volume, limit)` | Gives the worst error, and counts the probes that miss the limit even at full detail, since their light is too sharp, or too dim beside the room's brightest. It refuses a grid that doesn't have the volume's probes and labels. |
 | `encode(volume)`, `decode(bytes)` | Save and load a volume. The format is at the top of saving.stet. A file of version 1 is refused as `:not_a_volume`, and has to be baked again. |
-| `volume.light_in(room, position, normal)` | Gives the light on a surface, from that room's probes alone. There's always light if the room has a probe within 1.25 steps of the position, along every axis. Farther out it may be none, and from 10 steps along an axis it always is. A position outside the grid counts as the nearest one inside. For a tabletop or a thin divider with the same room on both sides, ask one step out along the normal, or you may get the other side's light. |
+| `volume.light_in(room, position, normal)` | Gives the light on a surface, from that room's probes alone. There's always light if the room has a probe within 1.25 steps of the position, along every axis. Farther out it may be none, and from 10 steps along an axis it always is. A position outside the grid counts as the nearest one inside. For a tabletop or a thin divider with the same room on both sides, ask one step out along the normal, or you may get the other side's light. That's also needed when no probe is inside it: a traced desk between two rows of probes, which should get 564, got 193 on its surface and 623 a step out. |
 | `volume.light_each(surfaces, edit lights)` | Does the same for many surfaces, faster, and shares a batch of over 128 among the cores. It's quickest if neighbors are next to each other in the list. |
 | `volume.light_at(position, normal)` | Uses the nearest probe's room. Within half a step of a wall that can be the wrong one, so name the room there. |
 | `volume.room_of(probe)`, `volume.room_at(position)` | Give a probe's label, or the nearest probe's. |

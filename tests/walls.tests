@@ -105,6 +105,13 @@ test "a thin tabletop gets the light of the side that it faces, if it's looked u
   flat.expect_gray(1, vec3(0.3, 0.75 - thickness / 2.0 - 0.25, 0.3), 20.0)
 }
 
+test "so does one between two rows of probes, though its surface gets a blend of both sides" {
+  flat = Flat.new(layout_of(0.25, [3, 9, 3]), at => (1, if at.y < 0.875 { 20.0 } else { 3000.0 }))
+  flat.expect_gray(1, vec3(0.3, 0.875, 0.3), 1510.0)
+  flat.expect_gray(1, vec3(0.3, 0.875 + 0.25, 0.3), 3000.0)
+  flat.expect_gray(1, vec3(0.3, 0.875 - 0.25, 0.3), 20.0)
+}
+
 test "the wall beside a pillar in a corner gets the light on its own side of the pillar" {
   // The room is 3 by 3 probes, without the one at (2, 2).
   flat = Flat.new(layout_of(1.0, [5, 5, 1]), at => {
