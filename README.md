@@ -54,7 +54,7 @@ A test direction's *cover* is the sum, over the rays in front of it, of each ray
 
 `Grid.new` refuses rays as `:one_sided` if any of the 26 `test_directions` has a cover below a twentieth, or if there are no rays. Within 0.000001 of a twentieth, it may go either way. Before that, it reports the first ray that can't be used, as `:bad_ray` with its number.
 
-This catches half a sphere of evenly spread rays, at any tilt. **It doesn't catch a smaller hole,** such as one missing face of a cube map, which leaves a cover of 0.135. A tilted dome can also pass if much of its weight is on its rim, as with one ray at the top and four around it. A surface that faces such a hole gets the light of the rays around the hole, and an audit can't tell.
+This catches half a sphere of many evenly spread rays, at any tilt. **It doesn't catch a smaller hole,** such as one missing face of a cube map, which leaves a cover of 0.135. A tilted dome can also pass if it has very few rays, or if much of its weight is on its rim, as with one ray at the top and four around it. A surface that faces such a hole gets the light of the rays around the hole, and an audit can't tell.
 
 ## How it works
 The grid is cut into bricks of 8 steps a side, and each room that's in a brick or one step outside it gets its own patch of nodes, made from its own probes. A node is nine spherical harmonics for each color, rounded to 32 bytes. Along each axis a patch has 1, 2, 3 or 5 evenly spread nodes, or one for each probe, and it takes the fewest in all that meet the limit. A lookup blends eight nodes of one patch.
@@ -103,7 +103,7 @@ The rules about several calls are in proved.stet, and the rest are claims on the
 **Checked on every bake:** each patch's unit is small enough for the proof that light is finite. A bake would panic if it weren't. The brightest samples that are allowed come nowhere near it in tests.
 
 **Only tested**, mostly on generated models with straight, slanted and scattered walls, or furniture:
-- The cover at which rays are refused is within 0.000001 of a true twentieth, whatever their lengths and the scale of their weights, and half a sphere of even rays falls short of it.
+- The cover at which rays are refused is within 0.000001 of a true twentieth, whatever their lengths and the scale of their weights, and the half of 64 or more even rays on one side of a plane falls short of it.
 - The readings are within 0.001% of the samples' diffuse light, the test directions are the cube's, and fitting and rounding harmonics loses little.
 - A patch takes the fewest nodes that meet the limit. A bake that never thinned would meet every claim.
 - Between the grid's points, light is a linear blend of the nodes around it. The proofs there say whose light it is and that it's finite, but not how close it is to the probes'.
