@@ -12,12 +12,16 @@ None.
 6. Every surface beside a room's probes gets light for that room. That's wherever the room has a probe within one and a quarter steps along every axis, singly or in a batch.
 7. A surface one step past a room's last probe gets the light of the probes beside it, and not that of a farther part of the room.
 8. Rays are refused as one-sided just when they're all usable and some test direction has too little cover. That's a cover below a twentieth, as README.md defines it, or no rays at all.
+9. Smoothing invents no light. In each color and along each test direction, a probe ends up between the least and the most that its room had, with no allowance for rounding.
+10. Smoothing moves light only between joined probes. However the other rooms are relit, and whatever passes they get, a room's lookups give the same bits.
 
 ## Other rules
 - A thin tabletop or divider, with the same room on both sides, can get the other side's light on its surface, whether or not a probe is inside it. Rule 7 doesn't choose between its sides. The caller looks up a step out along the normal.
 - Each room's part of a brick is thinned by itself, and counts as a brick of its own in rule 2.
 - A lookup returns the diffuse light on a matte surface that faces a given way.
-- The limit is measured against the diffuse light worked out directly from the original samples, and not their harmonics. So it covers all three losses: harmonics, rounding and thinning.
+- The limit is measured against the diffuse light worked out directly from the original samples, and not their harmonics. So it covers all three losses: harmonics, rounding and thinning. In a smoothed grid, the smoothed probes are the originals, here and in rules 2 and 7.
+- A screen is compared with the positions that `layout.position` gives, in 32-bit floats and with no tolerance. So a flat screen that's meant to go through a row of probes can fall just beside them, unless it's placed by their position.
+- A screen only parts probes whose line it touches. Light still spreads around its edges, and a small screen that's between the grid's lines does nothing.
 - The test directions are the 26 from a cube's center to its faces, edges and corners.
 - If a probe is too sharp to meet the limit even at full detail, its brick keeps full detail, the bake succeeds, and an audit counts such probes.
 - Light is rounded to 65,535ths of the room's brightest in that brick, in any color. So beside a probe of 100,000, one of 0.5 comes back black. An audit counts it too, unless the limit's absolute part allows that.
