@@ -11,6 +11,7 @@ import ./layout
 import ./limit
 import ./runs
 import ./saving
+import ./smoothing
 import ./volume
 
 pub type Layout = layout.Layout
@@ -21,6 +22,7 @@ pub type Ray = grid.Ray
 pub type BadRays = grid.BadRays
 pub type Grid = grid.Grid
 pub type BadProbe = grid.BadProbe
+pub type CannotSmooth = smoothing.CannotSmooth
 pub type Limit = limit.Limit
 pub type CannotBake = baking.CannotBake
 pub type Volume = volume.Volume
@@ -35,6 +37,12 @@ pub const test_directions: List<Vec3<F32>> = harmonics.test_directions
 
 // Returns rays that are spread evenly over the sphere.
 pub fn even_rays(count: Size) -> List<Ray> { grid.even_rays(count) }
+
+// Returns a copy of a full grid with less noise, and softer shadows too. Each of the passes, from 0
+// to 8, blends a probe with its neighbors in the same room.
+pub fn smooth(probes: Grid, passes: Int) -> Grid fails CannotSmooth {
+  smoothing.smooth(probes, passes)
+}
 
 // Compresses a grid that has all of its probes. A brick is thinned only where every original probe
 // stays within the limit, along each test direction.

@@ -161,6 +161,31 @@ pub fn Grid.add(edit self, room: Room, samples: [Rgb]) fails BadProbe {
   @rooms.push(room)
 }
 
+// Returns a grid with the same probes and labels as this full one, and other readings.
+internal fn Grid.relit(self, readings_for: pure fn(Size) -> Readings) -> Grid {
+  require @rooms.size == @layout.probe_count()
+
+  var readings: List<Readings> = [darkness], numbers = List<Size>()
+  readings.reserve_exact(@rooms.size)
+  numbers.reserve_exact(@rooms.size)
+  for probe in 0..@rooms.size {
+    light = readings_for(probe)
+    if is_darkness(light) {
+      numbers.push(0)
+    } else {
+      numbers.push(readings.size)
+      readings.push(light)
+    }
+  }
+
+  // A full grid takes no more samples, so it needs no copy of the rays' shares.
+  Grid { layout: @layout, shares: [], rooms: @rooms, readings, numbers }
+}
+
+fn is_darkness(light: Readings) -> Bool {
+  light.all(color => color.all(level => level.bits() == 0))
+}
+
 inline fn is_light(sample: Rgb) -> Bool {
   is_level(sample.r) & is_level(sample.g) & is_level(sample.b)
 }

@@ -149,6 +149,16 @@ internal fn Layout.place(self, probe: Size) -> Place {
   [probe % @counts[0], row % @counts[1], row / @counts[1]]
 }
 
+// Returns how much a probe's number grows with a step along this axis.
+internal fn Layout.stride(self, axis: Int) -> Size {
+  [1, @counts[0], @counts[0] * @counts[1]][axis]
+}
+
+// Returns the probe that's one step farther along this axis, unless the grid ends here.
+internal fn Layout.after(self, probe: Size, axis: Int) -> Size? {
+  if @place(probe)[axis] + 1 < @counts[axis] { probe + @stride(axis) } else { none }
+}
+
 // Returns how far apart two probes are, along the axis where that's most.
 pub inline fn steps_between(a: Place, b: Place) -> Int {
   max((a[0] - b[0]).abs(), max((a[1] - b[1]).abs(), (a[2] - b[2]).abs()))

@@ -1,0 +1,95 @@
+// Smoothing a grid before it's baked.
+
+import baked_light { Grid, Limit, Room, audit, bake, encode, even_rays, smooth, test_directions }
+import ./scenes { gray, unit_layout }
+
+// Each probe sees one gray from all around. It's in room 1, unless its number is in `in_room_2`.
+fn grid_of(counts: [Int; 3], levels: [F32], in_room_2: [Int] = []) -> Grid {
+  rays = even_rays(16)
+  var grid = Grid.new(unit_layout(counts), rays)
+  for probe, level in levels {
+    grid.add(if in_room_2.has(probe) { 2 } else { 1 }, rays.map(_ => gray(level)))
+  }
+
+  grid
+}
+
+fn file_of(grid: Grid) -> List<u8> { encode(bake(grid, Limit {})) }
+
+fn expect_levels(grid: Grid, levels: [F32]) {
+  expect grid.layout.probe_count() == levels.size
+  volume = bake(grid, Limit {})
+  for probe, level in levels {
+    for normal in test_directions {
+      light = volume.light_at(grid.layout.position(probe), normal)
+      expect [light.r, light.g, light.b].all(color => color.is_near(level, 0.1))
+    }
+  }
+}
+
+const spike: List<F32> = [0.0, 0.0, 0.0, 160.0, 0.0, 0.0, 0.0]
+
+test "a spike spreads a step with each pass, along any axis, and the given grid keeps it" {
+  grid = grid_of(each([7, 1, 1], [1, 7, 1], [1, 1, 7]), spike)
+  expect_levels(smooth(grid, 1), [0.0, 0.0, 40.0, 80.0, 40.0, 0.0, 0.0])
+  expect_levels(smooth(grid, 2), [0.0, 10.0, 40.0, 60.0, 40.0, 10.0, 0.0])
+  expect file_of(smooth(smooth(grid, 1), 1)) == file_of(smooth(grid, 2))
+  expect file_of(smooth(grid, 0)) == file_of(grid)
+  expect_levels(grid, spike)
+}
+
+test "light that falls off evenly stays as it is" {
+  slope: List<F32> = [10.0, 20.0, 30.0, 40.0, 50.0]
+  expect_levels(smooth(grid_of([5, 1, 1], slope), 8), slope)
+}
+
+test "the brightest even light bakes to the same file after eight passes" {
+  grid = grid_of([3, 3, 3], List.filled(27, F32(1e30)))
+  expect file_of(smooth(grid, 8)) == file_of(grid)
+}
+
+fn two_rooms() -> Grid {
+  grid_of([8, 1, 1], [3000.0, 1000.0, 3000.0, 1000.0, 20.0, 60.0, 20.0, 60.0], [4, 5, 6, 7])
+}
+
+test "each room is smoothed by itself" {
+  expect_levels(smooth(two_rooms(), 1), [3000.0, 2000.0, 2000.0, 1000.0, 20.0, 40.0, 40.0, 60.0])
+}
+
+test "a pass sweeps along x, then y, then z" {
+  levels: List<F32> = [3000.0, 160.0, 0.0, 0.0, 0.0, 0.0, 0.0, 0.0, 0.0]
+  grid = grid_of(each([3, 3, 1], [3, 1, 3], [1, 3, 3]), levels, in_room_2: [0])
+  expect_levels(smooth(grid, 1), [3000.0, 160.0, 0.0, 0.0, 40.0, 0.0, 0.0, 0.0, 0.0])
+}
+
+test "a checkerboard that can't be thinned takes one node after a pass" {
+  levels = List.filled_by(729, probe => {
+    place = [probe % 9, probe / 9 % 9, probe / 81]
+    if place.all(step => step is 0 | 8) { return F32(100) }
+    if place.sum() % 2 == 1 { 80.0 } else { 120.0 }
+  })
+
+  (grid, limit) = (grid_of([9, 9, 9], levels), Limit { relative: 0.1 })
+  expect bake(grid, limit).node_count() == 729
+  expect bake(smooth(grid, 1), limit).node_count() == 1
+}
+
+test "a smoothed volume can be audited against either grid" {
+  grid = grid_of([7, 1, 1], spike)
+  smoothed = smooth(grid, 1)
+  (volume, limit) = (bake(smoothed, Limit {}), Limit { absolute: 1.0 })
+  expect audit(smoothed, volume, limit).probes_over_limit == 0
+  found = audit(grid, volume, limit)
+  expect found.probes_over_limit == 3 and found.worst_error.is_near(80.0, 0.1)
+}
+
+test "a smoothed grid is full" {
+  var smoothed = smooth(two_rooms(), each(0, 1))
+  expect smoothed.add(1, List.filled(16, gray(1.0))) fails :grid_full
+}
+
+test "passes that are out of range are refused before missing probes are" {
+  grid = grid_of([9, 1, 1], spike)
+  expect smooth(grid, each(-1, 9, Int.min_value(), Int.max_value())) fails :bad_passes
+  expect smooth(grid, each(0, 8)) fails :missing_probes(2)
+}
