@@ -22,6 +22,7 @@ pub type Ray = grid.Ray
 pub type BadRays = grid.BadRays
 pub type Grid = grid.Grid
 pub type BadProbe = grid.BadProbe
+pub type RoomPasses = smoothing.RoomPasses
 pub type CannotSmooth = smoothing.CannotSmooth
 pub type Limit = limit.Limit
 pub type CannotBake = baking.CannotBake
@@ -39,9 +40,10 @@ pub const test_directions: List<Vec3<F32>> = harmonics.test_directions
 pub fn even_rays(count: Size) -> List<Ray> { grid.even_rays(count) }
 
 // Returns a copy of a full grid with less noise, and softer shadows too. Each of the passes, from 0
-// to 8, blends a probe with its neighbors in the same room.
-pub fn smooth(probes: Grid, passes: Int) -> Grid fails CannotSmooth {
-  smoothing.smooth(probes, passes)
+// to 8, blends a probe with its neighbors in the same room. `rooms` lists those that get another
+// number of passes.
+pub fn smooth(probes: Grid, passes: Int, rooms: [RoomPasses] = []) -> Grid fails CannotSmooth {
+  smoothing.smooth(probes, passes, rooms)
 }
 
 // Compresses a grid that has all of its probes. A brick is thinned only where every original probe

@@ -1,31 +1,46 @@
 // Smooths a tracer's noise away, by blending each probe with its neighbors in the same room.
 
 import parallel
-import ./grid { Grid }
+import ./grid { Grid, Room }
 import ./harmonics { Readings, test_count }
 
 const max_passes = 8
 
-pub type CannotSmooth = bad_passes | missing_probes(Size)
+// A room that gets its own number of passes.
+pub data RoomPasses { room: Room, passes: Int }
+
+pub type CannotSmooth = bad_passes | repeated_room(Room) | missing_probes(Size)
 
 CannotSmooth is Shown {
   fn text(self) -> Text {
     match self {
       :bad_passes => "a number of passes has to be from 0 to {max_passes}"
+      :repeated_room(room) => "room {room} is listed twice"
       :missing_probes(count) => "the grid still needs {count.with_noun("probe", "probes")}"
     }
   }
 }
 
-pub fn smooth(grid: Grid, passes: Int) -> Grid fails CannotSmooth {
-  if not (0 <= passes <= max_passes) { fail :bad_passes }
+pub fn smooth(grid: Grid, passes: Int, rooms: [RoomPasses]) -> Grid fails CannotSmooth {
+  if not is_in_range(passes) or rooms.any(own => not is_in_range(own.passes)) { fail :bad_passes }
+  own_passes = passes_by_room(rooms)
   count = grid.layout.probe_count()
   if grid.rooms.size < count { fail :missing_probes(count - grid.rooms.size) }
 
   joins = parallel.filled_by(count, probe => joins_of(grid, probe))
-  var smoothed = grid
-  for nth in 0..3 * passes { smoothed = sweep(smoothed, joins, nth % 3) }
-  smoothed
+  run_passes(grid, joins, grid.rooms.map(room => own_passes.get(room) else passes))
+}
+
+fn is_in_range(passes: Int) -> Bool { 0 <= passes <= max_passes }
+
+fn passes_by_room(rooms: [RoomPasses]) -> Map<Room, Int> fails CannotSmooth {
+  var passes = Map<Room, Int>()
+  for own in rooms {
+    if passes.has(own.room) { fail :repeated_room(own.room) }
+    passes[own.room] = own.passes
+  }
+
+  passes
 }
 
 // Whether a probe is joined to the next one along x, y and z.
@@ -41,11 +56,21 @@ fn joins_of(grid: Grid, probe: Size) -> Joins {
   joins
 }
 
-fn sweep(grid: Grid, joins: [Joins], axis: Int) -> Grid {
+// Takes each probe's joins, and its number of passes.
+fn run_passes(grid: Grid, joins: [Joins], passes: [Int]) -> Grid {
+  most = passes.max() else panic("a full grid has a probe")
+  var smoothed = grid
+  for nth in 0..3 * most { smoothed = sweep(smoothed, joins, passes, nth) }
+  smoothed
+}
+
+fn sweep(grid: Grid, joins: [Joins], passes: [Int], nth: Size) -> Grid {
+  (pass, axis) = (nth / 3, nth % 3)
   stride = grid.layout.stride(axis)
   grid.relit(probe => {
     // A stride back from a line's first probe is another line's last, which has no join.
-    if probe >= stride and joins[probe - stride][axis] and joins[probe][axis] {
+    is_joined = probe >= stride and joins[probe - stride][axis] and joins[probe][axis]
+    if is_joined and pass < passes[probe] {
       blend(
         grid.readings_of(probe - stride),
         grid.readings_of(probe),

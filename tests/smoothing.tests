@@ -1,6 +1,8 @@
 // Smoothing a grid before it's baked.
 
-import baked_light { Grid, Limit, Room, audit, bake, encode, even_rays, smooth, test_directions }
+import baked_light {
+  Grid, Limit, Room, RoomPasses, audit, bake, encode, even_rays, smooth, test_directions,
+}
 import ./scenes { gray, unit_layout }
 
 // Each probe sees one gray from all around. It's in room 1, unless its number is in `in_room_2`.
@@ -56,6 +58,13 @@ test "each room is smoothed by itself" {
   expect_levels(smooth(two_rooms(), 1), [3000.0, 2000.0, 2000.0, 1000.0, 20.0, 40.0, 40.0, 60.0])
 }
 
+test "a room can have fewer passes or more, and an absent room is ignored" {
+  levels: List<F32> = [3000.0, 1000.0, 3000.0, 1000.0, 20.0, 35.0, 45.0, 60.0]
+  fewer = [RoomPasses { room: 1, passes: 0 }, RoomPasses { room: 9, passes: 8 }]
+  expect_levels(smooth(two_rooms(), 2, rooms: fewer), levels)
+  expect_levels(smooth(two_rooms(), 0, rooms: [RoomPasses { room: 2, passes: 2 }]), levels)
+}
+
 test "a pass sweeps along x, then y, then z" {
   levels: List<F32> = [3000.0, 160.0, 0.0, 0.0, 0.0, 0.0, 0.0, 0.0, 0.0]
   grid = grid_of(each([3, 3, 1], [3, 1, 3], [1, 3, 3]), levels, in_room_2: [0])
@@ -88,8 +97,18 @@ test "a smoothed grid is full" {
   expect smoothed.add(1, List.filled(16, gray(1.0))) fails :grid_full
 }
 
-test "passes that are out of range are refused before missing probes are" {
+fn one_pass_each(rooms: [Room]) -> List<RoomPasses> {
+  rooms.map(room => RoomPasses { room, passes: 1 })
+}
+
+test "smoothing is refused for the first reason that applies" {
   grid = grid_of([9, 1, 1], spike)
-  expect smooth(grid, each(-1, 9, Int.min_value(), Int.max_value())) fails :bad_passes
+  rooms = one_pass_each([5, 7, 7, 5])
+  for passes in [-1, 9, Int.min_value(), Int.max_value()] {
+    expect smooth(grid, passes, rooms) fails :bad_passes
+    expect smooth(grid, 8, rooms + [RoomPasses { room: 9, passes }]) fails :bad_passes
+  }
+
+  expect smooth(grid, 8, rooms) fails :repeated_room(7)
   expect smooth(grid, each(0, 8)) fails :missing_probes(2)
 }
