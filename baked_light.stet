@@ -23,6 +23,7 @@ pub type BadRays = grid.BadRays
 pub type Grid = grid.Grid
 pub type BadProbe = grid.BadProbe
 pub type RoomPasses = smoothing.RoomPasses
+pub type Screen = smoothing.Screen
 pub type CannotSmooth = smoothing.CannotSmooth
 pub type Limit = limit.Limit
 pub type CannotBake = baking.CannotBake
@@ -40,10 +41,11 @@ pub const test_directions: List<Vec3<F32>> = harmonics.test_directions
 pub fn even_rays(count: Size) -> List<Ray> { grid.even_rays(count) }
 
 // Returns a copy of a full grid with less noise, and softer shadows too. Each of the passes, from 0
-// to 8, blends a probe with its neighbors in the same room. `rooms` lists those that get another
-// number of passes.
-pub fn smooth(probes: Grid, passes: Int, rooms: [RoomPasses] = []) -> Grid fails CannotSmooth {
-  smoothing.smooth(probes, passes, rooms)
+// to 8, blends a probe with its neighbors in the same room, unless a screen is in the way. `rooms`
+// lists those that get another number of passes.
+pub fn smooth(probes: Grid, passes: Int, rooms: [RoomPasses] = [], screens: [Screen] = []) -> Grid
+    fails CannotSmooth {
+  smoothing.smooth(probes, passes, rooms, screens)
 }
 
 // Compresses a grid that has all of its probes. A brick is thinned only where every original probe

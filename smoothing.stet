@@ -1,6 +1,7 @@
 // Smooths a tracer's noise away, by blending each probe with its neighbors in the same room.
 
 import parallel
+import vectors { Vec3 }
 import ./grid { Grid, Room }
 import ./harmonics { Readings, test_count }
 
@@ -9,25 +10,45 @@ const max_passes = 8
 // A room that gets its own number of passes.
 pub data RoomPasses { room: Room, passes: Int }
 
-pub type CannotSmooth = bad_passes | repeated_room(Room) | missing_probes(Size)
+// A box along the axes, such as a tabletop, that smoothing moves no light through. It may be flat.
+pub data Screen { low: Vec3<F32>, high: Vec3<F32> }
+
+fn Screen.is_valid(self) -> Bool {
+  @low.is_finite() and @high.is_finite() and is_at_most(@low, @high)
+}
+
+// Takes the low and high ends of a line along an axis.
+inline fn Screen.touches(self, from: Vec3<F32>, to: Vec3<F32>) -> Bool {
+  is_at_most(@low, to) and is_at_most(from, @high)
+}
+
+inline fn is_at_most(a: Vec3<F32>, b: Vec3<F32>) -> Bool {
+  a.x <= b.x and a.y <= b.y and a.z <= b.z
+}
+
+pub type CannotSmooth = bad_passes | repeated_room(Room) | bad_screen(Size) | missing_probes(Size)
 
 CannotSmooth is Shown {
   fn text(self) -> Text {
     match self {
       :bad_passes => "a number of passes has to be from 0 to {max_passes}"
       :repeated_room(room) => "room {room} is listed twice"
+      :bad_screen(index) =>
+        "screen {index} needs finite corners, with the low one nowhere above the high one"
       :missing_probes(count) => "the grid still needs {count.with_noun("probe", "probes")}"
     }
   }
 }
 
-pub fn smooth(grid: Grid, passes: Int, rooms: [RoomPasses]) -> Grid fails CannotSmooth {
+pub fn smooth(grid: Grid, passes: Int, rooms: [RoomPasses], screens: [Screen]) -> Grid
+    fails CannotSmooth {
   if not is_in_range(passes) or rooms.any(own => not is_in_range(own.passes)) { fail :bad_passes }
   own_passes = passes_by_room(rooms)
+  if screens.find_where(screen => not screen.is_valid()) is some(index) { fail :bad_screen(index) }
   count = grid.layout.probe_count()
   if grid.rooms.size < count { fail :missing_probes(count - grid.rooms.size) }
 
-  joins = parallel.filled_by(count, probe => joins_of(grid, probe))
+  joins = parallel.filled_by(count, probe => joins_of(grid, screens, probe))
   run_passes(grid, joins, grid.rooms.map(room => own_passes.get(room) else passes))
 }
 
@@ -46,11 +67,14 @@ fn passes_by_room(rooms: [RoomPasses]) -> Map<Room, Int> fails CannotSmooth {
 // Whether a probe is joined to the next one along x, y and z.
 type Joins = [Bool; 3]
 
-fn joins_of(grid: Grid, probe: Size) -> Joins {
+fn joins_of(grid: Grid, screens: [Screen], probe: Size) -> Joins {
+  from = grid.layout.position(probe)
   var joins = [false; 3]
   for axis in 0..3 {
     next = grid.layout.after(probe, axis) else continue
-    joins[axis] = grid.rooms[probe] == grid.rooms[next]
+    to = grid.layout.position(next)
+    joins[axis] =
+      grid.rooms[probe] == grid.rooms[next] and not screens.any(screen => screen.touches(from, to))
   }
 
   joins

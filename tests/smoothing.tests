@@ -1,8 +1,9 @@
 // Smoothing a grid before it's baked.
 
 import baked_light {
-  Grid, Limit, Room, RoomPasses, audit, bake, encode, even_rays, smooth, test_directions,
+  Grid, Limit, Room, RoomPasses, Screen, audit, bake, encode, even_rays, smooth, test_directions,
 }
+import vectors { vec3 }
 import ./scenes { gray, unit_layout }
 
 // Each probe sees one gray from all around. It's in room 1, unless its number is in `in_room_2`.
@@ -71,6 +72,21 @@ test "a pass sweeps along x, then y, then z" {
   expect_levels(smooth(grid, 1), [3000.0, 160.0, 0.0, 0.0, 40.0, 0.0, 0.0, 0.0, 0.0])
 }
 
+fn smoothed_around_a_tabletop(left: F32, height: F32) -> Grid {
+  tabletop = Screen { low: vec3(left, height, -1.0), high: vec3(1.0, height, 1.0) }
+  smooth(grid_of([1, 6, 1], [40.0, 0.0, 40.0, 800.0, 400.0, 800.0]), 1, screens: [tabletop])
+}
+
+test "a screen parts two probes if even its edge touches the line between them" {
+  expect_levels(smoothed_around_a_tabletop(-1.0, 2.5), [40.0, 20.0, 40.0, 800.0, 600.0, 800.0])
+  expect_levels(smoothed_around_a_tabletop(0.0, 2.5), [40.0, 20.0, 40.0, 800.0, 600.0, 800.0])
+  expect_levels(smoothed_around_a_tabletop(0.1, 2.5), [40.0, 20.0, 220.0, 510.0, 600.0, 800.0])
+}
+
+test "a screen that touches a probe parts it from both neighbors" {
+  expect_levels(smoothed_around_a_tabletop(-1.0, 2.0), [40.0, 0.0, 40.0, 800.0, 600.0, 800.0])
+}
+
 test "a checkerboard that can't be thinned takes one node after a pass" {
   levels = List.filled_by(729, probe => {
     place = [probe % 9, probe / 9 % 9, probe / 81]
@@ -104,11 +120,25 @@ fn one_pass_each(rooms: [Room]) -> List<RoomPasses> {
 test "smoothing is refused for the first reason that applies" {
   grid = grid_of([9, 1, 1], spike)
   rooms = one_pass_each([5, 7, 7, 5])
+  good = Screen { low: vec3(0.0, 0.0, 0.0), high: vec3(1.0, 1.0, 1.0) }
+  upside_down = Screen { low: vec3(0.0, 1.0, 0.0), high: vec3(1.0, 0.0, 1.0) }
+  screens = [good, Screen { ..good, low: vec3(0.0, F32.nan(), 0.0) }, upside_down]
   for passes in [-1, 9, Int.min_value(), Int.max_value()] {
-    expect smooth(grid, passes, rooms) fails :bad_passes
-    expect smooth(grid, 8, rooms + [RoomPasses { room: 9, passes }]) fails :bad_passes
+    expect smooth(grid, passes, rooms, screens) fails :bad_passes
+    expect smooth(grid, 8, rooms + [RoomPasses { room: 9, passes }], screens) fails :bad_passes
   }
 
-  expect smooth(grid, 8, rooms) fails :repeated_room(7)
-  expect smooth(grid, each(0, 8)) fails :missing_probes(2)
+  expect smooth(grid, 8, rooms, screens) fails :repeated_room(7)
+  expect smooth(grid, 8, [], screens) fails :bad_screen(1)
+  expect smooth(grid, 8, [], [good, good, upside_down]) fails :bad_screen(2)
+  expect smooth(grid, each(0, 8), [], [good, good, good]) fails :missing_probes(2)
+}
+
+test "each of a screen's six numbers is checked" {
+  at = each(0..6)
+  var ends: [F32; 6] = [0.0, 0.0, 0.0, 1.0, 1.0, 1.0]
+  past_the_other: F32 = if at < 3 { 1.001 } else { -0.001 }
+  ends[at] = each(F32.nan(), F32.infinity(), -F32.infinity(), past_the_other)
+  screen = Screen { low: vec3(ends[0], ends[1], ends[2]), high: vec3(ends[3], ends[4], ends[5]) }
+  expect smooth(two_rooms(), 0, screens: [screen]) fails :bad_screen(0)
 }
