@@ -132,3 +132,11 @@ test "a probe is only dark if every sample is" {
   expect grid.readings_of(1) == diffuse(samples, grid.shares)
     and grid.readings_of(1) != grid.readings_of(0)
 }
+
+test "a relit grid's dark probes share their readings too" {
+  var grid = pair(even_rays(8)), faint = darkness
+  for room in [u16(1), 2] { grid.add(room, List.filled(8, gray(1.0))) }
+  faint[each(0..3)][each(0..test_count)] = 1e-45
+  relit = grid.relit(probe => if probe == 0 { darkness } else { faint })
+  expect relit.numbers == [0, 1] and relit.readings == [darkness, faint]
+}
