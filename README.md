@@ -40,6 +40,7 @@ fn main() {
 | Call | What it does |
 |-|-|
 | `Grid.new(layout, rays)`, `grid.add(room, samples)` | Record the probes, along x, then y, then z. Rays that aren't evenly spread, as in a cube map, need weights. One-sided rays are refused, as below. |
+| `smooth(grid, passes, rooms, screens)` | Gives a new grid with less noise, as below. The rooms and screens can be left out. |
 | `bake(grid, limit)` | Makes a volume, on all of the processor's cores. It's the same on any number of them. |
 | `audit(grid, volume, limit)` | Gives the worst error, and counts the probes that miss the limit even at full detail, since their light is too sharp, or too dim beside the room's brightest. It refuses a grid that doesn't have the volume's probes and labels. |
 | `encode(volume)`, `decode(bytes)` | Save and load a volume. The format is at the top of saving.stet. A file of version 1 is refused as `:not_a_volume`, and has to be baked again. |
@@ -56,6 +57,32 @@ A test direction's *cover* is the sum, over the rays in front of it, of each ray
 
 This catches half a sphere of many evenly spread rays, at any tilt. **It doesn't catch a smaller hole,** such as one missing face of a cube map, which leaves a cover of 0.135. A tilted dome can also pass if it has very few rays, or if much of its weight is on its rim, as with one ray at the top and four around it. A surface that faces such a hole gets the light of the rays around the hole, and an audit can't tell.
 
+## Smoothing
+A path tracer's noise makes floors blotchy, and stops bricks from being thinned. `smooth` takes a full grid and gives a new one, with the same layout and labels. Yours stays as it was. In the example above, import `RoomPasses`, `Screen` and `smooth` too, and bake like this:
+
+```stet
+  // Two passes, but four in the dim room, and none through a tabletop that's 0.75 m up.
+  tabletop = Screen { low: vec3(1.0, 0.75, 1.0), high: vec3(3.0, 0.75, 2.0) }
+  smoothed = smooth(grid, 2, rooms: [RoomPasses { room: 2, passes: 4 }], screens: [tabletop])
+  baked = bake(smoothed, limit)
+```
+
+**Smoothing softens real shadows too,** and patches of sun, since it can't tell them from noise.
+
+**The volume isn't held to the limit against the unsmoothed probes.** A bake's limit is against the grid that it's given, so the smoothed probes are its originals. You can audit the volume against either grid: the smoothed one shows what baking lost, and yours shows what both steps changed.
+
+- Two probes that are one step apart along an axis are *joined* if they have the same label, and the straight line between their positions touches no screen. The line's ends and the screen's surface count as touching.
+- A *screen* is a box along the axes, in the layout's units, for a tabletop or a thin divider that has one room on both sides. It may be flat, overlap others or lie outside the grid. A bake and a lookup know nothing of screens, so still look up a tabletop one step out along its normal.
+- A *pass* is three sweeps: along x, then y, then z. You can ask for 0 to 8, and give some rooms their own number. A room that the grid lacks is ignored.
+- In a sweep, a probe that's joined to both of its neighbors along that axis gets half of its own light and a quarter of each neighbor's, as they were before that sweep. Any other probe keeps its light exactly, and so does every probe of a room that has had its passes. So light that falls off evenly toward a wall stays as it is, but so does the noise in a room's corners.
+
+The result is the same on any number of cores. While it works, smoothing holds two more grids beside yours, at up to 322 bytes a probe each. It's refused for the first of these that applies:
+
+1. `:bad_passes`, if a number of passes is out of range, even an absent room's.
+2. `:repeated_room`, with the first room that repeats an earlier one.
+3. `:bad_screen`, with the number, from 0, of the first that has a corner that isn't finite, or its low corner above its high one along some axis.
+4. `:missing_probes`, with how many the grid lacks.
+
 ## How it works
 The grid is cut into bricks of 8 steps a side, and each room that's in a brick or one step outside it gets its own patch of nodes, made from its own probes. A node is nine spherical harmonics for each color, rounded to 32 bytes. Along each axis a patch has 1, 2, 3 or 5 evenly spread nodes, or one for each probe, and it takes the fewest in all that meet the limit. A lookup blends eight nodes of one patch.
 
@@ -64,6 +91,7 @@ The limit holds at the original probes, along the 26 `test_directions`. It also 
 ## Demos
     stet build demo/main.stet -o tmp/demo && tmp/demo            # bakes an apartment, and draws its floor
     stet build demo/gallery.stet -o tmp/gallery && tmp/gallery   # times 48 furnished ones
+    stet build demo/noisy.stet -o tmp/noisy && tmp/noisy         # smooths a noisy one
 
 The demo's apartment is 16 by 3 by 12 meters, with 41,405 probes. At a limit of 5 lux plus 5%, it takes about 0.5 MB, where unrounded harmonics would take 4.5 MB.
 
@@ -80,6 +108,15 @@ The gallery's 48 apartments are the same size, but furnished, and half are noisy
 | `light_each`, at scattered points | 57 ns | 38 ns |
 
 A lookup is quickest if its normal is exactly 1 long and along an axis. `light_in` expects each point to be near the last, and at scattered points it takes as long as `light_at`.
+
+One of the gallery's noisy apartments, with patches of sun, bakes as follows at 5 lux plus 5%. Two passes over its 41,405 probes, with 200 screens, take about 25 ms on one core.
+
+| Passes | File | Unsmoothed probes that are over the limit |
+|-|-|-|
+| none | 1.54 MB | 400 |
+| 1 | 0.90 MB | 5,912 |
+| 2 | 0.90 MB | 8,373 |
+| 8 | 0.90 MB | 15,278 |
 
 ## What's proved, and what's tested
 The rules about several calls are in proved.stet, and the rest are claims on the functions themselves. A probe's *readings* are the diffuse light that `grid.add` works out from its samples, along the 26 test directions.

@@ -179,7 +179,7 @@ internal fn Grid.relit(self, readings_for: pure fn(Size) -> Readings) -> Grid {
   }
 
   // A full grid takes no more samples, so it needs no copy of the rays' shares.
-  Grid { layout: @layout, shares: [], rooms: @rooms, readings, numbers }
+  Grid { layout: @layout, shares: [], rooms: copy @rooms, readings, numbers }
 }
 
 fn is_darkness(light: Readings) -> Bool {
