@@ -165,10 +165,18 @@ pub fn Grid.add(edit self, room: Room, samples: [Rgb]) fails BadProbe {
 internal fn Grid.relit(self, readings_for: pure fn(Size) -> Readings) -> Grid {
   require @rooms.size == @layout.probe_count()
 
+  claim identical(result.layout, @layout) and result.rooms == @rooms
+  claim every probe in 0..@rooms.size { identical(result.readings_of(probe), readings_for(probe)) }
+
   var readings: List<Readings> = [darkness], numbers = List<Size>()
   readings.reserve_exact(@rooms.size)
   numbers.reserve_exact(@rooms.size)
   for probe in 0..@rooms.size {
+    invariant numbers.size == probe and readings.size > 0 and identical(readings[0], darkness)
+    invariant every done, number in numbers {
+      number < readings.size and identical(readings[number], readings_for(done))
+    }
+
     light = readings_for(probe)
     if is_darkness(light) {
       numbers.push(0)
@@ -183,6 +191,8 @@ internal fn Grid.relit(self, readings_for: pure fn(Size) -> Readings) -> Grid {
 }
 
 fn is_darkness(light: Readings) -> Bool {
+  claim if result { identical(light, darkness) }
+
   light.all(color => color.all(level => level.bits() == 0))
 }
 

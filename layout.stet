@@ -151,11 +151,24 @@ internal fn Layout.place(self, probe: Size) -> Place {
 
 // Returns how much a probe's number grows with a step along this axis.
 internal fn Layout.stride(self, axis: Int) -> Size {
+  require 0 <= axis < 3
+
   [1, @counts[0], @counts[0] * @counts[1]][axis]
 }
 
 // Returns the probe that's one step farther along this axis, unless the grid ends here.
 internal fn Layout.after(self, probe: Size, axis: Int) -> Size? {
+  require probe < @probe_count(), 0 <= axis < 3
+
+  claim (result is none) == (@place(probe)[axis] == @counts[axis] - 1)
+  claim if result is some(next) {
+    next == probe + @stride(axis)
+      and next < @probe_count()
+      and every k in 0..3 { @place(next)[k] == @place(probe)[k] + Int(k == axis) }
+  } by {
+    is_a_stride_on(self, probe, axis)
+  }
+
   if @place(probe)[axis] + 1 < @counts[axis] { probe + @stride(axis) } else { none }
 }
 

@@ -100,3 +100,17 @@ proof fn steps_are_near(offset: F32, near: F32, spacing: F32, step: Int) {
     cases near >= 0.0, offset >= 0.0
   }
 }
+
+proof fn is_a_stride_on(layout: Layout, probe: Size, axis: Int) {
+  require probe < layout.probe_count(), 0 <= axis < 3
+
+  spec (place, next) = (layout.place(probe), probe + layout.stride(axis))
+
+  require place[axis] + 1 < layout.counts[axis]
+
+  claim next < layout.probe_count()
+    and every k in 0..3 { layout.place(next)[k] == place[k] + Int(k == axis) }
+
+  moved: Place = [place[0] + Int(axis == 0), place[1] + Int(axis == 1), place[2] + Int(axis == 2)]
+  prove layout.probe(moved) == next by { cases axis }
+}
