@@ -119,12 +119,18 @@ One of the gallery's noisy apartments, with patches of sun, bakes as follows at 
 | 8 | 0.90 MB | 15,278 |
 
 ## What's proved, and what's tested
-The rules about several calls are in proved.stet, and the rest are claims on the functions themselves. A probe's *readings* are the diffuse light that `grid.add` works out from its samples, along the 26 test directions.
+The rules about several calls are in proved.stet, and the rest are claims on the functions themselves. A probe's *readings* are the diffuse light that `grid.add` works out from its samples, along the 26 test directions. In a smoothed grid, they're what smoothing made of those.
 
 **Proved**, for any rays: `Grid.new` reports the first that can't be used. If all are usable, it refuses them as one-sided just when there are none or some test direction's cover is below a twentieth, and otherwise accepts them. That's the cover as the package works it out, in 64-bit floats.
 
+**Proved**, for smoothing:
+- It's refused for the first of the four reasons that applies, with the right room, screen or count, and otherwise accepted. Telling a bad screen from a good one is only tested.
+- The new grid has the same layout and labels, and each probe has had just its room's passes, sweep by sweep. A blend is within a millionth of the exact one, plus 1e-44. Which lines a screen touches is as the package works it out, and a test compares that with a separate model.
+- Light moves only between joined probes. If walls and screens close off some probes, no light outside changes their readings. However the other rooms are relit, and whatever passes they get, each lookup for a room gives the same bits.
+- No light is invented. In each color and along each test direction, a probe's reading ends up between the least and the most that its room had, with no allowance for rounding. The proof takes two things from tests: readings are from 0 to 1e37, and three equal ones blend to just the same, which a script tries for every such 32-bit float. A bake's harmonics and rounding come afterward, and can still take a lookup outside that range.
+
 **Proved**, for every volume that a bake returns:
-- No light leaks. However the other rooms are relit, each lookup for a room gives the same bits. A patch draws only on its own room's probes, and a probe's readings only on its own samples.
+- No light leaks. However the other rooms are relit, each lookup for a room gives the same bits. A patch draws only on its own room's probes, and an unsmoothed probe's readings only on its own samples.
 - If a probe `is_coarse`, a lookup at its position is within the limit of its readings, in each color and along every test direction. That's measured in 32-bit floats.
 - At a point of the grid that's one step past a room's probes, the light is that of the nearest of them, or the lowest-numbered of equals. In a thinned patch, it's within the limit of that probe's readings. At full detail it's exactly that probe's rounded harmonics, if floats put the position exactly on its step, as they do from an origin of 0 with a spacing of 0.25.
 - `room_of` gives every probe's label exactly. So does `room_at`, at its position and within 0.49 steps of it along every axis, as 32-bit floats count them.
@@ -148,4 +154,4 @@ The rules about several calls are in proved.stet, and the rest are claims on the
 - At full detail, the light one step past a room is close to the nearest probe's when floats put the position a little off its step.
 - A room has no light 10 steps from its probes, bad rays and samples are told from good ones, and a file that's cut short or has a bit changed fails its checksum.
 - Every file and every light is the same, bit for bit, as from the plain version in tests/plain.tests.
-- Recording, baking and saving don't panic, unless a caller breaks a `require`.
+- Recording, smoothing, baking and saving don't panic, unless a caller breaks a `require`.

@@ -2,7 +2,7 @@
 // volume.stet, where `light_each` and `light_at` are proved to give what `light_in` does.
 
 import vectors { Vec3 }
-import ./baked_light { bake, decode, encode, test_directions }
+import ./baked_light { bake, decode, encode, smooth, test_directions }
 import ./baking { has_the_same_patch, is_baked_from, shows_the_nearest }
 import ./bricks { is_beside, rows_are_in_order }
 import ./grid { Grid, Room }
@@ -14,6 +14,10 @@ import ./layout {
 import ./limit { Limit }
 import ./nearest { is_ahead, square }
 import ./patch { Node, Patch, a_node_lights_its_place }
+import ./smoothing {
+  RoomPasses, Screen, blends_exactly, ends_alike, listed_passes, share_a_closed_zone,
+  stays_in_range,
+}
 import ./volume { Volume, has_a_patch_within, is_for_its_region }
 
 part proofs/rules
@@ -202,4 +206,100 @@ pub proof fn a_point_is_in_its_nearest_probes_room(
   claim volume.room_at(position) == volume.room_of(probe)
 
   is_the_nearest(volume.layout, position, volume.layout.place(probe))
+}
+
+// What a call of `smooth` was given besides its screens, and what it returned.
+pub data Smoothing { grid: Grid, passes: Int, rooms: List<RoomPasses>, smoothed: Grid }
+
+spec fn Smoothing.is_made_with(self, screens: [Screen]) -> Bool {
+  smooth(@grid, @passes, @rooms, screens) returns _
+    and smooth(@grid, @passes, @rooms, screens) returns made
+    and identical(made, @smoothed)
+}
+
+spec fn Smoothing.passes_for(self, room: Room) -> Int { listed_passes(@rooms, room) else @passes }
+
+// Smoothing invents no light: a probe ends up between the least and the most that its room had.
+pub proof fn smoothing_invents_no_light(
+  call: Smoothing,
+  screens: [Screen],
+  probe: Size,
+  color: Size,
+  facing: Size,
+  least: F32,
+  most: F32,
+) {
+  spec grid = call.grid
+
+  require call.is_made_with(screens), probe < grid.rooms.size, color < 3, facing < 26
+  require blends_exactly(least), blends_exactly(most)
+  require every other, room in grid.rooms {
+    if room == grid.rooms[probe] { least <= grid.readings_of(other)[color][facing] <= most }
+  }
+
+  claim least <= call.smoothed.readings_of(probe)[color][facing] <= most
+
+  sweeps = 3 * call.passes_for(grid.rooms[probe])
+  stays_in_range(grid, screens, sweeps, probe, color, facing, least, most)
+}
+
+// Smoothing moves light only between joined probes. If walls and screens close off a zone, the
+// light and the passes outside it change nothing inside.
+pub proof fn smoothing_follows_the_joins(
+  one: Smoothing,
+  other: Smoothing,
+  screens: [Screen],
+  in_zone: [Bool],
+) {
+  require one.is_made_with(screens), other.is_made_with(screens)
+  require share_a_closed_zone(one.grid, other.grid, screens, in_zone)
+
+  claim every probe, room in one.grid.rooms {
+    if in_zone[probe] and one.passes_for(room) == other.passes_for(room) {
+      identical(one.smoothed.readings_of(probe), other.smoothed.readings_of(probe))
+    }
+  } by {
+    (first, second) = (one.smoothed.readings_of(probe), other.smoothed.readings_of(probe))
+    ends_alike(
+      one.grid,
+      other.grid,
+      screens,
+      in_zone,
+      3 * one.passes_for(room),
+      probe,
+      first,
+      second,
+    )
+  }
+}
+
+// So however the other rooms are relit, and whatever passes they get, every lookup for this one
+// gives the same bits.
+pub proof fn smoothing_never_leaks(
+  one: Smoothing,
+  other: Smoothing,
+  screens: [Screen],
+  limit: Limit,
+  before: Volume,
+  after: Volume,
+  room: Room,
+) {
+  require one.is_made_with(screens), other.is_made_with(screens)
+  require bakes(one.smoothed, limit, before), bakes(other.smoothed, limit, after)
+  require identical(one.grid.layout, other.grid.layout), one.grid.rooms == other.grid.rooms
+  require one.passes_for(room) == other.passes_for(room)
+  require every probe, label in one.grid.rooms {
+    if label == room {
+      identical(one.grid.readings_of(probe), other.grid.readings_of(probe))
+    }
+  }
+
+  claim every position: Vec3<F32> {
+    every normal: Vec3<F32> {
+      identical(before.light_in(room, position, normal), after.light_in(room, position, normal))
+    }
+  }
+
+  smoothing_follows_the_joins(one, other, screens, one.grid.rooms.map(label => label == room))
+  light_never_leaks(one.smoothed, other.smoothed, limit, before, after, room)
 }

@@ -182,7 +182,7 @@ inline fn blend(before: Readings, own: Readings, after: Readings) -> Readings {
 
 // Adding before dividing keeps the mean between the least and the most of the three, despite
 // rounding. A quarter of each could round the faintest light down to nothing.
-inline fn weighted_mean(before: F32, own: F32, after: F32) -> F32 {
+pub inline fn weighted_mean(before: F32, own: F32, after: F32) -> F32 {
   spec exact = F64(own) / 2.0 + F64(before) / 4.0 + F64(after) / 4.0
   claim if 0.0 <= before <= 1e37 and 0.0 <= own <= 1e37 and 0.0 <= after <= 1e37 {
     (F64(result) - exact).abs() <= 1e-6 * exact + 1e-44

@@ -244,3 +244,141 @@ proof fn a_sweep_passes_by(light: Readings, grid: Grid, screens: [Screen], nth: 
   require is_after(light, grid, screens, nth, probe)
   claim is_after(light, grid, screens, nth + 1, probe)
 }
+
+// Whether three probes with this reading blend to just the same. The prover can't see that doubling
+// a float is exact, so test/every_level.stet tries them all.
+pub spec fn blends_exactly(level: F32) -> Bool {
+  0.0 <= level <= 1e37 and weighted_mean(level, level, level) == level
+}
+
+proof fn a_mean_is_in_range(before: F32, own: F32, after: F32, least: F32, most: F32) {
+  require blends_exactly(least), blends_exactly(most)
+  require least <= before <= most, least <= own <= most, least <= after <= most
+  claim least <= weighted_mean(before, own, after) <= most
+
+  more_gives_no_less(least, least, least, before, own, after)
+  more_gives_no_less(before, own, after, most, most, most)
+}
+
+// Rounding never makes a larger sum come out smaller.
+proof fn more_gives_no_less(a: F32, b: F32, c: F32, x: F32, y: F32, z: F32) {
+  require 0.0 <= a <= x <= 1e37, 0.0 <= b <= y <= 1e37, 0.0 <= c <= z <= 1e37
+  claim ((a + c) + (b + b)) * 0.25 <= ((x + z) + (y + y)) * 0.25
+}
+
+pub proof fn stays_in_range(
+  grid: Grid,
+  screens: [Screen],
+  sweeps: Int,
+  probe: Int,
+  color: Int,
+  facing: Int,
+  least: F32,
+  most: F32,
+) {
+  require is_full(grid), 0 <= probe < grid.rooms.size, 0 <= color < 3, 0 <= facing < test_count
+  require blends_exactly(least), blends_exactly(most)
+  require every other, room in grid.rooms {
+    if room == grid.rooms[probe] { least <= grid.readings_of(other)[color][facing] <= most }
+  }
+
+  decreases sweeps
+  claim least <= swept(grid, screens, sweeps, probe, color, facing) <= most
+
+  if sweeps > 0 {
+    (nth, stride) = (sweeps - 1, grid.layout.stride((sweeps - 1) % 3))
+    stays_in_range(grid, screens, nth, probe, color, facing, least, most)
+    if is_blended(grid, screens, probe, nth % 3) {
+      stays_in_range(grid, screens, nth, probe - stride, color, facing, least, most)
+      stays_in_range(grid, screens, nth, probe + stride, color, facing, least, most)
+      a_mean_is_in_range(
+        swept(grid, screens, nth, probe - stride, color, facing),
+        swept(grid, screens, nth, probe, color, facing),
+        swept(grid, screens, nth, probe + stride, color, facing),
+        least,
+        most,
+      )
+    }
+  }
+}
+
+// Whether no probe in the zone is joined to one outside it, and both grids light the zone alike.
+pub spec fn share_a_closed_zone(
+  grid: Grid,
+  relit: Grid,
+  screens: [Screen],
+  in_zone: [Bool],
+) -> Bool {
+  has_the_same_probes(grid, relit)
+    and in_zone.size == grid.rooms.size
+    and every probe, is_in in in_zone {
+      (not is_in or identical(grid.readings_of(probe), relit.readings_of(probe)))
+        and every axis in 0..3 {
+          if is_joined_to_next(grid, screens, probe, axis) {
+            in_zone[probe + grid.layout.stride(axis)] == is_in
+          }
+        }
+    }
+}
+
+proof fn is_swept_alike(
+  grid: Grid,
+  relit: Grid,
+  screens: [Screen],
+  in_zone: [Bool],
+  sweeps: Int,
+  probe: Int,
+  color: Int,
+  facing: Int,
+) {
+  require share_a_closed_zone(grid, relit, screens, in_zone),
+    0 <= probe < in_zone.size,
+    in_zone[probe]
+  require 0 <= color < 3, 0 <= facing < test_count
+  decreases sweeps
+  claim identical(
+    swept(grid, screens, sweeps, probe, color, facing),
+    swept(relit, screens, sweeps, probe, color, facing),
+  )
+
+  if sweeps > 0 {
+    (nth, stride) = (sweeps - 1, grid.layout.stride((sweeps - 1) % 3))
+    is_joined_alike(grid, relit, screens, probe - stride, nth % 3)
+    is_joined_alike(grid, relit, screens, probe, nth % 3)
+    is_swept_alike(grid, relit, screens, in_zone, nth, probe, color, facing)
+    if is_blended(grid, screens, probe, nth % 3) {
+      is_swept_alike(grid, relit, screens, in_zone, nth, probe - stride, color, facing)
+      is_swept_alike(grid, relit, screens, in_zone, nth, probe + stride, color, facing)
+    }
+  }
+}
+
+proof fn is_joined_alike(grid: Grid, relit: Grid, screens: [Screen], probe: Int, axis: Int) {
+  require has_the_same_probes(grid, relit), 0 <= axis < 3
+  claim is_joined_to_next(grid, screens, probe, axis)
+    == is_joined_to_next(relit, screens, probe, axis)
+}
+
+pub proof fn ends_alike(
+  grid: Grid,
+  relit: Grid,
+  screens: [Screen],
+  in_zone: [Bool],
+  sweeps: Int,
+  probe: Int,
+  one: Readings,
+  other: Readings,
+) {
+  require share_a_closed_zone(grid, relit, screens, in_zone),
+    0 <= probe < in_zone.size,
+    in_zone[probe]
+  require is_after(one, grid, screens, sweeps, probe),
+    is_after(other, relit, screens, sweeps, probe)
+  claim identical(one, other)
+
+  prove every color in 0..3 {
+    every facing in 0..test_count { identical(one[color][facing], other[color][facing]) }
+  } by {
+    is_swept_alike(grid, relit, screens, in_zone, sweeps, probe, color, facing)
+  }
+}
