@@ -110,10 +110,6 @@ fn joins_of(grid: Grid, screens: [Screen], probe: Size) -> Joins {
   from = grid.layout.position(probe)
   var joins = [false; 3]
   for axis in 0..3 {
-    invariant every k in 0..3 {
-      joins[k] == (k < axis and is_joined_to_next(grid, screens, probe, k))
-    }
-
     next = grid.layout.after(probe, axis) else continue
     to = grid.layout.position(next)
     joins[axis] =

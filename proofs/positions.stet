@@ -112,5 +112,5 @@ proof fn is_a_stride_on(layout: Layout, probe: Size, axis: Int) {
     and every k in 0..3 { layout.place(next)[k] == place[k] + Int(k == axis) }
 
   moved: Place = [place[0] + Int(axis == 0), place[1] + Int(axis == 1), place[2] + Int(axis == 2)]
-  prove layout.probe(moved) == next by { cases axis }
+  prove layout.probe(moved) == next
 }

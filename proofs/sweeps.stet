@@ -343,6 +343,8 @@ proof fn is_swept_alike(
 
   if sweeps > 0 {
     (nth, stride) = (sweeps - 1, grid.layout.stride((sweeps - 1) % 3))
+
+    // Relighting changes neither of its joins, so the probe is blended in both grids or in neither.
     is_joined_alike(grid, relit, screens, probe - stride, nth % 3)
     is_joined_alike(grid, relit, screens, probe, nth % 3)
     is_swept_alike(grid, relit, screens, in_zone, nth, probe, color, facing)
