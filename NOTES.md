@@ -1,7 +1,7 @@
 # Notes
 
 ## Open questions about the spec
-None.
+- **Should a stepped lookup stop short of furniture that the surface faces into?** Stepping is meant to bring in probes that aren't beside the surface, as for a tabletop, so I read rule 7 as being about the moved position. A wardrobe's front that faces the room then gets the light in front. But one whose normal points into a wardrobe that's under three steps deep gets light from behind it, just as it does when you step by hand. It's never another room's light.
 
 ## Rules that must always hold
 1. Light never leaks through a wall: what a lookup returns for one room doesn't depend on any other room's light.
@@ -14,9 +14,13 @@ None.
 8. Rays are refused as one-sided just when they're all usable and some test direction has too little cover. That's a cover below a twentieth, as README.md defines it, or no rays at all.
 9. Smoothing invents no light. In each color and along each test direction, a probe ends up between the least and the most that its room had, with no allowance for rounding.
 10. Smoothing moves light only between joined probes. However the other rooms are relit, and whatever passes they get, a room's lookups give the same bits.
+11. A stepped batch gives just what single stepped lookups do, bit for bit.
+12. The lookups that don't step give the same bits as they did before there were stepped ones.
 
 ## Other rules
-- A thin tabletop or divider, with the same room on both sides, can get the other side's light on its surface, whether or not a probe is inside it. Rule 7 doesn't choose between its sides. The caller looks up a step out along the normal.
+- A thin tabletop or divider, with the same room on both sides, can get the other side's light on its surface, whether or not a probe is inside it. Rule 7 doesn't choose between its sides. A stepped lookup does, by the normal.
+- A stepped lookup moves the position by the normal, scaled to a length of 1 and then by the spacing along each axis. It gives the room's light there, facing the same way. Only the moved position is brought inside the grid, and screens play no part.
+- Rule 6 holds for stepped lookups too. If the room has no light a step out from a surface that's beside its probes, the surface gets its unstepped light. Any other surface then gets none.
 - Each room's part of a brick is thinned by itself, and counts as a brick of its own in rule 2.
 - A lookup returns the diffuse light on a matte surface that faces a given way.
 - The limit is measured against the diffuse light worked out directly from the original samples, and not their harmonics. So it covers all three losses: harmonics, rounding and thinning. In a smoothed grid, the smoothed probes are the originals, here and in rules 2 and 7.
@@ -29,7 +33,7 @@ None.
 - A position outside the grid gets the light and room of the nearest point inside it. A NaN coordinate counts as the low end of its axis.
 - From a room's last probe up to its wall, the light stays level, unless the same room is just across that wall. Where several of the room's probes are equally near another room's probe, the light there is the lowest-numbered one's.
 - A position that's just halfway between two probes is in the room of the higher-numbered one.
-- A normal can have any length from about 1e-19 to 1e19. Any other, such as zero or NaN, gets the light averaged over all directions.
+- A normal can have any length from about 1e-19 to 1e19. Any other, such as zero or NaN, gets the light averaged over all directions, and a stepped lookup doesn't move it.
 - A label is any 16-bit number, and none is special. Give probes that are inside walls a label of their own, or their darkness will be blended into a room.
 - Probes with the same label are one room, even with a wall between them. An open doorway between two labels has a sharp edge.
 - A sample has to be from 0 to 1e30, so that sums stay finite. One that isn't is refused, and not clamped.
