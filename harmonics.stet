@@ -31,10 +31,15 @@ pub data Harmonics { average: Color = [0.0; 4], patterns: [F32; slot_count] = [0
 // Returns each pattern's value in a direction, which is from -1 to 1. A normal that can't be scaled
 // to length 1 gets zeros, which leave just the average.
 pub inline fn patterns_toward(normal: Vec3<F32>) -> Patterns {
-  squared = normal.x * normal.x + normal.y * normal.y + normal.z * normal.z
-  if not (F32.smallest_normal() <= squared <= F32.max_value()) { return [0.0; pattern_count] }
-  scale = 1.0 / squared.sqrt()
+  length = length_of(normal) else return [0.0; pattern_count]
+  scale = 1.0 / length
   patterns_at(normal.x * scale, normal.y * scale, normal.z * scale)
+}
+
+// Returns none for a normal that faces no way, since it's NaN, or too long or short to square.
+pub inline fn length_of(normal: Vec3<F32>) -> F32? {
+  squared = normal.x * normal.x + normal.y * normal.y + normal.z * normal.z
+  if F32.smallest_normal() <= squared <= F32.max_value() { squared.sqrt() } else { none }
 }
 
 inline fn patterns_at(x: F32, y: F32, z: F32) -> Patterns {

@@ -1,6 +1,7 @@
 // Where a grid's probes are. They're numbered along x first, then y, and then z.
 
 import vectors { Vec3, vec3 }
+import ./harmonics { length_of }
 
 part proofs/positions
 
@@ -186,6 +187,13 @@ pub fn Layout.position(self, probe: Size) -> Vec3<F32> {
 internal inline fn Layout.position_of(self, place: Place) -> Vec3<F32> {
   [x, y, z] = place
   vec3(@position_along(0, x), @position_along(1, y), @position_along(2, z))
+}
+
+// Returns the position that's one step out from a surface, which may be outside the grid. A normal
+// that faces no way moves nothing.
+internal inline fn Layout.step_out(self, position: Vec3<F32>, normal: Vec3<F32>) -> Vec3<F32> {
+  length = length_of(normal) else return position
+  position + (normal / length).times(vec3(@spacing[0], @spacing[1], @spacing[2]))
 }
 
 internal inline fn Layout.offset(self, position: Vec3<F32>) -> [F32; 4] {

@@ -40,3 +40,11 @@ test "each probe is the nearest to its own position" (origin: F32, spacing: F32,
     expect layout.probe(layout.nearest_place(layout.position(probe))) == probe
   }
 }
+
+test "a step out is along the normal, and as long as the spacing along each axis" {
+  layout = Layout.new(vec3(0.0, 0.0, 0.0), vec3(0.5, 2.0, 7.0), [5, 5, 1])
+  (at, length) = (vec3(F32(0.5), 2.0, 1.0), each(F32(1e-19), 0.001, 1.0, 1e18))
+  moved = layout.step_out(at, vec3(F32(3), 4.0, 0.0) * length)
+  expect (moved.to_f64() - vec3(0.8, 3.6, 1.0)).length() < 1e-6
+  expect layout.step_out(at, vec3(F32(0), 0.0, -3.0) * length) == vec3(0.5, 2.0, -6.0)
+}

@@ -166,6 +166,12 @@ pub simd fn Volume.light_at(self, position: Vec3<F32>, normal: Vec3<F32>) -> Rgb
   patch.light(cell, normal)
 }
 
+// Like light_in, but one step out along the normal, so that a tabletop or a thin divider gets the
+// light of the side that it faces.
+pub fn Volume.stepped_light_in(self, room: Room, position: Vec3<F32>, normal: Vec3<F32>) -> Rgb? {
+  @light_in(room, @layout.step_out(position, normal), normal)
+}
+
 // A batch is shared among the processor's cores, this many surfaces at a time.
 const part_size = 128
 

@@ -1,0 +1,83 @@
+// Lookups that step out from the surface.
+
+import baked_light { Layout, Limit, Rgb, Room, Volume, bake }
+import vectors { Vec3, vec3 }
+import ./scenes { Scene, gray, unit_layout }
+
+const up: Vec3<F32> = vec3(0.0, 1.0, 0.0)
+const east: Vec3<F32> = vec3(1.0, 0.0, 0.0)
+
+// Each probe has a room, and sees one gray from all around.
+fn baked(layout: Layout, probe_at: pure fn(Vec3<F32>) -> (Room, F32)) -> Volume {
+  scene = Scene.new(layout, at => probe_at(at).0, (_, at, _) => gray(probe_at(at).1))
+  bake(scene.grid(), Limit {})
+}
+
+// Takes the probes along y.
+fn column(probes: [(Room, F32)]) -> Volume {
+  baked(unit_layout([1, probes.size, 1]), at => probes[at.y.to_int_clamped()])
+}
+
+// A tabletop is at y = 2.5.
+fn with_a_table() -> Volume {
+  column([(1, 10.0), (1, 20.0), (1, 40.0), (1, 800.0), (1, 600.0), (1, 400.0)])
+}
+
+fn is_gray(found: Rgb?, level: F32) -> Bool {
+  found is some(light) and [light.r, light.g, light.b].all(color => (color - level).abs() <= 0.1)
+}
+
+test "a tabletop and its underside each get the light of their own side" {
+  (volume, top) = (with_a_table(), up * 2.5)
+  expect is_gray(volume.light_in(1, top, up), 420.0)
+  expect is_gray(volume.stepped_light_in(1, top, up * each(F32(1), 5.0, 0.001)), 700.0)
+  expect is_gray(volume.stepped_light_in(1, top, -up), 30.0)
+}
+
+test "so do those of a table that has a probe inside it" {
+  volume = column([(1, 10.0), (1, 20.0), (0, 0.0), (1, 800.0), (1, 600.0), (1, 400.0)])
+  expect is_gray(volume.light_in(1, up * 2.25, up), 215.0)
+  expect is_gray(volume.stepped_light_in(1, up * 2.25, up), 750.0)
+  expect is_gray(volume.stepped_light_in(1, up * 1.75, -up), 17.5)
+}
+
+test "each part of a step is scaled by the spacing along its axis" {
+  layout = Layout.new(vec3(0.0, 0.0, 0.0), vec3(0.5, 2.0, 1.0), [5, 5, 1])
+  volume = baked(layout, at => (1, 100.0 + 10.0 * (at.x / 0.5) + 100.0 * (at.y / 2.0)))
+  expect is_gray(volume.stepped_light_in(1, vec3(0.5, 2.0, 0.0), vec3(3.0, 4.0, 0.0)), 296.0)
+  expect is_gray(volume.stepped_light_in(1, vec3(0.5, 2.0, 0.0), -east), 200.0)
+}
+
+test "a normal that faces no way moves nothing" {
+  normal = each(up * 0.0, vec3(F32.nan(), 1.0, 0.0), vec3(0.0, F32.infinity(), 0.0), up * 1e30)
+  expect is_gray(with_a_table().stepped_light_in(1, up * 2.5, normal), 420.0)
+}
+
+test "a normal moves the position just when it gets more than the average light" {
+  scene = Scene.new(unit_layout([1, 2, 1]), _ => 1, (_, at, ray) => gray(2.0 + ray.y + 9.0 * at.y))
+  (volume, floor) = (bake(scene.grid(), Limit {}), up * 0.0)
+  (facing, average) = (volume.light_in(1, up, up), volume.light_in(1, floor, up * 0.0))
+  expect facing is some(light)
+    and volume.stepped_light_in(1, floor, up * each(F32(1.1e-19), 1.8e19)) is some(stepped)
+    and stepped.r.is_near(light.r, 1e-4)
+    and stepped.r > 11.5
+  expect volume.stepped_light_in(1, floor, up * each(F32(1e-19), 1.9e19)) == average
+}
+
+test "a position is moved before it's brought inside the grid" {
+  volume = with_a_table()
+  expect is_gray(volume.stepped_light_in(1, up * 4.5, up), 400.0)
+  expect is_gray(volume.stepped_light_in(1, up * -0.5, up), 15.0)
+  expect is_gray(volume.stepped_light_in(1, vec3(0.0, F32.nan(), 0.0), up), 10.0)
+}
+
+test "a step through a wall still gets the light of the room that's named" {
+  volume = baked(unit_layout([8, 1, 1]), at => {
+    if at.x < 4.0 { (1, 3000.0) } else { (2, 20.0 * (at.x - 3.0)) }
+  })
+
+  expect is_gray(volume.stepped_light_in(2, east * 3.5, east), 30.0)
+  expect is_gray(volume.stepped_light_in(1, east * 3.5, -east), 3000.0)
+  expect is_gray(volume.stepped_light_in(2, east * 4.25, -east), 20.0)
+  expect volume.stepped_light_in(9, east * 3.5, east) is none
+}
