@@ -263,6 +263,17 @@ internal inline fn Layout.nearest_place(self, position: Vec3<F32>) -> Place {
   [nearest[0], nearest[1], nearest[2]]
 }
 
+// A surface is beside a probe that's a step and a quarter away, and this leaves a little over for
+// the caller's rounding.
+const beside_steps = 1.26
+
+internal fn Layout.is_beside(self, position: Vec3<F32>, place: Place) -> Bool {
+  (here, probe) = (padded(position), padded(@position_of(place)))
+  [0, 1, 2].all(axis => {
+    (F64(here[axis]) - F64(probe[axis])).abs() <= beside_steps * F64(@spacing[axis])
+  })
+}
+
 // Whether a position is no more than this many steps from a place, along every axis.
 internal spec fn Layout.is_within(self, position: Vec3<F32>, steps: F64, place: Place) -> Bool {
   every axis in 0..3 {

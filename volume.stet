@@ -167,9 +167,32 @@ pub simd fn Volume.light_at(self, position: Vec3<F32>, normal: Vec3<F32>) -> Rgb
 }
 
 // Like light_in, but one step out along the normal, so that a tabletop or a thin divider gets the
-// light of the side that it faces.
+// light of the side that it faces. If the room has no light there, a surface that's within a step
+// and a quarter of one of its probes gets the light at its own position.
 pub fn Volume.stepped_light_in(self, room: Room, position: Vec3<F32>, normal: Vec3<F32>) -> Rgb? {
   @light_in(room, @layout.step_out(position, normal), normal)
+    else @light_if_beside(room, position, normal)
+}
+
+// A step can lead away from a room and out of its patches, but a surface beside its probes always
+// has to have light.
+fn Volume.light_if_beside(self, room: Room, position: Vec3<F32>, normal: Vec3<F32>) -> Rgb? {
+  light = try @light_in(room, position, normal)
+  if @has_a_probe_beside(room, position) { light } else { none }
+}
+
+fn Volume.has_a_probe_beside(self, room: Room, position: Vec3<F32>) -> Bool {
+  (nearest, counts) = (@layout.nearest_place(position), @layout.counts)
+  for z in max(nearest[2] - 2, 0)..min(nearest[2] + 3, counts[2]) {
+    for y in max(nearest[1] - 2, 0)..min(nearest[1] + 3, counts[1]) {
+      for x in max(nearest[0] - 2, 0)..min(nearest[0] + 3, counts[0]) {
+        place: Place = [x, y, z]
+        if @labels.at(@layout, place) == room and @layout.is_beside(position, place) { return true }
+      }
+    }
+  }
+
+  false
 }
 
 // A batch is shared among the processor's cores, this many surfaces at a time.

@@ -2,7 +2,7 @@
 
 import baked_light { Layout, Limit, Rgb, Room, Volume, bake }
 import vectors { Vec3, vec3 }
-import ./scenes { Scene, gray, unit_layout }
+import ./scenes { Recipe, Scene, gray, spacing, unit_layout }
 
 const up: Vec3<F32> = vec3(0.0, 1.0, 0.0)
 const east: Vec3<F32> = vec3(1.0, 0.0, 0.0)
@@ -80,4 +80,40 @@ test "a step through a wall still gets the light of the room that's named" {
   expect is_gray(volume.stepped_light_in(1, east * 3.5, -east), 3000.0)
   expect is_gray(volume.stepped_light_in(2, east * 4.25, -east), 20.0)
   expect volume.stepped_light_in(9, east * 3.5, east) is none
+}
+
+// Room 1 ends at y = 6, so it has no light in the second brick, which begins at y = 8.
+fn with_a_ceiling() -> Volume {
+  column(List.filled_by(17, y => if y <= 6 { (Room(1), F32(100 * y)) } else { (2, 3000.0) }))
+}
+
+test "a surface beside its room keeps its own light, if there's none a step out" {
+  (volume, at) = (with_a_ceiling(), up * each(F32(7), 7.25))
+  expect volume.light_in(1, at + up, up) is none
+  expect is_gray(volume.stepped_light_in(1, at, up), 600.0)
+}
+
+test "a farther one gets just what's a step out, even if that's none" {
+  (volume, at) = (with_a_ceiling(), up * each(F32(7.27), 7.9))
+  expect is_gray(volume.light_in(1, at, up), 600.0)
+  expect volume.stepped_light_in(1, at, up) is none
+  expect volume.light_in(1, at + up, -up) is none
+  expect is_gray(volume.stepped_light_in(1, at + up, -up), 600.0)
+}
+
+test "a surface within a step and a quarter of a probe has light, though it faces away" (
+  recipe: Recipe,
+) {
+  scene = recipe.scene()
+  volume = bake(scene.grid(), Limit { absolute: 0.02, relative: 0.03 })
+  for probe, room in scene.rooms {
+    for corner in 0..8 {
+      signs = [1, 2, 4].map(bit => if corner & bit == 0 { F32(-1) } else { 1.0 })
+      away = vec3(signs[0], signs[1], signs[2])
+      position = scene.layout.position(probe) + away.times(spacing) * 1.25
+      for normal in [away, vec3(away.x, 0.0, 0.0), vec3(0.0, away.y, 0.0), vec3(0.0, 0.0, away.z)] {
+        expect volume.stepped_light_in(room, position, normal) is not none
+      }
+    }
+  }
 }
