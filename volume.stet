@@ -217,6 +217,33 @@ pub fn Volume.light_each(self, surfaces: [Surface], edit lights: [Rgb?]) {
   })
 }
 
+// Sets each light to what stepped_light_in returns for that surface, in less time.
+pub fn Volume.stepped_light_each(self, surfaces: [Surface], edit lights: [Rgb?]) {
+  require lights.size == surfaces.size
+
+  lights.parallel_chunks(part_size, (start, edit part) => {
+    @light_stepped_part(surfaces[start..], edit part)
+  })
+}
+
+// Sets the stepped light on the first surfaces. Some later ones are moved too, for the last run.
+simd fn Volume.light_stepped_part(self, surfaces: [Surface], edit lights: [Rgb?]) {
+  require lights.size <= surfaces.size, lights.size <= part_size
+
+  count = min(lights.size + lanes, surfaces.size)
+  var moved = [Surface { room: 0, position: Vec3.zero(), normal: Vec3.zero() }; part_size + lanes]
+  for i, at in surfaces[..count] {
+    moved[i] = Surface { ..at, position: @layout.step_out(at.position, at.normal) }
+  }
+
+  @light_part(moved[..count], edit lights)
+  for i, at in surfaces[..lights.size] {
+    if lights[i] is none {
+      lights[i] = @light_if_beside(at.room, at.position, at.normal)
+    }
+  }
+}
+
 spec fn Volume.light_on(self, at: Surface) -> Rgb? {
   opaque
   @plain_light(at.room, at.position, at.normal)

@@ -7,7 +7,7 @@ import crc { crc32 }
 import random { Rng }
 import vectors { Vec3, vec3 }
 import ./plain { Model, PlainVolume }
-import ./scenes { Recipe, any_direction, spacing }
+import ./scenes { Recipe, any_direction, bits_of, spacing }
 
 fn vector(point: [F32; 3]) -> Vec3<F32> { vec3(point[0], point[1], point[2]) }
 
@@ -98,10 +98,6 @@ fn any_surfaces(model: Model, count: Size, edit rng: Rng) -> List<Surface> {
   }
 
   surfaces
-}
-
-fn bits_of(found: Rgb?) -> [u32; 3]? {
-  found.map(light => [light.r.bits(), light.g.bits(), light.b.bits()])
 }
 
 fn expect_same_light(volume: Volume, plain: PlainVolume, surfaces: [Surface]) {

@@ -8,6 +8,10 @@ pub data Scene { layout: Layout, rays: List<Ray>, rooms: List<Room>, samples: Li
 
 pub fn gray(level: F32) -> Rgb { Rgb { r: level, g: level, b: level } }
 
+pub fn bits_of(found: Rgb?) -> [u32; 3]? {
+  found.map(light => [light.r.bits(), light.g.bits(), light.b.bits()])
+}
+
 pub fn unit_layout(counts: [Int; 3]) -> Layout {
   Layout.new(vec3(0.0, 0.0, 0.0), vec3(1.0, 1.0, 1.0), counts)
 }

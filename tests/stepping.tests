@@ -1,8 +1,8 @@
 // Lookups that step out from the surface.
 
-import baked_light { Layout, Limit, Rgb, Room, Volume, bake }
+import baked_light { Layout, Limit, Rgb, Room, Surface, Volume, bake, decode, encode }
 import vectors { Vec3, vec3 }
-import ./scenes { Recipe, Scene, gray, spacing, unit_layout }
+import ./scenes { Recipe, Scene, bits_of, gray, spacing, unit_layout }
 
 const up: Vec3<F32> = vec3(0.0, 1.0, 0.0)
 const east: Vec3<F32> = vec3(1.0, 0.0, 0.0)
@@ -115,5 +115,37 @@ test "a surface within a step and a quarter of a probe has light, though it face
         expect volume.stepped_light_in(room, position, normal) is not none
       }
     }
+  }
+}
+
+// Returns a batch's lights, once they're seen to be those of single lookups.
+fn in_a_batch(volume: Volume, surfaces: [Surface]) -> List<Rgb?> {
+  var lights = List<Rgb?>.filled(surfaces.size, gray(-1.0))
+  volume.stepped_light_each(surfaces, edit lights)
+  for i, at in surfaces {
+    expect bits_of(lights[i]) == bits_of(volume.stepped_light_in(at.room, at.position, at.normal))
+  }
+
+  lights
+}
+
+test "a batch in a loaded volume gets the bits of single stepped lookups" {
+  volume = decode(encode(with_a_table()))
+  surfaces = List.filled_by(500, i => {
+    Surface { room: 1, position: up * (F32(i) / 100.0), normal: if i < 300 { up } else { -up } }
+  })
+
+  lights = in_a_batch(volume, surfaces)
+  expect is_gray(lights[250], 700.0) and is_gray(lights[450], 700.0)
+  expect in_a_batch(volume, []).is_empty()
+}
+
+test "a batch of any size keeps the surfaces beside their room lit, and no farther ones" {
+  surfaces = List.filled_by(each(1, 16, 127, 128, 129, 144, 145, 300), i => {
+    Surface { room: 1, position: up * (6.5 + F32(i % 50) / 32.0), normal: up }
+  })
+
+  for i, light in in_a_batch(with_a_ceiling(), surfaces) {
+    expect if surfaces[i].position.y <= 7.25 { is_gray(light, 600.0) } else { light is none }
   }
 }
