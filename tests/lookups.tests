@@ -38,6 +38,8 @@ test "relighting the other rooms changes nothing in this one" (recipe: Recipe) {
   for probe in 0..scene.rooms.size {
     (point, normal) = (point_near(scene.layout, probe, edit rng), any_direction(edit rng))
     expect after.light_in(room, point, normal) == before.light_in(room, point, normal)
+    expect after.stepped_light_in(room, point, normal)
+      == before.stepped_light_in(room, point, normal)
   }
 }
 

@@ -382,3 +382,26 @@ pub fn PlainVolume.light_in(self, room: Room, position: Vec3<F32>, normal: Vec3<
   toward = patterns_toward(normal)
   Rgb { r: seen(light[0], toward), g: seen(light[1], toward), b: seen(light[2], toward) }
 }
+
+pub fn PlainVolume.stepped_light_in(
+  self,
+  room: Room,
+  position: Vec3<F32>,
+  normal: Vec3<F32>,
+) -> Rgb? {
+  Model { origin, spacing, counts, .. } = @model
+  var moved = position
+  if patterns_toward(normal) != [0.0; 8] {
+    moved += (normal / normal.length()).times(vec3(spacing[0], spacing[1], spacing[2]))
+  }
+
+  if @light_in(room, moved, normal) is some(light) { return light }
+  is_beside = places([0; 3], counts).any(at => {
+    @model.rooms[@model.probe(at)] == room and [0, 1, 2].all(k => {
+      probe = origin[k] + F32(at[k]) * spacing[k]
+      (F64(position.component(k)) - F64(probe)).abs() / F64(spacing[k]) <= 1.26
+    })
+  })
+
+  if is_beside { @light_in(room, position, normal) } else { none }
+}

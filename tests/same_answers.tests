@@ -113,6 +113,13 @@ fn expect_same_light(volume: Volume, plain: PlainVolume, surfaces: [Surface]) {
     expect bits_of(volume.light_at(at.position, at.normal))
       == bits_of(plain.light_in(room, at.position, at.normal))
   }
+
+  volume.stepped_light_each(surfaces, edit lights)
+  for i, at in surfaces {
+    expected = bits_of(plain.stepped_light_in(at.room, at.position, at.normal))
+    expect bits_of(volume.stepped_light_in(at.room, at.position, at.normal)) == expected
+    expect bits_of(lights[i]) == expected
+  }
 }
 
 fn expect_same_answers(model: Model, limit: Limit, seed: u16) {
