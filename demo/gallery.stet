@@ -1,4 +1,4 @@
-// Times a gallery of furnished apartments, from their samples to four million lookups in each. The
+// Times a gallery of furnished apartments, from their samples to seven million lookups in each. The
 // argument is the number of models. The checksums change if any byte or any light does.
 
 import baked_light { Grid, Layout, Limit, Rgb, Surface, Volume, bake, decode, encode, even_rays }
@@ -43,6 +43,7 @@ fn main() -> u8 {
   apartments = List.filled_by(models, model => Apartment.new(model))
   volumes = prepare(apartments)
   look_up(apartments, volumes)
+  look_up_stepped(apartments, volumes)
   0
 }
 
@@ -125,6 +126,32 @@ fn look_up(apartments: [Apartment], volumes: [Volume]) {
   by_position.print(volumes.size * scattered, "a single lookup at a scattered position")
   along.print(volumes.size * along_surfaces, "a lookup in a batch along a surface")
   anywhere.print(volumes.size * scattered, "a lookup in a scattered batch")
+}
+
+// Both ways get the same surfaces, so they have to give the same checksum.
+fn look_up_stepped(apartments: [Apartment], volumes: [Volume]) {
+  var singly = Timer {}, batched = Timer {}, single_sum: u32 = 0, batch_sum: u32 = 0
+  for model, volume in volumes {
+    var walk = apartments[model].walk()
+    for _ in 0..along_surfaces / batch_size {
+      add_lights(edit single_sum, edit singly, walk.next(batch_size), (surfaces, edit lights) => {
+        for i, at in surfaces {
+          lights[i] = volume.stepped_light_in(at.room, at.position, at.normal)
+        }
+      })
+    }
+
+    walk = apartments[model].walk()
+    for _ in 0..along_surfaces / batch_size {
+      add_lights(edit batch_sum, edit batched, walk.next(batch_size), (surfaces, edit lights) => {
+        volume.stepped_light_each(surfaces, edit lights)
+      })
+    }
+  }
+
+  Console.print("stepped lookups, checksum {single_sum} singly and {batch_sum} in batches")
+  singly.print(volumes.size * along_surfaces, "a single stepped lookup along a surface")
+  batched.print(volumes.size * along_surfaces, "a stepped lookup in a batch along a surface")
 }
 
 fn add_lights(
