@@ -281,13 +281,22 @@ internal spec fn Layout.is_within(self, position: Vec3<F32>, steps: F64, place: 
   }
 }
 
-// The same for a step and a half, measured in the caller's units and not by the layout's own
-// floats. It leaves out layouts that are absurdly large or small.
-internal spec fn Layout.is_plainly_near(self, position: Vec3<F32>, place: Place) -> Bool {
+// The same, measured in the caller's units and not by the layout's own floats. It leaves out
+// layouts that are absurdly large or small.
+internal spec fn Layout.is_plainly_within(
+  self,
+  position: Vec3<F32>,
+  steps: F64,
+  place: Place,
+) -> Bool {
   (here, probe) = (padded(position), padded(@position_of(place)))
   every axis in 0..3 {
     1e-9 <= @spacing[axis] <= 1e9
       and @origin[axis].abs() <= 1e15
-      and (F64(here[axis]) - F64(probe[axis])).abs() <= 1.5 * F64(@spacing[axis])
+      and (F64(here[axis]) - F64(probe[axis])).abs() <= steps * F64(@spacing[axis])
   }
+}
+
+internal spec fn Layout.is_plainly_near(self, position: Vec3<F32>, place: Place) -> Bool {
+  @is_plainly_within(position, 1.5, place)
 }

@@ -9,7 +9,8 @@ import ./grid { Grid, Room }
 import ./harmonics { Harmonics, patterns_toward }
 import ./lattice { Cell, Lattice, is_on_its_node }
 import ./layout {
-  Layout, Place, is_at_its_position, is_near_in_steps, is_the_nearest, steps_between,
+  Layout, Place, is_at_its_position, is_near_in_steps, is_plainly_beside, is_the_nearest,
+  steps_between,
 }
 import ./limit { Limit }
 import ./nearest { is_ahead, square }
@@ -18,7 +19,7 @@ import ./smoothing {
   RoomPasses, Screen, blends_exactly, ends_alike, listed_passes, share_a_closed_zone,
   stays_in_range,
 }
-import ./volume { Volume, has_a_patch_within, is_for_its_region }
+import ./volume { Volume, finds_a_probe_beside, has_a_patch_within, is_for_its_region }
 
 part proofs/rules
 
@@ -48,6 +49,26 @@ pub proof fn light_never_leaks(
     }
   } by {
     has_the_same_patch(grid, relit, limit, before, after, room, position)
+  }
+
+  claim every position: Vec3<F32> {
+    every normal: Vec3<F32> {
+      identical(
+        before.stepped_light_in(room, position, normal),
+        after.stepped_light_in(room, position, normal),
+      )
+    }
+  } by {
+    has_the_same_patch(grid, relit, limit, before, after, room, position)
+    has_the_same_patch(
+      grid,
+      relit,
+      limit,
+      before,
+      after,
+      room,
+      before.layout.step_out(position, normal),
+    )
   }
 }
 
@@ -83,6 +104,10 @@ pub proof fn a_loaded_volume_answers_alike(
     and loaded.room_at(position) == volume.room_at(position)
   claim loaded.is_coarse(probe) == volume.is_coarse(probe)
   claim identical(loaded.light_in(room, position, normal), volume.light_in(room, position, normal))
+  claim identical(
+    loaded.stepped_light_in(room, position, normal),
+    volume.stepped_light_in(room, position, normal),
+  )
 }
 
 // A room has light within a step and a quarter of each of its probes, with some to spare.
@@ -105,6 +130,37 @@ pub proof fn there_is_light_near_a_probe(
   }
 
   has_a_patch_within(volume, volume.room_of(probe), position, layout.place(probe))
+}
+
+// So it does for a stepped lookup, whichever way the surface faces.
+pub proof fn there_is_stepped_light_near_a_probe(
+  volume: Volume,
+  probe: Size,
+  position: Vec3<F32>,
+  normal: Vec3<F32>,
+) {
+  require probe < volume.layout.probe_count()
+  require volume.layout.is_plainly_within(position, 1.25, volume.layout.place(probe))
+
+  claim volume.stepped_light_in(volume.room_of(probe), position, normal) is not none
+
+  is_plainly_beside(volume.layout, position, volume.layout.place(probe))
+  there_is_light_near_a_probe(volume, probe, position, normal)
+  finds_a_probe_beside(volume, volume.room_of(probe), position, volume.layout.place(probe))
+}
+
+// A stepped lookup gives the light that's a step out, wherever there is any. Elsewhere it gives the
+// surface's own light, or none.
+pub proof fn stepping_moves_the_lookup(
+  volume: Volume,
+  room: Room,
+  position: Vec3<F32>,
+  normal: Vec3<F32>,
+) {
+  spec stepped = volume.stepped_light_in(room, position, normal)
+  spec moved = volume.light_in(room, volume.layout.step_out(position, normal), normal)
+  claim identical(stepped, moved)
+    or (moved is none and identical(stepped, volume.light_in(room, position, normal)))
 }
 
 // Whether `source` is no more than a step from `probe` along each axis, and no probe of its room is
@@ -297,6 +353,10 @@ pub proof fn smoothing_never_leaks(
   claim every position: Vec3<F32> {
     every normal: Vec3<F32> {
       identical(before.light_in(room, position, normal), after.light_in(room, position, normal))
+        and identical(
+          before.stepped_light_in(room, position, normal),
+          after.stepped_light_in(room, position, normal),
+        )
     }
   }
 

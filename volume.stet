@@ -6,7 +6,9 @@ import ./grid { Room }
 import ./harmonics { Rgb }
 import ./labels { Labels }
 import ./lattice { Cell }
-import ./layout { Layout, Place, is_at_its_position, whole_quarters }
+import ./layout {
+  Layout, Place, is_at_its_position, is_plainly_beside, steps_between, whole_quarters,
+}
 import ./patch { Patch, light_is_finite }
 import ./runs { Facing, Run, Surface, is_in_lane, is_in_the_cell, is_lit_plainly, lanes, part_of }
 import ./shortcuts { Shortcuts, is_in_brick, suggests_its_brick }
@@ -72,6 +74,20 @@ internal spec fn Volume.plain_light(
 ) -> Rgb? {
   patch = try @patch_at(room, position)
   patch.plain_light(patch.lattice.cell_at(@layout, position), normal)
+}
+
+// What both kinds of stepped lookup are proved to return.
+internal spec fn Volume.stepped_light_on(self, at: Surface) -> Rgb? {
+  opaque
+  @light_on(@moved(at)) else if @is_beside(at.room, at.position) { @light_on(at) } else { none }
+}
+
+spec fn Volume.moved(self, at: Surface) -> Surface {
+  Surface { ..at, position: @layout.step_out(at.position, at.normal) }
+}
+
+internal spec fn Volume.is_beside(self, room: Room, position: Vec3<F32>) -> Bool {
+  any place: Place { @is_beside_at(room, position, place) }
 }
 
 internal spec fn Volume.brick_at(self, position: Vec3<F32>) -> Int {
@@ -170,6 +186,11 @@ pub simd fn Volume.light_at(self, position: Vec3<F32>, normal: Vec3<F32>) -> Rgb
 // light of the side that it faces. If the room has no light there, a surface that's within a step
 // and a quarter of one of its probes gets the light at its own position.
 pub fn Volume.stepped_light_in(self, room: Room, position: Vec3<F32>, normal: Vec3<F32>) -> Rgb? {
+  claim never panics
+  claim terminates
+  claim is_sound(result)
+  claim identical(result, @stepped_light_on(Surface { room, position, normal }))
+
   @light_in(room, @layout.step_out(position, normal), normal)
     else @light_if_beside(room, position, normal)
 }
@@ -177,15 +198,31 @@ pub fn Volume.stepped_light_in(self, room: Room, position: Vec3<F32>, normal: Ve
 // A step can lead away from a room and out of its patches, but a surface beside its probes always
 // has to have light.
 fn Volume.light_if_beside(self, room: Room, position: Vec3<F32>, normal: Vec3<F32>) -> Rgb? {
+  claim never panics
+  claim is_sound(result)
+  claim identical(
+    result,
+    if @is_beside(room, position) { @plain_light(room, position, normal) } else { none },
+  )
+
   light = try @light_in(room, position, normal)
   if @has_a_probe_beside(room, position) { light } else { none }
 }
 
 fn Volume.has_a_probe_beside(self, room: Room, position: Vec3<F32>) -> Bool {
+  claim never panics
+  claim result == @is_beside(room, position)
+
   (nearest, counts) = (@layout.nearest_place(position), @layout.counts)
   for z in max(nearest[2] - 2, 0)..min(nearest[2] + 3, counts[2]) {
+    invariant @is_beside_none_before(room, position, 0, 0, z)
+
     for y in max(nearest[1] - 2, 0)..min(nearest[1] + 3, counts[1]) {
+      invariant @is_beside_none_before(room, position, 0, y, z)
+
       for x in max(nearest[0] - 2, 0)..min(nearest[0] + 3, counts[0]) {
+        invariant @is_beside_none_before(room, position, x, y, z)
+
         place: Place = [x, y, z]
         if @labels.at(@layout, place) == room and @layout.is_beside(position, place) { return true }
       }
@@ -221,23 +258,45 @@ pub fn Volume.light_each(self, surfaces: [Surface], edit lights: [Rgb?]) {
 pub fn Volume.stepped_light_each(self, surfaces: [Surface], edit lights: [Rgb?]) {
   require lights.size == surfaces.size
 
+  claim never panics
+  claim terminates
+  claim every i, at in surfaces {
+    identical(lights[i], @stepped_light_in(at.room, at.position, at.normal))
+  }
+
   lights.parallel_chunks(part_size, (start, edit part) => {
+    invariant @are_lit_stepped(surfaces, lights, min(start, lights.size))
+
     @light_stepped_part(surfaces[start..], edit part)
   })
+}
+
+spec fn Volume.are_lit_stepped(self, surfaces: [Surface], lights: [Rgb?], count: Int) -> Bool {
+  count <= surfaces.size
+    and count <= lights.size
+    and every i in 0..count { identical(lights[i], @stepped_light_on(surfaces[i])) }
 }
 
 // Sets the stepped light on the first surfaces. Some later ones are moved too, for the last run.
 simd fn Volume.light_stepped_part(self, surfaces: [Surface], edit lights: [Rgb?]) {
   require lights.size <= surfaces.size, lights.size <= part_size
 
+  claim never panics
+  claim @are_lit_stepped(surfaces, lights, lights.size)
+
   count = min(lights.size + lanes, surfaces.size)
   var moved = [Surface { room: 0, position: Vec3.zero(), normal: Vec3.zero() }; part_size + lanes]
   for i, at in surfaces[..count] {
+    invariant every k in 0..i { identical(moved[k], @moved(surfaces[k])) }
+
     moved[i] = Surface { ..at, position: @layout.step_out(at.position, at.normal) }
   }
 
   @light_part(moved[..count], edit lights)
   for i, at in surfaces[..lights.size] {
+    invariant @are_lit_stepped(surfaces, lights, i)
+    invariant every k in i..lights.size { identical(lights[k], @light_on(@moved(surfaces[k]))) }
+
     if lights[i] is none {
       lights[i] = @light_if_beside(at.room, at.position, at.normal)
     }
