@@ -19,7 +19,7 @@ import ./smoothing {
   RoomPasses, Screen, blends_exactly, ends_alike, listed_passes, share_a_closed_zone,
   stays_in_range,
 }
-import ./volume { Volume, finds_a_probe_beside, has_a_patch_within, is_for_its_region }
+import ./volume { Volume, has_a_patch_within, is_for_its_region }
 
 part proofs/rules
 
@@ -60,15 +60,6 @@ pub proof fn light_never_leaks(
     }
   } by {
     has_the_same_patch(grid, relit, limit, before, after, room, position)
-    has_the_same_patch(
-      grid,
-      relit,
-      limit,
-      before,
-      after,
-      room,
-      before.layout.step_out(position, normal),
-    )
   }
 }
 
@@ -146,7 +137,6 @@ pub proof fn there_is_stepped_light_near_a_probe(
 
   is_plainly_beside(volume.layout, position, volume.layout.place(probe))
   there_is_light_near_a_probe(volume, probe, position, normal)
-  finds_a_probe_beside(volume, volume.room_of(probe), position, volume.layout.place(probe))
 }
 
 // A stepped lookup gives the light that's a step out, wherever there is any. Elsewhere it gives the

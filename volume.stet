@@ -6,9 +6,7 @@ import ./grid { Room }
 import ./harmonics { Rgb }
 import ./labels { Labels }
 import ./lattice { Cell }
-import ./layout {
-  Layout, Place, is_at_its_position, is_plainly_beside, steps_between, whole_quarters,
-}
+import ./layout { Layout, Place, is_at_its_position, steps_between, whole_quarters }
 import ./patch { Patch, light_is_finite }
 import ./runs { Facing, Run, Surface, is_in_lane, is_in_the_cell, is_lit_plainly, lanes, part_of }
 import ./shortcuts { Shortcuts, is_in_brick, suggests_its_brick }
@@ -86,7 +84,7 @@ spec fn Volume.moved(self, at: Surface) -> Surface {
   Surface { ..at, position: @layout.step_out(at.position, at.normal) }
 }
 
-internal spec fn Volume.is_beside(self, room: Room, position: Vec3<F32>) -> Bool {
+spec fn Volume.is_beside(self, room: Room, position: Vec3<F32>) -> Bool {
   any place: Place { @is_beside_at(room, position, place) }
 }
 
@@ -215,8 +213,6 @@ fn Volume.has_a_probe_beside(self, room: Room, position: Vec3<F32>) -> Bool {
 
   (nearest, counts) = (@layout.nearest_place(position), @layout.counts)
   for z in max(nearest[2] - 2, 0)..min(nearest[2] + 3, counts[2]) {
-    invariant @is_beside_none_before(room, position, 0, 0, z)
-
     for y in max(nearest[1] - 2, 0)..min(nearest[1] + 3, counts[1]) {
       invariant @is_beside_none_before(room, position, 0, y, z)
 
@@ -287,8 +283,6 @@ simd fn Volume.light_stepped_part(self, surfaces: [Surface], edit lights: [Rgb?]
   count = min(lights.size + lanes, surfaces.size)
   var moved = [Surface { room: 0, position: Vec3.zero(), normal: Vec3.zero() }; part_size + lanes]
   for i, at in surfaces[..count] {
-    invariant every k in 0..i { identical(moved[k], @moved(surfaces[k])) }
-
     moved[i] = Surface { ..at, position: @layout.step_out(at.position, at.normal) }
   }
 

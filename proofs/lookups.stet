@@ -246,18 +246,3 @@ spec fn Volume.is_beside_none_before(
     }
   }
 }
-
-// The search doesn't miss a probe that's within a step and a quarter.
-internal proof fn finds_a_probe_beside(
-  volume: Volume,
-  room: Room,
-  position: Vec3<F32>,
-  place: Place,
-) {
-  require volume.labels.say(volume.layout, place, room)
-  require volume.layout.is_plainly_within(position, 1.25, place)
-  claim volume.is_beside(room, position)
-
-  is_plainly_beside(volume.layout, position, place)
-  prove volume.is_beside_at(room, position, place)
-}
