@@ -44,11 +44,20 @@ fn main() {
 | `bake(grid, limit)` | Makes a volume, on all of the processor's cores. It's the same on any number of them. |
 | `audit(grid, volume, limit)` | Gives the worst error, and counts the probes that miss the limit even at full detail, since their light is too sharp, or too dim beside the room's brightest. It refuses a grid that doesn't have the volume's probes and labels. |
 | `encode(volume)`, `decode(bytes)` | Save and load a volume. The format is at the top of saving.stet. A file of version 1 is refused as `:not_a_volume`, and has to be baked again. |
-| `volume.light_in(room, position, normal)` | Gives the light on a surface, from that room's probes alone. There's always light if the room has a probe within 1.25 steps of the position, along every axis. Farther out it may be none, and from 10 steps along an axis it always is. A position outside the grid counts as the nearest one inside. For a tabletop or a thin divider with the same room on both sides, ask one step out along the normal, or you may get the other side's light. That's also needed when no probe is inside it: a traced desk between two rows of probes, which should get 564, got 193 on its surface and 623 a step out. |
+| `volume.light_in(room, position, normal)` | Gives the light on a surface, from that room's probes alone. There's always light if the room has a probe within 1.25 steps of the position, along every axis. Farther out it may be none, and from 10 steps along an axis it always is. A position outside the grid counts as the nearest one inside. For a tabletop or a thin divider with the same room on both sides, use `stepped_light_in`, or you may get the other side's light. That's also needed when no probe is inside it: a traced desk between two rows of probes, which should get 564, got 193 on its surface and 623 a step out. |
 | `volume.light_each(surfaces, edit lights)` | Does the same for many surfaces, faster, and shares a batch of over 128 among the cores. It's quickest if neighbors are next to each other in the list. |
+| `volume.stepped_light_in(room, position, normal)` | Gives the room's light one step out along the normal, on a surface that faces the same way, as below. |
+| `volume.stepped_light_each(surfaces, edit lights)` | Does the same for many surfaces, as `light_each` does. Your surfaces aren't changed. |
 | `volume.light_at(position, normal)` | Uses the nearest probe's room. Within half a step of a wall that can be the wrong one, so name the room there. |
 | `volume.room_of(probe)`, `volume.room_at(position)` | Give a probe's label, or the nearest probe's. |
 | `volume.is_coarse(probe)`, `volume.node_count()` | Show where and how much was thinned. |
+
+## Stepped lookups
+A stepped lookup gives a tabletop or a thin divider the light of the side that it faces. It scales the normal to a length of 1, multiplies each part by the grid's spacing along that axis, and adds that to the position. Then it looks there as `light_in` does, so only the moved position is brought inside the grid. It works on any volume, and screens play no part.
+
+- A normal that gets the light averaged over all directions, such as zero or NaN, moves nothing.
+- A surface within 1.25 steps of one of the room's probes, along every axis, always has light. If it faces away from the room, and the room has none a step out, it gets what `light_in` gives at its own position. That reaches to 1.26 steps, to allow for rounding, and a farther surface then gets none.
+- **Normals have to point out of the furniture.** One that points into a shallow wardrobe gets the room's light from behind it.
 
 ## Which rays are accepted
 A test direction's *cover* is the sum, over the rays in front of it, of each ray's weight times the cosine of its angle to that direction, divided by the total weight of all the rays. Many evenly spread rays give each direction a quarter. The rays' lengths don't matter, and nor does scaling all the weights alike.
@@ -72,7 +81,7 @@ A path tracer's noise makes floors blotchy, and stops bricks from being thinned.
 **The volume isn't held to the limit against the unsmoothed probes.** A bake's limit is against the grid that it's given, so the smoothed probes are its originals. You can audit the volume against either grid: the smoothed one shows what baking lost, and yours shows what both steps changed.
 
 - Two probes that are one step apart along an axis are *joined* if they have the same label, and the straight line between their positions touches no screen. The line's ends and the screen's surface count as touching.
-- A *screen* is a box along the axes, in the layout's units, for a tabletop or a thin divider that has one room on both sides. It may be flat, overlap others or lie outside the grid. A bake and a lookup know nothing of screens, so still look up a tabletop one step out along its normal.
+- A *screen* is a box along the axes, in the layout's units, for a tabletop or a thin divider that has one room on both sides. It may be flat, overlap others or lie outside the grid. A bake and a lookup know nothing of screens, so still light a tabletop with `stepped_light_in` or `stepped_light_each`.
 - A *pass* is three sweeps: along x, then y, then z. You can ask for 0 to 8, and give some rooms their own number. A room that the grid lacks is ignored.
 - In a sweep, a probe that's joined to both of its neighbors along that axis gets half of its own light and a quarter of each neighbor's, as they were before that sweep. Any other probe keeps its light exactly, and so does every probe of a room that has had its passes. So light that falls off evenly toward a wall stays as it is, but so does the noise in a room's corners.
 
@@ -107,6 +116,8 @@ The gallery's 48 apartments are the same size, but furnished, and half are noisy
 | `light_each`, along floors and walls, 2 cm apart | 19 ns | 10 ns |
 | `light_each`, at scattered points | 57 ns | 38 ns |
 
+Along floors and walls, a stepped lookup takes about 1.6 times as long as `light_in`, and a stepped batch about 1.4 times as long as `light_each`.
+
 A lookup is quickest if its normal is exactly 1 long and along an axis. `light_in` expects each point to be near the last, and at scattered points it takes as long as `light_at`.
 
 One of the gallery's noisy apartments, with patches of sun, bakes as follows at 5 lux plus 5%. Two passes over its 41,405 probes, with 200 screens, take about 25 ms on one core.
@@ -137,8 +148,9 @@ The rules about several calls are in proved.stet, and the rest are claims on the
 
 **Proved**, for those and for every volume that's loaded from any file:
 - `light_each` and `light_at` give just what `light_in` does, bit for bit. A batch lights points together only if they're in one room.
+- `stepped_light_each` gives just what `stepped_light_in` does, bit for bit. That's what `light_in` gives at the moved position, wherever it gives any light, and otherwise the surface's own light or none. Working out the moved position is only tested.
 - Light is finite and not negative, for any position and normal.
-- A room has light within 1.25 steps of each of its probes. In your own units, that's proved for spacings from 1e-9 to 1e9, with the origin within 1e15 of zero. For other layouts it's proved in steps as 32-bit floats count them.
+- A room has light within 1.25 steps of each of its probes. In your own units, that's proved for spacings from 1e-9 to 1e9, with the origin within 1e15 of zero. For other layouts it's proved in steps as 32-bit floats count them, but not for stepped lookups.
 - A file that `encode` returns always loads, and gives the same labels and light.
 - An audit counts no probe over the limit just when all of the volume's are within it, and it never panics.
 - No bytes make `decode` panic or hang, and it refuses any that lack this version's tag or the right checksum. No lookup panics, unless you break its `require`, as by passing a probe number that's out of range. Neither covers running out of memory.
@@ -152,6 +164,7 @@ The rules about several calls are in proved.stet, and the rest are claims on the
 - Between the grid's points, light is a linear blend of the nodes around it. The proofs there say whose light it is and that it's finite, but not how close it is to the probes'.
 - A probe on the face between two bricks is held to the limit in both. The proof is about the one that a lookup at its position uses.
 - At full detail, the light one step past a room is close to the nearest probe's when floats put the position a little off its step.
+- A stepped lookup moves the position as described above, and gives none if there's no light there and the surface is over 1.26 steps from the room's probes.
 - A room has no light 10 steps from its probes, bad rays and samples are told from good ones, and a file that's cut short or has a bit changed fails its checksum.
 - Every file and every light is the same, bit for bit, as from the plain version in tests/plain.tests.
 - Recording, smoothing, baking and saving don't panic, unless a caller breaks a `require`.
