@@ -59,6 +59,9 @@ pub proof fn light_never_leaks(
       )
     }
   } by {
+    // A stepped lookup reads the patch that's a step out, or else the one at the surface.
+    moved = before.layout.step_out(position, normal)
+    has_the_same_patch(grid, relit, limit, before, after, room, moved)
     has_the_same_patch(grid, relit, limit, before, after, room, position)
   }
 }
