@@ -132,27 +132,27 @@ One of the gallery's noisy apartments, with patches of sun, bakes as follows at 
 ## What's proved, and what's tested
 The rules about several calls are in proved.stet, and the rest are claims on the functions themselves. A probe's *readings* are the diffuse light that `grid.add` works out from its samples, along the 26 test directions. In a smoothed grid, they're what smoothing made of those.
 
-**Proved**, for any rays: `Grid.new` reports the first that can't be used. If all are usable, it refuses them as one-sided just when there are none or some test direction's cover is below a twentieth, and otherwise accepts them. That's the cover as the package works it out, in 64-bit floats.
+**Proved**, for any rays: `Grid.new` reports the first that can't be used. If all are usable, it refuses them as one-sided just when there are none or some test direction's cover is below a twentieth, and otherwise accepts them. Telling a usable ray from a bad one, and working out the cover, are only tested.
 
 **Proved**, for smoothing:
 - It's refused for the first of the four reasons that applies, with the right room, screen or count, and otherwise accepted. Telling a bad screen from a good one is only tested.
-- The new grid has the same layout and labels, and each probe has had just its room's passes, sweep by sweep. A blend is within a millionth of the exact one, plus 1e-44. Which lines a screen touches is as the package works it out, and a test compares that with a separate model.
+- The new grid has the same layout and labels, and each probe has had just its room's passes, sweep by sweep. A blend is within a millionth of the exact one, plus 1e-44. Finding the lines that a screen touches is only tested.
 - Light moves only between joined probes. If walls and screens close off some probes, no light outside changes their readings. However the other rooms are relit, and whatever passes they get, each lookup for a room gives the same bits.
 - No light is invented. In each color and along each test direction, a probe's reading ends up between the least and the most that its room had, with no allowance for rounding. The proof takes two things from tests: readings are from 0 to 1e37, and three equal ones blend to just the same, which a script tries for every such 32-bit float. A bake's harmonics and rounding come afterward, and can still take a lookup outside that range.
 
 **Proved**, for every volume that a bake returns:
-- No light leaks. However the other rooms are relit, each lookup for a room gives the same bits. A patch draws only on its own room's probes, and an unsmoothed probe's readings only on its own samples.
-- If a probe `is_coarse`, a lookup at its position is within the limit of its readings, in each color and along every test direction. That's measured in 32-bit floats.
-- At a point of the grid that's one step past a room's probes, the light is that of the nearest of them, or the lowest-numbered of equals. In a thinned patch, it's within the limit of that probe's readings. At full detail it's exactly that probe's rounded harmonics, if floats put the position exactly on its step, as they do from an origin of 0 with a spacing of 0.25.
+- No light leaks between rooms with different labels. However the other rooms are relit, each lookup that names a room gives the same bits, stepped or not. Near a wall, `light_at` can still choose the room on its other side.
+- If a probe `is_coarse`, an unstepped lookup at its position is within the limit of its readings, in each color and along every test direction. That's measured in 32-bit floats. A probe at full detail can miss the limit.
+- At another room's probe that's one step past a room's own, `light_in` gives that room the light of its nearest probe, or the lowest-numbered of equals. Where it was thinned, that's to within the limit. At full detail it's that probe's rounded harmonics, but this is proved only if floats put the position exactly on its step, as they do from an origin of 0 with a spacing of 0.25.
 - `room_of` gives every probe's label exactly. So does `room_at`, at its position and within 0.49 steps of it along every axis, as 32-bit floats count them.
 
 **Proved**, for those and for every volume that's loaded from any file:
-- `light_each` and `light_at` give just what `light_in` does, bit for bit. A batch lights points together only if they're in one room.
+- `light_each` gives just what `light_in` does, bit for bit. So does `light_at`, for the room that `room_at` gives.
 - `stepped_light_each` gives just what `stepped_light_in` does, bit for bit. That's what `light_in` gives at the moved position, wherever it gives any light, and otherwise the surface's own light or none. Working out the moved position is only tested.
 - Light is finite and not negative, for any position and normal.
-- A room has light within 1.25 steps of each of its probes. In your own units, that's proved for spacings from 1e-9 to 1e9, with the origin within 1e15 of zero. For other layouts it's proved in steps as 32-bit floats count them, but not for stepped lookups.
+- Within 1.25 steps of one of a room's probes, a lookup for that room never gives none, stepped or not. That's proved for spacings from 1e-9 to 1e9, with the origin within 1e15 of zero. For other layouts it's proved only for unstepped lookups, in steps as 32-bit floats count them.
 - A file that `encode` returns always loads, and gives the same labels and light.
-- An audit counts no probe over the limit just when all of the volume's are within it, and it never panics.
+- An audit's `probes_over_limit` is zero just when every probe is within the limit, and an audit never panics. Its exact counts and its worst error are only tested.
 - No bytes make `decode` panic or hang, and it refuses any that lack this version's tag or the right checksum. No lookup panics, unless you break its `require`, as by passing a probe number that's out of range. Neither covers running out of memory.
 
 **Checked on every bake:** each patch's unit is small enough for the proof that light is finite. A bake would panic if it weren't. The brightest samples that are allowed come nowhere near it in tests.
@@ -161,10 +161,12 @@ The rules about several calls are in proved.stet, and the rest are claims on the
 - The cover at which rays are refused is within 0.000001 of a true twentieth, whatever their lengths and the scale of their weights, and the half of 64 or more even rays on one side of a plane falls short of it.
 - The readings are within 0.001% of the samples' diffuse light, the test directions are the cube's, and fitting and rounding harmonics loses little.
 - A patch takes the fewest nodes that meet the limit. A bake that never thinned would meet every claim.
-- Between the grid's points, light is a linear blend of the nodes around it. The proofs there say whose light it is and that it's finite, but not how close it is to the probes'.
+- Between the grid's points, light is a linear blend of the nodes around it. It's proved to be that room's light, and finite, but not to be close to the probes'.
 - A probe on the face between two bricks is held to the limit in both. The proof is about the one that a lookup at its position uses.
-- At full detail, the light one step past a room is close to the nearest probe's when floats put the position a little off its step.
+- At full detail, the light one step past a room is close to the nearest probe's when floats put the position a little off its step. Far from zero it may not be: with the origin at a million, a shallow wardrobe's front got 268 where it should get 20.
 - A stepped lookup moves the position as described above, and gives none if there's no light there and the surface is over 1.26 steps from the room's probes.
 - A room has no light 10 steps from its probes, bad rays and samples are told from good ones, and a file that's cut short or has a bit changed fails its checksum.
 - Every file and every light is the same, bit for bit, as from the plain version in tests/plain.tests.
 - Recording, smoothing, baking and saving don't panic, unless a caller breaks a `require`.
+
+**Not guaranteed:** more than one step past a room's probes, its light may come from a far part of that room, even one beyond another room. A stepped lookup lands there if its surface is past the room's last probes and faces away from them. REVIEWS.md has a case, as its first bug.
