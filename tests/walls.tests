@@ -1,38 +1,13 @@
 // The light on surfaces that are past a room's last probe.
 
-import baked_light { Layout, Limit, Rgb, Room, Surface, Volume, bake, decode, encode }
+import baked_light { Layout, Limit, Rgb, Room, Surface, bake, decode, encode }
 import random
 import vectors { Vec3, vec3 }
+import ./flats { Flat }
 import ./scenes { Recipe, Scene, any_direction, gray, spacing }
 
 fn layout_of(step: F32, counts: [Int; 3]) -> Layout {
   Layout.new(vec3(0.0, 0.0, 0.0), vec3(step, step, step), counts)
-}
-
-type Flat { volume: Volume, limit: Limit }
-
-// Each probe has a room, and sees one gray from all around. A test runs once for each of two
-// limits.
-fn Flat.new(layout: Layout, probe_at: pure fn(Vec3<F32>) -> (Room, F32)) -> Flat {
-  limit = each(Limit {}, Limit { absolute: 1.0, relative: 0.02 })
-  scene = Scene.new(layout, at => probe_at(at).0, (_, at, _) => gray(probe_at(at).1))
-  Flat { volume: bake(scene.grid(), limit), limit }
-}
-
-// Asks singly and in a batch, before and after saving.
-fn Flat.expect_gray(self, room: Room, position: Vec3<F32>, level: F32) {
-  // Light is rounded to 65,535ths of the room's brightest, which is 3000 here. Darkness is exact.
-  allowed: F32 = if level == 0.0 { 0.0 } else { @limit.absolute + @limit.relative * level + 0.03 }
-  surfaces = baked_light.test_directions.map(normal => Surface { room, position, normal })
-  for volume in [@volume, decode(encode(@volume))] {
-    var lights = List<Rgb?>.filled(surfaces.size, none)
-    volume.light_each(surfaces, edit lights)
-    for i, surface in surfaces {
-      expect lights[i] == volume.light_in(room, position, surface.normal)
-      expect lights[i] is some(light)
-        and [light.r, light.g, light.b].all(color => (color - level).abs() <= allowed)
-    }
-  }
 }
 
 test "a wall on a round measurement is lit from both sides" {
