@@ -30,7 +30,7 @@ test "floats may move a probe by an eighth of a step, and no more" {
 }
 
 test "the longest axis is accepted" {
-  layout = line(-100.0, 0.1, max_count)
+  layout = each(line(-100.0, 0.1, max_count), line(0.0, 0.3, max_count))
   expect layout.nearest_place(layout.position(65_534)) == [65_534, 0, 0]
 }
 

@@ -1,6 +1,6 @@
 // The light on surfaces that are past a room's last probe.
 
-import baked_light { Layout, Limit, Rgb, Room, Surface, bake, decode, encode }
+import baked_light { BadLayout, Layout, Limit, Rgb, Room, Surface, bake, decode, encode }
 import random
 import vectors { Vec3, vec3 }
 import ./flats { Flat }
@@ -218,4 +218,28 @@ test "the limit holds one step past a room, where floats put its last probes sho
   volume = bake(scene.grid(), Limit { absolute: 10.0 })
   light = volume.light_in(1, layout.position(4), vec3(-1.0, 0.0, 0.0)) else panic("no light")
   expect (light.g - 285.0).abs() <= 10.0
+}
+
+// Probes 6 and 7 are in a wardrobe, with 20 in front of it and 3000 behind.
+fn wardrobe_at(origin: F32, step: F32) -> Flat {
+  Flat.new(Layout.new(vec3(origin, 0.0, 0.0), vec3(step, step, step), [12, 1, 1]), at => {
+    probe = ((at.x - origin) / step).round()
+    if probe < 6.0 { (1, 20.0) } else if probe < 8.0 { (0, 0.0) } else { (1, 3000.0) }
+  })
+}
+
+test "a grid is refused where floats would light a wardrobe's front from behind" {
+  expect wardrobe_at(each(F32(325_000), 1e6), 0.3) fails BadLayout.too_far_out
+}
+
+test "nearer to zero, the front gets nearly its own light" {
+  Flat { volume, limit } = wardrobe_at(1000.0, 0.3)
+  allowed = limit.absolute + limit.relative * 20.0
+  expect volume.light_in(1, volume.layout.position(6), vec3(1.0, 0.0, 0.0)) is some(light)
+    and 19.9 - allowed <= light.g <= 20.5 + allowed
+}
+
+test "and so it does far out, with a spacing that floats hold exactly" {
+  flat = wardrobe_at(325_000.0, 0.25)
+  flat.expect_gray(1, flat.volume.layout.position(6), 20.0)
 }
