@@ -18,9 +18,10 @@ proof fn nearest_is_in_reach(steps: F32) {
   claim nearest == max_count - 1 or whole_quarters(steps) <= 4 * nearest + 3
 }
 
+// A lookup at a probe's position lands within about a hundredth of a step of it.
 pub proof fn is_at_its_position(layout: Layout, place: Place) {
   require layout.has(place)
-  claim layout.is_within(layout.position_of(place), 0.13, place)
+  claim layout.is_within(layout.position_of(place), 0.0101, place)
 
   prove every axis in 0..3 {
     drift(layout.origin[axis], layout.spacing[axis], place[axis]).abs() <= max_drift

@@ -243,3 +243,27 @@ test "and so it does far out, with a spacing that floats hold exactly" {
   flat = wardrobe_at(325_000.0, 0.25)
   flat.expect_gray(1, flat.volume.layout.position(6), 20.0)
 }
+
+test "in any grid that's accepted, a wardrobe lets through at most a hundredth of the light" (
+  seed: u16,
+) {
+  var rng = random.new(seed), counts = [1, 1, 1]
+  axis = rng.below(3)
+  counts[axis] = 20
+  along = [vec3(1.0, 0.0, 0.0), vec3(0.0, 1.0, 0.0), vec3(0.0, 0.0, 1.0)][axis].to_f32()
+  (step, front) = (F32(0.05 + rng.float()), rng.between(1, 17))
+
+  // Grids begin to be refused at about 200,000 steps from zero.
+  origin = along * (step * F32(F64(10).pow(4.0 + 2.5 * rng.float())) * each(F32(1), -1.0))
+  layout = Layout.new(origin, vec3(step, step, step), counts) catch :too_far_out { return }
+  flat = Flat.new(layout, at => {
+    probe = ((at - origin).dot(along) / step).round().to_int_clamped()
+    if probe < front { (1, 20.0) } else if probe < front + 2 { (0, 0.0) } else { (1, 3000.0) }
+  })
+
+  for (probe, level) in [(front, F32(20)), (front + 1, F32(3000))] {
+    allowed = max(2980.0 / 100.0 + 0.03, flat.limit.absolute + flat.limit.relative * level)
+    expect flat.volume.light_in(1, layout.position(probe), along) is some(light)
+      and (light.g - level).abs() <= allowed
+  }
+}
