@@ -37,5 +37,5 @@
 - A label is any 16-bit number, and none is special. Give probes that are inside walls a label of their own, or their darkness will be blended into a room.
 - Probes with the same label are one room, even with a wall between them. An open doorway between two labels has a sharp edge.
 - A sample has to be from 0 to 1e30, so that sums stay finite. One that isn't is refused, and not clamped.
-- A grid has from 1 to 65,535 probes along each axis. It's refused if it's so far from zero that 32-bit floats would move a probe by more than an eighth of a step.
+- A grid has from 1 to 65,535 probes along each axis. It's refused if it's so far from zero that 32-bit floats would move a probe by more than a hundredth of a step.
 - Rooms that are interleaved, and not side by side, each store a whole brick, so such a volume can be many times larger than its probes' harmonics.

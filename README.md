@@ -59,6 +59,11 @@ A stepped lookup gives a tabletop or a thin divider the light of the side that i
 - A surface within 1.25 steps of one of the room's probes, along every axis, always has light. If it faces away from the room, and the room has none a step out, it gets what `light_in` gives at its own position. That reaches to 1.26 steps, to allow for rounding, and a farther surface then gets none.
 - **Normals have to point out of the furniture.** One that points into a shallow wardrobe gets the room's light from behind it.
 
+## Models far from zero
+Positions are 32-bit floats, which get coarser away from zero. `Layout.new` refuses a grid as `:too_far_out` if they would move a probe by over a hundredth of a step, and `decode` refuses a file with such a grid as `:invalid`. With a spacing of 0.3, that begins at about 65,000. **Move such a model nearer to zero,** and subtract the same offset from each position that you look up.
+
+In a grid that's accepted, a lookup at a grid point can still take up to a hundredth of its light from the next point, along each axis. So a shallow wardrobe with 20 in front and 3000 behind can get up to 50 on its front. With a spacing of 0.3 and the origin at 1000, it gets under 20.5.
+
 ## Which rays are accepted
 A test direction's *cover* is the sum, over the rays in front of it, of each ray's weight times the cosine of its angle to that direction, divided by the total weight of all the rays. Many evenly spread rays give each direction a quarter. The rays' lengths don't matter, and nor does scaling all the weights alike.
 
@@ -163,7 +168,7 @@ The rules about several calls are in proved.stet, and the rest are claims on the
 - A patch takes the fewest nodes that meet the limit. A bake that never thinned would meet every claim.
 - Between the grid's points, light is a linear blend of the nodes around it. It's proved to be that room's light, and finite, but not to be close to the probes'.
 - A probe on the face between two bricks is held to the limit in both. The proof is about the one that a lookup at its position uses.
-- At full detail, the light one step past a room is close to the nearest probe's when floats put the position a little off its step. Far from zero it may not be: with the origin at a million, a shallow wardrobe's front got 268 where it should get 20.
+- At full detail, the light one step past a room is close to the nearest probe's when floats put the position a little off its step, as under "Models far from zero".
 - A stepped lookup moves the position as described above, and gives none if there's no light there and the surface is over 1.26 steps from the room's probes.
 - A room has no light 10 steps from its probes, bad rays and samples are told from good ones, and a file that's cut short or has a bit changed fails its checksum.
 - Every file and every light is the same, bit for bit, as from the plain version in tests/plain.tests.

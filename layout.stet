@@ -98,8 +98,9 @@ fn checked_count(origin: F32, spacing: F32, probes: Int) -> Count fails BadLayou
   count
 }
 
-// If rounding moved a probe much, a lookup at its position could land in the next room.
-const max_drift = 0.125
+// A lookup at a grid point can take this share of its light from the next one along each axis,
+// which may be behind a wardrobe.
+const max_drift = 0.01
 
 // Returns how far from its step a lookup at a probe's position lands.
 inline fn drift(origin: F32, spacing: F32, step: Int) -> F32 {

@@ -23,10 +23,10 @@ test "a layout that can't work is refused" {
   expect line(each(1e9, F32.nan(), F32.infinity()), 0.25, 2) fails :too_far_out
 }
 
-test "floats may move a probe by an eighth of a step, and no more" {
+test "floats may move a probe by a hundredth of a step, and no more" {
   // This far out, floats are whole numbers, so the second probe is 1 from the first.
-  expect line(1e7, each(0.89, 1.14), 2).probe_count() == 2
-  expect line(1e7, each(0.88, 1.15), 2) fails :too_far_out
+  expect line(1e7, each(0.9902, 1.01), 2).probe_count() == 2
+  expect line(1e7, each(0.88, 0.99, 1.0102, 1.15), 2) fails :too_far_out
 }
 
 test "the longest axis is accepted" {

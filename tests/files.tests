@@ -85,6 +85,15 @@ test "impossible contents are refused, even with the right checksum" {
   }
 }
 
+test "a file is refused if its grid is too far out" {
+  // At ten million, floats put the second probe 1 from the first.
+  var body = handwritten_body()
+  body.store_le32(4, F32(1e7).bits())
+  expect decode(sealed(body)).room_of(1) == 258
+  body.store_le32(8, F32(1.02).bits())
+  expect decode(sealed(body)) fails :invalid
+}
+
 test "whatever is accepted is safe to look up" (changes: List<(u16, u8)>) {
   var body = sample_file()
   body.truncate(body.size - 4)

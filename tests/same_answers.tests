@@ -44,7 +44,7 @@ fn odd_model(seed: u16) -> Model {
   if rng.chance(0.2) { counts = [rng.between(90, 140), rng.between(1, 2), 1] }
   rng.shuffle(edit counts)
   (origin, step) =
-    pick(edit rng, [(F32(0), F32(0.25)), (-7.0, 1.0), (100_000.0, 0.3), (0.0, 4e-39)])
+    pick(edit rng, [(F32(0), F32(0.25)), (-7.0, 1.0), (100_000.0, 0.395), (0.0, 4e-39)])
   rays = even_rays(rng.between(6, 21)).map(ray => Ray { ..ray, weight: F32(0.5 + rng.float()) })
   var model = Model { origin: [origin; 3], spacing: [step; 3], counts, rays }
   (room_count, run) = (pick(edit rng, [1, 2, 5, 40]), pick(edit rng, [1, 7, 50]))

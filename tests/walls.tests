@@ -203,21 +203,21 @@ test "any wardrobe's front and back get the light on their own side" {
 }
 
 test "the limit holds one step past a room, where floats put its last probes short of their step" {
-  // The probes at x = 3 land a twelfth of a step short. There a thinned patch gives 292, which is
-  // near enough to the dim one's 285, but from there to the wall it would give 300.
-  layout = Layout.new(vec3(1e6, 0.0, 0.0), vec3(0.3, 1.0, 1.0), [5, 3, 1])
+  // The probes at x = 3 land 0.007 of a step short. There a thinned patch gives 299.3, which is
+  // near enough to the dim one's 289.5, but from there to the wall it would give 300.
+  layout = Layout.new(vec3(1e5, 0.0, 0.0), vec3(0.2506, 1.0, 1.0), [5, 3, 1])
   scene = Scene.new(
     layout,
-    at => if at.x < 1_000_001.0 { 1 } else { 2 },
+    at => if at.x < 100_000.9 { 1 } else { 2 },
     (_, at, _) => {
-      x = ((at.x - 1e6) / 0.3).round()
-      gray(if x == 3.0 and at.y == 0.0 { 285.0 } else { 100.0 * x })
+      x = ((at.x - 1e5) / 0.2506).round()
+      gray(if x == 3.0 and at.y == 0.0 { 289.5 } else { 100.0 * x })
     },
   )
 
   volume = bake(scene.grid(), Limit { absolute: 10.0 })
   light = volume.light_in(1, layout.position(4), vec3(-1.0, 0.0, 0.0)) else panic("no light")
-  expect (light.g - 285.0).abs() <= 10.0
+  expect (light.g - 289.5).abs() <= 10.0
 }
 
 // Probes 6 and 7 are in a wardrobe, with 20 in front of it and 3000 behind.
