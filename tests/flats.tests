@@ -13,7 +13,7 @@ pub fn Flat.new(layout: Layout, probe_at: pure fn(Vec3<F32>) -> (Room, F32)) -> 
   Flat { volume: bake(scene.grid(), limit), limit }
 }
 
-fn Flat.is_gray(self, found: Rgb?, level: F32) -> Bool {
+pub fn Flat.is_gray(self, found: Rgb?, level: F32) -> Bool {
   // Light is rounded to 65,535ths of the room's brightest, which is 3000 here. Darkness is exact.
   allowed: F32 = if level == 0.0 { 0.0 } else { @limit.absolute + @limit.relative * level + 0.03 }
   found is some(light)

@@ -1,6 +1,7 @@
-import baked_light { Grid, Limit, Rgb, Surface, bake, decode, encode, even_rays }
+import baked_light { Grid, Layout, Limit, Rgb, Surface, bake, decode, encode, even_rays }
 import random
 import vectors { Vec3, vec3 }
+import ./flats { Flat }
 import ./scenes { Recipe, Scene, any_direction, gray, point_near, unit_layout }
 
 const up: Vec3<F32> = vec3(0.0, 1.0, 0.0)
@@ -129,4 +130,14 @@ test "a normal's length doesn't matter, unless it's too long or short to square"
   expect facing > average + 0.5
   expect volume.light_at(at, up * each(F32(2e-19), 3.0, 1e19)).r.is_near(facing, 1e-5)
   expect volume.light_at(at, up * each(F32(1e-20), 1e20)).r == average
+}
+
+test "just halfway between probes that are 850 apart, a position is in the higher one's room" {
+  layout = Layout.new(vec3(0.0, 0.0, 0.0), vec3(850.0, 850.0, 850.0), [4, 1, 1])
+  flat = Flat.new(layout, at => if at.x < 1000.0 { (1, 3000.0) } else { (2, 20.0) })
+  halfway = vec3(F32(1275), 0.0, 0.0)
+  for volume in [flat.volume, decode(encode(flat.volume))] {
+    expect volume.room_at(halfway) == 2
+    expect flat.is_gray(volume.light_at(halfway, vec3(1.0, 0.0, 0.0)), 20.0)
+  }
 }
