@@ -1,3 +1,5 @@
+import random
+
 fn line(origin: F32, spacing: F32, count: Int) -> Layout {
   Layout.new(vec3(origin, 0.0, 0.0), vec3(spacing, 1.0, 1.0), [count, 1, 1])
 }
@@ -39,6 +41,37 @@ test "each probe is the nearest to its own position" (origin: F32, spacing: F32,
   for probe in 0..layout.probe_count() {
     expect layout.probe(layout.nearest_place(layout.position(probe))) == probe
   }
+}
+
+// Takes a layout whose probes are all along this axis.
+fn expect_to_turn_halfway(layout: Layout, axis: Int, lower: Size) {
+  (from, to) = (layout.position(lower), layout.position(lower + 1))
+  halfway = (from + to) / 2.0
+  var short = [halfway.x, halfway.y, halfway.z]
+  short[axis] = short[axis].nextafter(F32.min_value())
+  expect layout.nearest_place(halfway)[axis] == lower + 1
+  expect layout.nearest_place(vec3(short[0], short[1], short[2]))[axis] == lower
+}
+
+test "with any whole spacing, the higher probe is the nearest from just halfway" {
+  for spacing in 1..=1000 {
+    layout = line(0.0, F32(spacing), 65)
+    for lower in 0..64 {
+      expect_to_turn_halfway(layout, 0, lower)
+      expect layout.nearest_place(vec3((F32(lower) + 0.49) * F32(spacing), 0.0, 0.0))[0] == lower
+    }
+  }
+}
+
+test "and so it is in any grid of whole numbers that's within a million of zero" (seed: u16) {
+  var rng = random.new(seed), counts = [1, 1, 1]
+  (axis, count) = (rng.below(3), rng.between(2, each(3, 100, max_count)))
+  counts[axis] = count
+  spacing = rng.between(1, 2_000_000 / (count - 1))
+  origin = rng.between(-1_000_000, 1_000_000 - spacing * (count - 1))
+  ones = vec3(F32(1), 1.0, 1.0)
+  layout = Layout.new(ones * F32(origin), ones * F32(spacing), counts)
+  for _ in 0..100 { expect_to_turn_halfway(layout, axis, rng.below(count - 1)) }
 }
 
 test "a step out is along the normal, and as long as the spacing along each axis" {
