@@ -49,7 +49,7 @@ fn main() {
 | `volume.stepped_light_in(room, position, normal)` | Gives the room's light one step out along the normal, on a surface that faces the same way, as below. |
 | `volume.stepped_light_each(surfaces, edit lights)` | Does the same for many surfaces, as `light_each` does. Your surfaces aren't changed. |
 | `volume.light_at(position, normal)` | Uses the nearest probe's room. Within half a step of a wall that can be the wrong one, so name the room there. |
-| `volume.room_of(probe)`, `volume.room_at(position)` | Give a probe's label, or the nearest probe's. |
+| `volume.room_of(probe)`, `volume.room_at(position)` | Give a probe's label, or the nearest probe's. Just halfway between two, that's the higher-numbered one. |
 | `volume.is_coarse(probe)`, `volume.node_count()` | Show where and how much was thinned. |
 
 ## Stepped lookups
@@ -170,6 +170,7 @@ The rules about several calls are in proved.stet, and the rest are claims on the
 - A probe on the face between two bricks is held to the limit in both. The proof is about the one that a lookup at its position uses.
 - At full detail, the light one step past a room is close to the nearest probe's when floats put the position a little off its step, as under "Models far from zero".
 - A stepped lookup moves the position as described above, and gives none if there's no light there and the surface is over 1.26 steps from the room's probes.
+- From just halfway between two probes, `room_at` gives the higher one's room, in a grid of whole numbers that's within a million of zero.
 - A room has no light 10 steps from its probes, bad rays and samples are told from good ones, and a file that's cut short or has a bit changed fails its checksum.
 - Every file and every light is the same, bit for bit, as from the plain version in tests/plain.tests.
 - Recording, smoothing, baking and saving don't panic, unless a caller breaks a `require`.

@@ -243,25 +243,45 @@ pub inline fn limited(value: F32, high: F32) -> F32 {
   if above < high { above } else { high }
 }
 
+// Floats count steps a little off, so within this many of halfway, they don't decide which of two
+// probes is nearer.
+const doubt = 0.006
+
+// Of two probes that are equally near, returns the higher.
 internal inline fn Layout.nearest_place(self, position: Vec3<F32>) -> Place {
   claim never panics
   claim @has(result)
   claim every axis in 0..3 {
-    result[axis]
-      == min((@steps(position)[axis] + 0.5).to_int_clamped(0, max_count - 1), @counts[axis] - 1)
+    result[axis] == @step_below(axis, @steps(position)[axis] + (0.5 - doubt))
+      or result[axis] == @step_below(axis, @steps(position)[axis] + (0.5 + doubt))
   }
 
   claim every axis in 0..3 { (@quarters(position)[axis] - 4 * result[axis]).abs() <= 3 } by {
-    nearest_is_in_reach(@steps(position)[axis])
+    nearest_is_in_reach(@steps(position)[axis], 0.5 - doubt)
+    nearest_is_in_reach(@steps(position)[axis], 0.5 + doubt)
   }
 
   steps = @steps(position)
-  var nearest = [u32(0); 4]
+  var nearest = [u32(0); 4], higher = [u32(0); 4]
   for axis in 0..4 {
-    nearest[axis] = min(u32((steps[axis] + 0.5).to_int_clamped(0, max_count - 1)), @last_step[axis])
+    nearest[axis] = @step_below(axis, steps[axis] + (0.5 - doubt))
+    higher[axis] = @step_below(axis, steps[axis] + (0.5 + doubt))
+  }
+
+  if nearest != higher {
+    here = padded(position)
+    for axis in 0..4 {
+      halfway = F64(@origin[axis]) + (F64(nearest[axis]) + 0.5) * F64(@spacing[axis])
+      if F64(here[axis]) >= halfway { nearest[axis] = higher[axis] }
+    }
   }
 
   [nearest[0], nearest[1], nearest[2]]
+}
+
+// Rounds down to one of the grid's steps.
+inline fn Layout.step_below(self, axis: Int, steps: F32) -> u32 {
+  min(u32(steps.to_int_clamped(0, max_count - 1)), @last_step[axis])
 }
 
 // A surface is beside a probe that's a step and a quarter away, and this leaves a little over for

@@ -12,8 +12,10 @@ pub proof fn is_in_its_quarter(steps: F32) {
   cases steps >= 0.0, steps <= 70_000.0
 }
 
-proof fn nearest_is_in_reach(steps: F32) {
-  spec nearest = (steps + 0.5).to_int_clamped(0, max_count - 1)
+proof fn nearest_is_in_reach(steps: F32, half: F32) {
+  require 0.49 <= half <= 0.51
+
+  spec nearest = (steps + half).to_int_clamped(0, max_count - 1)
   claim 4 * nearest - 3 <= whole_quarters(steps)
   claim nearest == max_count - 1 or whole_quarters(steps) <= 4 * nearest + 3
 }
@@ -48,7 +50,8 @@ pub proof fn is_the_nearest(layout: Layout, position: Vec3<F32>, place: Place) {
 
 proof fn rounds_to_its_step(steps: F32, step: Int) {
   require 0 <= step < max_count, (F64(steps) - F64(step)).abs() <= 0.49
-  claim (steps + 0.5).to_int_clamped(0, max_count - 1) == step
+  claim (steps + (0.5 - doubt)).to_int_clamped(0, max_count - 1) == step
+  claim (steps + (0.5 + doubt)).to_int_clamped(0, max_count - 1) == step
 }
 
 pub proof fn is_plainly_beside(layout: Layout, position: Vec3<F32>, place: Place) {

@@ -369,8 +369,12 @@ pub fn Model.load(self, file: [u8]) -> PlainVolume {
 }
 
 pub fn PlainVolume.room_at(self, position: Vec3<F32>) -> Room {
-  at = @model.coordinates([position.x, position.y, position.z])
-  @model.rooms[@model.probe(three(k => (at[k] + 0.5).to_int_clamped()))]
+  nearest = three(k => {
+    at = (F64(position.component(k)) - F64(@model.origin[k])) / F64(@model.spacing[k])
+    (at + 0.5).to_int_clamped(0, @model.counts[k] - 1)
+  })
+
+  @model.rooms[@model.probe(nearest)]
 }
 
 pub fn PlainVolume.light_in(self, room: Room, position: Vec3<F32>, normal: Vec3<F32>) -> Rgb? {
