@@ -32,3 +32,14 @@ pub fn Flat.expect_gray(self, room: Room, position: Vec3<F32>, level: F32) {
     }
   }
 }
+
+// Does the same for a stepped lookup, which may get none.
+pub fn Flat.expect_stepped(self, at: Surface, level: F32?) {
+  for volume in [@volume, decode(encode(@volume))] {
+    var lights = List<Rgb?>.filled(20, gray(-1.0))
+    volume.stepped_light_each(List.filled(20, at), edit lights)
+    found = volume.stepped_light_in(at.room, at.position, at.normal)
+    expect lights.all(light => light == found)
+    expect if level is some(expected) { @is_gray(found, expected) } else { found is none }
+  }
+}

@@ -2,6 +2,7 @@
 
 import baked_light { Layout, Limit, Rgb, Room, Surface, Volume, bake, decode, encode }
 import vectors { Vec3, vec3 }
+import ./flats { Flat }
 import ./scenes { Recipe, Scene, bits_of, gray, spacing, unit_layout }
 
 const up: Vec3<F32> = vec3(0.0, 1.0, 0.0)
@@ -148,4 +149,42 @@ test "a batch of any size keeps the surfaces beside their room lit, and no farth
   for i, light in in_a_batch(with_a_ceiling(), surfaces) {
     expect if surfaces[i].position.y <= 7.25 { is_gray(light, 600.0) } else { light is none }
   }
+}
+
+fn facing_east(position: Vec3<F32>) -> Surface { Surface { room: 1, position, normal: east } }
+
+test "a headboard's back doesn't get the daylight from beyond a bathroom" {
+  layout = Layout.new(east * each(F32(0), -0.5, 0.5), vec3(0.5, 0.5, 0.5), [17, 7, 13])
+  flat = Flat.new(layout, at => {
+    if at.z <= 5.0 and at.x == 3.5 { return (0, 0.0) }
+    if at.z <= 5.0 and 4.0 <= at.x <= 6.5 { return (2, 100.0) }
+    (1, if at.x >= 7.0 { 3000.0 } else { 20.0 })
+  })
+
+  flat.expect_stepped(facing_east(vec3(3.6, 1.5, 2.0)), 20.0)
+}
+
+// Room 1 has this many dim probes, then room 2 has some, and then room 1 has seven sunny ones.
+fn parted_row(dim: Int, between: Int) -> Flat {
+  Flat.new(unit_layout([dim + between + 7, 1, 1]), at => {
+    if at.x < F32(dim) { return (1, 20.0) }
+    if at.x < F32(dim + between) { (2, 100.0) } else { (1, 3000.0) }
+  })
+}
+
+test "nor does a wall that faces another room, wherever it falls" {
+  dim = each(4..=16)
+  parted_row(dim, each(3..=10)).expect_stepped(facing_east(east * F32(dim)), 20.0)
+}
+
+test "a step across a narrow room is taken just where it ends beside the room's own probes" {
+  (x, level) = each((F32(3.2), F32(616)), (3.5, 20.0), (3.8, 2404.0), (4.0, 3000.0))
+  parted_row(4, 2).expect_stepped(facing_east(east * x), level)
+}
+
+test "a surface that faces away from its room has light at any height, in a grid of one layer" {
+  flat = Flat.new(unit_layout([17, 1, 1]), at => if at.x < 7.0 { (1, 20.0) } else { (2, 100.0) })
+  surface = facing_east(vec3(7.2, each(F32(0), -1.5, 100.0, F32.nan()), 0.0))
+  flat.expect_stepped(surface, 20.0)
+  flat.expect_stepped(Surface { ..surface, room: 9 }, none)
 }
