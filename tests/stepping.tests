@@ -1,9 +1,10 @@
 // Lookups that step out from the surface.
 
 import baked_light { Layout, Limit, Rgb, Room, Surface, Volume, bake, decode, encode }
+import random
 import vectors { Vec3, vec3 }
 import ./flats { Flat }
-import ./scenes { Recipe, Scene, bits_of, gray, spacing, unit_layout }
+import ./scenes { Recipe, Scene, any_direction, bits_of, gray, spacing, unit_layout }
 
 const up: Vec3<F32> = vec3(0.0, 1.0, 0.0)
 const east: Vec3<F32> = vec3(1.0, 0.0, 0.0)
@@ -187,4 +188,66 @@ test "a surface that faces away from its room has light at any height, in a grid
   surface = facing_east(vec3(7.2, each(F32(0), -1.5, 100.0, F32.nan()), 0.0))
   flat.expect_stepped(surface, 20.0)
   flat.expect_stepped(Surface { ..surface, room: 9 }, none)
+}
+
+// Returns how far it is to the room's nearest probe, along the axis where that's most, once a
+// position is brought inside the grid. This knows nothing of bricks.
+fn steps_to_room(scene: Scene, room: Room, position: Vec3<F32>) -> F64 {
+  layout = scene.layout
+  inside = position.max(layout.position(0)).min(layout.position(scene.rooms.size - 1))
+  var least = F64.infinity()
+  for probe, label in scene.rooms {
+    if label != room { continue }
+    steps = (inside.to_f64() - layout.position(probe).to_f64()).over(spacing.to_f64())
+    least = min(least, steps.max_abs_component())
+  }
+
+  least
+}
+
+test "a lookup steps out just where that ends beside the room's probes" (recipe: Recipe) {
+  var rng = random.new(recipe.seed)
+  scene = recipe.scene()
+  volume = bake(scene.grid(), Limit { absolute: 0.02, relative: 0.03 })
+  surfaces = List.filled_by(150, _ => {
+    probe = rng.below(scene.rooms.size)
+    position = scene.layout.position(probe) + any_direction(edit rng).times(spacing)
+    Surface { room: scene.rooms[probe], position, normal: any_direction(edit rng) }
+  })
+
+  for i, light in in_a_batch(volume, surfaces) {
+    Surface { room, position, normal } = surfaces[i]
+    moved = position + (normal / normal.length()).times(spacing)
+    steps = steps_to_room(scene, room, moved)
+    expect (steps <= 1.26 and bits_of(light) == bits_of(volume.light_in(room, moved, normal)))
+      or (steps > 1.25 and bits_of(light) == bits_of(volume.light_in(room, position, normal)))
+  }
+}
+
+test "and so it does in a long grid or a far one, where floats count steps badly" {
+  (origin, count) = each((F32(0), 65_535), (-9000.0, 65_535), (60_000.0, 300))
+  layout = Layout.new(east * origin, vec3(0.3, 0.3, 0.3), [count, 1, 1])
+
+  // Every fourth probe is in room 1, and they're dim and sunny by turns.
+  volume = baked(layout, at => {
+    probe = ((at.x - origin) / 0.3).round().to_int_clamped()
+    if probe % 4 != 0 {
+      (0, 0.0)
+    } else {
+      (1, if probe % 8 == 0 { 20.0 } else { 3000.0 })
+    }
+  })
+
+  for probe in (count - 290).round_up(4)..count - 4 by 4 {
+    for normal in [east, -east] {
+      for thousandths in 240..270 {
+        position = layout.position(probe) + normal * (0.3 * F32(thousandths) / 1000.0)
+        moved = position + normal * 0.3
+        steps = F64(moved.x - layout.position(probe).x).abs() / F64(F32(0.3))
+        light = volume.stepped_light_in(1, position, normal)
+        expect (steps <= 1.26 and light == volume.light_in(1, moved, normal))
+          or (steps > 1.25 and light == volume.light_in(1, position, normal))
+      }
+    }
+  }
 }
