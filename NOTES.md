@@ -1,7 +1,7 @@
 # Notes
 
 ## Open questions about the spec
-- **Should a stepped lookup stop short of furniture that the surface faces into?** Stepping is meant to bring in probes that aren't beside the surface, as for a tabletop, so I read rule 7 as being about the moved position. A wardrobe's front that faces the room then gets the light in front. But one whose normal points into a wardrobe that's under three steps deep gets light from behind it, just as it does when you step by hand. It's never another room's light.
+None.
 
 ## Rules that must always hold
 1. Light never leaks through a wall: what a lookup returns for one room doesn't depend on any other room's light.
@@ -10,17 +10,17 @@
 4. The light that I look up is never negative, infinite or NaN, wherever I ask and whichever way I face.
 5. A volume that I save and load gives the same answers, and a damaged file is refused without a crash. A file of another version is never misread.
 6. Every surface beside a room's probes gets light for that room. That's wherever the room has a probe within one and a quarter steps along every axis, singly or in a batch.
-7. A surface one step past a room's last probe gets the light of the probes beside it, and not that of a farther part of the room.
+7. A surface one step past a room's last probe gets the light of the probes beside it, and not that of a farther part of the room. For a lookup that steps, this is about the moved position.
 8. Rays are refused as one-sided just when they're all usable and some test direction has too little cover. That's a cover below a twentieth, as README.md defines it, or no rays at all.
 9. Smoothing invents no light. In each color and along each test direction, a probe ends up between the least and the most that its room had, with no allowance for rounding.
 10. Smoothing moves light only between joined probes. However the other rooms are relit, and whatever passes they get, a room's lookups give the same bits.
 11. A stepped batch gives just what single stepped lookups do, bit for bit.
-12. The lookups that don't step give the same bits as they did before there were stepped ones.
+12. An accepted grid with one spacing along all three axes gives the same file as it did at commit fe58362, and the same unstepped light for a named room, bit for bit.
+13. A stepped lookup gives the light a step out where that's beside the room's probes, and otherwise just what the unstepped one gives.
 
 ## Other rules
 - A thin tabletop or divider, with the same room on both sides, can get the other side's light on its surface, whether or not a probe is inside it. Rule 7 doesn't choose between its sides. A stepped lookup does, by the normal.
-- A stepped lookup moves the position by the normal, scaled to a length of 1 and then by the spacing along each axis. It gives the room's light there, facing the same way. Only the moved position is brought inside the grid, and screens play no part.
-- Rule 6 holds for stepped lookups too. If the room has no light a step out from a surface that's beside its probes, the surface gets its unstepped light. Any other surface then gets none.
+- A step doesn't stop at furniture. So a surface that faces into a shallow wardrobe, or a floor under a low table, can get the room's light from the other side.
 - Each room's part of a brick is thinned by itself, and counts as a brick of its own in rule 2.
 - A lookup returns the diffuse light on a matte surface that faces a given way.
 - The limit is measured against the diffuse light worked out directly from the original samples, and not their harmonics. So it covers all three losses: harmonics, rounding and thinning. In a smoothed grid, the smoothed probes are the originals, here and in rules 2 and 7.

@@ -53,11 +53,12 @@ fn main() {
 | `volume.is_coarse(probe)`, `volume.node_count()` | Show where and how much was thinned. |
 
 ## Stepped lookups
-A stepped lookup gives a tabletop or a thin divider the light of the side that it faces. It scales the normal to a length of 1, multiplies each part by the grid's spacing along that axis, and adds that to the position. Then it looks there as `light_in` does, so only the moved position is brought inside the grid. It works on any volume, and screens play no part.
+A stepped lookup gives a tabletop or a thin divider the light of the side that it faces. It scales the normal to a length of 1, multiplies each part by the grid's spacing along that axis, and adds that to the position. It works on any volume, and screens play no part.
 
 - A normal that gets the light averaged over all directions, such as zero or NaN, moves nothing.
-- A surface within 1.25 steps of one of the room's probes, along every axis, always has light. If it faces away from the room, and the room has none a step out, it gets what `light_in` gives at its own position. That reaches to 1.26 steps, to allow for rounding, and a farther surface then gets none.
-- **Normals have to point out of the furniture.** One that points into a shallow wardrobe gets the room's light from behind it.
+- If the room has a probe within 1.25 steps of the moved position along every axis, once that's brought inside the grid, you get what `light_in` gives there.
+- Otherwise you get just what `light_in` gives at the surface, light or none. From 1.25 to 1.26 steps, it may go either way.
+- **A step doesn't stop at furniture.** A normal that points into a shallow wardrobe gets the room's light from behind it, and the floor under a low table gets the light from above.
 
 ## Models far from zero
 Positions are 32-bit floats, which get coarser away from zero. `Layout.new` refuses a grid as `:too_far_out` if they would move a probe by over a hundredth of a step, and `decode` refuses a file with such a grid as `:invalid`. With a spacing of 0.3, that begins at about 65,000. **Move such a model nearer to zero,** and subtract the same offset from each position that you look up.
@@ -121,7 +122,7 @@ The gallery's 48 apartments are the same size, but furnished, and half are noisy
 | `light_each`, along floors and walls, 2 cm apart | 19 ns | 10 ns |
 | `light_each`, at scattered points | 57 ns | 38 ns |
 
-Along floors and walls, a stepped lookup takes about 1.6 times as long as `light_in`, and a stepped batch about 1.4 times as long as `light_each`.
+Along floors and walls, a stepped lookup takes about 1.5 times as long as `light_in`. A stepped batch takes about 1.5 times as long as `light_each`, there or at scattered points.
 
 A lookup is quickest if its normal is exactly 1 long and along an axis. `light_in` expects each point to be near the last, and at scattered points it takes as long as `light_at`.
 
@@ -175,4 +176,4 @@ The rules about several calls are in proved.stet, and the rest are claims on the
 - Every file and every light is the same, bit for bit, as from the plain version in tests/plain.tests.
 - Recording, smoothing, baking and saving don't panic, unless a caller breaks a `require`.
 
-**Not guaranteed:** more than one step past a room's probes, its light may come from a far part of that room, even one beyond another room. A stepped lookup lands there if its surface is past the room's last probes and faces away from them. REVIEWS.md has a case, as its first bug.
+**Not guaranteed:** more than one step past a room's probes, its light may come from a far part of that room, even one beyond another room.

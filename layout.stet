@@ -193,8 +193,15 @@ internal inline fn Layout.position_of(self, place: Place) -> Vec3<F32> {
 // Returns the position that's one step out from a surface, which may be outside the grid. A normal
 // that faces no way moves nothing.
 internal inline fn Layout.step_out(self, position: Vec3<F32>, normal: Vec3<F32>) -> Vec3<F32> {
+  spacing = vec3(@spacing[0], @spacing[1], @spacing[2])
+
+  // Most normals are 1 long and along an axis, and needn't wait for a square root and a division.
+  if normal.x.abs() + normal.y.abs() + normal.z.abs() == 1.0 and normal.length_squared() == 1.0 {
+    return position + normal.times(spacing)
+  }
+
   length = length_of(normal) else return position
-  position + (normal / length).times(vec3(@spacing[0], @spacing[1], @spacing[2]))
+  position + (normal / length).times(spacing)
 }
 
 internal inline fn Layout.offset(self, position: Vec3<F32>) -> [F32; 4] {
@@ -284,15 +291,22 @@ inline fn Layout.step_below(self, axis: Int, steps: F32) -> u32 {
   min(u32(steps.to_int_clamped(0, max_count - 1)), @last_step[axis])
 }
 
-// A surface is beside a probe that's a step and a quarter away, and this leaves a little over for
-// the caller's rounding.
-const beside_steps = 1.26
+// Returns the nearest position in the grid. NaN counts as the low end of its axis.
+internal fn Layout.inside(self, position: Vec3<F32>) -> Vec3<F32> {
+  vec3(@inside_along(0, position.x), @inside_along(1, position.y), @inside_along(2, position.z))
+}
 
-internal fn Layout.is_beside(self, position: Vec3<F32>, place: Place) -> Bool {
-  (here, probe) = (padded(position), padded(@position_of(place)))
-  [0, 1, 2].all(axis => {
-    (F64(here[axis]) - F64(probe[axis])).abs() <= beside_steps * F64(@spacing[axis])
-  })
+fn Layout.inside_along(self, axis: Int, position: F32) -> F32 {
+  (first, last) = (@position_along(axis, 0), @position_along(axis, @counts[axis] - 1))
+  if position > last { last } else if position > first { position } else { first }
+}
+
+// Like nearest_place, but quicker, since within rounding of halfway either probe will do.
+internal inline fn Layout.place_near(self, position: Vec3<F32>) -> Place {
+  at = @coordinates(position)
+  var near = [u32(0); 4]
+  for axis in 0..4 { near[axis] = @step_below(axis, at[axis] + 0.5) }
+  [near[0], near[1], near[2]]
 }
 
 // Whether a position is no more than this many steps from a place, along every axis.
@@ -302,8 +316,13 @@ internal spec fn Layout.is_within(self, position: Vec3<F32>, steps: F64, place: 
   }
 }
 
-// The same, measured in the caller's units and not by the layout's own floats. It leaves out
-// layouts that are absurdly large or small.
+// The same, measured in the caller's units and not by the layout's own floats.
+internal fn Layout.is_measured_within(self, position: Vec3<F32>, steps: F64, place: Place) -> Bool {
+  (here, probe) = (padded(position), padded(@position_of(place)))
+  [0, 1, 2].all(axis => (F64(here[axis]) - F64(probe[axis])).abs() <= steps * F64(@spacing[axis]))
+}
+
+// The same, but it leaves out layouts that are absurdly large or small.
 internal spec fn Layout.is_plainly_within(
   self,
   position: Vec3<F32>,

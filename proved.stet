@@ -9,8 +9,7 @@ import ./grid { Grid, Room }
 import ./harmonics { Harmonics, patterns_toward }
 import ./lattice { Cell, Lattice, is_on_its_node }
 import ./layout {
-  Layout, Place, is_at_its_position, is_near_in_steps, is_plainly_beside, is_the_nearest,
-  steps_between,
+  Layout, Place, is_at_its_position, is_near_in_steps, is_the_nearest, steps_between,
 }
 import ./limit { Limit }
 import ./nearest { is_ahead, square }
@@ -138,7 +137,6 @@ pub proof fn there_is_stepped_light_near_a_probe(
 
   claim volume.stepped_light_in(volume.room_of(probe), position, normal) is not none
 
-  is_plainly_beside(volume.layout, position, volume.layout.place(probe))
   there_is_light_near_a_probe(volume, probe, position, normal)
 }
 

@@ -1,6 +1,7 @@
 // A baked model, and the lookups in it.
 
 import vectors { Vec3 }
+import ./beside { find_beside, is_beside_room, no_finding }
 import ./bricks { Tiling, bounds_of, brick_quarters, brick_steps, is_near_a_probe, regions_in }
 import ./grid { Room }
 import ./harmonics { Rgb }
@@ -74,18 +75,14 @@ internal spec fn Volume.plain_light(
   patch.plain_light(patch.lattice.cell_at(@layout, position), normal)
 }
 
-// What both kinds of stepped lookup are proved to return.
-internal spec fn Volume.stepped_light_on(self, at: Surface) -> Rgb? {
-  opaque
-  @light_on(@moved(at)) else if @is_beside(at.room, at.position) { @light_on(at) } else { none }
-}
-
-spec fn Volume.moved(self, at: Surface) -> Surface {
-  Surface { ..at, position: @layout.step_out(at.position, at.normal) }
-}
-
-spec fn Volume.is_beside(self, room: Room, position: Vec3<F32>) -> Bool {
-  any place: Place { @is_beside_at(room, position, place) }
+// Where both kinds of stepped lookup are proved to look.
+internal spec fn Volume.stepped(self, at: Surface) -> Surface {
+  moved = @layout.step_out(at.position, at.normal)
+  if is_beside_room(@layout, @labels, at.room, moved) {
+    Surface { ..at, position: moved }
+  } else {
+    at
+  }
 }
 
 internal spec fn Volume.brick_at(self, position: Vec3<F32>) -> Int {
@@ -157,6 +154,15 @@ pub simd fn Volume.light_in(self, room: Room, position: Vec3<F32>, normal: Vec3<
   claim is_sound(result)
   claim identical(result, @plain_light(room, position, normal))
 
+  @light_along(room, position, normal)
+}
+
+// Looks up a point that's expected to be near the last one.
+inline fn Volume.light_along(self, room: Room, position: Vec3<F32>, normal: Vec3<F32>) -> Rgb? {
+  claim never panics
+  claim is_sound(result)
+  claim identical(result, @plain_light(room, position, normal))
+
   proof suggests_its_brick(@shortcuts, @layout, @patches, @starts, room, position)
   suggested = @shortcuts.suggest_along(room, @layout.steps(position))
   (patch, cell) = try @locate(room, position, suggested)
@@ -181,51 +187,25 @@ pub simd fn Volume.light_at(self, position: Vec3<F32>, normal: Vec3<F32>) -> Rgb
 }
 
 // Like light_in, but one step out along the normal, so that a tabletop or a thin divider gets the
-// light of the side that it faces. If the room has no light there, a surface that's within a step
-// and a quarter of one of its probes gets the light at its own position.
-pub fn Volume.stepped_light_in(self, room: Room, position: Vec3<F32>, normal: Vec3<F32>) -> Rgb? {
+// light of the side that it faces. If none of the room's probes is within a step and a quarter of
+// there, the surface gets what light_in gives at its own position.
+pub simd fn Volume.stepped_light_in(
+  self,
+  room: Room,
+  position: Vec3<F32>,
+  normal: Vec3<F32>,
+) -> Rgb? {
   claim never panics
   claim terminates
   claim is_sound(result)
-  claim identical(result, @stepped_light_on(Surface { room, position, normal }))
+  claim identical(result, @light_on(@stepped(Surface { room, position, normal })))
 
-  @light_in(room, @layout.step_out(position, normal), normal)
-    else @light_if_beside(room, position, normal)
-}
-
-// A step can lead away from a room and out of its patches, but a surface beside its probes always
-// has to have light.
-fn Volume.light_if_beside(self, room: Room, position: Vec3<F32>, normal: Vec3<F32>) -> Rgb? {
-  claim never panics
-  claim is_sound(result)
-  claim identical(
-    result,
-    if @is_beside(room, position) { @plain_light(room, position, normal) } else { none },
-  )
-
-  light = try @light_in(room, position, normal)
-  if @has_a_probe_beside(room, position) { light } else { none }
-}
-
-fn Volume.has_a_probe_beside(self, room: Room, position: Vec3<F32>) -> Bool {
-  claim never panics
-  claim result == @is_beside(room, position)
-
-  (nearest, counts) = (@layout.nearest_place(position), @layout.counts)
-  for z in max(nearest[2] - 2, 0)..min(nearest[2] + 3, counts[2]) {
-    for y in max(nearest[1] - 2, 0)..min(nearest[1] + 3, counts[1]) {
-      invariant @is_beside_none_before(room, position, 0, y, z)
-
-      for x in max(nearest[0] - 2, 0)..min(nearest[0] + 3, counts[0]) {
-        invariant @is_beside_none_before(room, position, x, y, z)
-
-        place: Place = [x, y, z]
-        if @labels.at(@layout, place) == room and @layout.is_beside(position, place) { return true }
-      }
-    }
+  moved = @layout.step_out(position, normal)
+  if not find_beside(@layout, @labels, room, moved).is_beside {
+    return @light_in(room, position, normal)
   }
 
-  false
+  @light_along(room, moved, normal)
 }
 
 // A batch is shared among the processor's cores, this many surfaces at a time.
@@ -270,7 +250,7 @@ pub fn Volume.stepped_light_each(self, surfaces: [Surface], edit lights: [Rgb?])
 spec fn Volume.are_lit_stepped(self, surfaces: [Surface], lights: [Rgb?], count: Int) -> Bool {
   count <= surfaces.size
     and count <= lights.size
-    and every i in 0..count { identical(lights[i], @stepped_light_on(surfaces[i])) }
+    and every i in 0..count { identical(lights[i], @light_on(@stepped(surfaces[i]))) }
 }
 
 // Sets the stepped light on the first surfaces. Some later ones are moved too, for the last run.
@@ -286,15 +266,18 @@ simd fn Volume.light_stepped_part(self, surfaces: [Surface], edit lights: [Rgb?]
     moved[i] = Surface { ..at, position: @layout.step_out(at.position, at.normal) }
   }
 
-  @light_part(moved[..count], edit lights)
+  // What's found for one surface usually holds for the next too.
+  var known = no_finding
   for i, at in surfaces[..lights.size] {
-    invariant @are_lit_stepped(surfaces, lights, i)
-    invariant every k in i..lights.size { identical(lights[k], @light_on(@moved(surfaces[k]))) }
-
-    if lights[i] is none {
-      lights[i] = @light_if_beside(at.room, at.position, at.normal)
+    position = moved[i].position
+    if not known.covers(@layout, at.room, position) {
+      known = find_beside(@layout, @labels, at.room, position)
     }
+
+    if not known.is_beside { moved[i] = at }
   }
+
+  @light_part(moved[..count], edit lights)
 }
 
 spec fn Volume.light_on(self, at: Surface) -> Rgb? {

@@ -224,25 +224,3 @@ proof fn shares_the_patch(
   is_for_its_region(volume, at.room, at.position)
   is_lit_plainly(patch, run.cell(cell, lane), first.normal, at.normal, facing)
 }
-
-// Whether the room has a probe at this place, beside the position and where it's searched for.
-spec fn Volume.is_beside_at(self, room: Room, position: Vec3<F32>, place: Place) -> Bool {
-  @labels.say(@layout, place, room)
-    and steps_between(place, @layout.nearest_place(position)) <= 2
-    and @layout.is_beside(position, place)
-}
-
-spec fn Volume.is_beside_none_before(
-  self,
-  room: Room,
-  position: Vec3<F32>,
-  x: Int,
-  y: Int,
-  z: Int,
-) -> Bool {
-  every place: Place {
-    if place[2] < z or (place[2] == z and (place[1] < y or (place[1] == y and place[0] < x))) {
-      not @is_beside_at(room, position, place)
-    }
-  }
-}

@@ -54,32 +54,6 @@ proof fn rounds_to_its_step(steps: F32, step: Int) {
   claim (steps + (0.5 + doubt)).to_int_clamped(0, max_count - 1) == step
 }
 
-pub proof fn is_plainly_beside(layout: Layout, position: Vec3<F32>, place: Place) {
-  require layout.has(place), layout.is_plainly_within(position, 1.25, place)
-  claim layout.is_beside(position, place), layout.is_plainly_near(position, place)
-  claim steps_between(place, layout.nearest_place(position)) <= 2
-
-  (here, probe) = (padded(position), padded(layout.position_of(place)))
-  is_within_more((F64(here[0]) - F64(probe[0])).abs(), layout.spacing[0])
-  is_within_more((F64(here[1]) - F64(probe[1])).abs(), layout.spacing[1])
-  is_within_more((F64(here[2]) - F64(probe[2])).abs(), layout.spacing[2])
-  is_near_in_steps(layout, position, place)
-  steps = layout.steps(position)
-  rounds_to_within_two(steps[0], place[0])
-  rounds_to_within_two(steps[1], place[1])
-  rounds_to_within_two(steps[2], place[2])
-}
-
-proof fn is_within_more(distance: F64, spacing: F32) {
-  require 1e-9 <= spacing <= 1e9, distance <= 1.25 * F64(spacing)
-  claim distance <= beside_steps * F64(spacing), distance <= 1.5 * F64(spacing)
-}
-
-proof fn rounds_to_within_two(steps: F32, step: Int) {
-  require 0 <= step < max_count, (F64(steps) - F64(step)).abs() <= 1.9
-  claim ((steps + 0.5).to_int_clamped(0, max_count - 1) - step).abs() <= 2
-}
-
 pub proof fn is_near_in_steps(layout: Layout, position: Vec3<F32>, place: Place) {
   require layout.has(place), layout.is_plainly_near(position, place)
   claim layout.is_within(position, 1.9, place)

@@ -399,13 +399,14 @@ pub fn PlainVolume.stepped_light_in(
     moved += (normal / normal.length()).times(vec3(spacing[0], spacing[1], spacing[2]))
   }
 
-  if @light_in(room, moved, normal) is some(light) { return light }
   is_beside = places([0; 3], counts).any(at => {
     @model.rooms[@model.probe(at)] == room and [0, 1, 2].all(k => {
+      (here, last) = (moved.component(k), origin[k] + F32(counts[k] - 1) * spacing[k])
+      inside = if here.is_nan() { origin[k] } else { here.clamp(origin[k], last) }
       probe = origin[k] + F32(at[k]) * spacing[k]
-      (F64(position.component(k)) - F64(probe)).abs() / F64(spacing[k]) <= 1.26
+      (F64(inside) - F64(probe)).abs() / F64(spacing[k]) <= 1.255
     })
   })
 
-  if is_beside { @light_in(room, position, normal) } else { none }
+  @light_in(room, if is_beside { moved } else { position }, normal)
 }

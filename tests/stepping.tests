@@ -95,12 +95,13 @@ test "a surface beside its room keeps its own light, if there's none a step out"
   expect is_gray(volume.stepped_light_in(1, at, up), 600.0)
 }
 
-test "a farther one gets just what's a step out, even if that's none" {
+test "so does a farther one, even if that's none" {
   (volume, at) = (with_a_ceiling(), up * each(F32(7.27), 7.9))
   expect is_gray(volume.light_in(1, at, up), 600.0)
-  expect volume.stepped_light_in(1, at, up) is none
+  expect is_gray(volume.stepped_light_in(1, at, up), 600.0)
   expect volume.light_in(1, at + up, -up) is none
-  expect is_gray(volume.stepped_light_in(1, at + up, -up), 600.0)
+  expect volume.stepped_light_in(1, at + up, -up) is none
+  expect is_gray(volume.stepped_light_in(1, up * 8.25, -up), 600.0)
 }
 
 test "a surface within a step and a quarter of a probe has light, though it faces away" (
@@ -142,13 +143,13 @@ test "a batch in a loaded volume gets the bits of single stepped lookups" {
   expect in_a_batch(volume, []).is_empty()
 }
 
-test "a batch of any size keeps the surfaces beside their room lit, and no farther ones" {
+test "a batch of any size gives surfaces that face away from their room their own light, or none" {
   surfaces = List.filled_by(each(1, 16, 127, 128, 129, 144, 145, 300), i => {
     Surface { room: 1, position: up * (6.5 + F32(i % 50) / 32.0), normal: up }
   })
 
   for i, light in in_a_batch(with_a_ceiling(), surfaces) {
-    expect if surfaces[i].position.y <= 7.25 { is_gray(light, 600.0) } else { light is none }
+    expect if surfaces[i].position.y < 8.0 { is_gray(light, 600.0) } else { light is none }
   }
 }
 
