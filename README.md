@@ -154,9 +154,10 @@ The rules about several calls are in proved.stet, and the rest are claims on the
 
 **Proved**, for those and for every volume that's loaded from any file:
 - `light_each` gives just what `light_in` does, bit for bit. So does `light_at`, for the room that `room_at` gives.
-- `stepped_light_each` gives just what `stepped_light_in` does, bit for bit. That's what `light_in` gives at the moved position, wherever it gives any light, and otherwise the surface's own light or none. Working out the moved position is only tested.
+- `stepped_light_each` gives just what `stepped_light_in` does, bit for bit. That's either some light that `light_in` gives at the moved position, or just what it gives at the surface.
+- It's the first if the room has a probe within 1.25 steps of the moved position, once that's inside the grid, and the second if it has none within 1.26. That's proved for *ordinary* layouts, which have spacings from 1e-9 to 1e9 and an origin within 1e15 of zero. Working out the moved position is only tested.
 - Light is finite and not negative, for any position and normal.
-- Within 1.25 steps of one of a room's probes, a lookup for that room never gives none, stepped or not. That's proved for spacings from 1e-9 to 1e9, with the origin within 1e15 of zero. For other layouts it's proved only for unstepped lookups, in steps as 32-bit floats count them.
+- Within 1.25 steps of one of a room's probes, a lookup for that room never gives none, stepped or not. That's proved for ordinary layouts. For others it's proved only for unstepped lookups, in steps as 32-bit floats count them.
 - A file that `encode` returns always loads, and gives the same labels and light.
 - An audit's `probes_over_limit` is zero just when every probe is within the limit, and an audit never panics. Its exact counts and its worst error are only tested.
 - No bytes make `decode` panic or hang, and it refuses any that lack this version's tag or the right checksum. No lookup panics, unless you break its `require`, as by passing a probe number that's out of range. Neither covers running out of memory.
@@ -170,7 +171,7 @@ The rules about several calls are in proved.stet, and the rest are claims on the
 - Between the grid's points, light is a linear blend of the nodes around it. It's proved to be that room's light, and finite, but not to be close to the probes'.
 - A probe on the face between two bricks is held to the limit in both. The proof is about the one that a lookup at its position uses.
 - At full detail, the light one step past a room is close to the nearest probe's when floats put the position a little off its step, as under "Models far from zero".
-- A stepped lookup moves the position as described above, and gives none if there's no light there and the surface is over 1.26 steps from the room's probes.
+- A stepped lookup moves the position as described above.
 - From just halfway between two probes, `room_at` gives the higher one's room, in a grid of whole numbers that's within a million of zero.
 - A room has no light 10 steps from its probes, bad rays and samples are told from good ones, and a file that's cut short or has a bit changed fails its checksum.
 - Every file and every light is the same, bit for bit, as from the plain version in tests/plain.tests.

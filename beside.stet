@@ -4,9 +4,14 @@
 // steps out if it ends beside one.
 
 import vectors { Vec3 }
+import ./bricks { is_before }
 import ./grid { Room }
 import ./labels { Labels }
-import ./layout { Coordinates, Layout, Place }
+import ./layout {
+  Coordinates, Layout, Place, Step, counts_steps_closely, is_near_in_quarters, steps_between,
+}
+
+part proofs/zones
 
 // The points that are within `reach` steps of a center along every axis, as floats count them.
 type Zone { center: Coordinates, reach: F32 }
@@ -18,6 +23,8 @@ inline fn Zone.around(place: Place, reach: F32) -> Zone {
 const nowhere = Zone { center: [0.0; 4], reach: -1.0 }
 
 inline fn Zone.has(self, at: Coordinates) -> Bool {
+  claim result == every axis in 0..3 { (at[axis] - @center[axis]).abs() <= @reach }
+
   var misses: u32 = 0
   for axis in 0..4 {
     misses |= if (at[axis] - @center[axis]).abs() <= @reach { 0 } else { u32(1) << axis }
@@ -50,9 +57,7 @@ pub spec fn is_beside_room(
   position: Vec3<F32>,
 ) -> Bool {
   opaque
-  any place: Place {
-    labels.say(layout, place, room) and is_beside_probe(layout, position, place)
-  }
+  any place: Place { is_beside_at(layout, labels, room, position, place) }
 }
 
 // Whether a position is beside a room's probes, and a zone in which the answer is the same.
@@ -71,9 +76,15 @@ pub inline fn find_beside(
   position: Vec3<F32>,
 ) -> Finding {
   proved require labels.fit(layout)
+  claim never panics
+  claim result.is_beside == is_beside_room(layout, labels, room, position)
+  claim result.is_true(layout, labels)
 
   near = layout.place_near(position)
+  proof is_close_by_its_place(layout, position)
+  prove labels.at(layout, near) != room or is_beside_at(layout, labels, room, position, near)
   if labels.at(layout, near) != room { return search_around(near, layout, labels, room, position) }
+  proof is_true_beside(layout, labels, room, near)
   Finding { room, is_beside: true, zone: Zone.around(near, surely_beside) }
 }
 
@@ -88,14 +99,27 @@ simd fn search_around(
   position: Vec3<F32>,
 ) -> Finding {
   proved require labels.fit(layout)
+  proved require Zone.around(near, close_by).has(layout.coordinates(position))
+  claim never panics
+  claim result.is_beside == is_beside_room(layout, labels, room, position)
+  claim result.is_true(layout, labels)
 
+  spec search = Search { layout, labels, room, position, near }
   var zone = Zone.around(near, close_by)
   for z in max(near[2] - 1, 0)..min(near[2] + 2, layout.counts[2]) {
+    invariant search.found_none_before(0, 0, z, zone)
+
     for y in max(near[1] - 1, 0)..min(near[1] + 2, layout.counts[1]) {
+      invariant search.found_none_before(0, y, z, zone)
+
       for x in max(near[0] - 1, 0)..min(near[0] + 2, layout.counts[0]) {
+        invariant search.found_none_before(x, y, z, zone)
+
         place: Place = [x, y, z]
         if labels.at(layout, place) != room { continue }
         if is_beside_probe(layout, position, place) {
+          prove is_beside_at(layout, labels, room, position, place)
+          proof is_true_beside(layout, labels, room, place)
           return Finding { room, is_beside: true, zone: Zone.around(place, surely_beside) }
         }
 
@@ -104,5 +128,6 @@ simd fn search_around(
     }
   }
 
+  proof finds_none(search, zone)
   Finding { room, is_beside: false, zone }
 }

@@ -303,6 +303,14 @@ fn Layout.inside_along(self, axis: Int, position: F32) -> F32 {
 
 // Like nearest_place, but quicker, since within rounding of halfway either probe will do.
 internal inline fn Layout.place_near(self, position: Vec3<F32>) -> Place {
+  claim never panics
+  claim @has(result)
+  claim every axis in 0..3 {
+    (@coordinates(position)[axis] - F32(result[axis])).abs() <= 0.6
+  } by {
+    rounds_to_a_near_step(@coordinates(position)[axis], @counts[axis] - 1)
+  }
+
   at = @coordinates(position)
   var near = [u32(0); 4]
   for axis in 0..4 { near[axis] = @step_below(axis, at[axis] + 0.5) }
@@ -322,7 +330,14 @@ internal fn Layout.is_measured_within(self, position: Vec3<F32>, steps: F64, pla
   [0, 1, 2].all(axis => (F64(here[axis]) - F64(probe[axis])).abs() <= steps * F64(@spacing[axis]))
 }
 
-// The same, but it leaves out layouts that are absurdly large or small.
+// Whether the layout is neither absurdly large nor absurdly small.
+internal spec fn Layout.is_ordinary(self) -> Bool {
+  every axis in 0..3 {
+    1e-9 <= @spacing[axis] <= 1e9 and @origin[axis].abs() <= 1e15
+  }
+}
+
+// Like is_measured_within, for claims, and only in an ordinary layout.
 internal spec fn Layout.is_plainly_within(
   self,
   position: Vec3<F32>,
@@ -330,10 +345,8 @@ internal spec fn Layout.is_plainly_within(
   place: Place,
 ) -> Bool {
   (here, probe) = (padded(position), padded(@position_of(place)))
-  every axis in 0..3 {
-    1e-9 <= @spacing[axis] <= 1e9
-      and @origin[axis].abs() <= 1e15
-      and (F64(here[axis]) - F64(probe[axis])).abs() <= steps * F64(@spacing[axis])
+  @is_ordinary() and every axis in 0..3 {
+    (F64(here[axis]) - F64(probe[axis])).abs() <= steps * F64(@spacing[axis])
   }
 }
 

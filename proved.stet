@@ -4,12 +4,14 @@
 import vectors { Vec3 }
 import ./baked_light { bake, decode, encode, smooth, test_directions }
 import ./baking { has_the_same_patch, is_baked_from, shows_the_nearest }
+import ./beside { has_a_near_probe, is_beside_a_near_probe, is_beside_room }
 import ./bricks { is_beside, rows_are_in_order }
 import ./grid { Grid, Room }
 import ./harmonics { Harmonics, patterns_toward }
 import ./lattice { Cell, Lattice, is_on_its_node }
 import ./layout {
-  Layout, Place, is_at_its_position, is_near_in_steps, is_the_nearest, steps_between,
+  Layout, Place, is_at_its_position, is_near_in_steps, is_plainly_beside, is_the_nearest,
+  steps_between,
 }
 import ./limit { Limit }
 import ./nearest { is_ahead, square }
@@ -18,7 +20,7 @@ import ./smoothing {
   RoomPasses, Screen, blends_exactly, ends_alike, listed_passes, share_a_closed_zone,
   stays_in_range,
 }
-import ./volume { Volume, has_a_patch_within, is_for_its_region }
+import ./volume { Volume, has_a_patch_beside, has_a_patch_within, is_for_its_region }
 
 part proofs/rules
 
@@ -137,21 +139,83 @@ pub proof fn there_is_stepped_light_near_a_probe(
 
   claim volume.stepped_light_in(volume.room_of(probe), position, normal) is not none
 
-  there_is_light_near_a_probe(volume, probe, position, normal)
+  (layout, room) = (volume.layout, volume.room_of(probe))
+  is_plainly_beside(layout, position, layout.place(probe))
+  is_near_in_steps(layout, position, layout.place(probe))
+  has_a_patch_within(volume, room, position, layout.place(probe))
+  has_a_patch_beside(volume, room, layout.step_out(position, normal))
 }
 
-// A stepped lookup gives the light that's a step out, wherever there is any. Elsewhere it gives the
-// surface's own light, or none.
-pub proof fn stepping_moves_the_lookup(
+// A stepped lookup gives some light from a step out, or else just what the unstepped one gives.
+pub proof fn stepping_loses_no_light(
   volume: Volume,
   room: Room,
   position: Vec3<F32>,
   normal: Vec3<F32>,
 ) {
   spec stepped = volume.stepped_light_in(room, position, normal)
-  spec moved = volume.light_in(room, volume.layout.step_out(position, normal), normal)
-  claim identical(stepped, moved)
-    or (moved is none and identical(stepped, volume.light_in(room, position, normal)))
+  spec moved = volume.layout.step_out(position, normal)
+  claim (stepped is not none and identical(stepped, volume.light_in(room, moved, normal)))
+    or identical(stepped, volume.light_in(room, position, normal))
+
+  has_a_patch_beside(volume, room, moved)
+}
+
+// It's the first if the step ends within 1.25 steps of one of the room's probes.
+pub proof fn a_step_to_a_probe_is_taken(
+  volume: Volume,
+  probe: Size,
+  position: Vec3<F32>,
+  normal: Vec3<F32>,
+) {
+  spec (layout, moved) = (volume.layout, volume.layout.step_out(position, normal))
+
+  require probe < layout.probe_count()
+  require layout.is_plainly_within(layout.inside(moved), 1.25, layout.place(probe))
+
+  spec room = volume.room_of(probe)
+  claim identical(
+    volume.stepped_light_in(room, position, normal),
+    volume.light_in(room, moved, normal),
+  )
+
+  is_beside_a_near_probe(layout, volume.labels, room, moved, layout.place(probe))
+}
+
+// It's the second if the step ends over 1.26 steps from them all, so light is never fetched from
+// far away.
+pub proof fn a_step_away_from_the_room_is_not(
+  volume: Volume,
+  room: Room,
+  position: Vec3<F32>,
+  normal: Vec3<F32>,
+) {
+  spec (layout, moved) = (volume.layout, volume.layout.step_out(position, normal))
+
+  require layout.is_ordinary()
+  require every probe in 0..layout.probe_count() {
+    volume.room_of(probe) != room
+      or not layout.is_plainly_within(layout.inside(moved), 1.26, layout.place(probe))
+  }
+
+  claim identical(
+    volume.stepped_light_in(room, position, normal),
+    volume.light_in(room, position, normal),
+  )
+
+  prove every place: Place {
+    if volume.labels.say(layout, place, room) {
+      not layout.is_plainly_within(layout.inside(moved), 1.26, place)
+    }
+  } by {
+    prove volume.room_of(layout.probe(place)) == room
+  }
+
+  prove not is_beside_room(layout, volume.labels, room, moved) by {
+    if is_beside_room(layout, volume.labels, room, moved) {
+      has_a_near_probe(layout, volume.labels, room, moved)
+    }
+  }
 }
 
 // Whether `source` is no more than a step from `probe` along each axis, and no probe of its room is

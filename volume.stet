@@ -1,7 +1,9 @@
 // A baked model, and the lookups in it.
 
 import vectors { Vec3 }
-import ./beside { find_beside, is_beside_room, no_finding }
+import ./beside {
+  find_beside, has_a_near_probe, holds_where_it_covers, is_beside_room, is_near, no_finding,
+}
 import ./bricks { Tiling, bounds_of, brick_quarters, brick_steps, is_near_a_probe, regions_in }
 import ./grid { Room }
 import ./harmonics { Rgb }
@@ -77,12 +79,12 @@ internal spec fn Volume.plain_light(
 
 // Where both kinds of stepped lookup are proved to look.
 internal spec fn Volume.stepped(self, at: Surface) -> Surface {
-  moved = @layout.step_out(at.position, at.normal)
-  if is_beside_room(@layout, @labels, at.room, moved) {
-    Surface { ..at, position: moved }
-  } else {
-    at
-  }
+  opaque
+  if is_beside_room(@layout, @labels, at.room, @moved(at).position) { @moved(at) } else { at }
+}
+
+spec fn Volume.moved(self, at: Surface) -> Surface {
+  Surface { ..at, position: @layout.step_out(at.position, at.normal) }
 }
 
 internal spec fn Volume.brick_at(self, position: Vec3<F32>) -> Int {
@@ -269,7 +271,12 @@ simd fn Volume.light_stepped_part(self, surfaces: [Surface], edit lights: [Rgb?]
   // What's found for one surface usually holds for the next too.
   var known = no_finding
   for i, at in surfaces[..lights.size] {
+    invariant known.is_true(@layout, @labels)
+    invariant every k in 0..i { identical(moved[k], @stepped(surfaces[k])) }
+    invariant every k in i..count { identical(moved[k], @moved(surfaces[k])) }
+
     position = moved[i].position
+    proof holds_where_it_covers(known, @layout, @labels, at.room, position)
     if not known.covers(@layout, at.room, position) {
       known = find_beside(@layout, @labels, at.room, position)
     }

@@ -224,3 +224,19 @@ proof fn shares_the_patch(
   is_for_its_region(volume, at.room, at.position)
   is_lit_plainly(patch, run.cell(cell, lane), first.normal, at.normal, facing)
 }
+
+internal proof fn has_a_patch_beside(volume: Volume, room: Room, position: Vec3<F32>) {
+  spec (layout, labels) = (volume.layout, volume.labels)
+  claim if is_beside_room(layout, labels, room, position) {
+    volume.patch_at(room, position) is not none
+  } by {
+    has_a_near_probe(layout, labels, room, position)
+    prove every place: Place {
+      if labels.say(layout, place, room) and is_near(layout, position, place) {
+        volume.patch_at(room, position) is not none
+      }
+    } by {
+      has_a_patch_near(volume, room, position, place)
+    }
+  }
+}

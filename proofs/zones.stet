@@ -1,0 +1,151 @@
+// Why a finding holds all through its zone, and how the layout's steps compare with distances.
+
+part of beside
+
+// Whether the answer is right for every position in the zone.
+pub spec fn Finding.is_true(self, layout: Layout, labels: Labels) -> Bool {
+  opaque
+  every position: Vec3<F32> {
+    if @covers(layout, @room, position) {
+      is_beside_room(layout, labels, @room, position) == @is_beside
+    }
+  }
+}
+
+pub proof fn holds_where_it_covers(
+  known: Finding,
+  layout: Layout,
+  labels: Labels,
+  room: Room,
+  position: Vec3<F32>,
+) {
+  require known.is_true(layout, labels)
+  claim if known.covers(layout, room, position) {
+    known.is_beside == is_beside_room(layout, labels, room, position)
+  }
+}
+
+spec fn is_beside_at(
+  layout: Layout,
+  labels: Labels,
+  room: Room,
+  position: Vec3<F32>,
+  place: Place,
+) -> Bool {
+  opaque
+  labels.say(layout, place, room) and is_beside_probe(layout, position, place)
+}
+
+proof fn is_close_by_its_place(layout: Layout, position: Vec3<F32>) {
+  spec (at, near) = (layout.coordinates(position), layout.place_near(position))
+  claim Zone.around(near, close_by).has(at) and Zone.around(near, surely_beside).has(at)
+}
+
+proof fn is_one_of_27(layout: Layout, position: Vec3<F32>, near: Place, place: Place) {
+  claim if Zone.around(near, close_by).has(layout.coordinates(position))
+      and is_beside_probe(layout, position, place) {
+    steps_between(near, place) <= 1
+  }
+
+  at = layout.coordinates(position)
+  is_a_step_at_most(at[0], near[0], place[0])
+  is_a_step_at_most(at[1], near[1], place[1])
+  is_a_step_at_most(at[2], near[2], place[2])
+}
+
+proof fn is_a_step_at_most(at: F32, near: Step, step: Step) {
+  claim if (at - F32(near)).abs() <= close_by and (at - F32(step)).abs() <= maybe_beside {
+    (near - step).abs() <= 1
+  }
+}
+
+proof fn is_true_beside(layout: Layout, labels: Labels, room: Room, place: Place) {
+  require labels.say(layout, place, room)
+
+  spec zone = Zone.around(place, surely_beside)
+  claim Finding { room, is_beside: true, zone }.is_true(layout, labels)
+
+  prove every position: Vec3<F32> {
+    if zone.has(layout.coordinates(position)) { is_beside_room(layout, labels, room, position) }
+  } by {
+    prove is_beside_at(layout, labels, room, position, place)
+  }
+}
+
+spec data Search { layout: Layout, labels: Labels, room: Room, position: Vec3<F32>, near: Place }
+
+// Whether none of the probes so far is beside the position, and the zone is given up if any of them
+// is the room's.
+spec fn Search.found_none_before(self, x: Int, y: Int, z: Int, zone: Zone) -> Bool {
+  (identical(zone, nowhere) or identical(zone, Zone.around(@near, close_by)))
+    and every place: Place {
+      if @labels.say(@layout, place, @room)
+          and steps_between(@near, place) <= 1
+          and is_before(place, x, y, z) {
+        identical(zone, nowhere) and not is_beside_at(@layout, @labels, @room, @position, place)
+      }
+    }
+}
+
+proof fn finds_none(search: Search, zone: Zone) {
+  spec (layout, labels, room, near) = (search.layout, search.labels, search.room, search.near)
+
+  require Zone.around(near, close_by).has(layout.coordinates(search.position))
+  require search.found_none_before(0, 0, min(near[2] + 2, layout.counts[2]), zone)
+
+  claim not is_beside_room(layout, labels, room, search.position)
+  claim Finding { room, is_beside: false, zone }.is_true(layout, labels)
+
+  prove every place: Place {
+    not is_beside_at(layout, labels, room, search.position, place)
+  } by {
+    is_one_of_27(layout, search.position, near, place)
+  }
+
+  prove every position: Vec3<F32> {
+    every place: Place {
+      not (zone.has(layout.coordinates(position))
+        and is_beside_at(layout, labels, room, position, place))
+    }
+  } by {
+    is_one_of_27(layout, position, near, place)
+  }
+}
+
+pub proof fn is_beside_a_near_probe(
+  layout: Layout,
+  labels: Labels,
+  room: Room,
+  position: Vec3<F32>,
+  place: Place,
+) {
+  require labels.say(layout, place, room),
+    layout.is_plainly_within(layout.inside(position), 1.25, place)
+  claim is_beside_room(layout, labels, room, position)
+
+  counts_steps_closely(layout, position, place)
+  prove is_beside_at(layout, labels, room, position, place)
+}
+
+pub proof fn has_a_near_probe(layout: Layout, labels: Labels, room: Room, position: Vec3<F32>) {
+  require is_beside_room(layout, labels, room, position)
+  claim any place: Place {
+    labels.say(layout, place, room) and is_near(layout, position, place)
+  }
+
+  prove every place: Place {
+    if is_beside_at(layout, labels, room, position, place) {
+      labels.say(layout, place, room) and is_near(layout, position, place)
+    }
+  } by {
+    if layout.is_ordinary() { counts_steps_closely(layout, position, place) }
+    prove every axis in 0..3 { -8 <= layout.quarters(position)[axis] - 4 * place[axis] < 8 } by {
+      is_near_in_quarters(layout, position, axis, place[axis])
+    }
+  }
+}
+
+pub spec fn is_near(layout: Layout, position: Vec3<F32>, place: Place) -> Bool {
+  (every axis in 0..3 { -8 <= layout.quarters(position)[axis] - 4 * place[axis] < 8 })
+    and (not layout.is_ordinary() or layout.is_plainly_within(layout.inside(position), 1.26, place))
+}
