@@ -267,3 +267,25 @@ test "in any grid that's accepted, a wardrobe lets through at most a hundredth o
       and (light.g - level).abs() <= allowed
   }
 }
+
+const uneven: Vec3<F32> = vec3(0.25, 1.0, 0.25)
+
+test "a wall cabinet's front gets the light just in front of it, and not that far below" {
+  flat = Flat.new(Layout.new(vec3(0.0, 0.0, 0.0), uneven, [9, 4, 9]), at => {
+    if at.x <= 0.5 and at.y == 2.0 { return (0, 0.0) }
+    (1, if at.x <= 0.5 and at.y <= 1.0 { 20.0 } else { 3000.0 })
+  })
+
+  flat.expect_gray(1, vec3(0.5, 2.0, 1.0), 3000.0)
+  flat.expect_gray(1, vec3(0.25, 1.4, 1.0), 20.0)
+}
+
+test "two short steps can be nearer than one long one" {
+  (step, level) = each((uneven, F32(3000)), (vec3(F32(1), 1.0, 1.0), F32(20)))
+  flat = Flat.new(Layout.new(vec3(0.0, 0.0, 0.0), step, [2, 2, 2]), at => {
+    if at == vec3(step.x, 0.0, step.z) { return (1, 3000.0) }
+    if at == vec3(0.0, 1.0, 0.0) { (1, 20.0) } else { (0, 0.0) }
+  })
+
+  flat.expect_gray(1, vec3(0.0, 0.0, 0.0), level)
+}
