@@ -130,22 +130,18 @@ test "a room has no light ten steps from its probes" {
   }
 }
 
-// The plain model, which knows nothing of bricks. Returns the room's probes that are nearest to
-// this one, or nothing if the room has none within a step along every axis.
-fn probes_beside(scene: Scene, room: Room, probe: Size) -> List<Size> {
+// The plain model, which knows nothing of bricks. Of the room's probes that are within a step of
+// this one along every axis, returns the nearest in the layout's units, and the first of equals.
+fn probe_beside(scene: Scene, room: Room, probe: Size) -> Size? {
   var found = List<(Size, F32)>()
   here = scene.layout.position(probe)
   for other, label in scene.rooms {
     if label != room { continue }
-    apart = scene.layout.position(other) - here
-    steps = vec3(apart.x / spacing.x, apart.y / spacing.y, apart.z / spacing.z)
-
-    // That's at most 3 for a neighbor, and at least 4 for any other probe.
-    squared = steps.length_squared().round()
-    if squared <= 3.0 { found.push((other, squared)) }
+    steps = (scene.layout.position(other) - here).over(spacing).map(n => n.round())
+    if steps.max_abs_component() <= 1.0 { found.push((other, steps.times(spacing).length())) }
   }
 
-  found.filter(near => found.all(other => near.1 <= other.1)).map(near => near.0)
+  found.min_by(near => near.1).map(near => near.0)
 }
 
 fn expect_light_from_beside(recipe: Recipe, limit: Limit) {
@@ -157,11 +153,10 @@ fn expect_light_from_beside(recipe: Recipe, limit: Limit) {
   for room in Set.of(scene.rooms) {
     for probe, label in scene.rooms {
       if label == room { continue }
-      beside = probes_beside(scene, room, probe).map(source => scene.samples[source][0])
-      if beside.is_empty() { continue }
+      source = probe_beside(scene, room, probe) else continue
       expect volume.light_in(room, scene.layout.position(probe), any_direction(edit rng))
           is some(light)
-        and beside.any(original => is_within(limit, peak / 30_000.0, light, original))
+        and is_within(limit, peak / 30_000.0, light, scene.samples[source][0])
     }
   }
 }
@@ -288,4 +283,28 @@ test "two short steps can be nearer than one long one" {
   })
 
   flat.expect_gray(1, vec3(0.0, 0.0, 0.0), level)
+}
+
+// Floats hold these exactly. Among them are ties, such as 3 and 4 against 5, and steps that are so
+// unlike that even 64-bit floats would lose one's square beside another's.
+const whole_spacings: [Int; 8] = [1, 3, 4, 5, 7, 1 << 30, (1 << 30) + 128, 1 << 60]
+
+test "whatever the spacing, a point gets the light of the nearest probe around it" (seed: u16) {
+  var rng = random.new(seed)
+  choices = if seed % 2 == 0 { whole_spacings[..] } else { whole_spacings[1..4] }
+  steps = [0, 1, 2].map(_ => choices[rng.below(choices.size)])
+  step = vec3(F32(steps[0]), F32(steps[1]), F32(steps[2])) * F32(2).powi(rng.between(-100, 60))
+  var scene = Scene.new(Layout.new(-step, step, [3, 3, 3]), _ => 0, (_, _, _) => gray(0.0))
+  for probe, edit samples in scene.samples { samples.fill(gray(F32(probe))) }
+
+  // Probes join the room from the farthest to the nearest, so each takes over the middle.
+  nearest_first = List.filled_by(27, probe => probe).sorted_by(probe => {
+    [0, 1, 2].sum(axis => i128(steps[axis]) * steps[axis] * (probe / 3.pow(axis) % 3 - 1).abs())
+  })
+
+  for probe in reverse nearest_first {
+    scene.rooms[probe] = 1
+    expect bake(scene.grid(), Limit {}).light_in(1, Vec3.zero(), vec3(1.0, 0.0, 0.0)) is some(light)
+      and light.g.is_near(F32(probe), 0.01)
+  }
 }
