@@ -31,7 +31,7 @@ None.
 - Light is rounded to 65,535ths of the room's brightest in that brick, in any color. So beside a probe of 100,000, one of 0.5 comes back black. An audit counts it too, unless the limit's absolute part allows that.
 - A lookup's light is in the samples' unit: even light of 1 from all around gives 1. Multiply by pi for irradiance.
 - A position outside the grid gets the light and room of the nearest point inside it. A NaN coordinate counts as the low end of its axis.
-- From a room's last probe up to its wall, the light stays level, unless the same room is just across that wall. Where several of the room's probes are equally near another room's probe, the light there is the lowest-numbered one's.
+- For one step past a room's last probe, the light stays level, unless the same room is just across that wall. A grid point there takes the room's probes that are within one step along every axis, and gets the light of the nearest in the layout's units, or the lowest-numbered of equals. Neither rule reaches any farther.
 - A position that's just halfway between two probes is in the room of the higher-numbered one, whenever the origin and spacing are whole numbers and the grid is within a million of zero. Elsewhere, either will do within rounding of halfway.
 - A normal can have any length from about 1e-19 to 1e19. Any other, such as zero or NaN, gets the light averaged over all directions, and a stepped lookup doesn't move it.
 - A label is any 16-bit number, and none is special. Give probes that are inside walls a label of their own, or their darkness will be blended into a room.

@@ -101,7 +101,7 @@ The result is the same on any number of cores. While it works, smoothing holds t
 ## How it works
 The grid is cut into bricks of 8 steps a side, and each room that's in a brick or one step outside it gets its own patch of nodes, made from its own probes. A node is nine spherical harmonics for each color, rounded to 32 bytes. Along each axis a patch has 1, 2, 3 or 5 evenly spread nodes, or one for each probe, and it takes the fewest in all that meet the limit. A lookup blends eight nodes of one patch.
 
-The limit holds at the original probes, along the 26 `test_directions`. It also holds at the grid's points one step past a room's last probes, against the nearest of them, so a wardrobe's front doesn't get the light from behind it. Between those points, thinning can change the light by somewhat more than the limit. Bricks are thinned separately, so a loose limit can leave a faint step where two meet.
+The limit holds at the original probes, along the 26 `test_directions`. It also holds at the grid's points one step past a room's last probes, against the nearest of those that are within one step, in the layout's units, so a wardrobe's front doesn't get the light from behind it. Between those points, thinning can change the light by somewhat more than the limit. Bricks are thinned separately, so a loose limit can leave a faint step where two meet.
 
 ## Demos
     stet build demo/main.stet -o tmp/demo && tmp/demo            # bakes an apartment, and draws its floor
@@ -149,7 +149,7 @@ The rules about several calls are in proved.stet, and the rest are claims on the
 **Proved**, for every volume that a bake returns:
 - No light leaks between rooms with different labels. However the other rooms are relit, each lookup that names a room gives the same bits, stepped or not. Near a wall, `light_at` can still choose the room on its other side.
 - If a probe `is_coarse`, an unstepped lookup at its position is within the limit of its readings, in each color and along every test direction. That's measured in 32-bit floats. A probe at full detail can miss the limit.
-- At another room's probe that's one step past a room's own, `light_in` gives that room the light of its nearest probe, or the lowest-numbered of equals. Where it was thinned, that's to within the limit. At full detail it's that probe's rounded harmonics, but this is proved only if floats put the position exactly on its step, as they do from an origin of 0 with a spacing of 0.25.
+- At another room's probe that's one step past a room's own, `light_in` gives that room the light of its nearest probe, of those within one step along every axis, or the lowest-numbered of equals. Putting those distances in order, in the layout's units, is only tested. Where it was thinned, that's to within the limit. At full detail it's that probe's rounded harmonics, but this is proved only if floats put the position exactly on its step, as they do from an origin of 0 with a spacing of 0.25.
 - `room_of` gives every probe's label exactly. So does `room_at`, at its position and within 0.49 steps of it along every axis, as 32-bit floats count them.
 
 **Proved**, for those and for every volume that's loaded from any file:

@@ -7,7 +7,7 @@
 
 import ./grid { Room }
 import ./labels { Labels }
-import ./layout { Count, Layout, Place, Quarters, Step, max_count }
+import ./layout { Count, Layout, Place, Quarters, Step, max_count, shortest_rank, steps_between }
 import ./nearest { Marks, Nearest, Offset, Span, is_ahead, is_marked, max_side }
 
 part proofs/regions, proofs/sources
@@ -331,8 +331,15 @@ pub inline fn Region.number(self, place: Place) -> Size {
   x + @shape[0] * (y + @shape[1] * z)
 }
 
-// Whether `source` is the room's probe at this place or a step from it, and no other probe of the
-// room, anywhere in the grid, is nearer, or as near with a lower number.
+// Takes two probes that are within a step of a place. Returns whether the first is nearer to it in
+// the layout's units, or as near with a lower number.
+pub inline fn is_nearer(layout: Layout, place: Place, one: Place, other: Place) -> Bool {
+  (first, second) = (layout.distance_rank(place, one), layout.distance_rank(place, other))
+  first < second or (first == second and (one[2], one[1], one[0]) < (other[2], other[1], other[0]))
+}
+
+// Whether `source` is the nearest of the room's probes that are within a step of this place, along
+// every axis.
 pub spec fn is_beside(
   layout: Layout,
   labels: Labels,
@@ -340,21 +347,50 @@ pub spec fn is_beside(
   place: Place,
   source: Place,
 ) -> Bool {
-  (x, y, z) = (source[0] - place[0], source[1] - place[1], source[2] - place[2])
-  labels.say(layout, source, room)
-    and -1 <= x <= 1
-    and -1 <= y <= 1
-    and -1 <= z <= 1
-    and every other: Place {
-      if labels.say(layout, other, room) {
-        is_ahead(x, y, z, other[0] - place[0], other[1] - place[1], other[2] - place[2])
+  labels.say(layout, source, room) and steps_between(source, place) <= 1 and every other: Place {
+    if labels.say(layout, other, room) and steps_between(other, place) <= 1 {
+      not is_nearer(layout, place, other, source)
+    }
+  }
+}
+
+// Takes any one of the room's probes that are within a step of a place, and returns the nearest.
+fn nearest_beside(layout: Layout, labels: Labels, room: Room, place: Place, probe: Place) -> Place {
+  proved require labels.fit(layout),
+    labels.say(layout, probe, room),
+    steps_between(probe, place) <= 1
+  claim never panics
+  claim every source: Place {
+    is_beside(layout, labels, room, place, source) == (source == result)
+  }
+
+  claim is_beside(layout, labels, room, place, result)
+
+  spec around = Neighbors { layout, labels, room, place }
+  var best = probe
+  for z in max(place[2] - 1, 0)..min(place[2] + 2, layout.counts[2]) {
+    invariant around.has_none_nearer_before(0, 0, z, best)
+
+    for y in max(place[1] - 1, 0)..min(place[1] + 2, layout.counts[1]) {
+      invariant around.has_none_nearer_before(0, y, z, best)
+
+      for x in max(place[0] - 1, 0)..min(place[0] + 2, layout.counts[0]) {
+        invariant around.has_none_nearer_before(x, y, z, best)
+
+        other: Place = [x, y, z]
+        if labels.at(layout, other) == room and is_nearer(layout, place, other, best) {
+          best = other
+        }
       }
     }
+  }
+
+  best
 }
 
 // Returns the probe whose light stands at each place in the region's box. That's the probe which is
-// there if it's in the room, and otherwise the nearest one that is, which may be a step outside the
-// brick.
+// there if it's in the room, and otherwise the one that `is_beside` it, which may be a step outside
+// the brick. A place with none gets the nearest in steps.
 pub fn Region.sources(self, layout: Layout, labels: Labels) -> List<Place> {
   proved require @has_a_probe(layout, labels)
   claim never panics
@@ -385,8 +421,14 @@ pub fn Region.sources(self, layout: Layout, labels: Labels) -> List<Place> {
     if labels.at(layout, place) == @room {
       sources.push(place)
     } else {
-      sources.push(
+      near =
         around.nearest_to(place, closest, proof_only(@room), proof_only(layout), proof_only(labels))
+
+      // Nothing beats the first probe that's one of the shortest steps away.
+      is_settled =
+        steps_between(near, place) > 1 or layout.distance_rank(place, near) == shortest_rank
+      sources.push(
+        if is_settled { near } else { nearest_beside(layout, labels, @room, place, near) }
       )
     }
   }
@@ -423,7 +465,7 @@ fn Region.places(self) -> List<Place> {
   List.filled_by(volume_of(@shape), n => @place(n))
 }
 
-// Finds the nearest of a room's probes in the box, for each place in it.
+// Finds the nearest of a room's probes in the box, in steps, for each place in it.
 fn Bounds.closest(self, room: Room, layout: Layout, labels: Labels) -> Nearest {
   proved require labels.fit(layout), @is_small(layout)
   claim never panics
@@ -482,7 +524,7 @@ inline fn Bounds.nearest_to(
     @surrounds(place, layout)
   proved require any probe: Place { @has(probe) and labels.say(layout, probe, room) }
   claim never panics
-  claim is_source(layout, labels, room, place, result)
+  claim is_nearest_in_steps(layout, labels, room, place, result)
 
   found = closest.to(place[0] - @low[0], place[1] - @low[1], place[2] - @low[2])
   proof finds_the_source(self, closest, place, room, layout, labels)

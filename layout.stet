@@ -41,6 +41,7 @@ pub type Layout {
   last: Coordinates,
   last_step: [u32; 4],
   last_quarter: Quarters,
+  step_ranks: [StepRank; 3],
 }
   claim every axis in 0..3 {
     0.0 < @spacing[axis] <= F32.max_value()
@@ -53,6 +54,7 @@ pub type Layout {
       and @last_step[axis] == @counts[axis] - 1
       and @last_quarter[axis] == last_quarter_of(@counts[axis])
   }
+  claim @step_ranks == ranks_of(@spacing[0], @spacing[1], @spacing[2])
   claim identical(@origin[3], 0.0), identical(@spacing[3], 0.0), identical(@steps_per_unit[3], 0.0)
   claim identical(@last[3], 0.0), @last_step[3] == 0, @last_quarter[3] == 0
 
@@ -79,6 +81,7 @@ pub fn Layout.new(origin: Vec3<F32>, spacing: Vec3<F32>, counts: [Int; 3]) -> La
     last: [F32(x - 1), F32(y - 1), F32(z - 1), 0.0],
     last_step: [u32(x - 1), u32(y - 1), u32(z - 1), 0],
     last_quarter: [last_quarter_of(x), last_quarter_of(y), last_quarter_of(z), 0],
+    step_ranks: ranks_of(spacing.x, spacing.y, spacing.z),
   }
 }
 
@@ -113,6 +116,29 @@ spec fn is_steady(origin: F32, spacing: F32, count: Int) -> Bool {
 }
 
 fn last_quarter_of(count: Count) -> u32 { u32(max(4 * (count - 1) - 1, 0)) }
+
+// Stands for the square of a step's length. Sums of different axes' ranks are in just the same
+// order as those of the true squares, where a sum of floats would lose a short step beside a long
+// one.
+type StepRank = Int where shortest_rank <= it <= 8
+
+pub const shortest_rank = 3
+
+fn ranks_of(x: F32, y: F32, z: F32) -> [StepRank; 3] {
+  [rank_among(x, y, z), rank_among(y, z, x), rank_among(z, x, y)]
+}
+
+// The shortest step is 3, and the next is 4. The longest is 5, unless it reaches as far as the
+// diagonal of the other two.
+fn rank_among(step: F32, one: F32, other: F32) -> StepRank {
+  (own, long, short) = (F64(step), F64(max(one, other)), F64(min(one, other)))
+  if own <= long { return 3 + Int(own > short) }
+
+  // The squares are exact, and so is their difference wherever it could be close.
+  excess = own * own - long * long
+  diagonal = 6 + Int(long > short)
+  if excess < short * short { 5 } else { diagonal + Int(excess > short * short) }
+}
 
 inline fn padded(v: Vec3<F32>) -> [F32; 4] { [v.x, v.y, v.z, 0.0] }
 
@@ -177,6 +203,14 @@ internal fn Layout.after(self, probe: Size, axis: Int) -> Size? {
 // Returns how far apart two probes are, along the axis where that's most.
 pub inline fn steps_between(a: Place, b: Place) -> Int {
   max((a[0] - b[0]).abs(), max((a[1] - b[1]).abs(), (a[2] - b[2]).abs()))
+}
+
+// For places that are within a step along every axis, returns a number that puts their distances in
+// order, in the layout's units.
+internal inline fn Layout.distance_rank(self, a: Place, b: Place) -> Int {
+  (if a[0] == b[0] { 0 } else { @step_ranks[0] })
+    + (if a[1] == b[1] { 0 } else { @step_ranks[1] })
+    + (if a[2] == b[2] { 0 } else { @step_ranks[2] })
 }
 
 pub fn Layout.position(self, probe: Size) -> Vec3<F32> {

@@ -5,7 +5,7 @@ import vectors { Vec3 }
 import ./baked_light { bake, decode, encode, smooth, test_directions }
 import ./baking { has_the_same_patch, is_baked_from, shows_the_nearest }
 import ./beside { has_a_near_probe, is_beside_a_near_probe, is_beside_room }
-import ./bricks { is_beside, rows_are_in_order }
+import ./bricks { is_beside, is_nearer, rows_are_in_order }
 import ./grid { Grid, Room }
 import ./harmonics { Harmonics, patterns_toward }
 import ./lattice { Cell, Lattice, is_on_its_node }
@@ -14,7 +14,6 @@ import ./layout {
   steps_between,
 }
 import ./limit { Limit }
-import ./nearest { is_ahead, square }
 import ./patch { Node, Patch, a_node_lights_its_place }
 import ./smoothing {
   RoomPasses, Screen, blends_exactly, ends_alike, listed_passes, share_a_closed_zone,
@@ -218,22 +217,19 @@ pub proof fn a_step_away_from_the_room_is_not(
   }
 }
 
-// Whether `source` is no more than a step from `probe` along each axis, and no probe of its room is
-// nearer, or as near with a lower number.
+// Whether `source` is within a step of `probe` along every axis, and no other such probe of its
+// room is nearer in the layout's units, or as near with a lower number.
 spec fn is_nearest(grid: Grid, probe: Int, source: Int) -> Bool {
   require 0 <= probe < grid.rooms.size, 0 <= source < grid.rooms.size
 
-  layout = grid.layout
-  least = squared_distance(layout.place(probe), layout.place(source))
-  steps_between(layout.place(probe), layout.place(source)) <= 1
-    and every other, room in grid.rooms {
-      squared = squared_distance(layout.place(probe), layout.place(other))
-      room != grid.rooms[source] or least < squared or (least == squared and source <= other)
+  (layout, place) = (grid.layout, grid.layout.place(probe))
+  least = layout.distance_rank(place, layout.place(source))
+  steps_between(place, layout.place(source)) <= 1 and every other, room in grid.rooms {
+    rank = layout.distance_rank(place, layout.place(other))
+    if room == grid.rooms[source] and steps_between(place, layout.place(other)) <= 1 {
+      least < rank or (least == rank and source <= other)
     }
-}
-
-spec fn squared_distance(from: Place, to: Place) -> Int {
-  square(to[0] - from[0]) + square(to[1] - from[1]) + square(to[2] - from[2])
+  }
 }
 
 // One step past a room's probes, a thinned patch is within the limit of the nearest of them.

@@ -43,15 +43,8 @@ proof fn nearest_is_beside(volume: Volume, grid: Grid, limit: Limit, probe: Size
   claim is_beside(layout, volume.labels, room, at, own)
 
   prove every other: Place {
-    if volume.labels.say(layout, other, room) {
-      is_ahead(
-        own[0] - at[0],
-        own[1] - at[1],
-        own[2] - at[2],
-        other[0] - at[0],
-        other[1] - at[1],
-        other[2] - at[2],
-      )
+    if volume.labels.say(layout, other, room) and steps_between(other, at) <= 1 {
+      not is_nearer(layout, at, other, own)
     }
   } by {
     number = layout.probe(other)

@@ -41,6 +41,41 @@ spec fn is_source(layout: Layout, labels: Labels, room: Room, place: Place, foun
   }
 }
 
+// Whether `found` is a probe of the room, and is ahead of any that's within a step of the place.
+spec fn is_nearest_in_steps(
+  layout: Layout,
+  labels: Labels,
+  room: Room,
+  place: Place,
+  found: Place,
+) -> Bool {
+  labels.say(layout, found, room) and every other: Place {
+    if labels.say(layout, other, room) and steps_between(other, place) <= 1 {
+      is_ahead(
+        found[0] - place[0],
+        found[1] - place[1],
+        found[2] - place[2],
+        other[0] - place[0],
+        other[1] - place[1],
+        other[2] - place[2],
+      )
+    }
+  }
+}
+
+// A room's probes that are within a step of a place.
+spec data Neighbors { layout: Layout, labels: Labels, room: Room, place: Place }
+
+spec fn Neighbors.has(self, probe: Place) -> Bool {
+  @labels.say(@layout, probe, @room) and steps_between(probe, @place) <= 1
+}
+
+spec fn Neighbors.has_none_nearer_before(self, x: Int, y: Int, z: Int, best: Place) -> Bool {
+  @has(best) and every other: Place {
+    if @has(other) and is_before(other, x, y, z) { not is_nearer(@layout, @place, other, best) }
+  }
+}
+
 pub proof fn is_its_own_source(layout: Layout, labels: Labels, room: Room, place: Place) {
   require labels.say(layout, place, room)
   claim is_source(layout, labels, room, place, place)
@@ -117,7 +152,7 @@ proof fn finds_the_source(
   claim offset[0] < closest.sides[0]
     and offset[1] < closest.sides[1]
     and offset[2] < closest.sides[2]
-  claim is_source(layout, labels, room, place, found)
+  claim is_nearest_in_steps(layout, labels, room, place, found)
 
   (x, y, z) =
     (offset[0] + low[0] - place[0], offset[1] + low[1] - place[1], offset[2] + low[2] - place[2])
@@ -134,10 +169,8 @@ proof fn finds_the_source(
 
   prove is_marked(closest.sides, closest.marks, offset[0], offset[1], offset[2])
   prove labels.say(layout, found, room)
-  prove every source: Place {
-    if is_beside(layout, labels, room, place, source) { source == found }
-  } by {
-    prove around.has(source)
+  prove every other: Place {
+    if labels.say(layout, other, room) and steps_between(other, place) <= 1 { around.has(other) }
   }
 }
 

@@ -56,6 +56,22 @@ test "a loaded volume gives the same answers" (recipe: Recipe) {
   }
 }
 
+test "a file keeps the light that it was baked with, though a bake would now give other light" {
+  // The origin has the 20 of a probe that's 1 away, and not the 3000 of one that's 0.25 away.
+  parts = [
+    "424c5632000000000000803f0200000000000000803e0200000000000000803f01000200000000000100010000",
+    "000000000001000000010101000080000000000000000000000000000000000000000000000000000000000000",
+    "000000020201bb803b3db501b501b5010100000000000000000000000000000000000000000000000000b501b5",
+    "01b5010100000000000000000000000000000000000000000000000000ffffffffffff010000000000000000ff",
+    "00000000000000ff00000000000000ffb501b501b5010100000000000000000000000000000000000000000000",
+    "0000006eaf19cc",
+  ]
+
+  volume = decode(codec.from_hex(parts.join("")) else panic("not hex"))
+  expect volume.light_in(1, vec3(0.0, 0.0, 0.0), vec3(1.0, 0.0, 0.0)) is some(light)
+    and light.g.is_near(20.0, 0.1)
+}
+
 test "a file that's cut short or changed anywhere is refused" {
   file = sample_file()
   expect decode(file[..3]) fails :not_a_volume

@@ -266,6 +266,10 @@ fn thinned(region: Region, shape: Place, exact: [Light]) -> List<Light> {
 
 fn apart(a: Place, b: Place) -> Place { three(k => (a[k] - b[k]).abs()) }
 
+fn Model.squared_distance(self, a: Place, b: Place) -> F64 {
+  [0, 1, 2].sum(k => (F64(a[k] - b[k]) * F64(@spacing[k])).powi(2))
+}
+
 fn is_in_box(at: Place, low: Place, shape: Place) -> Bool {
   [0, 1, 2].all(k => low[k] <= at[k] < low[k] + shape[k])
 }
@@ -281,6 +285,11 @@ fn Model.bake_region(
   members = around.filter(at => @rooms[@probe(at)] == region.room)
   pairs = around.filter(at => is_in_box(at, three(k => 8 * brick[k]), [9; 3])).map(at => {
     if @rooms[@probe(at)] == region.room { return (at, at) }
+    beside = members.filter(member => apart(member, at).all(n => n <= 1))
+    if beside.min_by(member => @squared_distance(member, at)) is some(source) {
+      return (at, source)
+    }
+
     nearest = members.find_min_by(member => apart(member, at).sum(n => n * n))
     (at, members[nearest else panic("a region has a probe")])
   })
