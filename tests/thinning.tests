@@ -1,4 +1,4 @@
-import baked_light { Grid, Limit, Volume, audit, bake, test_directions }
+import baked_light { Grid, Limit, Volume, audit, bake, decode, encode, test_directions }
 import random
 import vectors { Vec3, vec3 }
 import ./scenes { Recipe, Scene, gray, unit_layout }
@@ -101,6 +101,34 @@ test "an audit finds the worst error, and counts the probes that are over a limi
   expect found.coarse_probes == 729 and found.probes_over_limit == 0
   expect (found.worst_error - 0.1).abs() < 1e-4
   expect audit(grid, volume, Limit { absolute: 0.05 }).probes_over_limit == 1
+}
+
+// Room 1 is sunny up to x = 3, and dim from this probe on.
+fn sunny_and_dim(first_dim: F32) -> Grid {
+  Scene
+    .new(
+      unit_layout([17, 1, 1]),
+      at => if at.x < 4.0 or at.x >= first_dim { 1 } else { 0 },
+      (_, at, _) => gray(if at.x < 4.0 { 100_000.0 } else if at.x < first_dim { 0.0 } else { 0.5 }),
+    )
+    .grid()
+}
+
+const strict = Limit { absolute: 0.01, relative: 0.02 }
+
+test "an audit counts a dim probe whose light comes back black in the next brick" {
+  grid = sunny_and_dim(8.0)
+  volume = bake(grid, strict)
+  expect volume.light_in(1, vec3(7.5, 0.0, 0.0), vec3(1.0, 0.0, 0.0)) == gray(0.0)
+  found = audit(grid, each(volume, decode(encode(volume))), strict)
+  expect found.probes_over_limit == 1 and found.worst_error.is_near(0.5, 0.001)
+}
+
+test "it counts each such probe once, unless the limit allows the loss" {
+  (first_dim, count) = each((7, 2), (8, 1), (9, 1), (10, 0))
+  (grid, loose) = (sunny_and_dim(F32(first_dim)), Limit { absolute: 1.0, relative: 0.02 })
+  expect audit(grid, bake(grid, strict), strict).probes_over_limit == count
+  expect audit(grid, bake(grid, loose), loose).probes_over_limit == 0
 }
 
 test "an audit's numbers are those that the original samples give" (recipe: Recipe, allowed: u8) {
