@@ -6,6 +6,7 @@ import baked_light { Limit, Ray, Rgb, Room }
 import crc { crc32 }
 import cursor
 import vectors { Vec3, vec3 }
+import ./scenes { Recipe }
 
 pub data Model {
   origin: [F32; 3],
@@ -14,6 +15,21 @@ pub data Model {
   rays: List<Ray> = [],
   rooms: List<Room> = [],
   samples: List<List<Rgb>> = [],
+}
+
+pub fn model_of(recipe: Recipe) -> Model {
+  (scene, spacing) = (recipe.scene(), scenes.spacing)
+  first = scene.layout.position(0)
+  span = (scene.layout.position(scene.rooms.size - 1) - first).over(spacing)
+  counts = [span.x, span.y, span.z].map(n => n.round().to_int_clamped() + 1)
+  Model {
+    origin: [first.x, first.y, first.z],
+    spacing: [spacing.x, spacing.y, spacing.z],
+    counts: [counts[0], counts[1], counts[2]],
+    rays: scene.rays,
+    rooms: scene.rooms,
+    samples: scene.samples,
+  }
 }
 
 type Place = [Int; 3]
@@ -270,6 +286,13 @@ fn Model.squared_distance(self, a: Place, b: Place) -> F64 {
   [0, 1, 2].sum(k => (F64(a[k] - b[k]) * F64(@spacing[k])).powi(2))
 }
 
+// Returns the nearest of the room's probes that are within a step of a place.
+fn Model.source_at(self, room: Room, at: Place) -> Place? {
+  if @rooms[@probe(at)] == room { return at }
+  beside = @around(at, at).filter(other => @rooms[@probe(other)] == room)
+  beside.min_by(other => @squared_distance(other, at))
+}
+
 fn is_in_box(at: Place, low: Place, shape: Place) -> Bool {
   [0, 1, 2].all(k => low[k] <= at[k] < low[k] + shape[k])
 }
@@ -284,12 +307,7 @@ fn Model.bake_region(
   around = @around(region.low, three(k => region.low[k] + region.shape[k] - 1))
   members = around.filter(at => @rooms[@probe(at)] == region.room)
   pairs = around.filter(at => is_in_box(at, three(k => 8 * brick[k]), [9; 3])).map(at => {
-    if @rooms[@probe(at)] == region.room { return (at, at) }
-    beside = members.filter(member => apart(member, at).all(n => n <= 1))
-    if beside.min_by(member => @squared_distance(member, at)) is some(source) {
-      return (at, source)
-    }
-
+    if @source_at(region.room, at) is some(source) { return (at, source) }
     nearest = members.find_min_by(member => apart(member, at).sum(n => n * n))
     (at, members[nearest else panic("a region has a probe")])
   })
@@ -392,8 +410,30 @@ pub fn PlainVolume.light_in(self, room: Room, position: Vec3<F32>, normal: Vec3<
   [x, y, z] = three(k => min(at[k].to_int_clamped() / 8, counts[k] - 1))
   patches = @bricks[x + counts[0] * (y + counts[1] * z)]
   light = (try patches.first_where(patch => patch.region.room == room)).blend(at)
-  toward = patterns_toward(normal)
+  shaded(light, patterns_toward(normal))
+}
+
+fn shaded(light: Light, toward: [F32; 8]) -> Rgb {
   Rgb { r: seen(light[0], toward), g: seen(light[1], toward), b: seen(light[2], toward) }
+}
+
+// Goes through each brick's grid points, at or one step past each room. Returns the probe that each
+// should match, and the brick's light there along the test directions.
+pub fn PlainVolume.lights_at_grid_points(self) -> List<(Size, List<Rgb>)> {
+  var found = List<(Size, List<Rgb>)>()
+  for n, brick in places([0; 3], @model.bricks()) {
+    low = three(k => 8 * brick[k])
+    for at in places(low, three(k => min(9, @model.counts[k] - low[k]))) {
+      point = @model.coordinates(three(k => @model.origin[k] + F32(at[k]) * @model.spacing[k]))
+      for patch in @bricks[n] {
+        source = @model.source_at(patch.region.room, at) else continue
+        light = patch.blend(point)
+        found.push((@model.probe(source), test_patterns.map(toward => shaded(light, toward))))
+      }
+    }
+  }
+
+  found
 }
 
 pub fn PlainVolume.stepped_light_in(

@@ -6,8 +6,8 @@ import baked_light {
 import crc { crc32 }
 import random { Rng }
 import vectors { Vec3, vec3 }
-import ./plain { Model, PlainVolume }
-import ./scenes { Recipe, any_direction, bits_of, spacing }
+import ./plain { Model, PlainVolume, model_of }
+import ./scenes { Recipe, any_direction, bits_of }
 
 fn vector(point: [F32; 3]) -> Vec3<F32> { vec3(point[0], point[1], point[2]) }
 
@@ -17,21 +17,6 @@ fn Model.baked(self, limit: Limit) -> Volume {
   var grid = Grid.new(@layout(), @rays)
   for probe, room in @rooms { grid.add(room, @samples[probe]) }
   bake(grid, limit)
-}
-
-fn model_of(recipe: Recipe) -> Model {
-  scene = recipe.scene()
-  first = scene.layout.position(0)
-  span = (scene.layout.position(scene.rooms.size - 1) - first).over(spacing)
-  counts = [span.x, span.y, span.z].map(steps => steps.round().to_int_clamped() + 1)
-  Model {
-    origin: [first.x, first.y, first.z],
-    spacing: [spacing.x, spacing.y, spacing.z],
-    counts: [counts[0], counts[1], counts[2]],
-    rays: scene.rays,
-    rooms: scene.rooms,
-    samples: scene.samples,
-  }
 }
 
 fn pick<T: Copy>(edit rng: Rng, choices: [T]) -> T { choices[rng.below(choices.size)] }

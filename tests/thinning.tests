@@ -1,6 +1,7 @@
 import baked_light { Grid, Limit, Volume, audit, bake, decode, encode, test_directions }
 import random
 import vectors { Vec3, vec3 }
+import ./plain { model_of }
 import ./scenes { Recipe, Scene, gray, unit_layout }
 
 // The plain model: the mean of a probe's samples, each weighted by how squarely it hits the
@@ -131,21 +132,52 @@ test "it counts each such probe once, unless the limit allows the loss" {
   expect audit(grid, bake(grid, loose), loose).probes_over_limit == 0
 }
 
+test "an audit counts just the probes by which some surface comes back wrong" (seed: u16) {
+  // Each probe is sunny, dim or in a wall, and the walls are too thick to light from both sides.
+  var rng = random.new(seed), levels = List<F32>(), counts = [1, 1, 1]
+  while levels.size < 20 {
+    levels.grow_by(rng.between(1, 6), if rng.chance(0.3) { 100_000.0 } else { 0.5 })
+    levels.grow_by(rng.between(4, 6), 0.0)
+  }
+
+  axis = rng.below(3)
+  counts[axis] = levels.size
+  scene = Scene.new(
+    unit_layout(counts),
+    at => if levels[at.component(axis).to_int_clamped()] > 0.0 { 1 } else { 0 },
+    (_, at, _) => gray(levels[at.component(axis).to_int_clamped()]),
+  )
+
+  volume = bake(scene.grid(), strict)
+  var wrong = 0
+  for probe, level in levels {
+    if level == 0.0 { continue }
+
+    // A lookup that's a hair short of a brick's face reads the brick before it.
+    wrong += Int([F32(-1.001), -1.0, -0.001, 0.0, 0.999, 1.0].any(offset => {
+      point = probe + offset.round().to_int_clamped()
+      if point != probe and levels.get(point) != 0.0 { return false }
+      position = scene.layout.position(probe) + vec3(offset, offset, offset)
+      light = volume.light_in(1, position, vec3(1.0, 0.0, 0.0)) else panic("it's beside a probe")
+      (light.g - level).abs() > strict.absolute + strict.relative * level
+    }))
+  }
+
+  expect audit(scene.grid(), volume, strict).probes_over_limit == wrong
+}
+
 test "an audit's numbers are those that the original samples give" (recipe: Recipe, allowed: u8) {
   scene = recipe.scene()
   grid = scene.grid()
   volume = bake(grid, Limit { absolute: 0.1, relative: 0.1 })
-  errors = List.filled_by(scene.rooms.size, probe => {
-    var worst = 0.0
-    for normal in test_directions {
-      light = volume.light_at(scene.layout.position(probe), normal)
-      error =
-        (vec3(light.r, light.g, light.b).to_f64() - original_light(scene, probe, normal)).abs()
-      worst = max(max(worst, error.x), max(error.y, error.z))
+  var errors = List.filled(scene.rooms.size, 0.0)
+  for (probe, lights) in model_of(recipe).load(encode(volume)).lights_at_grid_points() {
+    for facing, light in lights {
+      exact = original_light(scene, probe, test_directions[facing])
+      error = (vec3(light.r, light.g, light.b).to_f64() - exact).max_abs_component()
+      errors[probe] = max(errors[probe], error)
     }
-
-    worst
-  })
+  }
 
   // The package keeps the originals in 32-bit floats.
   peak =
