@@ -17,6 +17,7 @@ None.
 11. A stepped batch gives just what single stepped lookups do, bit for bit.
 12. An accepted grid with one spacing along all three axes gives the same file as it did at commit fe58362, and the same unstepped light for a named room, bit for bit.
 13. A stepped lookup gives the light a step out where that's beside the room's probes, and otherwise just what the unstepped one gives.
+14. A clean audit means that no brick's light misses the limit, at any probe or one step past a room.
 
 ## Other rules
 - A thin tabletop or divider, with the same room on both sides, can get the other side's light on its surface, whether or not a probe is inside it. Rule 7 doesn't choose between its sides. A stepped lookup does, by the normal.
@@ -27,7 +28,7 @@ None.
 - A screen is compared with the positions that `layout.position` gives, in 32-bit floats and with no tolerance. So a flat screen that's meant to go through a row of probes can fall just beside them, unless it's placed by their position.
 - A screen only parts probes whose line it touches. Light still spreads around its edges, and a small screen that's between the grid's lines does nothing.
 - The test directions are the 26 from a cube's center to its faces, edges and corners.
-- If a probe is too sharp to meet the limit even at full detail, its brick keeps full detail, the bake succeeds, and an audit counts such probes.
+- If a probe is too sharp to meet the limit even at full detail, its brick keeps full detail, the bake succeeds, and an audit counts such probes. One that's thinned in its own brick and misses the limit in the next is counted both as coarse and as over the limit.
 - Light is rounded to 65,535ths of the room's brightest in that brick, in any color. So beside a probe of 100,000, one of 0.5 comes back black. An audit counts it too, unless the limit's absolute part allows that.
 - A lookup's light is in the samples' unit: even light of 1 from all around gives 1. Multiply by pi for irradiance.
 - A position outside the grid gets the light and room of the nearest point inside it. A NaN coordinate counts as the low end of its axis.

@@ -42,7 +42,7 @@ fn main() {
 | `Grid.new(layout, rays)`, `grid.add(room, samples)` | Record the probes, along x, then y, then z. Rays that aren't evenly spread, as in a cube map, need weights. One-sided rays are refused, as below. |
 | `smooth(grid, passes, rooms, screens)` | Gives a new grid with less noise, as below. The rooms and screens can be left out. |
 | `bake(grid, limit)` | Makes a volume, on all of the processor's cores. It's the same on any number of them. |
-| `audit(grid, volume, limit)` | Gives the worst error, and counts the probes that miss the limit even at full detail, since their light is too sharp, or too dim beside the room's brightest. It refuses a grid that doesn't have the volume's probes and labels. |
+| `audit(grid, volume, limit)` | Gives the worst error, and counts the probes that miss the limit even at full detail, since their light is too sharp, or too dim beside the room's brightest. A probe counts once if its light misses in any brick, at the probe or at a grid point one step past the room that takes its light. The worst error covers the same points. It refuses a grid that doesn't have the volume's probes and labels. |
 | `encode(volume)`, `decode(bytes)` | Save and load a volume. The format is at the top of saving.stet. A file of version 1 is refused as `:not_a_volume`, and has to be baked again. |
 | `volume.light_in(room, position, normal)` | Gives the light on a surface, from that room's probes alone. There's always light if the room has a probe within 1.25 steps of the position, along every axis. Farther out it may be none, and from 10 steps along an axis it always is. A position outside the grid counts as the nearest one inside. For a tabletop or a thin divider with the same room on both sides, use `stepped_light_in`, or you may get the other side's light. That's also needed when no probe is inside it: a traced desk between two rows of probes, which should get 564, got 193 on its surface and 623 a step out. |
 | `volume.light_each(surfaces, edit lights)` | Does the same for many surfaces, faster, and shares a batch of over 128 among the cores. It's quickest if neighbors are next to each other in the list. |
@@ -131,9 +131,9 @@ One of the gallery's noisy apartments, with patches of sun, bakes as follows at 
 | Passes | File | Unsmoothed probes that are over the limit |
 |-|-|-|
 | none | 1.54 MB | 400 |
-| 1 | 0.90 MB | 5,912 |
-| 2 | 0.90 MB | 8,373 |
-| 8 | 0.90 MB | 15,278 |
+| 1 | 0.90 MB | 6,315 |
+| 2 | 0.90 MB | 8,792 |
+| 8 | 0.90 MB | 15,639 |
 
 ## What's proved, and what's tested
 The rules about several calls are in proved.stet, and the rest are claims on the functions themselves. A probe's *readings* are the diffuse light that `grid.add` works out from its samples, along the 26 test directions. In a smoothed grid, they're what smoothing made of those.
@@ -159,7 +159,7 @@ The rules about several calls are in proved.stet, and the rest are claims on the
 - Light is finite and not negative, for any position and normal.
 - Within 1.25 steps of one of a room's probes, a lookup for that room never gives none, stepped or not. That's proved for ordinary layouts. For others it's proved only for unstepped lookups, in steps as 32-bit floats count them.
 - A file that `encode` returns always loads, and gives the same labels and light.
-- An audit's `probes_over_limit` is zero just when every probe is within the limit, and an audit never panics. Its exact counts and its worst error are only tested.
+- An audit's `probes_over_limit` is zero just when every brick's light is within the limit, at each of its probes and one step past each room, and an audit never panics. In the brick that a lookup at that point reads, that's just what `light_in` gives. Working out the light of the other bricks that share the point is only tested, as are the exact counts and the worst error.
 - No bytes make `decode` panic or hang, and it refuses any that lack this version's tag or the right checksum. No lookup panics, unless you break its `require`, as by passing a probe number that's out of range. Neither covers running out of memory.
 
 **Checked on every bake:** each patch's unit is small enough for the proof that light is finite. A bake would panic if it weren't. The brightest samples that are allowed come nowhere near it in tests.

@@ -1,16 +1,22 @@
 // Measures what a bake lost, through the same lookups that a renderer makes.
+//
+// A probe is compared with the light at its own position, and at each grid point one step past its
+// room that takes its light, in every brick that has those points.
 
+import ./bricks { bricks_with, is_beside, is_place_in, places_lit_by }
 import ./grid { Grid }
 import ./harmonics { test_directions }
+import ./layout { Place }
 import ./limit { Limit }
-import ./volume { Volume }
+import ./volume { Volume, has_a_patch_in }
 
 pub data Audit {
   // How many probes are in a part of a brick that was thinned.
   coarse_probes: Size = 0,
 
-  // With the limit that the volume was baked to, these are all at full detail. Their light is too
-  // sharp for nine harmonics, or so dim beside their patch's brightest that rounding loses it.
+  // With the limit that the volume was baked to, these all miss it in a brick at full detail. Their
+  // light is too sharp for nine harmonics, or so dim beside their patch's brightest that rounding
+  // loses it.
   probes_over_limit: Size = 0,
 
   // The largest difference from an original probe, in any color and along any test direction.
@@ -28,15 +34,52 @@ CannotAudit is Shown {
   }
 }
 
-// Whether the grid has this probe, and a lookup at its position is within the limit of its
+// Whether a brick's light for a probe's room, at this place, is within the limit of the probe's
 // readings.
-spec fn is_within(grid: Grid, volume: Volume, limit: Limit, probe: Int) -> Bool {
-  0 <= probe < grid.rooms.size and every facing in 0..26 {
-    limit.holds(
-      volume.light_at(grid.layout.position(probe), test_directions[facing]),
-      grid.readings_of(probe),
-      facing,
-    )
+pub spec fn is_within_at(
+  grid: Grid,
+  volume: Volume,
+  limit: Limit,
+  probe: Size,
+  place: Place,
+  brick: Size,
+) -> Bool {
+  opaque
+  probe < grid.rooms.size and brick < volume.bricks.size and every facing in 0..26 {
+    volume.light_in_brick(
+      brick,
+      grid.rooms[probe],
+      volume.layout.position_of(place),
+      test_directions[facing],
+    ) is some(light) and limit.holds(light, grid.readings_of(probe), facing)
+  }
+}
+
+// Whether it is in every brick that has the place.
+pub spec fn is_within_around(
+  grid: Grid,
+  volume: Volume,
+  limit: Limit,
+  probe: Size,
+  place: Place,
+) -> Bool {
+  opaque
+  every brick: Size {
+    if is_place_in(volume.layout, brick, place) {
+      is_within_at(grid, volume, limit, probe, place, brick)
+    }
+  }
+}
+
+// Whether it is at every place that takes the probe's light.
+pub spec fn is_within(grid: Grid, volume: Volume, limit: Limit, probe: Int) -> Bool {
+  opaque
+  layout = volume.layout
+  0 <= probe < min(grid.rooms.size, layout.probe_count()) and every place: Place {
+    if layout.has(place)
+        and is_beside(layout, volume.labels, grid.rooms[probe], place, layout.place(probe)) {
+      is_within_around(grid, volume, limit, probe, place)
+    }
   }
 }
 
@@ -78,19 +121,62 @@ pub fn audit(grid: Grid, volume: Volume, limit: Limit) -> Audit fails CannotAudi
 
 // Returns a probe's worst error, and whether it's over the limit.
 fn compare(grid: Grid, volume: Volume, limit: Limit, probe: Size) -> (F32, Bool) {
-  proved require probe < grid.rooms.size
+  proved require probe < grid.rooms.size, probe < volume.layout.probe_count()
+  proved require grid.rooms[probe] == volume.room_of(probe)
   claim never panics
   claim result.1 != is_within(grid, volume, limit, probe)
 
-  original = grid.readings_of(probe)
-  position = grid.layout.position(probe)
+  layout = volume.layout
+  places = places_lit_by(layout, volume.labels, grid.rooms[probe], layout.place(probe))
+  var worst = F32(0), is_over = false
+  for i, place in places {
+    invariant is_over
+      != every done in 0..i { is_within_around(grid, volume, limit, probe, places[done]) }
+
+    prove places.has(place)
+    spec was_over = is_over
+    bricks = bricks_with(layout, place)
+    for k, brick in bricks {
+      invariant is_over
+        == (was_over or not every done in 0..k {
+          is_within_at(grid, volume, limit, probe, place, bricks[done])
+        })
+
+      prove bricks.has(brick)
+      proof has_a_patch_in(volume, brick, grid.rooms[probe], layout.place(probe))
+      (error, misses) = compare_at(grid, volume, limit, probe, place, brick)
+      worst = max(worst, error)
+      if misses { is_over = true }
+    }
+  }
+
+  (worst, is_over)
+}
+
+// Does the same at one place, in one brick.
+fn compare_at(
+  grid: Grid,
+  volume: Volume,
+  limit: Limit,
+  probe: Size,
+  place: Place,
+  brick: Size,
+) -> (F32, Bool) {
+  proved require probe < grid.rooms.size, brick < volume.bricks.size
+  proved require any patch in volume.bricks[brick] { patch.room == grid.rooms[probe] }
+  claim never panics
+  claim result.1 != is_within_at(grid, volume, limit, probe, place, brick)
+
+  (room, original) = (grid.rooms[probe], grid.readings_of(probe))
+  position = volume.layout.position_of(place)
   var worst = F32(0), is_over = false
   for facing, normal in test_directions {
     invariant is_over != every done in 0..facing {
-      limit.holds(volume.light_at(position, test_directions[done]), original, done)
+      volume.light_in_brick(brick, room, position, test_directions[done]) is some(found)
+        and limit.holds(found, original, done)
     }
 
-    light = volume.light_at(position, normal)
+    light = volume.light_in_brick(brick, room, position, normal) else never
     for color, value in [light.r, light.g, light.b] {
       worst = max(worst, (value - original[color][facing]).abs())
       if not limit.allows_value(value, original[color][facing]) { is_over = true }

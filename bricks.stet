@@ -70,6 +70,9 @@ pub inline fn Tiling.brick_at(self, quarters: Quarters) -> Int {
     + @counts[0] * (Int(y / brick_quarters) + @counts[1] * Int(z / brick_quarters))
 }
 
+// Takes how many bricks come before one, along each axis.
+fn Tiling.number(self, nth: Place) -> Size { nth[0] + @counts[0] * (nth[1] + @counts[1] * nth[2]) }
+
 // A box, with both of its ends.
 pub data Bounds { low: Place, high: Place }
 
@@ -106,6 +109,27 @@ fn Bounds.widened(self, layout: Layout) -> Bounds {
   wider
 }
 
+fn Bounds.all_places(self) -> List<Place> {
+  claim every place: Place { result.has(place) == @has(place) }
+
+  var found = List<Place>()
+  for z in @low[2]..@high[2] + 1 {
+    invariant @is_listed_before(0, 0, z, found)
+
+    for y in @low[1]..@high[1] + 1 {
+      invariant @is_listed_before(0, y, z, found)
+
+      for x in @low[0]..@high[0] + 1 {
+        invariant @is_listed_before(x, y, z, found)
+
+        found.push([x, y, z])
+      }
+    }
+  }
+
+  found
+}
+
 // Whether this box is one of the layout's bricks.
 pub spec fn Bounds.is_brick(self, layout: Layout) -> Bool {
   every axis in 0..3 {
@@ -131,6 +155,38 @@ pub fn bounds_of(layout: Layout, brick: Size) -> Bounds {
   }
 
   bounds
+}
+
+// Returns the bricks that a place is in. On a face, an edge or a corner, that's up to eight.
+pub fn bricks_with(layout: Layout, place: Place) -> List<Size> {
+  proved require layout.has(place)
+  claim never panics
+  claim every brick: Size { result.has(brick) == is_place_in(layout, brick, place) } by {
+    numbers_its_brick(layout, brick)
+  }
+
+  tiling = Tiling.of(layout)
+  var nths = Bounds { low: [0; 3], high: [0; 3] }
+  for axis in 0..3 {
+    nths.low[axis] = max(place[axis] - 1, 0) / brick_steps
+    nths.high[axis] = min(place[axis] / brick_steps, tiling.counts[axis] - 1)
+  }
+
+  prove every nth: Place {
+    if nths.has(nth) { is_place_in(layout, tiling.number(nth), place) }
+  } by {
+    finds_its_bounds(layout, nth)
+  }
+
+  prove every brick: Size {
+    if is_place_in(layout, brick, place) {
+      nths.has(tiling.nth(brick)) and tiling.number(tiling.nth(brick)) == brick
+    }
+  } by {
+    numbers_its_brick(layout, brick)
+  }
+
+  nths.all_places().map(nth => tiling.number(nth))
 }
 
 // Returns the brick's quarters that are nearest to these.
@@ -359,6 +415,7 @@ fn nearest_beside(layout: Layout, labels: Labels, room: Room, place: Place, prob
   proved require labels.fit(layout),
     labels.say(layout, probe, room),
     steps_between(probe, place) <= 1
+  proved require layout.has(place)
   claim never panics
   claim every source: Place {
     is_beside(layout, labels, room, place, source) == (source == result)
@@ -366,6 +423,7 @@ fn nearest_beside(layout: Layout, labels: Labels, room: Room, place: Place, prob
 
   claim is_beside(layout, labels, room, place, result)
 
+  if labels.at(layout, place) == room { return place }
   spec around = Neighbors { layout, labels, room, place }
   var best = probe
   for z in max(place[2] - 1, 0)..min(place[2] + 2, layout.counts[2]) {
@@ -386,6 +444,19 @@ fn nearest_beside(layout: Layout, labels: Labels, room: Room, place: Place, prob
   }
 
   best
+}
+
+// Returns the places that take a probe's light: its own, and any that are one step past its room
+// and have it as their nearest.
+pub fn places_lit_by(layout: Layout, labels: Labels, room: Room, probe: Place) -> List<Place> {
+  proved require labels.fit(layout), labels.say(layout, probe, room)
+  claim never panics
+  claim every place: Place {
+    result.has(place) == (layout.has(place) and is_beside(layout, labels, room, place, probe))
+  }
+
+  around = Bounds { low: probe, high: probe }.widened(layout)
+  around.all_places().filter(place => nearest_beside(layout, labels, room, place, probe) == probe)
 }
 
 // Returns the probe whose light stands at each place in the region's box. That's the probe which is

@@ -2,10 +2,11 @@
 // volume.stet, where `light_each` and `light_at` are proved to give what `light_in` does.
 
 import vectors { Vec3 }
-import ./baked_light { bake, decode, encode, smooth, test_directions }
+import ./auditing { is_within, is_within_around, is_within_at }
+import ./baked_light { audit, bake, decode, encode, smooth, test_directions }
 import ./baking { has_the_same_patch, is_baked_from, shows_the_nearest }
 import ./beside { has_a_near_probe, is_beside_a_near_probe, is_beside_room }
-import ./bricks { is_beside, is_nearer, rows_are_in_order }
+import ./bricks { is_beside, is_nearer, is_place_in, rows_are_in_order }
 import ./grid { Grid, Room }
 import ./harmonics { Harmonics, patterns_toward }
 import ./lattice { Cell, Lattice, is_on_its_node }
@@ -19,7 +20,10 @@ import ./smoothing {
   RoomPasses, Screen, blends_exactly, ends_alike, listed_passes, share_a_closed_zone,
   stays_in_range,
 }
-import ./volume { Volume, has_a_patch_beside, has_a_patch_within, is_for_its_region }
+import ./volume {
+  Volume, has_a_patch_beside, has_a_patch_within, is_for_its_region, is_in_its_brick,
+  is_in_its_own_brick,
+}
 
 part proofs/rules
 
@@ -290,6 +294,35 @@ pub proof fn full_detail_keeps_the_light_beside_a_wall(
   if volume.patch_at(room, position) is some(patch) and not patch.lattice.is_coarse {
     reads_just_its_node(patch, grid.layout, position, place, Node.round(own, patch.unit), normal)
   }
+}
+
+// After a clean audit, a lookup at a probe, or one step past a room, is within the limit of the
+// nearest probe, however the volume was baked.
+pub proof fn a_clean_audit_hides_no_miss(
+  grid: Grid,
+  baked_to: Limit,
+  volume: Volume,
+  limit: Limit,
+  probe: Size,
+  source: Size,
+) {
+  require bakes(grid, baked_to, volume), probe < grid.rooms.size, source < grid.rooms.size
+  require is_nearest(grid, probe, source)
+  require audit(grid, volume, limit) returns found and found.probes_over_limit == 0
+
+  spec (layout, room) = (grid.layout, grid.rooms[source])
+  claim every facing in 0..26 {
+    volume.light_in(room, layout.position(probe), test_directions[facing]) is some(light)
+      and limit.holds(light, grid.readings_of(source), facing)
+  }
+
+  (place, brick) = (layout.place(probe), volume.brick_at(layout.position(probe)))
+  nearest_is_beside(volume, grid, baked_to, probe, source)
+  is_in_its_brick(layout, layout.position(probe))
+  is_in_its_own_brick(layout, place)
+  prove is_within(grid, volume, limit, source)
+  prove is_within_around(grid, volume, limit, source, place) and is_place_in(layout, brick, place)
+  prove is_within_at(grid, volume, limit, source, place, brick)
 }
 
 // At a probe's position, `room_at`, and so `light_at`, finds that probe's room.

@@ -383,6 +383,29 @@ simd fn Volume.light_apart(self, surfaces: [Surface], edit lights: [Rgb?]) {
   }
 }
 
+// Like light_in, but from this brick. A lookup on a face reads only one of the bricks that share
+// it, and one that's a hair away may read another.
+internal simd fn Volume.light_in_brick(
+  self,
+  brick: Size,
+  room: Room,
+  position: Vec3<F32>,
+  normal: Vec3<F32>,
+) -> Rgb? {
+  proved require brick < @bricks.size
+  claim never panics
+  claim terminates
+  claim if brick == @brick_at(position) { identical(result, @plain_light(room, position, normal)) }
+  claim if any patch in @bricks[brick] { patch.room == room } { result is not none }
+
+  if brick == @tiling.brick_at(@layout.quarters(position)) {
+    return @light_in(room, position, normal)
+  }
+
+  patch = try @patches_in(brick).first_where(patch => patch.room == room)
+  patch.light(patch.lattice.cell(@layout.coordinates(position)), normal)
+}
+
 // Whether this probe's room was thinned in the brick that its position is in.
 pub fn Volume.is_coarse(self, probe: Size) -> Bool {
   require probe < @layout.probe_count()

@@ -146,9 +146,16 @@ internal proof fn has_a_patch_near(volume: Volume, room: Room, position: Vec3<F3
 
   claim volume.patch_at(room, position) is not none
 
-  (layout, labels, brick) = (volume.layout, volume.labels, volume.brick_at(position))
-  is_in_its_brick(layout, position)
-  prove bounds_of(layout, brick).reaches(place)
+  is_in_its_brick(volume.layout, position)
+  has_a_patch_in(volume, volume.brick_at(position), room, place)
+}
+
+internal proof fn has_a_patch_in(volume: Volume, brick: Size, room: Room, place: Place) {
+  require brick < volume.bricks.size, volume.labels.say(volume.layout, place, room)
+  require bounds_of(volume.layout, brick).reaches(place)
+  claim any patch in volume.bricks[brick] { patch.room == room }
+
+  (layout, labels) = (volume.layout, volume.labels)
   prove are_patches_of(layout, labels, brick, volume.bricks[brick])
   unfold are_patches_of(layout, labels, brick, volume.bricks[brick])
   prove any patch in volume.bricks[brick] { patch.room == room }

@@ -262,3 +262,39 @@ proof fn region_is_right(extent: Extent, layout: Layout, labels: Labels, brick: 
     }
   }
 }
+
+spec fn Bounds.is_listed_before(self, x: Int, y: Int, z: Int, found: [Place]) -> Bool {
+  every place: Place {
+    found.has(place) == (@has(place) and is_before(place, x, y, z))
+  }
+}
+
+// Whether the grid has this brick, and the place is in it or on its face.
+pub spec fn is_place_in(layout: Layout, brick: Size, place: Place) -> Bool {
+  opaque
+  brick < Tiling.of(layout).brick_count() and bounds_of(layout, brick).has(place)
+}
+
+spec fn Tiling.nth(self, brick: Size) -> Place {
+  [
+    brick % @counts[0],
+    brick / @counts[0] % @counts[1],
+    brick / @counts[0] / @counts[1] % @counts[2],
+  ]
+}
+
+proof fn numbers_its_brick(layout: Layout, brick: Size) {
+  spec tiling = Tiling.of(layout)
+  claim if brick < tiling.brick_count() { tiling.number(tiling.nth(brick)) == brick }
+}
+
+proof fn finds_its_bounds(layout: Layout, nth: Place) {
+  spec tiling = Tiling.of(layout)
+
+  require nth[0] < tiling.counts[0], nth[1] < tiling.counts[1], nth[2] < tiling.counts[2]
+
+  claim tiling.number(nth) < tiling.brick_count()
+  claim every axis in 0..3 {
+    bounds_of(layout, tiling.number(nth)).low[axis] == brick_steps * nth[axis]
+  }
+}

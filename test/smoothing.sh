@@ -8,9 +8,9 @@ trap 'rm -f "$program" "$program".*' EXIT
 stet build demo/noisy.stet -o "$program"
 
 expected="0 passes: 1542212 bytes, and 400 unsmoothed probes are over the limit
-1 pass: 898020 bytes, and 5912 unsmoothed probes are over the limit
-2 passes: 897700 bytes, and 8373 unsmoothed probes are over the limit
-8 passes: 900932 bytes, and 15278 unsmoothed probes are over the limit
+1 pass: 898020 bytes, and 6315 unsmoothed probes are over the limit
+2 passes: 897700 bytes, and 8792 unsmoothed probes are over the limit
+8 passes: 900932 bytes, and 15639 unsmoothed probes are over the limit
 checksum 2333902006"
 
 for cores in 1 4; do

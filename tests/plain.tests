@@ -417,10 +417,12 @@ fn shaded(light: Light, toward: [F32; 8]) -> Rgb {
   Rgb { r: seen(light[0], toward), g: seen(light[1], toward), b: seen(light[2], toward) }
 }
 
-// Goes through each brick's grid points, at or one step past each room. Returns the probe that each
-// should match, and the brick's light there along the test directions.
-pub fn PlainVolume.lights_at_grid_points(self) -> List<(Size, List<Rgb>)> {
-  var found = List<(Size, List<Rgb>)>()
+// A brick's light at one grid point along the test directions, and the probe that it should match.
+pub data Sighting { probe: Size, lights: List<Rgb>, is_coarse: Bool }
+
+// Goes through each brick's grid points, at or one step past each room.
+pub fn PlainVolume.sightings(self) -> List<Sighting> {
+  var found = List<Sighting>()
   for n, brick in places([0; 3], @model.bricks()) {
     low = three(k => 8 * brick[k])
     for at in places(low, three(k => min(9, @model.counts[k] - low[k]))) {
@@ -428,7 +430,11 @@ pub fn PlainVolume.lights_at_grid_points(self) -> List<(Size, List<Rgb>)> {
       for patch in @bricks[n] {
         source = @model.source_at(patch.region.room, at) else continue
         light = patch.blend(point)
-        found.push((@model.probe(source), test_patterns.map(toward => shaded(light, toward))))
+        found.push(Sighting {
+          probe: @model.probe(source),
+          lights: test_patterns.map(toward => shaded(light, toward)),
+          is_coarse: patch.shape != patch.region.shape,
+        })
       }
     }
   }

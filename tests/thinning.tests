@@ -171,7 +171,8 @@ test "an audit's numbers are those that the original samples give" (recipe: Reci
   grid = scene.grid()
   volume = bake(grid, Limit { absolute: 0.1, relative: 0.1 })
   var errors = List.filled(scene.rooms.size, 0.0)
-  for (probe, lights) in model_of(recipe).load(encode(volume)).lights_at_grid_points() {
+  for seen in model_of(recipe).load(encode(volume)).sightings() {
+    (probe, lights) = (seen.probe, seen.lights)
     for facing, light in lights {
       exact = original_light(scene, probe, test_directions[facing])
       error = (vec3(light.r, light.g, light.b).to_f64() - exact).max_abs_component()
@@ -210,9 +211,11 @@ test "an audit refuses another model's volume" {
 test "thinning puts no more probes over the limit than full detail does" (recipe: Recipe) {
   grid = recipe.scene().grid()
   limit = Limit { absolute: 0.03, relative: 0.02 }
-  thinned = audit(grid, bake(grid, limit), limit)
+  volume = bake(grid, limit)
+  thinned = audit(grid, volume, limit)
   expect thinned.probes_over_limit <= audit(grid, bake(grid, Limit {}), limit).probes_over_limit
-  expect thinned.probes_over_limit + thinned.coarse_probes <= grid.layout.probe_count()
+  unthinned = model_of(recipe).load(encode(volume)).sightings().filter(seen => not seen.is_coarse)
+  expect thinned.probes_over_limit <= Set.of(unthinned.map(seen => seen.probe)).size
 }
 
 test "a bright probe on the face between two bricks is kept by both" {
