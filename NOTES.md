@@ -29,7 +29,8 @@ None.
 - A screen only parts probes whose line it touches. Light still spreads around its edges, and a small screen that's between the grid's lines does nothing.
 - The test directions are the 26 from a cube's center to its faces, edges and corners.
 - If a probe is too sharp to meet the limit even at full detail, its brick keeps full detail, the bake succeeds, and an audit counts such probes. One that's thinned in its own brick and misses the limit in the next is counted both as coarse and as over the limit.
-- Light is rounded to 65,535ths of the room's brightest in that brick, in any color. So beside a probe of 100,000, one of 0.5 comes back black. An audit counts it too, unless the limit's absolute part allows that.
+- Each color's average is rounded to 65,535ths of the room's largest average or pattern in that brick, in any color. So beside a probe of 100,000, one of 0.5 comes back black. An audit counts it too, unless the limit's absolute part allows that.
+- The eight patterns that give light its direction are rounded more coarsely, to 127ths of the strongest one at that node, in any color, which is first rounded up to a whole 65,535th. So a faint color can lose its direction beside a strong one: beside a red of 3000 ± 2000, a blue of 10 ± 6.7 comes back as 10 every way. An audit counts that as well.
 - A lookup's light is in the samples' unit: even light of 1 from all around gives 1. Multiply by pi for irradiance.
 - A position outside the grid gets the light and room of the nearest point inside it. A NaN coordinate counts as the low end of its axis.
 - For one step past a room's last probe, the light stays level, unless the same room is just across that wall. A grid point there takes the room's probes that are within one step along every axis, and gets the light of the nearest in the layout's units, or the lowest-numbered of equals. Neither rule reaches any farther.

@@ -1,4 +1,6 @@
-import baked_light { Grid, Limit, Volume, audit, bake, decode, encode, test_directions }
+import baked_light {
+  Grid, Limit, Rgb, Volume, audit, bake, decode, encode, even_rays, test_directions,
+}
 import random
 import vectors { Vec3, vec3 }
 import ./plain { model_of }
@@ -164,6 +166,18 @@ test "an audit counts just the probes by which some surface comes back wrong" (s
   }
 
   expect audit(scene.grid(), volume, strict).probes_over_limit == wrong
+}
+
+test "a faint color loses its direction beside a strong one, and an audit counts that" {
+  (rays, limit) = (even_rays(4000), Limit { absolute: 1.0, relative: 0.02 })
+  var grid = Grid.new(unit_layout([1, 1, 1]), rays)
+  grid.add(1, rays.map(ray => {
+    Rgb { r: 3000.0 * (1.0 + ray.direction.x), g: 0.0, b: 10.0 * (1.0 + ray.direction.y) }
+  }))
+
+  volume = bake(grid, limit)
+  expect volume.light_at(Vec3.zero(), vec3(0.0, each(F32(1), -1.0), 0.0)).b.is_near(10.0, 0.1)
+  expect audit(grid, volume, limit).probes_over_limit == 1
 }
 
 test "an audit's numbers are those that the original samples give" (recipe: Recipe, allowed: u8) {
