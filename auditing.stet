@@ -105,7 +105,6 @@ pub fn audit(grid: Grid, volume: Volume, limit: Limit) -> Audit fails CannotAudi
 
   var found = Audit {}
   for probe, room in grid.rooms {
-    invariant every done in 0..probe { grid.rooms[done] == volume.room_of(done) }
     invariant (found.probes_over_limit == 0)
       == every done in 0..probe { is_within(grid, volume, limit, done) }
 

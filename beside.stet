@@ -84,7 +84,6 @@ pub inline fn find_beside(
   proof is_close_by_its_place(layout, position)
   prove labels.at(layout, near) != room or is_beside_at(layout, labels, room, position, near)
   if labels.at(layout, near) != room { return search_around(near, layout, labels, room, position) }
-  proof is_true_beside(layout, labels, room, near)
   Finding { room, is_beside: true, zone: Zone.around(near, surely_beside) }
 }
 
@@ -110,15 +109,12 @@ simd fn search_around(
     invariant search.found_none_before(0, 0, z, zone)
 
     for y in max(near[1] - 1, 0)..min(near[1] + 2, layout.counts[1]) {
-      invariant search.found_none_before(0, y, z, zone)
-
       for x in max(near[0] - 1, 0)..min(near[0] + 2, layout.counts[0]) {
         invariant search.found_none_before(x, y, z, zone)
 
         place: Place = [x, y, z]
         if labels.at(layout, place) != room { continue }
         if is_beside_probe(layout, position, place) {
-          prove is_beside_at(layout, labels, room, position, place)
           proof is_true_beside(layout, labels, room, place)
           return Finding { room, is_beside: true, zone: Zone.around(place, surely_beside) }
         }

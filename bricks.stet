@@ -114,11 +114,7 @@ fn Bounds.all_places(self) -> List<Place> {
 
   var found = List<Place>()
   for z in @low[2]..@high[2] + 1 {
-    invariant @is_listed_before(0, 0, z, found)
-
     for y in @low[1]..@high[1] + 1 {
-      invariant @is_listed_before(0, y, z, found)
-
       for x in @low[0]..@high[0] + 1 {
         invariant @is_listed_before(x, y, z, found)
 
@@ -161,9 +157,7 @@ pub fn bounds_of(layout: Layout, brick: Size) -> Bounds {
 pub fn bricks_with(layout: Layout, place: Place) -> List<Size> {
   proved require layout.has(place)
   claim never panics
-  claim every brick: Size { result.has(brick) == is_place_in(layout, brick, place) } by {
-    numbers_its_brick(layout, brick)
-  }
+  claim every brick: Size { result.has(brick) == is_place_in(layout, brick, place) }
 
   tiling = Tiling.of(layout)
   var nths = Bounds { low: [0; 3], high: [0; 3] }
@@ -427,11 +421,7 @@ fn nearest_beside(layout: Layout, labels: Labels, room: Room, place: Place, prob
   spec around = Neighbors { layout, labels, room, place }
   var best = probe
   for z in max(place[2] - 1, 0)..min(place[2] + 2, layout.counts[2]) {
-    invariant around.has_none_nearer_before(0, 0, z, best)
-
     for y in max(place[1] - 1, 0)..min(place[1] + 2, layout.counts[1]) {
-      invariant around.has_none_nearer_before(0, y, z, best)
-
       for x in max(place[0] - 1, 0)..min(place[0] + 2, layout.counts[0]) {
         invariant around.has_none_nearer_before(x, y, z, best)
 

@@ -1,9 +1,7 @@
 // A baked model, and the lookups in it.
 
 import vectors { Vec3 }
-import ./beside {
-  find_beside, has_a_near_probe, holds_where_it_covers, is_beside_room, is_near, no_finding,
-}
+import ./beside { find_beside, has_a_near_probe, is_beside_room, is_near, no_finding }
 import ./bricks { Tiling, bounds_of, brick_quarters, brick_steps, is_near_a_probe, regions_in }
 import ./grid { Room }
 import ./harmonics { Rgb }
@@ -243,8 +241,6 @@ pub fn Volume.stepped_light_each(self, surfaces: [Surface], edit lights: [Rgb?])
   }
 
   lights.parallel_chunks(part_size, (start, edit part) => {
-    invariant @are_lit_stepped(surfaces, lights, min(start, lights.size))
-
     @light_stepped_part(surfaces[start..], edit part)
   })
 }
@@ -273,10 +269,8 @@ simd fn Volume.light_stepped_part(self, surfaces: [Surface], edit lights: [Rgb?]
   for i, at in surfaces[..lights.size] {
     invariant known.is_true(@layout, @labels)
     invariant every k in 0..i { identical(moved[k], @stepped(surfaces[k])) }
-    invariant every k in i..count { identical(moved[k], @moved(surfaces[k])) }
 
     position = moved[i].position
-    proof holds_where_it_covers(known, @layout, @labels, at.room, position)
     if not known.covers(@layout, at.room, position) {
       known = find_beside(@layout, @labels, at.room, position)
     }

@@ -26,15 +26,7 @@ pub proof fn is_at_its_position(layout: Layout, place: Place) {
   claim layout.is_within(layout.position_of(place), 0.0101, place)
 
   prove every axis in 0..3 {
-    drift(layout.origin[axis], layout.spacing[axis], place[axis]).abs() <= max_drift
-  } by {
-    unfold is_steady(layout.origin[axis], layout.spacing[axis], layout.counts[axis])
-  }
-
-  prove every axis in 0..3 {
     (layout.steps(layout.position_of(place))[axis] - F32(place[axis])).abs() <= max_drift
-  } by {
-    cases axis
   }
 
   steps = layout.steps(layout.position_of(place))
@@ -64,8 +56,6 @@ proof fn drifts_little(steps: F32, step: Step) {
 proof fn subtracts_closely(steps: F32, whole: F32) {
   require -1.0 <= steps <= 70_000.0, 0.0 <= whole <= 70_000.0, (steps - whole).abs() <= max_drift
   claim (F64(steps) - F64(whole)).abs() <= 0.01005
-
-  cases steps - whole >= 0.0, F64(steps) - F64(whole) >= 0.0
 }
 
 proof fn rounds_to_a_near_step(at: F32, last: Step) {
@@ -83,8 +73,6 @@ pub proof fn is_near_in_quarters(layout: Layout, position: Vec3<F32>, axis: Int,
 proof fn has_a_near_quarter(steps: F32, step: Step, last: Step) {
   require (limited(steps, F32(last)) - F32(step)).abs() <= 1.3
   claim -8 <= min(whole_quarters(steps), max(4 * last - 1, 0)) - 4 * step < 8
-
-  cases steps > 0.0, steps < F32(last)
 }
 
 pub proof fn is_the_nearest(layout: Layout, position: Vec3<F32>, place: Place) {
@@ -108,6 +96,8 @@ pub proof fn is_plainly_beside(layout: Layout, position: Vec3<F32>, place: Place
   claim layout.is_plainly_near(position, place)
 
   (here, probe) = (padded(position), padded(layout.position_of(place)))
+
+  // The reason is the same along each axis.
   is_within_more((F64(here[0]) - F64(probe[0])).abs(), layout.spacing[0])
   is_within_more((F64(here[1]) - F64(probe[1])).abs(), layout.spacing[1])
   is_within_more((F64(here[2]) - F64(probe[2])).abs(), layout.spacing[2])
@@ -234,8 +224,6 @@ proof fn is_at_its_step(layout: Layout, axis: Int, step: Step) {
   claim position.abs() <= 1e16
   claim (F64(layout.steps_along(axis, position)) - F64(step)).abs() <= 0.0101
 
-  unfold is_steady(layout.origin[axis], layout.spacing[axis], layout.counts[axis])
-  prove drift(layout.origin[axis], layout.spacing[axis], step).abs() <= max_drift
   drifts_little(layout.steps_along(axis, position), step)
 }
 
@@ -278,20 +266,8 @@ proof fn counts_closely(origin: F32, spacing: F32, position: F32) {
   claim (F64(steps) * F64(spacing) - (F64(position) - F64(origin))).abs() <= 0.0125 * F64(spacing)
 
   offset = position - origin
-  scales_back(offset, spacing)
   prove (F64(offset) - (F64(position) - F64(origin))).abs() <= 0.0042 * F64(spacing) by {
     cases offset >= 0.0, F64(position) - F64(origin) >= 0.0
-  }
-}
-
-proof fn scales_back(offset: F32, spacing: F32) {
-  spec steps = offset * (1.0 / spacing)
-
-  require 1e-9 <= spacing <= 1e9, offset.abs() <= 1e17, steps.abs() <= 66_000.0
-
-  claim F64(offset).abs() <= 66_100.0 * F64(spacing) by { cases offset >= 0.0 }
-  claim (F64(steps) * F64(spacing) - F64(offset)).abs() <= 0.0082 * F64(spacing) by {
-    cases offset >= 0.0
   }
 }
 
@@ -352,7 +328,6 @@ proof fn counts_agree(at: F32, step: Step, steps: F32, probe: F32) {
   claim if (at - F32(step)).abs() <= 1.2 { apart <= 1.23 }
 
   converts_exactly(exact_steps, step)
-  cases at >= F32(step), steps >= probe
 }
 
 proof fn scales_the_reach(distance: F64, spacing: F64, steps: F64) {

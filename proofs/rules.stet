@@ -47,8 +47,6 @@ proof fn nearest_is_beside(volume: Volume, grid: Grid, limit: Limit, probe: Size
       not is_nearer(layout, at, other, own)
     }
   } by {
-    number = layout.probe(other)
-    prove grid.rooms[number] == volume.labels.at(layout, other)
     rows_are_in_order(layout.counts[0], other[0], layout.row(other), own[0], layout.row(own))
   }
 }

@@ -168,10 +168,6 @@ proof fn finds_the_source(
   }
 
   prove is_marked(closest.sides, closest.marks, offset[0], offset[1], offset[2])
-  prove labels.say(layout, found, room)
-  prove every other: Place {
-    if labels.say(layout, other, room) and steps_between(other, place) <= 1 { around.has(other) }
-  }
 }
 
 // The place in the region's box that's nearest to this one.

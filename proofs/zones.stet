@@ -12,19 +12,6 @@ pub spec fn Finding.is_true(self, layout: Layout, labels: Labels) -> Bool {
   }
 }
 
-pub proof fn holds_where_it_covers(
-  known: Finding,
-  layout: Layout,
-  labels: Labels,
-  room: Room,
-  position: Vec3<F32>,
-) {
-  require known.is_true(layout, labels)
-  claim if known.covers(layout, room, position) {
-    known.is_beside == is_beside_room(layout, labels, room, position)
-  }
-}
-
 spec fn is_beside_at(
   layout: Layout,
   labels: Labels,
@@ -64,12 +51,6 @@ proof fn is_true_beside(layout: Layout, labels: Labels, room: Room, place: Place
 
   spec zone = Zone.around(place, surely_beside)
   claim Finding { room, is_beside: true, zone }.is_true(layout, labels)
-
-  prove every position: Vec3<F32> {
-    if zone.has(layout.coordinates(position)) { is_beside_room(layout, labels, room, position) }
-  } by {
-    prove is_beside_at(layout, labels, room, position, place)
-  }
 }
 
 spec data Search { layout: Layout, labels: Labels, room: Room, position: Vec3<F32>, near: Place }
