@@ -45,14 +45,11 @@ pub spec fn is_within_at(
   brick: Size,
 ) -> Bool {
   opaque
-  probe < grid.rooms.size and brick < volume.bricks.size and every facing in 0..26 {
-    volume.light_in_brick(
-      brick,
-      grid.rooms[probe],
-      volume.layout.position_of(place),
-      test_directions[facing],
-    ) is some(light) and limit.holds(light, grid.readings_of(probe), facing)
-  }
+  position = volume.layout.position_of(place)
+  probe < grid.rooms.size
+    and brick < volume.bricks.size
+    and volume.lights_in_brick(brick, grid.rooms[probe], position, test_directions) is some(lights)
+    and every facing in 0..26 { limit.holds(lights[facing], grid.readings_of(probe), facing) }
 }
 
 // Whether it is in every brick that has the place.
@@ -168,14 +165,11 @@ fn compare_at(
 
   (room, original) = (grid.rooms[probe], grid.readings_of(probe))
   position = volume.layout.position_of(place)
+  lights = volume.lights_in_brick(brick, room, position, test_directions) else never
   var worst = F32(0), is_over = false
-  for facing, normal in test_directions {
-    invariant is_over != every done in 0..facing {
-      volume.light_in_brick(brick, room, position, test_directions[done]) is some(found)
-        and limit.holds(found, original, done)
-    }
+  for facing, light in lights {
+    invariant is_over != every done in 0..facing { limit.holds(lights[done], original, done) }
 
-    light = volume.light_in_brick(brick, room, position, normal) else never
     for color, value in [light.r, light.g, light.b] {
       worst = max(worst, (value - original[color][facing]).abs())
       if not limit.allows_value(value, original[color][facing]) { is_over = true }

@@ -377,27 +377,48 @@ simd fn Volume.light_apart(self, surfaces: [Surface], edit lights: [Rgb?]) {
   }
 }
 
-// Like light_in, but from this brick. A lookup on a face reads only one of the bricks that share
-// it, and one that's a hair away may read another.
-internal simd fn Volume.light_in_brick(
+// Like light_in for each of the normals, but from this brick. A lookup on a face reads only one of
+// the bricks that share it, and one that's a hair away may read another.
+internal simd fn Volume.lights_in_brick(
   self,
   brick: Size,
   room: Room,
   position: Vec3<F32>,
-  normal: Vec3<F32>,
-) -> Rgb? {
+  normals: [Vec3<F32>],
+) -> List<Rgb>? {
   proved require brick < @bricks.size
   claim never panics
   claim terminates
-  claim if brick == @brick_at(position) { identical(result, @plain_light(room, position, normal)) }
   claim if any patch in @bricks[brick] { patch.room == room } { result is not none }
+  claim if result is some(lights) { lights.size == normals.size }
+  claim if result is some(lights) and brick == @brick_at(position) {
+    every i, normal in normals {
+      identical(some(lights[i]), @plain_light(room, position, normal))
+    }
+  }
+
+  (patch, cell) = try @locate_in(brick, room, position)
+  normals.map(normal => patch.light(cell, normal))
+}
+
+inline fn Volume.locate_in(
+  self,
+  brick: Size,
+  room: Room,
+  position: Vec3<F32>,
+) -> (read Patch, Cell)? {
+  proved require brick < @bricks.size
+  claim never panics
+  claim if any patch in @bricks[brick] { patch.room == room } { result is not none }
+  claim if result is some((patch, cell)) { patch.lattice.has(cell) and cell.is_close() }
+  claim if brick == @brick_at(position) { @is_located(room, position, result) }
 
   if brick == @tiling.brick_at(@layout.quarters(position)) {
-    return @light_in(room, position, normal)
+    return @locate_anywhere(room, position)
   }
 
   patch = try @patches_in(brick).first_where(patch => patch.room == room)
-  patch.light(patch.lattice.cell(@layout.coordinates(position)), normal)
+  (patch, patch.lattice.cell(@layout.coordinates(position)))
 }
 
 // Whether this probe's room was thinned in the brick that its position is in.
