@@ -49,7 +49,7 @@ fn main() {
 | `volume.stepped_light_in(room, position, normal)` | Gives the room's light one step out along the normal, on a surface that faces the same way, as below. |
 | `volume.stepped_light_each(surfaces, edit lights)` | Does the same for many surfaces, as `light_each` does. Your surfaces aren't changed. |
 | `volume.light_at(position, normal)` | Uses the nearest probe's room. Within half a step of a wall that can be the wrong one, so name the room there. |
-| `volume.room_of(probe)`, `volume.room_at(position)` | Give a probe's label, or the nearest probe's. Just halfway between two, that's the higher-numbered one. |
+| `volume.room_of(probe)`, `volume.room_at(position)` | Give a probe's label, or the nearest probe's. Just halfway between two, that's the higher-numbered one, though rounding can decide if the origin or spacing isn't a whole number. |
 | `volume.is_coarse(probe)`, `volume.node_count()` | Show where and how much was thinned. |
 
 ## Stepped lookups
@@ -63,7 +63,7 @@ A stepped lookup gives a tabletop or a thin divider the light of the side that i
 ## Models far from zero
 Positions are 32-bit floats, which get coarser away from zero. `Layout.new` refuses a grid as `:too_far_out` if they would move a probe by over a hundredth of a step, and `decode` refuses a file with such a grid as `:invalid`. With a spacing of 0.3, that begins at about 65,000. **Move such a model nearer to zero,** and subtract the same offset from each position that you look up.
 
-In a grid that's accepted, a lookup at a grid point can still take up to a hundredth of its light from the next point, along each axis. So a shallow wardrobe with 20 in front and 3000 behind can get up to 50 on its front. With a spacing of 0.3 and the origin at 1000, it gets under 20.5.
+In a grid that's accepted, a lookup at a grid point can still take up to a hundredth of its light from the next point, along each axis. So a shallow wardrobe with 20 in front and 3000 behind can get up to 50 on its front, and about 110 on a corner. With a spacing of 0.3 and the origin at 1000, it gets under 20.5.
 
 ## Which rays are accepted
 A test direction's *cover* is the sum, over the rays in front of it, of each ray's weight times the cosine of its angle to that direction, divided by the total weight of all the rays. Many evenly spread rays give each direction a quarter. The rays' lengths don't matter, and nor does scaling all the weights alike.
@@ -155,7 +155,7 @@ The rules about several calls are in proved.stet, and the rest are claims on the
 **Proved**, for those and for every volume that's loaded from any file:
 - `light_each` gives just what `light_in` does, bit for bit. So does `light_at`, for the room that `room_at` gives.
 - `stepped_light_each` gives just what `stepped_light_in` does, bit for bit. That's either some light that `light_in` gives at the moved position, or just what it gives at the surface.
-- It's the first if the room has a probe within 1.25 steps of the moved position, once that's inside the grid, and the second if it has none within 1.26. That's proved for *ordinary* layouts, which have spacings from 1e-9 to 1e9 and an origin within 1e15 of zero. Working out the moved position is only tested.
+- It's the first if the room has a probe within 1.25 steps of the moved position, once that's inside the grid, and the second if it has none within 1.26. That's proved for *ordinary* layouts, which have spacings from 1e-9 to 1e9 and an origin within 1e15 of zero. Working out the moved position, and bringing it inside, are only tested.
 - Light is finite and not negative, for any position and normal.
 - Within 1.25 steps of one of a room's probes, a lookup for that room never gives none, stepped or not. That's proved for ordinary layouts. For others it's proved only for unstepped lookups, in steps as 32-bit floats count them.
 - A file that `encode` returns always loads, and gives the same labels and light.
@@ -172,6 +172,7 @@ The rules about several calls are in proved.stet, and the rest are claims on the
 - A probe on the face between two bricks is held to the limit in both. The proof is about the one that a lookup at its position uses.
 - At full detail, the light one step past a room is close to the nearest probe's when floats put the position a little off its step, as under "Models far from zero".
 - A stepped lookup moves the position as described above.
+- The probes around a grid point are put in order of their exact distances, however unlike the spacings are.
 - From just halfway between two probes, `room_at` gives the higher one's room, in a grid of whole numbers that's within a million of zero.
 - A room has no light 10 steps from its probes, bad rays and samples are told from good ones, and a file that's cut short or has a bit changed fails its checksum.
 - Every file and every light is the same, bit for bit, as from the plain version in tests/plain.tests.

@@ -54,8 +54,8 @@ pub fn bake(probes: Grid, allowed: Limit) -> Volume fails CannotBake {
   baking.bake(probes, allowed)
 }
 
-// Compares a volume with the grid that it was baked from. A grid that lacks probes, or has another
-// layout or other labels, is refused.
+// Compares a volume with the grid that it was baked from, at each probe and one step past each
+// room. A grid that lacks probes, or has another layout or other labels, is refused.
 pub fn audit(probes: Grid, baked: Volume, allowed: Limit) -> Audit fails CannotAudit {
   auditing.audit(probes, baked, allowed)
 }
