@@ -149,7 +149,7 @@ The rules about several calls are in proved.stet, and the rest are claims on the
 **Proved**, for every volume that a bake returns:
 - No light leaks between rooms with different labels. However the other rooms are relit, each lookup that names a room gives the same bits, stepped or not. Near a wall, `light_at` can still choose the room on its other side.
 - If a probe `is_coarse`, an unstepped lookup at its position is within the limit of its readings, in each color and along every test direction. That's measured in 32-bit floats. A probe at full detail can miss the limit.
-- At another room's probe that's one step past a room's own, `light_in` gives that room the light of its nearest probe, of those within one step along every axis, or the lowest-numbered of equals. Putting those distances in order, in the layout's units, is only tested. Where it was thinned, that's to within the limit. At full detail it's that probe's rounded harmonics, but this is proved only if floats put the position exactly on its step, as they do from an origin of 0 with a spacing of 0.25.
+- At another room's probe that's one step past a room's own, `light_in` gives that room the light of its nearest probe, of those within one step along every axis, or the lowest-numbered of equals. Where it was thinned, that's to within the limit. At full detail it's that probe's rounded harmonics, but this is proved only if floats put the position exactly on its step, as they do from an origin of 0 with a spacing of 0.25. Putting the probes' distances in order, in the layout's units, is only tested.
 - `room_of` gives every probe's label exactly. So does `room_at`, at its position and within 0.49 steps of it along every axis, as 32-bit floats count them.
 
 **Proved**, for those and for every volume that's loaded from any file:
