@@ -4,7 +4,7 @@
 None.
 
 ## Rules that must always hold
-1. Light never leaks through a wall: what a lookup returns for one room doesn't depend on any other room's light.
+1. Light never leaks through a wall: what a lookup returns for one room doesn't depend on any other room's light, or on the passes of smoothing that the others get. It's the same bit for bit.
 2. Where a brick was made coarser, every original probe in it is still within my limit, in each color and along each test direction.
 3. Every probe's room label comes back exactly as I gave it.
 4. The light that I look up is never negative, infinite or NaN, wherever I ask and whichever way I face.
@@ -13,11 +13,9 @@ None.
 7. A surface one step past a room's last probe gets the light of the probes beside it, and not that of a farther part of the room. For a lookup that steps, this is about the moved position.
 8. Rays are refused as one-sided just when they're all usable and some test direction has too little cover. That's a cover below a twentieth, as README.md defines it, or no rays at all.
 9. Smoothing invents no light. In each color and along each test direction, a probe ends up between the least and the most that its room had, with no allowance for rounding.
-10. Smoothing moves light only between joined probes. However the other rooms are relit, and whatever passes they get, a room's lookups give the same bits.
-11. A stepped batch gives just what single stepped lookups do, bit for bit.
-12. An accepted grid with one spacing along all three axes gives the same file as it did at commit fe58362, and the same unstepped light for a named room, bit for bit.
-13. A stepped lookup gives the light a step out where that's beside the room's probes, and otherwise just what the unstepped one gives.
-14. A clean audit means that no brick's light misses the limit, at any probe or one step past a room.
+10. Smoothing moves light only between joined probes.
+11. A stepped lookup gives the light a step out where that's beside the room's probes, and otherwise just what the unstepped one gives. A stepped batch gives the same, bit for bit.
+12. A clean audit means that no brick's light misses the limit, at any probe or one step past a room.
 
 ## Other rules
 - A thin tabletop or divider, with the same room on both sides, can get the other side's light on its surface, whether or not a probe is inside it. Rule 7 doesn't choose between its sides. A stepped lookup does, by the normal.
