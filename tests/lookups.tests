@@ -141,3 +141,15 @@ test "just halfway between probes that are 850 apart, a position is in the highe
     expect flat.is_gray(volume.light_at(halfway, vec3(1.0, 0.0, 0.0)), 20.0)
   }
 }
+
+test "a position outside the grid gets the nearest end's room and light, and NaN the low end's" {
+  flat =
+    Flat.new(unit_layout([4, 1, 1]), at => if at.x < 2.0 { (65_535, 3000.0) } else { (0, 20.0) })
+  low = vec3(each(F32(-5), -F32.infinity(), F32.nan()), 0.0, 0.0)
+  expect flat.volume.room_at(low) == 65_535
+  expect flat.is_gray(flat.volume.light_at(low, up), 3000.0)
+
+  high = each(vec3(F32(100), 0.0, 0.0), vec3(F32.infinity(), 0.0, 0.0), vec3(3.0, F32.nan(), -7.0))
+  expect flat.volume.room_at(high) == 0
+  expect flat.is_gray(flat.volume.light_at(high, up), 20.0)
+}

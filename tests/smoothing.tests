@@ -142,3 +142,16 @@ test "each of a screen's six numbers is checked" {
   screen = Screen { low: vec3(ends[0], ends[1], ends[2]), high: vec3(ends[3], ends[4], ends[5]) }
   expect smooth(two_rooms(), 0, screens: [screen]) fails :bad_screen(0)
 }
+
+test "a bright probe at the end of a row spreads with each pass, and isn't dimmed" {
+  grid = grid_of([5, 1, 1], [10_000.0, 20.0, 20.0, 20.0, 20.0])
+  expect_levels(smooth(grid, 1), [10_000.0, 2515.0, 20.0, 20.0, 20.0])
+  expect_levels(smooth(grid, 2), [10_000.0, 3762.5, 643.75, 20.0, 20.0])
+}
+
+test "baking and smoothing both say how many probes a grid still needs" {
+  (added, words) = each((3, "the grid still needs 1 probe"), (1, "the grid still needs 3 probes"))
+  grid = grid_of([4, 1, 1], List.filled(added, F32(20)))
+  expect bake(grid, Limit { absolute: 1.0 }) fails refusal and "{refusal}" == words
+  expect smooth(grid, 1) fails refusal and "{refusal}" == words
+}

@@ -252,3 +252,28 @@ test "and so it does in a long grid or a far one, where floats count steps badly
     }
   }
 }
+
+test "a step takes the floor under a low table to the light above the table" {
+  layout = Layout.new(vec3(0.0, 0.0, 0.0), vec3(0.5, 0.5, 0.5), [1, 5, 1])
+  volume = baked(layout, at => (1, if at.y == 0.0 { 20.0 } else { 3000.0 }))
+  expect is_gray(volume.light_in(1, Vec3.zero(), up), 20.0)
+  expect is_gray(volume.stepped_light_in(1, Vec3.zero(), up), 3000.0)
+}
+
+test "a step leaves some of the sunny side's light on a slanted divider's dim side" {
+  volume = baked(unit_layout([9, 1, 9]), at => (1, if at.x + at.z <= 8.0 { 3000.0 } else { 20.0 }))
+  dim = Surface { room: 1, position: vec3(4.05, 0.0, 4.05), normal: vec3(1.0, 0.0, 1.0) }
+  lights = in_a_batch(volume, [dim, Surface { ..dim, normal: -dim.normal }])
+  expect is_gray(lights[0], 195.8) and is_gray(lights[1], 3000.0)
+}
+
+test "a tabletop at the foot of a row of books gets some of the light from under the table" {
+  layout = Layout.new(vec3(0.0, 0.0, 0.0), vec3(0.25, 0.25, 0.25), [9, 9, 9])
+  volume = baked(layout, at => {
+    if at.x == 1.0 and 1.0 <= at.y <= 1.25 and 0.5 <= at.z <= 1.5 { return (0, 0.0) }
+    (1, if at.y < 0.8 { 20.0 } else { 800.0 })
+  })
+
+  expect is_gray(volume.stepped_light_in(1, vec3(0.5, 0.78, 1.0), up), 800.0)
+  expect is_gray(volume.stepped_light_in(1, vec3(0.95, 0.78, 1.0), up), 250.9)
+}

@@ -1,5 +1,5 @@
 import baked_light {
-  Grid, Limit, Rgb, Volume, audit, bake, decode, encode, even_rays, test_directions,
+  Grid, Layout, Limit, Rgb, Volume, audit, bake, decode, encode, even_rays, test_directions,
 }
 import random
 import vectors { Vec3, vec3 }
@@ -260,4 +260,25 @@ test "the test directions go to a cube's faces, edges and corners" {
   step = vec3(F32(each(-1..=1)), F32(each(-1..=1)), F32(each(-1..=1)))
   found = test_directions.count(direction => (direction * step.length() - step).length() < 1e-6)
   expect found == if step.length() == 0.0 { 26 } else { 1 }
+}
+
+fn dim_row(origin: F32 = 0.0, step: F32 = 1.0) -> Grid {
+  layout = Layout.new(vec3(origin, 0.0, 0.0), vec3(step, 1.0, 1.0), [4, 1, 1])
+  Scene.new(layout, _ => 1, (_, _, _) => gray(20.0)).grid()
+}
+
+test "an audit takes a grid that's made alike, but not one with another origin or spacing" {
+  limit = Limit { absolute: 1.0 }
+  volume = bake(dim_row(), limit)
+  expect audit(dim_row(), volume, limit).probes_over_limit == 0
+  expect audit(dim_row(origin: 1.0), volume, limit) fails :other_grid
+  expect audit(dim_row(step: 2.0), volume, limit) fails :other_grid
+}
+
+test "a bake and an audit refuse a negative limit in the same words" {
+  (grid, negative) = (dim_row(), Limit { absolute: -1.0 })
+  volume = bake(grid, Limit { absolute: 1.0 })
+  words = "the error limit has to be finite and not negative"
+  expect bake(grid, negative) fails refusal and "{refusal}" == words
+  expect audit(grid, volume, negative) fails refusal and "{refusal}" == words
 }
