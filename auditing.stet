@@ -3,7 +3,7 @@
 // A probe is compared with the light at its own position, and at each grid point one step past its
 // room that takes its light, in every brick that has those points.
 
-import ./bricks { bricks_with, is_beside, is_place_in, places_lit_by }
+import ./bricks { bricks_with, is_source, is_place_in, places_lit_by }
 import ./grid { Grid }
 import ./harmonics { test_directions }
 import ./layout { Place }
@@ -34,9 +34,9 @@ CannotAudit is Shown {
   }
 }
 
-// Whether a brick's light for a probe's room, at this place, is within the limit of the probe's
+// Whether a brick's light for a probe's room, at this place, meets the limit against the probe's
 // readings.
-pub spec fn is_within_at(
+pub spec fn meets_limit_in_brick(
   grid: Grid,
   volume: Volume,
   limit: Limit,
@@ -52,8 +52,8 @@ pub spec fn is_within_at(
     and every facing in 0..26 { limit.holds(lights[facing], grid.readings_of(probe), facing) }
 }
 
-// Whether it is in every brick that has the place.
-pub spec fn is_within_around(
+// Whether it does in every brick that has the place.
+pub spec fn meets_limit_at(
   grid: Grid,
   volume: Volume,
   limit: Limit,
@@ -63,19 +63,19 @@ pub spec fn is_within_around(
   opaque
   every brick: Size {
     if is_place_in(volume.layout, brick, place) {
-      is_within_at(grid, volume, limit, probe, place, brick)
+      meets_limit_in_brick(grid, volume, limit, probe, place, brick)
     }
   }
 }
 
-// Whether it is at every place that takes the probe's light.
-pub spec fn is_within(grid: Grid, volume: Volume, limit: Limit, probe: Int) -> Bool {
+// Whether it does at every place that takes the probe's light.
+pub spec fn meets_limit(grid: Grid, volume: Volume, limit: Limit, probe: Int) -> Bool {
   opaque
   layout = volume.layout
   0 <= probe < min(grid.rooms.size, layout.probe_count()) and every place: Place {
     if layout.has(place)
-        and is_beside(layout, volume.labels, grid.rooms[probe], place, layout.place(probe)) {
-      is_within_around(grid, volume, limit, probe, place)
+        and is_source(layout, volume.labels, grid.rooms[probe], place, layout.place(probe)) {
+      meets_limit_at(grid, volume, limit, probe, place)
     }
   }
 }
@@ -89,10 +89,10 @@ pub fn audit(grid: Grid, volume: Volume, limit: Limit) -> Audit fails CannotAudi
         grid.rooms.get(probe) == volume.room_of(probe)
       })
 
-  // A volume passes just when every one of its probes is within the limit.
+  // A volume passes just when every one of its probes meets the limit.
   claim if succeeds {
     (result.probes_over_limit == 0)
-      == every probe in 0..volume.layout.probe_count() { is_within(grid, volume, limit, probe) }
+      == every probe in 0..volume.layout.probe_count() { meets_limit(grid, volume, limit, probe) }
   }
 
   if not limit.is_valid() { fail :bad_limit }
@@ -103,7 +103,7 @@ pub fn audit(grid: Grid, volume: Volume, limit: Limit) -> Audit fails CannotAudi
   var found = Audit {}
   for probe, room in grid.rooms {
     invariant (found.probes_over_limit == 0)
-      == every done in 0..probe { is_within(grid, volume, limit, done) }
+      == every done in 0..probe { meets_limit(grid, volume, limit, done) }
 
     if volume.room_of(probe) != room { fail :other_grid }
     (error, is_over) = compare(grid, volume, limit, probe)
@@ -120,14 +120,14 @@ fn compare(grid: Grid, volume: Volume, limit: Limit, probe: Size) -> (F32, Bool)
   proved require probe < grid.rooms.size, probe < volume.layout.probe_count()
   proved require grid.rooms[probe] == volume.room_of(probe)
   claim never panics
-  claim result.1 != is_within(grid, volume, limit, probe)
+  claim result.1 != meets_limit(grid, volume, limit, probe)
 
   layout = volume.layout
   places = places_lit_by(layout, volume.labels, grid.rooms[probe], layout.place(probe))
   var worst = F32(0), is_over = false
   for i, place in places {
     invariant is_over
-      != every done in 0..i { is_within_around(grid, volume, limit, probe, places[done]) }
+      != every done in 0..i { meets_limit_at(grid, volume, limit, probe, places[done]) }
 
     prove places.has(place)
     spec was_over = is_over
@@ -135,7 +135,7 @@ fn compare(grid: Grid, volume: Volume, limit: Limit, probe: Size) -> (F32, Bool)
     for k, brick in bricks {
       invariant is_over
         == (was_over or not every done in 0..k {
-          is_within_at(grid, volume, limit, probe, place, bricks[done])
+          meets_limit_in_brick(grid, volume, limit, probe, place, bricks[done])
         })
 
       prove bricks.has(brick)
@@ -161,7 +161,7 @@ fn compare_at(
   proved require probe < grid.rooms.size, brick < volume.bricks.size
   proved require any patch in volume.bricks[brick] { patch.room == grid.rooms[probe] }
   claim never panics
-  claim result.1 != is_within_at(grid, volume, limit, probe, place, brick)
+  claim result.1 != meets_limit_in_brick(grid, volume, limit, probe, place, brick)
 
   (room, original) = (grid.rooms[probe], grid.readings_of(probe))
   position = volume.layout.position_of(place)

@@ -3,7 +3,7 @@
 import parallel
 import vectors { Vec3 }
 import ./bricks {
-  Bounds, Region, Tiling, bounds_of, is_before, is_beside, is_near_a_probe, regions_in,
+  Bounds, Region, Tiling, bounds_of, is_before, is_source, has_a_probe_and_fits, regions_in,
   shares_the_edges_source, volume_of,
 }
 import ./grid { Grid, Room }
@@ -81,7 +81,7 @@ fn bake_region(grid: Grid, labels: Labels, brick: Bounds, region: Region, limit:
   claim every place: Place {
     every source: Place {
       if is_looked_up_in(brick, grid.layout, place)
-          and is_beside(grid.layout, labels, region.room, place, source) {
+          and is_source(grid.layout, labels, region.room, place, source) {
         shows(result, grid.layout, place, grid.readings_of(grid.layout.probe(source)), limit)
       }
     }
@@ -89,7 +89,7 @@ fn bake_region(grid: Grid, labels: Labels, brick: Bounds, region: Region, limit:
     shares_the_edges_source(region, grid.layout, labels, brick, place, source)
   }
 
-  proof is_near_a_probe(region, grid.layout, labels, brick)
+  proof has_a_probe_and_fits(region, grid.layout, labels, brick)
   sources = region.sources(grid.layout, labels)
   thin(
     grid.layout,

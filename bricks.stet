@@ -194,7 +194,7 @@ pub inline fn Bounds.nearest_quarters(self, quarters: Quarters) -> Quarters {
   nearest
 }
 
-// Where a room's probes are in and beside a brick, and how many there are.
+// Where a room's probes are in a brick and one step outside it, and how many there are.
 type Extent { room: Room, bounds: Bounds, probes: Size, places: ProofOnly<List<Place>> }
 
 // Returns a region for each room that has a probe in the brick or one step outside it, in the order
@@ -390,7 +390,7 @@ pub inline fn is_nearer(layout: Layout, place: Place, one: Place, other: Place) 
 
 // Whether `source` is the nearest of the room's probes that are within a step of this place, along
 // every axis.
-pub spec fn is_beside(
+pub spec fn is_source(
   layout: Layout,
   labels: Labels,
   room: Room,
@@ -405,17 +405,17 @@ pub spec fn is_beside(
 }
 
 // Takes any one of the room's probes that are within a step of a place, and returns the nearest.
-fn nearest_beside(layout: Layout, labels: Labels, room: Room, place: Place, probe: Place) -> Place {
+fn source_of(layout: Layout, labels: Labels, room: Room, place: Place, probe: Place) -> Place {
   proved require labels.fit(layout),
     labels.say(layout, probe, room),
     steps_between(probe, place) <= 1
   proved require layout.has(place)
   claim never panics
   claim every source: Place {
-    is_beside(layout, labels, room, place, source) == (source == result)
+    is_source(layout, labels, room, place, source) == (source == result)
   }
 
-  claim is_beside(layout, labels, room, place, result)
+  claim is_source(layout, labels, room, place, result)
 
   if labels.at(layout, place) == room { return place }
   spec around = Neighbors { layout, labels, room, place }
@@ -442,15 +442,15 @@ pub fn places_lit_by(layout: Layout, labels: Labels, room: Room, probe: Place) -
   proved require labels.fit(layout), labels.say(layout, probe, room)
   claim never panics
   claim every place: Place {
-    result.has(place) == (layout.has(place) and is_beside(layout, labels, room, place, probe))
+    result.has(place) == (layout.has(place) and is_source(layout, labels, room, place, probe))
   }
 
   around = Bounds { low: probe, high: probe }.widened(layout)
-  around.all_places().filter(place => nearest_beside(layout, labels, room, place, probe) == probe)
+  around.all_places().filter(place => source_of(layout, labels, room, place, probe) == probe)
 }
 
 // Returns the probe whose light stands at each place in the region's box. That's the probe which is
-// there if it's in the room, and otherwise the one that `is_beside` it, which may be a step outside
+// there if it's in the room, and otherwise its source, which may be a step outside
 // the brick. A place with none gets the nearest in steps.
 pub fn Region.sources(self, layout: Layout, labels: Labels) -> List<Place> {
   proved require @has_a_probe(layout, labels)
@@ -459,7 +459,7 @@ pub fn Region.sources(self, layout: Layout, labels: Labels) -> List<Place> {
   claim every source in result { labels.say(layout, source, @room) }
   claim every place: Place {
     every source: Place {
-      if @has(place) and is_beside(layout, labels, @room, place, source) {
+      if @has(place) and is_source(layout, labels, @room, place, source) {
         result[@number(place)] == source
       }
     }
@@ -477,7 +477,9 @@ pub fn Region.sources(self, layout: Layout, labels: Labels) -> List<Place> {
   sources.reserve_exact(places.size)
   for n, place in places {
     invariant sources.size == n
-    invariant every i in 0..n { is_source(layout, labels, @room, places[i], sources[i]) }
+    invariant every i in 0..n {
+      is_right_choice(layout, labels, @room, places[i], sources[i])
+    }
 
     if labels.at(layout, place) == @room {
       sources.push(place)
@@ -488,9 +490,7 @@ pub fn Region.sources(self, layout: Layout, labels: Labels) -> List<Place> {
       // Nothing beats the first probe that's one of the shortest steps away.
       is_settled =
         steps_between(near, place) > 1 or layout.distance_rank(place, near) == shortest_rank
-      sources.push(
-        if is_settled { near } else { nearest_beside(layout, labels, @room, place, near) }
-      )
+      sources.push(if is_settled { near } else { source_of(layout, labels, @room, place, near) })
     }
   }
 

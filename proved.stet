@@ -2,11 +2,11 @@
 // volume.stet, where `light_each` and `light_at` are proved to give what `light_in` does.
 
 import vectors { Vec3 }
-import ./auditing { is_within, is_within_around, is_within_at }
+import ./auditing { meets_limit, meets_limit_at, meets_limit_in_brick }
 import ./baked_light { audit, bake, decode, encode, smooth, test_directions }
-import ./baking { has_the_same_patch, is_baked_from, shows_the_nearest }
+import ./baking { has_the_same_patch, is_baked_from, shows_the_source }
 import ./beside { has_a_near_probe, is_beside_a_near_probe, is_beside_room }
-import ./bricks { is_beside, is_nearer, is_place_in, rows_are_in_order }
+import ./bricks { is_source, is_nearer, is_place_in, rows_are_in_order }
 import ./grid { Grid, Room }
 import ./harmonics { Harmonics, patterns_toward }
 import ./lattice { Cell, Lattice, is_on_its_node }
@@ -79,7 +79,7 @@ pub proof fn thinning_keeps_the_limit(grid: Grid, limit: Limit, volume: Volume, 
       and limit.holds(light, grid.readings_of(probe), facing)
   }
 
-  looks_up_within_limit(volume, grid, limit, grid.rooms[probe], probe, probe)
+  lookup_meets_limit(volume, grid, limit, grid.rooms[probe], probe, probe)
 }
 
 // A volume that's saved always loads, with the same layout, labels and patches.
@@ -222,8 +222,9 @@ pub proof fn a_step_away_from_the_room_is_not(
 }
 
 // Whether `source` is within a step of `probe` along every axis, and no other such probe of its
-// room is nearer in the layout's units, or as near with a lower number.
-spec fn is_nearest(grid: Grid, probe: Int, source: Int) -> Bool {
+// room is nearer in the layout's units, or as near with a lower number. This says it in a caller's
+// terms, where `is_source` uses places and stored labels.
+spec fn is_source_by_number(grid: Grid, probe: Int, source: Int) -> Bool {
   require 0 <= probe < grid.rooms.size, 0 <= source < grid.rooms.size
 
   (layout, place) = (grid.layout, grid.layout.place(probe))
@@ -237,7 +238,7 @@ spec fn is_nearest(grid: Grid, probe: Int, source: Int) -> Bool {
 }
 
 // One step past a room's probes, a thinned patch is within the limit of the nearest of them.
-pub proof fn thinning_keeps_the_light_beside_a_wall(
+pub proof fn thinning_keeps_the_light_past_a_room(
   grid: Grid,
   limit: Limit,
   volume: Volume,
@@ -245,7 +246,7 @@ pub proof fn thinning_keeps_the_light_beside_a_wall(
   source: Size,
 ) {
   require bakes(grid, limit, volume), probe < grid.rooms.size, source < grid.rooms.size
-  require is_nearest(grid, probe, source)
+  require is_source_by_number(grid, probe, source)
 
   spec (room, position) = (grid.rooms[source], grid.layout.position(probe))
 
@@ -256,14 +257,14 @@ pub proof fn thinning_keeps_the_light_beside_a_wall(
       and limit.holds(light, grid.readings_of(source), facing)
   }
 
-  nearest_is_beside(volume, grid, limit, probe, source)
-  looks_up_within_limit(volume, grid, limit, room, probe, source)
+  finds_the_source_by_number(volume, grid, limit, probe, source)
+  lookup_meets_limit(volume, grid, limit, room, probe, source)
 }
 
 // A patch with full detail gives that probe's own harmonics there, rounded and blended with no
 // other. That needs a position that floats put exactly on its step, as they do with a spacing of
 // 0.25.
-pub proof fn full_detail_keeps_the_light_beside_a_wall(
+pub proof fn full_detail_keeps_the_light_past_a_room(
   grid: Grid,
   limit: Limit,
   volume: Volume,
@@ -272,7 +273,7 @@ pub proof fn full_detail_keeps_the_light_beside_a_wall(
   normal: Vec3<F32>,
 ) {
   require bakes(grid, limit, volume), probe < grid.rooms.size, source < grid.rooms.size
-  require is_nearest(grid, probe, source)
+  require is_source_by_number(grid, probe, source)
 
   spec (room, place, position) =
     (grid.rooms[source], grid.layout.place(probe), grid.layout.position(probe))
@@ -287,8 +288,8 @@ pub proof fn full_detail_keeps_the_light_beside_a_wall(
         some(Node.round(own, patch.unit).harmonics(patch.unit).light(patterns_toward(normal))),
       ))
 
-  nearest_is_beside(volume, grid, limit, probe, source)
-  shows_the_nearest(volume, grid, limit, room, place, grid.layout.place(source))
+  finds_the_source_by_number(volume, grid, limit, probe, source)
+  shows_the_source(volume, grid, limit, room, place, grid.layout.place(source))
   is_for_its_region(volume, room, position)
   prove grid.layout.probe(grid.layout.place(source)) == source
   if volume.patch_at(room, position) is some(patch) and not patch.lattice.is_coarse {
@@ -307,7 +308,7 @@ pub proof fn a_clean_audit_hides_no_miss(
   source: Size,
 ) {
   require bakes(grid, baked_to, volume), probe < grid.rooms.size, source < grid.rooms.size
-  require is_nearest(grid, probe, source)
+  require is_source_by_number(grid, probe, source)
   require audit(grid, volume, limit) returns found and found.probes_over_limit == 0
 
   spec (layout, room) = (grid.layout, grid.rooms[source])
@@ -317,12 +318,12 @@ pub proof fn a_clean_audit_hides_no_miss(
   }
 
   (place, brick) = (layout.place(probe), volume.brick_at(layout.position(probe)))
-  nearest_is_beside(volume, grid, baked_to, probe, source)
+  finds_the_source_by_number(volume, grid, baked_to, probe, source)
   is_in_its_brick(layout, layout.position(probe))
   is_in_its_own_brick(layout, place)
-  prove is_within(grid, volume, limit, source)
-  prove is_within_around(grid, volume, limit, source, place) and is_place_in(layout, brick, place)
-  prove is_within_at(grid, volume, limit, source, place, brick)
+  prove meets_limit(grid, volume, limit, source)
+  prove meets_limit_at(grid, volume, limit, source, place) and is_place_in(layout, brick, place)
+  prove meets_limit_in_brick(grid, volume, limit, source, place, brick)
 }
 
 // At a probe's position, `room_at`, and so `light_at`, finds that probe's room.

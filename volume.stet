@@ -2,7 +2,7 @@
 
 import vectors { Vec3 }
 import ./beside { find_beside, has_a_near_probe, is_beside_room, is_near, no_finding }
-import ./bricks { Tiling, bounds_of, brick_quarters, brick_steps, is_near_a_probe, regions_in }
+import ./bricks { Tiling, bounds_of, brick_quarters, brick_steps, has_a_probe_and_fits, regions_in }
 import ./grid { Room }
 import ./harmonics { Rgb }
 import ./labels { Labels }

@@ -83,7 +83,7 @@ internal proof fn is_for_its_region(volume: Volume, room: Room, position: Vec3<F
   unfold are_patches_of(layout, labels, brick, volume.bricks[brick])
   unfold volume.patch_at(room, position)
   if volume.patch_at(room, position) is some(patch) {
-    is_near_a_probe(patch.lattice.region, layout, labels, bounds_of(layout, brick))
+    has_a_probe_and_fits(patch.lattice.region, layout, labels, bounds_of(layout, brick))
   }
 }
 

@@ -120,8 +120,8 @@ pub spec fn is_baked_from(volume: Volume, grid: Grid, limit: Limit) -> Bool {
     }
 }
 
-// At or beside a room's probe, the room's patch shows the light of the nearest.
-pub proof fn shows_the_nearest(
+// At a place that has a source in a room, the room's patch shows that source's light.
+pub proof fn shows_the_source(
   volume: Volume,
   grid: Grid,
   limit: Limit,
@@ -130,7 +130,7 @@ pub proof fn shows_the_nearest(
   source: Place,
 ) {
   require is_baked_from(volume, grid, limit), grid.layout.has(place)
-  require is_beside(grid.layout, volume.labels, room, place, source)
+  require is_source(grid.layout, volume.labels, room, place, source)
   claim volume.patch_at(room, grid.layout.position_of(place)) is some(patch)
     and shows(patch, grid.layout, place, grid.readings_of(grid.layout.probe(source)), limit)
 
@@ -175,7 +175,7 @@ proof fn bakes_alike(
     bake_region(relit, labels, brick, region, limit),
   )
 
-  is_near_a_probe(region, grid.layout, labels, brick)
+  has_a_probe_and_fits(region, grid.layout, labels, brick)
   sources = region.sources(grid.layout, labels)
   prove every source in sources {
     grid.rooms[grid.layout.probe(source)] == labels.at(grid.layout, source)

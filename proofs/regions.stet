@@ -211,7 +211,7 @@ spec fn Region.is_cut_from(self, bounds: Bounds, brick: Bounds) -> Bool {
   }
 }
 
-// Whether this box holds the room's probes in and beside the brick, and the region is its part of
+// Whether this box holds the room's probes in and around the brick, and the region is its part of
 // the brick, with a step to spare unless the room fills it.
 spec fn Region.is_around(
   self,

@@ -2,7 +2,7 @@
 
 part of proved
 
-proof fn looks_up_within_limit(
+proof fn lookup_meets_limit(
   volume: Volume,
   grid: Grid,
   limit: Limit,
@@ -11,7 +11,7 @@ proof fn looks_up_within_limit(
   source: Size,
 ) {
   require is_baked_from(volume, grid, limit), probe < grid.rooms.size, source < grid.rooms.size
-  require is_beside(
+  require is_source(
     grid.layout,
     volume.labels,
     room,
@@ -27,20 +27,26 @@ proof fn looks_up_within_limit(
     })
 
   layout = grid.layout
-  shows_the_nearest(volume, grid, limit, room, layout.place(probe), layout.place(source))
+  shows_the_source(volume, grid, limit, room, layout.place(probe), layout.place(source))
   is_for_its_region(volume, room, position)
   prove layout.probe(layout.place(source)) == source
 }
 
-proof fn nearest_is_beside(volume: Volume, grid: Grid, limit: Limit, probe: Size, source: Size) {
+proof fn finds_the_source_by_number(
+  volume: Volume,
+  grid: Grid,
+  limit: Limit,
+  probe: Size,
+  source: Size,
+) {
   require is_baked_from(volume, grid, limit),
     probe < grid.rooms.size,
     source < grid.rooms.size,
-    is_nearest(grid, probe, source)
+    is_source_by_number(grid, probe, source)
 
   spec (layout, room) = (grid.layout, grid.rooms[source])
   spec (at, own) = (layout.place(probe), layout.place(source))
-  claim is_beside(layout, volume.labels, room, at, own)
+  claim is_source(layout, volume.labels, room, at, own)
 
   prove every other: Place {
     if volume.labels.say(layout, other, room) and steps_between(other, at) <= 1 {

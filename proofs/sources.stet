@@ -19,15 +19,15 @@ pub spec fn Region.has_a_probe(self, layout: Layout, labels: Labels) -> Bool {
     and any place: Place { @reaches(place) and labels.say(layout, place, @room) }
 }
 
-pub spec fn Region.is_within(self, brick: Bounds) -> Bool {
+pub spec fn Region.fits_in(self, brick: Bounds) -> Bool {
   every axis in 0..3 {
     brick.low[axis] <= @low[axis] and @high(axis) <= brick.high[axis]
   }
 }
 
-pub proof fn is_near_a_probe(region: Region, layout: Layout, labels: Labels, brick: Bounds) {
+pub proof fn has_a_probe_and_fits(region: Region, layout: Layout, labels: Labels, brick: Bounds) {
   require labels.fit(layout), region.is_right(layout, labels, brick)
-  claim region.has_a_probe(layout, labels) and region.is_within(brick)
+  claim region.has_a_probe(layout, labels) and region.fits_in(brick)
 }
 
 proof fn numbers_its_places(region: Region, layout: Layout, place: Place) {
@@ -35,9 +35,15 @@ proof fn numbers_its_places(region: Region, layout: Layout, place: Place) {
   claim if region.has(place) { region.place(region.number(place)) == place }
 }
 
-spec fn is_source(layout: Layout, labels: Labels, room: Room, place: Place, found: Place) -> Bool {
+spec fn is_right_choice(
+  layout: Layout,
+  labels: Labels,
+  room: Room,
+  place: Place,
+  found: Place,
+) -> Bool {
   labels.say(layout, found, room) and every source: Place {
-    if is_beside(layout, labels, room, place, source) { source == found }
+    if is_source(layout, labels, room, place, source) { source == found }
   }
 }
 
@@ -78,8 +84,8 @@ spec fn Neighbors.has_none_nearer_before(self, x: Int, y: Int, z: Int, best: Pla
 
 pub proof fn is_its_own_source(layout: Layout, labels: Labels, room: Room, place: Place) {
   require labels.say(layout, place, room)
-  claim is_source(layout, labels, room, place, place)
-    and is_beside(layout, labels, room, place, place)
+  claim is_right_choice(layout, labels, room, place, place)
+    and is_source(layout, labels, room, place, place)
 }
 
 // The place that's this far into the box.
@@ -179,8 +185,8 @@ pub spec fn Region.edge_by(self, place: Place) -> Place {
   ]
 }
 
-// A place beside a room's probe is in its region, or else is a step from the edge, and has the same
-// nearest probe as that.
+// A place with a source is in that room's region, or else is a step from the edge, and has the same
+// source as that.
 pub proof fn shares_the_edges_source(
   region: Region,
   layout: Layout,
@@ -191,20 +197,20 @@ pub proof fn shares_the_edges_source(
 ) {
   require region.is_right(layout, labels, brick),
     brick.has(place),
-    is_beside(layout, labels, region.room, place, source)
+    is_source(layout, labels, region.room, place, source)
 
   spec edge = region.edge_by(place)
-  claim region.reaches(place) and is_beside(layout, labels, region.room, edge, source)
+  claim region.reaches(place) and is_source(layout, labels, region.room, edge, source)
   claim region.has(edge) and region.number(edge) == region.number(place)
 
   prove every bounds: Bounds {
     if region.is_around(bounds, layout, labels, brick) {
-      region.reaches(place) and is_beside(layout, labels, region.room, edge, source)
+      region.reaches(place) and is_source(layout, labels, region.room, edge, source)
     }
   } by {
     if not region.is_cut_from(bounds.widened(layout), brick) {
       is_straight_across(bounds, layout, labels, region.room, place, source)
-      is_nearest_in_box(bounds, layout, labels, region.room, brick, edge, source)
+      is_source_in_box(bounds, layout, labels, region.room, brick, edge, source)
     }
   }
 }
@@ -227,11 +233,11 @@ proof fn is_straight_across(
 ) {
   require bounds.is_full_of(layout, labels, room),
     bounds.has(source),
-    is_beside(layout, labels, room, place, source)
+    is_source(layout, labels, room, place, source)
   claim source == bounds.edge_by(place)
 }
 
-proof fn is_nearest_in_box(
+proof fn is_source_in_box(
   bounds: Bounds,
   layout: Layout,
   labels: Labels,
@@ -249,5 +255,5 @@ proof fn is_nearest_in_box(
     source[axis] == bounds.edge_by(place)[axis] and -1 <= source[axis] - place[axis] <= 1
   }
 
-  claim is_beside(layout, labels, room, place, source)
+  claim is_source(layout, labels, room, place, source)
 }

@@ -289,8 +289,8 @@ fn Model.squared_distance(self, a: Place, b: Place) -> F64 {
 // Returns the nearest of the room's probes that are within a step of a place.
 fn Model.source_at(self, room: Room, at: Place) -> Place? {
   if @rooms[@probe(at)] == room { return at }
-  beside = @around(at, at).filter(other => @rooms[@probe(other)] == room)
-  beside.min_by(other => @squared_distance(other, at))
+  neighbors = @around(at, at).filter(other => @rooms[@probe(other)] == room)
+  neighbors.min_by(other => @squared_distance(other, at))
 }
 
 fn is_in_box(at: Place, low: Place, shape: Place) -> Bool {

@@ -132,7 +132,7 @@ test "a room has no light ten steps from its probes" {
 
 // The plain model, which knows nothing of bricks. Of the room's probes that are within a step of
 // this one along every axis, returns the nearest in the layout's units, and the first of equals.
-fn probe_beside(scene: Scene, room: Room, probe: Size) -> Size? {
+fn plain_source(scene: Scene, room: Room, probe: Size) -> Size? {
   var found = List<(Size, F32)>()
   here = scene.layout.position(probe)
   for other, label in scene.rooms {
@@ -141,10 +141,10 @@ fn probe_beside(scene: Scene, room: Room, probe: Size) -> Size? {
     if steps.max_abs_component() <= 1.0 { found.push((other, steps.times(spacing).length())) }
   }
 
-  found.min_by(near => near.1).map(near => near.0)
+  found.min_by(neighbor => neighbor.1).map(neighbor => neighbor.0)
 }
 
-fn expect_light_from_beside(recipe: Recipe, limit: Limit) {
+fn expect_light_from_sources(recipe: Recipe, limit: Limit) {
   // Harmonics hold light exactly if it's the same from all around.
   var rng = random.new(recipe.seed), scene = recipe.scene()
   for edit samples in scene.samples { samples.fill(samples[0]) }
@@ -153,27 +153,27 @@ fn expect_light_from_beside(recipe: Recipe, limit: Limit) {
   for room in Set.of(scene.rooms) {
     for probe, label in scene.rooms {
       if label == room { continue }
-      source = probe_beside(scene, room, probe) else continue
+      source = plain_source(scene, room, probe) else continue
       expect volume.light_in(room, scene.layout.position(probe), any_direction(edit rng))
           is some(light)
-        and is_within(limit, peak / 30_000.0, light, scene.samples[source][0])
+        and meets_limit(limit, peak / 30_000.0, light, scene.samples[source][0])
     }
   }
 }
 
-fn is_within(limit: Limit, rounding: F32, found: Rgb, original: Rgb) -> Bool {
+fn meets_limit(limit: Limit, rounding: F32, found: Rgb, original: Rgb) -> Bool {
   [(found.r, original.r), (found.g, original.g), (found.b, original.b)].all(((color, exact)) => {
     (color - exact).abs() <= limit.absolute + limit.relative * exact + rounding
   })
 }
 
 test "one step past a room's probes, its light is that of the nearest of them" (recipe: Recipe) {
-  expect_light_from_beside(recipe, Limit {})
+  expect_light_from_sources(recipe, Limit {})
 }
 
 test "and thinning keeps it within the limit of that" (recipe: Recipe, absolute: u8, relative: u8) {
   limit = Limit { absolute: F32(absolute) / 500.0, relative: F32(relative) / 1000.0 }
-  expect_light_from_beside(recipe, limit)
+  expect_light_from_sources(recipe, limit)
 }
 
 test "any wardrobe's front and back get the light on their own side" {
