@@ -15,8 +15,8 @@ import ./limit { Limit }
 import ./patch { Node, Patch, blend_cube, lights_plainly, unit_for }
 import ./thinning { Detail, coarser_shapes }
 import ./volume {
-  Volume, are_patches_of, has_a_patch_near, has_the_same_region, is_for_its_region, is_in_its_brick,
-  is_in_its_own_brick,
+  Volume, are_patches_of, has_a_patch_within_eight_quarters, has_the_same_region, is_for_its_region,
+  is_in_its_brick, is_in_its_own_brick,
 }
 
 part proofs/patches

@@ -8,12 +8,13 @@ import ./bricks { is_before }
 import ./grid { Room }
 import ./labels { Labels }
 import ./layout {
-  Coordinates, Layout, Place, Step, counts_steps_closely, is_near_in_quarters, steps_between,
+  Coordinates, Layout, Place, Step, counts_steps_closely, beside_is_within_eight_quarters, padded,
+  steps_between,
 }
 
 part proofs/zones
 
-// The points that are within `reach` steps of a center along every axis, as floats count them.
+// The points that are within `reach` counted steps of a center, along every axis.
 type Zone { center: Coordinates, reach: F32 }
 
 inline fn Zone.around(place: Place, reach: F32) -> Zone {
@@ -34,7 +35,7 @@ inline fn Zone.has(self, at: Coordinates) -> Bool {
   misses & 0b111 == 0
 }
 
-// A position is beside a probe that's 1.25 steps away, and not one that's over 1.26.
+// A position is beside a probe that's 1.25 true steps away, and not one that's over 1.26.
 const beside_steps = 1.255
 
 // Floats can count steps too badly to tell those apart, so between these two counts, the distance
@@ -47,7 +48,14 @@ inline fn is_beside_probe(layout: Layout, position: Vec3<F32>, place: Place) -> 
   at = layout.coordinates(position)
   Zone.around(place, surely_beside).has(at)
     or (Zone.around(place, maybe_beside).has(at)
-      and layout.is_measured_within(layout.inside(position), beside_steps, place))
+      and measures_as_beside(layout, layout.inside(position), place))
+}
+
+pub fn measures_as_beside(layout: Layout, position: Vec3<F32>, place: Place) -> Bool {
+  (here, probe) = (padded(position), padded(layout.position_of(place)))
+  [0, 1, 2].all(axis => {
+    (F64(here[axis]) - F64(probe[axis])).abs() <= beside_steps * F64(layout.spacing[axis])
+  })
 }
 
 pub spec fn is_beside_room(
@@ -80,36 +88,39 @@ pub inline fn find_beside(
   claim result.is_beside == is_beside_room(layout, labels, room, position)
   claim result.is_true(layout, labels)
 
-  near = layout.place_near(position)
-  proof is_close_by_its_place(layout, position)
-  prove labels.at(layout, near) != room or is_beside_at(layout, labels, room, position, near)
-  if labels.at(layout, near) != room { return search_around(near, layout, labels, room, position) }
-  Finding { room, is_beside: true, zone: Zone.around(near, surely_beside) }
+  middle = layout.rounded_place(position)
+  proof is_around_its_rounded_place(layout, position)
+  prove labels.at(layout, middle) != room or is_beside_at(layout, labels, room, position, middle)
+  if labels.at(layout, middle) != room {
+    return search_around(middle, layout, labels, room, position)
+  }
+
+  Finding { room, is_beside: true, zone: Zone.around(middle, surely_beside) }
 }
 
 // Within this many steps of a place, a point can only be beside its probe and the 26 around it.
-const close_by: F32 = 0.65
+const search_reach: F32 = 0.65
 
 simd fn search_around(
-  near: Place,
+  middle: Place,
   layout: Layout,
   labels: Labels,
   room: Room,
   position: Vec3<F32>,
 ) -> Finding {
   proved require labels.fit(layout)
-  proved require Zone.around(near, close_by).has(layout.coordinates(position))
+  proved require Zone.around(middle, search_reach).has(layout.coordinates(position))
   claim never panics
   claim result.is_beside == is_beside_room(layout, labels, room, position)
   claim result.is_true(layout, labels)
 
-  spec search = Search { layout, labels, room, position, near }
-  var zone = Zone.around(near, close_by)
-  for z in max(near[2] - 1, 0)..min(near[2] + 2, layout.counts[2]) {
+  spec search = Search { layout, labels, room, position, middle }
+  var zone = Zone.around(middle, search_reach)
+  for z in max(middle[2] - 1, 0)..min(middle[2] + 2, layout.counts[2]) {
     invariant search.found_none_before(0, 0, z, zone)
 
-    for y in max(near[1] - 1, 0)..min(near[1] + 2, layout.counts[1]) {
-      for x in max(near[0] - 1, 0)..min(near[0] + 2, layout.counts[0]) {
+    for y in max(middle[1] - 1, 0)..min(middle[1] + 2, layout.counts[1]) {
+      for x in max(middle[0] - 1, 0)..min(middle[0] + 2, layout.counts[0]) {
         invariant search.found_none_before(x, y, z, zone)
 
         place: Place = [x, y, z]

@@ -239,7 +239,7 @@ pub inline fn Lattice.first_node(self, cell: Cell) -> Size {
 
 pub inline fn Lattice.stride(self, axis: Int) -> Size { @strides[axis] }
 
-// The two ends of each gap: the far one four times, and then the near one. Loading these is quicker
+// The two ends of each gap: the high one four times, and then the low one. Loading these is quicker
 // than converting the gap's number.
 const ends: [[F32; 8]; 8] = all_ends()
 
@@ -253,16 +253,16 @@ fn all_ends() -> [[F32; 8]; 8] {
 }
 
 // The weights of the nodes on each side of the point, along one axis.
-pub inline fn Cell.near(self, axis: Int) -> F32 { weight_in(@gaps[axis], @along[axis], 0) }
-pub inline fn Cell.far(self, axis: Int) -> F32 { weight_in(@gaps[axis], @along[axis], 1) }
+pub inline fn Cell.low_weight(self, axis: Int) -> F32 { weight_in(@gaps[axis], @along[axis], 0) }
+pub inline fn Cell.high_weight(self, axis: Int) -> F32 { weight_in(@gaps[axis], @along[axis], 1) }
 
 // A node's weight is how far the point is from the gap's other end.
 pub inline fn weight_in(gap: Gap, along: F32, side: Int) -> F32 {
   (along - ends[gap][4 * side]).abs()
 }
 
-// Returns the near weight four times, and then the far one.
-pub inline fn Cell.near_and_far(self, axis: Int) -> [F32; 8] {
+// Returns the low weight four times, and then the high one.
+pub inline fn Cell.both_weights(self, axis: Int) -> [F32; 8] {
   proved require 0 <= axis < 3
   claim every k in 0..8 {
     identical(result[k], weight_in(@gaps[axis], @along[axis], k / 4))
@@ -273,7 +273,7 @@ pub inline fn Cell.near_and_far(self, axis: Int) -> [F32; 8] {
   weights
 }
 
-// The same for the nearer node, which is 0, or the farther, which is 1.
+// Returns the weight of the node on the low side, which is 0, or the high side, which is 1.
 pub inline fn Cell.weight(self, axis: Int, side: Int) -> F32 {
-  if side == 0 { @near(axis) } else { @far(axis) }
+  if side == 0 { @low_weight(axis) } else { @high_weight(axis) }
 }

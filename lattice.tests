@@ -66,7 +66,7 @@ test "blending the nodes' places gives the nearest point in the box" (
 // Returns the nodes that have any weight.
 fn weights_along_x(cell: Cell) -> List<(Int, F32)> {
   gap = Int(cell.gaps[0])
-  [(gap, cell.near(0)), (gap + 1, cell.far(0))].filter(((_, weight)) => weight != 0.0)
+  [(gap, cell.low_weight(0)), (gap + 1, cell.high_weight(0))].filter(((_, weight)) => weight != 0.0)
 }
 
 test "a point's quarter gives the same weights as its coordinates, even a hair from a node" {

@@ -1,6 +1,7 @@
 // Where a grid's probes are. They're numbered along x first, then y, and then z.
 
 import vectors { Vec3, vec3 }
+import ./beside { measures_as_beside }
 import ./harmonics { length_of }
 
 part proofs/positions
@@ -140,7 +141,7 @@ fn rank_among(step: F32, one: F32, other: F32) -> StepRank {
   if excess < short * short { 5 } else { diagonal + Int(excess > short * short) }
 }
 
-inline fn padded(v: Vec3<F32>) -> [F32; 4] { [v.x, v.y, v.z, 0.0] }
+pub inline fn padded(v: Vec3<F32>) -> [F32; 4] { [v.x, v.y, v.z, 0.0] }
 
 fn Layout.position_along(self, axis: Int, step: Int) -> F32 {
   @origin[axis] + F32(step) * @spacing[axis]
@@ -335,55 +336,59 @@ fn Layout.inside_along(self, axis: Int, position: F32) -> F32 {
   if position > last { last } else if position > first { position } else { first }
 }
 
-// Like nearest_place, but quicker, since within rounding of halfway either probe will do.
-internal inline fn Layout.place_near(self, position: Vec3<F32>) -> Place {
+// Rounds a position's coordinates to a place. That's quicker than `nearest_place`, but at about
+// halfway between two probes it may give either.
+internal inline fn Layout.rounded_place(self, position: Vec3<F32>) -> Place {
   claim never panics
   claim @has(result)
   claim every axis in 0..3 {
     (@coordinates(position)[axis] - F32(result[axis])).abs() <= 0.6
   } by {
-    rounds_to_a_near_step(@coordinates(position)[axis], @counts[axis] - 1)
+    rounds_by_about_half(@coordinates(position)[axis], @counts[axis] - 1)
   }
 
   at = @coordinates(position)
-  var near = [u32(0); 4]
-  for axis in 0..4 { near[axis] = @step_below(axis, at[axis] + 0.5) }
-  [near[0], near[1], near[2]]
+  var rounded = [u32(0); 4]
+  for axis in 0..4 { rounded[axis] = @step_below(axis, at[axis] + 0.5) }
+  [rounded[0], rounded[1], rounded[2]]
 }
 
-// Whether a position is no more than this many steps from a place, along every axis.
-internal spec fn Layout.is_within(self, position: Vec3<F32>, steps: F64, place: Place) -> Bool {
+// There are two ways to say that a position is within some steps of a place, along every axis.
+// Counted steps are the ones that a lookup works with, which `Layout.steps` rounds to 32 bits.
+internal spec fn Layout.is_within_counted_steps(
+  self,
+  position: Vec3<F32>,
+  steps: F64,
+  place: Place,
+) -> Bool {
   every axis in 0..3 {
     (F64(@steps(position)[axis]) - F64(place[axis])).abs() <= steps
   }
 }
 
-// The same, measured in the caller's units and not by the layout's own floats.
-internal fn Layout.is_measured_within(self, position: Vec3<F32>, steps: F64, place: Place) -> Bool {
-  (here, probe) = (padded(position), padded(@position_of(place)))
-  [0, 1, 2].all(axis => (F64(here[axis]) - F64(probe[axis])).abs() <= steps * F64(@spacing[axis]))
-}
-
-// Whether the layout is neither absurdly large nor absurdly small.
-internal spec fn Layout.is_ordinary(self) -> Bool {
-  every axis in 0..3 {
-    1e-9 <= @spacing[axis] <= 1e9 and @origin[axis].abs() <= 1e15
-  }
-}
-
-// Like is_measured_within, for claims, and only in an ordinary layout.
-internal spec fn Layout.is_plainly_within(
+// True steps are the ones that a caller would measure, from the probe's position and the spacing.
+internal spec fn Layout.is_within_true_steps(
   self,
   position: Vec3<F32>,
   steps: F64,
   place: Place,
 ) -> Bool {
   (here, probe) = (padded(position), padded(@position_of(place)))
-  @is_ordinary() and every axis in 0..3 {
+  every axis in 0..3 {
     (F64(here[axis]) - F64(probe[axis])).abs() <= steps * F64(@spacing[axis])
   }
 }
 
-internal spec fn Layout.is_plainly_near(self, position: Vec3<F32>, place: Place) -> Bool {
-  @is_plainly_within(position, 1.5, place)
+// Whether the layout is neither absurdly large nor absurdly small. Only then are counted steps
+// proved to follow true ones.
+internal spec fn Layout.is_ordinary(self) -> Bool {
+  every axis in 0..3 {
+    1e-9 <= @spacing[axis] <= 1e9 and @origin[axis].abs() <= 1e15
+  }
 }
+
+// A room is proved to have light this far from each of its probes. A brick draws on every probe
+// that's less than two counted steps from it, and rounding adds under 0.4 to the true steps. That
+// covers the 1.25 that callers are promised, with some to spare.
+pub const lit_counted_steps = 1.9
+pub const lit_true_steps = 1.5

@@ -210,10 +210,10 @@ inline fn Patch.blend_facing<n>(self, axis: Int, cell: Cell, first_slot: Int) ->
   (along, across) = (if axis == 0 { 1 } else { 0 }, if axis == 2 { 1 } else { 2 })
   corners = @corners(cell)
   var blend = Blend<n> {}
-  if cell.far(axis) <= 0.0 {
+  if cell.high_weight(axis) <= 0.0 {
     proof square_is_enough(corners, @lattice.strides, cell, axis, along, across, 0, corners)
     blend.add_square(corners, @lattice.strides, cell, along, across, first_slot)
-  } else if cell.near(axis) <= 0.0 {
+  } else if cell.low_weight(axis) <= 0.0 {
     face = corners[@lattice.stride(axis)..]
     proof square_is_enough(corners, @lattice.strides, cell, axis, along, across, 1, face)
     blend.add_square(face, @lattice.strides, cell, along, across, first_slot)
@@ -269,13 +269,13 @@ inline fn Blend.add_cube<n>(
   }
 
   (x, y) = (Int(strides[0]), Int(strides[1]))
-  lower = times(cell.near_and_far(0), cell.near(1))
-  upper = times(cell.near_and_far(0), cell.far(1))
+  lower = times(cell.both_weights(0), cell.low_weight(1))
+  upper = times(cell.both_weights(0), cell.high_weight(1))
   back = nodes[Int(strides[2])..]
-  @add(nodes[0], nodes[x], times(lower, cell.near(2)), first_slot, is_first: true)
-  @add(nodes[y], nodes[x + y], times(upper, cell.near(2)), first_slot)
-  @add(back[0], back[x], times(lower, cell.far(2)), first_slot)
-  @add(back[y], back[x + y], times(upper, cell.far(2)), first_slot)
+  @add(nodes[0], nodes[x], times(lower, cell.low_weight(2)), first_slot, is_first: true)
+  @add(nodes[y], nodes[x + y], times(upper, cell.low_weight(2)), first_slot)
+  @add(back[0], back[x], times(lower, cell.high_weight(2)), first_slot)
+  @add(back[y], back[x + y], times(upper, cell.high_weight(2)), first_slot)
 }
 
 inline fn Blend.add_square<n>(
@@ -296,9 +296,9 @@ inline fn Blend.add_square<n>(
     identical(@patterns[k], square_sum(nodes, strides, cell, along, across, 4 + first_slot + k))
   }
 
-  (a, b, weights) = (Int(strides[along]), Int(strides[across]), cell.near_and_far(along))
-  @add(nodes[0], nodes[a], times(weights, cell.near(across)), first_slot, is_first: true)
-  @add(nodes[b], nodes[a + b], times(weights, cell.far(across)), first_slot)
+  (a, b, weights) = (Int(strides[along]), Int(strides[across]), cell.both_weights(along))
+  @add(nodes[0], nodes[a], times(weights, cell.low_weight(across)), first_slot, is_first: true)
+  @add(nodes[b], nodes[a + b], times(weights, cell.high_weight(across)), first_slot)
 }
 
 inline fn times(weights: [F32; 8], factor: F32) -> [F32; 8] {

@@ -5,14 +5,14 @@ import vectors { Vec3 }
 import ./auditing { meets_limit, meets_limit_at, meets_limit_in_brick }
 import ./baked_light { audit, bake, decode, encode, smooth, test_directions }
 import ./baking { has_the_same_patch, is_baked_from, shows_the_source }
-import ./beside { has_a_near_probe, is_beside_a_near_probe, is_beside_room }
+import ./beside { beside_has_a_probe_in_range, a_probe_in_range_is_beside, is_beside_room }
 import ./bricks { is_source, is_nearer, is_place_in, rows_are_in_order }
 import ./grid { Grid, Room }
 import ./harmonics { Harmonics, patterns_toward }
 import ./lattice { Cell, Lattice, is_on_its_node }
 import ./layout {
-  Layout, Place, is_at_its_position, is_near_in_steps, is_plainly_beside, is_the_nearest,
-  steps_between,
+  Layout, Place, is_at_its_position, true_steps_bound_the_count, lit_counted_steps, lit_true_steps,
+  is_the_nearest, steps_between,
 }
 import ./limit { Limit }
 import ./patch { Node, Patch, a_node_lights_its_place }
@@ -21,7 +21,7 @@ import ./smoothing {
   stays_in_range,
 }
 import ./volume {
-  Volume, has_a_patch_beside, has_a_patch_within, is_for_its_region, is_in_its_brick,
+  Volume, has_a_patch_beside, has_a_patch_within_lit_steps, is_for_its_region, is_in_its_brick,
   is_in_its_own_brick,
 }
 
@@ -109,7 +109,7 @@ pub proof fn a_loaded_volume_answers_alike(
 }
 
 // A room has light within a step and a quarter of each of its probes, with some to spare.
-pub proof fn there_is_light_near_a_probe(
+pub proof fn there_is_light_beside_a_probe(
   volume: Volume,
   probe: Size,
   position: Vec3<F32>,
@@ -118,34 +118,35 @@ pub proof fn there_is_light_near_a_probe(
   spec layout = volume.layout
 
   require probe < layout.probe_count()
-  require layout.is_plainly_near(position, layout.place(probe))
-    or layout.is_within(position, 1.9, layout.place(probe))
+  require (layout.is_ordinary()
+      and layout.is_within_true_steps(position, lit_true_steps, layout.place(probe)))
+    or layout.is_within_counted_steps(position, lit_counted_steps, layout.place(probe))
 
   claim volume.light_in(volume.room_of(probe), position, normal) is not none
 
-  if layout.is_plainly_near(position, layout.place(probe)) {
-    is_near_in_steps(layout, position, layout.place(probe))
+  if layout.is_ordinary()
+      and layout.is_within_true_steps(position, lit_true_steps, layout.place(probe)) {
+    true_steps_bound_the_count(layout, position, layout.place(probe))
   }
 
-  has_a_patch_within(volume, volume.room_of(probe), position, layout.place(probe))
+  has_a_patch_within_lit_steps(volume, volume.room_of(probe), position, layout.place(probe))
 }
 
 // So it does for a stepped lookup, whichever way the surface faces.
-pub proof fn there_is_stepped_light_near_a_probe(
+pub proof fn there_is_stepped_light_beside_a_probe(
   volume: Volume,
   probe: Size,
   position: Vec3<F32>,
   normal: Vec3<F32>,
 ) {
-  require probe < volume.layout.probe_count()
-  require volume.layout.is_plainly_within(position, 1.25, volume.layout.place(probe))
+  require probe < volume.layout.probe_count(), volume.layout.is_ordinary()
+  require volume.layout.is_within_true_steps(position, lit_true_steps, volume.layout.place(probe))
 
   claim volume.stepped_light_in(volume.room_of(probe), position, normal) is not none
 
   (layout, room) = (volume.layout, volume.room_of(probe))
-  is_plainly_beside(layout, position, layout.place(probe))
-  is_near_in_steps(layout, position, layout.place(probe))
-  has_a_patch_within(volume, room, position, layout.place(probe))
+  true_steps_bound_the_count(layout, position, layout.place(probe))
+  has_a_patch_within_lit_steps(volume, room, position, layout.place(probe))
   has_a_patch_beside(volume, room, layout.step_out(position, normal))
 }
 
@@ -173,8 +174,8 @@ pub proof fn a_step_to_a_probe_is_taken(
 ) {
   spec (layout, moved) = (volume.layout, volume.layout.step_out(position, normal))
 
-  require probe < layout.probe_count()
-  require layout.is_plainly_within(layout.inside(moved), 1.25, layout.place(probe))
+  require probe < layout.probe_count(), layout.is_ordinary()
+  require layout.is_within_true_steps(layout.inside(moved), 1.25, layout.place(probe))
 
   spec room = volume.room_of(probe)
   claim identical(
@@ -182,7 +183,7 @@ pub proof fn a_step_to_a_probe_is_taken(
     volume.light_in(room, moved, normal),
   )
 
-  is_beside_a_near_probe(layout, volume.labels, room, moved, layout.place(probe))
+  a_probe_in_range_is_beside(layout, volume.labels, room, moved, layout.place(probe))
 }
 
 // It's the second if the step ends over 1.26 steps from them all, so light is never fetched from
@@ -198,7 +199,7 @@ pub proof fn a_step_away_from_the_room_is_not(
   require layout.is_ordinary()
   require every probe in 0..layout.probe_count() {
     volume.room_of(probe) != room
-      or not layout.is_plainly_within(layout.inside(moved), 1.26, layout.place(probe))
+      or not layout.is_within_true_steps(layout.inside(moved), 1.26, layout.place(probe))
   }
 
   claim identical(
@@ -208,7 +209,7 @@ pub proof fn a_step_away_from_the_room_is_not(
 
   prove every place: Place {
     if volume.labels.say(layout, place, room) {
-      not layout.is_plainly_within(layout.inside(moved), 1.26, place)
+      not layout.is_within_true_steps(layout.inside(moved), 1.26, place)
     }
   } by {
     prove volume.room_of(layout.probe(place)) == room
@@ -216,7 +217,7 @@ pub proof fn a_step_away_from_the_room_is_not(
 
   prove not is_beside_room(layout, volume.labels, room, moved) by {
     if is_beside_room(layout, volume.labels, room, moved) {
-      has_a_near_probe(layout, volume.labels, room, moved)
+      beside_has_a_probe_in_range(layout, volume.labels, room, moved)
     }
   }
 }
@@ -343,7 +344,7 @@ pub proof fn a_point_is_in_its_nearest_probes_room(
   position: Vec3<F32>,
 ) {
   require probe < volume.layout.probe_count()
-  require volume.layout.is_within(position, 0.49, volume.layout.place(probe))
+  require volume.layout.is_within_counted_steps(position, 0.49, volume.layout.place(probe))
   claim volume.room_at(position) == volume.room_of(probe)
 
   is_the_nearest(volume.layout, position, volume.layout.place(probe))

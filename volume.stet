@@ -1,13 +1,17 @@
 // A baked model, and the lookups in it.
 
 import vectors { Vec3 }
-import ./beside { find_beside, has_a_near_probe, is_beside_room, is_near, no_finding }
+import ./beside {
+  find_beside, beside_has_a_probe_in_range, is_beside_room, is_in_range, no_finding,
+}
 import ./bricks { Tiling, bounds_of, brick_quarters, brick_steps, has_a_probe_and_fits, regions_in }
 import ./grid { Room }
 import ./harmonics { Rgb }
 import ./labels { Labels }
 import ./lattice { Cell }
-import ./layout { Layout, Place, is_at_its_position, steps_between, whole_quarters }
+import ./layout {
+  Layout, Place, is_at_its_position, lit_counted_steps, steps_between, whole_quarters,
+}
 import ./patch { Patch, light_is_finite }
 import ./runs { Facing, Run, Surface, is_in_lane, is_in_the_cell, is_lit_plainly, lanes, part_of }
 import ./shortcuts { Shortcuts, is_in_brick, suggests_its_brick }
@@ -180,7 +184,7 @@ pub simd fn Volume.light_at(self, position: Vec3<F32>, normal: Vec3<F32>) -> Rgb
     and identical(result, light)
 
   room = @nearest_room(position)
-  proof has_a_patch_near(self, room, position, @layout.nearest_place(position))
+  proof has_a_patch_within_eight_quarters(self, room, position, @layout.nearest_place(position))
   (patch, cell) = @locate_anywhere(room, position) else never
   proof light_is_finite(patch, cell, normal)
   patch.light(cell, normal)
@@ -431,7 +435,12 @@ pub fn Volume.is_coarse(self, probe: Size) -> Bool {
 
   proof {
     is_at_its_position(@layout, @layout.place(probe))
-    has_a_patch_within(self, @room_of(probe), @layout.position(probe), @layout.place(probe))
+    has_a_patch_within_lit_steps(
+      self,
+      @room_of(probe),
+      @layout.position(probe),
+      @layout.place(probe),
+    )
   }
 
   (patch, _) = @locate_anywhere(@room_of(probe), @layout.position(probe)) else never

@@ -151,10 +151,10 @@ proof fn products_are_fair(x: F32, y: F32, z: F32) {
 proof fn cell_is_fair(cell: Cell) {
   require cell.is_close()
   claim every axis in 0..3 {
-    0.0 <= cell.near(axis) <= 1.6
-      and 0.0 <= cell.far(axis) <= 1.6
-      and (cell.near(axis) > 0.0 or cell.far(axis) == 1.0)
-      and (cell.far(axis) > 0.0 or cell.near(axis) == 1.0)
+    0.0 <= cell.low_weight(axis) <= 1.6
+      and 0.0 <= cell.high_weight(axis) <= 1.6
+      and (cell.low_weight(axis) > 0.0 or cell.high_weight(axis) == 1.0)
+      and (cell.high_weight(axis) > 0.0 or cell.low_weight(axis) == 1.0)
   } by {
     weights_are_fair(cell.gaps[axis], cell.along[axis])
   }

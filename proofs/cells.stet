@@ -148,9 +148,9 @@ proof fn table_is_close(lattice: Lattice, layout: Layout, position: Vec3<F32>, a
 pub proof fn weights_are_fair(gap: Gap, along: F32) {
   require is_close_to(gap, along)
 
-  spec (near, far) = (weight_in(gap, along, 0), weight_in(gap, along, 1))
-  claim 0.0 <= near <= 1.6 and 0.0 <= far <= 1.6
-  claim (near > 0.0 or far == 1.0) and (far > 0.0 or near == 1.0)
+  spec (low, high) = (weight_in(gap, along, 0), weight_in(gap, along, 1))
+  claim 0.0 <= low <= 1.6 and 0.0 <= high <= 1.6
+  claim (low > 0.0 or high == 1.0) and (high > 0.0 or low == 1.0)
 
   unfold is_close_to(gap, along)
   prove -1.0 <= along <= 10.0 by { cases along.is_finite() }

@@ -138,7 +138,12 @@ proof fn searches_its_brick(volume: Volume, room: Room, position: Vec3<F32>) {
 }
 
 // A room has a patch in every brick that's less than two steps from one of its probes.
-internal proof fn has_a_patch_near(volume: Volume, room: Room, position: Vec3<F32>, place: Place) {
+internal proof fn has_a_patch_within_eight_quarters(
+  volume: Volume,
+  room: Room,
+  position: Vec3<F32>,
+  place: Place,
+) {
   require volume.labels.say(volume.layout, place, room)
   require every axis in 0..3 {
     -8 <= volume.layout.quarters(position)[axis] - 4 * place[axis] < 8
@@ -160,14 +165,14 @@ internal proof fn has_a_patch_in(volume: Volume, brick: Size, room: Room, place:
   unfold are_patches_of(layout, labels, brick, volume.bricks[brick])
 }
 
-internal proof fn has_a_patch_within(
+internal proof fn has_a_patch_within_lit_steps(
   volume: Volume,
   room: Room,
   position: Vec3<F32>,
   place: Place,
 ) {
   require volume.labels.say(volume.layout, place, room),
-    volume.layout.is_within(position, 1.9, place)
+    volume.layout.is_within_counted_steps(position, lit_counted_steps, place)
   claim volume.patch_at(room, position) is not none
 
   prove every axis in 0..3 {
@@ -176,11 +181,11 @@ internal proof fn has_a_patch_within(
     is_within_eight_quarters(volume.layout.steps(position)[axis], place[axis])
   }
 
-  has_a_patch_near(volume, room, position, place)
+  has_a_patch_within_eight_quarters(volume, room, position, place)
 }
 
 proof fn is_within_eight_quarters(steps: F32, step: Int) {
-  require 0 <= step < 65_535, (F64(steps) - F64(step)).abs() <= 1.9
+  require 0 <= step < 65_535, (F64(steps) - F64(step)).abs() <= lit_counted_steps
   claim -8 <= whole_quarters(steps) - 4 * step < 8
 }
 
@@ -236,13 +241,13 @@ internal proof fn has_a_patch_beside(volume: Volume, room: Room, position: Vec3<
   claim if is_beside_room(layout, labels, room, position) {
     volume.patch_at(room, position) is not none
   } by {
-    has_a_near_probe(layout, labels, room, position)
+    beside_has_a_probe_in_range(layout, labels, room, position)
     prove every place: Place {
-      if labels.say(layout, place, room) and is_near(layout, position, place) {
+      if labels.say(layout, place, room) and is_in_range(layout, position, place) {
         volume.patch_at(room, position) is not none
       }
     } by {
-      has_a_patch_near(volume, room, position, place)
+      has_a_patch_within_eight_quarters(volume, room, position, place)
     }
   }
 }

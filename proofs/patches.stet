@@ -139,7 +139,7 @@ pub proof fn shows_the_source(
   is_in_its_own_brick(grid.layout, place)
   is_in_its_brick(grid.layout, position)
   prove is_looked_up_in(brick, grid.layout, place)
-  has_a_patch_near(volume, room, position, source)
+  has_a_patch_within_eight_quarters(volume, room, position, source)
   is_for_its_region(volume, room, position)
   if volume.patch_at(room, position) is some(patch) {
     prove is_baked(patch, grid, volume.labels, brick, limit)

@@ -23,7 +23,7 @@ proof fn nearest_is_in_reach(steps: F32, half: F32) {
 // A lookup at a probe's position lands within about a hundredth of a step of it.
 pub proof fn is_at_its_position(layout: Layout, place: Place) {
   require layout.has(place)
-  claim layout.is_within(layout.position_of(place), 0.0101, place)
+  claim layout.is_within_counted_steps(layout.position_of(place), 0.0101, place)
 
   prove every axis in 0..3 {
     (layout.steps(layout.position_of(place))[axis] - F32(place[axis])).abs() <= max_drift
@@ -58,25 +58,30 @@ proof fn subtracts_closely(steps: F32, whole: F32) {
   claim (F64(steps) - F64(whole)).abs() <= 0.01005
 }
 
-proof fn rounds_to_a_near_step(at: F32, last: Step) {
+proof fn rounds_by_about_half(at: F32, last: Step) {
   require 0.0 <= at <= F32(last)
   claim (at - F32(min((at + 0.5).to_int_clamped(0, max_count - 1), last))).abs() <= 0.6
 }
 
-pub proof fn is_near_in_quarters(layout: Layout, position: Vec3<F32>, axis: Int, step: Step) {
+pub proof fn beside_is_within_eight_quarters(
+  layout: Layout,
+  position: Vec3<F32>,
+  axis: Int,
+  step: Step,
+) {
   require 0 <= axis < 3, (layout.coordinates(position)[axis] - F32(step)).abs() <= 1.3
   claim -8 <= layout.quarters(position)[axis] - 4 * step < 8
 
-  has_a_near_quarter(layout.steps(position)[axis], step, layout.counts[axis] - 1)
+  limited_is_within_eight_quarters(layout.steps(position)[axis], step, layout.counts[axis] - 1)
 }
 
-proof fn has_a_near_quarter(steps: F32, step: Step, last: Step) {
+proof fn limited_is_within_eight_quarters(steps: F32, step: Step, last: Step) {
   require (limited(steps, F32(last)) - F32(step)).abs() <= 1.3
   claim -8 <= min(whole_quarters(steps), max(4 * last - 1, 0)) - 4 * step < 8
 }
 
 pub proof fn is_the_nearest(layout: Layout, position: Vec3<F32>, place: Place) {
-  require layout.has(place), layout.is_within(position, 0.49, place)
+  require layout.has(place), layout.is_within_counted_steps(position, 0.49, place)
   claim layout.nearest_place(position) == place
 
   steps = layout.steps(position)
@@ -91,71 +96,55 @@ proof fn rounds_to_its_step(steps: F32, step: Int) {
   claim (steps + (0.5 + doubt)).to_int_clamped(0, max_count - 1) == step
 }
 
-pub proof fn is_plainly_beside(layout: Layout, position: Vec3<F32>, place: Place) {
-  require layout.has(place), layout.is_plainly_within(position, 1.25, place)
-  claim layout.is_plainly_near(position, place)
-
-  (here, probe) = (padded(position), padded(layout.position_of(place)))
-
-  // The reason is the same along each axis.
-  is_within_more((F64(here[0]) - F64(probe[0])).abs(), layout.spacing[0])
-  is_within_more((F64(here[1]) - F64(probe[1])).abs(), layout.spacing[1])
-  is_within_more((F64(here[2]) - F64(probe[2])).abs(), layout.spacing[2])
-}
-
-proof fn is_within_more(distance: F64, spacing: F32) {
-  require 1e-9 <= spacing <= 1e9, distance <= 1.25 * F64(spacing)
-  claim distance <= 1.5 * F64(spacing)
-}
-
-pub proof fn is_near_in_steps(layout: Layout, position: Vec3<F32>, place: Place) {
-  require layout.has(place), layout.is_plainly_near(position, place)
-  claim layout.is_within(position, 1.9, place)
+pub proof fn true_steps_bound_the_count(layout: Layout, position: Vec3<F32>, place: Place) {
+  require layout.has(place), layout.is_ordinary()
+  require layout.is_within_true_steps(position, lit_true_steps, place)
+  claim layout.is_within_counted_steps(position, lit_counted_steps, place)
 
   is_at_its_position(layout, place)
   probe = layout.position_of(place)
   prove every axis in 0..3 {
-    (F64(layout.steps(position)[axis]) - F64(place[axis])).abs() <= 1.9
+    (F64(layout.steps(position)[axis]) - F64(place[axis])).abs() <= lit_counted_steps
   } by {
     (origin, spacing) = (layout.origin[axis], layout.spacing[axis])
 
     prove identical(layout.steps(probe)[axis], (padded(probe)[axis] - origin) * (1.0 / spacing))
 
-    stays_near(origin, spacing, padded(position)[axis], place[axis])
+    bounds_the_count_along(origin, spacing, padded(position)[axis], place[axis])
   }
 }
 
-proof fn stays_near(origin: F32, spacing: F32, position: F32, step: Int) {
+proof fn bounds_the_count_along(origin: F32, spacing: F32, position: F32, step: Int) {
   spec probe = origin + F32(step) * spacing
 
   require 1e-9 <= spacing <= 1e9, origin.abs() <= 1e15, 0 <= step < max_count
-  require (F64(position) - F64(probe)).abs() <= 1.5 * F64(spacing)
+  require (F64(position) - F64(probe)).abs() <= lit_true_steps * F64(spacing)
   require (F64((probe - origin) * (1.0 / spacing)) - F64(step)).abs() <= 0.13
 
-  claim (F64((position - origin) * (1.0 / spacing)) - F64(step)).abs() <= 1.9
+  claim (F64((position - origin) * (1.0 / spacing)) - F64(step)).abs() <= lit_counted_steps
 
-  offsets_are_near(origin, spacing, probe, position)
-  steps_are_near(probe - origin, position - origin, spacing, step)
+  bounds_the_offset(origin, spacing, probe, position)
+  bounds_the_scaled_offset(probe - origin, position - origin, spacing, step)
 }
 
-proof fn offsets_are_near(origin: F32, spacing: F32, probe: F32, position: F32) {
+proof fn bounds_the_offset(origin: F32, spacing: F32, probe: F32, position: F32) {
   require 1e-9 <= spacing <= 1e9, origin.abs() <= 1e18, probe.abs() <= 1e18, position.abs() <= 1e18
-  require (F64(position) - F64(probe)).abs() <= 1.5 * F64(spacing)
+  require (F64(position) - F64(probe)).abs() <= lit_true_steps * F64(spacing)
   require F64(probe - origin).abs() <= 66_000.0 * F64(spacing)
   claim (F64(position - origin) - F64(probe - origin)).abs() <= 1.6 * F64(spacing) by {
     cases position - origin >= 0.0, probe - origin >= 0.0, F64(position) - F64(probe) >= 0.0
   }
 }
 
-proof fn steps_are_near(offset: F32, near: F32, spacing: F32, step: Int) {
+proof fn bounds_the_scaled_offset(offset: F32, other: F32, spacing: F32, step: Int) {
   require 1e-9 <= spacing <= 1e9,
     0 <= step < max_count,
     (F64(offset * (1.0 / spacing)) - F64(step)).abs() <= 0.13
   require offset.abs() <= 1e18,
-    near.abs() <= 1e18,
-    (F64(near) - F64(offset)).abs() <= 1.6 * F64(spacing)
-  claim (F64(near * (1.0 / spacing)) - F64(step)).abs() <= 1.9 by {
-    cases near >= 0.0, offset >= 0.0
+    other.abs() <= 1e18,
+    (F64(other) - F64(offset)).abs() <= 1.6 * F64(spacing)
+  claim (F64(other * (1.0 / spacing)) - F64(step)).abs() <= lit_counted_steps by {
+    cases other >= 0.0, offset >= 0.0
   }
 }
 
@@ -164,14 +153,14 @@ pub proof fn counts_steps_closely(layout: Layout, position: Vec3<F32>, place: Pl
   require layout.has(place), layout.is_ordinary()
 
   spec (at, inside) = (layout.coordinates(position), layout.inside(position))
-  claim if layout.is_plainly_within(inside, 1.25, place) {
-    layout.is_measured_within(inside, 1.255, place)
+  claim if layout.is_within_true_steps(inside, 1.25, place) {
+    measures_as_beside(layout, inside, place)
       and every axis in 0..3 { (at[axis] - F32(place[axis])).abs() <= 1.3 }
   }
 
-  claim if layout.is_measured_within(inside, 1.255, place)
+  claim if measures_as_beside(layout, inside, place)
       or (every axis in 0..3 { (at[axis] - F32(place[axis])).abs() <= 1.2 }) {
-    layout.is_plainly_within(inside, 1.26, place)
+    layout.is_within_true_steps(inside, 1.26, place)
   }
 
   counts_closely_along(layout, 0, position.x, place[0])
@@ -305,13 +294,13 @@ proof fn distances_agree(
   )
 }
 
-proof fn sizes_agree(distance: F64, near: F64, steps: F64, spacing: F64) {
+proof fn sizes_agree(distance: F64, estimate: F64, steps: F64, spacing: F64) {
   require 9e-10 <= spacing <= 1e9,
     steps.abs() <= 140_000.0,
     distance.abs() <= 1e17,
-    near.abs() <= 1e17
-  require (distance - near).abs() <= 0.0001 * spacing,
-    (near - steps * spacing).abs() <= 0.0255 * spacing
+    estimate.abs() <= 1e17
+  require (distance - estimate).abs() <= 0.0001 * spacing,
+    (estimate - steps * spacing).abs() <= 0.0255 * spacing
   claim (distance.abs() - steps.abs() * spacing).abs() <= 0.026 * spacing
 
   cases distance >= 0.0, steps >= 0.0
