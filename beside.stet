@@ -8,8 +8,8 @@ import ./bricks { is_before }
 import ./grid { Room }
 import ./labels { Labels }
 import ./layout {
-  Coordinates, Layout, Place, Step, counts_steps_closely, beside_is_within_eight_quarters, padded,
-  steps_between,
+  Coordinates, Layout, Place, Step, clamped_drift, converts_exactly, counting_error,
+  counts_closely_along, exact_drift, exact_steps, limited, padded, steps_between, whole_quarters,
 }
 
 part proofs/zones
@@ -51,7 +51,7 @@ inline fn is_beside_probe(layout: Layout, position: Vec3<F32>, place: Place) -> 
       and measures_as_beside(layout, layout.inside(position), place))
 }
 
-pub fn measures_as_beside(layout: Layout, position: Vec3<F32>, place: Place) -> Bool {
+fn measures_as_beside(layout: Layout, position: Vec3<F32>, place: Place) -> Bool {
   (here, probe) = (padded(position), padded(layout.position_of(place)))
   [0, 1, 2].all(axis => {
     (F64(here[axis]) - F64(probe[axis])).abs() <= beside_steps * F64(layout.spacing[axis])

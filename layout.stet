@@ -1,7 +1,6 @@
 // Where a grid's probes are. They're numbered along x first, then y, and then z.
 
 import vectors { Vec3, vec3 }
-import ./beside { measures_as_beside }
 import ./harmonics { length_of }
 
 part proofs/positions
@@ -143,7 +142,7 @@ fn rank_among(step: F32, one: F32, other: F32) -> StepRank {
 
 pub inline fn padded(v: Vec3<F32>) -> [F32; 4] { [v.x, v.y, v.z, 0.0] }
 
-fn Layout.position_along(self, axis: Int, step: Int) -> F32 {
+internal fn Layout.position_along(self, axis: Int, step: Int) -> F32 {
   @origin[axis] + F32(step) * @spacing[axis]
 }
 
@@ -331,7 +330,7 @@ internal fn Layout.inside(self, position: Vec3<F32>) -> Vec3<F32> {
   vec3(@inside_along(0, position.x), @inside_along(1, position.y), @inside_along(2, position.z))
 }
 
-fn Layout.inside_along(self, axis: Int, position: F32) -> F32 {
+internal fn Layout.inside_along(self, axis: Int, position: F32) -> F32 {
   (first, last) = (@position_along(axis, 0), @position_along(axis, @counts[axis] - 1))
   if position > last { last } else if position > first { position } else { first }
 }

@@ -10,7 +10,7 @@ import ./harmonics { Rgb }
 import ./labels { Labels }
 import ./lattice { Cell }
 import ./layout {
-  Layout, Place, is_at_its_position, lit_counted_steps, steps_between, whole_quarters,
+  Layout, Place, exact_drift, is_at_its_position, lit_counted_steps, steps_between, whole_quarters,
 }
 import ./patch { Patch, light_is_finite }
 import ./runs { Facing, Run, Surface, is_in_lane, is_in_the_cell, is_lit_plainly, lanes, part_of }

@@ -49,7 +49,7 @@ internal proof fn is_in_its_own_brick(layout: Layout, place: Place) {
 }
 
 proof fn is_within_a_quarter(steps: F32, step: Int) {
-  require 0 <= step < 65_535, (F64(steps) - F64(step)).abs() <= 0.13
+  require 0 <= step < 65_535, (F64(steps) - F64(step)).abs() <= exact_drift
   claim -1 <= whole_quarters(steps) - 4 * step <= 0
 }
 

@@ -82,12 +82,6 @@ spec fn Neighbors.has_none_nearer_before(self, x: Int, y: Int, z: Int, best: Pla
   }
 }
 
-pub proof fn is_its_own_source(layout: Layout, labels: Labels, room: Room, place: Place) {
-  require labels.say(layout, place, room)
-  claim is_right_choice(layout, labels, room, place, place)
-    and is_source(layout, labels, room, place, place)
-}
-
 // The place that's this far into the box.
 spec fn Bounds.at(self, x: Int, y: Int, z: Int) -> Place {
   last = max_count - 1
