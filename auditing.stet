@@ -3,11 +3,12 @@
 // A probe is compared with the light at its own position, and at each grid point one step past its
 // room that takes its light, in every brick that has those points.
 
-import ./bricks { bricks_with, is_source, is_place_in, places_lit_by }
+import ./bricks { bricks_with, is_place_in }
 import ./grid { Grid }
 import ./harmonics { test_directions }
 import ./layout { Place }
 import ./limit { Limit }
+import ./sources { is_source, places_lit_by }
 import ./volume { Volume, has_a_patch_in }
 
 pub data Audit {

@@ -2,10 +2,7 @@
 
 import parallel
 import vectors { Vec3 }
-import ./bricks {
-  Bounds, Region, Tiling, bounds_of, is_before, is_source, has_a_probe_and_fits, regions_in,
-  shares_the_edges_source, volume_of,
-}
+import ./bricks { Bounds, Tiling, bounds_of, is_before }
 import ./grid { Grid, Room }
 import ./harmonics { Harmonics, Readings, test_count, test_directions }
 import ./labels { Labels }
@@ -13,6 +10,8 @@ import ./lattice { Cell, Lattice }
 import ./layout { Layout, Place, Quarters, steps_between }
 import ./limit { Limit }
 import ./patch { Node, Patch, blend_cube, lights_plainly, unit_for }
+import ./regions { Region, has_a_probe_and_fits, regions_in, volume_of }
+import ./sources { is_source, shares_the_edges_source, sources_in }
 import ./thinning { Detail, coarser_shapes }
 import ./volume {
   Volume, are_patches_of, has_a_patch_within_eight_quarters, has_the_same_region, is_for_its_region,
@@ -90,7 +89,7 @@ fn bake_region(grid: Grid, labels: Labels, brick: Bounds, region: Region, limit:
   }
 
   proof has_a_probe_and_fits(region, grid.layout, labels, brick)
-  sources = region.sources(grid.layout, labels)
+  sources = sources_in(region, grid.layout, labels)
   thin(
     grid.layout,
     region,

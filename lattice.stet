@@ -1,11 +1,12 @@
 // Spreads nodes evenly over a region's box, and finds the ones to blend for a point.
 
 import vectors { Vec3 }
-import ./bricks { Region, Shape, brick_quarters, brick_steps, volume_of }
+import ./bricks { brick_quarters, brick_steps }
 import ./harmonics { is_exactly_one, times_one }
 import ./layout {
   Coordinates, Layout, Quarters, is_in_its_quarter, limited, max_count, whole_quarters,
 }
+import ./regions { Region, Shape, volume_of }
 
 part proofs/cells
 

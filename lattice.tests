@@ -1,4 +1,4 @@
-import ./bricks { offset_in, volume_of }
+import ./regions { offset_in, volume_of }
 
 // Returns where each of a lattice's nodes should be.
 fn node_coordinates(region: Region, shape: Shape) -> List<Coordinates> {

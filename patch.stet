@@ -4,13 +4,13 @@
 // wall, and why a lookup needs no test of each node's room.
 
 import vectors { Vec3 }
-import ./bricks { Region, volume_of }
 import ./grid { Room, max_light }
 import ./harmonics {
   Color, Harmonics, Patterns, Rgb, faces_x, faces_y, faces_z, is_exactly_one, is_modest, larger,
   never_negative, patterns_toward, shade, shade_is_finite, shades_alike, slot_count,
 }
 import ./lattice { Cell, Lattice, Strides, weights_are_fair }
+import ./regions { Region, volume_of }
 
 part proofs/blending
 

@@ -1,6 +1,6 @@
 import vectors { vec3 }
-import ./bricks { Region }
 import ./harmonics { test_directions }
+import ./regions { Region }
 
 fn row_of(lights: [Harmonics]) -> Patch {
   region = Region { room: 1, low: [0, 0, 0], shape: [lights.size, 1, 1] }

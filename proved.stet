@@ -5,14 +5,14 @@ import vectors { Vec3 }
 import ./auditing { meets_limit, meets_limit_at, meets_limit_in_brick }
 import ./baked_light { audit, bake, decode, encode, smooth, test_directions }
 import ./baking { has_the_same_patch, is_baked_from, shows_the_source }
-import ./beside { beside_has_a_probe_in_range, a_probe_in_range_is_beside, is_beside_room }
-import ./bricks { is_source, is_nearer, is_place_in, rows_are_in_order }
+import ./beside { a_probe_in_range_is_beside, beside_has_a_probe_in_range, is_beside_room }
+import ./bricks { is_place_in, rows_are_in_order }
 import ./grid { Grid, Room }
 import ./harmonics { Harmonics, patterns_toward }
 import ./lattice { Cell, Lattice, is_on_its_node }
 import ./layout {
-  Layout, Place, is_at_its_position, true_steps_bound_the_count, lit_counted_steps, lit_true_steps,
-  is_the_nearest, steps_between,
+  Layout, Place, is_at_its_position, is_the_nearest, lit_counted_steps, lit_true_steps,
+  steps_between, true_steps_bound_the_count,
 }
 import ./limit { Limit }
 import ./patch { Node, Patch, a_node_lights_its_place }
@@ -20,6 +20,7 @@ import ./smoothing {
   RoomPasses, Screen, blends_exactly, ends_alike, listed_passes, share_a_closed_zone,
   stays_in_range,
 }
+import ./sources { is_nearer, is_source }
 import ./volume {
   Volume, has_a_patch_beside, has_a_patch_within_lit_steps, is_for_its_region, is_in_its_brick,
   is_in_its_own_brick,

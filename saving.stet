@@ -15,13 +15,14 @@
 import crc { crc32 }
 import cursor { Cursor }
 import vectors { vec3 }
-import ./bricks { Region, Shape, Tiling, regions_in, volume_of }
+import ./bricks { Tiling }
 import ./grid { Room, max_light }
 import ./harmonics { slot_count }
 import ./labels { Labels }
 import ./lattice { Lattice }
 import ./layout { Count, Layout }
 import ./patch { Node, Patch }
+import ./regions { Region, Shape, regions_in, volume_of }
 import ./volume { Volume, are_patches_of }
 
 part proofs/format

@@ -1,5 +1,4 @@
 import random { Rng }
-import vectors { vec3 }
 import ./baked_light { Limit, bake }
 import ./layout { Layout }
 import ./tests/scenes { Recipe, Scene, any_direction, gray, point_near, unit_layout }

@@ -1,7 +1,7 @@
 // Works out the light at the nodes of a coarser lattice, from the light at each place in a region.
 
-import ./bricks { Shape, Side, volume_of }
 import ./harmonics { Harmonics, slot_count }
+import ./regions { Shape, Side, volume_of }
 
 // Each axis is thinned by itself, since light often changes fast along one and hardly at all along
 // another. The shapes with the fewest nodes come first.

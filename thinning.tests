@@ -1,5 +1,5 @@
 import random
-import ./bricks { offset_in }
+import ./regions { offset_in }
 
 // Each place's light is its own offset in the box.
 fn offsets(shape: Shape) -> Detail {

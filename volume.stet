@@ -2,17 +2,18 @@
 
 import vectors { Vec3 }
 import ./beside {
-  find_beside, beside_has_a_probe_in_range, is_beside_room, is_in_range, no_finding,
+  beside_has_a_probe_in_range, find_beside, is_beside_room, is_in_range, no_finding,
 }
-import ./bricks { Tiling, bounds_of, brick_quarters, brick_steps, has_a_probe_and_fits, regions_in }
+import ./bricks { Tiling, bounds_of, brick_quarters, brick_steps }
 import ./grid { Room }
 import ./harmonics { Rgb }
 import ./labels { Labels }
 import ./lattice { Cell }
 import ./layout {
-  Layout, Place, exact_drift, is_at_its_position, lit_counted_steps, steps_between, whole_quarters,
+  Layout, Place, exact_drift, is_at_its_position, lit_counted_steps, whole_quarters,
 }
 import ./patch { Patch, light_is_finite }
+import ./regions { has_a_probe_and_fits, regions_in }
 import ./runs { Facing, Run, Surface, is_in_lane, is_in_the_cell, is_lit_plainly, lanes, part_of }
 import ./shortcuts { Shortcuts, is_in_brick, suggests_its_brick }
 

@@ -176,7 +176,7 @@ proof fn bakes_alike(
   )
 
   has_a_probe_and_fits(region, grid.layout, labels, brick)
-  sources = region.sources(grid.layout, labels)
+  sources = sources_in(region, grid.layout, labels)
   prove every source in sources {
     grid.rooms[grid.layout.probe(source)] == labels.at(grid.layout, source)
   }

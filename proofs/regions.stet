@@ -1,21 +1,9 @@
 // Why a scan of a brick's labels finds each room's box, and knows whether the room fills it.
 
-part of bricks
-
-// Whether this is a box in the grid, no larger than a brick and the step around it.
-spec fn Bounds.is_small(self, layout: Layout) -> Bool {
-  layout.has(@high)
-    and @low[0] <= @high[0] < @low[0] + max_side
-    and @low[1] <= @high[1] < @low[1] + max_side
-    and @low[2] <= @high[2] < @low[2] + max_side
-}
+part of regions
 
 // A scan of the box `around`, which has got as far as (x, y, z).
 spec data Scan { layout: Layout, labels: Labels, around: Bounds, x: Int, y: Int, z: Int }
-
-pub spec fn is_before(place: Place, x: Int, y: Int, z: Int) -> Bool {
-  place[2] < z or (place[2] == z and (place[1] < y or (place[1] == y and place[0] < x)))
-}
 
 spec fn Scan.saw(self, place: Place, room: Room) -> Bool {
   @labels.say(@layout, place, room) and @around.has(place) and is_before(place, @x, @y, @z)
@@ -82,19 +70,6 @@ spec fn Scan.comes_to(self, run: Bounds, room: Room) -> Bool {
 
 spec fn Scan.after(self, run: Bounds) -> Scan { Scan { ..self, x: run.high[0] + 1 } }
 
-spec fn Bounds.at_x(self, x: Int) -> Place { [x.clamp(0, max_count - 1), @low[1], @low[2]] }
-
-spec fn Bounds.places(self) -> [Place] {
-  opaque
-
-  claim result.size == max(@high[0] - @low[0] + 1, 0)
-  claim every i, place in result {
-    place[0] == @low[0] + i and place[1] == @low[1] and place[2] == @low[2]
-  }
-
-  range_list(@low[0], @high[0] + 1).map(x => @at_x(x))
-}
-
 proof fn sees_run(scan: Scan, run: Bounds, room: Room) {
   require scan.comes_to(run, room)
   claim every place: Place {
@@ -136,38 +111,6 @@ proof fn finds_run(
   sees_run(scan, run, room)
 }
 
-// How many of the box's places come before this one.
-spec fn Bounds.rank(self, place: Place) -> Int {
-  opaque
-
-  claim if @has(place) { 0 <= result < @size() }
-
-  (width, height) = (@high[0] - @low[0] + 1, @high[1] - @low[1] + 1)
-  place[0] - @low[0] + width * (place[1] - @low[1] + height * (place[2] - @low[2]))
-}
-
-proof fn ranks_are_in_order(bounds: Bounds, one: Place, other: Place) {
-  require bounds.has(one), bounds.has(other)
-  claim if is_before(one, other[0], other[1], other[2]) { bounds.rank(one) < bounds.rank(other) }
-
-  [x, y, z] = bounds.low
-  (width, height) = (bounds.high[0] - x + 1, bounds.high[1] - y + 1)
-  rows_are_in_order(height, one[1] - y, one[2] - z, other[1] - y, other[2] - z)
-}
-
-pub proof fn rows_are_in_order(width: Int, x: Int, row: Int, later_x: Int, later_row: Int) {
-  require 0 <= x < width, 0 <= later_x
-  claim if row < later_row { x + width * row < later_x + width * later_row }
-  claim if row == later_row { width * row == width * later_row }
-}
-
-proof fn is_at_most_a_cube(bounds: Bounds, layout: Layout) {
-  require bounds.is_small(layout)
-  claim bounds.size() <= 1331
-
-  prove 1 <= (bounds.high[0] - bounds.low[0] + 1) * (bounds.high[1] - bounds.low[1] + 1) <= 121
-}
-
 // No probe is counted twice, so a room fills its box if it has as many probes as that has places.
 proof fn count_fits_box(scan: Scan, extent: Extent) {
   require scan.is_true_of(extent), scan.around.is_small(scan.layout)
@@ -198,13 +141,7 @@ proof fn count_fits_box(scan: Scan, extent: Extent) {
   }
 }
 
-spec fn Bounds.is_full_of(self, layout: Layout, labels: Labels, room: Room) -> Bool {
-  every place: Place {
-    if @has(place) { labels.say(layout, place, room) }
-  }
-}
-
-spec fn Region.is_cut_from(self, bounds: Bounds, brick: Bounds) -> Bool {
+pub spec fn Region.is_cut_from(self, bounds: Bounds, brick: Bounds) -> Bool {
   every axis in 0..3 {
     @low[axis] == min(max(bounds.low[axis], brick.low[axis]), brick.high[axis])
       and @high(axis) == min(max(bounds.high[axis], brick.low[axis]), brick.high[axis])
@@ -213,7 +150,7 @@ spec fn Region.is_cut_from(self, bounds: Bounds, brick: Bounds) -> Bool {
 
 // Whether this box holds the room's probes in and around the brick, and the region is its part of
 // the brick, with a step to spare unless the room fills it.
-spec fn Region.is_around(
+pub spec fn Region.is_around(
   self,
   bounds: Bounds,
   layout: Layout,
@@ -263,38 +200,44 @@ proof fn region_is_right(extent: Extent, layout: Layout, labels: Labels, brick: 
   }
 }
 
-spec fn Bounds.is_listed_before(self, x: Int, y: Int, z: Int, found: [Place]) -> Bool {
-  every place: Place {
-    found.has(place) == (@has(place) and is_before(place, x, y, z))
+pub spec fn Region.is_in(self, layout: Layout) -> Bool {
+  @high(0) < layout.counts[0] and @high(1) < layout.counts[1] and @high(2) < layout.counts[2]
+}
+
+// Whether a place is in the region's box, or one step outside it.
+pub spec fn Region.reaches(self, place: Place) -> Bool {
+  @low[0] - 1 <= place[0] <= @high(0) + 1
+    and @low[1] - 1 <= place[1] <= @high(1) + 1
+    and @low[2] - 1 <= place[2] <= @high(2) + 1
+}
+
+pub spec fn Region.has_a_probe(self, layout: Layout, labels: Labels) -> Bool {
+  labels.fit(layout)
+    and @is_in(layout)
+    and any place: Place { @reaches(place) and labels.say(layout, place, @room) }
+}
+
+pub spec fn Region.fits_in(self, brick: Bounds) -> Bool {
+  every axis in 0..3 {
+    brick.low[axis] <= @low[axis] and @high(axis) <= brick.high[axis]
   }
 }
 
-// Whether the grid has this brick, and the place is in it or on its face.
-pub spec fn is_place_in(layout: Layout, brick: Size, place: Place) -> Bool {
-  opaque
-  brick < Tiling.of(layout).brick_count() and bounds_of(layout, brick).has(place)
-}
-
-spec fn Tiling.nth(self, brick: Size) -> Place {
+// The place in the region's box that's nearest to this one.
+pub spec fn Region.edge_by(self, place: Place) -> Place {
   [
-    brick % @counts[0],
-    brick / @counts[0] % @counts[1],
-    brick / @counts[0] / @counts[1] % @counts[2],
+    min(max(place[0], @low[0]), @high(0)),
+    min(max(place[1], @low[1]), @high(1)),
+    min(max(place[2], @low[2]), @high(2)),
   ]
 }
 
-proof fn numbers_its_brick(layout: Layout, brick: Size) {
-  spec tiling = Tiling.of(layout)
-  claim if brick < tiling.brick_count() { tiling.number(tiling.nth(brick)) == brick }
+pub proof fn has_a_probe_and_fits(region: Region, layout: Layout, labels: Labels, brick: Bounds) {
+  require labels.fit(layout), region.is_right(layout, labels, brick)
+  claim region.has_a_probe(layout, labels) and region.fits_in(brick)
 }
 
-proof fn finds_its_bounds(layout: Layout, nth: Place) {
-  spec tiling = Tiling.of(layout)
-
-  require nth[0] < tiling.counts[0], nth[1] < tiling.counts[1], nth[2] < tiling.counts[2]
-
-  claim tiling.number(nth) < tiling.brick_count()
-  claim every axis in 0..3 {
-    bounds_of(layout, tiling.number(nth)).low[axis] == brick_steps * nth[axis]
-  }
+pub proof fn numbers_its_places(region: Region, layout: Layout, place: Place) {
+  require region.is_in(layout)
+  claim if region.has(place) { region.place(region.number(place)) == place }
 }

@@ -1,39 +1,6 @@
 // Why each place in a region gets the nearest probe of the region's own room.
 
-part of bricks
-
-pub spec fn Region.is_in(self, layout: Layout) -> Bool {
-  @high(0) < layout.counts[0] and @high(1) < layout.counts[1] and @high(2) < layout.counts[2]
-}
-
-// Whether a place is in the region's box, or one step outside it.
-pub spec fn Region.reaches(self, place: Place) -> Bool {
-  @low[0] - 1 <= place[0] <= @high(0) + 1
-    and @low[1] - 1 <= place[1] <= @high(1) + 1
-    and @low[2] - 1 <= place[2] <= @high(2) + 1
-}
-
-pub spec fn Region.has_a_probe(self, layout: Layout, labels: Labels) -> Bool {
-  labels.fit(layout)
-    and @is_in(layout)
-    and any place: Place { @reaches(place) and labels.say(layout, place, @room) }
-}
-
-pub spec fn Region.fits_in(self, brick: Bounds) -> Bool {
-  every axis in 0..3 {
-    brick.low[axis] <= @low[axis] and @high(axis) <= brick.high[axis]
-  }
-}
-
-pub proof fn has_a_probe_and_fits(region: Region, layout: Layout, labels: Labels, brick: Bounds) {
-  require labels.fit(layout), region.is_right(layout, labels, brick)
-  claim region.has_a_probe(layout, labels) and region.fits_in(brick)
-}
-
-proof fn numbers_its_places(region: Region, layout: Layout, place: Place) {
-  require region.is_in(layout)
-  claim if region.has(place) { region.place(region.number(place)) == place }
-}
+part of sources
 
 spec fn is_right_choice(
   layout: Layout,
@@ -82,14 +49,8 @@ spec fn Neighbors.has_none_nearer_before(self, x: Int, y: Int, z: Int, best: Pla
   }
 }
 
-// The place that's this far into the box.
-spec fn Bounds.at(self, x: Int, y: Int, z: Int) -> Place {
-  last = max_count - 1
-  [(@low[0] + x).clamp(0, last), (@low[1] + y).clamp(0, last), (@low[2] + z).clamp(0, last)]
-}
-
-spec fn Bounds.is_row(
-  self,
+spec fn is_row(
+  around: Bounds,
   row: u16,
   y: Int,
   z: Int,
@@ -99,29 +60,25 @@ spec fn Bounds.is_row(
 ) -> Bool {
   opaque
   every x in 0..max_side {
-    ((row >> x) & 1 == 1) == (x < @length() and labels.say(layout, @at(x, y, z), room))
+    ((row >> x) & 1 == 1) == (x < around.length() and labels.say(layout, around.at(x, y, z), room))
   }
 }
 
-spec fn Bounds.is_marked_in(
-  self,
+spec fn is_marked_in(
+  around: Bounds,
   closest: Nearest,
   room: Room,
   layout: Layout,
   labels: Labels,
 ) -> Bool {
-  (every axis in 0..3 { closest.sides[axis] == @high[axis] - @low[axis] + 1 })
+  (every axis in 0..3 {
+    closest.sides[axis] == around.high[axis] - around.low[axis] + 1
+  })
     and every z in 0..closest.sides[2] {
-      every y in 0..closest.sides[1] { @is_row(closest.marks[z][y], y, z, room, layout, labels) }
+      every y in 0..closest.sides[1] {
+        is_row(around, closest.marks[z][y], y, z, room, layout, labels)
+      }
     }
-}
-
-// Whether the box has this place, and all of the grid that's a step from it.
-spec fn Bounds.surrounds(self, place: Place, layout: Layout) -> Bool {
-  layout.has(place) and every axis in 0..3 {
-    @low[axis] <= max(place[axis] - 1, 0)
-      and min(place[axis] + 1, layout.counts[axis] - 1) <= @high[axis]
-  }
 }
 
 proof fn beats_a_mark(closest: Nearest, x: Offset, y: Offset, z: Offset, mark: [Offset; 3]) {
@@ -142,7 +99,7 @@ proof fn finds_the_source(
   labels: Labels,
 ) {
   require around.is_small(layout),
-    around.is_marked_in(closest, room, layout, labels),
+    is_marked_in(around, closest, room, layout, labels),
     around.surrounds(place, layout)
   require any probe: Place { around.has(probe) and labels.say(layout, probe, room) }
 
@@ -163,20 +120,11 @@ proof fn finds_the_source(
     }
   } by {
     (i, j, k) = (probe[0] - low[0], probe[1] - low[1], probe[2] - low[2])
-    prove around.is_row(closest.marks[k][j], j, k, room, layout, labels)
+    prove is_row(around, closest.marks[k][j], j, k, room, layout, labels)
     beats_a_mark(closest, place[0] - low[0], place[1] - low[1], place[2] - low[2], [i, j, k])
   }
 
   prove is_marked(closest.sides, closest.marks, offset[0], offset[1], offset[2])
-}
-
-// The place in the region's box that's nearest to this one.
-pub spec fn Region.edge_by(self, place: Place) -> Place {
-  [
-    min(max(place[0], @low[0]), @high(0)),
-    min(max(place[1], @low[1]), @high(1)),
-    min(max(place[2], @low[2]), @high(2)),
-  ]
 }
 
 // A place with a source is in that room's region, or else is a step from the edge, and has the same
@@ -207,14 +155,6 @@ pub proof fn shares_the_edges_source(
       is_source_in_box(bounds, layout, labels, region.room, brick, edge, source)
     }
   }
-}
-
-spec fn Bounds.edge_by(self, place: Place) -> Place {
-  [
-    min(max(place[0], @low[0]), @high[0]),
-    min(max(place[1], @low[1]), @high[1]),
-    min(max(place[2], @low[2]), @high[2]),
-  ]
 }
 
 proof fn is_straight_across(
