@@ -2,6 +2,7 @@
 
 import vectors { Vec3, vec3 }
 import ./harmonics { length_of }
+import ./ranks { StepRank, ranks_of }
 
 part proofs/positions
 
@@ -116,29 +117,6 @@ spec fn is_steady(origin: F32, spacing: F32, count: Int) -> Bool {
 }
 
 fn last_quarter_of(count: Count) -> u32 { u32(max(4 * (count - 1) - 1, 0)) }
-
-// Stands for the square of a step's length. Sums of different axes' ranks are in just the same
-// order as those of the true squares, where a sum of floats would lose a short step beside a long
-// one.
-type StepRank = Int where shortest_rank <= it <= 8
-
-pub const shortest_rank = 3
-
-fn ranks_of(x: F32, y: F32, z: F32) -> [StepRank; 3] {
-  [rank_among(x, y, z), rank_among(y, z, x), rank_among(z, x, y)]
-}
-
-// The shortest step is 3, and the next is 4. The longest is 5, unless it reaches as far as the
-// diagonal of the other two.
-fn rank_among(step: F32, one: F32, other: F32) -> StepRank {
-  (own, long, short) = (F64(step), F64(max(one, other)), F64(min(one, other)))
-  if own <= long { return 3 + Int(own > short) }
-
-  // The squares are exact, and so is their difference wherever it could be close.
-  excess = own * own - long * long
-  diagonal = 6 + Int(long > short)
-  if excess < short * short { 5 } else { diagonal + Int(excess > short * short) }
-}
 
 pub inline fn padded(v: Vec3<F32>) -> [F32; 4] { [v.x, v.y, v.z, 0.0] }
 

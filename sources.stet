@@ -1,10 +1,20 @@
 // Chooses the probe whose light each place in a region takes.
+//
+// A region is a box, so it can have places whose probes are in other rooms. They need light from
+// the region's own room, and there are two rules for it:
+// - A place's *source* is the nearest of the room's probes that are within a step of it along every
+//   axis. Walls and furniture are lit from such places, so this goes by the layout's units.
+// - A place with no source gets a *stand-in*, which is the nearest counting in steps.
+//
+// Under both, the lowest-numbered of equals wins. With uneven spacing they put probes in different
+// orders, so each has its own search.
 
 import ./bricks { Bounds, is_before }
 import ./grid { Room }
 import ./labels { Labels }
-import ./layout { Layout, Place, shortest_rank, steps_between }
+import ./layout { Layout, Place, steps_between }
 import ./nearest { Marks, Nearest, Offset, Span, is_ahead, is_marked, max_side }
+import ./ranks { shortest_rank }
 import ./regions { Region, numbers_its_places, volume_of }
 
 part proofs/sources
@@ -32,7 +42,7 @@ pub spec fn is_source(
   }
 }
 
-// Takes any one of the room's probes that are within a step of a place, and returns the nearest.
+// Takes any one of the room's probes that are within a step of a place, and returns its source.
 fn source_of(layout: Layout, labels: Labels, room: Room, place: Place, probe: Place) -> Place {
   proved require labels.fit(layout),
     labels.say(layout, probe, room),
@@ -65,7 +75,7 @@ fn source_of(layout: Layout, labels: Labels, room: Room, place: Place, probe: Pl
 }
 
 // Returns the places that take a probe's light: its own, and any that are one step past its room
-// and have it as their nearest.
+// and have it as their source.
 pub fn places_lit_by(layout: Layout, labels: Labels, room: Room, probe: Place) -> List<Place> {
   proved require labels.fit(layout), labels.say(layout, probe, room)
   claim never panics
@@ -77,9 +87,8 @@ pub fn places_lit_by(layout: Layout, labels: Labels, room: Room, probe: Place) -
   around.all_places().filter(place => source_of(layout, labels, room, place, probe) == probe)
 }
 
-// Returns the probe whose light stands at each place in the region's box. That's the probe which is
-// there if it's in the room, and otherwise its source, which may be a step outside
-// the brick. A place with none gets the nearest in steps.
+// Returns the source or the stand-in for each place in the region's box. It may be a step outside
+// the brick.
 pub fn sources_in(region: Region, layout: Layout, labels: Labels) -> List<Place> {
   proved require region.has_a_probe(layout, labels)
   claim never panics
@@ -100,7 +109,7 @@ pub fn sources_in(region: Region, layout: Layout, labels: Labels) -> List<Place>
   if places.all(place => labels.at(layout, place) == region.room) { return places }
 
   around = region.bounds().widened(layout)
-  closest = find_nearest(around, region.room, layout, labels)
+  in_steps = search_in_steps(around, region.room, layout, labels)
   var sources = List<Place>()
   sources.reserve_exact(places.size)
   for n, place in places {
@@ -109,32 +118,44 @@ pub fn sources_in(region: Region, layout: Layout, labels: Labels) -> List<Place>
       is_right_choice(layout, labels, region.room, places[i], sources[i])
     }
 
-    if labels.at(layout, place) == region.room {
-      sources.push(place)
-    } else {
-      near = nearest_to(
-        around,
-        place,
-        closest,
-        proof_only(region.room),
-        proof_only(layout),
-        proof_only(labels),
-      )
-
-      // Nothing beats the first probe that's one of the shortest steps away.
-      is_settled =
-        steps_between(near, place) > 1 or layout.distance_rank(place, near) == shortest_rank
-      sources.push(
-        if is_settled { near } else { source_of(layout, labels, region.room, place, near) }
-      )
-    }
+    sources.push(choose_probe(layout, labels, region.room, place, around, in_steps))
   }
 
   sources
 }
 
+// Returns a place's source, or else its stand-in. Calling `source_of` everywhere would make a bake
+// about 7% slower, so this starts from the search in steps, which is done once for the whole box.
+inline fn choose_probe(
+  layout: Layout,
+  labels: Labels,
+  room: Room,
+  place: Place,
+  around: Bounds,
+  in_steps: Nearest,
+) -> Place {
+  proved require labels.fit(layout), around.is_small(layout), around.surrounds(place, layout)
+  proved require is_marked_in(around, in_steps, room, layout, labels)
+  proved require any probe: Place { around.has(probe) and labels.say(layout, probe, room) }
+  claim never panics
+  claim is_right_choice(layout, labels, room, place, result)
+
+  if labels.at(layout, place) == room { return place }
+  low = around.low
+  offset = in_steps.to(place[0] - low[0], place[1] - low[1], place[2] - low[2])
+  proof finds_the_nearest_in_steps(around, in_steps, place, room, layout, labels)
+  found: Place = [low[0] + offset[0], low[1] + offset[1], low[2] + offset[2]]
+
+  // Any probe within a step would have been found first, so this is a stand-in.
+  if steps_between(found, place) > 1 { return found }
+
+  // Nothing is nearer than one of the shortest steps, so here the two searches agree.
+  if layout.distance_rank(place, found) == shortest_rank { return found }
+  source_of(layout, labels, room, place, found)
+}
+
 // Finds the nearest of a room's probes in the box, in steps, for each place in it.
-fn find_nearest(around: Bounds, room: Room, layout: Layout, labels: Labels) -> Nearest {
+fn search_in_steps(around: Bounds, room: Room, layout: Layout, labels: Labels) -> Nearest {
   proved require labels.fit(layout), around.is_small(layout)
   claim never panics
   claim is_marked_in(around, result, room, layout, labels)
@@ -181,24 +202,4 @@ inline fn marks_in_row(
   }
 
   row
-}
-
-inline fn nearest_to(
-  around: Bounds,
-  place: Place,
-  closest: Nearest,
-  room: ProofOnly<Room>,
-  layout: ProofOnly<Layout>,
-  labels: ProofOnly<Labels>,
-) -> Place {
-  proved require around.is_small(layout),
-    is_marked_in(around, closest, room, layout, labels),
-    around.surrounds(place, layout)
-  proved require any probe: Place { around.has(probe) and labels.say(layout, probe, room) }
-  claim never panics
-  claim is_nearest_in_steps(layout, labels, room, place, result)
-
-  found = closest.to(place[0] - around.low[0], place[1] - around.low[1], place[2] - around.low[2])
-  proof finds_the_source(around, closest, place, room, layout, labels)
-  [around.low[0] + found[0], around.low[1] + found[1], around.low[2] + found[2]]
 }

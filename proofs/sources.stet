@@ -1,7 +1,8 @@
-// Why each place in a region gets the nearest probe of the region's own room.
+// Why each place in a region gets its source, or at least a probe of the region's own room.
 
 part of sources
 
+// Whether `found` is a probe of the room, and is the place's source if it has one.
 spec fn is_right_choice(
   layout: Layout,
   labels: Labels,
@@ -66,65 +67,65 @@ spec fn is_row(
 
 spec fn is_marked_in(
   around: Bounds,
-  closest: Nearest,
+  in_steps: Nearest,
   room: Room,
   layout: Layout,
   labels: Labels,
 ) -> Bool {
   (every axis in 0..3 {
-    closest.sides[axis] == around.high[axis] - around.low[axis] + 1
+    in_steps.sides[axis] == around.high[axis] - around.low[axis] + 1
   })
-    and every z in 0..closest.sides[2] {
-      every y in 0..closest.sides[1] {
-        is_row(around, closest.marks[z][y], y, z, room, layout, labels)
+    and every z in 0..in_steps.sides[2] {
+      every y in 0..in_steps.sides[1] {
+        is_row(around, in_steps.marks[z][y], y, z, room, layout, labels)
       }
     }
 }
 
-proof fn beats_a_mark(closest: Nearest, x: Offset, y: Offset, z: Offset, mark: [Offset; 3]) {
-  require x < closest.sides[0], y < closest.sides[1], z < closest.sides[2]
-  require is_marked(closest.sides, closest.marks, mark[0], mark[1], mark[2])
+proof fn beats_a_mark(in_steps: Nearest, x: Offset, y: Offset, z: Offset, mark: [Offset; 3]) {
+  require x < in_steps.sides[0], y < in_steps.sides[1], z < in_steps.sides[2]
+  require is_marked(in_steps.sides, in_steps.marks, mark[0], mark[1], mark[2])
 
-  spec found = closest.to(x, y, z)
-  claim is_marked(closest.sides, closest.marks, found[0], found[1], found[2])
+  spec found = in_steps.to(x, y, z)
+  claim is_marked(in_steps.sides, in_steps.marks, found[0], found[1], found[2])
   claim is_ahead(found[0] - x, found[1] - y, found[2] - z, mark[0] - x, mark[1] - y, mark[2] - z)
 }
 
-proof fn finds_the_source(
+proof fn finds_the_nearest_in_steps(
   around: Bounds,
-  closest: Nearest,
+  in_steps: Nearest,
   place: Place,
   room: Room,
   layout: Layout,
   labels: Labels,
 ) {
   require around.is_small(layout),
-    is_marked_in(around, closest, room, layout, labels),
+    is_marked_in(around, in_steps, room, layout, labels),
     around.surrounds(place, layout)
   require any probe: Place { around.has(probe) and labels.say(layout, probe, room) }
 
   spec low = around.low
-  spec offset = closest.to(place[0] - low[0], place[1] - low[1], place[2] - low[2])
+  spec offset = in_steps.to(place[0] - low[0], place[1] - low[1], place[2] - low[2])
   spec found = around.at(offset[0], offset[1], offset[2])
-  claim offset[0] < closest.sides[0]
-    and offset[1] < closest.sides[1]
-    and offset[2] < closest.sides[2]
+  claim offset[0] < in_steps.sides[0]
+    and offset[1] < in_steps.sides[1]
+    and offset[2] < in_steps.sides[2]
   claim is_nearest_in_steps(layout, labels, room, place, found)
 
   (x, y, z) =
     (offset[0] + low[0] - place[0], offset[1] + low[1] - place[1], offset[2] + low[2] - place[2])
   prove every probe: Place {
     if around.has(probe) and labels.say(layout, probe, room) {
-      is_marked(closest.sides, closest.marks, offset[0], offset[1], offset[2])
+      is_marked(in_steps.sides, in_steps.marks, offset[0], offset[1], offset[2])
         and is_ahead(x, y, z, probe[0] - place[0], probe[1] - place[1], probe[2] - place[2])
     }
   } by {
     (i, j, k) = (probe[0] - low[0], probe[1] - low[1], probe[2] - low[2])
-    prove is_row(around, closest.marks[k][j], j, k, room, layout, labels)
-    beats_a_mark(closest, place[0] - low[0], place[1] - low[1], place[2] - low[2], [i, j, k])
+    prove is_row(around, in_steps.marks[k][j], j, k, room, layout, labels)
+    beats_a_mark(in_steps, place[0] - low[0], place[1] - low[1], place[2] - low[2], [i, j, k])
   }
 
-  prove is_marked(closest.sides, closest.marks, offset[0], offset[1], offset[2])
+  prove is_marked(in_steps.sides, in_steps.marks, offset[0], offset[1], offset[2])
 }
 
 // A place with a source is in that room's region, or else is a step from the edge, and has the same
