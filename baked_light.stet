@@ -9,9 +9,9 @@ import ./grid
 import ./harmonics
 import ./layout
 import ./limit
-import ./runs
 import ./saving
 import ./smoothing
+import ./surface
 import ./volume
 
 pub type Layout = layout.Layout
@@ -28,7 +28,7 @@ pub type CannotSmooth = smoothing.CannotSmooth
 pub type Limit = limit.Limit
 pub type CannotBake = baking.CannotBake
 pub type Volume = volume.Volume
-pub type Surface = runs.Surface
+pub type Surface = surface.Surface
 pub type Audit = auditing.Audit
 pub type CannotAudit = auditing.CannotAudit
 pub type BadVolume = saving.BadVolume

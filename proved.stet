@@ -1,5 +1,5 @@
 // The rules of NOTES.md that are about more than one call. Those about one lookup are claims in
-// volume.stet, where `light_each` and `light_at` are proved to give what `light_in` does.
+// volume/, where `light_each` and `light_at` are proved to give what `light_in` does.
 
 import vectors { Vec3 }
 import ./auditing { meets_limit, meets_limit_at, meets_limit_in_brick }

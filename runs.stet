@@ -14,11 +14,9 @@ import ./patch {
   Node, Patch, blend_is_modest, corner_weight, cube_sum, cube_terms, in_light_units, node_at,
   numbers_its_corners,
 }
+import ./surface { Surface }
 
 part proofs/lanes
-
-// A point to light, such as a vertex of a mesh.
-pub data Surface { room: Room, position: Vec3<F32>, normal: Vec3<F32> }
 
 pub const lanes = 16
 
