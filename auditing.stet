@@ -3,11 +3,14 @@
 // A probe is compared with the light at its own position, and at each grid point one step past its
 // room that takes its light, in every brick that has those points.
 
+import vectors { Vec3 }
 import ./bricks { bricks_with, is_place_in }
-import ./grid { Grid }
-import ./harmonics { test_directions }
+import ./grid { Grid, Room }
+import ./harmonics { Rgb, test_directions }
+import ./lattice { Cell }
 import ./layout { Place }
 import ./limit { Limit }
+import ./patch { Patch }
 import ./sources { is_source, places_lit_by }
 import ./volume { Volume, has_a_patch_in }
 
@@ -49,7 +52,7 @@ pub spec fn meets_limit_in_brick(
   position = volume.layout.position_of(place)
   probe < grid.rooms.size
     and brick < volume.bricks.size
-    and volume.lights_in_brick(brick, grid.rooms[probe], position, test_directions) is some(lights)
+    and lights_in_brick(volume, brick, grid.rooms[probe], position, test_directions) is some(lights)
     and every facing in 0..26 { limit.holds(lights[facing], grid.readings_of(probe), facing) }
 }
 
@@ -166,7 +169,7 @@ fn compare_at(
 
   (room, original) = (grid.rooms[probe], grid.readings_of(probe))
   position = volume.layout.position_of(place)
-  lights = volume.lights_in_brick(brick, room, position, test_directions) else never
+  lights = lights_in_brick(volume, brick, room, position, test_directions) else never
   var worst = F32(0), is_over = false
   for facing, light in lights {
     invariant is_over != every done in 0..facing { limit.holds(lights[done], original, done) }
@@ -178,4 +181,50 @@ fn compare_at(
   }
 
   (worst, is_over)
+}
+
+// Like light_in for each of the normals, but from this brick. A lookup on a face reads only one of
+// the bricks that share it, and one that's a hair away may read another.
+simd fn lights_in_brick(
+  volume: Volume,
+  brick: Size,
+  room: Room,
+  position: Vec3<F32>,
+  normals: [Vec3<F32>],
+) -> List<Rgb>? {
+  proved require brick < volume.bricks.size
+  claim never panics
+  claim terminates
+  claim if any patch in volume.bricks[brick] { patch.room == room } { result is not none }
+  claim if result is some(lights) { lights.size == normals.size }
+  claim if result is some(lights) and brick == volume.brick_at(position) {
+    every i, normal in normals {
+      identical(some(lights[i]), volume.plain_light(room, position, normal))
+    }
+  }
+
+  (patch, cell) = try locate_in_brick(volume, brick, room, position)
+  normals.map(normal => patch.light(cell, normal))
+}
+
+inline fn locate_in_brick(
+  volume: Volume,
+  brick: Size,
+  room: Room,
+  position: Vec3<F32>,
+) -> (read Patch, Cell)? {
+  proved require brick < volume.bricks.size
+  claim never panics
+  claim if any patch in volume.bricks[brick] { patch.room == room } { result is not none }
+  claim if result is some((patch, cell)) { patch.lattice.has(cell) and cell.is_close() }
+  claim if brick == volume.brick_at(position) { volume.is_located(room, position, result) }
+
+  // In the brick that a lookup reads, an audit takes the lookup's own route, so that it's proved to
+  // see the same bits. That route picks the brick from the position, so it can't reach the others.
+  if brick == volume.tiling.brick_at(volume.layout.quarters(position)) {
+    return volume.locate(room, position)
+  }
+
+  patch = try volume.patches_in(brick).first_where(patch => patch.room == room)
+  (patch, patch.lattice.cell(volume.layout.coordinates(position)))
 }

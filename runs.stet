@@ -6,7 +6,6 @@
 
 import vectors { Vec3 }
 import ./bricks { brick_quarters }
-import ./grid { Room }
 import ./harmonics { Rgb, faces_x, faces_y, faces_z, is_a_negated_sum, is_along, larger }
 import ./lattice { Cell, weight_in }
 import ./layout { Layout }

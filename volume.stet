@@ -28,7 +28,7 @@ pub type Volume {
   // next one's.
   internal readonly patches: List<Patch>,
   starts: List<Size>,
-  tiling: Tiling,
+  internal readonly tiling: Tiling,
   shortcuts: Shortcuts,
   internal readonly bricks: ProofOnly<List<List<Patch>>>,
 }
@@ -109,7 +109,7 @@ pub fn Volume.is_coarse(self, probe: Size) -> Bool {
     )
   }
 
-  (patch, _) = @locate_anywhere(@room_of(probe), @layout.position(probe)) else never
+  (patch, _) = @locate(@room_of(probe), @layout.position(probe)) else never
   patch.lattice.is_coarse
 }
 

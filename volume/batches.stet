@@ -60,7 +60,7 @@ simd fn Volume.light_runs(self, surfaces: [Surface], edit lights: [Rgb?]) -> Siz
 
     first = surfaces[done]
     facing = Facing.of(first.normal) else break
-    (patch, cell) = @locate_anywhere(first.room, first.position) else break
+    (patch, cell) = @locate(first.room, first.position) else break
     if not patch.lattice.is_on_quarters { break }
     run = Run.of(surfaces[done..done + lanes], @layout, patch, cell)
 
@@ -95,7 +95,7 @@ simd fn Volume.light_apart(self, surfaces: [Surface], edit lights: [Rgb?]) {
       @is_located(surfaces[k].room, surfaces[k].position, found[k])
     }
 
-    found[i] = @locate_anywhere(surface.room, surface.position)
+    found[i] = @locate(surface.room, surface.position)
   }
 
   for i, surface in surfaces {

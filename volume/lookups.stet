@@ -15,15 +15,13 @@ pub simd fn Volume.light_in(self, room: Room, position: Vec3<F32>, normal: Vec3<
   @light_along(room, position, normal)
 }
 
-// Looks up a point that's expected to be near the last one.
+// This is light_in's body, which a stepped lookup inlines to save a call.
 inline fn Volume.light_along(self, room: Room, position: Vec3<F32>, normal: Vec3<F32>) -> Rgb? {
   claim never panics
   claim is_sound(result)
   claim identical(result, @plain_light(room, position, normal))
 
-  proof suggests_its_brick(@shortcuts, @layout, @patches, @starts, room, position)
-  suggested = @shortcuts.suggest_along(room, @layout.steps(position))
-  (patch, cell) = try @locate(room, position, suggested)
+  (patch, cell) = try @locate_along(room, position)
   proof light_is_finite(patch, cell, normal)
   patch.light(cell, normal)
 }
@@ -39,7 +37,7 @@ pub simd fn Volume.light_at(self, position: Vec3<F32>, normal: Vec3<F32>) -> Rgb
 
   room = @nearest_room(position)
   proof has_a_patch_within_eight_quarters(self, room, position, @layout.nearest_place(position))
-  (patch, cell) = @locate_anywhere(room, position) else never
+  (patch, cell) = @locate(room, position) else never
   proof light_is_finite(patch, cell, normal)
   patch.light(cell, normal)
 }

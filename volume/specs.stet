@@ -32,7 +32,8 @@ internal spec fn Volume.patch_at(self, room: Room, position: Vec3<F32>) -> Patch
   patches[try patches.find_where(patch => patch.room == room)]
 }
 
-spec fn Volume.is_located(
+// Whether `found` is that patch, and the position's cell in it.
+internal spec fn Volume.is_located(
   self,
   room: Room,
   position: Vec3<F32>,
