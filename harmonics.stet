@@ -65,6 +65,13 @@ const right_z: Patterns = [0.0, 0.0, 0.0, 1.0, 0.0, 0.0, 1.0, 0.0]
 const right_one: Patterns = [1.0, 1.0, 0.0, 0.0, 1.0, 0.0, 0.0, 0.0]
 const offset: Patterns = [0.0, 0.0, 0.0, -0.5, 0.0, 0.0, 0.0, 0.0]
 
+// The numbers of the first five, which are all that a direction along an axis has.
+pub const x_pattern = 0
+pub const y_pattern = 1
+pub const xx_yy_pattern = 2
+pub const zz_pattern = 3
+pub const z_pattern = 4
+
 // Returns the harmonics that are closest to the readings.
 pub inline fn Harmonics.fit(readings: Readings) -> Harmonics {
   var fitted = Harmonics {}, sums = [[F32(0); pattern_count]; 3]

@@ -1,6 +1,7 @@
 // Where a grid's probes are. They're numbered along x first, then y, and then z.
 
 import vectors { Vec3, vec3 }
+import ./facing { is_along_any_axis }
 import ./harmonics { length_of }
 import ./ranks { StepRank, ranks_of }
 
@@ -208,9 +209,7 @@ internal inline fn Layout.step_out(self, position: Vec3<F32>, normal: Vec3<F32>)
   spacing = vec3(@spacing[0], @spacing[1], @spacing[2])
 
   // Most normals are 1 long and along an axis, and needn't wait for a square root and a division.
-  if normal.x.abs() + normal.y.abs() + normal.z.abs() == 1.0 and normal.length_squared() == 1.0 {
-    return position + normal.times(spacing)
-  }
+  if is_along_any_axis(normal) { return position + normal.times(spacing) }
 
   length = length_of(normal) else return position
   position + (normal / length).times(spacing)

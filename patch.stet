@@ -3,11 +3,14 @@
 // Each patch owns its nodes, and a lookup reads a single patch. That's why light can't cross a
 // wall, and why a lookup needs no test of each node's room.
 
+import arrays
 import vectors { Vec3 }
+import ./facing { Axis, Facing, axis_of }
 import ./grid { Room, max_light }
 import ./harmonics {
   Color, Harmonics, Patterns, Rgb, faces_x, faces_y, faces_z, is_exactly_one, is_modest, larger,
-  never_negative, patterns_toward, shade, shade_is_finite, shades_alike, slot_count,
+  never_negative, patterns_toward, shade, shade_is_finite, shades_alike, slot_count, x_pattern,
+  y_pattern, zz_pattern,
 }
 import ./lattice { Cell, Lattice, Strides, weights_are_fair }
 import ./regions { Region, volume_of }
@@ -93,71 +96,69 @@ pub inline fn Patch.light(self, cell: Cell, normal: Vec3<F32>) -> Rgb {
   claim result.r >= 0.0 and result.g >= 0.0 and result.b >= 0.0
   claim identical(result, @plain_light(cell, normal))
 
-  (x, y, z) = (normal.x.abs(), normal.y.abs(), normal.z.abs())
-  var sum: Color = [0.0; 4]
-  if x + z <= 0.0 and 1.0 <= y <= 1.0 {
-    Blend { average, patterns } = @blend_facing<16>(1, cell, first_slot: 3)
-    for k in 0..4 {
-      sum[k] = average[k] + ((patterns[k] * normal.y + patterns[k + 6] * -0.5) - patterns[k + 3])
-    }
+  // Each axis gets its own copy of the code, in which the slots and most values are constants.
+  sum = match axis_of(normal) {
+    some(0) => @sum_facing<16>(0, x_pattern, cell, normal)
+    some(1) => @sum_facing<16>(1, y_pattern, cell, normal)
+    some(2) => @sum_facing<8>(2, zz_pattern, cell, normal)
+    none => {
+      toward = patterns_toward(normal)
+      if @nodes is [only] {
+        proof one_node_is_its_blend(self, cell, normal)
+        return only.harmonics(@unit).light(toward)
+      }
 
-    prove every k in 0..3 { @is_sum(sum[k], cell, normal, k) } by {
-      blend_is_modest(self, cell, k)
-      faces_y(
-        @average(cell, k),
-        @patterns(cell, k),
-        normal,
-        average[k],
-        patterns[k],
-        patterns[k + 6],
-        patterns[k + 3],
-      )
+      return @harmonics(cell).light(toward)
     }
-  } else if y + z <= 0.0 and 1.0 <= x <= 1.0 {
-    Blend { average, patterns } = @blend_facing<16>(0, cell, first_slot: 0)
-    for k in 0..4 {
-      sum[k] = average[k] + ((patterns[k] * normal.x + patterns[k + 6]) + patterns[k + 9] * -0.5)
-    }
-
-    prove every k in 0..3 { @is_sum(sum[k], cell, normal, k) } by {
-      faces_x(
-        @average(cell, k),
-        @patterns(cell, k),
-        normal,
-        average[k],
-        patterns[k],
-        patterns[k + 6],
-        patterns[k + 9],
-      )
-    }
-  } else if x + y <= 0.0 and 1.0 <= z <= 1.0 {
-    Blend { average, patterns } = @blend_facing<8>(2, cell, first_slot: 9)
-    for k in 0..4 {
-      sum[k] = average[k] + (patterns[k + 3] * normal.z + patterns[k])
-    }
-
-    prove every k in 0..3 { @is_sum(sum[k], cell, normal, k) } by {
-      faces_z(
-        @average(cell, k),
-        @patterns(cell, k),
-        normal,
-        average[k],
-        patterns[k + 3],
-        patterns[k],
-      )
-    }
-  } else {
-    toward = patterns_toward(normal)
-    if @nodes is [only] {
-      proof one_node_is_its_blend(self, cell, normal)
-      return only.harmonics(@unit).light(toward)
-    }
-
-    return @harmonics(cell).light(toward)
   }
 
   proof sums_are_plain(self, cell, normal, sum)
   never_negative(sum)
+}
+
+// Adds up the light for a normal along an axis. It blends just one vector of n slots, which starts
+// at the lowest-numbered pattern that the axis needs.
+inline fn Patch.sum_facing<n>(
+  self,
+  axis: Axis,
+  first_pattern: Int,
+  cell: Cell,
+  normal: Vec3<F32>,
+) -> Color {
+  proved require @lattice.has(cell), cell.is_close(), axis_of(normal) == axis
+  proved require first_pattern == [x_pattern, y_pattern, zz_pattern][axis], n == [16, 16, 8][axis]
+  claim never panics
+  claim every k in 0..3 { @is_sum(result[k], cell, normal, k) }
+
+  Facing { patterns, values } = Facing.along(axis, normal)
+  [a, b, c] = arrays.map(patterns, pattern => 3 * (pattern - first_pattern))
+  blend = @blend_facing<n>(axis, cell, first_slot: 3 * first_pattern)
+  var sum: Color = [0.0; 4]
+  for k in 0..4 {
+    var total = add_times(blend.patterns[a + k] * values[0], blend.patterns[b + k], values[1])
+
+    // Along z, the third pattern counts for nothing, and wasn't blended.
+    if axis != 2 { total = add_times(total, blend.patterns[c + k], values[2]) }
+    sum[k] = blend.average[k] + total
+  }
+
+  prove every k in 0..3 { @is_sum(sum[k], cell, normal, k) } by {
+    (average, p, slots) = (@average(cell, k), @patterns(cell, k), blend.patterns)
+    blend_is_modest(self, cell, k)
+    match axis {
+      0 => faces_x(average, p, normal, blend.average[k], slots[a + k], slots[b + k], slots[c + k])
+      1 => faces_y(average, p, normal, blend.average[k], slots[a + k], slots[b + k], slots[c + k])
+      2 => faces_z(average, p, normal, blend.average[k], slots[a + k], slots[b + k])
+    }
+  }
+
+  sum
+}
+
+// The factor is a constant, so the tests cost nothing. Without them, the compiler would multiply
+// by 1.
+inline fn add_times(sum: F32, term: F32, factor: F32) -> F32 {
+  if factor == 1.0 { sum + term } else if factor == -1.0 { sum - term } else { sum + term * factor }
 }
 
 // Even light has just one node, as the inside of a wall usually does, and needs no blending.

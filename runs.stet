@@ -6,7 +6,8 @@
 
 import vectors { Vec3 }
 import ./bricks { brick_quarters }
-import ./harmonics { Rgb, faces_x, faces_y, faces_z, is_a_negated_sum, is_along, larger }
+import ./facing { Facing, axis_of }
+import ./harmonics { Rgb, faces_x, faces_y, faces_z, is_a_negated_sum, larger }
 import ./lattice { Cell, weight_in }
 import ./layout { Layout }
 import ./patch {
@@ -20,29 +21,6 @@ part proofs/lanes
 pub const lanes = 16
 
 type Row = [F32; lanes]
-
-// The only patterns that a direction along an axis has, in the order they're added, and their
-// values.
-pub data Facing { patterns: [Pattern; 3], values: [F32; 3] }
-
-type Pattern = Int where 0 <= it <= 4
-
-pub inline fn Facing.of(normal: Vec3<F32>) -> Facing? {
-  (x, y, z) = (normal.x.abs(), normal.y.abs(), normal.z.abs())
-  if y + z <= 0.0 and x == 1.0 {
-    return Facing { patterns: [0, 2, 3], values: [normal.x, 1.0, -0.5] }
-  }
-
-  if x + z <= 0.0 and y == 1.0 {
-    return Facing { patterns: [1, 3, 2], values: [normal.y, -0.5, -1.0] }
-  }
-
-  if x + y <= 0.0 and z == 1.0 {
-    return Facing { patterns: [4, 3, 2], values: [normal.z, 1.0, 0.0] }
-  }
-
-  none
-}
 
 // How many surfaces in a row have the first one's room, normal and cell, and how many nodes each is
 // from the lattice's first along each axis.
@@ -172,7 +150,7 @@ pub inline fn Run.light(self, patch: Patch, cell: Cell, facing: Facing, edit lig
   proved require patch.lattice.has(cell)
   claim never panics
   claim every lane, light in lights {
-    identical(light, some(facing.light(patch, @cell(cell, lane))))
+    identical(light, some(facing_light(facing, patch, @cell(cell, lane))))
   }
 
   cube = Cube.of(patch, cell)
@@ -244,9 +222,9 @@ inline fn Run.add_sums(
 
   strong = times_strongest(weights, cube)
   for color in 0..3 {
-    sum = facing.sums(averages[color], strong, cube, patch.unit, color)
+    sum = facing_sums(facing, averages[color], strong, cube, patch.unit, color)
     prove every lane in start..start + width {
-      identical(sum[lane - start], facing.sum(patch, @cell(cell, lane), color))
+      identical(sum[lane - start], facing_sum(facing, patch, @cell(cell, lane), color))
     } by {
       lane_is_a_lookup(cube, weights, lane - start, patch, cell, @cell(cell, lane))
     }
@@ -267,8 +245,8 @@ inline fn with_lanes(row: Row, start: Size, part: [F32; width]) -> Row {
   filled
 }
 
-inline fn Facing.sums(
-  self,
+inline fn facing_sums(
+  facing: Facing,
   average: [F32; width],
   strong: Weights,
   cube: Cube,
@@ -280,20 +258,20 @@ inline fn Facing.sums(
   claim every lane in 0..width {
     identical(
       result[lane],
-      @add(
+      facing.add(
         average[lane] * unit,
-        in_light_units(lane_sum(strong, cube.slots, 3 * @patterns[0] + color, lane), unit),
-        in_light_units(lane_sum(strong, cube.slots, 3 * @patterns[1] + color, lane), unit),
-        in_light_units(lane_sum(strong, cube.slots, 3 * @patterns[2] + color, lane), unit),
+        in_light_units(lane_sum(strong, cube.slots, 3 * facing.patterns[0] + color, lane), unit),
+        in_light_units(lane_sum(strong, cube.slots, 3 * facing.patterns[1] + color, lane), unit),
+        in_light_units(lane_sum(strong, cube.slots, 3 * facing.patterns[2] + color, lane), unit),
       ),
     )
   }
 
   var terms = [[F32(0); width]; 3], sum = [F32(0); width]
   for k in 0..3 {
-    pattern = blended(strong, cube.slots, 3 * @patterns[k] + color)
+    pattern = blended(strong, cube.slots, 3 * facing.patterns[k] + color)
     for lane in 0..width {
-      terms[k][lane] = in_light_units(pattern[lane], unit) * @values[k]
+      terms[k][lane] = in_light_units(pattern[lane], unit) * facing.values[k]
     }
   }
 

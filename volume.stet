@@ -5,6 +5,7 @@ import ./beside {
   beside_has_a_probe_in_range, find_beside, is_beside_room, is_in_range, no_finding,
 }
 import ./bricks { Tiling, bounds_of, brick_quarters, brick_steps }
+import ./facing { Facing }
 import ./grid { Room }
 import ./harmonics { Rgb }
 import ./labels { Labels }
@@ -14,7 +15,7 @@ import ./layout {
 }
 import ./patch { Patch, light_is_finite }
 import ./regions { has_a_probe_and_fits, regions_in }
-import ./runs { Facing, Run, is_in_lane, is_in_the_cell, is_lit_plainly, lanes, part_of }
+import ./runs { Run, facing_light, is_in_lane, is_in_the_cell, is_lit_plainly, lanes, part_of }
 import ./shortcuts { Shortcuts, is_in_brick, suggests_its_brick }
 import ./surface { Surface }
 

@@ -81,25 +81,21 @@ pub proof fn is_in_the_cell(
   }
 }
 
-spec fn Facing.add(self, average: F32, a: F32, b: F32, c: F32) -> F32 {
-  average + ((a * @values[0] + b * @values[1]) + c * @values[2])
-}
-
-spec fn Facing.sum(self, patch: Patch, cell: Cell, color: Int) -> F32 {
+spec fn facing_sum(facing: Facing, patch: Patch, cell: Cell, color: Int) -> F32 {
   opaque
-  @add(
+  facing.add(
     patch.average(cell, color),
-    patch.pattern(cell, 3 * @patterns[0] + color),
-    patch.pattern(cell, 3 * @patterns[1] + color),
-    patch.pattern(cell, 3 * @patterns[2] + color),
+    patch.pattern(cell, 3 * facing.patterns[0] + color),
+    patch.pattern(cell, 3 * facing.patterns[1] + color),
+    patch.pattern(cell, 3 * facing.patterns[2] + color),
   )
 }
 
-pub spec fn Facing.light(self, patch: Patch, cell: Cell) -> Rgb {
+pub spec fn facing_light(facing: Facing, patch: Patch, cell: Cell) -> Rgb {
   Rgb {
-    r: larger(@sum(patch, cell, 0), 0.0),
-    g: larger(@sum(patch, cell, 1), 0.0),
-    b: larger(@sum(patch, cell, 2), 0.0),
+    r: larger(facing_sum(facing, patch, cell, 0), 0.0),
+    g: larger(facing_sum(facing, patch, cell, 1), 0.0),
+    b: larger(facing_sum(facing, patch, cell, 2), 0.0),
   }
 }
 
@@ -111,10 +107,10 @@ pub proof fn is_lit_plainly(
   facing: Facing,
 ) {
   require cell.is_close(), normal == first, identical(Facing.of(first), some(facing))
-  claim identical(facing.light(patch, cell), patch.plain_light(cell, normal))
+  claim identical(facing_light(facing, patch, cell), patch.plain_light(cell, normal))
 
   prove every color in 0..3 {
-    patch.is_sum(facing.sum(patch, cell, color), cell, normal, color)
+    patch.is_sum(facing_sum(facing, patch, cell, color), cell, normal, color)
   } by {
     sums_plainly(patch, cell, normal, facing, color)
   }
@@ -122,18 +118,18 @@ pub proof fn is_lit_plainly(
 
 proof fn sums_plainly(patch: Patch, cell: Cell, normal: Vec3<F32>, facing: Facing, color: Int) {
   require cell.is_close(), identical(Facing.of(normal), some(facing)), 0 <= color < 3
-  claim patch.is_sum(facing.sum(patch, cell, color), cell, normal, color)
+  claim patch.is_sum(facing_sum(facing, patch, cell, color), cell, normal, color)
 
   (average, p) = (patch.average(cell, color), patch.patterns(cell, color))
   blend_is_modest(patch, cell, color)
-  unfold facing.sum(patch, cell, color)
-  if is_along(normal.x, normal.y, normal.z) {
-    faces_x(average, p, normal, average, p[0], p[2], p[3])
-  } else if is_along(normal.y, normal.x, normal.z) {
-    faces_y(average, p, normal, average, p[1], p[3], p[2])
-    is_a_negated_sum(p[1] * normal.y + p[3] * -0.5, p[2])
-  } else {
-    faces_z(average, p, normal, average, p[4], p[3])
+  unfold facing_sum(facing, patch, cell, color)
+  match axis_of(normal) {
+    some(0) => faces_x(average, p, normal, average, p[0], p[2], p[3])
+    some(1) => {
+      faces_y(average, p, normal, average, p[1], p[3], p[2])
+      is_a_negated_sum(p[1] * normal.y + p[3] * -0.5, p[2])
+    }
+    else => faces_z(average, p, normal, average, p[4], p[3])
   }
 }
 
@@ -148,7 +144,7 @@ spec fn Run.has_sums(
   color: Int,
 ) -> Bool {
   count <= lanes and every lane in 0..count {
-    identical(sums[lane], facing.sum(patch, @cell(cell, lane), color))
+    identical(sums[lane], facing_sum(facing, patch, @cell(cell, lane), color))
   }
 }
 

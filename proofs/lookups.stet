@@ -225,7 +225,7 @@ proof fn shares_the_patch(
     )
   }
 
-  claim identical(volume.light_on(at), some(facing.light(patch, run.cell(cell, lane))))
+  claim identical(volume.light_on(at), some(facing_light(facing, patch, run.cell(cell, lane))))
 
   is_in_the_cell(volume.layout, patch, cell, first.position, at.position, run, lane)
   prove identical(

@@ -69,7 +69,7 @@ simd fn Volume.light_runs(self, surfaces: [Surface], edit lights: [Rgb?]) -> Siz
     was_long = run.size >= shortest_run
     end = min(done + run.size, lights.size)
     prove every i in done..end {
-      identical(@light_on(surfaces[i]), some(facing.light(patch, run.cell(cell, i - done))))
+      identical(@light_on(surfaces[i]), some(facing_light(facing, patch, run.cell(cell, i - done))))
     } by {
       shares_the_patch(self, first, surfaces[i], patch, run, i - done, facing)
     }
