@@ -1,10 +1,7 @@
 import random
+import ./tests/scenes { gray, layout_of }
 
-fn pair(rays: [Ray]) -> Grid {
-  Grid.new(Layout.new(vec3(0.0, 0.0, 0.0), vec3(1.0, 1.0, 1.0), [2, 1, 1]), rays)
-}
-
-fn gray(level: F32) -> Rgb { Rgb { r: level, g: level, b: level } }
+fn pair(rays: [Ray]) -> Grid { Grid.new(layout_of([2, 1, 1]), rays) }
 
 // Under a sky of 1 and over a black floor, a matte surface gets (1 + cos tilt) / 2.
 fn expect_open_sky(rays: [Ray]) {
@@ -113,7 +110,7 @@ test "a bad sample is found wherever it is among many" {
 }
 
 test "a grid that could never be filled can still be started" {
-  layout = Layout.new(vec3(0.0, 0.0, 0.0), vec3(1.0, 1.0, 1.0), [65_535; 3])
+  layout = layout_of([65_535; 3])
   var grid = Grid.new(layout, even_rays(8))
   grid.add(1, List.filled(8, gray(1.0)))
 }

@@ -1,7 +1,7 @@
-import ./tests/scenes { unit_layout }
+import ./tests/scenes { layout_of }
 
 test "a wall cuts a brick in two, and neighbors share a face" {
-  layout = unit_layout([12, 2, 3])
+  layout = layout_of([12, 2, 3])
   labels = Labels.of(List.filled_by(72, probe => if probe % 12 < 3 { 5 } else { 6 }), 12)
   expect regions_in(layout, labels, 0) == [
     Region { room: 5, low: [0, 0, 0], shape: [3, 2, 3] },
@@ -12,7 +12,7 @@ test "a wall cuts a brick in two, and neighbors share a face" {
 }
 
 test "a room that ends one step outside a brick has a region on the brick's face" {
-  layout = unit_layout([17, 2, 1])
+  layout = layout_of([17, 2, 1])
   rooms: List<Room> = List.filled_by(34, probe => if probe % 17 < 8 { 5 } else { 6 })
   regions = regions_in(layout, Labels.of(rooms, 17), 1)
   expect regions == [

@@ -1,14 +1,15 @@
 import random { Rng }
 import ./baked_light { Limit, bake }
 import ./layout { Layout }
-import ./tests/scenes { Recipe, Scene, any_direction, gray, point_near, unit_layout }
+import ./tests/flats { gray_grid_by }
+import ./tests/scenes { Recipe, Scene, any_direction, gray, layout_of, point_around }
 
 // Their corners are at probes or between them, and many are flat.
 fn any_screens(layout: Layout, edit rng: Rng) -> List<Screen> {
   List.filled_by(rng.below(4), _ => {
     ends = List.filled_by(2, _ => {
       probe = rng.below(layout.probe_count())
-      if rng.below(2) == 0 { layout.position(probe) } else { point_near(layout, probe, edit rng) }
+      if rng.below(2) == 0 { layout.position(probe) } else { point_around(layout, probe, edit rng) }
     })
 
     (low, high) = (ends[0].min(ends[1]), ends[0].max(ends[1]))
@@ -84,7 +85,7 @@ test "smoothing matches the plain model, and stays within what each room had" (r
 
 test "even light keeps its bits, from the faintest to the brightest" {
   level = each(F32(0), 1e-44, 3e-44, 1e-43, 1.2e-38, 0.1, 1e30)
-  grid = Scene.new(unit_layout([3, 3, 3]), _ => 1, (_, _, _) => gray(level)).grid()
+  grid = gray_grid_by(layout_of([3, 3, 3]), _ => (1, level))
   smoothed = smooth(grid, 8, [], [])
   for probe in 0..27 {
     expect smoothed.readings_of(probe) == grid.readings_of(probe)
@@ -106,7 +107,7 @@ test "a room's lookups don't depend on the other rooms' light or passes" (recipe
   })
 
   for probe in 0..scene.rooms.size {
-    (at, normal) = (point_near(scene.layout, probe, edit rng), any_direction(edit rng))
+    (at, normal) = (point_around(scene.layout, probe, edit rng), any_direction(edit rng))
     expect volumes[0].light_in(own.room, at, normal) == volumes[1].light_in(own.room, at, normal)
   }
 }

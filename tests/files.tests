@@ -3,7 +3,7 @@ import codec
 import crc { crc32 }
 import random
 import vectors { vec3 }
-import ./scenes { Recipe, Scene, any_direction, gray, point_near, unit_layout }
+import ./scenes { Recipe, Scene, any_direction, gray, layout_of, point_around }
 
 const limit = Limit { absolute: 0.02, relative: 0.03 }
 
@@ -12,7 +12,7 @@ fn sealed(body: [u8]) -> List<u8> { concat([body, crc32(0, body).le_bytes()]) }
 // Two bricks, three rooms, and both coarse and full patches.
 fn sample_file() -> List<u8> {
   scene = Scene.new(
-    unit_layout([10, 2, 1]),
+    layout_of([10, 2, 1]),
     at => if at.x + at.y < 2.0 { 1 } else if at.x < 9.0 { 2 } else { 3 },
     (room, at, ray) => gray(if room == 3 { at.y + ray.x + 1.0 } else { 1.0 }),
   )
@@ -51,7 +51,7 @@ test "a loaded volume gives the same answers" (recipe: Recipe) {
   expect loaded.layout == scene.layout
   for probe, room in scene.rooms {
     expect loaded.room_of(probe) == room and loaded.is_coarse(probe) == baked.is_coarse(probe)
-    (point, normal) = (point_near(scene.layout, probe, edit rng), any_direction(edit rng))
+    (point, normal) = (point_around(scene.layout, probe, edit rng), any_direction(edit rng))
     expect loaded.light_in(room, point, normal) == baked.light_in(room, point, normal)
   }
 }

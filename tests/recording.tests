@@ -3,7 +3,7 @@
 import baked_light { Grid, Limit, Ray, bake, even_rays, test_directions }
 import random
 import vectors { Vec3, vec3 }
-import ./scenes { any_direction, gray, unit_layout }
+import ./scenes { any_direction, gray, layout_of }
 
 // Returns a ray through each texel, one face after another.
 fn cube_map(side: Size) -> List<Ray> {
@@ -19,7 +19,7 @@ fn cube_map(side: Size) -> List<Ray> {
 
 test "the sky isn't lost beside the sun in a large cube map" {
   rays = cube_map(256)
-  layout = unit_layout([2, 1, 1])
+  layout = layout_of([2, 1, 1])
   var grid = Grid.new(layout, rays)
   for room, sky in [F32(0), 100.0] {
     // The sun is one texel, in the middle of the first face. It gives about 30,000.
@@ -33,7 +33,7 @@ test "the sky isn't lost beside the sun in a large cube map" {
   expect (averages[1] - averages[0]).is_near(100.0, 0.5)
 }
 
-fn grid_of(rays: [Ray]) -> Grid { Grid.new(unit_layout([1, 1, 1]), rays) }
+fn grid_of(rays: [Ray]) -> Grid { Grid.new(layout_of([1, 1, 1]), rays) }
 
 test "a dome whose rim rounds below the horizon is refused, but a bad ray is reported first" {
   directions: List<Vec3<F32>> = [

@@ -12,8 +12,9 @@ pub fn bits_of(found: Rgb?) -> [u32; 3]? {
   found.map(light => [light.r.bits(), light.g.bits(), light.b.bits()])
 }
 
-pub fn unit_layout(counts: [Int; 3]) -> Layout {
-  Layout.new(vec3(0.0, 0.0, 0.0), vec3(1.0, 1.0, 1.0), counts)
+// Starts at zero, with the same step along each axis.
+pub fn layout_of(counts: [Int; 3], step: F32 = 1.0) -> Layout {
+  Layout.new(vec3(0.0, 0.0, 0.0), vec3(step, step, step), counts)
 }
 
 // `light` takes a probe's room and position, and a ray's direction.
@@ -108,8 +109,8 @@ pub fn any_direction(edit rng: Rng) -> Vec3<F32> {
   vec3(rng.normal(), rng.normal(), rng.normal()).to_f32()
 }
 
-// Returns a point that's less than one step from a probe, along each axis.
-pub fn point_near(layout: Layout, probe: Size, edit rng: Rng) -> Vec3<F32> {
-  offset = vec3(0.3 * (rng.float() - 0.5), 0.1 * (rng.float() - 0.5), 0.7 * (rng.float() - 0.5))
-  layout.position(probe) + offset.to_f32() * 1.98
+// Returns a point that's less than one step from a recipe's probe, along each axis.
+pub fn point_around(layout: Layout, probe: Size, edit rng: Rng) -> Vec3<F32> {
+  steps = vec3(rng.float() - 0.5, rng.float() - 0.5, rng.float() - 0.5).to_f32() * 1.98
+  layout.position(probe) + steps.times(spacing)
 }

@@ -1,21 +1,13 @@
 // Smoothing a grid before it's baked.
 
 import baked_light {
-  Grid, Limit, Room, RoomPasses, Screen, audit, bake, encode, even_rays, smooth, test_directions,
+  Grid, Limit, Room, RoomPasses, Screen, audit, bake, encode, smooth, test_directions,
 }
 import vectors { vec3 }
-import ./scenes { gray, unit_layout }
+import ./flats { gray_grid, is_gray }
+import ./scenes { gray, layout_of }
 
-// Each probe sees one gray from all around. It's in room 1, unless its number is in `in_room_2`.
-fn grid_of(counts: [Int; 3], levels: [F32], in_room_2: [Int] = []) -> Grid {
-  rays = even_rays(16)
-  var grid = Grid.new(unit_layout(counts), rays)
-  for probe, level in levels {
-    grid.add(if in_room_2.has(probe) { 2 } else { 1 }, rays.map(_ => gray(level)))
-  }
-
-  grid
-}
+fn in_room(room: Room, levels: [F32]) -> List<(Room, F32)> { levels.map(level => (room, level)) }
 
 fn file_of(grid: Grid) -> List<u8> { encode(bake(grid, Limit {})) }
 
@@ -24,8 +16,7 @@ fn expect_levels(grid: Grid, levels: [F32]) {
   volume = bake(grid, Limit {})
   for probe, level in levels {
     for normal in test_directions {
-      light = volume.light_at(grid.layout.position(probe), normal)
-      expect [light.r, light.g, light.b].all(color => color.is_near(level, 0.1))
+      expect is_gray(volume.light_at(grid.layout.position(probe), normal), level)
     }
   }
 }
@@ -33,7 +24,7 @@ fn expect_levels(grid: Grid, levels: [F32]) {
 const spike: List<F32> = [0.0, 0.0, 0.0, 160.0, 0.0, 0.0, 0.0]
 
 test "a spike spreads a step with each pass, along any axis, and the given grid keeps it" {
-  grid = grid_of(each([7, 1, 1], [1, 7, 1], [1, 1, 7]), spike)
+  grid = gray_grid(layout_of(each([7, 1, 1], [1, 7, 1], [1, 1, 7])), in_room(1, spike))
   expect_levels(smooth(grid, 1), [0.0, 0.0, 40.0, 80.0, 40.0, 0.0, 0.0])
   expect_levels(smooth(grid, 2), [0.0, 10.0, 40.0, 60.0, 40.0, 10.0, 0.0])
   expect file_of(smooth(smooth(grid, 1), 1)) == file_of(smooth(grid, 2))
@@ -43,16 +34,17 @@ test "a spike spreads a step with each pass, along any axis, and the given grid 
 
 test "light that falls off evenly stays as it is" {
   slope: List<F32> = [10.0, 20.0, 30.0, 40.0, 50.0]
-  expect_levels(smooth(grid_of([5, 1, 1], slope), 8), slope)
+  expect_levels(smooth(gray_grid(layout_of([5, 1, 1]), in_room(1, slope)), 8), slope)
 }
 
 test "the brightest even light bakes to the same file after eight passes" {
-  grid = grid_of([3, 3, 3], List.filled(27, F32(1e30)))
+  grid = gray_grid(layout_of([3, 3, 3]), in_room(1, List.filled(27, F32(1e30))))
   expect file_of(smooth(grid, 8)) == file_of(grid)
 }
 
 fn two_rooms() -> Grid {
-  grid_of([8, 1, 1], [3000.0, 1000.0, 3000.0, 1000.0, 20.0, 60.0, 20.0, 60.0], [4, 5, 6, 7])
+  sunny = in_room(1, [3000.0, 1000.0, 3000.0, 1000.0])
+  gray_grid(layout_of([8, 1, 1]), sunny + in_room(2, [20.0, 60.0, 20.0, 60.0]))
 }
 
 test "each room is smoothed by itself" {
@@ -67,14 +59,15 @@ test "a room can have fewer passes or more, and an absent room is ignored" {
 }
 
 test "a pass sweeps along x, then y, then z" {
-  levels: List<F32> = [3000.0, 160.0, 0.0, 0.0, 0.0, 0.0, 0.0, 0.0, 0.0]
-  grid = grid_of(each([3, 3, 1], [3, 1, 3], [1, 3, 3]), levels, in_room_2: [0])
+  probes = in_room(2, [3000.0]) + in_room(1, [160.0, 0.0, 0.0, 0.0, 0.0, 0.0, 0.0, 0.0])
+  grid = gray_grid(layout_of(each([3, 3, 1], [3, 1, 3], [1, 3, 3])), probes)
   expect_levels(smooth(grid, 1), [3000.0, 160.0, 0.0, 0.0, 40.0, 0.0, 0.0, 0.0, 0.0])
 }
 
 fn smoothed_around_a_tabletop(left: F32, height: F32) -> Grid {
   tabletop = Screen { low: vec3(left, height, -1.0), high: vec3(1.0, height, 1.0) }
-  smooth(grid_of([1, 6, 1], [40.0, 0.0, 40.0, 800.0, 400.0, 800.0]), 1, screens: [tabletop])
+  grid = gray_grid(layout_of([1, 6, 1]), in_room(1, [40.0, 0.0, 40.0, 800.0, 400.0, 800.0]))
+  smooth(grid, 1, screens: [tabletop])
 }
 
 test "a screen parts two probes if even its edge touches the line between them" {
@@ -94,13 +87,13 @@ test "a checkerboard that can't be thinned takes one node after a pass" {
     if place.sum() % 2 == 1 { 80.0 } else { 120.0 }
   })
 
-  (grid, limit) = (grid_of([9, 9, 9], levels), Limit { relative: 0.1 })
+  (grid, limit) = (gray_grid(layout_of([9, 9, 9]), in_room(1, levels)), Limit { relative: 0.1 })
   expect bake(grid, limit).node_count() == 729
   expect bake(smooth(grid, 1), limit).node_count() == 1
 }
 
 test "a smoothed volume can be audited against either grid" {
-  grid = grid_of([7, 1, 1], spike)
+  grid = gray_grid(layout_of([7, 1, 1]), in_room(1, spike))
   smoothed = smooth(grid, 1)
   (volume, limit) = (bake(smoothed, Limit {}), Limit { absolute: 1.0 })
   expect audit(smoothed, volume, limit).probes_over_limit == 0
@@ -118,7 +111,7 @@ fn one_pass_each(rooms: [Room]) -> List<RoomPasses> {
 }
 
 test "smoothing is refused for the first reason that applies" {
-  grid = grid_of([9, 1, 1], spike)
+  grid = gray_grid(layout_of([9, 1, 1]), in_room(1, spike))
   rooms = one_pass_each([5, 7, 7, 5])
   good = Screen { low: vec3(0.0, 0.0, 0.0), high: vec3(1.0, 1.0, 1.0) }
   upside_down = Screen { low: vec3(0.0, 1.0, 0.0), high: vec3(1.0, 0.0, 1.0) }
@@ -144,14 +137,14 @@ test "each of a screen's six numbers is checked" {
 }
 
 test "a bright probe at the end of a row spreads with each pass, and isn't dimmed" {
-  grid = grid_of([5, 1, 1], [10_000.0, 20.0, 20.0, 20.0, 20.0])
+  grid = gray_grid(layout_of([5, 1, 1]), in_room(1, [10_000.0, 20.0, 20.0, 20.0, 20.0]))
   expect_levels(smooth(grid, 1), [10_000.0, 2515.0, 20.0, 20.0, 20.0])
   expect_levels(smooth(grid, 2), [10_000.0, 3762.5, 643.75, 20.0, 20.0])
 }
 
 test "baking and smoothing both say how many probes a grid still needs" {
   (added, words) = each((3, "the grid still needs 1 probe"), (1, "the grid still needs 3 probes"))
-  grid = grid_of([4, 1, 1], List.filled(added, F32(20)))
+  grid = gray_grid(layout_of([4, 1, 1]), in_room(1, List.filled(added, F32(20))))
   expect bake(grid, Limit { absolute: 1.0 }) fails refusal and "{refusal}" == words
   expect smooth(grid, 1) fails refusal and "{refusal}" == words
 }

@@ -3,30 +3,20 @@
 import baked_light { Layout, Limit, Rgb, Room, Surface, Volume, bake, decode, encode }
 import random
 import vectors { Vec3, vec3 }
-import ./flats { Flat }
-import ./scenes { Recipe, Scene, any_direction, bits_of, gray, spacing, unit_layout }
+import ./flats { Flat, gray_grid, gray_grid_by, is_gray }
+import ./scenes { Recipe, Scene, any_direction, bits_of, gray, layout_of, spacing }
 
 const up: Vec3<F32> = vec3(0.0, 1.0, 0.0)
 const east: Vec3<F32> = vec3(1.0, 0.0, 0.0)
 
-// Each probe has a room, and sees one gray from all around.
-fn baked(layout: Layout, probe_at: pure fn(Vec3<F32>) -> (Room, F32)) -> Volume {
-  scene = Scene.new(layout, at => probe_at(at).0, (_, at, _) => gray(probe_at(at).1))
-  bake(scene.grid(), Limit {})
-}
-
 // Takes the probes along y.
 fn column(probes: [(Room, F32)]) -> Volume {
-  baked(unit_layout([1, probes.size, 1]), at => probes[at.y.to_int_clamped()])
+  bake(gray_grid(layout_of([1, probes.size, 1]), probes), Limit {})
 }
 
 // A tabletop is at y = 2.5.
 fn with_a_table() -> Volume {
   column([(1, 10.0), (1, 20.0), (1, 40.0), (1, 800.0), (1, 600.0), (1, 400.0)])
-}
-
-fn is_gray(found: Rgb?, level: F32) -> Bool {
-  found is some(light) and [light.r, light.g, light.b].all(color => (color - level).abs() <= 0.1)
 }
 
 test "a tabletop and its underside each get the light of their own side" {
@@ -45,7 +35,8 @@ test "so do those of a table that has a probe inside it" {
 
 test "each part of a step is scaled by the spacing along its axis" {
   layout = Layout.new(vec3(0.0, 0.0, 0.0), vec3(0.5, 2.0, 1.0), [5, 5, 1])
-  volume = baked(layout, at => (1, 100.0 + 10.0 * (at.x / 0.5) + 100.0 * (at.y / 2.0)))
+  grid = gray_grid_by(layout, at => (1, 100.0 + 10.0 * (at.x / 0.5) + 100.0 * (at.y / 2.0)))
+  volume = bake(grid, Limit {})
   expect is_gray(volume.stepped_light_in(1, vec3(0.5, 2.0, 0.0), vec3(3.0, 4.0, 0.0)), 296.0)
   expect is_gray(volume.stepped_light_in(1, vec3(0.5, 2.0, 0.0), -east), 200.0)
 }
@@ -56,7 +47,7 @@ test "a normal that faces no way moves nothing" {
 }
 
 test "a normal moves the position just when it gets more than the average light" {
-  scene = Scene.new(unit_layout([1, 2, 1]), _ => 1, (_, at, ray) => gray(2.0 + ray.y + 9.0 * at.y))
+  scene = Scene.new(layout_of([1, 2, 1]), _ => 1, (_, at, ray) => gray(2.0 + ray.y + 9.0 * at.y))
   (volume, floor) = (bake(scene.grid(), Limit {}), up * 0.0)
   (facing, average) = (volume.light_in(1, up, up), volume.light_in(1, floor, up * 0.0))
   expect facing is some(light)
@@ -74,10 +65,11 @@ test "a position is moved before it's brought inside the grid" {
 }
 
 test "a step through a wall still gets the light of the room that's named" {
-  volume = baked(unit_layout([8, 1, 1]), at => {
+  grid = gray_grid_by(layout_of([8, 1, 1]), at => {
     if at.x < 4.0 { (1, 3000.0) } else { (2, 20.0 * (at.x - 3.0)) }
   })
 
+  volume = bake(grid, Limit {})
   expect is_gray(volume.stepped_light_in(2, east * 3.5, east), 30.0)
   expect is_gray(volume.stepped_light_in(1, east * 3.5, -east), 3000.0)
   expect is_gray(volume.stepped_light_in(2, east * 4.25, -east), 20.0)
@@ -168,7 +160,7 @@ test "a headboard's back doesn't get the daylight from beyond a bathroom" {
 
 // Room 1 has this many dim probes, then room 2 has some, and then room 1 has seven sunny ones.
 fn parted_row(dim: Int, between: Int) -> Flat {
-  Flat.new(unit_layout([dim + between + 7, 1, 1]), at => {
+  Flat.new(layout_of([dim + between + 7, 1, 1]), at => {
     if at.x < F32(dim) { return (1, 20.0) }
     if at.x < F32(dim + between) { (2, 100.0) } else { (1, 3000.0) }
   })
@@ -185,7 +177,7 @@ test "a step across a narrow room is taken just where it ends beside the room's 
 }
 
 test "a surface that faces away from its room has light at any height, in a grid of one layer" {
-  flat = Flat.new(unit_layout([17, 1, 1]), at => if at.x < 7.0 { (1, 20.0) } else { (2, 100.0) })
+  flat = Flat.new(layout_of([17, 1, 1]), at => if at.x < 7.0 { (1, 20.0) } else { (2, 100.0) })
   surface = facing_east(vec3(7.2, each(F32(0), -1.5, 100.0, F32.nan()), 0.0))
   flat.expect_stepped(surface, 20.0)
   flat.expect_stepped(Surface { ..surface, room: 9 }, none)
@@ -230,7 +222,7 @@ test "and so it does in a long grid or a far one, where floats count steps badly
   layout = Layout.new(east * origin, vec3(0.3, 0.3, 0.3), [count, 1, 1])
 
   // Every fourth probe is in room 1, and they're dim and sunny by turns.
-  volume = baked(layout, at => {
+  grid = gray_grid_by(layout, at => {
     probe = ((at.x - origin) / 0.3).round().to_int_clamped()
     if probe % 4 != 0 {
       (0, 0.0)
@@ -239,6 +231,7 @@ test "and so it does in a long grid or a far one, where floats count steps badly
     }
   })
 
+  volume = bake(grid, Limit {})
   for probe in (count - 290).round_up(4)..count - 4 by 4 {
     for normal in [east, -east] {
       for thousandths in 240..270 {
@@ -254,26 +247,30 @@ test "and so it does in a long grid or a far one, where floats count steps badly
 }
 
 test "a step takes the floor under a low table to the light above the table" {
-  layout = Layout.new(vec3(0.0, 0.0, 0.0), vec3(0.5, 0.5, 0.5), [1, 5, 1])
-  volume = baked(layout, at => (1, if at.y == 0.0 { 20.0 } else { 3000.0 }))
+  layout = layout_of([1, 5, 1], step: 0.5)
+  grid = gray_grid_by(layout, at => (1, if at.y == 0.0 { 20.0 } else { 3000.0 }))
+  volume = bake(grid, Limit {})
   expect is_gray(volume.light_in(1, Vec3.zero(), up), 20.0)
   expect is_gray(volume.stepped_light_in(1, Vec3.zero(), up), 3000.0)
 }
 
 test "a step leaves some of the sunny side's light on a slanted divider's dim side" {
-  volume = baked(unit_layout([9, 1, 9]), at => (1, if at.x + at.z <= 8.0 { 3000.0 } else { 20.0 }))
+  grid =
+    gray_grid_by(layout_of([9, 1, 9]), at => (1, if at.x + at.z <= 8.0 { 3000.0 } else { 20.0 }))
+  volume = bake(grid, Limit {})
   dim = Surface { room: 1, position: vec3(4.05, 0.0, 4.05), normal: vec3(1.0, 0.0, 1.0) }
   lights = in_a_batch(volume, [dim, Surface { ..dim, normal: -dim.normal }])
   expect is_gray(lights[0], 195.8) and is_gray(lights[1], 3000.0)
 }
 
 test "a tabletop at the foot of a row of books gets some of the light from under the table" {
-  layout = Layout.new(vec3(0.0, 0.0, 0.0), vec3(0.25, 0.25, 0.25), [9, 9, 9])
-  volume = baked(layout, at => {
+  layout = layout_of([9, 9, 9], step: 0.25)
+  grid = gray_grid_by(layout, at => {
     if at.x == 1.0 and 1.0 <= at.y <= 1.25 and 0.5 <= at.z <= 1.5 { return (0, 0.0) }
     (1, if at.y < 0.8 { 20.0 } else { 800.0 })
   })
 
+  volume = bake(grid, Limit {})
   expect is_gray(volume.stepped_light_in(1, vec3(0.5, 0.78, 1.0), up), 800.0)
   expect is_gray(volume.stepped_light_in(1, vec3(0.95, 0.78, 1.0), up), 250.9)
 }

@@ -1,10 +1,11 @@
 import baked_light {
-  Grid, Layout, Limit, Rgb, Volume, audit, bake, decode, encode, even_rays, test_directions,
+  Grid, Layout, Limit, Rgb, Room, Volume, audit, bake, decode, encode, even_rays, test_directions,
 }
 import random
 import vectors { Vec3, vec3 }
+import ./flats { gray_grid, gray_grid_by }
 import ./plain { model_of }
-import ./scenes { Recipe, Scene, gray, unit_layout }
+import ./scenes { Recipe, Scene, gray, layout_of }
 
 // The plain model: the mean of a probe's samples, each weighted by how squarely it hits the
 // surface.
@@ -32,7 +33,7 @@ fn expect_within(limit: Limit, scene: Scene, volume: Volume, probe: Size) {
 }
 
 fn brick(light: fn(Vec3<F32>) -> F32) -> Scene {
-  Scene.new(unit_layout([9, 9, 9]), _ => 0, (_, at, _) => gray(light(at)))
+  Scene.new(layout_of([9, 9, 9]), _ => 0, (_, at, _) => gray(light(at)))
 }
 
 test "every probe of a coarse brick is within the limit" (
@@ -69,7 +70,7 @@ test "one bright probe is never thinned away" {
 test "a wall doesn't stop the even rooms on each side from being thinned" {
   slant = each(F32(0), 1.0)
   scene = Scene.new(
-    unit_layout([9, 9, 9]),
+    layout_of([9, 9, 9]),
     at => if at.x + slant * at.z < 5.5 { 1 } else { 2 },
     (room, _, _) => gray(if room == 1 { 1000.0 } else { 1.0 }),
   )
@@ -84,13 +85,13 @@ test "a wall doesn't stop the even rooms on each side from being thinned" {
 }
 
 test "a brick keeps full detail if harmonics alone miss the limit" {
-  beam = Scene.new(unit_layout([3, 3, 3]), _ => 0, (_, _, ray) => gray(F32(Int(ray.z > 0.9))))
+  beam = Scene.new(layout_of([3, 3, 3]), _ => 0, (_, _, ray) => gray(F32(Int(ray.z > 0.9))))
   volume = bake(beam.grid(), Limit { absolute: 0.001 })
   expect volume.node_count() == 27 and not volume.is_coarse(0)
 }
 
 test "a limit that makes no sense is refused" {
-  grid = Scene.new(unit_layout([1, 1, 1]), _ => 0, (_, _, _) => gray(1.0)).grid()
+  grid = gray_grid(layout_of([1, 1, 1]), [(0, 1.0)])
   bad = each(F32(-0.1), F32.nan(), F32.infinity())
   limit = each(Limit { absolute: bad }, Limit { relative: bad })
   expect bake(grid, limit) fails :bad_limit
@@ -98,7 +99,10 @@ test "a limit that makes no sense is refused" {
 }
 
 test "an audit finds the worst error, and counts the probes that are over a limit" {
-  grid = brick(at => if at == vec3(3.0, 5.0, 1.0) { 1.1 } else { 1.0 }).grid()
+  grid = gray_grid_by(layout_of([9, 9, 9]), at => {
+    (0, if at == vec3(3.0, 5.0, 1.0) { 1.1 } else { 1.0 })
+  })
+
   volume = bake(grid, Limit { absolute: 0.2 })
   found = audit(grid, volume, Limit { absolute: 0.2 })
   expect found.coarse_probes == 729 and found.probes_over_limit == 0
@@ -108,13 +112,9 @@ test "an audit finds the worst error, and counts the probes that are over a limi
 
 // Room 1 is sunny up to x = 3, and dim from this probe on.
 fn sunny_and_dim(first_dim: F32) -> Grid {
-  Scene
-    .new(
-      unit_layout([17, 1, 1]),
-      at => if at.x < 4.0 or at.x >= first_dim { 1 } else { 0 },
-      (_, at, _) => gray(if at.x < 4.0 { 100_000.0 } else if at.x < first_dim { 0.0 } else { 0.5 }),
-    )
-    .grid()
+  gray_grid_by(layout_of([17, 1, 1]), at => {
+    if at.x < 4.0 { (1, 100_000.0) } else if at.x < first_dim { (0, 0.0) } else { (1, 0.5) }
+  })
 }
 
 const strict = Limit { absolute: 0.01, relative: 0.02 }
@@ -144,13 +144,8 @@ test "an audit counts just the probes by which some surface comes back wrong" (s
 
   axis = rng.below(3)
   counts[axis] = levels.size
-  scene = Scene.new(
-    unit_layout(counts),
-    at => if levels[at.component(axis).to_int_clamped()] > 0.0 { 1 } else { 0 },
-    (_, at, _) => gray(levels[at.component(axis).to_int_clamped()]),
-  )
-
-  volume = bake(scene.grid(), strict)
+  grid = gray_grid(layout_of(counts), levels.map(level => (Room(Int(level > 0.0)), level)))
+  volume = bake(grid, strict)
   var wrong = 0
   for probe, level in levels {
     if level == 0.0 { continue }
@@ -159,18 +154,18 @@ test "an audit counts just the probes by which some surface comes back wrong" (s
     wrong += Int([F32(-1.001), -1.0, -0.001, 0.0, 0.999, 1.0].any(offset => {
       point = probe + offset.round().to_int_clamped()
       if point != probe and levels.get(point) != 0.0 { return false }
-      position = scene.layout.position(probe) + vec3(offset, offset, offset)
+      position = grid.layout.position(probe) + vec3(offset, offset, offset)
       light = volume.light_in(1, position, vec3(1.0, 0.0, 0.0)) else panic("it's beside a probe")
       (light.g - level).abs() > strict.absolute + strict.relative * level
     }))
   }
 
-  expect audit(scene.grid(), volume, strict).probes_over_limit == wrong
+  expect audit(grid, volume, strict).probes_over_limit == wrong
 }
 
 test "a faint color loses its direction beside a strong one, and an audit counts that" {
   (rays, limit) = (even_rays(4000), Limit { absolute: 1.0, relative: 0.02 })
-  var grid = Grid.new(unit_layout([1, 1, 1]), rays)
+  var grid = Grid.new(layout_of([1, 1, 1]), rays)
   grid.add(1, rays.map(ray => {
     Rgb { r: 3000.0 * (1.0 + ray.direction.x), g: 0.0, b: 10.0 * (1.0 + ray.direction.y) }
   }))
@@ -208,18 +203,17 @@ test "an audit's numbers are those that the original samples give" (recipe: Reci
 }
 
 test "an audit doesn't pass a volume that it hasn't compared" {
-  scene = brick(at => at.x)
-  volume = bake(scene.grid(), Limit { absolute: 10.0 })
-  var grid = Grid.new(scene.layout, scene.rays)
-  for probe in 0..each(0, 728) { grid.add(0, scene.samples[probe]) }
+  (layout, probes) = (layout_of([9, 9, 9]), List.filled_by(729, probe => (Room(0), F32(probe % 9))))
+  volume = bake(gray_grid(layout, probes), Limit { absolute: 10.0 })
+  grid = gray_grid(layout, probes[..each(0, 728)])
   expect audit(grid, volume, Limit {}) fails :other_grid
 }
 
 test "an audit refuses another model's volume" {
   (counts, wall) = each(([2, 2, 2], F32(9)), ([81, 9, 1], 81.0), ([9, 9, 9], 8.0))
-  other =
-    Scene.new(unit_layout(counts), at => if at.x < wall { 0 } else { 1 }, (_, _, _) => gray(1.0))
-  expect audit(brick(_ => 1.0).grid(), bake(other.grid(), Limit {}), Limit {}) fails :other_grid
+  grid = gray_grid_by(layout_of([9, 9, 9]), _ => (0, 1.0))
+  other = gray_grid_by(layout_of(counts), at => (if at.x < wall { 0 } else { 1 }, 1.0))
+  expect audit(grid, bake(other, Limit {}), Limit {}) fails :other_grid
 }
 
 test "thinning puts no more probes over the limit than full detail does" (recipe: Recipe) {
@@ -234,23 +228,18 @@ test "thinning puts no more probes over the limit than full detail does" (recipe
 
 test "a bright probe on the face between two bricks is kept by both" {
   hot = vec3(8.0, 1.0, 0.0).to_f32()
-  scene = Scene.new(
-    unit_layout([17, 4, 1]),
-    _ => 0,
-    (_, at, _) => gray(if at == hot { 1.2 } else { 1.0 }),
-  )
-  volume = bake(scene.grid(), Limit { absolute: 0.1 })
-  beside = vec3(hot.x.nextafter(each(F32(0), 16.0)), hot.y, hot.z)
-  expect (volume.light_at(beside, vec3(0.0, 1.0, 0.0)).g - 1.2).abs() <= 0.1
+  grid = gray_grid_by(layout_of([17, 4, 1]), at => (0, if at == hot { 1.2 } else { 1.0 }))
+  volume = bake(grid, Limit { absolute: 0.1 })
+  off_the_face = vec3(hot.x.nextafter(each(F32(0), 16.0)), hot.y, hot.z)
+  expect (volume.light_at(off_the_face, vec3(0.0, 1.0, 0.0)).g - 1.2).abs() <= 0.1
 }
 
 test "any probe on a brick's face, edge or corner is within the limit from every side" (seed: u16) {
   var rng = random.new(seed)
   steps = [0, 1, 2].map(_ => F32(if rng.chance(0.6) { 8 } else { rng.below(10) }))
   hot = vec3(steps[0], steps[1], steps[2])
-  scene =
-    Scene.new(unit_layout([11; 3]), _ => 0, (_, at, _) => gray(if at == hot { 1.2 } else { 1.0 }))
-  volume = bake(scene.grid(), Limit { absolute: 0.1 })
+  grid = gray_grid_by(layout_of([11; 3]), at => (0, if at == hot { 1.2 } else { 1.0 }))
+  volume = bake(grid, Limit { absolute: 0.1 })
   for side in test_directions {
     expect (volume.light_at(hot + side * 1e-5, side).g - 1.2).abs() <= 0.1
   }
@@ -264,7 +253,7 @@ test "the test directions go to a cube's faces, edges and corners" {
 
 fn dim_row(origin: F32 = 0.0, step: F32 = 1.0) -> Grid {
   layout = Layout.new(vec3(origin, 0.0, 0.0), vec3(step, 1.0, 1.0), [4, 1, 1])
-  Scene.new(layout, _ => 1, (_, _, _) => gray(20.0)).grid()
+  gray_grid_by(layout, _ => (1, 20.0))
 }
 
 test "an audit takes a grid that's made alike, but not one with another origin or spacing" {

@@ -3,16 +3,16 @@
 import baked_light { BadLayout, Layout, Limit, Rgb, Room, Surface, bake, decode, encode }
 import random
 import vectors { Vec3, vec3 }
-import ./flats { Flat }
-import ./scenes { Recipe, Scene, any_direction, gray, spacing }
-
-fn layout_of(step: F32, counts: [Int; 3]) -> Layout {
-  Layout.new(vec3(0.0, 0.0, 0.0), vec3(step, step, step), counts)
-}
+import ./flats { Flat, gray_grid, gray_grid_by, is_gray }
+import ./scenes { Recipe, Scene, any_direction, layout_of, spacing }
 
 test "a wall on a round measurement is lit from both sides" {
-  flat =
-    Flat.new(layout_of(0.5, [17, 7, 9]), at => if at.x < 4.0 { (1, 3000.0) } else { (2, 20.0) })
+  flat = Flat.new(layout_of([17, 7, 9], step: 0.5), at => if at.x < 4.0 {
+    (1, 3000.0)
+  } else {
+    (2, 20.0)
+  })
+
   flat.expect_gray(1, vec3(4.0, 1.5, 2.0), 3000.0)
   flat.expect_gray(1, vec3(4.1, 1.5, 2.0), 3000.0)
   flat.expect_gray(2, vec3(4.0, 1.5, 2.0), 20.0)
@@ -20,7 +20,7 @@ test "a wall on a round measurement is lit from both sides" {
 }
 
 test "so is a wall that has probes inside it" {
-  flat = Flat.new(layout_of(0.5, [17, 7, 9]), at => {
+  flat = Flat.new(layout_of([17, 7, 9], step: 0.5), at => {
     if at.x < 4.0 { (1, 3000.0) } else if at.x == 4.0 { (0, 0.0) } else { (2, 20.0) }
   })
 
@@ -30,7 +30,7 @@ test "so is a wall that has probes inside it" {
 }
 
 test "so are a ceiling, an edge and a corner" {
-  flat = Flat.new(layout_of(0.5, [17, 17, 17]), at => {
+  flat = Flat.new(layout_of([17, 17, 17], step: 0.5), at => {
     if at.x < 4.0 and at.y < 4.0 and at.z < 4.0 { (1, 3000.0) } else { (2, 0.0) }
   })
 
@@ -43,7 +43,7 @@ test "so are a ceiling, an edge and a corner" {
 
 test "a wall is lit wherever it falls, with a spacing that floats can't hold" {
   w = F32(each(1..=32))
-  flat = Flat.new(layout_of(0.3, [33, 2, 2]), at => {
+  flat = Flat.new(layout_of([33, 2, 2], step: 0.3), at => {
     if at.x < 0.3 * (w - 0.5) { (1, 3000.0) } else { (2, 20.0) }
   })
 
@@ -52,7 +52,7 @@ test "a wall is lit wherever it falls, with a spacing that floats can't hold" {
 }
 
 test "a wardrobe's front and back each get the light on their own side" {
-  flat = Flat.new(layout_of(0.5, [17, 7, 9]), at => {
+  flat = Flat.new(layout_of([17, 7, 9], step: 0.5), at => {
     if at.x < 4.0 { (1, 3000.0) } else if at.x <= 5.5 { (0, 0.0) } else { (1, 20.0) }
   })
 
@@ -62,7 +62,7 @@ test "a wardrobe's front and back each get the light on their own side" {
 
 test "thinning doesn't blend a wardrobe's front with its back" {
   // Two nodes are enough for the room's own probes, which are at the two ends of one brick.
-  flat = Flat.new(layout_of(1.0, [9, 1, 1]), at => {
+  flat = Flat.new(layout_of([9, 1, 1]), at => {
     if at.x == 0.0 { (1, 3000.0) } else if at.x < 8.0 { (0, 0.0) } else { (1, 20.0) }
   })
 
@@ -71,7 +71,7 @@ test "thinning doesn't blend a wardrobe's front with its back" {
 }
 
 test "a thin tabletop gets the light of the side that it faces, if it's looked up a step out" {
-  flat = Flat.new(layout_of(0.25, [3, 9, 3]), at => {
+  flat = Flat.new(layout_of([3, 9, 3], step: 0.25), at => {
     if at.y < 0.75 { (1, 20.0) } else if at.y == 0.75 { (0, 0.0) } else { (1, 3000.0) }
   })
 
@@ -81,7 +81,8 @@ test "a thin tabletop gets the light of the side that it faces, if it's looked u
 }
 
 test "so does one between two rows of probes, though its surface gets a blend of both sides" {
-  flat = Flat.new(layout_of(0.25, [3, 9, 3]), at => (1, if at.y < 0.875 { 20.0 } else { 3000.0 }))
+  flat =
+    Flat.new(layout_of([3, 9, 3], step: 0.25), at => (1, if at.y < 0.875 { 20.0 } else { 3000.0 }))
   flat.expect_gray(1, vec3(0.3, 0.875, 0.3), 1510.0)
   flat.expect_gray(1, vec3(0.3, 0.875 + 0.25, 0.3), 3000.0)
   flat.expect_gray(1, vec3(0.3, 0.875 - 0.25, 0.3), 20.0)
@@ -89,7 +90,7 @@ test "so does one between two rows of probes, though its surface gets a blend of
 
 test "the wall beside a pillar in a corner gets the light on its own side of the pillar" {
   // The room is 3 by 3 probes, without the one at (2, 2).
-  flat = Flat.new(layout_of(1.0, [5, 5, 1]), at => {
+  flat = Flat.new(layout_of([5, 5, 1]), at => {
     is_outside = at.x > 2.0 or at.y > 2.0 or at.x + at.y == 4.0
     if is_outside { (0, 0.0) } else if at.y < 2.0 { (1, 3000.0) } else { (1, 20.0) }
   })
@@ -121,8 +122,7 @@ test "a room has light within a step and a quarter of each of its probes" (recip
 
 test "a room has no light ten steps from its probes" {
   own = F32(each(0..33))
-  flat =
-    Flat.new(layout_of(1.0, [33, 1, 1]), at => if at.x == own { (1, 3000.0) } else { (2, 20.0) })
+  flat = Flat.new(layout_of([33, 1, 1]), at => if at.x == own { (1, 3000.0) } else { (2, 20.0) })
   for quarter in 0..=128 {
     position = vec3(F32(quarter) / 4.0, 0.0, 0.0)
     if (position.x - own).abs() < 10.0 { continue }
@@ -182,7 +182,7 @@ test "any wardrobe's front and back get the light on their own side" {
   back = front + depth - 1.0
   var counts = [1, 1, 1]
   counts[axis] = 20
-  flat = Flat.new(layout_of(1.0, counts), at => {
+  flat = Flat.new(layout_of(counts), at => {
     step = at.dot(along)
     if step < front { (1, 3000.0) } else if step <= back { (0, 0.0) } else { (1, 20.0) }
   })
@@ -201,16 +201,12 @@ test "the limit holds one step past a room, where floats put its last probes sho
   // The probes at x = 3 land 0.007 of a step short. There a thinned patch gives 299.3, which is
   // near enough to the dim one's 289.5, but from there to the wall it would give 300.
   layout = Layout.new(vec3(1e5, 0.0, 0.0), vec3(0.2506, 1.0, 1.0), [5, 3, 1])
-  scene = Scene.new(
-    layout,
-    at => if at.x < 100_000.9 { 1 } else { 2 },
-    (_, at, _) => {
-      x = ((at.x - 1e5) / 0.2506).round()
-      gray(if x == 3.0 and at.y == 0.0 { 289.5 } else { 100.0 * x })
-    },
-  )
+  grid = gray_grid_by(layout, at => {
+    x = ((at.x - 1e5) / 0.2506).round()
+    (if at.x < 100_000.9 { 1 } else { 2 }, if x == 3.0 and at.y == 0.0 { 289.5 } else { 100.0 * x })
+  })
 
-  volume = bake(scene.grid(), Limit { absolute: 10.0 })
+  volume = bake(grid, Limit { absolute: 10.0 })
   light = volume.light_in(1, layout.position(4), vec3(-1.0, 0.0, 0.0)) else panic("no light")
   expect (light.g - 289.5).abs() <= 10.0
 }
@@ -294,8 +290,8 @@ test "whatever the spacing, a point gets the light of the nearest probe around i
   choices = if seed % 2 == 0 { whole_spacings[..] } else { whole_spacings[1..4] }
   steps = [0, 1, 2].map(_ => choices[rng.below(choices.size)])
   step = vec3(F32(steps[0]), F32(steps[1]), F32(steps[2])) * F32(2).powi(rng.between(-100, 60))
-  var scene = Scene.new(Layout.new(-step, step, [3, 3, 3]), _ => 0, (_, _, _) => gray(0.0))
-  for probe, edit samples in scene.samples { samples.fill(gray(F32(probe))) }
+  layout = Layout.new(-step, step, [3, 3, 3])
+  var probes = List.filled_by(27, probe => (Room(0), F32(probe)))
 
   // Probes join the room from the farthest to the nearest, so each takes over the middle.
   nearest_first = List.filled_by(27, probe => probe).sorted_by(probe => {
@@ -303,8 +299,8 @@ test "whatever the spacing, a point gets the light of the nearest probe around i
   })
 
   for probe in reverse nearest_first {
-    scene.rooms[probe] = 1
-    expect bake(scene.grid(), Limit {}).light_in(1, Vec3.zero(), vec3(1.0, 0.0, 0.0)) is some(light)
-      and light.g.is_near(F32(probe), 0.01)
+    probes[probe].0 = 1
+    volume = bake(gray_grid(layout, probes), Limit {})
+    expect is_gray(volume.light_in(1, Vec3.zero(), vec3(1.0, 0.0, 0.0)), F32(probe), allowed: 0.01)
   }
 }
