@@ -38,6 +38,19 @@ pub fn Scene.grid(self) -> Grid {
   grid
 }
 
+// The plain model: the mean of a probe's samples, each weighted by how squarely it hits the
+// surface.
+pub fn original_light(scene: Scene, probe: Size, normal: Vec3<F32>) -> Vec3<F64> {
+  var sum = vec3(0.0, 0.0, 0.0), total = 0.0
+  for i, sample in scene.samples[probe] {
+    cosine = max(scene.rays[i].direction.to_f64().dot(normal.to_f64()), 0.0)
+    sum += vec3(sample.r, sample.g, sample.b).to_f64() * cosine
+    total += cosine
+  }
+
+  sum / total
+}
+
 pub type Walls = open_plan | straight | slanted | scattered | furnished
 pub type Lighting = even | sloping | curved | noisy | one_hot_probe | sunbeam
 pub type Counts = dot | line | sheet | small_block | block
