@@ -13,7 +13,7 @@ test "a normal has an axis just when one part is 1 or -1 and the others are zero
   expect axis_of(normal) == if is_alone { parts.find_where(n => n.abs() == 1.0) } else { none }
 }
 
-test "the quick test passes every normal that has an axis, and none that needs scaling" {
+test "is_along_any_axis passes every normal that has an axis, and none that needs scaling" {
   normal = any_normal()
   expect if is_along_any_axis(normal) { length_of(normal) == 1.0 } else { axis_of(normal) is none }
 }

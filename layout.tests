@@ -63,7 +63,9 @@ test "with any whole spacing, the higher probe is the nearest from just halfway"
   }
 }
 
-test "and so it is in any grid of whole numbers that's within a million of zero" (seed: u16) {
+test "from halfway, the higher probe is the nearest in any whole-numbered grid within a million" (
+  seed: u16,
+) {
   var rng = random.new(seed), counts = [1, 1, 1]
   (axis, count) = (rng.below(3), rng.between(2, each(3, 100, max_count)))
   counts[axis] = count

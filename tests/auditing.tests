@@ -38,7 +38,7 @@ test "an audit counts a dim probe whose light comes back black in the next brick
   expect found.probes_over_limit == 1 and found.worst_error.is_near(0.5, 0.001)
 }
 
-test "it counts each such probe once, unless the limit allows the loss" {
+test "an audit counts a probe that comes back black once, unless the limit allows the loss" {
   (first_dim, count) = each((7, 2), (8, 1), (9, 1), (10, 0))
   (grid, loose) = (sunny_and_dim(F32(first_dim)), Limit { absolute: 1.0, relative: 0.02 })
   expect audit(grid, bake(grid, strict), strict).probes_over_limit == count

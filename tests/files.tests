@@ -33,7 +33,7 @@ fn handwritten_body() -> List<u8> {
   codec.from_hex(parts.join("").replace(" ", "")) else panic("not hex")
 }
 
-test "the format, worked by hand" {
+test "a file that's written by hand gives its rooms and light, and is saved just as it was" {
   file = sealed(handwritten_body())
   volume = decode(file)
   expect volume.room_of(0) == 7 and volume.room_of(1) == 258
@@ -110,7 +110,7 @@ test "a file is refused if its grid is too far out" {
   expect decode(sealed(body)) fails :invalid
 }
 
-test "whatever is accepted is safe to look up" (changes: List<(u16, u8)>) {
+test "any file that's accepted is safe to look up" (changes: List<(u16, u8)>) {
   var body = sample_file()
   body.truncate(body.size - 4)
   for (at, byte) in changes.first_items(3) { body[at % body.size] = byte }

@@ -126,7 +126,9 @@ test "any rays are refused just when a direction's cover is under a twentieth" (
   if least > 0.05 + 1e-6 { expect grid_of(rays) succeeds }
 }
 
-test "the line is drawn within a millionth of a twentieth, whichever way rays lean" (seed: u16) {
+test "the least cover that's accepted is within a millionth of a twentieth, however rays lean" (
+  seed: u16,
+) {
   var rng = random.new(seed)
   even = even_rays(rng.between(4, 20))
   direction = any_direction(edit rng)

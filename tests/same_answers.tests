@@ -128,7 +128,7 @@ test "a model gets the plain version's file and light" (
   expect_same_answers(model_of(recipe), limit, recipe.seed)
 }
 
-test "and so does an odd one" (seed: u16, relative: u8) {
+test "an odd model gets the plain version's file and light" (seed: u16, relative: u8) {
   set_time_limit(120s)
   limit = Limit {
     absolute: [F32(0), 1e-35, 0.1, 20.0, 3e38][seed % 5],
@@ -138,7 +138,7 @@ test "and so does an odd one" (seed: u16, relative: u8) {
   expect_same_answers(odd_model(seed), limit, seed)
 }
 
-test "and so does one with hundreds of rays" {
+test "a model with hundreds of rays gets the plain version's file and light" {
   var rng = random.new(1)
   rays = even_rays(each(127, 128, 129, 256, 901))
   samples = List.filled_by(8, _ => {

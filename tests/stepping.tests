@@ -26,7 +26,7 @@ test "a tabletop and its underside each get the light of their own side" {
   expect is_gray(volume.stepped_light_in(1, top, -up), 30.0)
 }
 
-test "so do those of a table that has a probe inside it" {
+test "a table with a probe inside it gets each side's own light on its top and underside" {
   volume = column([(1, 10.0), (1, 20.0), (0, 0.0), (1, 800.0), (1, 600.0), (1, 400.0)])
   expect is_gray(volume.light_in(1, up * 2.25, up), 215.0)
   expect is_gray(volume.stepped_light_in(1, up * 2.25, up), 750.0)
@@ -81,13 +81,13 @@ fn with_a_ceiling() -> Volume {
   column(List.filled_by(17, y => if y <= 6 { (Room(1), F32(100 * y)) } else { (2, 3000.0) }))
 }
 
-test "a surface beside its room keeps its own light, if there's none a step out" {
+test "a surface beside its room gets the unstepped light, if its step ends away from the room" {
   (volume, at) = (with_a_ceiling(), up * each(F32(7), 7.25))
   expect volume.light_in(1, at + up, up) is none
   expect is_gray(volume.stepped_light_in(1, at, up), 600.0)
 }
 
-test "so does a farther one, even if that's none" {
+test "a surface away from its room gets the unstepped light or none, unless it steps back to it" {
   (volume, at) = (with_a_ceiling(), up * each(F32(7.27), 7.9))
   expect is_gray(volume.light_in(1, at, up), 600.0)
   expect is_gray(volume.stepped_light_in(1, at, up), 600.0)
@@ -135,7 +135,7 @@ test "a batch in a loaded volume gets the bits of single stepped lookups" {
   expect in_a_batch(volume, []).is_empty()
 }
 
-test "a batch of any size gives surfaces that face away from their room their own light, or none" {
+test "a batch of any size gives the unstepped answer for surfaces that face away from their room" {
   surfaces = List.filled_by(each(1, 16, 127, 128, 129, 144, 145, 300), i => {
     Surface { room: 1, position: up * (6.5 + F32(i % 50) / 32.0), normal: up }
   })
@@ -166,7 +166,7 @@ fn parted_row(dim: Int, between: Int) -> Flat {
   })
 }
 
-test "nor does a wall that faces another room, wherever it falls" {
+test "a wall that faces another room doesn't get the daylight from beyond it, wherever it falls" {
   dim = each(4..=16)
   parted_row(dim, each(3..=10)).expect_stepped(facing_east(east * F32(dim)), 20.0)
 }
@@ -217,7 +217,7 @@ test "a lookup steps out just where that ends beside the room's probes" (recipe:
   }
 }
 
-test "and so it does in a long grid or a far one, where floats count steps badly" {
+test "a lookup steps out by true steps in a long grid or a far one, where floats count badly" {
   (origin, count) = each((F32(0), 65_535), (-9000.0, 65_535), (60_000.0, 300))
   layout = Layout.new(east * origin, vec3(0.3, 0.3, 0.3), [count, 1, 1])
 

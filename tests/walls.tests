@@ -19,7 +19,7 @@ test "a wall on a round measurement is lit from both sides" {
   expect flat.volume.light_in(9, vec3(4.0, 1.5, 2.0), vec3(1.0, 0.0, 0.0)) is none
 }
 
-test "so is a wall that has probes inside it" {
+test "a wall that has probes inside it is lit from both sides" {
   flat = Flat.new(layout_of([17, 7, 9], step: 0.5), at => {
     if at.x < 4.0 { (1, 3000.0) } else if at.x == 4.0 { (0, 0.0) } else { (2, 20.0) }
   })
@@ -29,7 +29,7 @@ test "so is a wall that has probes inside it" {
   flat.expect_gray(2, vec3(3.9, 1.5, 2.0), 20.0)
 }
 
-test "so are a ceiling, an edge and a corner" {
+test "a ceiling, an edge and a corner get their own room's light" {
   flat = Flat.new(layout_of([17, 17, 17], step: 0.5), at => {
     if at.x < 4.0 and at.y < 4.0 and at.z < 4.0 { (1, 3000.0) } else { (2, 0.0) }
   })
@@ -80,7 +80,7 @@ test "a thin tabletop gets the light of the side that it faces, if it's looked u
   flat.expect_gray(1, vec3(0.3, 0.75 - thickness / 2.0 - 0.25, 0.3), 20.0)
 }
 
-test "so does one between two rows of probes, though its surface gets a blend of both sides" {
+test "a tabletop between two rows of probes gets a blend, and each side's own light a step out" {
   flat =
     Flat.new(layout_of([3, 9, 3], step: 0.25), at => (1, if at.y < 0.875 { 20.0 } else { 3000.0 }))
   flat.expect_gray(1, vec3(0.3, 0.875, 0.3), 1510.0)
@@ -171,7 +171,11 @@ test "one step past a room's probes, its light is that of the nearest of them" (
   expect_light_from_sources(recipe, Limit {})
 }
 
-test "and thinning keeps it within the limit of that" (recipe: Recipe, absolute: u8, relative: u8) {
+test "one step past a room's probes, thinned light is within the limit of the nearest of them" (
+  recipe: Recipe,
+  absolute: u8,
+  relative: u8,
+) {
   limit = Limit { absolute: F32(absolute) / 500.0, relative: F32(relative) / 1000.0 }
   expect_light_from_sources(recipe, limit)
 }
@@ -223,14 +227,14 @@ test "a grid is refused where floats would light a wardrobe's front from behind"
   expect wardrobe_at(each(F32(325_000), 1e6), 0.3) fails BadLayout.too_far_out
 }
 
-test "nearer to zero, the front gets nearly its own light" {
+test "a wardrobe's front gets nearly its own light in a grid that's 1000 from zero" {
   Flat { volume, limit } = wardrobe_at(1000.0, 0.3)
   allowed = limit.absolute + limit.relative * 20.0
   expect volume.light_in(1, volume.layout.position(6), vec3(1.0, 0.0, 0.0)) is some(light)
     and 19.9 - allowed <= light.g <= 20.5 + allowed
 }
 
-test "and so it does far out, with a spacing that floats hold exactly" {
+test "a wardrobe's front gets its own light far from zero, if floats hold the spacing exactly" {
   flat = wardrobe_at(325_000.0, 0.25)
   flat.expect_gray(1, flat.volume.layout.position(6), 20.0)
 }
