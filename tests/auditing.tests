@@ -5,7 +5,7 @@ import baked_light {
 }
 import random
 import vectors { Vec3, vec3 }
-import ./flats { gray_grid, gray_grid_by }
+import ./flats { gray_grid, gray_grid_by, is_gray }
 import ./plain { model_of }
 import ./scenes { Recipe, gray, layout_of, original_light }
 
@@ -83,6 +83,15 @@ test "a faint color loses its direction beside a strong one, and an audit counts
 
   volume = bake(grid, limit)
   expect volume.light_at(Vec3.zero(), vec3(0.0, each(F32(1), -1.0), 0.0)).b.is_near(10.0, 0.1)
+  expect audit(grid, volume, limit).probes_over_limit == 1
+}
+
+test "a sharp sun lights the side that faces away from it, and an audit counts that" {
+  (rays, limit) = (even_rays(4000), Limit { absolute: 1.0, relative: 0.02 })
+  var grid = Grid.new(layout_of([1, 1, 1]), rays)
+  grid.add(1, rays.map(ray => gray(if ray.direction.y > 0.995 { 1e6 } else { 20.0 })))
+  volume = bake(grid, limit)
+  expect is_gray(volume.light_at(Vec3.zero(), vec3(0.0, -1.0, 0.0)), 1003.0, allowed: 0.5)
   expect audit(grid, volume, limit).probes_over_limit == 1
 }
 

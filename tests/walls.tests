@@ -308,3 +308,13 @@ test "whatever the spacing, a point gets the light of the nearest probe around i
     expect is_gray(volume.light_in(1, Vec3.zero(), vec3(1.0, 0.0, 0.0)), F32(probe), allowed: 0.01)
   }
 }
+
+test "a model and its mirror image are lit differently, where two probes are equally near" {
+  (first, last, x, level) =
+    each((F32(3000), F32(20), F32(4.75), F32(765)), (20.0, 3000.0, 3.25, 20.0))
+  grid = gray_grid_by(layout_of([9, 1, 1]), at => {
+    if at.x < 3.0 { (1, first) } else if at.x < 6.0 { (0, 0.0) } else { (1, last) }
+  })
+
+  expect is_gray(bake(grid, Limit {}).light_in(1, vec3(x, 0.0, 0.0), vec3(1.0, 0.0, 0.0)), level)
+}
