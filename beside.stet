@@ -117,8 +117,6 @@ simd fn search_around(
   spec search = Search { layout, labels, room, position, middle }
   var zone = Zone.around(middle, search_reach)
   for z in max(middle[2] - 1, 0)..min(middle[2] + 2, layout.counts[2]) {
-    invariant search.found_none_before(0, 0, z, zone)
-
     for y in max(middle[1] - 1, 0)..min(middle[1] + 2, layout.counts[1]) {
       for x in max(middle[0] - 1, 0)..min(middle[0] + 2, layout.counts[0]) {
         invariant search.found_none_before(x, y, z, zone)

@@ -65,16 +65,8 @@ pub simd fn Nearest.of(sides: [Span; 3], marks: Marks) -> Nearest {
 
   var rows = [[[no_candidate; 16]; max_side]; max_side]
   for z in 0..sides[2] {
-    invariant every j in 0..sides[1] {
-      every k in 0..z { is_plane_row(rows[j][k], sides, marks, j, k) }
-    }
-
     var plane = [[no_candidate; 16]; max_side]
-    for y in 0..sides[1] {
-      invariant every j in 0..y { is_line_row(plane[j], sides, marks, j, z) }
-
-      plane[y] = nearest_in_row(sides, marks, y, z)
-    }
+    for y in 0..sides[1] { plane[y] = nearest_in_row(sides, marks, y, z) }
 
     for y in 0..sides[1] {
       // The earlier planes are done, and stay so.

@@ -64,9 +64,11 @@ pub proof fn light_never_leaks(
       )
     }
   } by {
-    // A stepped lookup reads the patch that's a step out, or else the one at the surface.
+    // A stepped lookup reads the patch that's a step out, if that's beside the room.
     moved = before.layout.step_out(position, normal)
     has_the_same_patch(grid, relit, limit, before, after, room, moved)
+
+    // Otherwise it reads the one at the surface.
     has_the_same_patch(grid, relit, limit, before, after, room, position)
   }
 }
@@ -323,6 +325,8 @@ pub proof fn a_clean_audit_hides_no_miss(
   finds_the_source_by_number(volume, grid, baked_to, probe, source)
   is_in_its_brick(layout, layout.position(probe))
   is_in_its_own_brick(layout, place)
+
+  // The source passed, so it did at this place, and so in this brick.
   prove meets_limit(grid, volume, limit, source)
   prove meets_limit_at(grid, volume, limit, source, place) and is_place_in(layout, brick, place)
   prove meets_limit_in_brick(grid, volume, limit, source, place, brick)

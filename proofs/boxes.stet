@@ -83,8 +83,6 @@ pub proof fn rows_are_in_order(width: Int, x: Int, row: Int, later_x: Int, later
 pub proof fn is_at_most_a_cube(bounds: Bounds, layout: Layout) {
   require bounds.is_small(layout)
   claim bounds.size() <= 1331
-
-  prove 1 <= (bounds.high[0] - bounds.low[0] + 1) * (bounds.high[1] - bounds.low[1] + 1) <= 121
 }
 
 spec fn Bounds.is_listed_before(self, x: Int, y: Int, z: Int, found: [Place]) -> Bool {

@@ -162,7 +162,6 @@ internal proof fn has_a_patch_in(volume: Volume, brick: Size, room: Room, place:
 
   (layout, labels) = (volume.layout, volume.labels)
   prove are_patches_of(layout, labels, brick, volume.bricks[brick])
-  unfold are_patches_of(layout, labels, brick, volume.bricks[brick])
 }
 
 internal proof fn has_a_patch_within_lit_steps(

@@ -36,10 +36,6 @@ pub proof fn is_at_its_position(layout: Layout, place: Place) {
   require layout.has(place)
   claim layout.is_within_counted_steps(layout.position_of(place), exact_drift, place)
 
-  prove every axis in 0..3 {
-    (layout.steps(layout.position_of(place))[axis] - F32(place[axis])).abs() <= max_drift
-  }
-
   steps = layout.steps(layout.position_of(place))
   drifts_little(steps[0], place[0])
   drifts_little(steps[1], place[1])
