@@ -19,7 +19,7 @@ pub data Audit {
   coarse_probes: Size = 0,
 
   // With the limit that the volume was baked to, these all miss it in a brick at full detail. Their
-  // light is too sharp for nine harmonics, or so dim beside their patch's brightest that rounding
+  // light is too sharp for nine harmonics, or so dim next to their patch's brightest that rounding
   // loses it.
   probes_over_limit: Size = 0,
 

@@ -240,7 +240,7 @@ inline fn Extent.add(edit self, run: Bounds) {
 }
 
 // A point outside a region gets the light of the nearest point inside. If the room fills its box,
-// that's the light of the probes beside the point. Otherwise it may be a farther probe's, so the
+// that's the light of the point's nearest probes. Otherwise it may be a farther probe's, so the
 // region takes in the next step too.
 fn Extent.region(self, layout: Layout, brick: Bounds) -> Region {
   proved require brick.is_brick(layout), @bounds.is_small(layout)

@@ -27,7 +27,7 @@ inline fn Volume.light_along(self, room: Room, position: Vec3<F32>, normal: Vec3
 }
 
 // Like light_in, for the room of the nearest probe. A wall is seldom just halfway between two
-// probes, so for a surface on or beside one, name its room with light_in.
+// probes, so for a surface on or close to one, name its room with light_in.
 pub simd fn Volume.light_at(self, position: Vec3<F32>, normal: Vec3<F32>) -> Rgb {
   claim never panics
   claim terminates
