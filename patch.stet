@@ -3,7 +3,6 @@
 // Each patch owns its nodes, and a lookup reads a single patch. That's why light can't cross a
 // wall, and why a lookup needs no test of each node's room.
 
-import arrays
 import vectors { Vec3 }
 import ./facing { Axis, Facing, axis_of }
 import ./grid { Room, max_light }
@@ -131,8 +130,12 @@ inline fn Patch.sum_facing<n>(
   claim every k in 0..3 { @is_sum(result[k], cell, normal, k) }
 
   Facing { patterns, values } = Facing.along(axis, normal)
-  [a, b, c] = arrays.map(patterns, pattern => 3 * (pattern - first_pattern))
   blend = @blend_facing<n>(axis, cell, first_slot: 3 * first_pattern)
+
+  // Where each of the three patterns' colors start in the blend.
+  a = 3 * (patterns[0] - first_pattern)
+  b = 3 * (patterns[1] - first_pattern)
+  c = 3 * (patterns[2] - first_pattern)
   var sum: Color = [0.0; 4]
   for k in 0..4 {
     var total = add_times(blend.patterns[a + k] * values[0], blend.patterns[b + k], values[1])
